@@ -1,0 +1,18 @@
+# Notes
+
+## Open questions
+SPEC.md is a brief, so these were decided without the owner.
+- **What is a repost?** Advertisements are for one item if they share an id or a fingerprint, or if one seller offers the same model and storage. So a shop's stock of identical phones counts once too.
+- **Does "separating currencies" forbid comparing them?** We take it that they may be compared once they're converted, and that a price with no usable rate is set aside.
+- **Is 9,999 a joke?** It's also a real price in Mexican pesos. So it counts only when it's near the ordinary prices of other sellers.
+- **How few sellers are too few, and how old is stale?** Fewer than 5, and over 90 days. A caller can change both.
+- **Should other variants' prices be corrected?** A wider search uses other conditions, storage sizes and models at a lower weight, and says so. It doesn't guess what the difference is worth. The weights are our judgment, and weren't fitted to real listings.
+
+## Rules that must always hold
+1. A reposted item counts once.
+2. The counts of comparables are exactly those of the plain version.
+3. The suggested price and its range stay within the adjusted prices that were used.
+4. No range is offered when too few different sellers support it.
+5. A price is never used without a rate for its date, or when its advertisement is stale.
+6. A few joke prices can't drag my suggestion away from the honest ones.
+7. The search is broadened no further than it has to be.
