@@ -1,0 +1,28 @@
+// Prices on a logarithmic scale, where half a price is as far away as double. Any Amount fits in
+// 16 bits there, so a vector holds 16 of them, and their sums are exact in any order.
+
+import ./money { Amount }
+
+// Prices one level apart differ by 0.07%.
+pub type Level = u16
+
+pub const per_doubling = 1024
+
+pub fn level_of(price: Amount) -> Level {
+  require price > 0
+
+  level = (F64(price.units).log2() * F64(per_doubling)).round()
+  u16(level.to_int(0, 63 * per_doubling) else panic("an Amount has at most 63 bits"))
+}
+
+// Returns the price in `lowest..=highest` that's nearest to a level. It's first rounded to three
+// significant digits, which is as many as a level determines.
+pub fn price_near(level: Int, lowest: Amount, highest: Amount) -> Amount {
+  require lowest <= highest
+  claim lowest <= result <= highest
+
+  cents = (F64(level) / F64(per_doubling)).exp2()
+  step = F64(10).pow(max(cents.log10().floor() - 2.0, 0.0))
+  rounded = ((cents / step).round() * step).round()
+  Amount.units(rounded.to_int_clamped(lowest.units, highest.units))
+}
