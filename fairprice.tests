@@ -1,0 +1,81 @@
+import ./tests/fixtures { days_ago, galaxy, offer, today }
+
+fn in_pesos(listings: [Listing], rules: Policy = Policy {}) -> Market {
+  Market.new(listings, Rates.new("MXN", []), "MXN", today, rules)
+}
+
+fn suggestion(listings: [Listing], rules: Policy = Policy {}) -> Suggestion {
+  :suggested(found) =
+    in_pesos(listings, rules).appraise(galaxy()) else panic("no range was offered")
+  found
+}
+
+// Each price has its own seller, and they're numbered from 1.
+fn offers(prices: [Amount]) -> List<Listing> {
+  List.filled_by(prices.size, at => offer(at + 1, prices[at]))
+}
+
+fn honest() -> List<Listing> { offers([4600, 4800, 5000, 5200, 5400]) }
+
+test "five sellers support a range" {
+  found = suggestion(honest())
+  expect found.range == PriceRange { low: 4680, price: 4990, high: 5330 }
+  expect found.scope == :exact and found.counts == Counts { items: 5, sellers: 5, used: 5 }
+}
+
+test "four don't, unless the policy allows it" {
+  four = honest()[..4]
+  expect in_pesos(four).appraise(galaxy())
+    == :too_few_sellers(Counts { items: 4, sellers: 4, used: 4 })
+  expect suggestion(four, Policy { min_sellers: 4 }).counts.used == 4
+}
+
+test "an empty market or an unknown family has no comparables" {
+  expect in_pesos([]).appraise(galaxy()) == :too_few_sellers(Counts {})
+  expect in_pesos(honest()).appraise(Phone { ..galaxy(), family: "Pixel" })
+    == :too_few_sellers(Counts {})
+}
+
+test "if everyone asks one price, that's the whole range, to the cent" {
+  price: Amount = each(2.01, 4987.65, Amount.units(Int.max_value()))
+  expect suggestion(offers([price; 5])).range == PriceRange { low: price, price, high: price }
+}
+
+test "the search stops at the first scope that has enough sellers" {
+  var listings = honest() + [offer(6, 7000)]
+  listings[0].phone.region = "Jalisco"
+  listings[5].phone.model = "A55"
+  found = suggestion(listings)
+  expect found.scope == :other_regions and found.counts.items == 5
+}
+
+test "the strongest comparables are the newest and the most alike" {
+  var listings = honest()
+  listings[4].posted = days_ago(30)
+  listings[3].phone.region = "Jalisco"
+  listings[2].phone.condition = :worn
+  limit = each(0, 3, 99)
+  :suggested(found) =
+    in_pesos(listings).appraise(galaxy(), limit) else panic("no range was offered")
+  expected: List<(Int, Strength)> = [(2, 1), (1, 1), (4, 0.8), (3, 0.6), (5, 0.5)]
+  expect found.strongest.map(one => (Int(one.id), one.weight)) == expected.first_items(limit)
+}
+
+test "fresh prices count for more than old ones" {
+  var listings = offers([4000, 4000, 4000, 5000, 5000, 5000])
+  expect suggestion(listings).range.price == 4470
+  for edit older in listings[..3] { older.posted = days_ago(60) }
+
+  // The weighted mean is 4782, but with a fifth of the weight, the old prices are pulled in too.
+  expect suggestion(listings).range.price == 4940
+}
+
+test "a market needs today's rate for its own currency" {
+  failure = NoRate { currency: "MXN", date: today }
+  expect Market.new(honest(), Rates.new("USD", []), "MXN", today) fails NoRate {
+    currency: "MXN",
+    ..,
+  }
+
+  expect "{failure}" == "there's no recent rate for MXN on 2027-01-08"
+}

@@ -1,0 +1,82 @@
+// Prepares a day's listings once, so that each appraisal only has to scan one family.
+
+import time { Date }
+import ./appraisal { Appraisal, Counts }
+import ./levels
+import ./listing { Listing, ListingId, Phone }
+import ./money { Currency, Rates }
+import ./names { Names, Profile }
+import ./policy { Policy }
+import ./reposts
+import ./screening { Reason, Target, Usable }
+import ./shelf { Item, Offer, Shelf }
+
+// A snapshot of the listings on one day, with their prices adjusted to one currency.
+pub type Market {
+  names: Names,
+  shelves: Map<u32, Shelf>,  // By family.
+  policy: Policy,
+  pub readonly set_aside: List<SetAside>,  // In the order they were given.
+}
+
+// A listing that no appraisal will use.
+pub data SetAside { id: ListingId, reason: Reason }
+
+// Without today's rate for the market's own currency, no price can be adjusted.
+pub data NoRate { currency: Currency, date: Date }
+
+NoRate is Shown {
+  fn text(self) -> Text { "there's no recent rate for {@currency} on {@date}" }
+}
+
+pub fn Market.new(
+  listings: [Listing],
+  rates: Rates,
+  currency: Currency,
+  today: Date,
+  policy: Policy = Policy {},
+) -> Market fails NoRate {
+  rate = rates.on(currency, today) else fail NoRate { currency, date: today }
+  target = Target { today, rate }
+
+  var names = Names.new()
+  profiles = listings.map(listing => names.add(listing.phone))
+  var verdicts = listings.map(listing => screening.screen(listing, rates, target, policy))
+  reposts.set_aside(listings, profiles, edit verdicts)
+
+  var families = Map<u32, List<Item>>(), set_aside = List<SetAside>()
+  for at, listing in listings {
+    profile = profiles[at]
+    match verdicts[at] {
+      :usable(usable) =>
+        families.get_or_insert(profile.family, []).push(item(listing, profile, usable, policy))
+      :set_aside(reason) => set_aside.push(SetAside { id: listing.id, reason })
+    }
+  }
+
+  var shelves = Map<u32, Shelf>()
+  for family, items in take families { shelves[family] = Shelf.new(items) }
+  Market { names, shelves, policy, set_aside }
+}
+
+// Suggests a price for a phone, and lists up to `max_strongest` of the comparables that it used.
+pub fn Market.appraise(self, phone: Phone, max_strongest: Size = 5) -> Appraisal {
+  claim if result is :suggested(suggestion) { suggestion.counts.used >= @policy.min_sellers }
+
+  wanted = @names.find(phone)
+  family = @shelves.get(wanted.family) else return :too_few_sellers(Counts {})
+  appraisal.appraise(family, wanted, @policy.min_sellers, max_strongest)
+}
+
+fn item(listing: Listing, profile: Profile, usable: Usable, policy: Policy) -> Item {
+  offer = Offer {
+    id: listing.id,
+    seller: listing.seller,
+    adjusted_price: usable.adjusted_price,
+    level: levels.level_of(usable.adjusted_price),
+    is_doubtful: usable.is_doubtful,
+    freshness: policy.freshness(usable.age_days),
+  }
+
+  Item { profile, is_older: usable.age_days > policy.fresh_days, offer }
+}
