@@ -1,0 +1,237 @@
+// The plain version: the README's rules, done slowly and obviously. It shares only types with the
+// package, and has no vectors, columns or indexes.
+
+import fairprice {
+  Amount, Appraisal, Comparable, Condition, Counts, Listing, Phone, PriceRange, Ratio, Reason,
+  Scope, SetAside, Strength, Suggestion,
+}
+import text_search
+import time { Date }
+import unicode
+import ./sample { Sample }
+
+pub data Market { items: List<Item>, set_aside: List<SetAside> }
+
+pub data Item { listing: Listing, adjusted_price: Amount, age_days: Int }
+
+pub fn market(given: Sample) -> Market {
+  listings = given.listings.map(listing => Listing { ..listing, phone: folded(listing.phone) })
+  var reasons = listings.map(listing => fault(listing, given))
+  for group in same_items(listings) {
+    var usable = group.filter(at => reasons[at] is none)
+    usable.sort_by(at => (listings[at].posted, Int(listings[at].id), at))
+    _ = usable.pop()
+    for at in usable { reasons[at] = :repost }
+  }
+
+  var made = Market { items: [], set_aside: [] }
+  for at, listing in listings {
+    if reasons[at] is some(reason) {
+      made.set_aside.push(SetAside { id: listing.id, reason })
+    } else {
+      adjusted_price = adjusted(listing, given) else panic("it has no fault")
+      age_days = time.days_between(listing.posted, given.today)
+      made.items.push(Item { listing, adjusted_price, age_days })
+    }
+  }
+
+  made
+}
+
+fn folded(phone: Phone) -> Phone {
+  Phone {
+    ..phone,
+    family: fold(phone.family),
+    model: fold(phone.model),
+    region: fold(phone.region),
+  }
+}
+
+fn fold(name: Str) -> Text { text_search.fold(unicode.trim(name)) }
+
+fn fault(listing: Listing, given: Sample) -> Reason? {
+  if listing.posted > given.today { return :future_dated }
+  if time.days_between(listing.posted, given.today) > given.policy.max_age_days { return :stale }
+  if is_placeholder(listing.price) { return :placeholder }
+  if rate(listing.currency, listing.posted, given) is none { return :no_rate }
+  if adjusted(listing, given) is some(price) and price > 0 { none } else { :out_of_range }
+}
+
+const counting = "12345678901234567890"
+
+fn is_placeholder(price: Amount) -> Bool {
+  digits = "{price.units / 100}"
+  price < 2
+    or (digits.size >= 4 and (digits == "1".repeat(digits.size) or counting.starts_with(digits)))
+}
+
+fn is_doubtful(price: Amount) -> Bool {
+  digits = "{price.units / 100}"
+  digits == "123" or (digits.size >= 3 and digits.bytes.all(digit => digit == digits[0]))
+}
+
+fn rate(currency: Str, date: Date, given: Sample) -> Ratio? {
+  if currency == given.base { return 1 }
+  recent = given.rates.filter(
+    one => one.currency == currency and 0 <= time.days_between(one.date, date) <= 7
+  )
+  recent.max_by(one => one.date)?.per_base
+}
+
+fn adjusted(listing: Listing, given: Sample) -> Amount? {
+  then = try rate(listing.currency, listing.posted, given)
+  now = try rate(given.currency, given.today, given)
+  Amount.units(try listing.price.units.mul_div(now.units, then.units, :half_even))
+}
+
+// Groups the listings' positions by item.
+fn same_items(listings: [Listing]) -> List<List<Int>> {
+  var groups = List<List<Int>>()
+  for at, listing in listings {
+    var merged: List<Int> = [at], others = List<List<Int>>()
+    for group in take groups {
+      if group.any(other => is_repost(listing, listings[other])) {
+        merged.extend(group)
+      } else {
+        others.push(group)
+      }
+    }
+
+    others.push(merged)
+    groups = others
+  }
+
+  groups
+}
+
+fn is_repost(a: Listing, b: Listing) -> Bool {
+  if a.id == b.id or (a.fingerprint == b.fingerprint and not a.fingerprint.is_blank()) {
+    return true
+  }
+
+  a.seller == b.seller
+    and a.phone.family == b.phone.family
+    and a.phone.model == b.phone.model
+    and a.phone.storage_gb == b.phone.storage_gb
+}
+
+data Weighted { item: Item, weight: Int, level: Int }
+
+pub fn Market.appraise(self, phone: Phone, given: Sample, max_strongest: Size = 5) -> Appraisal {
+  wanted = folded(phone)
+  var counts = Counts {}
+  for scope in Scope.all {
+    found = @items.filter(
+      item => narrowest_scope(item, wanted, given) is some(needed) and Int(needed) <= Int(scope)
+    )
+    var ranked = found.map(item => Weighted {
+      item,
+      weight: weight(item, wanted, given),
+      level: level(item.adjusted_price),
+    })
+
+    ranked.sort_by(one => (one.weight, Int(one.item.listing.id)))
+    ranked.reverse()
+
+    var sellers = Set<Int>()
+    ranked.retain(one => sellers.add(Int(one.item.listing.seller)))
+    used = believed(ranked)
+    counts = Counts { items: found.size, sellers: sellers.size, used: used.size }
+    if used.size >= given.policy.min_sellers {
+      strongest = used.first_items(max_strongest).map(comparable)
+      return :suggested(Suggestion { range: range(used, ranked), scope, counts, strongest })
+    }
+  }
+
+  :too_few_sellers(counts)
+}
+
+fn narrowest_scope(item: Item, wanted: Phone, given: Sample) -> Scope? {
+  phone = item.listing.phone
+  if phone.family != wanted.family or not are_near(phone.condition, wanted.condition) {
+    return none
+  }
+
+  if phone.storage_gb > 2 * Int(wanted.storage_gb)
+      or wanted.storage_gb > 2 * Int(phone.storage_gb) {
+    return none
+  }
+
+  if phone.model != wanted.model { return :related_models }
+  if phone.storage_gb != wanted.storage_gb { return :near_storage }
+  if phone.condition != wanted.condition { return :near_condition }
+  if phone.region != wanted.region { return :other_regions }
+  if item.age_days > given.policy.fresh_days { :older } else { :exact }
+}
+
+fn are_near(a: Condition, b: Condition) -> Bool {
+  a == b or (a != :for_parts and b != :for_parts and (a == :good or b == :good))
+}
+
+fn weight(item: Item, wanted: Phone, given: Sample) -> Int {
+  phone = item.listing.phone
+  var percent = 100
+  if phone.region != wanted.region { percent = percent * 80 / 100 }
+  if phone.condition != wanted.condition { percent = percent * 60 / 100 }
+  if phone.storage_gb != wanted.storage_gb { percent = percent * 50 / 100 }
+  if phone.model != wanted.model { percent = percent * 30 / 100 }
+  halvings = F64(item.age_days) / F64(given.policy.half_life_days)
+  percent * max(nearest(100.0 * (-halvings).exp2()), 1)
+}
+
+fn comparable(one: Weighted) -> Comparable {
+  Listing { id, seller, .. } = one.item.listing
+  Comparable {
+    id,
+    seller,
+    adjusted_price: one.item.adjusted_price,
+    weight: Strength.units(one.weight),
+  }
+}
+
+fn level(price: Amount) -> Int { nearest(1024.0 * F64(price.units).log2()) }
+
+fn nearest(x: F64) -> Int { x.round().to_int() else panic("it's a small number") }
+
+fn lower_median(values: [Int]) -> Int { values.sorted()[(values.size - 1) / 2] }
+
+fn median_and_deviation(prices: [Weighted]) -> (Int, Int)? {
+  levels = prices.filter(one => not is_doubtful(one.item.listing.price)).map(one => one.level)
+  if levels.is_empty() { return none }
+  median = lower_median(levels)
+  (median, lower_median(levels.map(one => (one - median).abs())))
+}
+
+fn believed(prices: [Weighted]) -> List<Weighted> {
+  (median, deviation) = median_and_deviation(prices) else return []
+  reach =
+    (deviation * 9 / 2).clamp(nearest(1024.0 * F64(1.5).log2()), nearest(1024.0 * F64(3).log2()))
+  prices.filter(one => (one.level - median).abs() <= reach)
+}
+
+fn range(used: [Weighted], all: [Weighted]) -> PriceRange {
+  (median, deviation) = median_and_deviation(all) else panic("some price was believed")
+  var center = median, spread = max(deviation * 3 / 2, 44)
+  total = F64(used.sum(one => one.weight))
+  for _ in 0..50 {
+    limit = spread * 3 / 2
+    pulled = used.map(one => (one.weight, (one.level - center).clamp(-limit, limit)))
+    center += nearest(F64(pulled.sum(((w, d)) => w * d)) / total)
+    spread = max(nearest(1.134 * (F64(pulled.sum(((w, d)) => w * d * d)) / total).sqrt()), 44)
+  }
+
+  prices = used.map(one => one.item.adjusted_price.units).sorted()
+  PriceRange {
+    low: rounded_price(center - spread, prices),
+    price: rounded_price(center, prices),
+    high: rounded_price(center + spread, prices),
+  }
+}
+
+fn rounded_price(at_level: Int, sorted_cents: [Int]) -> Amount {
+  cents = (F64(at_level) / 1024.0).exp2()
+  var step = 1.0
+  while cents / step >= 1000.0 { step *= 10.0 }
+  rounded = (cents / step).round() * step
+  Amount.units(rounded.to_int_clamped(sorted_cents[0], sorted_cents[sorted_cents.size - 1]))
+}

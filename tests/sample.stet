@@ -1,0 +1,93 @@
+// Makes up an Argentine classifieds site, with its jokes, reposts, dollars and falling peso.
+
+import fairprice {
+  Amount, Condition, Currency, Listing, ListingId, Market, Phone, Policy, Rate, Rates, Ratio,
+  SellerId,
+}
+import random { Rng }
+import time { Date }
+
+// Everything that a Market is made from.
+pub data Sample {
+  listings: List<Listing>,
+  rates: List<Rate>,
+  base: Currency = "USD",
+  currency: Currency = "ARS",
+  today: Date = days_ago(0),
+  policy: Policy = Policy {},
+}
+
+pub fn Sample.market(self) -> Market {
+  Market.new(@listings, Rates.new(@base, @rates), @currency, @today, @policy)
+}
+
+pub fn Sample.random(edit rng: Rng, size: Size, families: Int) -> Sample {
+  var listings = List<Listing>()
+  for id in 0..size {
+    var listing = any_listing(edit rng, id, size, families)
+    if id > 0 and rng.chance(0.2) { make_repost(edit listing, listings[rng.below(id)], edit rng) }
+    listings.push(listing)
+  }
+
+  // There are no rates at weekends, or during one gap that's too long to bridge.
+  var rates = List<Rate>()
+  for age in 0..120 {
+    if age % 7 >= 5 or 70 <= age < 80 { continue }
+    rates.push(Rate {
+      currency: "ARS",
+      date: days_ago(age),
+      per_base: Ratio(pesos_per_dollar(age)),
+    })
+  }
+
+  Sample { listings, rates }
+}
+
+pub fn any_phone(edit rng: Rng, families: Int) -> Phone {
+  Phone {
+    family: "Family {rng.below(families)}",
+    model: pick(edit rng, ["Base", "base ", "BASE", "Pro"]),
+    storage_gb: pick(edit rng, [u16(64), 128, 128, 128, 256]),
+    condition: pick(edit rng, [Condition.for_parts, :worn, :good, :good, :good, :like_new]),
+    region: pick(edit rng, ["Córdoba", "cordoba", "CORDOBA", "Salta"]),
+  }
+}
+
+fn any_listing(edit rng: Rng, id: Int, sellers: Int, families: Int) -> Listing {
+  age = rng.below(pick(edit rng, [3, 40, 100])) - Int(rng.chance(0.05))
+  dollars = (300.0 * (0.2 * rng.normal()).exp()).to_int() else panic("it's a few hundred")
+  currency = if rng.chance(0.03) { "UYU" } else { pick(edit rng, ["ARS", "ARS", "USD"]) }
+  honest = Amount(if currency == "ARS" { dollars * pesos_per_dollar(age) } else { dollars })
+  Listing {
+    id: ListingId(id),
+    seller: SellerId(rng.below(sellers)),
+    phone: any_phone(edit rng, families),
+    price: if rng.chance(0.15) { pick(edit rng, jokes) } else { honest },
+    currency,
+    posted: days_ago(age),
+    fingerprint: if rng.chance(0.3) { "imei-{id}" } else { "" },
+  }
+}
+
+const jokes: List<Amount> = [
+  -1, 0, 1, 5, 123, 333, 999, 1111, 12_345, 444_444, 999_999_999, 90_000_000_000_000_000,
+]
+
+fn make_repost(edit listing: Listing, original: Listing, edit rng: Rng) {
+  match rng.below(4) {
+    0 => listing.id = original.id
+    1 => listing.fingerprint = original.fingerprint
+    else => {
+      listing.seller = original.seller
+      listing.phone = Phone { ..original.phone, region: listing.phone.region }
+    }
+  }
+}
+
+fn pesos_per_dollar(age_days: Int) -> Int { 1500 - 2 * age_days }
+
+fn days_ago(days: Int) -> Date {
+  Date { year: 2027, month: 1, day: 8 }.plus_days(-days) else panic("that's a date")
+}
+
+fn pick<T: Copy>(edit rng: Rng, choices: [T]) -> T { choices[rng.below(choices.size)] }
