@@ -1,0 +1,75 @@
+// What must never happen to a seller, tested without the plain version's help.
+
+import fairprice { Amount, Appraisal, Counts, Listing, ListingId, Market, Rates, SellerId }
+import random
+import ./fixtures { days_ago, galaxy, offer, today }
+import ./sample { Sample }
+
+fn appraisal(listings: [Listing]) -> Appraisal {
+  Market.new(listings, Rates.new("MXN", []), "MXN", today).appraise(galaxy())
+}
+
+fn honest(count: Size) -> List<Listing> {
+  List.filled_by(count, id => offer(id, Amount(4600 + 200 * id)))
+}
+
+test "two absurd prices don't move the range, even if they're the only fresh ones" {
+  older = honest(5).map(listing => Listing { ..listing, posted: days_ago(85) })
+  jokes = [offer(10, each(0, 20, 1234, 99_999, 1_000_000)), offer(11, each(20, 1_000_000))]
+  :suggested(before) = appraisal(older) else panic("five sellers are enough")
+  :suggested(after) = appraisal(older + jokes) else panic("the jokes took the range away")
+  expect after.range == before.range and after.strongest == before.strongest
+}
+
+test "jokes don't make up the number of sellers" {
+  expect appraisal(honest(4) + [offer(10, each(1, 20, 1234, 99_999, 1_000_000))])
+    is :too_few_sellers(_)
+}
+
+test "a crowd that asks 999,999 is ignored, but 5,555 among its neighbors is a price" {
+  crowd = List.filled_by(30, at => offer(100 + at, 999_999))
+  expect appraisal(crowd) == :too_few_sellers(Counts { items: 30, sellers: 30, used: 0 })
+  :suggested(found) =
+    appraisal(honest(4) + crowd + [offer(9, 5555)]) else panic("5,555 wasn't used")
+  expect found.counts.used == 5 and found.range.high <= 5555
+}
+
+test "one seller can't pass for many by varying the storage size" {
+  var flood = honest(20)
+  for at, edit listing in flood {
+    listing.seller = SellerId(1)
+    listing.phone.storage_gb = u16(128 + at)
+  }
+
+  expect appraisal(flood) == :too_few_sellers(Counts { items: 20, sellers: 1, used: 1 })
+}
+
+test "one phone can't pass for many by using other accounts" {
+  flood = honest(20).map(listing => Listing { ..listing, fingerprint: "imei" })
+  expect appraisal(flood) == :too_few_sellers(Counts { items: 1, sellers: 1, used: 1 })
+}
+
+test "a range lies within the prices of at least five different sellers" (seed: u32, size: u8) {
+  var rng = random.new(seed)
+  given = Sample.random(edit rng, size, 1)
+  :suggested(found) = given.market().appraise(sample.any_phone(edit rng, 1), size) else return
+  used = found.strongest
+  expect used.size == found.counts.used and used.size >= 5
+  expect Set.of(used.map(one => one.seller)).size == used.size
+  expect used.any(one => one.adjusted_price <= found.range.low)
+  expect used.any(one => one.adjusted_price >= found.range.high)
+}
+
+test "reposting and reordering change no answer" (seed: u32, size: u8) {
+  var rng = random.new(seed)
+  var given = Sample.random(edit rng, size, 1)
+  for at, edit listing in given.listings { listing.id = ListingId(at) }
+  phone = sample.any_phone(edit rng, 1)
+  before = given.market().appraise(phone)
+
+  // The copies have lower ids, so the originals still stand for their items.
+  copies = given.listings.map(listing => Listing { ..listing, id: listing.id - 1000 })
+  given.listings.append(copies)
+  rng.shuffle(edit given.listings)
+  expect given.market().appraise(phone) == before
+}
