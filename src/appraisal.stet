@@ -1,14 +1,14 @@
 // Broadens a search until enough sellers support a range, and works out that range.
 
 import ./estimate { Estimate }
-import ./fence { Fence, Offset }
+import ./fence { Fence }
 import ./levels
 import ./listing { ListingId, SellerId }
 import ./money { Amount }
 import ./names { Profile }
 import ./policy { Positive }
 import ./scope { Scope }
-import ./shelf { Offer, Shelf, Vote, is_stronger }
+import ./shelf { Matches, Offer, Shelf, is_stronger }
 
 // A refusal has the counts of the broadest scope.
 pub type Appraisal = suggested(Suggestion) | too_few_sellers(Counts)
@@ -46,13 +46,13 @@ pub fn appraise(
   differences = shelf.compare(wanted)
   var counts = Counts {}
   for scope in Scope.all {
-    matches = shelf.matches(differences, scope)
-    counts = Counts { items: matches.item_count, sellers: matches.votes.size }
-    evidence = Evidence.among(matches.votes, shelf.offers) else continue
+    Matches { item_count, votes } = shelf.matches(differences, scope)
+    counts = Counts { items: item_count, sellers: votes.size }
+    evidence = Evidence.among(votes) else continue
     counts.used = evidence.votes.size
     if counts.used >= min_sellers {
-      range = evidence.range(shelf.offers)
-      strongest = evidence.strongest(shelf.offers, max_strongest)
+      range = evidence.range()
+      strongest = evidence.strongest(max_strongest)
       return :suggested(Suggestion { range, scope, counts, strongest })
     }
   }
@@ -60,41 +60,33 @@ pub fn appraise(
   :too_few_sellers(counts)
 }
 
-// The votes whose prices are believed, and each one's offset from the fence's median.
-type Evidence { fence: Fence, votes: List<Vote> = [], offsets: List<Offset> = [] }
+// The votes whose prices are believed, which are those inside the fence.
+type Evidence { fence: Fence, votes: List<Offer> }
 
 // Only ordinary prices place the fence, so doubtful ones can't vouch for each other, however many
 // there are. Returns none if there's no ordinary price.
-fn Evidence.among(votes: [Vote], offers: [Offer]) -> Evidence? {
-  ordinary = votes.filter_map(vote => {
-    offer = offers[vote.row]
-    if offer.is_doubtful { none } else { some(offer.level) }
-  })
-
+fn Evidence.among(take votes: List<Offer>) -> Evidence? {
+  ordinary = votes.filter_map(vote => if vote.is_doubtful { none } else { some(vote.level) })
   if ordinary.is_empty() { return none }
 
-  var evidence = Evidence { fence: Fence.around(ordinary) }
-  for vote in votes {
-    offset = evidence.fence.offset_of(offers[vote.row].level) else continue
-    evidence.votes.push(vote)
-    evidence.offsets.push(offset)
-  }
-
-  evidence
+  fence = Fence.around(ordinary)
+  votes.retain(vote => fence.offset_of(vote.level) is not none)
+  Evidence { fence, votes }
 }
 
-fn Evidence.range(self, offers: [Offer]) -> PriceRange {
+fn Evidence.range(self) -> PriceRange {
   require not @votes.is_empty()
   claim result.low <= result.price <= result.high
-  claim any vote in @votes { offers[vote.row].adjusted_price <= result.low }
-  claim any vote in @votes { offers[vote.row].adjusted_price >= result.high }
+  claim any vote in @votes { vote.adjusted_price <= result.low }
+  claim any vote in @votes { vote.adjusted_price >= result.high }
 
-  prices = @votes.map(vote => offers[vote.row].adjusted_price)
+  prices = @votes.map(vote => vote.adjusted_price)
   lowest = prices.min() else never
   highest = prices.max() else never
 
+  offsets = @votes.map(vote => @fence.offset_of(vote.level) else panic("it's inside the fence"))
   Estimate { center, spread } =
-    Estimate.of(@offsets, @votes.map(vote => vote.weight), @fence.deviation)
+    Estimate.of(offsets, @votes.map(vote => vote.weight), @fence.deviation)
   level = Int(@fence.median) + center
   price = levels.price_near(level, lowest, highest)
   PriceRange {
@@ -104,20 +96,20 @@ fn Evidence.range(self, offers: [Offer]) -> PriceRange {
   }
 }
 
-fn Evidence.strongest(self, offers: [Offer], limit: Size) -> List<Comparable> {
-  var kept = Heap<Vote>()  // The weakest is first.
+fn Evidence.strongest(self, limit: Size) -> List<Comparable> {
+  var kept = Heap<Offer>()  // The weakest is first.
   for vote in @votes {
     if kept.size < limit {
-      kept.push(vote, (a, b) => is_stronger(b, a, offers))
-    } else if kept.peek() is some(weakest) and is_stronger(vote, weakest, offers) {
-      kept.replace_first(vote, (a, b) => is_stronger(b, a, offers))
+      kept.push(vote, (a, b) => is_stronger(b, a))
+    } else if kept.peek() is some(weakest) and is_stronger(vote, weakest) {
+      kept.replace_first(vote, (a, b) => is_stronger(b, a))
     }
   }
 
   var ranked = kept.into_list()
-  ranked.sort_with((a, b) => is_stronger(a, b, offers))
+  ranked.sort_with(is_stronger)
   ranked.map(vote => {
-    Offer { id, seller, adjusted_price, .. } = offers[vote.row]
+    Offer { id, seller, adjusted_price, .. } = vote
     Comparable { id, seller, adjusted_price, weight: Strength.units(vote.weight) }
   })
 }

@@ -75,7 +75,7 @@ fn item(listing: Listing, profile: Profile, usable: Usable, policy: Policy) -> I
     adjusted_price: usable.adjusted_price,
     level: levels.level_of(usable.adjusted_price),
     is_doubtful: usable.is_doubtful,
-    freshness: policy.freshness(usable.age_days),
+    weight: 100 * i16(policy.freshness(usable.age_days)),
   }
 
   Item { profile, is_older: usable.age_days > policy.fresh_days, offer }

@@ -14,14 +14,14 @@ pub data Offer {
   adjusted_price: Amount,
   level: Level,
   is_doubtful: Bool,
-  freshness: u8,  // In percent.
+  weight: Weight,  // On a shelf, this depends only on its age.
 }
 
 pub data Item { profile: Profile, is_older: Bool, offer: Offer }
 
 // The rows are in order of seller, so a search can tell sellers apart without a hash table.
 pub type Shelf {
-  pub readonly offers: List<Offer>,
+  offers: List<Offer>,
   models: List<u32>,
   regions: List<u32>,
   storage_gb: List<u16>,
@@ -69,35 +69,36 @@ pub simd fn Shelf.compare(self, wanted: Profile) -> List<Differences> {
   padded
 }
 
-// The listing that speaks for a seller.
-pub data Vote { row: u32, weight: Weight }
-
-pub data Matches { item_count: Size = 0, votes: List<Vote> = [] }
+// A seller's vote is their strongest offer, with its weight lowered by how it differs.
+pub data Matches { item_count: Size, votes: List<Offer> }
 
 // Finds the items in a scope, and gives each seller one vote, so that nobody can flood the result.
 pub simd fn Shelf.matches(self, differences: [Differences], reach: Scope) -> Matches {
   require differences.size == @offers.size.round_up(lanes)
+  tested claim every at in 1..result.votes.size {
+    result.votes[at - 1].seller < result.votes[at].seller
+  }
 
   limit = bound(reach)
-  var found = Matches {}
+  var votes = List<Offer>(), item_count = 0
   for start in 0..differences.size by lanes {
     block = differences[start..start + lanes]
     var mask = masks.bitmask_x64(lane => block[lane] < limit)
-    found.item_count += mask.count_ones()
+    item_count += mask.count_ones()
     while mask != 0 {
       row = start + masks.first_set_bit(mask)
-      weight = i16(similarity[differences[row]]) * i16(@offers[row].freshness)
-      @cast(edit found.votes, Vote { row: u32(row), weight })
+      weight = Int(@offers[row].weight) * similarity[differences[row]] / 100
+      cast(edit votes, Offer { ..@offers[row], weight: i16(weight) })
       mask = masks.clear_first_set_bit(mask)
     }
   }
 
-  found
+  Matches { item_count, votes }
 }
 
-inline fn Shelf.cast(self, edit votes: List<Vote>, vote: Vote) {
-  if edit votes.last() is some(last) and @offers[last.row].seller == @offers[vote.row].seller {
-    if is_stronger(vote, last, @offers) { last = vote }
+inline fn cast(edit votes: List<Offer>, vote: Offer) {
+  if edit votes.last() is some(last) and last.seller == vote.seller {
+    if is_stronger(vote, last) { last = vote }
     return
   }
 
@@ -105,6 +106,4 @@ inline fn Shelf.cast(self, edit votes: List<Vote>, vote: Vote) {
 }
 
 // Ties go to the higher id, so that the order of the listings doesn't matter.
-pub inline fn is_stronger(a: Vote, b: Vote, offers: [Offer]) -> Bool {
-  if a.weight == b.weight { offers[a.row].id > offers[b.row].id } else { a.weight > b.weight }
-}
+pub inline fn is_stronger(a: Offer, b: Offer) -> Bool { (a.weight, a.id) > (b.weight, b.id) }

@@ -7,7 +7,7 @@ fn item(id: Int, seller: Int, profile: Profile, freshness: u8 = 100) -> Item {
     adjusted_price: 1,
     level: 0,
     is_doubtful: false,
-    freshness,
+    weight: 100 * i16(freshness),
   }
 
   Item { profile, is_older: freshness < 50, offer }
@@ -17,7 +17,7 @@ fn item(id: Int, seller: Int, profile: Profile, freshness: u8 = 100) -> Item {
 fn search(items: [Item], reach: Scope, profile: Profile = wanted) -> (Int, List<(Int, Int)>) {
   shelf = Shelf.new(copy items)
   found = shelf.matches(shelf.compare(profile), reach)
-  (found.item_count, found.votes.map(vote => (Int(shelf.offers[vote.row].id), Int(vote.weight))))
+  (found.item_count, found.votes.map(vote => (Int(vote.id), Int(vote.weight))))
 }
 
 test "each difference needs its own scope, and lowers the weight" {
