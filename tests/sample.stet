@@ -45,6 +45,7 @@ pub fn Sample.random(edit rng: Rng, size: Size, families: Int) -> Sample {
 
 pub fn any_phone(edit rng: Rng, families: Int) -> Phone {
   Phone {
+    // allow(slow-guard): a name is a few bytes.
     family: "Family {rng.below(families)}",
     model: pick(edit rng, ["Base", "base ", "BASE", "Pro"]),
     storage_gb: pick(edit rng, [u16(64), 128, 128, 128, 256]),
@@ -63,6 +64,7 @@ fn any_listing(edit rng: Rng, id: Int, sellers: Int, families: Int) -> Listing {
     seller: SellerId(rng.below(sellers)),
     phone: any_phone(edit rng, families),
     price: if rng.chance(0.15) { pick(edit rng, jokes) } else { honest },
+    // allow(slow-guard): a currency is three bytes.
     currency,
     posted: days_ago(age),
     fingerprint: if rng.chance(0.3) { "imei-{id}" } else { "" },
