@@ -46,13 +46,9 @@ pub fn Shelf.new(take items: List<Item>) -> Shelf {
   }
 }
 
-const lanes = 64
-
-// Returns how each row differs from `wanted`, which serves every scope. It's padded to whole
-// vectors.
+// Returns how each row differs from `wanted`, which serves every scope.
 pub simd fn Shelf.compare(self, wanted: Profile) -> List<Differences> {
-  var padded = List.filled(@offers.size.round_up(lanes), incomparable)
-  edit differences = padded[..@offers.size]
+  var differences = List.filled(@offers.size, incomparable)
   for row in 0..@offers.size {
     grade_gap = max(@grades[row], wanted.grade) - min(@grades[row], wanted.grade)
     less_storage = min(@storage_gb[row], wanted.storage_gb)
@@ -66,7 +62,7 @@ pub simd fn Shelf.compare(self, wanted: Profile) -> List<Differences> {
       | flag(:related_models, @models[row] != wanted.model)
   }
 
-  padded
+  differences
 }
 
 // A seller's vote is their strongest offer, with its weight lowered by how it differs.
@@ -74,7 +70,7 @@ pub data Matches { item_count: Size, votes: List<Offer> }
 
 // Finds the items in a scope, and gives each seller one vote, so that nobody can flood the result.
 pub simd fn Shelf.matches(self, differences: [Differences], reach: Scope) -> Matches {
-  require differences.size == @offers.size.round_up(lanes)
+  require differences.size == @offers.size
   tested claim every at in 1..result.votes.size {
     result.votes[at - 1].seller < result.votes[at].seller
   }
@@ -82,8 +78,7 @@ pub simd fn Shelf.matches(self, differences: [Differences], reach: Scope) -> Mat
   limit = bound(reach)
   var votes = List<Offer>(), item_count = 0
   for start in 0..differences.size by lanes {
-    block = differences[start..start + lanes]
-    var mask = masks.bitmask_x64(lane => block[lane] < limit)
+    var mask = mask_below(differences[start..], limit)
     item_count += mask.count_ones()
     while mask != 0 {
       row = start + masks.first_set_bit(mask)
@@ -94,6 +89,17 @@ pub simd fn Shelf.matches(self, differences: [Differences], reach: Scope) -> Mat
   }
 
   Matches { item_count, votes }
+}
+
+const lanes = 64
+
+// Returns a bit for each of the first `lanes` rows, which is set if the row is below `limit`.
+inline fn mask_below(rows: [Differences], limit: Differences) -> u64 {
+  if rows.size >= lanes { return masks.bitmask_x64(lane => rows[lane] < limit) }
+
+  var mask: u64 = 0
+  for lane, row in rows { mask |= u64(row < limit) << lane }
+  mask
 }
 
 inline fn cast(edit votes: List<Offer>, vote: Offer) {
