@@ -16,3 +16,14 @@ SPEC.md is a brief, so these were decided without the owner.
 5. A price is never used without a rate for its date, or when its advertisement is stale.
 6. A few joke prices can't drag my suggestion away from the honest ones.
 7. The search is broadened no further than it has to be.
+
+## Other rules
+- When listings tie in date or weight, the higher id wins. Of two copies with one id and date, the later in the input wins.
+- A listing that's set aside still links the reposts that it connects, and links carry through any number of listings.
+- Families, models and regions match whatever their case, accents and outer spaces. Fingerprints have to match exactly, and a blank one matches nothing.
+- A price's pattern is judged as it was typed, before it's converted, and without its cents.
+- If every price is doubtful, there's no range, even if many sellers ask 9,999.
+- If a seller's heaviest listing is outside the fence, their others in that scope don't replace it.
+- The fence ignores weights, and with an even number of prices it's centered on the lower of the middle two.
+- Age never takes a weight below 1% of what it was.
+- A refusal reports the counts of the broadest scope.
