@@ -1,0 +1,67 @@
+// Times three days of a national site's job: prepare a market, read what was set aside, and
+// appraise phones one at a time. Its arguments are the numbers of listings and of phones.
+
+import fairprice { Appraisal, Market, Rates }
+import random
+import time { Date }
+import /tests/national { Site }
+
+const first_day = Date { year: 2027, month: 1, day: 8 }
+
+fn main() -> u8 {
+  [some(size), some(phone_count)] = Env.args().map(arg => arg.to_int()) else return usage()
+  if size < 0 or phone_count < 0 { return usage() }
+
+  var rng = random.new(1)
+  site = Site.new(edit rng, 150)
+  for today in [0, 1, 2].filter_map(days => first_day.plus_days(days)) {
+    given = site.day(edit rng, today, size)
+    phones = List.filled_by(phone_count, _ => site.phone_to_appraise(edit rng))
+
+    start = Clock.monotonic()
+    market = Market.new(given.listings, Rates.new("USD", given.rates), "ARS", today)
+    var digest: u64 = 0
+    for one in market.set_aside { digest = mixed(digest, Int(one.id) * 8 + Int(one.reason)) }
+    prepared = Clock.monotonic()
+    for phone in phones { digest = digest *% 31 +% digest_of(market.appraise(phone)) }
+    end = Clock.monotonic()
+
+    Console.print("{today}: {market.set_aside.size} set aside, and the answers' digest is {digest}")
+    Log.line("prepared in {prepared - start}, and appraised in {end - prepared}")
+  }
+
+  0
+}
+
+// Covers every part of an answer, so that two builds can be compared.
+fn digest_of(appraisal: Appraisal) -> u64 {
+  match appraisal {
+    :too_few_sellers(counts) => combined([counts.items, counts.sellers, counts.used])
+    :suggested(found) => {
+      var digest = combined([
+        found.range.low.units,
+        found.range.price.units,
+        found.range.high.units,
+      ]) ^ combined([found.counts.items, found.counts.sellers, found.counts.used, Int(found.scope)])
+      for one in found.strongest {
+        digest = digest *% 31
+          +% combined([Int(one.id), Int(one.seller), one.adjusted_price.units, one.weight.units])
+      }
+
+      digest
+    }
+  }
+}
+
+fn combined(numbers: [Int]) -> u64 {
+  var digest: u64 = 0
+  for number in numbers { digest = mixed(digest, number) }
+  digest
+}
+
+fn mixed(digest: u64, number: Int) -> u64 { digest *% 1_000_003 +% u64.wrap(number) }
+
+fn usage() -> u8 {
+  Log.line("usage: daily LISTINGS PHONES")
+  2
+}
