@@ -22,7 +22,13 @@ pub fn price_near(level: Int, lowest: Amount, highest: Amount) -> Amount {
   claim lowest <= result <= highest
 
   cents = (F64(level) / F64(per_doubling)).exp2()
-  step = F64(10).pow(max(cents.log10().floor() - 2.0, 0.0))
-  rounded = ((cents / step).round() * step).round()
-  Amount.units(rounded.to_int_clamped(lowest.units, highest.units))
+  decade = (level * decades_per_level) >> 40
+  step = steps[decade.clamp(2, steps.size + 1) - 2]
+  Amount.units(((cents / step).round() * step).to_int_clamped(lowest.units, highest.units))
 }
+
+// The base-10 logarithm of one level, with 40 bits after the point.
+const decades_per_level = 323_228_497
+
+// A price that needs a larger step is too large for an Amount, however it's rounded.
+const steps: List<F64> = List.filled_by(18, digits => F64(Int(10).pow(digits)))

@@ -10,31 +10,22 @@ pub fn credibility(price: Amount) -> Credibility {
   whole = price.to_int(:down)
   if whole <= 1 { return :placeholder }
 
-  match pattern(whole) {
-    none => :ordinary
-    some(:counting) | some(:repeated(1)) if whole >= 1000 => :placeholder
-    some(_) => :doubtful
+  digits = whole.ilog10() + 1
+  is_pattern = (whole == whole % 10 * ones[digits]) | (whole == counting[digits])
+  if not is_pattern or digits < 3 { return :ordinary }
+  if digits >= 4 and (whole == ones[digits] or whole == counting[digits]) {
+    :placeholder
+  } else {
+    :doubtful
   }
 }
 
-// `counting` is 123, 1234 and so on, with a 0 after the 9.
-type Pattern = repeated(Int) | counting
+// By their number of digits, these are 1, 11, 111 and so on, and 1, 12, 123, with a 0 after the 9.
+const ones = prefixes(1_111_111_111_111_111_111)
+const counting = prefixes(1_234_567_890_123_456_789)
 
-fn pattern(number: Int) -> Pattern? {
-  if number < 100 { return none }
-  if first_digit_of_run(number, 0) is some(digit) { return :repeated(digit) }
-  if first_digit_of_run(number, 1) == 1 { :counting } else { none }
-}
-
-// Returns a number's first digit, if each of the others is `step` more than the one before it.
-fn first_digit_of_run(number: Int, step: u8) -> Int? {
-  var rest = number
-  while rest >= 10 {
-    if rest % 10 != (rest / 10 + step) % 10 { return none }
-    rest /= 10
-  }
-
-  rest
+fn prefixes(longest: Int) -> List<Int> {
+  List.filled_by(20, digits => if digits == 0 { 0 } else { longest / Int(10).pow(19 - digits) })
 }
 
 test "empty prices, rows of ones and counting are placeholders" {
@@ -47,4 +38,16 @@ test "other rows of one digit, and short patterns, are doubtful" {
 
 test "the rest are ordinary" {
   expect credibility(each(2, 12, 99, 1000, 1235, 2345, 8999, 11_110, 1_200_000)) == :ordinary
+}
+
+test "patterns of every length are found, and their neighbors aren't" {
+  digits = each(4..18)
+  (text, expected) = each(
+    ("1".repeat(digits), Credibility.placeholder),
+    ("12345678901234567".first_bytes(digits), Credibility.placeholder),
+    ("8".repeat(digits), Credibility.doubtful),
+  )
+  whole = text.to_int() else panic("those are digits")
+  expect credibility(Amount(whole)) == expected
+  expect credibility(Amount(whole + each(-1, 1))) == :ordinary
 }
