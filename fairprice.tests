@@ -30,6 +30,11 @@ test "four don't, unless the policy allows it" {
   expect suggestion(four, Policy { min_sellers: 4 }).counts.used == 4
 }
 
+test "a policy may ask for more sellers than any market has" {
+  expect in_pesos(honest(), Policy { min_sellers: Int.max_value() }).appraise(galaxy())
+    == :too_few_sellers(Counts { items: 5, sellers: 5, used: 5 })
+}
+
 test "an empty market or an unknown family has no comparables" {
   expect in_pesos([]).appraise(galaxy()) == :too_few_sellers(Counts {})
   expect in_pesos(honest()).appraise(Phone { ..galaxy(), family: "Pixel" })

@@ -8,7 +8,9 @@ import ./money { Amount }
 import ./names { Profile }
 import ./policy { Positive }
 import ./scope { Scope }
-import ./shelf { Matches, Offer, Shelf, is_stronger }
+import ./search { Search }
+import ./shelf { Offer, Pick, Shelf }
+import ./votes { Votes, each_where }
 
 // A refusal has the counts of the broadest scope.
 pub type Appraisal = suggested(Suggestion) | too_few_sellers(Counts)
@@ -43,16 +45,17 @@ pub fn appraise(
   claim if result is :suggested(suggestion) { suggestion.counts.used >= min_sellers }
   claim if result is :too_few_sellers(found) { found.used < min_sellers }
 
-  differences = shelf.compare(wanted)
-  var counts = Counts {}
+  var search = Search.new(), counts = Counts {}
   for scope in Scope.all {
-    Matches { item_count, votes } = shelf.matches(differences, scope)
-    counts = Counts { items: item_count, sellers: votes.size }
-    evidence = Evidence.among(votes) else continue
-    counts.used = evidence.votes.size
+    // A scope with too few items is passed over, unless a refusal would need its counts.
+    needed = if scope is :related_models { 0 } else { max(min_sellers, counts.items + 1) }
+    items = search.gather(shelf, wanted, scope, needed) else continue
+    counts = Counts { items, sellers: search.votes.count() }
+    fence = search.votes.fence() else continue
+    counts.used = search.votes.keep_only(fence.inside())
     if counts.used >= min_sellers {
-      range = evidence.range()
-      strongest = evidence.strongest(max_strongest)
+      range = range_of(shelf, search.votes, fence)
+      strongest = strongest(shelf, search.votes, max_strongest).map(pick => comparable(shelf, pick))
       return :suggested(Suggestion { range, scope, counts, strongest })
     }
   }
@@ -60,56 +63,76 @@ pub fn appraise(
   :too_few_sellers(counts)
 }
 
-// The votes whose prices are believed, which are those inside the fence.
-type Evidence { fence: Fence, votes: List<Offer> }
+// Every vote has to be inside the fence, and there has to be one.
+pub simd fn range_of(shelf: Shelf, votes: Votes, fence: Fence) -> PriceRange {
+  tested claim result.low <= result.price <= result.high
+  tested claim any at in 0..votes.size {
+    votes.weights[at] > 0 and shelf.offers[votes.rows[at]].adjusted_price <= result.low
+  }
 
-// Only ordinary prices place the fence, so doubtful ones can't vouch for each other, however many
-// there are. Returns none if there's no ordinary price.
-fn Evidence.among(take votes: List<Offer>) -> Evidence? {
-  ordinary = votes.filter_map(vote => if vote.is_doubtful { none } else { some(vote.level) })
-  if ordinary.is_empty() { return none }
+  tested claim any at in 0..votes.size {
+    votes.weights[at] > 0 and shelf.offers[votes.rows[at]].adjusted_price >= result.high
+  }
 
-  fence = Fence.around(ordinary)
-  votes.retain(vote => fence.offset_of(vote.level) is not none)
-  Evidence { fence, votes }
+  // Levels rise with prices, so only the votes at the first and last levels need a closer look.
+  extent = votes.extent()
+  var lowest = Amount.units(Int.max_value()), highest = Amount(0)
+  each_where(
+    votes.levels,
+    0,
+    votes.size,
+    level => (level == extent.low) | (level == extent.high),
+    at => {
+      price = shelf.offers[votes.rows[at]].adjusted_price
+      (lowest, highest) = (min(lowest, price), max(highest, price))
+    },
+  )
+
+  range_around(votes.estimate(fence), lowest, highest)
 }
 
-fn Evidence.range(self) -> PriceRange {
-  require not @votes.is_empty()
-  claim result.low <= result.price <= result.high
-  claim any vote in @votes { vote.adjusted_price <= result.low }
-  claim any vote in @votes { vote.adjusted_price >= result.high }
+pub fn range_around(estimate: Estimate, lowest: Amount, highest: Amount) -> PriceRange {
+  require lowest <= highest
+  claim lowest <= result.low <= result.price <= result.high <= highest
 
-  prices = @votes.map(vote => vote.adjusted_price)
-  lowest = prices.min() else never
-  highest = prices.max() else never
-
-  offsets = @votes.map(vote => @fence.offset_of(vote.level) else panic("it's inside the fence"))
-  Estimate { center, spread } =
-    Estimate.of(offsets, @votes.map(vote => vote.weight), @fence.deviation)
-  level = Int(@fence.median) + center
+  level = Int(estimate.center)
   price = levels.price_near(level, lowest, highest)
   PriceRange {
-    low: levels.price_near(level - spread, lowest, price),
+    low: levels.price_near(level - estimate.spread, lowest, price),
     price,
-    high: levels.price_near(level + spread, price, highest),
+    high: levels.price_near(level + estimate.spread, price, highest),
   }
 }
 
-fn Evidence.strongest(self, limit: Size) -> List<Comparable> {
-  var kept = Heap<Offer>()  // The weakest is first.
-  for vote in @votes {
-    if kept.size < limit {
-      kept.push(vote, (a, b) => is_stronger(b, a))
-    } else if kept.peek() is some(weakest) and is_stronger(vote, weakest) {
-      kept.replace_first(vote, (a, b) => is_stronger(b, a))
-    }
-  }
+// Returns up to `limit` of the votes, with the strongest first.
+pub simd fn strongest(shelf: Shelf, votes: Votes, limit: Size) -> List<Pick> {
+  var picks = List<Pick>()
+  if limit == 0 { return picks }
 
-  var ranked = kept.into_list()
-  ranked.sort_with(is_stronger)
-  ranked.map(vote => {
-    Offer { id, seller, adjusted_price, .. } = vote
-    Comparable { id, seller, adjusted_price, weight: Strength.units(vote.weight) }
-  })
+  least = votes.weight_to_rank(limit)
+  each_where(
+    votes.weights,
+    0,
+    votes.size,
+    weight => weight >= least,
+    at => {
+      picks.push(Pick { row: votes.rows[at], weight: votes.weights[at] })
+
+      // Any number of votes may tie, and sorting them all would be slow.
+      if picks.size >= 2 * limit + 16 { keep_strongest(shelf, edit picks, limit) }
+    },
+  )
+
+  keep_strongest(shelf, edit picks, limit)
+  picks
+}
+
+pub fn keep_strongest(shelf: Shelf, edit picks: List<Pick>, limit: Size) {
+  picks.sort_with((a, b) => shelf.is_stronger(a, b))
+  picks.truncate(limit)
+}
+
+pub inline fn comparable(shelf: Shelf, pick: Pick) -> Comparable {
+  Offer { id, seller, adjusted_price } = shelf.offers[pick.row]
+  Comparable { id, seller, adjusted_price, weight: Strength.units(pick.weight) }
 }

@@ -1,7 +1,7 @@
 // Decides which prices are too far from the others to be believed. Each price has one vote,
 // whatever its weight, so that one fresh joke can't outvote several older honest prices.
 
-import ./levels { Level }
+import ./levels { Level, max_level }
 
 // A price within a factor of 1.5 of the median is always believed, and one beyond 3 never is.
 const min_reach = 599
@@ -10,49 +10,45 @@ pub const max_reach = 1623
 // How many levels a believed price is above the median.
 pub type Offset = i16 where -max_reach <= it <= max_reach
 
-// `deviation` is the median distance from the median.
+// A larger deviation would change nothing. By this one, both the fence's reach and the limit of an
+// estimate's first round are as large as they get.
+pub const max_deviation = 2047
+
+// `deviation` is the median distance from the median, up to `max_deviation`.
 pub data Fence { median: Level, deviation: u16 }
 
-pub fn Fence.around(prices: [Level]) -> Fence {
-  require not prices.is_empty()
+// The levels from `low` to `high`, and both of those.
+pub data Span { low: Level, high: Level }
 
-  median = median_distance(prices, 0)
-  Fence { median, deviation: median_distance(prices, median) }
+pub inline fn Span.around(center: Level, distance: Int) -> Span {
+  Span { low: u16(max(center - distance, 0)), high: u16(min(center + distance, max_level)) }
 }
 
-// Returns none for a price that's outside the fence.
-pub fn Fence.offset_of(self, price: Level) -> Offset? {
-  // If prices are normally distributed, this is three standard deviations.
-  reach = (Int(@deviation) * 9 / 2).clamp(min_reach, max_reach)
-  offset = Int(price) - Int(@median)
-  if -reach <= offset <= reach { i16(offset) } else { none }
-}
+pub inline fn Span.has(self, level: Level) -> Bool { level -% @low <= @high -% @low }
 
-// Returns the least distance from `origin` that at least half of the prices are within. It finds a
-// bit at a time, since 16 vector passes take less time than a sort or a selection.
-fn median_distance(prices: [Level], origin: Level) -> u16 {
-  var distance: u16 = 0
+// Places the fence among `total` prices, given a way to count those in a span. It finds a bit at a
+// time, since that many vector passes take less time than a sort or a selection.
+pub inline fn Fence.around(total: Size, count: fn(Span) -> Int) -> Fence {
+  require total > 0
+
+  var median: u16 = 0
   for bit in reverse 0..16 {
-    farther = distance | (u16(1) << bit)
-    if 2 * count_nearer(prices, origin, farther) < prices.size { distance = farther }
+    higher = median | (u16(1) << bit)
+    median = if 2 * count(Span { low: 0, high: higher - 1 }) < total { higher } else { median }
   }
 
-  distance
+  var deviation: u16 = 0
+  for bit in reverse 0..max_deviation.bit_width() {
+    farther = deviation | (u16(1) << bit)
+    is_too_few = 2 * count(Span.around(median, farther - 1)) < total
+    deviation = if is_too_few { farther } else { deviation }
+  }
+
+  Fence { median, deviation }
 }
 
-// A block's count fits in a lane that's as narrow as the prices.
-const block_size = 1 << 15
-
-simd fn count_nearer(prices: [Level], origin: Level, distance: u16) -> Int {
-  var total = 0
-  for block in prices.chunks(block_size) {
-    var count: u16 = 0
-    for price in block {
-      count = count +% u16(max(price, origin) - min(price, origin) < distance)
-    }
-
-    total += count
-  }
-
-  total
+// Returns the levels that are believed.
+pub inline fn Fence.inside(self) -> Span {
+  // If prices are normally distributed, this is three standard deviations.
+  Span.around(@median, (Int(@deviation) * 9 / 2).clamp(min_reach, max_reach))
 }

@@ -7,12 +7,13 @@ import ./money { Amount }
 pub type Level = u16
 
 pub const per_doubling = 1024
+pub const max_level = 63 * per_doubling
 
 pub fn level_of(price: Amount) -> Level {
   require price > 0
 
   level = (F64(price.units).log2() * F64(per_doubling)).round()
-  u16(level.to_int(0, 63 * per_doubling) else panic("an Amount has at most 63 bits"))
+  u16(level.to_int(0, max_level) else panic("an Amount has at most 63 bits"))
 }
 
 // Returns the price in `lowest..=highest` that's nearest to a level. It's first rounded to three

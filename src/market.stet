@@ -2,14 +2,13 @@
 
 import time { Date }
 import ./appraisal { Appraisal, Counts }
-import ./levels
 import ./listing { Listing, ListingId, Phone }
 import ./money { Currency, Rates }
 import ./names { Names, Profile }
 import ./policy { Policy }
 import ./reposts
 import ./screening { Reason, Target, Usable }
-import ./shelf { Item, Offer, Shelf }
+import ./shelf { Item, Offer, Shelf, Variant }
 
 // A snapshot of the listings on one day, with their prices adjusted to one currency.
 pub type Market {
@@ -44,7 +43,7 @@ pub fn Market.new(
   var verdicts = listings.map(listing => screening.screen(listing, rates, target, policy))
   reposts.set_aside(listings, profiles, edit verdicts)
 
-  var families = Map<u32, List<Item>>(), set_aside = List<SetAside>()
+  var families = Map<u32, List<(Variant, Item)>>(), set_aside = List<SetAside>()
   for at, listing in listings {
     profile = profiles[at]
     match verdicts[at] {
@@ -55,7 +54,7 @@ pub fn Market.new(
   }
 
   var shelves = Map<u32, Shelf>()
-  for family, items in take families { shelves[family] = Shelf.new(items) }
+  for family, items in take families { shelves[family] = shelve(items) }
   Market { names, shelves, policy, set_aside }
 }
 
@@ -68,15 +67,23 @@ pub fn Market.appraise(self, phone: Phone, max_strongest: Size = 5) -> Appraisal
   appraisal.appraise(family, wanted, @policy.min_sellers, max_strongest)
 }
 
-fn item(listing: Listing, profile: Profile, usable: Usable, policy: Policy) -> Item {
-  offer = Offer {
-    id: listing.id,
-    seller: listing.seller,
-    adjusted_price: usable.adjusted_price,
-    level: levels.level_of(usable.adjusted_price),
+fn item(listing: Listing, profile: Profile, usable: Usable, policy: Policy) -> (Variant, Item) {
+  Profile { model, storage_gb, grade, region, .. } = profile
+  item = Item {
+    offer: Offer { id: listing.id, seller: listing.seller, adjusted_price: usable.adjusted_price },
+    region,
+    freshness: policy.freshness(usable.age_days),
+    is_older: usable.age_days > policy.fresh_days,
     is_doubtful: usable.is_doubtful,
-    weight: 100 * i16(policy.freshness(usable.age_days)),
   }
 
-  Item { profile, is_older: usable.age_days > policy.fresh_days, offer }
+  (Variant { model, storage_gb, grade }, item)
+}
+
+fn shelve(take items: List<(Variant, Item)>) -> Shelf {
+  items.sort_by(
+    ((variant, item)) => (variant.model, variant.storage_gb, variant.grade, item.region)
+  )
+  sizes = items.chunks_by(((variant, _)) => variant).map(run => (run[0].0, Size(run.size)))
+  Shelf.new(sizes, row => items[row].1)
 }

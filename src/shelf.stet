@@ -1,115 +1,157 @@
-// Holds one family's items in columns, and searches them with vectors.
+// Holds one family's items in columns, in an order that makes every scope a few runs of rows.
 
-import masks
-import ./estimate { Weight }
 import ./levels { Level }
 import ./listing { ListingId, SellerId }
 import ./money { Amount }
 import ./names { Profile }
-import ./scope { Differences, Scope, bound, flag, incomparable, similarity }
+import ./scope { Differences, Scope, flag, incomparable, similarity }
+import ./votes { Votes, Weight, each_where, lanes }
 
-pub data Offer {
-  id: ListingId,
-  seller: SellerId,
-  adjusted_price: Amount,
-  level: Level,
-  is_doubtful: Bool,
-  weight: Weight,  // On a shelf, this depends only on its age.
-}
+// The parts of an item that are only read for the few that an answer names.
+pub data Offer { id: ListingId, seller: SellerId, adjusted_price: Amount }
 
-pub data Item { profile: Profile, is_older: Bool, offer: Offer }
+// `freshness` is the percentage of its weight that an item's age has left it.
+pub data Item { offer: Offer, region: u32, freshness: u8, is_older: Bool, is_doubtful: Bool }
 
-// The rows are in order of seller, so a search can tell sellers apart without a hash table.
+// Items of one variant can differ only in their region and age.
+pub data Variant { model: u32, storage_gb: u16, grade: u8 }
+
+// The rows from `start` up to `end`.
+pub data Run { start: u32, end: u32 }
+
+pub inline fn Run.size(self) -> Size { @end - @start }
+
+// The rows are in order of variant, and then of region. Reposts were merged, so a seller has at
+// most one row for each model and storage size.
+//
+// Every column but `offers` has a vector of unused rows at its end, so that a run can be read in
+// whole vectors.
 pub type Shelf {
-  offers: List<Offer>,
-  models: List<u32>,
-  regions: List<u32>,
-  storage_gb: List<u16>,
-  grades: List<u8>,
-  age_flags: List<Differences>,
+  pub readonly variants: List<(Variant, Run)>,
+  pub readonly offers: List<Offer>,
+  pub readonly regions: List<u32>,
+  levels: List<Level>,
+  marks: List<u16>,
+  // The sellers who have several rows are numbered from 1, and the others' rows have 0.
+  pub readonly repeat_sellers: List<u32>,
+  pub readonly repeat_seller_count: Size,
 }
-  where models.size == offers.size
-    and regions.size == offers.size
-    and storage_gb.size == offers.size
-    and grades.size == offers.size
-    and age_flags.size == offers.size
 
-pub fn Shelf.new(take items: List<Item>) -> Shelf {
-  items.sort_by_int(item => Int(item.offer.seller))
+// A row's marks are its freshness, and these bits.
+const freshness_bits: u16 = 127
+const older_bit: u16 = 128
+const doubtful_bit: u16 = 256
+
+// Takes the variants in order, each with its number of items, and a way to get the item for each
+// row.
+pub inline fn Shelf.new(sizes: [(Variant, Size)], item_at: fn(Int) -> Item) -> Shelf {
+  var size = 0
+  variants = sizes.map(((variant, count)) => {
+    size += count
+    (variant, Run { start: u32(size - count), end: u32(size) })
+  })
+
+  var regions = List.filled(size + lanes, u32(0))
+  var price_levels = List.filled(size + lanes, Level(0)), marks = List.filled(size + lanes, u16(0))
+  offers = List.filled_by(size, row => {
+    item = item_at(row)
+    regions[row] = item.region
+    price_levels[row] = levels.level_of(item.offer.adjusted_price)
+    marks[row] = u16(item.freshness)
+      | (older_bit * u16(item.is_older))
+      | (doubtful_bit * u16(item.is_doubtful))
+    item.offer
+  })
+
+  (repeat_sellers, repeat_seller_count) = number_repeat_sellers(offers)
   Shelf {
-    offers: items.map(item => item.offer),
-    models: items.map(item => item.profile.model),
-    regions: items.map(item => item.profile.region),
-    storage_gb: items.map(item => item.profile.storage_gb),
-    grades: items.map(item => item.profile.grade),
-    age_flags: items.map(item => flag(:older, item.is_older)),
+    variants,
+    offers,
+    regions,
+    levels: price_levels,
+    marks,
+    repeat_sellers,
+    repeat_seller_count,
   }
 }
 
-// Returns how each row differs from `wanted`, which serves every scope.
-pub simd fn Shelf.compare(self, wanted: Profile) -> List<Differences> {
-  var differences = List.filled(@offers.size, incomparable)
-  for row in 0..@offers.size {
-    grade_gap = max(@grades[row], wanted.grade) - min(@grades[row], wanted.grade)
-    less_storage = min(@storage_gb[row], wanted.storage_gb)
-    storage_gap = max(@storage_gb[row], wanted.storage_gb) - less_storage
-    too_far = if (grade_gap > 1) | (storage_gap > less_storage) { incomparable } else { 0 }
-    differences[row] = too_far
-      | @age_flags[row]
-      | flag(:other_regions, @regions[row] != wanted.region)
-      | flag(:near_condition, grade_gap != 0)
-      | flag(:near_storage, storage_gap != 0)
-      | flag(:related_models, @models[row] != wanted.model)
-  }
-
-  differences
-}
-
-// A seller's vote is their strongest offer, with its weight lowered by how it differs.
-pub data Matches { item_count: Size, votes: List<Offer> }
-
-// Finds the items in a scope, and gives each seller one vote, so that nobody can flood the result.
-pub simd fn Shelf.matches(self, differences: [Differences], reach: Scope) -> Matches {
-  require differences.size == @offers.size
-  tested claim every at in 1..result.votes.size {
-    result.votes[at - 1].seller < result.votes[at].seller
-  }
-
-  limit = bound(reach)
-  var votes = List<Offer>(), item_count = 0
-  for start in 0..differences.size by lanes {
-    var mask = mask_below(differences[start..], limit)
-    item_count += mask.count_ones()
-    while mask != 0 {
-      row = start + masks.first_set_bit(mask)
-      weight = Int(@offers[row].weight) * similarity[differences[row]] / 100
-      cast(edit votes, Offer { ..@offers[row], weight: i16(weight) })
-      mask = masks.clear_first_set_bit(mask)
+fn number_repeat_sellers(offers: [Offer]) -> (List<u32>, Size) {
+  var numbers = List.filled(offers.size + lanes, u32(0)), count: u32 = 0
+  var first_rows = Map<SellerId, u32>()
+  first_rows.reserve(offers.size)
+  for row, offer in offers {
+    first = first_rows.get_or_insert(offer.seller, u32(row))
+    if first == row { continue }
+    if numbers[first] == 0 {
+      count += 1
+      numbers[first] = count
     }
+
+    numbers[row] = numbers[first]
   }
 
-  Matches { item_count, votes }
+  (numbers, count)
 }
 
-const lanes = 64
-
-// Returns a bit for each of the first `lanes` rows, which is set if the row is below `limit`.
-inline fn mask_below(rows: [Differences], limit: Differences) -> u64 {
-  if rows.size >= lanes { return masks.bitmask_x64(lane => rows[lane] < limit) }
-
-  var mask: u64 = 0
-  for lane, row in rows { mask |= u64(row < limit) << lane }
-  mask
+// Returns how a variant's items differ from a phone, apart from their region and age.
+pub inline fn Variant.differences(self, wanted: Profile) -> Differences {
+  grade_gap = max(@grade, wanted.grade) - min(@grade, wanted.grade)
+  less_storage = min(@storage_gb, wanted.storage_gb)
+  storage_gap = max(@storage_gb, wanted.storage_gb) - less_storage
+  too_far = if (grade_gap > 1) | (storage_gap > less_storage) { incomparable } else { 0 }
+  too_far
+    | flag(:near_condition, grade_gap != 0)
+    | flag(:near_storage, storage_gap != 0)
+    | flag(:related_models, @model != wanted.model)
 }
 
-inline fn cast(edit votes: List<Offer>, vote: Offer) {
-  if edit votes.last() is some(last) and last.seller == vote.seller {
-    if is_stronger(vote, last) { last = vote }
-    return
+pub fn Shelf.variants_of(self, model: u32) -> [(Variant, Run)] {
+  rest = @variants[@variants.partition_point(((variant, _)) => variant.model < model)..]
+  rest[..rest.partition_point(((variant, _)) => variant.model == model)]
+}
+
+// Returns the part of one variant's run that's from a region.
+pub inline fn Shelf.in_region(self, run: Run, region: u32) -> Run {
+  regions = @regions[run.start..run.end]
+  Run {
+    start: run.start + u32(regions.partition_point(other => other < region)),
+    end: run.start + u32(regions.partition_point(other => other <= region)),
   }
-
-  votes.push(vote)
 }
+
+// Adds a vote for each row of a run, whose variant has `differences` from the phone. With
+// `fresh_only`, the older ones are withdrawn.
+pub inline fn Shelf.gather(
+  self,
+  edit into: Votes,
+  run: Run,
+  differences: Differences,
+  region: u32,
+  fresh_only: Bool = false,
+) {
+  near = u16(similarity[differences])
+  far = u16(similarity[differences | flag(:other_regions, true)])
+  excluded = if fresh_only { older_bit } else { 0 }
+  for start in Int(run.start)..Int(run.end) by lanes {
+    regions = @regions[start..start + lanes]
+    marks = @marks[start..start + lanes]
+    var price_levels = [Level(0); lanes], doubts = [u16(0); lanes], weights = [Weight(0); lanes]
+    price_levels.copy_from(@levels[start..start + lanes])
+    for k in 0..lanes {
+      percent = if regions[k] == region { near } else { far }
+      weight = i16.wrap((marks[k] & freshness_bits) *% percent)
+      weights[k] = if (marks[k] & excluded) == 0 { weight } else { 0 }
+      doubts[k] = marks[k] & doubtful_bit
+    }
+
+    into.add(u32(start), min(run.end - start, lanes), price_levels, doubts, weights)
+  }
+}
+
+// A vote, as it's ranked against others.
+pub data Pick { row: u32, weight: Weight }
 
 // Ties go to the higher id, so that the order of the listings doesn't matter.
-pub inline fn is_stronger(a: Offer, b: Offer) -> Bool { (a.weight, a.id) > (b.weight, b.id) }
+pub inline fn Shelf.is_stronger(self, a: Pick, b: Pick) -> Bool {
+  if a.weight == b.weight { @offers[a.row].id > @offers[b.row].id } else { a.weight > b.weight }
+}

@@ -1,0 +1,232 @@
+// The prices that a search has gathered, in columns, and the vector loops that sum them up.
+
+import masks
+import ./estimate { Estimate, Limit, Sums }
+import ./fence { Fence, Span }
+import ./levels { Level, max_level }
+
+// How much a price counts, in ten-thousandths. It's 0 for a vote that was withdrawn.
+pub type Weight = i16
+
+// Each loop takes this many votes at a time.
+pub const lanes = 32
+
+// This is in no Span.
+pub const absent: Level = 65_535
+
+// `ordinary` repeats `levels`, with a doubtful price absent. `rows` says where each vote came from.
+//
+// The columns are longer than `size`, so that a loop needs no case for its last few votes. From
+// there on, and for a withdrawn vote, both levels are absent and the weight is 0.
+pub type Votes {
+  pub readonly size: Size = 0,
+  pub readonly levels: List<Level> = [],
+  pub readonly ordinary: List<Level> = [],
+  pub readonly weights: List<Weight> = [],
+  pub readonly rows: List<u32> = [],
+} where ordinary.size == levels.size and weights.size == levels.size and rows.size == levels.size
+
+pub fn Votes.new() -> Votes { Votes {} }
+
+// Removes every vote, and makes room for `capacity` new ones.
+pub inline fn Votes.reset(edit self, capacity: Size) {
+  if @levels.size < capacity + lanes {
+    room = capacity + lanes
+    self = Votes {
+      levels: List.filled(room, absent),
+      ordinary: List.filled(room, absent),
+      weights: List.filled(room, 0),
+      rows: List.filled(room, 0),
+    }
+  }
+
+  for start in 0..@size by lanes {
+    @levels[start..start + lanes].fill(absent)
+    @ordinary[start..start + lanes].fill(absent)
+    @weights[start..start + lanes].fill(0)
+  }
+
+  @size = 0
+}
+
+// Adds votes for the `count` rows from `first_row`, up to a vector of them. The other lanes are
+// ignored, and a weight of 0 makes a vote that's already withdrawn.
+pub inline fn Votes.add(
+  edit self,
+  first_row: u32,
+  count: Size,
+  levels: [Level; lanes],
+  doubts: [u16; lanes],
+  weights: [Weight; lanes],
+) {
+  require count <= lanes
+
+  var new_levels = levels, new_ordinary = levels, new_weights = weights, new_rows = [u32(0); lanes]
+  taken = u16(count)
+  for k in 0..lanes {
+    new_weights[k] = if u16(k) < taken { weights[k] } else { 0 }
+    new_levels[k] = if new_weights[k] == 0 { absent } else { levels[k] }
+    new_ordinary[k] = if doubts[k] != 0 { absent } else { new_levels[k] }
+  }
+
+  for k in 0..lanes { new_rows[k] = first_row +% u32(k) }
+  at = @size
+  @levels[at..at + lanes].copy_from(new_levels)
+  @ordinary[at..at + lanes].copy_from(new_ordinary)
+  @weights[at..at + lanes].copy_from(new_weights)
+  @rows[at..at + lanes].copy_from(new_rows)
+  @size += count
+}
+
+pub inline fn Votes.withdraw(edit self, at: Int) {
+  @levels[at] = absent
+  @ordinary[at] = absent
+  @weights[at] = 0
+}
+
+const every_level = Span { low: 0, high: max_level }
+
+// Counts the votes that haven't been withdrawn.
+pub simd fn Votes.count(self) -> Size { count_in(@levels, @size, every_level) }
+
+// Only ordinary prices place the fence, so doubtful ones can't vouch for each other, however many
+// there are. Returns none if there's no ordinary price.
+pub simd fn Votes.fence(self) -> Fence? {
+  total = count_in(@ordinary, @size, every_level)
+  if total == 0 { return none }
+  Fence.around(total, span => count_in(@ordinary, @size, span))
+}
+
+inline fn count_in(column: [Level], size: Size, span: Span) -> Size {
+  var count = 0
+  for start in 0..size by lanes {
+    block = column[start..start + lanes]
+    count += masks.bitmask_x32(k => span.has(block[k])).count_ones()
+  }
+
+  count
+}
+
+// Withdraws the votes that are outside a span, and returns the number that are left.
+pub simd fn Votes.keep_only(edit self, span: Span) -> Size {
+  for start in 0..@size by lanes {
+    var levels = [absent; lanes], ordinary = [absent; lanes], weights = [Weight(0); lanes]
+    levels.copy_from(@levels[start..start + lanes])
+    ordinary.copy_from(@ordinary[start..start + lanes])
+    weights.copy_from(@weights[start..start + lanes])
+    for k in 0..lanes {
+      is_kept = span.has(levels[k])
+      levels[k] = if is_kept { levels[k] } else { absent }
+      ordinary[k] = if is_kept { ordinary[k] } else { absent }
+      weights[k] = if is_kept { weights[k] } else { 0 }
+    }
+
+    @levels[start..start + lanes].copy_from(levels)
+    @ordinary[start..start + lanes].copy_from(ordinary)
+    @weights[start..start + lanes].copy_from(weights)
+  }
+
+  count_in(@levels, @size, span)
+}
+
+// Every vote has to be inside the fence, and there has to be one.
+pub simd fn Votes.estimate(self, fence: Fence) -> Estimate {
+  // The last step limits a suggestion to the prices that were used, which mustn't hide a bad
+  // center.
+  tested claim @levels.any(x => x <= result.center)
+    and @levels.any(x => x != absent and x >= result.center)
+
+  Estimate.of(fence, (center, limit) => @pulled_in_sums(center, limit))
+}
+
+// A block's sums can't overflow their lanes, since a weight has 14 bits and a distance has 12.
+const block_size = 32 * lanes
+
+pub inline fn Votes.pulled_in_sums(self, center: Level, limit: Limit) -> Sums {
+  var sums = Sums {}
+  for first in 0..@size by block_size {
+    var weight = [i32(0); lanes], distance = [i32(0); lanes], square = [0; lanes]
+    for start in first..min(first + block_size, @size) by lanes {
+      levels = @levels[start..start + lanes]
+      weights = @weights[start..start + lanes]
+      for k in 0..lanes {
+        // This only wraps for a withdrawn vote, which has no weight.
+        pulled_in = max(min(i16.wrap(levels[k] -% center), limit), -limit)
+        weighted = i32(weights[k]) * i32(pulled_in)
+        weight[k] = weight[k] +% i32(weights[k])
+        distance[k] = distance[k] +% weighted
+        square[k] = square[k] +% (Int(weighted) * Int(pulled_in))
+      }
+    }
+
+    var block_weight: i32 = 0, block_distance = 0, block_square = 0
+    for k in 0..lanes { block_weight = block_weight +% weight[k] }
+    for k in 0..lanes { block_distance = block_distance +% Int(distance[k]) }
+    for k in 0..lanes { block_square = block_square +% square[k] }
+    sums.weight += block_weight
+    sums.distance += block_distance
+    sums.square += block_square
+  }
+
+  sums
+}
+
+// Returns the lowest and highest levels. There has to be a vote.
+pub inline fn Votes.extent(self) -> Span {
+  var lows = [absent; lanes], ends = [Level(0); lanes]
+  for start in 0..@size by lanes {
+    block = @levels[start..start + lanes]
+    for k in 0..lanes {
+      lows[k] = min(lows[k], block[k])
+      ends[k] = max(ends[k], block[k] +% 1)  // An absent level becomes 0.
+    }
+  }
+
+  var low = absent, end: Level = 0
+  for k in 0..lanes { low = min(low, lows[k]) }
+  for k in 0..lanes { end = max(end, ends[k]) }
+  Span { low, high: end - 1 }
+}
+
+// Returns a weight that the `count` heaviest votes all reach, and usually few others do.
+pub inline fn Votes.weight_to_rank(self, count: Size) -> Weight {
+  var tops = [Weight(0); lanes]
+  for start in 0..@size by lanes {
+    block = @weights[start..start + lanes]
+    for k in 0..lanes { tops[k] = max(tops[k], block[k]) }
+  }
+
+  // Each lane's heaviest is a different vote, so look for a weight that enough of those reach.
+  var reached_by = [u16(0); lanes]
+  for other in tops {
+    for k in 0..lanes { reached_by[k] = reached_by[k] +% u16(other >= tops[k]) }
+  }
+
+  needed = u16(min(count, lanes + 1))
+  var weight: Weight = 1
+  for k in 0..lanes {
+    weight = max(weight, if reached_by[k] >= needed { tops[k] } else { 0 })
+  }
+
+  weight
+}
+
+// Calls `visit` with each position in `start..end` whose item passes `test`. The column has to
+// reach a vector past the end.
+pub inline fn each_where<T: Plain>(
+  column: [T],
+  start: Size,
+  end: Size,
+  test: fn(T) -> Bool,
+  visit: fn(Int),
+) {
+  for first in start..end by lanes {
+    block = column[first..first + lanes]
+    var mask =
+      u64(masks.bitmask_x32(k => test(block[k]))) & ((u64(1) << min(end - first, lanes)) - 1)
+    while mask != 0 {
+      visit(first + masks.first_set_bit(mask))
+      mask = masks.clear_first_set_bit(mask)
+    }
+  }
+}
