@@ -45,22 +45,46 @@ pub fn appraise(
   claim if result is :suggested(suggestion) { suggestion.counts.used >= min_sellers }
   claim if result is :too_few_sellers(found) { found.used < min_sellers }
 
-  var search = Search.new(), counts = Counts {}
-  for scope in Scope.all {
-    // A scope with too few items is passed over, unless a refusal would need its counts.
+  var search = Search.new()
+  match broaden(shelf, edit search, wanted, min_sellers, :related_models) {
+    :too_few(counts) => :too_few_sellers(counts)
+    :enough(Support { scope, counts, range }) => {
+      picks = strongest(shelf, search.votes, max_strongest)
+      :suggested(Suggestion { range, scope, counts, strongest: comparables(shelf, picks) })
+    }
+  }
+}
+
+pub data Support { scope: Scope, counts: Counts, range: PriceRange }
+pub type Outcome = enough(Support) | too_few(Counts)
+
+// Tries the scopes up to `broadest`. If one has enough sellers, its believed votes are left in
+// `search`.
+pub fn broaden(
+  shelf: Shelf,
+  edit search: Search,
+  wanted: Profile,
+  min_sellers: Positive,
+  broadest: Scope,
+) -> Outcome {
+  claim if result is :enough(support) { support.counts.used >= min_sellers }
+  claim if result is :too_few(found) { found.used < min_sellers }
+
+  var counts = Counts {}
+  for scope in Scope.all[..=Int(broadest)] {
+    // A scope that has too few items, or no new ones, is passed over. But a refusal needs the
+    // counts of the last.
     needed = if scope is :related_models { 0 } else { max(min_sellers, counts.items + 1) }
     items = search.gather(shelf, wanted, scope, needed) else continue
     counts = Counts { items, sellers: search.votes.count() }
     fence = search.votes.fence() else continue
     counts.used = search.votes.keep_only(fence.inside())
     if counts.used >= min_sellers {
-      range = range_of(shelf, search.votes, fence)
-      strongest = strongest(shelf, search.votes, max_strongest).map(pick => comparable(shelf, pick))
-      return :suggested(Suggestion { range, scope, counts, strongest })
+      return :enough(Support { scope, counts, range: range_of(shelf, search.votes, fence) })
     }
   }
 
-  :too_few_sellers(counts)
+  :too_few(counts)
 }
 
 // Every vote has to be inside the fence, and there has to be one.
@@ -132,7 +156,9 @@ pub fn keep_strongest(shelf: Shelf, edit picks: List<Pick>, limit: Size) {
   picks.truncate(limit)
 }
 
-pub inline fn comparable(shelf: Shelf, pick: Pick) -> Comparable {
-  Offer { id, seller, adjusted_price } = shelf.offers[pick.row]
-  Comparable { id, seller, adjusted_price, weight: Strength.units(pick.weight) }
+pub fn comparables(shelf: Shelf, picks: [Pick]) -> List<Comparable> {
+  picks.map(pick => {
+    Offer { id, seller, adjusted_price } = shelf.offers[pick.row]
+    Comparable { id, seller, adjusted_price, weight: Strength.units(pick.weight) }
+  })
 }

@@ -2,6 +2,7 @@
 
 import time { Date }
 import ./appraisal { Appraisal, Counts }
+import ./family { Family }
 import ./listing { Listing, ListingId, Phone }
 import ./money { Currency, Rates }
 import ./names { Names, Profile }
@@ -13,7 +14,7 @@ import ./shelf { Item, Offer, Shelf, Variant }
 // A snapshot of the listings on one day, with their prices adjusted to one currency.
 pub type Market {
   names: Names,
-  shelves: Map<u32, Shelf>,  // By family.
+  families: Map<u32, Family>,
   policy: Policy,
   pub readonly set_aside: List<SetAside>,  // In the order they were given.
 }
@@ -43,28 +44,31 @@ pub fn Market.new(
   var verdicts = listings.map(listing => screening.screen(listing, rates, target, policy))
   reposts.set_aside(listings, profiles, edit verdicts)
 
-  var families = Map<u32, List<(Variant, Item)>>(), set_aside = List<SetAside>()
+  var stocked = Map<u32, List<(Variant, Item)>>(), set_aside = List<SetAside>()
   for at, listing in listings {
-    profile = profiles[at]
+    (number, profile) = profiles[at]
     match verdicts[at] {
       :usable(usable) =>
-        families.get_or_insert(profile.family, []).push(item(listing, profile, usable, policy))
+        stocked.get_or_insert(number, []).push(item(listing, profile, usable, policy))
       :set_aside(reason) => set_aside.push(SetAside { id: listing.id, reason })
     }
   }
 
-  var shelves = Map<u32, Shelf>()
-  for family, items in take families { shelves[family] = shelve(items) }
-  Market { names, shelves, policy, set_aside }
+  var families = Map<u32, Family>()
+  for number, items in take stocked {
+    families[number] = Family.new(shelve(items), policy.min_sellers)
+  }
+
+  Market { names, families, policy, set_aside }
 }
 
 // Suggests a price for a phone, and lists up to `max_strongest` of the comparables that it used.
 pub fn Market.appraise(self, phone: Phone, max_strongest: Size = 5) -> Appraisal {
-  claim if result is :suggested(suggestion) { suggestion.counts.used >= @policy.min_sellers }
+  tested claim if result is :suggested(suggestion) { suggestion.counts.used >= @policy.min_sellers }
 
-  wanted = @names.find(phone)
-  family = @shelves.get(wanted.family) else return :too_few_sellers(Counts {})
-  appraisal.appraise(family, wanted, @policy.min_sellers, max_strongest)
+  (number, wanted) = @names.find(phone)
+  listed = @families.get(number) else return :too_few_sellers(Counts {})
+  listed.appraise(wanted, @policy.min_sellers, max_strongest)
 }
 
 fn item(listing: Listing, profile: Profile, usable: Usable, policy: Policy) -> (Variant, Item) {

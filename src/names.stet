@@ -7,19 +7,21 @@ import ./listing { Phone }
 // No listing has this number, so it matches none of them.
 const unknown: u32 = 0
 
-// A Phone, with a number for each name.
-pub data Profile { family: u32, model: u32, region: u32, storage_gb: u16, grade: u8 }
+// A Phone within its family, with a number for each name.
+pub data Profile { model: u32, region: u32, storage_gb: u16, grade: u8 }
 
 // `by_spelling` saves folding the same text again for each listing.
 pub type Names { by_key: Map<Text, u32>, by_spelling: Map<Text, u32> }
 
 pub fn Names.new() -> Names { Names { by_key: Map(), by_spelling: Map() } }
 
-// Returns a phone's profile, after numbering any of its names that are new.
-pub fn Names.add(edit self, phone: Phone) -> Profile { profile(phone, name => @number(name)) }
+// Returns a phone's family and profile, after numbering any of its names that are new.
+pub fn Names.add(edit self, phone: Phone) -> (u32, Profile) {
+  profile(phone, name => @number(name))
+}
 
-pub fn Names.find(self, phone: Phone) -> Profile {
-  profile(phone, name => @by_key.get(key(name)) else unknown)
+pub fn Names.find(self, phone: Phone) -> (u32, Profile) {
+  profile(phone, name => @by_spelling.get(name) else @by_key.get(key(name)) else unknown)
 }
 
 fn Names.number(edit self, name: Str) -> u32 {
@@ -32,12 +34,15 @@ fn Names.number(edit self, name: Str) -> u32 {
 
 fn key(name: Str) -> Text { text_search.fold(unicode.trim(name)) }
 
-fn profile(phone: Phone, number: fn(Str) -> u32) -> Profile {
-  Profile {
-    family: number(phone.family),
-    model: number(phone.model),
-    region: number(phone.region),
-    storage_gb: phone.storage_gb,
-    grade: phone.condition.grade,
-  }
+fn profile(phone: Phone, number: fn(Str) -> u32) -> (u32, Profile) {
+  family = number(phone.family)
+  (
+    family,
+    Profile {
+      model: number(phone.model),
+      region: number(phone.region),
+      storage_gb: phone.storage_gb,
+      grade: phone.condition.grade,
+    },
+  )
 }

@@ -12,7 +12,7 @@ test "other names get other numbers" {
   var names = Names.new()
   first = names.add(galaxy())
   other = Phone { ..galaxy(), model: "A54+" }
-  expect names.find(other).model == unknown
+  expect names.find(other).1.model == unknown
   second = names.add(other)
-  expect second.model != unknown and second.model != first.model
+  expect second.1.model != unknown and second.1.model != first.1.model
 }

@@ -6,7 +6,7 @@ import ./names { Profile }
 import ./screening { Verdict }
 
 // Sets aside all but the newest usable listing of each item.
-pub fn set_aside(listings: [Listing], profiles: [Profile], edit verdicts: [Verdict]) {
+pub fn set_aside(listings: [Listing], profiles: [(u32, Profile)], edit verdicts: [Verdict]) {
   require profiles.size == listings.size, verdicts.size == listings.size
 
   var newest: List<u32?> = List.filled(listings.size, none)
@@ -33,12 +33,12 @@ data Stock { seller: SellerId, family: u32, model: u32, storage_gb: u16 }
 
 // Gives the same number to listings that are linked, directly or through others. Even a listing
 // that can't be used may show that two others are for one item.
-fn item_numbers(listings: [Listing], profiles: [Profile]) -> List<Size> {
+fn item_numbers(listings: [Listing], profiles: [(u32, Profile)]) -> List<Size> {
   var items = UnionFind.new()
   var by_id = Map<ListingId, Size>(), by_stock = Map<Stock, Size>()
   var by_fingerprint = Map<Str, Size>()
   for at, listing in listings {
-    Profile { family, model, storage_gb, .. } = profiles[at]
+    (family, Profile { model, storage_gb, .. }) = profiles[at]
     stock = Stock { seller: listing.seller, family, model, storage_gb }
     _ = items.union(at, by_stock.get_or_insert(stock, at))
     _ = items.union(at, by_id.get_or_insert(listing.id, at))

@@ -1,7 +1,7 @@
 import ./listing { ListingId, SellerId }
 import ./shelf { Item, Offer, Variant }
 
-const wanted = Profile { family: 1, model: 2, region: 3, storage_gb: 128, grade: 3 }
+const wanted = Profile { model: 2, region: 3, storage_gb: 128, grade: 3 }
 
 fn item(id: Int, seller: Int, profile: Profile, freshness: u8 = 100) -> (Variant, Item) {
   Profile { model, storage_gb, grade, region, .. } = profile

@@ -1,5 +1,6 @@
 // Holds one family's items in columns, in an order that makes every scope a few runs of rows.
 
+import masks
 import ./levels { Level }
 import ./listing { ListingId, SellerId }
 import ./money { Amount }
@@ -117,6 +118,20 @@ pub inline fn Shelf.in_region(self, run: Run, region: u32) -> Run {
     start: run.start + u32(regions.partition_point(other => other < region)),
     end: run.start + u32(regions.partition_point(other => other <= region)),
   }
+}
+
+// Returns the rows at the start of a variant's run that share a region.
+pub inline fn Shelf.first_region(self, run: Run) -> Run {
+  region = @regions[run.start]
+  var end = Int(run.start)
+  while end < run.end {
+    block = @regions[end..end + lanes]
+    same = (~masks.bitmask_x32(k => block[k] == region)).trailing_zeros()
+    end += same
+    if same < lanes { break }
+  }
+
+  Run { start: run.start, end: u32(min(end, run.end)) }
 }
 
 // Adds a vote for each row of a run, whose variant has `differences` from the phone. With
