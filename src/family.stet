@@ -4,18 +4,31 @@
 import parallel
 import ./answer { Answer, kept_strongest }
 import ./appraisal { Appraisal }
-import ./names { Profile }
+import ./names { Profile, unknown }
 import ./policy { Positive }
 import ./search { Search }
 import ./shelf { Run, Shelf, Variant }
+import ./unlisted
 
 pub type Family { shelf: Shelf, answers: Map<Profile, Answer> }
 
-pub fn Family.new(take shelf: Shelf, min_sellers: Positive) -> Family {
-  found = parallel.map(
-    shelf.variants,
-    ((variant, run)) => local_answers(shelf, variant, run, min_sellers),
-  )
+// For a model that nobody has listed, up to one answer is kept for each `items_per_answer` items
+// that its search would take in.
+pub fn Family.new(
+  take shelf: Shelf,
+  min_sellers: Positive,
+  items_per_answer: Positive = 128,
+) -> Family {
+  kinds = common_kinds(shelf)
+  found = parallel.filled_by(kinds.size + shelf.variants.size, job => {
+    if kinds.get(job) is some((storage_gb, grade)) {
+      unlisted.answers(shelf, storage_gb, grade, min_sellers, items_per_answer)
+    } else {
+      (variant, run) = shelf.variants[job - kinds.size]
+      local_answers(shelf, variant, run, min_sellers)
+    }
+  })
+
   var answers = Map<Profile, Answer>()
   answers.reserve(found.sum(part => part.size))
   for part in found {
@@ -31,11 +44,28 @@ pub inline fn Family.appraise(
   min_sellers: Positive,
   max_strongest: Size,
 ) -> Appraisal {
-  if max_strongest <= kept_strongest and @answers.get(wanted) is some(answer) {
+  if max_strongest <= kept_strongest and @answer(wanted) is some(answer) {
     return :suggested(answer.suggestion(@shelf, max_strongest))
   }
 
   appraisal.appraise(@shelf, wanted, min_sellers, max_strongest)
+}
+
+inline fn Family.answer(self, wanted: Profile) -> read Answer? {
+  if @answers.get(wanted) is some(answer) { return answer }
+  if not @shelf.variants_of(wanted.model).is_empty() { return none }
+  @answers.get(Profile { ..wanted, model: unknown })
+}
+
+// Returns the pairs of a storage size and a grade that at least 1 in 64 of the items have. Each
+// takes a pass over the shelf, so there mustn't be many, whatever sizes people make up.
+fn common_kinds(shelf: Shelf) -> List<(u16, u8)> {
+  var sizes = Map<(u16, u8), Int>()
+  for (variant, run) in shelf.variants {
+    sizes.get_or_insert((variant.storage_gb, variant.grade), 0) += run.size()
+  }
+
+  sizes.filter_map((kind, size) => if 64 * size >= shelf.offers.size { some(kind) } else { none })
 }
 
 // A region with fewer of a variant's items is as quick to search as its answer is to store.
@@ -50,12 +80,13 @@ fn local_answers(
 ) -> List<(Profile, Answer)> {
   var answers = List<(Profile, Answer)>(), search = Search.new(), rest = run
   while rest.size() > 0 {
-    local = shelf.first_region(rest)
+    region = shelf.regions[rest.start]
+    local = shelf.leading(rest, region)
     rest.start = local.end
     if local.size() < max(min_sellers, min_items) { continue }
 
     Variant { model, storage_gb, grade } = variant
-    wanted = Profile { model, storage_gb, grade, region: shelf.regions[local.start] }
+    wanted = Profile { model, storage_gb, grade, region }
     if appraisal.broaden(shelf, edit search, wanted, min_sellers, :older) is :enough(support) {
       picks = appraisal.strongest(shelf, search.votes, kept_strongest)
       answers.push((wanted, Answer.new(support, picks)))

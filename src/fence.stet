@@ -20,6 +20,8 @@ pub data Fence { median: Level, deviation: u16 }
 // The levels from `low` to `high`, and both of those.
 pub data Span { low: Level, high: Level }
 
+pub const every_level = Span { low: 0, high: max_level }
+
 pub inline fn Span.around(center: Level, distance: Int) -> Span {
   Span { low: u16(max(center - distance, 0)), high: u16(min(center + distance, max_level)) }
 }
@@ -45,6 +47,34 @@ pub inline fn Fence.around(total: Size, count: fn(Span) -> Int) -> Fence {
   }
 
   Fence { median, deviation }
+}
+
+// How far `moved` looks for the median.
+pub const max_drift = 64
+
+// Places the fence again after a few prices have changed, by stepping from where it was. Returns
+// none if no price is left, or if the median has moved too far.
+pub inline fn Fence.moved(self, count: fn(Span) -> Int) -> Fence? {
+  total = count(every_level)
+  if total == 0 { return none }
+
+  near = Span.around(@median, max_drift)
+  median = least_where(@median, near, high => 2 * count(Span { low: 0, high }) >= total)
+  if (Int(median) - @median).abs() == max_drift { return none }
+
+  allowed = Span { low: 0, high: max_deviation }
+  deviation =
+    least_where(@deviation, allowed, distance => 2 * count(Span.around(median, distance)) >= total)
+  Fence { median, deviation }
+}
+
+// Returns the least number in a span that's enough, or its last if none is.
+inline fn least_where(guess: u16, span: Span, is_enough: fn(u16) -> Bool) -> u16 {
+  var number = guess
+  while number < span.high and not is_enough(number) { number += 1 }
+  if number > guess { return number }
+  while number > span.low and is_enough(number - 1) { number -= 1 }
+  number
 }
 
 // Returns the levels that are believed.

@@ -5,7 +5,7 @@ import unicode
 import ./listing { Phone }
 
 // No listing has this number, so it matches none of them.
-const unknown: u32 = 0
+pub const unknown: u32 = 0
 
 // A Phone within its family, with a number for each name.
 pub data Profile { model: u32, region: u32, storage_gb: u16, grade: u8 }

@@ -31,7 +31,7 @@ pub type Shelf {
   pub readonly variants: List<(Variant, Run)>,
   pub readonly offers: List<Offer>,
   pub readonly regions: List<u32>,
-  levels: List<Level>,
+  pub readonly levels: List<Level>,
   marks: List<u16>,
   // The sellers who have several rows are numbered from 1, and the others' rows have 0.
   pub readonly repeat_sellers: List<u32>,
@@ -120,9 +120,8 @@ pub inline fn Shelf.in_region(self, run: Run, region: u32) -> Run {
   }
 }
 
-// Returns the rows at the start of a variant's run that share a region.
-pub inline fn Shelf.first_region(self, run: Run) -> Run {
-  region = @regions[run.start]
+// Returns the rows at the start of a variant's run that are from a region.
+pub inline fn Shelf.leading(self, run: Run, region: u32) -> Run {
   var end = Int(run.start)
   while end < run.end {
     block = @regions[end..end + lanes]

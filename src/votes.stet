@@ -2,8 +2,8 @@
 
 import masks
 import ./estimate { Estimate, Limit, Sums }
-import ./fence { Fence, Span }
-import ./levels { Level, max_level }
+import ./fence { Fence, Span, every_level }
+import ./levels { Level }
 
 // How much a price counts, in ten-thousandths. It's 0 for a vote that was withdrawn.
 pub type Weight = i16
@@ -78,23 +78,35 @@ pub inline fn Votes.add(
   @size += count
 }
 
+// Adds copies of `count` of another list's votes, which have to be for consecutive rows.
+pub inline fn Votes.add_from(edit self, other: Votes, first: Size, count: Size) {
+  for start in first..first + count by lanes {
+    var levels = [absent; lanes], doubts = [u16(0); lanes], weights = [Weight(0); lanes]
+    levels.copy_from(other.levels[start..start + lanes])
+    doubts.copy_from(other.ordinary[start..start + lanes])
+    weights.copy_from(other.weights[start..start + lanes])
+    for k in 0..lanes { doubts[k] ^= levels[k] }
+    @add(other.rows[start], min(first + count - start, lanes), levels, doubts, weights)
+  }
+}
+
 pub inline fn Votes.withdraw(edit self, at: Int) {
   @levels[at] = absent
   @ordinary[at] = absent
   @weights[at] = 0
 }
 
-const every_level = Span { low: 0, high: max_level }
+// Counts the votes in a span that haven't been withdrawn.
+pub simd fn Votes.count(self, span: Span = every_level) -> Size { count_in(@levels, @size, span) }
 
-// Counts the votes that haven't been withdrawn.
-pub simd fn Votes.count(self) -> Size { count_in(@levels, @size, every_level) }
+pub inline fn Votes.count_ordinary(self, span: Span) -> Size { count_in(@ordinary, @size, span) }
 
 // Only ordinary prices place the fence, so doubtful ones can't vouch for each other, however many
 // there are. Returns none if there's no ordinary price.
 pub simd fn Votes.fence(self) -> Fence? {
-  total = count_in(@ordinary, @size, every_level)
+  total = @count_ordinary(every_level)
   if total == 0 { return none }
-  Fence.around(total, span => count_in(@ordinary, @size, span))
+  Fence.around(total, span => @count_ordinary(span))
 }
 
 inline fn count_in(column: [Level], size: Size, span: Span) -> Size {

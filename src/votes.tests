@@ -1,4 +1,5 @@
 import random
+import ./levels { max_level }
 import ./fence { Offset, max_deviation }
 
 type AnyLevel = Level where it <= max_level

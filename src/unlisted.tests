@@ -1,0 +1,67 @@
+import random { Rng }
+import ./listing { ListingId, SellerId }
+import ./shelf { Item, Offer, Variant }
+
+// Each shelf has its own mix of prices, ages and sellers, from ordinary to all alike.
+fn any_shelf(edit rng: Rng, size: Size) -> Shelf {
+  spread = pick_one(edit rng, [0.0, 0.01, 0.2, 0.2, 0.2, 1.0, 3.0])
+  scale = pick_one(edit rng, [3.0, 5e5, 5e5, 5e5, 4e18])
+  ages = pick_one(edit rng, [1, 5, 100])
+  sellers = pick_one(edit rng, [4, size / 4 + 1, size + 1])
+  doubts = pick_one(edit rng, [0.0, 0.1, 0.9])
+
+  var stock = Map<(u32, u16, Int), (Variant, Item)>()
+  for id in 0..size {
+    variant = Variant {
+      model: u32(1 + rng.below(3)),
+      storage_gb: pick_one(edit rng, [u16(64), 128, 128, 256, 512]),
+      grade: pick_one(edit rng, [u8(0), 2, 3, 3, 3, 4]),
+    }
+
+    seller = rng.below(sellers)
+    cents = (scale * (spread * rng.normal()).exp()).to_int_clamped(1, Int.max_value())
+    item = Item {
+      offer: Offer {
+        id: ListingId(id),
+        seller: SellerId(seller),
+        adjusted_price: Amount.units(cents),
+      },
+      region: u32(1 + rng.below(4)),
+      freshness: u8(100 - rng.below(ages)),
+      is_older: false,
+      is_doubtful: rng.chance(doubts),
+    }
+
+    stock[(variant.model, variant.storage_gb, seller)] = (variant, item)
+  }
+
+  rows =
+    stock.values().sorted_by(((one, item)) => (one.model, one.storage_gb, one.grade, item.region))
+  sizes = rows.chunks_by(((one, _)) => one).map(run => (run[0].0, Size(run.size)))
+  Shelf.new(sizes, row => rows[row].1)
+}
+
+fn pick_one<T: Copy>(edit rng: Rng, choices: [T]) -> T { choices[rng.below(choices.size)] }
+
+// Returns the number of answers, after checking each against a search of its own.
+fn checked_answers(edit rng: Rng, size: Size, min_sellers: Positive) -> Int {
+  family = any_shelf(edit rng, size)
+  found = answers(family, 128, 3, min_sellers, 1)
+  for (wanted, answer) in found {
+    expect appraisal.appraise(family, wanted, min_sellers, kept_strongest)
+      == :suggested(answer.suggestion(family, kept_strongest))
+  }
+
+  found.size
+}
+
+test "an answer from the baseline is what a search finds" (seed: u32, size: u8, min_sellers: u8) {
+  var rng = random.new(seed)
+  _ = checked_answers(edit rng, 3 * Int(size), 1 + min_sellers % 40)
+}
+
+test "many of a varied sample of regions get such an answer" {
+  var rng = random.new(1), total = 0
+  for _ in 0..100 { total += checked_answers(edit rng, 300, 5) }
+  expect total >= 100
+}
