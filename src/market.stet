@@ -1,14 +1,16 @@
 // Prepares a day's listings once, so that each appraisal only has to scan one family.
 
+import parallel
 import time { Date }
 import ./appraisal { Appraisal, Counts }
 import ./family { Family }
+import ./intake { Intake, lookahead }
 import ./listing { Listing, ListingId, Phone }
 import ./money { Currency, Rates }
 import ./names { Names, Profile }
 import ./policy { Policy }
-import ./reposts
-import ./screening { Reason, Target, Usable }
+import ./reposts { Reposts, position_of, region_of }
+import ./screening { Reason, Screener }
 import ./shelf { Item, Offer, Shelf, Variant }
 
 // A snapshot of the listings on one day, with their prices adjusted to one currency.
@@ -37,28 +39,25 @@ pub fn Market.new(
   policy: Policy = Policy {},
 ) -> Market fails NoRate {
   rate = rates.on(currency, today) else fail NoRate { currency, date: today }
-  target = Target { today, rate }
-
   var names = Names.new()
-  profiles = listings.map(listing => names.add(listing.phone))
-  var verdicts = listings.map(listing => screening.screen(listing, rates, target, policy))
-  reposts.set_aside(listings, profiles, edit verdicts)
+  rows = Intake.read(listings, Screener.new(rates, today, rate, policy), edit names)
+  merged = Reposts.find(listings, rows)
 
-  var stocked = Map<u32, List<(Variant, Item)>>(), set_aside = List<SetAside>()
-  for at, listing in listings {
-    (number, profile) = profiles[at]
-    match verdicts[at] {
-      :usable(usable) =>
-        stocked.get_or_insert(number, []).push(item(listing, profile, usable, policy))
-      :set_aside(reason) => set_aside.push(SetAside { id: listing.id, reason })
-    }
+  // Each family's products, in the order that its shelf has them.
+  var products = Map<u32, List<Size>>()
+  for number in 0..rows.products.size {
+    products.get_or_insert(rows.products.key_at(number).family, []).push(number)
   }
 
+  (set_aside, made) = parallel.both_complete(
+    () => list_set_aside(rows, merged, listings.size),
+    () => parallel.filled_by(
+      products.size,
+      at => Family.new(shelve(rows, merged, products.value_at(at), policy), policy.min_sellers),
+    ),
+  )
   var families = Map<u32, Family>()
-  for number, items in take stocked {
-    families[number] = Family.new(shelve(items), policy.min_sellers)
-  }
-
+  for at, one in take made { families[products.key_at(at)] = one }
   Market { names, families, policy, set_aside }
 }
 
@@ -66,28 +65,53 @@ pub fn Market.new(
 pub fn Market.appraise(self, phone: Phone, max_strongest: Size = 5) -> Appraisal {
   tested claim if result is :suggested(suggestion) { suggestion.counts.used >= @policy.min_sellers }
 
-  (number, wanted) = @names.find(phone)
-  listed = @families.get(number) else return :too_few_sellers(Counts {})
+  listed = @families.get(@names.find(phone.family)) else return :too_few_sellers(Counts {})
+  wanted = Profile {
+    model: @names.find(phone.model),
+    region: @names.find(phone.region),
+    storage_gb: phone.storage_gb,
+    grade: phone.condition.grade,
+  }
+
   listed.appraise(wanted, @policy.min_sellers, max_strongest)
 }
 
-fn item(listing: Listing, profile: Profile, usable: Usable, policy: Policy) -> (Variant, Item) {
-  Profile { model, storage_gb, grade, region, .. } = profile
-  item = Item {
-    offer: Offer { id: listing.id, seller: listing.seller, adjusted_price: usable.adjusted_price },
-    region,
-    freshness: policy.freshness(usable.age_days),
-    is_older: usable.age_days > policy.fresh_days,
-    is_doubtful: usable.is_doubtful,
+fn list_set_aside(rows: Intake, merged: Reposts, size: Size) -> List<SetAside> {
+  var set_aside = List<SetAside>()
+  for at in u32(0)..u32(size) {
+    row = rows.row(at)
+    if (not row.is_usable()) | merged.is_replaced(at) {
+      set_aside.push(SetAside { id: row.id, reason: row.reason() })
+    }
   }
 
-  (Variant { model, storage_gb, grade }, item)
+  set_aside
 }
 
-fn shelve(take items: List<(Variant, Item)>) -> Shelf {
-  items.sort_by(
-    ((variant, item)) => (variant.model, variant.storage_gb, variant.grade, item.region)
-  )
-  sizes = items.chunks_by(((variant, _)) => variant).map(run => (run[0].0, Size(run.size)))
-  Shelf.new(sizes, row => items[row].1)
+fn shelve(rows: Intake, merged: Reposts, products: [Size], policy: Policy) -> Shelf {
+  var sizes = List<(Variant, Size)>(), entries = List<u64>()
+  for number in products.sorted_by(number => rows.products.key_at(number).model) {
+    product = rows.products.key_at(number)
+    for grade, stock in merged.stocks[number].by_grade {
+      before = entries.size
+      for entry in stock {
+        if not merged.is_replaced(position_of(entry)) { entries.push(entry) }
+      }
+
+      variant = Variant { model: product.model, storage_gb: product.storage_gb, grade: u8(grade) }
+      if entries.size > before { sizes.push((variant, entries.size - before)) }
+    }
+  }
+
+  Shelf.new(sizes, at => {
+    if entries.get(at + lookahead) is some(later) { rows.prefetch(position_of(later)) }
+    row = rows.row(position_of(entries[at]))
+    Item {
+      offer: Offer { id: row.id, seller: row.seller, adjusted_price: row.adjusted_price },
+      region: region_of(entries[at]),
+      freshness: policy.freshness(row.age_days()),
+      is_older: row.age_days() > policy.fresh_days,
+      is_doubtful: row.is_doubtful(),
+    }
+  })
 }

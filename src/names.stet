@@ -2,7 +2,6 @@
 
 import text_search
 import unicode
-import ./listing { Phone }
 
 // No listing has this number, so it matches none of them.
 pub const unknown: u32 = 0
@@ -15,34 +14,34 @@ pub type Names { by_key: Map<Text, u32>, by_spelling: Map<Text, u32> }
 
 pub fn Names.new() -> Names { Names { by_key: Map(), by_spelling: Map() } }
 
-// Returns a phone's family and profile, after numbering any of its names that are new.
-pub fn Names.add(edit self, phone: Phone) -> (u32, Profile) {
-  profile(phone, name => @number(name))
+// Returns a name's number, which is the next one from 1 if the name is new.
+pub inline fn Names.number(edit self, name: Str) -> u32 {
+  @by_spelling.get(name) else @add_spelling(name)
 }
 
-pub fn Names.find(self, phone: Phone) -> (u32, Profile) {
-  profile(phone, name => @by_spelling.get(name) else @by_key.get(key(name)) else unknown)
-}
-
-fn Names.number(edit self, name: Str) -> u32 {
-  if @by_spelling.get(name) is some(known) { return known }
-  next = u32(@by_key.size + 1)
-  number = @by_key.get_or_insert(key(name), next)
+fn Names.add_spelling(edit self, name: Str) -> u32 {
+  number = @number_key(key(name))
   @by_spelling[name] = number
   number
 }
 
-fn key(name: Str) -> Text { text_search.fold(unicode.trim(name)) }
-
-fn profile(phone: Phone, number: fn(Str) -> u32) -> (u32, Profile) {
-  family = number(phone.family)
-  (
-    family,
-    Profile {
-      model: number(phone.model),
-      region: number(phone.region),
-      storage_gb: phone.storage_gb,
-      grade: phone.condition.grade,
-    },
-  )
+fn Names.number_key(edit self, folded: Str) -> u32 {
+  next = u32(@by_key.size + 1)
+  @by_key.get_or_insert(folded, next)
 }
+
+// Adds another's names, and returns the numbers that they have here, in their order there.
+pub fn Names.absorb(edit self, other: Names) -> List<u32> {
+  numbers = other.by_key.map((folded, _) => @number_key(folded))
+  for spelling, number in other.by_spelling {
+    _ = @by_spelling.get_or_insert(spelling, numbers[number - 1])
+  }
+
+  numbers
+}
+
+pub inline fn Names.find(self, name: Str) -> u32 {
+  @by_spelling.get(name) else @by_key.get(key(name)) else unknown
+}
+
+fn key(name: Str) -> Text { text_search.fold(unicode.trim(name)) }

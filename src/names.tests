@@ -1,18 +1,23 @@
-import /tests/fixtures { galaxy }
-
 test "case, accents and outer spaces don't matter" {
+  (name, respelled) = each(("A54", " a54 "), ("Yucatán", "YUCATAN"))
   var names = Names.new()
-  first = names.add(galaxy())
-  respelled = Phone { ..galaxy(), model: " a54 ", region: "YUCATAN" }
+  first = names.number(name)
   expect names.find(respelled) == first
-  expect names.add(respelled) == first
+  expect names.number(respelled) == first
 }
 
 test "other names get other numbers" {
   var names = Names.new()
-  first = names.add(galaxy())
-  other = Phone { ..galaxy(), model: "A54+" }
-  expect names.find(other).1.model == unknown
-  second = names.add(other)
-  expect second.1.model != unknown and second.1.model != first.1.model
+  first = names.number("A54")
+  expect names.find("A54+") == unknown
+  second = names.number("A54+")
+  expect second != unknown and second != first
+}
+
+test "names that are absorbed keep the numbers that they already had" {
+  var names = Names.new(), other = Names.new()
+  for name in ["Salta", "Jujuy"] { _ = names.number(name) }
+  for name in ["Chaco", "JUJUY", "chaco"] { _ = other.number(name) }
+  expect names.absorb(other) == [3, 2]
+  expect names.find("Chaco") == 3 and names.find("JUJUY") == 2
 }

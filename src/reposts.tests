@@ -1,19 +1,19 @@
-import /tests/fixtures { days_ago, galaxy, offer }
-import ./listing { Phone }
+import /tests/fixtures { days_ago, galaxy, offer, today }
+import ./listing { ListingId, Phone }
+import ./money { Rates }
 import ./names { Names }
-import ./screening { Usable }
+import ./policy { Policy }
+import ./screening { Screener }
 
 // Returns the positions of the listings that are kept. A price of 0 marks one that's unusable.
 fn kept(listings: [Listing]) -> List<Int> {
-  var numbering = Names.new(), verdicts = List<Verdict>()
-  profiles = listings.map(listing => numbering.add(listing.phone))
-  for listing in listings {
-    usable = Usable { adjusted_price: listing.price, age_days: 0, is_doubtful: false }
-    verdicts.push(if listing.price == 0 { :set_aside(:placeholder) } else { :usable(usable) })
-  }
-
-  set_aside(listings, profiles, edit verdicts)
-  List.filled_by(listings.size, at => at).filter(at => verdicts[at] is :usable(_))
+  var numbering = Names.new()
+  rates = Rates.new("MXN", [])
+  rows = Intake.read(listings, Screener.new(rates, today, 1, Policy {}), edit numbering)
+  merged = Reposts.find(listings, rows)
+  List
+    .filled_by(listings.size, at => at)
+    .filter(at => rows.row(u32(at)).is_usable() and not merged.is_replaced(u32(at)))
 }
 
 fn by_first_seller(id: Int, phone: Phone) -> Listing {
@@ -59,4 +59,19 @@ test "a listing that was edited replaces its earlier copy" {
 test "an unusable listing links others, but doesn't replace them" {
   bridge = Listing { ..offer(3, 0), seller: SellerId(1), fingerprint: "imei" }
   expect kept([offer(1, 5000), Listing { ..offer(2, 5000), fingerprint: "imei" }, bridge]) == [1]
+}
+
+test "of two copies with one id and date, the later stands for the item" {
+  again = Listing { ..offer(1, 5200), seller: SellerId(each(1, 2)) }
+  expect kept([offer(1, 5000), again]) == [1]
+}
+
+test "links carry through a long chain, by ids and fingerprints in turn" {
+  chain = List.filled_by(200, at => Listing {
+    ..offer(at, 5000),
+    id: ListingId(at / 2),
+    fingerprint: "{(at + 1) / 2}",
+  })
+
+  expect kept(chain) == [199] and kept(chain.reversed()) == [1]
 }

@@ -10,7 +10,8 @@ fn verdict(price: Amount, currency: Currency, age_days: Int) -> Verdict {
   ])
 
   listing = Listing { ..offer(1, price), currency, posted: days_ago(age_days) }
-  screen(listing, rates, Target { today, rate: 20 }, Policy {})
+  var screener = Screener.new(rates, today, 20, Policy {})
+  screener.screen(listing)
 }
 
 test "a price in another currency is converted" {
