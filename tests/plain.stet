@@ -5,6 +5,7 @@ import fairprice {
   Amount, Appraisal, Comparable, Condition, Counts, Listing, Phone, PriceRange, Ratio, Reason,
   Scope, SetAside, Strength, Suggestion,
 }
+import graph { UnionFind }
 import text_search
 import time { Date }
 import unicode
@@ -14,10 +15,15 @@ pub data Market { items: List<Item>, set_aside: List<SetAside> }
 
 pub data Item { listing: Listing, adjusted_price: Amount, age_days: Int }
 
-pub fn market(given: Sample) -> Market {
+pub fn market(given: Sample) -> Market { market_by(given, same_items) }
+
+// Comparing every pair of listings would take hours at full size, so this looks them up instead.
+pub fn large_market(given: Sample) -> Market { market_by(given, linked_items) }
+
+fn market_by(given: Sample, items: fn([Listing]) -> List<List<Int>>) -> Market {
   listings = given.listings.map(listing => Listing { ..listing, phone: folded(listing.phone) })
   var reasons = listings.map(listing => fault(listing, given))
-  for group in same_items(listings) {
+  for group in items(listings) {
     var usable = group.filter(at => reasons[at] is none)
     usable.sort_by(at => (listings[at].posted, Int(listings[at].id), at))
     _ = usable.pop()
@@ -47,7 +53,7 @@ fn folded(phone: Phone) -> Phone {
   }
 }
 
-fn fold(name: Str) -> Text { text_search.fold(unicode.trim(name)) }
+pub fn fold(name: Str) -> Text { text_search.fold(unicode.trim(name)) }
 
 fn fault(listing: Listing, given: Sample) -> Reason? {
   if listing.posted > given.today { return :future_dated }
@@ -102,6 +108,24 @@ fn same_items(listings: [Listing]) -> List<List<Int>> {
   }
 
   groups
+}
+
+fn linked_items(listings: [Listing]) -> List<List<Int>> {
+  var items = UnionFind.new()
+  var by_id = Map<Int, Size>(), by_fingerprint = Map<Str, Size>()
+  var by_stock = Map<(Int, Text, Text, u16), Size>()
+  for at, listing in listings {
+    stock =
+      (Int(listing.seller), listing.phone.family, listing.phone.model, listing.phone.storage_gb)
+    _ = items.union(at, by_stock.get_or_insert(stock, at))
+    _ = items.union(at, by_id.get_or_insert(Int(listing.id), at))
+    if not listing.fingerprint.is_blank() {
+      _ = items.union(at, by_fingerprint.get_or_insert(listing.fingerprint, at))
+    }
+  }
+
+  labels = items.labels(listings.size)
+  List.filled_by(listings.size, at => at).group_by(at => labels[at]).values()
 }
 
 fn is_repost(a: Listing, b: Listing) -> Bool {

@@ -37,3 +37,9 @@ test "they agree in every scope, on refusals, and on every reason to set a listi
 
   expect scopes.size == Scope.all.size and reasons.size == Reason.all.size and refusals > 0
 }
+
+test "looking reposts up finds the same as comparing every pair" (seed: u32, size: u8) {
+  var rng = random.new(seed)
+  given = Sample.random(edit rng, size, 2)
+  expect large_market(given) == market(given)
+}

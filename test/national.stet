@@ -1,0 +1,38 @@
+// Compares the built package with the plain version on a national site's million listings. That
+// takes many batches and buckets, several cores, and families that are large enough to have their
+// answers for unlisted models worked out ahead of time.
+
+import fairprice { Scope }
+import random
+import time { Date }
+import /tests/national { Site }
+import /tests/plain
+
+fn main() {
+  var rng = random.new(2)
+  site = Site.new(edit rng, 150)
+  given = site.day(edit rng, Date { year: 2027, month: 1, day: 8 }, 1_000_000)
+  fast = given.market()
+  slow = plain.large_market(given)
+  if fast.set_aside != slow.set_aside { panic("other listings were set aside") }
+
+  families = slow.items.group_by(item => item.listing.phone.family)
+  var scopes = Set<Scope>()
+  for turn in 0..600 {
+    var phone = site.phone_to_appraise(edit rng)
+    if turn % 5 == 0 { phone.model = "Unlisted" }
+    if turn % 35 == 0 { phone.region = "Nowhere" }
+
+    // The plain version would take seconds to pass over the other families' items each time.
+    items = families.get(plain.fold(phone.family)) else panic("every family is listed")
+    max_strongest = if turn % 3 == 0 { rng.below(40) } else { 5 }
+    answer = fast.appraise(phone, max_strongest)
+    if answer != plain.Market { items, set_aside: [] }.appraise(phone, given, max_strongest) {
+      panic("the plain version has another answer for {phone}")
+    }
+
+    if answer is :suggested(found) { scopes.add(found.scope) }
+  }
+
+  Console.print("The answers agree, in {scopes.size} scopes.")
+}
