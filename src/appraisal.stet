@@ -8,9 +8,9 @@ import ./money { Amount }
 import ./names { Profile }
 import ./policy { Positive }
 import ./scope { Scope }
-import ./search { Search }
+import ./search { Neighbors, Search }
 import ./shelf { Offer, Pick, Shelf }
-import ./votes { Votes, each_where }
+import ./votes { Votes, Weight, each_where }
 
 // A refusal has the counts of the broadest scope.
 pub type Appraisal = suggested(Suggestion) | too_few_sellers(Counts)
@@ -46,11 +46,19 @@ pub fn appraise(
   claim if result is :too_few_sellers(found) { found.used < min_sellers }
 
   var search = Search.new()
-  match broaden(shelf, edit search, wanted, min_sellers, :related_models) {
+  match broaden(
+    shelf,
+    edit search,
+    wanted,
+    Neighbors.of(shelf, wanted),
+    min_sellers,
+    :related_models,
+  ) {
     :too_few(counts) => :too_few_sellers(counts)
     :enough(Support { scope, counts, range }) => {
       picks = strongest(shelf, search.votes, max_strongest)
-      :suggested(Suggestion { range, scope, counts, strongest: comparables(shelf, picks) })
+      comparables = picks.map(pick => comparable(shelf.offers[pick.row], pick.weight))
+      :suggested(Suggestion { range, scope, counts, strongest: comparables })
     }
   }
 }
@@ -64,6 +72,7 @@ pub fn broaden(
   shelf: Shelf,
   edit search: Search,
   wanted: Profile,
+  near: Neighbors,
   min_sellers: Positive,
   broadest: Scope,
 ) -> Outcome {
@@ -75,7 +84,7 @@ pub fn broaden(
     // A scope that has too few items, or no new ones, is passed over. But a refusal needs the
     // counts of the last.
     needed = if scope is :related_models { 0 } else { max(min_sellers, counts.items + 1) }
-    items = search.gather(shelf, wanted, scope, needed) else continue
+    items = search.gather(shelf, wanted, near, scope, needed) else continue
     counts = Counts { items, sellers: search.votes.count() }
     fence = search.votes.fence() else continue
     counts.used = search.votes.keep_only(fence.inside())
@@ -133,6 +142,7 @@ pub simd fn strongest(shelf: Shelf, votes: Votes, limit: Size) -> List<Pick> {
   var picks = List<Pick>()
   if limit == 0 { return picks }
 
+  picks.reserve(few)
   least = votes.weight_to_rank(limit)
   each_where(
     votes.weights,
@@ -143,7 +153,7 @@ pub simd fn strongest(shelf: Shelf, votes: Votes, limit: Size) -> List<Pick> {
       picks.push(Pick { row: votes.rows[at], weight: votes.weights[at] })
 
       // Any number of votes may tie, and sorting them all would be slow.
-      if picks.size >= 2 * limit + 16 { keep_strongest(shelf, edit picks, limit) }
+      if picks.size >= max(2 * limit, few) { keep_strongest(shelf, edit picks, limit) }
     },
   )
 
@@ -151,14 +161,34 @@ pub simd fn strongest(shelf: Shelf, votes: Votes, limit: Size) -> List<Pick> {
   picks
 }
 
-pub fn keep_strongest(shelf: Shelf, edit picks: List<Pick>, limit: Size) {
-  picks.sort_with((a, b) => shelf.is_stronger(a, b))
+// This many picks can be ranked by comparing each with all of the others at once.
+const few = 16
+
+pub simd fn keep_strongest(shelf: Shelf, edit picks: List<Pick>, limit: Size) {
+  if picks.size > few {
+    picks.sort_with((a, b) => shelf.is_stronger(a, b))
+  } else {
+    var rows = [u32(0); few], weights = [0; few], ids = [0; few], ranks = [0; few]
+    for at, pick in picks {
+      (rows[at], weights[at], ids[at]) = (pick.row, pick.weight, Int(shelf.offers[pick.row].id))
+    }
+
+    // No two items have the same id, so no two get the same rank.
+    for at in 0..picks.size {
+      for k in 0..few {
+        ranks[k] = ranks[k] +% Int(weights[at] +% Int(ids[at] > ids[k]) > weights[k])
+      }
+    }
+
+    for at in 0..picks.size {
+      picks[ranks[at]] = Pick { row: rows[at], weight: i16(weights[at]) }
+    }
+  }
+
   picks.truncate(limit)
 }
 
-pub fn comparables(shelf: Shelf, picks: [Pick]) -> List<Comparable> {
-  picks.map(pick => {
-    Offer { id, seller, adjusted_price } = shelf.offers[pick.row]
-    Comparable { id, seller, adjusted_price, weight: Strength.units(pick.weight) }
-  })
+pub inline fn comparable(offer: Offer, weight: Weight) -> Comparable {
+  Offer { id, seller, adjusted_price } = offer
+  Comparable { id, seller, adjusted_price, weight: Strength.units(weight) }
 }

@@ -6,7 +6,7 @@ import ./answer { Answer, kept_strongest }
 import ./appraisal { Appraisal }
 import ./names { Profile, unknown }
 import ./policy { Positive }
-import ./search { Search }
+import ./search { Neighbors, Search }
 import ./shelf { Run, Shelf, Variant }
 import ./unlisted
 
@@ -45,7 +45,7 @@ pub inline fn Family.appraise(
   max_strongest: Size,
 ) -> Appraisal {
   if max_strongest <= kept_strongest and @answer(wanted) is some(answer) {
-    return :suggested(answer.suggestion(@shelf, max_strongest))
+    return :suggested(answer.suggestion(max_strongest))
   }
 
   appraisal.appraise(@shelf, wanted, min_sellers, max_strongest)
@@ -87,9 +87,11 @@ fn local_answers(
 
     Variant { model, storage_gb, grade } = variant
     wanted = Profile { model, storage_gb, grade, region }
-    if appraisal.broaden(shelf, edit search, wanted, min_sellers, :older) is :enough(support) {
+    near = Neighbors { variants: [], variant: run, local }
+    if appraisal.broaden(shelf, edit search, wanted, near, min_sellers, :older)
+        is :enough(support) {
       picks = appraisal.strongest(shelf, search.votes, kept_strongest)
-      answers.push((wanted, Answer.new(support, picks)))
+      answers.push((wanted, Answer.new(support, shelf, picks)))
     }
   }
 

@@ -35,15 +35,14 @@ pub inline fn Fence.around(total: Size, count: fn(Span) -> Int) -> Fence {
 
   var median: u16 = 0
   for bit in reverse 0..16 {
-    higher = median | (u16(1) << bit)
-    median = if 2 * count(Span { low: 0, high: higher - 1 }) < total { higher } else { median }
+    below = Span { low: 0, high: median | ((u16(1) << bit) - 1) }
+    median |= u16(2 * count(below) < total) << bit
   }
 
   var deviation: u16 = 0
   for bit in reverse 0..max_deviation.bit_width() {
-    farther = deviation | (u16(1) << bit)
-    is_too_few = 2 * count(Span.around(median, farther - 1)) < total
-    deviation = if is_too_few { farther } else { deviation }
+    near = Span.around(median, deviation | ((u16(1) << bit) - 1))
+    deviation |= u16(2 * count(near) < total) << bit
   }
 
   Fence { median, deviation }

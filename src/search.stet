@@ -2,8 +2,8 @@
 // result.
 
 import ./names { Profile }
-import ./scope { Scope, bound }
-import ./shelf { Pick, Shelf }
+import ./scope { Differences, Scope, bound }
+import ./shelf { Pick, Run, Shelf, Variant }
 import ./votes { Votes, each_where }
 
 // `holders` has an entry for each of a shelf's repeat sellers. After a scope in which a seller can
@@ -12,51 +12,79 @@ pub type Search { pub votes: Votes, pub readonly holders: List<u32> }
 
 pub fn Search.new() -> Search { Search { votes: Votes.new(), holders: [] } }
 
+// The rows that a search for a phone starts from. `variants` are those of its model, `variant` has
+// the rows of its own, and `local` those that are also from its region.
+pub data Neighbors { variants: [(Variant, Run)], variant: Run, local: Run }
+
+pub inline fn Neighbors.of(shelf: Shelf, wanted: Profile) -> Neighbors {
+  variants = shelf.variants_of(wanted.model)
+  variant = variants.first_where(
+    ((one, _)) => (one.storage_gb == wanted.storage_gb) & (one.grade == wanted.grade)
+  )?.1 else Run { start: 0, end: 0 }
+  shelf.prefetch(variant)
+  Neighbors { variants, variant, local: shelf.in_region(variant, wanted.region) }
+}
+
 // Replaces the votes with those of a scope, and returns its number of items. It may instead return
 // none, if there are fewer than `needed`.
-pub simd fn Search.gather(
+pub inline fn Search.gather(
   edit self,
   shelf: Shelf,
+  wanted: Profile,
+  near: Neighbors,
+  reach: Scope,
+  needed: Int,
+) -> Size? {
+  match reach {
+    :exact | :older | :other_regions => {
+      run = if reach is :other_regions { near.variant } else { near.local }
+      if run.size() < needed { none } else { @gather_run(shelf, run, wanted.region, reach) }
+    }
+    :near_condition | :near_storage => @gather_variants(shelf, near.variants, wanted, reach, needed)
+    :related_models => @gather_variants(shelf, shelf.variants, wanted, reach, needed)
+  }
+}
+
+simd fn Search.gather_run(edit self, shelf: Shelf, run: Run, region: u32, reach: Scope) -> Size {
+  @votes.reset(run.size())
+  shelf.gather(edit @votes, run, 0, region, fresh_only: reach is :exact)
+  @votes.count()
+}
+
+pub simd fn Search.gather_variants(
+  edit self,
+  shelf: Shelf,
+  variants: [(Variant, Run)],
   wanted: Profile,
   reach: Scope,
   needed: Int,
 ) -> Size? {
-  variants = if reach is :related_models {
-    shelf.variants[..]
-  } else {
-    shelf.variants_of(wanted.model)
-  }
-
-  limit = bound(reach)
-
-  if reach is :exact | :older {
-    (_, run) = try variants.first_where(((variant, _)) => variant.differences(wanted) == 0)
-    local = shelf.in_region(run, wanted.region)
-    if local.size() < needed { return none }
-    @votes.reset(local.size())
-    shelf.gather(edit @votes, local, 0, wanted.region, fresh_only: reach is :exact)
-    return @votes.count()
-  }
-
-  items = variants.sum(((variant, run)) => if variant.differences(wanted) < limit {
-    run.size()
-  } else {
-    0
-  })
-
-  if items < needed { return none }
-  @votes.reset(items)
+  var runs = List<(Run, Differences)>(), items = 0
+  runs.reserve(min(variants.size, 64))
   for (variant, run) in variants {
     differences = variant.differences(wanted)
-    if differences < limit { shelf.gather(edit @votes, run, differences, wanted.region) }
+    if differences < bound(reach) {
+      runs.push((run, differences))
+      items += run.size()
+    }
   }
+
+  if items < needed { return none }
+  for (run, _) in runs.first_items(64) {
+    shelf.prefetch(run)
+    for row in Int(run.start)..min(run.end, run.start + 128) by 16 {
+      shelf.repeat_sellers.prefetch(row)
+    }
+  }
+
+  @votes.reset(items)
+  for (run, differences) in runs { shelf.gather(edit @votes, run, differences, wanted.region) }
 
   // In a narrower scope, a seller's second item would have been a repost.
   if reach is :near_storage | :related_models {
     @holders = List.filled(shelf.repeat_seller_count + 1, 0)
     var first_vote = 0
-    for (variant, run) in variants {
-      if variant.differences(wanted) >= limit { continue }
+    for (run, _) in runs {
       each_where(
         shelf.repeat_sellers,
         run.start,

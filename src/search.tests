@@ -21,7 +21,8 @@ fn search(
   family = Shelf.new(sizes, row => rows[row].1)
 
   var searched = Search.new()
-  item_count = searched.gather(family, profile, reach, 0) else return (0, [])
+  item_count =
+    searched.gather(family, profile, Neighbors.of(family, profile), reach, 0) else return (0, [])
   picks = List.filled_by(searched.votes.size, at => pick(searched.votes, at))
   cast = picks.filter(one => one.weight > 0)
   (item_count, cast.map(one => (Int(family.offers[one.row].id), Int(one.weight))).sorted())

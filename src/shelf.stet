@@ -111,6 +111,16 @@ pub fn Shelf.variants_of(self, model: u32) -> [(Variant, Run)] {
   rest[..rest.partition_point(((variant, _)) => variant.model == model)]
 }
 
+// Asks for the start of a run in every column at once, so that the waits for memory overlap.
+pub inline fn Shelf.prefetch(self, run: Run) {
+  for row in Int(run.start)..min(run.end, run.start + 4 * lanes) + lanes by lanes {
+    @regions.prefetch(row)
+    @regions.prefetch(row + lanes / 2)
+    @levels.prefetch(row)
+    @marks.prefetch(row)
+  }
+}
+
 // Returns the part of one variant's run that's from a region.
 pub inline fn Shelf.in_region(self, run: Run, region: u32) -> Run {
   regions = @regions[run.start..run.end]

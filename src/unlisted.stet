@@ -84,7 +84,13 @@ const min_answers = 32
 
 fn Baseline.new(shelf: Shelf, wanted: Profile, items_per_answer: Positive) -> Baseline? {
   var search = Search.new()
-  items = try search.gather(shelf, wanted, :related_models, min_answers * items_per_answer)
+  items = try search.gather_variants(
+    shelf,
+    shelf.variants,
+    wanted,
+    :related_models,
+    min_answers * items_per_answer,
+  )
   if items > histogram.max_votes { return none }
   fence = try search.votes.fence()
   Baseline {
@@ -197,7 +203,7 @@ simd fn Changes.answer(
   strongest = try @strongest(shelf, baseline, region, inside)
   sellers = baseline.histogram.count(every_level)
   counts = Counts { items: baseline.items, sellers, used }
-  Answer.new(Support { scope: :related_models, counts, range }, strongest)
+  Answer.new(Support { scope: :related_models, counts, range }, shelf, strongest)
 }
 
 // Returns none if a vote that isn't on the shortlist might be among them.

@@ -49,7 +49,7 @@ fn checked_answers(edit rng: Rng, size: Size, min_sellers: Positive) -> Int {
   found = answers(family, 128, 3, min_sellers, 1)
   for (wanted, answer) in found {
     expect appraisal.appraise(family, wanted, min_sellers, kept_strongest)
-      == :suggested(answer.suggestion(family, kept_strongest))
+      == :suggested(answer.suggestion(kept_strongest))
   }
 
   found.size

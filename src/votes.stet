@@ -2,7 +2,7 @@
 
 import masks
 import ./estimate { Estimate, Limit, Sums }
-import ./fence { Fence, Span, every_level }
+import ./fence { Fence, Span, every_level, max_deviation }
 import ./levels { Level }
 
 // How much a price counts, in ten-thousandths. It's 0 for a vote that was withdrawn.
@@ -106,7 +106,38 @@ pub inline fn Votes.count_ordinary(self, span: Span) -> Size { count_in(@ordinar
 pub simd fn Votes.fence(self) -> Fence? {
   total = @count_ordinary(every_level)
   if total == 0 { return none }
+  if @size <= lanes { return small_fence<lanes>(@ordinary, @size, total) }
+  if @size <= 2 * lanes { return small_fence<64>(@ordinary, @size, total) }
   Fence.around(total, span => @count_ordinary(span))
+}
+
+// With this few votes, it's quickest to compare each with all of the others at once.
+inline fn small_fence<width>(ordinary: [Level], size: Size, total: Size) -> Fence {
+  var levels = [absent; width], distances = [absent; width]
+  levels.copy_from(ordinary[..width])
+  median = lower_median(levels, size, total)
+  for k in 0..width {
+    distance = min(max(levels[k], median) - min(levels[k], median), max_deviation)
+    distances[k] = if levels[k] == absent { absent } else { distance }
+  }
+
+  Fence { median, deviation: lower_median(distances, size, total) }
+}
+
+// Of the first `size` values, `total` aren't absent.
+inline fn lower_median<width>(values: [u16; width], size: Size, total: Size) -> u16 {
+  var at_most = [u16(0); width]
+  for other in values[..size] {
+    for k in 0..width { at_most[k] = at_most[k] +% u16(other <= values[k]) }
+  }
+
+  half = u16(total.ceil_div(2))
+  var median = absent
+  for k in 0..width {
+    median = min(median, if at_most[k] >= half { values[k] } else { absent })
+  }
+
+  median
 }
 
 inline fn count_in(column: [Level], size: Size, span: Span) -> Size {

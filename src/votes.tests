@@ -17,7 +17,7 @@ fn votes_of(prices: [(Int, Int)]) -> Votes {
   made
 }
 
-fn lower_median(values: [Int]) -> Int { values.sorted()[(values.size - 1) / 2] }
+fn median_by_sorting(values: [Int]) -> Int { values.sorted()[(values.size - 1) / 2] }
 
 test "the median and the deviation are those that sorting finds" (
   first: AnyLevel,
@@ -25,8 +25,8 @@ test "the median and the deviation are those that sorting finds" (
   squeeze: u8,
 ) {
   prices = (rest + [first]).map(price => Int(price) >> Int(squeeze & 7))
-  median = lower_median(prices)
-  deviation = min(lower_median(prices.map(price => (price - median).abs())), max_deviation)
+  median = median_by_sorting(prices)
+  deviation = min(median_by_sorting(prices.map(price => (price - median).abs())), max_deviation)
   expect votes_of(prices.map(price => (price, 1))).fence()
     == Fence { median: u16(median), deviation: u16(deviation) }
 }
