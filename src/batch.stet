@@ -1,10 +1,11 @@
 // Reads listings in batches, each on one core, into rows that later steps can reach in one read.
 
+import ./cache { Cache, mixed }
 import ./groups { Groups }
 import ./listing { Listing, ListingId, SellerId }
 import ./money { Amount }
 import ./names { Names }
-import ./screening { Reason, Screener, Verdict }
+import ./screening { Reason, Screener, Terms, Verdict }
 
 // A position within a batch fits in a u16, and so does the number of anything that it has.
 pub const batch_size = 1 << 16
@@ -65,12 +66,16 @@ pub data Batch {
 // A listing's texts may be anywhere in memory, so they're asked for this many listings early.
 const lookahead = 24
 
-pub fn Batch.read(listings: [Listing], take screener: Screener) -> Batch {
+pub fn Batch.read(listings: [Listing], terms: Terms) -> Batch {
   require listings.size <= batch_size
 
-  var phone_names = Names.new(), regions = Names.new(), products = Map<Product, u16>()
+  var screener = Screener.new(terms, listings.size)
+  var phone_names = Names.new(listings.size), regions = Names.new(listings.size / 32)
+  var products = Map<Product, u16>()
+  var recent_products = Cache<u64, u16>.new(min(listings.size, 16_000), (0, 0))
   var product_numbers = List.filled(listings.size, u16(0))
   rows = List.filled_by(listings.size, at => {
+    listings.prefetch(at + 2 * lookahead)
     if listings.get(at + lookahead) is some(later) {
       later.phone.family.bytes.prefetch(0)
       later.phone.model.bytes.prefetch(0)
@@ -85,7 +90,13 @@ pub fn Batch.read(listings: [Listing], take screener: Screener) -> Batch {
       storage_gb: listing.phone.storage_gb,
     }
 
-    product_numbers[at] = products.get_or_insert(product, u16(products.size))
+    // A batch's numbers for names are from 1 to 2^17.
+    packed = (u64(product.family) << 40) | (u64(product.model) << 16) | u64(product.storage_gb)
+    product_numbers[at] = recent_products.get_or_put(
+      packed,
+      mixed(packed, 0),
+      () => products.get_or_insert(product, u16(products.size)),
+    )
     Row.new(listing, u16(regions.number(listing.phone.region) - 1), screener.screen(listing))
   })
 

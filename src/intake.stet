@@ -4,7 +4,7 @@ import parallel
 import ./batch { Batch, Position, Product, Row, batch_size }
 import ./listing { Listing }
 import ./names { Names }
-import ./screening { Screener }
+import ./screening { Terms }
 
 // `products` says which batches have each product, and by what number. `region_numbers` turns each
 // batch's numbers for regions into the shared ones.
@@ -17,8 +17,8 @@ pub type Intake {
 pub data Share { batch: u32, product: u32 }
 
 // Adds the listings' names to `names`.
-pub fn Intake.read(listings: [Listing], screener: Screener, edit names: Names) -> Intake {
-  batches = parallel.map(listings.chunks(batch_size).list(), part => Batch.read(part, screener))
+pub fn Intake.read(listings: [Listing], terms: Terms, edit names: Names) -> Intake {
+  batches = parallel.map(listings.chunks(batch_size).list(), part => Batch.read(part, terms))
 
   var region_numbers = List<List<u32>>(), products = Map<Product, List<Share>>()
   for at, one in batches {

@@ -6,6 +6,7 @@
 
 import parallel
 import ./batch { Position, batch_size }
+import ./cache { mixed }
 import ./groups { Groups }
 import ./intake { Intake }
 import ./listing { Listing, ListingId }
@@ -76,11 +77,6 @@ fn hash_batch(listings: [Listing], bucket_count: Size) -> Hashes {
       at => Entry { tag: u16.wrap(prints[at].0), at: prints[at].1 },
     ),
   }
-}
-
-inline fn mixed(hash: u64, word: u64) -> u64 {
-  input = hash ^ word ^ 0x2d35_8dcc_aa6c_78a5
-  input.mul_high(0x9e37_79b9_7f4a_7c15) ^ (input *% 0x9e37_79b9_7f4a_7c15)
 }
 
 inline fn hash_of(bytes: [u8]) -> u32 {

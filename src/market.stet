@@ -10,7 +10,7 @@ import ./money { Currency, Rates }
 import ./names { Names, Profile }
 import ./policy { Policy }
 import ./reposts { Reposts, position_of, region_of }
-import ./screening { Reason, Screener }
+import ./screening { Reason, Terms }
 import ./shelf { Item, Offer, Shelf, Variant }
 
 // A snapshot of the listings on one day, with their prices adjusted to one currency.
@@ -39,8 +39,9 @@ pub fn Market.new(
   policy: Policy = Policy {},
 ) -> Market fails NoRate {
   rate = rates.on(currency, today) else fail NoRate { currency, date: today }
-  var names = Names.new()
-  rows = Intake.read(listings, Screener.new(rates, today, rate, policy), edit names)
+  var names = Names.new(listings.size)
+  terms = Terms { rates, today, target_rate: rate, max_age_days: policy.max_age_days }
+  rows = Intake.read(listings, terms, edit names)
   merged = Reposts.find(listings, rows)
 
   // Each family's products, in the order that its shelf has them.

@@ -69,8 +69,16 @@ pub fn Rates.on(self, currency: Str, date: Date) -> Ratio? {
 
 // Converts a price to the base currency at the rate `from`, and out of it at the rate `to`,
 // rounding once. Returns none if the result is too large for an Amount.
-pub fn convert(price: Amount, from: Ratio, to: Ratio) -> Amount? {
+pub inline fn convert(price: Amount, from: Ratio, to: Ratio) -> Amount? {
   require from > 0
+
+  // For any ordinary price, this is one division, and no branch that's hard to predict.
+  (cents, times, over) = (u64.wrap(price.units), u64.wrap(to.units), u64(from.units))
+  high = cents.mul_high(times)
+  if price >= 0 and to >= 0 and high < over / 4 {
+    (quotient, remainder) = high.div_wide(cents *% times, over)
+    return Amount.units(Int(quotient) + Int(2 * remainder + quotient % 2 > over))
+  }
 
   price.mul_div_decimal(to, from, :half_even)
 }

@@ -43,3 +43,14 @@ expect Currency.of(each("mxn", "MX", "PESO", "")) is none
 expect convert(500_000, 1000, 1100) == 550_000
 expect convert(100, 3, 2) == 66.67
 expect convert(Amount.units(Int.max_value()), 1, 2) is none
+
+test "a conversion is the decimal library's" (price: Amount, from: Ratio, to: Ratio) {
+  if from > 0 {
+    expect convert(price, from, to) == price.mul_div_decimal(to, from, :half_even)
+  }
+}
+
+test "half a cent goes to the even one" {
+  (price, half): (Amount, Amount) = each((0.01, 0), (0.03, 0.02), (0.05, 0.02), (0.07, 0.04))
+  expect convert(price, 2, 1) == half
+}

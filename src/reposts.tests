@@ -2,14 +2,14 @@ import /tests/fixtures { days_ago, galaxy, offer, today }
 import ./listing { ListingId, Phone }
 import ./money { Rates }
 import ./names { Names }
-import ./policy { Policy }
-import ./screening { Screener }
+import ./screening { Terms }
 
 // Returns the positions of the listings that are kept. A price of 0 marks one that's unusable.
 fn kept(listings: [Listing]) -> List<Int> {
   var numbering = Names.new()
   rates = Rates.new("MXN", [])
-  rows = Intake.read(listings, Screener.new(rates, today, 1, Policy {}), edit numbering)
+  rows =
+    Intake.read(listings, Terms { rates, today, target_rate: 1, max_age_days: 90 }, edit numbering)
   merged = Reposts.find(listings, rows)
   List
     .filled_by(listings.size, at => at)

@@ -1,5 +1,5 @@
 import /tests/fixtures { days_ago, offer, today }
-import ./money { Currency, Rate }
+import ./money { Rate }
 
 // A dollar cost 16 pesos 90 days ago, and costs 20 today.
 fn verdict(price: Amount, currency: Currency, age_days: Int) -> Verdict {
@@ -10,7 +10,7 @@ fn verdict(price: Amount, currency: Currency, age_days: Int) -> Verdict {
   ])
 
   listing = Listing { ..offer(1, price), currency, posted: days_ago(age_days) }
-  var screener = Screener.new(rates, today, 20, Policy {})
+  var screener = Screener.new(Terms { rates, today, target_rate: 20, max_age_days: 90 }, 1)
   screener.screen(listing)
 }
 
