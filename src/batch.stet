@@ -1,6 +1,7 @@
 // Reads listings in batches, each on one core, into rows that later steps can reach in one read.
 
-import ./cache { Cache, mixed }
+import ./buckets { Buckets }
+import ./cache { hash_of }
 import ./groups { Groups }
 import ./listing { Listing, ListingId, SellerId }
 import ./money { Amount }
@@ -54,6 +55,19 @@ pub inline fn Row.reason(self) -> Reason {
 // left out, since sellers change them to reach more buyers.
 pub data Product { family: u32, model: u32, storage_gb: u16 }
 
+// A batch's numbers for names are at most 2^17.
+inline fn Product.packed(self) -> u64 {
+  (u64(@family) << 40) | (u64(@model) << 16) | u64(@storage_gb)
+}
+
+fn Product.unpacked(packed: u64) -> Product {
+  Product {
+    family: u32(packed >> 40),
+    model: u32((packed >> 16) % (1 << 24)),
+    storage_gb: u16.wrap(packed),
+  }
+}
+
 // Names are numbered within the batch. `by_product` has the positions for each of `products`.
 pub data Batch {
   rows: List<Row>,
@@ -61,19 +75,19 @@ pub data Batch {
   regions: Names,
   products: List<Product>,
   by_product: Groups<u16>,
+  buckets: Buckets,
 }
 
 // A listing's texts may be anywhere in memory, so they're asked for this many listings early.
 const lookahead = 24
 
-pub fn Batch.read(listings: [Listing], terms: Terms) -> Batch {
+pub fn Batch.read(listings: [Listing], terms: Terms, bucket_count: Size) -> Batch {
   require listings.size <= batch_size
 
   var screener = Screener.new(terms, listings.size)
   var phone_names = Names.new(listings.size), regions = Names.new(listings.size / 32)
-  var products = Map<Product, u16>()
-  var recent_products = Cache<u64, u16>.new(min(listings.size, 16_000), (0, 0))
-  var product_numbers = List.filled(listings.size, u16(0))
+  var packed_products = List.filled(listings.size, u64(0))
+  var fingerprints = List<(u32, u16)>()
   rows = List.filled_by(listings.size, at => {
     listings.prefetch(at + 2 * lookahead)
     if listings.get(at + lookahead) is some(later) {
@@ -81,25 +95,46 @@ pub fn Batch.read(listings: [Listing], terms: Terms) -> Batch {
       later.phone.model.bytes.prefetch(0)
       later.phone.region.bytes.prefetch(0)
       later.currency.bytes.prefetch(0)
+      later.fingerprint.bytes.prefetch(0)
     }
 
     listing = listings[at]
-    product = Product {
+    if has_fingerprint(listing) {
+      fingerprints.push((buckets.hash_of_bytes(listing.fingerprint), u16(at)))
+    }
+
+    packed_products[at] = Product {
       family: phone_names.number(listing.phone.family),
       model: phone_names.number(listing.phone.model),
       storage_gb: listing.phone.storage_gb,
-    }
+    }.packed()
 
-    // A batch's numbers for names are from 1 to 2^17.
-    packed = (u64(product.family) << 40) | (u64(product.model) << 16) | u64(product.storage_gb)
-    product_numbers[at] = recent_products.get_or_put(
-      packed,
-      mixed(packed, 0),
-      () => products.get_or_insert(product, u16(products.size)),
-    )
     Row.new(listing, u16(regions.number(listing.phone.region) - 1), screener.screen(listing))
   })
 
+  // In the loop above, the listings would keep pushing this table out of the cache.
+  var products = Map<u64, u16>()
+  product_numbers =
+    packed_products.map(packed => products.get_or_insert(packed, u16(products.size)))
   by_product = Groups.new(listings.size, products.size, at => product_numbers[at], at => u16(at))
-  Batch { rows, phone_names, regions, products: products.keys(), by_product }
+  ids = rows.map(row => u32.wrap(hash_of(Int(row.id))))
+  filled = Buckets {
+    ids: buckets.fill(ids.size, bucket_count, at => (ids[at], u16(at))),
+    fingerprints: buckets.fill(fingerprints.size, bucket_count, at => fingerprints[at]),
+  }
+
+  Batch {
+    rows,
+    phone_names,
+    regions,
+    products: products.map((packed, _) => Product.unpacked(packed)),
+    by_product,
+    buckets: filled,
+  }
+}
+
+// One printable byte is enough to show that it isn't blank.
+inline fn has_fingerprint(listing: Listing) -> Bool {
+  listing.fingerprint.get(0) is some(byte)
+    and (byte is '!'..='~' or not listing.fingerprint.is_blank())
 }

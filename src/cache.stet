@@ -35,6 +35,8 @@ pub inline fn mixed(first: u64, second: u64) -> u64 {
   a.mul_high(b) ^ (a *% b)
 }
 
+pub inline fn hash_of(number: Int) -> u64 { mixed(u64.wrap(number), 0) }
+
 test "keys that collide still get their own values" (keys: List<u8>, capacity: u8) {
   var doubles = Cache<Int, Int>.new(capacity, (-1, 0))
   for key in keys {

@@ -24,7 +24,9 @@ pub inline fn Groups.new(
   Groups { items, starts }
 }
 
-pub inline fn Groups.get(self, group: Int) -> [T] { @items[@starts[group]..@starts[group + 1]] }
+pub inline fn Groups.get(self, group: Int) -> edit [T] {
+  @items[@starts[group]..@starts[group + 1]]
+}
 
 test "each group has its own items, in order" (numbers: List<u8>) {
   groups = Groups.new(numbers.size, 5, at => numbers[at] % 5, at => numbers[at])

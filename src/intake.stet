@@ -2,27 +2,32 @@
 
 import parallel
 import ./batch { Batch, Position, Product, Row, batch_size }
+import ./buckets { Buckets }
+import ./groups { Groups }
 import ./listing { Listing }
 import ./names { Names }
 import ./screening { Terms }
 
-// `products` says which batches have each product, and by what number. `region_numbers` turns each
-// batch's numbers for regions into the shared ones.
-pub type Intake {
-  batches: List<Batch>,
-  region_numbers: List<List<u32>>,
-  pub readonly products: Map<Product, List<Share>>,
-}
+// `products` says which batches have each product, and by what number.
+pub type Intake { parts: List<Part>, pub readonly products: Map<Product, List<Share>> }
+
+// What's kept of a batch. `regions` turns its numbers for them into the shared ones.
+data Part { rows: List<Row>, regions: List<u32>, by_product: Groups<u16> }
 
 pub data Share { batch: u32, product: u32 }
 
-// Adds the listings' names to `names`.
-pub fn Intake.read(listings: [Listing], terms: Terms, edit names: Names) -> Intake {
-  batches = parallel.map(listings.chunks(batch_size).list(), part => Batch.read(part, terms))
+// Adds the listings' names to `names`, and also returns each batch's buckets.
+pub fn Intake.read(
+  listings: [Listing],
+  terms: Terms,
+  edit names: Names,
+) -> (Intake, List<Buckets>) {
+  bucket_count = buckets.count_for(listings.size)
+  batches =
+    parallel.map(listings.chunks(batch_size).list(), part => Batch.read(part, terms, bucket_count))
 
-  var region_numbers = List<List<u32>>(), products = Map<Product, List<Share>>()
-  for at, one in batches {
-    region_numbers.push(names.absorb(one.regions))
+  var parts = List<Part>(), filled = List<Buckets>(), products = Map<Product, List<Share>>()
+  for one in take batches {
     numbers = names.absorb(one.phone_names)
     for number, product in one.products {
       shared = Product {
@@ -31,49 +36,64 @@ pub fn Intake.read(listings: [Listing], terms: Terms, edit names: Names) -> Inta
         model: numbers[product.model - 1],
       }
 
-      products.get_or_insert(shared, []).push(Share { batch: u32(at), product: u32(number) })
+      products.get_or_insert(shared, [])
+        .push(Share { batch: u32(parts.size), product: u32(number) })
     }
+
+    parts.push(Part {
+      rows: take one.rows,
+      regions: names.absorb(one.regions),
+      by_product: take one.by_product,
+    })
+
+    filled.push(take one.buckets)
   }
 
-  Intake { batches, region_numbers, products }
+  (Intake { parts, products }, filled)
 }
 
 pub inline fn Intake.row(self, at: Position) -> read Row {
-  @batches[at / batch_size].rows[at % batch_size]
+  @parts[at / batch_size].rows[at % batch_size]
 }
 
 pub inline fn Intake.region(self, at: Position) -> u32 {
-  @region_numbers[at / batch_size][@row(at).region]
+  @parts[at / batch_size].regions[@row(at).region]
 }
 
 // Rows are read in no order that the processor can foresee, so they're asked for this many early.
 pub const lookahead = 24
 
 pub inline fn Intake.prefetch(self, at: Position) {
-  @batches[at / batch_size].rows.prefetch(at % batch_size)
+  @parts[at / batch_size].rows.prefetch(at % batch_size)
 }
 
 // Returns the positions of a product's listings, in order.
 pub fn Intake.positions(self, shares: [Share]) -> List<Position> {
-  var positions = List<Position>()
-  positions.reserve_exact(shares.sum(share => @share(share).size))
+  var positions = List.filled(shares.sum(share => @share(share).size), Position(0)), start = 0
   for share in shares {
-    first = share.batch * batch_size
-    for at in @share(share) { positions.push(first + u32(at)) }
+    (first, places) = (share.batch * batch_size, @share(share))
+    edit part = positions[start..start + places.size]
+    for turn, at in places { part[turn] = first | u32(at) }
+    start += places.size
   }
 
   positions
 }
 
 inline fn Intake.share(self, share: Share) -> [u16] {
-  @batches[share.batch].by_product.get(share.product)
+  @parts[share.batch].by_product.get(share.product)
 }
 
-// Calls `visit` with the row at each position.
-pub inline fn Intake.each_row(self, positions: [Position], visit: fn(Position, Row)) {
-  for at in positions.first_items(lookahead) { @prefetch(at) }
-  for turn, at in positions {
-    if positions.get(turn + lookahead) is some(later) { @prefetch(later) }
-    visit(at, @row(at))
-  }
+// Returns `f` of each number below `size`, and of the row at `position(number)`.
+pub inline fn Intake.map_rows<T>(
+  self,
+  size: Size,
+  position: fn(Int) -> Position,
+  f: fn(Int, Row) -> T,
+) -> List<T> {
+  for number in 0..min(lookahead, size) { @prefetch(position(number)) }
+  List.filled_by(size, number => {
+    if number + lookahead < size { @prefetch(position(number + lookahead)) }
+    f(number, @row(position(number)))
+  })
 }

@@ -3,13 +3,14 @@
 import parallel
 import time { Date }
 import ./appraisal { Appraisal, Counts }
+import ./cache { Cache }
 import ./family { Family }
 import ./intake { Intake, lookahead }
 import ./listing { Listing, ListingId, Phone }
 import ./money { Currency, Rates }
 import ./names { Names, Profile }
 import ./policy { Policy }
-import ./reposts { Reposts, position_of, region_of }
+import ./reposts { Reposts, grade_count, position_of, region_of }
 import ./screening { Reason, Terms }
 import ./shelf { Item, Offer, Shelf, Variant }
 
@@ -41,8 +42,8 @@ pub fn Market.new(
   rate = rates.on(currency, today) else fail NoRate { currency, date: today }
   var names = Names.new(listings.size)
   terms = Terms { rates, today, target_rate: rate, max_age_days: policy.max_age_days }
-  rows = Intake.read(listings, terms, edit names)
-  merged = Reposts.find(listings, rows)
+  (rows, buckets) = Intake.read(listings, terms, edit names)
+  merged = Reposts.find(listings, rows, buckets)
 
   // Each family's products, in the order that its shelf has them.
   var products = Map<u32, List<Size>>()
@@ -93,7 +94,8 @@ fn shelve(rows: Intake, merged: Reposts, products: [Size], policy: Policy) -> Sh
   var sizes = List<(Variant, Size)>(), entries = List<u64>()
   for number in products.sorted_by(number => rows.products.key_at(number).model) {
     product = rows.products.key_at(number)
-    for grade, stock in merged.stocks[number].by_grade {
+    for grade in 0..grade_count {
+      stock = merged.stocks[number].get(grade)
       before = entries.size
       for entry in stock {
         if not merged.is_replaced(position_of(entry)) { entries.push(entry) }
@@ -104,13 +106,18 @@ fn shelve(rows: Intake, merged: Reposts, products: [Size], policy: Policy) -> Sh
     }
   }
 
+  var freshness = Cache<u32, u8>.new(min(entries.size, 1000), (u32.max_value(), 0))
   Shelf.new(sizes, at => {
     if entries.get(at + lookahead) is some(later) { rows.prefetch(position_of(later)) }
     row = rows.row(position_of(entries[at]))
     Item {
       offer: Offer { id: row.id, seller: row.seller, adjusted_price: row.adjusted_price },
       region: region_of(entries[at]),
-      freshness: policy.freshness(row.age_days()),
+      freshness: freshness.get_or_put(
+        row.age_days(),
+        row.age_days(),
+        () => policy.freshness(row.age_days()),
+      ),
       is_older: row.age_days() > policy.fresh_days,
       is_doubtful: row.is_doubtful(),
     }

@@ -3,13 +3,17 @@
 import parallel
 import sorted/numbers
 import ./batch { Position }
+import ./buckets { Buckets }
+import ./cache { hash_of }
+import ./groups { Groups }
 import ./intake { Intake, Share }
 import ./links { Link }
 import ./listing { Condition, Listing, SellerId }
+import ./repeats
 
-// A product's newest usable listing from each seller, by grade. Each entry has a region above a
-// position, and they're in order.
-pub data Stock { by_grade: [List<u64>; grade_count] }
+// A product's newest usable listing from each seller, in a group for each grade. Each entry has a
+// region above a position, and they're in order.
+pub type Stock = Groups<u64>
 
 pub const grade_count = 5
 
@@ -21,31 +25,38 @@ pub inline fn region_of(entry: u64) -> u32 { u32(entry >> 32) }
 pub type Reposts { pub readonly stocks: List<Stock>, replaced: List<u64> }
 
 // Whether another listing stands for this one's item.
-pub inline fn Reposts.is_replaced(self, at: Position) -> Bool {
-  (@replaced[at / 64] >> Int(at % 64)) & 1 == 1
-}
+pub inline fn Reposts.is_replaced(self, at: Position) -> Bool { has_bit(@replaced, at) }
 
-pub fn Reposts.find(listings: [Listing], rows: Intake) -> Reposts {
-  linked = links.find(listings, rows)
+pub fn Reposts.find(listings: [Listing], rows: Intake, take batches: List<Buckets>) -> Reposts {
   by_seller =
     parallel.filled_by(rows.products.size, at => one_per_seller(rows, rows.products.value_at(at)))
 
-  // This is a union-find whose roots are the best listings. Even a listing that can't be used may
-  // show that two others are for one item.
-  var items = Items.new(listings.size), stocks = List<Stock>()
-  for (stock, beaten) in take by_seller {
-    stocks.push(stock)
-    for link in beaten { items.replace(link.first, link.second) }
-  }
+  var items = Items.new(listings.size)
+  (_, linked) = parallel.both_complete(
+    () => {
+      for (_, beaten) in by_seller {
+        for link in beaten { items.replace(link.first, link.second) }
+      }
+    },
+    () => links.find(listings, rows, batches),
+  )
 
-  for part in linked {
+  // Most links are within one seller's stock, and say nothing new.
+  news = parallel.map(
+    linked,
+    part => part.filter(link => items.best(link.first) != items.best(link.second)),
+  )
+  for part in news {
     for link in part {
-      (a, b) = (items.best(link.first), items.best(link.second))
-      if a == b { continue }
-      if is_better(rows, a, b) { items.replace(b, a) } else { items.replace(a, b) }
+      rows.prefetch(items.shorten(link.first))
+      rows.prefetch(items.shorten(link.second))
     }
+
+    for link in part { items.join(rows, link) }
   }
 
+  var stocks = List<Stock>()
+  for (stock, _) in take by_seller { stocks.push(stock) }
   Reposts { stocks, replaced: take items.replaced }
 }
 
@@ -55,32 +66,53 @@ inline fn is_better(rows: Intake, a: Position, b: Position) -> Bool {
   (rows.row(b).age_days(), rows.row(a).id, a) > (rows.row(a).age_days(), rows.row(b).id, b)
 }
 
-// Returns a product's stock, and a link from each of its other listings to a better one.
+// Returns a product's stock, and a link from each of its other listings to its seller's best.
 fn one_per_seller(rows: Intake, shares: [Share]) -> (Stock, List<Link>) {
   positions = rows.positions(shares)
-  var best = Map<SellerId, Position>(), beaten = List<Link>()
-  best.reserve(positions.size)
-  rows.each_row(positions, (at, row) => {
-    edit held = best.get_or_insert(row.seller, at)
-    if held != at {
-      (loser, winner) = if is_better(rows, at, held) { (held, at) } else { (at, held) }
-      beaten.push(Link { first: loser, second: winner })
-      held = winner
-    }
-  })
+  var entries = List.filled(positions.size, u64(0)), grades = List.filled(positions.size, u8(0))
+  sellers = rows.map_rows(
+    positions.size,
+    turn => positions[turn],
+    (turn, row) => {
+      entries[turn] = (u64(rows.region(positions[turn])) << 32) | u64(positions[turn])
+      grades[turn] = if row.is_usable() { row.grade } else { dropped }
+      row.seller
+    },
+  )
 
-  var stock = Stock { by_grade: [List<u64>(); grade_count] }
-  for _, at in best {
-    row = rows.row(at)
-    if row.is_usable() {
-      stock.by_grade[row.grade].push((u64(rows.region(at)) << 32) | u64(at))
-    }
+  suspects = repeats.suspects(sellers.size, turn => hash_of(Int(sellers[turn])))
+  var best = Map<SellerId, u32>(), losers = List<(u32, u32)>()
+  best.reserve(suspects.size)
+  for turn in suspects {
+    seller = best.position_or_insert(sellers[turn], turn)
+    held = best.value_at(seller)
+    if held == turn { continue }
+    wins = is_better(rows, positions[turn], positions[held])
+    (loser, winner) = if wins { (held, turn) } else { (turn, held) }
+    losers.push((positions[loser], u32(seller)))
+    grades[loser] = dropped
+    best.value_at(seller) = winner
   }
 
-  for edit entries in stock.by_grade { numbers.sort_u64s(edit entries) }
+  beaten = losers.map(((first, seller)) => Link { first, second: positions[best.value_at(seller)] })
+
+  var kept = 0
+  for turn in 0..positions.size {
+    (entries[kept], grades[kept]) = (entries[turn], grades[turn])
+    kept += Int(grades[kept] != dropped)
+  }
+
+  var stock = Groups.new(kept, grade_count, at => grades[at], at => entries[at])
+  for grade in 0..grade_count { numbers.sort_u64s(edit stock.get(grade)) }
   (stock, beaten)
 }
 
+// This stands in for the grade of a listing that's set aside.
+const dropped: u8 = grade_count
+
+// This is a union-find whose roots are the best listings. Even a listing that can't be used may
+// show that two others are for one item.
+//
 // If a listing's bit in `replaced` is set, `betters` has a better listing of the same item.
 type Items { betters: List<Position>, replaced: List<u64> }
 
@@ -93,11 +125,24 @@ inline fn Items.replace(edit self, at: Position, better: Position) {
   @replaced[at / 64] |= u64(1) << Int(at % 64)
 }
 
-inline fn Items.best(edit self, at: Position) -> Position {
+inline fn Items.best(self, at: Position) -> Position {
   var best = at
-  while (@replaced[best / 64] >> Int(best % 64)) & 1 == 1 { best = @betters[best] }
+  while has_bit(@replaced, best) { best = @betters[best] }
+  best
+}
 
+fn Items.join(edit self, rows: Intake, link: Link) {
+  (a, b) = (@shorten(link.first), @shorten(link.second))
+  if a == b { return }
+  if is_better(rows, a, b) { @replace(b, a) } else { @replace(a, b) }
+}
+
+// Returns the best listing of an item, and points those on the way straight at it.
+inline fn Items.shorten(edit self, at: Position) -> Position {
+  best = @best(at)
   var step = at
   while step != best { step = replace(edit @betters[step], best) }
   best
 }
+
+inline fn has_bit(bits: [u64], at: Position) -> Bool { ((bits[at / 64] >> Int(at % 64)) & 1) == 1 }

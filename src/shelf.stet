@@ -1,10 +1,12 @@
 // Holds one family's items in columns, in an order that makes every scope a few runs of rows.
 
 import masks
+import ./cache { hash_of }
 import ./levels { Level }
 import ./listing { ListingId, SellerId }
 import ./money { Amount }
 import ./names { Profile }
+import ./repeats
 import ./scope { Differences, Scope, flag, incomparable, similarity }
 import ./votes { Votes, Weight, each_where, lanes }
 
@@ -79,9 +81,10 @@ pub inline fn Shelf.new(sizes: [(Variant, Size)], item_at: fn(Int) -> Item) -> S
 fn number_repeat_sellers(offers: [Offer]) -> (List<u32>, Size) {
   var numbers = List.filled(offers.size + lanes, u32(0)), count: u32 = 0
   var first_rows = Map<SellerId, u32>()
-  first_rows.reserve(offers.size)
-  for row, offer in offers {
-    first = first_rows.get_or_insert(offer.seller, u32(row))
+  suspects = repeats.suspects(offers.size, row => hash_of(Int(offers[row].seller)))
+  first_rows.reserve(suspects.size)
+  for row in suspects {
+    first = first_rows.get_or_insert(offers[row].seller, row)
     if first == row { continue }
     if numbers[first] == 0 {
       count += 1

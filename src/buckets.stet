@@ -1,0 +1,34 @@
+// Splits a batch's ids and fingerprints into buckets by their hashes. Equal ones land in the same
+// bucket, which is small enough to be searched in a processor's cache. A poor hash would make that
+// slower, and not wrong.
+
+import ./cache { mixed }
+import ./groups { Groups }
+
+// `tag` is the part of a hash that didn't choose the bucket, and `at` is a position in the batch.
+pub data Entry { tag: u16, at: u16 }
+
+pub data Buckets { ids: Groups<Entry>, fingerprints: Groups<Entry> }
+
+// In a bucket of 2,048, about 3% of the tags come up twice by chance. But each batch has a count
+// for every bucket, so too many of them would cost more than they saved.
+pub fn count_for(listings: Size) -> Size { (listings / 2048).clamp(1, 4096) }
+
+// `key_at` returns a hash and its position in the batch.
+pub inline fn fill(size: Size, count: Size, key_at: pure fn(Int) -> (u32, u16)) -> Groups<Entry> {
+  Groups.new(
+    size,
+    count,
+    at => (Int(key_at(at).0 >> 16) * count) >> 16,
+    at => {
+      (hash, position) = key_at(at)
+      Entry { tag: u16.wrap(hash), at: position }
+    },
+  )
+}
+
+pub inline fn hash_of_bytes(bytes: [u8]) -> u32 {
+  var hash: u64 = 0
+  for at in 0..bytes.size by 8 { hash = mixed(hash ^ bytes[at..].load_le64_padded(), 0) }
+  u32.wrap(hash)
+}
