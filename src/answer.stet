@@ -3,7 +3,7 @@
 
 import ./appraisal { Counts, PriceRange, Suggestion, Support, comparable }
 import ./scope { Scope }
-import ./shelf { Offer, Pick, Shelf }
+import ./shelf { Offer, Shelf }
 import ./votes { Weight }
 
 // This many comparables are kept, which is as many as an appraisal lists by default.
@@ -19,18 +19,14 @@ pub type Answer {
   offers: [Offer; kept_strongest],
 }
 
-// `strongest` has the first `kept_strongest` of the votes that were used, or all if there are
-// fewer.
-pub fn Answer.new(support: Support, shelf: Shelf, strongest: [Pick]) -> Answer {
-  require not strongest.is_empty(), strongest.size == min(support.counts.used, kept_strongest)
-
-  var offers = [shelf.offers[strongest[0].row]; kept_strongest]
-  var weights = [Weight(0); kept_strongest]
-  for at, pick in strongest {
-    (offers[at], weights[at]) = (shelf.offers[pick.row], pick.weight)
+// `support` has to have `kept_strongest` picks, or all that were used if there are fewer.
+pub fn Answer.new(support: Support, shelf: Shelf) -> Answer {
+  Support { scope, counts, range, picks } = support
+  var offers = [shelf.offers[picks[0].row]; kept_strongest], weights = [Weight(0); kept_strongest]
+  for at in 0..min(counts.used, kept_strongest) {
+    (offers[at], weights[at]) = (shelf.offers[picks[at].row], picks[at].weight)
   }
 
-  Support { scope, counts, range } = support
   Answer {
     range,
     items: u32(counts.items),

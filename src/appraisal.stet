@@ -1,7 +1,7 @@
 // Broadens a search until enough sellers support a range, and works out that range.
 
 import ./estimate { Estimate }
-import ./fence { Fence }
+import ./fence { Fence, Span }
 import ./levels
 import ./listing { ListingId, SellerId }
 import ./money { Amount }
@@ -46,35 +46,30 @@ pub fn appraise(
   claim if result is :too_few_sellers(found) { found.used < min_sellers }
 
   var search = Search.new()
-  match broaden(
-    shelf,
-    edit search,
-    wanted,
-    Neighbors.of(shelf, wanted),
-    min_sellers,
-    :related_models,
-  ) {
+  near = Neighbors.of(shelf, wanted)
+  match broaden(shelf, edit search, wanted, near, :related_models, min_sellers, max_strongest) {
     :too_few(counts) => :too_few_sellers(counts)
-    :enough(Support { scope, counts, range }) => {
-      picks = strongest(shelf, search.votes, max_strongest)
+    :enough(Support { scope, counts, range, picks }) => {
       comparables = picks.map(pick => comparable(shelf.offers[pick.row], pick.weight))
       :suggested(Suggestion { range, scope, counts, strongest: comparables })
     }
   }
 }
 
-pub data Support { scope: Scope, counts: Counts, range: PriceRange }
+// `picks` are the strongest of the votes that were used, in order.
+pub data Support { scope: Scope, counts: Counts, range: PriceRange, picks: List<Pick> }
+
 pub type Outcome = enough(Support) | too_few(Counts)
 
-// Tries the scopes up to `broadest`. If one has enough sellers, its believed votes are left in
-// `search`.
+// Tries the scopes up to `broadest`. `search` is only passed so that its memory can be used again.
 pub fn broaden(
   shelf: Shelf,
   edit search: Search,
   wanted: Profile,
   near: Neighbors,
-  min_sellers: Positive,
   broadest: Scope,
+  min_sellers: Positive,
+  max_strongest: Size,
 ) -> Outcome {
   claim if result is :enough(support) { support.counts.used >= min_sellers }
   claim if result is :too_few(found) { found.used < min_sellers }
@@ -89,7 +84,11 @@ pub fn broaden(
     fence = search.votes.fence() else continue
     counts.used = search.votes.keep_only(fence.inside())
     if counts.used >= min_sellers {
-      return :enough(Support { scope, counts, range: range_of(shelf, search.votes, fence) })
+      // In this order, the picks' offers arrive from memory while the range is worked out.
+      var picks = contenders(shelf, search.votes, max_strongest)
+      range = range_of(shelf, search.votes, fence)
+      keep_strongest(shelf, edit picks, max_strongest)
+      return :enough(Support { scope, counts, range, picks })
     }
   }
 
@@ -109,19 +108,26 @@ pub simd fn range_of(shelf: Shelf, votes: Votes, fence: Fence) -> PriceRange {
 
   // Levels rise with prices, so only the votes at the first and last levels need a closer look.
   extent = votes.extent()
+  each_extreme(votes, extent, row => shelf.offers.prefetch(row))
+  estimate = votes.estimate(fence)
+
   var lowest = Amount.units(Int.max_value()), highest = Amount(0)
+  each_extreme(votes, extent, row => {
+    price = shelf.offers[row].adjusted_price
+    (lowest, highest) = (min(lowest, price), max(highest, price))
+  })
+
+  range_around(estimate, lowest, highest)
+}
+
+inline fn each_extreme(votes: Votes, extent: Span, visit: fn(u32)) {
   each_where(
     votes.levels,
     0,
     votes.size,
     level => (level == extent.low) | (level == extent.high),
-    at => {
-      price = shelf.offers[votes.rows[at]].adjusted_price
-      (lowest, highest) = (min(lowest, price), max(highest, price))
-    },
+    at => visit(votes.rows[at]),
   )
-
-  range_around(votes.estimate(fence), lowest, highest)
 }
 
 pub fn range_around(estimate: Estimate, lowest: Amount, highest: Amount) -> PriceRange {
@@ -137,8 +143,8 @@ pub fn range_around(estimate: Estimate, lowest: Amount, highest: Amount) -> Pric
   }
 }
 
-// Returns up to `limit` of the votes, with the strongest first.
-pub simd fn strongest(shelf: Shelf, votes: Votes, limit: Size) -> List<Pick> {
+// Returns some of the votes, in no order, which include the `limit` strongest.
+pub simd fn contenders(shelf: Shelf, votes: Votes, limit: Size) -> List<Pick> {
   var picks = List<Pick>()
   if limit == 0 { return picks }
 
@@ -150,6 +156,7 @@ pub simd fn strongest(shelf: Shelf, votes: Votes, limit: Size) -> List<Pick> {
     votes.size,
     weight => weight >= least,
     at => {
+      shelf.offers.prefetch(votes.rows[at])
       picks.push(Pick { row: votes.rows[at], weight: votes.weights[at] })
 
       // Any number of votes may tie, and sorting them all would be slow.
@@ -157,13 +164,13 @@ pub simd fn strongest(shelf: Shelf, votes: Votes, limit: Size) -> List<Pick> {
     },
   )
 
-  keep_strongest(shelf, edit picks, limit)
   picks
 }
 
 // This many picks can be ranked by comparing each with all of the others at once.
 const few = 16
 
+// Leaves up to `limit` of the picks, with the strongest first.
 pub simd fn keep_strongest(shelf: Shelf, edit picks: List<Pick>, limit: Size) {
   if picks.size > few {
     picks.sort_with((a, b) => shelf.is_stronger(a, b))

@@ -88,11 +88,9 @@ fn local_answers(
     Variant { model, storage_gb, grade } = variant
     wanted = Profile { model, storage_gb, grade, region }
     near = Neighbors { variants: [], variant: run, local }
-    if appraisal.broaden(shelf, edit search, wanted, near, min_sellers, :older)
-        is :enough(support) {
-      picks = appraisal.strongest(shelf, search.votes, kept_strongest)
-      answers.push((wanted, Answer.new(support, shelf, picks)))
-    }
+    outcome =
+      appraisal.broaden(shelf, edit search, wanted, near, :older, min_sellers, kept_strongest)
+    if outcome is :enough(support) { answers.push((wanted, Answer.new(support, shelf))) }
   }
 
   answers

@@ -93,13 +93,9 @@ fn Baseline.new(shelf: Shelf, wanted: Profile, items_per_answer: Positive) -> Ba
   )
   if items > histogram.max_votes { return none }
   fence = try search.votes.fence()
-  Baseline {
-    items,
-    fence,
-    histogram: Histogram.new(search.votes, fence.median),
-    shortlist: appraisal.strongest(shelf, search.votes, shortlist_size),
-    search,
-  }
+  var shortlist = appraisal.contenders(shelf, search.votes, shortlist_size)
+  appraisal.keep_strongest(shelf, edit shortlist, shortlist_size)
+  Baseline { items, fence, histogram: Histogram.new(search.votes, fence.median), shortlist, search }
 }
 
 // Finds the changes for a region, and moves the cursors past its rows. No cursor may be at an
@@ -200,10 +196,10 @@ simd fn Changes.answer(
     }
   }
 
-  strongest = try @strongest(shelf, baseline, region, inside)
+  picks = try @strongest(shelf, baseline, region, inside)
   sellers = baseline.histogram.count(every_level)
   counts = Counts { items: baseline.items, sellers, used }
-  Answer.new(Support { scope: :related_models, counts, range }, shelf, strongest)
+  Answer.new(Support { scope: :related_models, counts, range, picks }, shelf)
 }
 
 // Returns none if a vote that isn't on the shortlist might be among them.
@@ -214,11 +210,15 @@ fn Changes.strongest(
   region: u32,
   inside: Span,
 ) -> List<Pick>? {
-  var picks = appraisal.strongest(shelf, @added, kept_strongest)
+  var picks = appraisal.contenders(shelf, @added, kept_strongest), room = kept_strongest
   for listed in baseline.shortlist {
     is_replaced =
       shelf.regions[listed.row] == region or @holders[shelf.repeat_sellers[listed.row]] != 0
-    if not is_replaced and inside.has(shelf.levels[listed.row]) { picks.push(listed) }
+    if not is_replaced and inside.has(shelf.levels[listed.row]) {
+      picks.push(listed)
+      room -= 1
+      if room == 0 { break }
+    }
   }
 
   appraisal.keep_strongest(shelf, edit picks, kept_strongest)

@@ -182,36 +182,55 @@ pub simd fn Votes.estimate(self, fence: Fence) -> Estimate {
   Estimate.of(fence, (center, limit) => @pulled_in_sums(center, limit))
 }
 
-// A block's sums can't overflow their lanes, since a weight has 14 bits and a distance has 12.
-const block_size = 32 * lanes
+// A weight has 14 bits, and a distance and each half of its square have 12. So this many votes
+// can't overflow a lane of 32 bits, which takes two of each vector.
+const block_size = 16 * lanes
+const pairs = lanes / 2
 
 pub inline fn Votes.pulled_in_sums(self, center: Level, limit: Limit) -> Sums {
   var sums = Sums {}
   for first in 0..@size by block_size {
-    var weight = [i32(0); lanes], distance = [i32(0); lanes], square = [0; lanes]
+    var weight = [i32(0); pairs], distance = [i32(0); pairs]
+    var square_low = [i32(0); pairs], square_high = [i32(0); pairs]
     for start in first..min(first + block_size, @size) by lanes {
       levels = @levels[start..start + lanes]
-      weights = @weights[start..start + lanes]
+      var weights = [Weight(0); lanes], pulled_in = [i16(0); lanes]
+      var low = [i16(0); lanes], high = [i16(0); lanes]
+      weights.copy_from(@weights[start..start + lanes])
       for k in 0..lanes {
         // This only wraps for a withdrawn vote, which has no weight.
-        pulled_in = max(min(i16.wrap(levels[k] -% center), limit), -limit)
-        weighted = i32(weights[k]) * i32(pulled_in)
-        weight[k] = weight[k] +% i32(weights[k])
-        distance[k] = distance[k] +% weighted
-        square[k] = square[k] +% (Int(weighted) * Int(pulled_in))
+        pulled_in[k] = max(min(i16.wrap(levels[k] -% center), limit), -limit)
+        low[k] = (pulled_in[k] *% pulled_in[k]) & 4095
+        scaled = i32(pulled_in[k] *% 4)
+        high[k] = i16.wrap((scaled * scaled) >> 16)
       }
+
+      add_products(edit weight, weights, [1; lanes])
+      add_products(edit distance, weights, pulled_in)
+      add_products(edit square_low, weights, low)
+      add_products(edit square_high, weights, high)
     }
 
     var block_weight: i32 = 0, block_distance = 0, block_square = 0
-    for k in 0..lanes { block_weight = block_weight +% weight[k] }
-    for k in 0..lanes { block_distance = block_distance +% Int(distance[k]) }
-    for k in 0..lanes { block_square = block_square +% square[k] }
+    for k in 0..pairs { block_weight = block_weight +% weight[k] }
+    for k in 0..pairs { block_distance = block_distance +% Int(distance[k]) }
+    for k in 0..pairs {
+      block_square = block_square +% ((Int(square_high[k]) << 12) + Int(square_low[k]))
+    }
+
     sums.weight += block_weight
     sums.distance += block_distance
     sums.square += block_square
   }
 
   sums
+}
+
+// This is one instruction to multiply, and one to add.
+inline fn add_products(edit sums: [i32; pairs], a: [i16; lanes], b: [i16; lanes]) {
+  for k in 0..pairs {
+    sums[k] = sums[k] +% (i32(a[2 * k]) * i32(b[2 * k]) +% i32(a[2 * k + 1]) * i32(b[2 * k + 1]))
+  }
 }
 
 // Returns the lowest and highest levels. There has to be a vote.
