@@ -112,6 +112,9 @@ pub fn Batch.read(listings: [Listing], terms: Terms, bucket_count: Size) -> Batc
     Row.new(listing, u16(regions.number(listing.phone.region) - 1), screener.screen(listing))
   })
 
+  phone_names.forget_recent()
+  regions.forget_recent()
+
   // In the loop above, the listings would keep pushing this table out of the cache.
   var products = Map<u64, u16>()
   product_numbers =

@@ -24,6 +24,8 @@ pub inline fn Groups.new(
   Groups { items, starts }
 }
 
+pub inline fn Groups.size(self) -> Size { @items.size }
+
 pub inline fn Groups.get(self, group: Int) -> edit [T] {
   @items[@starts[group]..@starts[group + 1]]
 }

@@ -3,6 +3,7 @@
 import parallel
 import time { Date }
 import ./appraisal { Appraisal, Counts }
+import ./batch { Product }
 import ./cache { Cache }
 import ./family { Family }
 import ./intake { Intake, lookahead }
@@ -79,46 +80,50 @@ pub fn Market.appraise(self, phone: Phone, max_strongest: Size = 5) -> Appraisal
 }
 
 fn list_set_aside(rows: Intake, merged: Reposts, size: Size) -> List<SetAside> {
-  var set_aside = List<SetAside>()
+  // Every listing is written, and then kept or overwritten, since a branch would often be
+  // mispredicted.
+  var set_aside =
+    List.filled(size - merged.kept + 1, SetAside { id: ListingId(0), reason: :future_dated })
+  var count = 0
   for at in u32(0)..u32(size) {
     row = rows.row(at)
-    if (not row.is_usable()) | merged.is_replaced(at) {
-      set_aside.push(SetAside { id: row.id, reason: row.reason() })
-    }
+    set_aside[count] = SetAside { id: row.id, reason: row.reason() }
+    count += Int((not row.is_usable()) | merged.is_replaced(at))
   }
 
+  set_aside.truncate(count)
   set_aside
 }
 
+// Puts the items of one family's products on a shelf.
 fn shelve(rows: Intake, merged: Reposts, products: [Size], policy: Policy) -> Shelf {
-  var sizes = List<(Variant, Size)>(), entries = List<u64>()
+  var sizes = List<(Variant, Size)>(), size = 0
+  var entries = List.filled(products.sum(number => merged.stocks[number].size()), u64(0))
   for number in products.sorted_by(number => rows.products.key_at(number).model) {
-    product = rows.products.key_at(number)
+    Product { model, storage_gb, .. } = rows.products.key_at(number)
     for grade in 0..grade_count {
-      stock = merged.stocks[number].get(grade)
-      before = entries.size
-      for entry in stock {
-        if not merged.is_replaced(position_of(entry)) { entries.push(entry) }
+      start = size
+      for entry in merged.stocks[number].get(grade) {
+        entries[size] = entry
+        size += Int(not merged.is_replaced(position_of(entry)))
       }
 
-      variant = Variant { model: product.model, storage_gb: product.storage_gb, grade: u8(grade) }
-      if entries.size > before { sizes.push((variant, entries.size - before)) }
+      if size > start {
+        sizes.push((Variant { model, storage_gb, grade: u8(grade) }, size - start))
+      }
     }
   }
 
-  var freshness = Cache<u32, u8>.new(min(entries.size, 1000), (u32.max_value(), 0))
+  var freshness = Cache<u32, u8>.new(min(size, 1000), (u32.max_value(), 0))
   Shelf.new(sizes, at => {
     if entries.get(at + lookahead) is some(later) { rows.prefetch(position_of(later)) }
     row = rows.row(position_of(entries[at]))
+    age = row.age_days()
     Item {
       offer: Offer { id: row.id, seller: row.seller, adjusted_price: row.adjusted_price },
       region: region_of(entries[at]),
-      freshness: freshness.get_or_put(
-        row.age_days(),
-        row.age_days(),
-        () => policy.freshness(row.age_days()),
-      ),
-      is_older: row.age_days() > policy.fresh_days,
+      freshness: freshness.get_or_put(age, age, () => policy.freshness(age)),
+      is_older: age > policy.fresh_days,
       is_doubtful: row.is_doubtful(),
     }
   })

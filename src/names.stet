@@ -78,6 +78,9 @@ fn Names.number_key(edit self, folded: Str) -> u32 {
   @by_key.get_or_insert(folded, next)
 }
 
+// Frees the cache, once no more names will be looked up.
+pub fn Names.forget_recent(edit self) { @recent = Names.new().recent }
+
 // Adds another's names, and returns the numbers that they have here, in their order there.
 pub fn Names.absorb(edit self, other: Names) -> List<u32> {
   numbers = other.by_key.map((folded, _) => @number_key(folded))

@@ -21,8 +21,8 @@ pub inline fn position_of(entry: u64) -> Position { u32.wrap(entry) }
 pub inline fn region_of(entry: u64) -> u32 { u32(entry >> 32) }
 
 // `stocks` has one for each of the intake's products. A listing in a stock may still be a repost
-// by its id or its fingerprint.
-pub type Reposts { pub readonly stocks: List<Stock>, replaced: List<u64> }
+// by its id or its fingerprint. `kept` is the number that aren't.
+pub type Reposts { pub readonly stocks: List<Stock>, pub readonly kept: Size, replaced: List<u64> }
 
 // Whether another listing stands for this one's item.
 pub inline fn Reposts.is_replaced(self, at: Position) -> Bool { has_bit(@replaced, at) }
@@ -46,18 +46,21 @@ pub fn Reposts.find(listings: [Listing], rows: Intake, take batches: List<Bucket
     linked,
     part => part.filter(link => items.best(link.first) != items.best(link.second)),
   )
+  var kept = by_seller.sum(((stock, _)) => stock.size())
   for part in news {
     for link in part {
       rows.prefetch(items.shorten(link.first))
       rows.prefetch(items.shorten(link.second))
     }
 
-    for link in part { items.join(rows, link) }
+    for link in part {
+      if items.join(rows, link) is some(loser) and rows.row(loser).is_usable() { kept -= 1 }
+    }
   }
 
   var stocks = List<Stock>()
   for (stock, _) in take by_seller { stocks.push(stock) }
-  Reposts { stocks, replaced: take items.replaced }
+  Reposts { stocks, kept, replaced: take items.replaced }
 }
 
 // A usable listing is better than an unusable one. Then the newer is, then the one with the higher
@@ -131,10 +134,13 @@ inline fn Items.best(self, at: Position) -> Position {
   best
 }
 
-fn Items.join(edit self, rows: Intake, link: Link) {
+// Returns the listing that's newly replaced, unless the two were already one item.
+fn Items.join(edit self, rows: Intake, link: Link) -> Position? {
   (a, b) = (@shorten(link.first), @shorten(link.second))
-  if a == b { return }
-  if is_better(rows, a, b) { @replace(b, a) } else { @replace(a, b) }
+  if a == b { return none }
+  (loser, winner) = if is_better(rows, a, b) { (b, a) } else { (a, b) }
+  @replace(loser, winner)
+  loser
 }
 
 // Returns the best listing of an item, and points those on the way straight at it.
