@@ -4,7 +4,7 @@
 import ./names { Profile }
 import ./scope { Differences, Scope, bound }
 import ./shelf { Pick, Run, Shelf, Variant }
-import ./votes { Votes, each_where }
+import ./votes { Votes }
 
 // `holders` has an entry for each of a shelf's repeat sellers. After a scope in which a seller can
 // have several items, that's one more than the position of their vote, or 0 if they have none.
@@ -59,24 +59,18 @@ pub simd fn Search.gather_variants(
   reach: Scope,
   needed: Int,
 ) -> Size? {
-  var runs = List<(Run, Differences)>(), items = 0
-  runs.reserve(min(variants.size, 64))
+  var runs = List.filled(variants.size, (Run { start: 0, end: 0 }, Differences(0)))
+  var run_count = 0
   for (variant, run) in variants {
     differences = variant.differences(wanted)
-    if differences < bound(reach) {
-      runs.push((run, differences))
-      items += run.size()
-    }
+    runs[run_count] = (run, differences)
+    run_count += Int(differences < bound(reach))
   }
 
+  runs.truncate(run_count)
+  items = runs.sum(((run, _)) => run.size())
   if items < needed { return none }
-  for (run, _) in runs.first_items(64) {
-    shelf.prefetch(run)
-    for row in Int(run.start)..min(run.end, run.start + 128) by 16 {
-      shelf.repeat_sellers.prefetch(row)
-    }
-  }
-
+  for (run, _) in runs.first_items(64) { shelf.prefetch(run, with_sellers: true) }
   @votes.reset(items)
   for (run, differences) in runs { shelf.gather(edit @votes, run, differences, wanted.region) }
 
@@ -85,21 +79,10 @@ pub simd fn Search.gather_variants(
     @holders = List.filled(shelf.repeat_seller_count + 1, 0)
     var first_vote = 0
     for (run, _) in runs {
-      each_where(
-        shelf.repeat_sellers,
-        run.start,
-        run.end,
-        seller => seller != 0,
-        row => {
-          contest(
-            shelf,
-            edit @votes,
-            edit @holders[shelf.repeat_sellers[row]],
-            first_vote + row - run.start,
-          )
-        },
+      shelf.each_repeat(
+        run,
+        (seller, at) => contest(shelf, edit @votes, edit @holders[seller], first_vote + at),
       )
-
       first_vote += run.size()
     }
   }

@@ -115,12 +115,16 @@ pub fn Shelf.variants_of(self, model: u32) -> [(Variant, Run)] {
 }
 
 // Asks for the start of a run in every column at once, so that the waits for memory overlap.
-pub inline fn Shelf.prefetch(self, run: Run) {
+pub inline fn Shelf.prefetch(self, run: Run, with_sellers: Bool = false) {
   for row in Int(run.start)..min(run.end, run.start + 4 * lanes) + lanes by lanes {
     @regions.prefetch(row)
     @regions.prefetch(row + lanes / 2)
     @levels.prefetch(row)
     @marks.prefetch(row)
+    if with_sellers {
+      @repeat_sellers.prefetch(row)
+      @repeat_sellers.prefetch(row + lanes / 2)
+    }
   }
 }
 
@@ -173,6 +177,17 @@ pub inline fn Shelf.gather(
 
     into.add(u32(start), min(run.end - start, lanes), price_levels, doubts, weights)
   }
+}
+
+// Calls `visit` with the number of each repeat seller in a run, and their row's place in the run.
+pub inline fn Shelf.each_repeat(self, run: Run, visit: fn(u32, Int)) {
+  each_where(
+    @repeat_sellers,
+    run.start,
+    run.end,
+    seller => seller != 0,
+    row => visit(@repeat_sellers[row], row - run.start),
+  )
 }
 
 // A vote, as it's ranked against others.

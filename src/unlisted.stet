@@ -16,7 +16,7 @@ import ./policy { Positive }
 import ./scope { Differences, incomparable }
 import ./search { Search, contest, pick }
 import ./shelf { Pick, Run, Shelf }
-import ./votes { Votes, each_where }
+import ./votes { Votes }
 
 // The search for a region that has no listings. `shortlist` has its strongest votes, in order.
 type Baseline {
@@ -124,17 +124,10 @@ simd fn Changes.gather(
 
   var first_vote = 0
   for run in runs {
-    each_where(
-      shelf.repeat_sellers,
-      run.start,
-      run.end,
-      seller => seller != 0,
-      row => {
-        seller = shelf.repeat_sellers[row]
-        if @holders[seller] == 0 { @contested.push(seller) }
-        contest(shelf, edit @added, edit @holders[seller], first_vote + row - run.start)
-      },
-    )
+    shelf.each_repeat(run, (seller, at) => {
+      if @holders[seller] == 0 { @contested.push(seller) }
+      contest(shelf, edit @added, edit @holders[seller], first_vote + at)
+    })
 
     first_vote += run.size()
   }
