@@ -13,7 +13,7 @@ pub type Answer {
   range: PriceRange,
   items: u32,
   sellers: u32,
-  used: u32,
+  pub readonly used: u32,
   scope: Scope,
   weights: [Weight; kept_strongest],
   offers: [Offer; kept_strongest],
@@ -40,6 +40,7 @@ pub fn Answer.new(support: Support, shelf: Shelf) -> Answer {
 
 pub inline fn Answer.suggestion(self, max_strongest: Size) -> Suggestion {
   require max_strongest <= kept_strongest
+  claim result.counts.used == @used
 
   Suggestion {
     range: @range,

@@ -97,7 +97,7 @@ pub fn broaden(
 
 // Every vote has to be inside the fence, and there has to be one.
 pub simd fn range_of(shelf: Shelf, votes: Votes, fence: Fence) -> PriceRange {
-  tested claim result.low <= result.price <= result.high
+  claim result.low <= result.price <= result.high
   tested claim any at in 0..votes.size {
     votes.weights[at] > 0 and shelf.offers[votes.rows[at]].adjusted_price <= result.low
   }

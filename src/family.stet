@@ -44,7 +44,11 @@ pub inline fn Family.appraise(
   min_sellers: Positive,
   max_strongest: Size,
 ) -> Appraisal {
-  if max_strongest <= kept_strongest and @answer(wanted) is some(answer) {
+  claim if result is :suggested(suggestion) { suggestion.counts.used >= min_sellers }
+
+  if max_strongest <= kept_strongest
+      and @answer(wanted) is some(answer)
+      and answer.used >= min_sellers {
     return :suggested(answer.suggestion(max_strongest))
   }
 

@@ -66,7 +66,7 @@ pub fn Market.new(
 
 // Suggests a price for a phone, and lists up to `max_strongest` of the comparables that it used.
 pub fn Market.appraise(self, phone: Phone, max_strongest: Size = 5) -> Appraisal {
-  tested claim if result is :suggested(suggestion) { suggestion.counts.used >= @policy.min_sellers }
+  claim if result is :suggested(suggestion) { suggestion.counts.used >= @policy.min_sellers }
 
   listed = @families.get(@names.find(phone.family)) else return :too_few_sellers(Counts {})
   wanted = Profile {

@@ -46,10 +46,10 @@ inline fn Screener.day(edit self, currency: Currency, posted: Date) -> Day {
 }
 
 pub inline fn Screener.screen(edit self, listing: Listing) -> Verdict {
-  tested claim if result is :usable(usable) {
+  claim if result is :usable(usable) { usable.adjusted_price > 0 }
+  tested claim if result is :usable(_) {
     0 <= time.days_between(listing.posted, @terms.today) <= @terms.max_age_days
       and @terms.rates.on(listing.currency, listing.posted) is not none
-      and usable.adjusted_price > 0
   }
 
   Day { age_days, rate } = @day(listing.currency, listing.posted)
