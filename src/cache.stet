@@ -1,8 +1,6 @@
 // Remembers one value for each hash. A key that collides with another just has its value worked out
 // again, so keys that someone has chosen can't make a lookup take longer than that.
 
-import hint
-
 pub type Cache<K: Plain + Equal, V: Plain> { slots: List<(K, V)> }
 
 // Has room for about `capacity` keys. `filler`'s key has to be one that's never looked up.
@@ -21,7 +19,6 @@ pub inline fn Cache.put(edit self, key: K, hash: u64, value: V) {
 
 pub inline fn Cache.get_or_put(edit self, key: K, hash: u64, compute: fn() -> V) -> V {
   if @get(key, hash) is some(value) { return value }
-  hint.cold_path()
   value = compute()
   @put(key, hash, value)
   value

@@ -7,9 +7,6 @@ import ./levels { Level, max_level }
 const min_reach = 599
 pub const max_reach = 1623
 
-// How many levels a believed price is above the median.
-pub type Offset = i16 where -max_reach <= it <= max_reach
-
 // A larger deviation would change nothing. By this one, both the fence's reach and the limit of an
 // estimate's first round are as large as they get.
 pub const max_deviation = 2047

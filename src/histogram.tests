@@ -1,4 +1,4 @@
-import ./fence { Fence, Offset }
+import ./fence { Fence }
 import ./votes { lanes }
 
 const origin = 20_000
@@ -8,7 +8,7 @@ type AnyWeight = i16 where 1 <= it <= 10_000
 test "a histogram's counts and sums are those of its votes" (
   prices: List<(i16, AnyWeight, Bool)>,
   deviation: u8,
-  center: Offset,
+  center: i16,
   limit: Limit,
 ) {
   var all = Votes.new()
@@ -28,6 +28,6 @@ test "a histogram's counts and sums are those of its votes" (
   expect totals.count(fence.every_level) == prices.size
   expect totals.count(inside) == all.keep_only(inside)
 
-  level = u16((origin + Int(center)).clamp(inside.low, inside.high))
+  level = u16((origin + Int(center) % 2000).clamp(inside.low, inside.high))
   expect totals.pulled_in_sums(inside, level, limit) == all.pulled_in_sums(level, limit)
 }

@@ -1,6 +1,5 @@
 // Numbers the names in listings, so that a search compares integers.
 
-import hint
 import text_search
 import unicode
 import ./cache { Cache, mixed }
@@ -59,7 +58,6 @@ inline fn Names.recent_number(self, name: Str) -> u32? {
 }
 
 fn Names.look_up(edit self, name: Str) -> u32 {
-  hint.no_inline()
   number = @by_spelling.get(name) else @add_spelling(name, @number_key(key(name)))
   @remember(name, number)
   number

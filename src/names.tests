@@ -21,3 +21,16 @@ test "names that are absorbed keep the numbers that they already had" {
   expect names.absorb(other) == [3, 2]
   expect names.find("Chaco") == 3 and names.find("JUJUY") == 2
 }
+
+test "names of any length are told apart by any one byte, or by their length" {
+  size = each(1..40)
+  var names = Names.new(each(0, 1000))
+  _ = names.number("a".repeat(size))
+  for at in 0..size {
+    other = "a".repeat(at) + "b" + "a".repeat(size - at - 1)
+    expect names.find(other) == unknown
+    expect names.number(other) == at + 2
+  }
+
+  expect names.find("a".repeat(size + 1)) == unknown and names.find("a".repeat(size)) == 1
+}

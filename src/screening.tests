@@ -38,3 +38,25 @@ expect verdict(1500, "BRL", 0) == :set_aside(:no_rate)
 expect verdict(6000, "MXN", 40) == :set_aside(:no_rate)
 expect verdict(2, "PYG", 0) == :set_aside(:out_of_range)
 expect verdict(Amount.units(Int.max_value()), "USD", 0) == :set_aside(:out_of_range)
+
+test "a verdict doesn't depend on the listings that were screened before" (
+  steps: List<(u8, Bool)>,
+) {
+  rates = Rates.new("USD", [
+    Rate { currency: "MXN", date: days_ago(20), per_base: 16 },
+    Rate { currency: "MXN", date: days_ago(3), per_base: 20 },
+  ])
+
+  terms = Terms { rates, today, target_rate: 20, max_age_days: 90 }
+  var reused = Screener.new(terms, 3)
+  for (age, in_pesos) in steps {
+    listing = Listing {
+      ..offer(1, 300),
+      currency: if in_pesos { "MXN" } else { "USD" },
+      posted: days_ago(Int(age) - 5),
+    }
+
+    var fresh = Screener.new(terms, 0)
+    expect reused.screen(listing) == fresh.screen(listing)
+  }
+}

@@ -1,7 +1,8 @@
 import random
 import ./levels { max_level }
-import ./fence { Offset, max_deviation }
+import ./fence { max_reach }
 
+type Offset = i16 where -max_reach <= it <= max_reach
 type AnyLevel = Level where it <= max_level
 type AnyWeight = Weight where 1 <= it <= 10_000
 
