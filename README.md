@@ -62,23 +62,27 @@ A `Policy` sets `min_sellers` (5), `fresh_days` (30), `max_age_days` (90) and `h
 These are asking prices, and not what buyers paid. One person with many accounts and no shared fingerprint counts as many sellers.
 
 ## Speed
-Filtering, the medians and the sums are vector loops over integers, so the order of the listings doesn't affect a sum. These times vary by a third between runs, and are for one core of a shared Xeon with AVX-512, by `stet build bench/main.stet -o tmp/bench && tmp/bench 1000000 100`.
+`Market.new` uses every core, and its result doesn't depend on how many there are. It also works out the answers that are asked for most: for a phone that has enough sellers in its own region, and for a model that nobody has listed in a large family. Other phones take a search of just the rows in scope, and so does a call that asks for more than five comparables. The medians and the sums are vector loops over integers, so the order of the listings doesn't affect a sum.
 
-| Listings | Families | `Market.new` | An appraisal | The broadest search |
-|-|-|-|-|-|
-| 10,000 | 100 | 5 ms | 2 µs | 2 µs |
-| 1,000,000 | 100 | 0.7 s | 11 µs | 75 µs |
-| 1,000,000 | 1 | 0.7 s | 1.5 ms | 10 ms |
+These times are for a national site's daily job, with 1,000,000 listings in 150 families, by `stet build bench/daily.stet -o tmp/daily && tmp/daily 1000000 50000`. They're from a shared AMD EPYC with AVX-512, and vary by a third between runs.
+
+| Cores | `Market.new` | 50,000 appraisals, one at a time | Peak memory, with 250 MB of listings |
+|-|-|-|-|
+| 4 | 51 ms | 31 ms | 345 MB |
+| 1 | 160 ms | 31 ms | 336 MB |
+
+A stored answer takes about 0.2 µs, and a typical search 1 to 8 µs. A family in which nearly every listing has a model or a storage size of its own is searched more slowly, at up to 5 ns for each of its listings. bench/main.stet times other sizes of market.
 
 ## What's proved and what's tested
 Proved, for calls that return:
-- A suggestion's count of used prices is at least `min_sellers`. That those come from different sellers is only tested.
-- The range is in order, and lies within the adjusted prices that it's computed from, because the last step limits it to them. Choosing those prices, and that the center is among them even before that step, are only tested.
-- Screening never passes a listing that's stale, from the future or without a rate. That good listings pass, and that no others reach a search, are only tested.
-- A rate that's found for a currency other than the base is a stored one, from that date or at most the rates' `max_age_days` before it. Storing the rates and finding the latest are only tested.
+- A suggestion's count of used prices is at least `min_sellers`. For a stored answer, that's checked on every call. That the prices come from different sellers is only tested.
+- A range is worked out in order, and within the lowest and highest prices that its last step is given. That those are prices that were used is only tested. So is storing a range, and that the center is among the prices even before that step.
+- Screening never passes a price that's adjusted to nothing.
+- A rate that `Rates.on` finds for a currency other than the base is a stored one, from that date or at most the rates' `max_age_days` before it. Storing the rates, finding the latest and caching them during screening are only tested.
 
 The rest is only tested, including all the vector code:
-- Counts, scopes, ranges, strongest comparables and the listings set aside equal those of a plain version (tests/plain.stet) exactly, on generated markets, and on one of 300,000 listings that has no reposts.
+- Counts, scopes, ranges, strongest comparables and the listings set aside equal those of a plain version (tests/plain.stet) exactly, on generated markets, on a national site's 1,000,000 listings, and on one family of 300,000.
+- Nothing that's stale, from the future or without a rate passes screening.
 - A reposted item counts once, the search stops at the first scope with enough sellers, absurd prices leave a range unchanged, and one seller or one phone can't pass for many.
 
 Indexes and arithmetic that the compiler couldn't prove safe are checked at run time. The vector sums are instead done in blocks too small to overflow, which is tested at the extremes.

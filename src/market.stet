@@ -1,4 +1,5 @@
-// Prepares a day's listings once, so that each appraisal only has to scan one family.
+// Prepares a day's listings once, so that each appraisal is a lookup, or a search within one
+// family.
 
 import parallel
 import time { Date }
