@@ -71,7 +71,7 @@ These times are for a national site's daily job, with 1,000,000 listings in 150 
 | 4 | 51 ms | 31 ms | 345 MB |
 | 1 | 160 ms | 31 ms | 336 MB |
 
-A stored answer takes about 0.2 µs, and a typical search 1 to 8 µs. A family in which nearly every listing has a model or a storage size of its own is searched more slowly, at up to 5 ns for each of its listings. bench/main.stet times other sizes of market.
+A stored answer takes about 0.2 µs, and a typical search 1 to 8 µs. A family in which nearly every listing has a model or a storage size of its own is searched more slowly, at up to about 10 ns for each of its listings. bench/main.stet times other sizes of market.
 
 ## What's proved and what's tested
 Proved, for calls that return:
