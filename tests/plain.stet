@@ -79,7 +79,8 @@ fn is_doubtful(price: Amount) -> Bool {
 fn rate(currency: Str, date: Date, given: Sample) -> Ratio? {
   if currency == given.base { return 1 }
   recent = given.rates.filter(
-    one => one.currency == currency and 0 <= time.days_between(one.date, date) <= 7
+    one => one.currency == currency
+      and 0 <= time.days_between(one.date, date) <= given.rate_life_days
   )
   recent.max_by(one => one.date)?.per_base
 }

@@ -1,5 +1,6 @@
 import fairprice { Policy }
 import random { Rng }
+import ./fixtures { days_ago }
 
 // Returns the package's appraisals of a few phones, after checking them against the plain version.
 fn compared(given: Sample, edit rng: Rng) -> List<Appraisal> {
@@ -20,6 +21,32 @@ test "every answer is the plain version's, under any policy" (seed: u32, size: u
   var rng = random.new(seed)
   currency = if rng.chance(0.5) { "ARS" } else { "USD" }
   _ = compared(Sample { ..Sample.random(edit rng, size, 2), policy, currency }, edit rng)
+}
+
+test "they agree however long a rate lives, and whichever rates are missing" (
+  seed: u32,
+  size: u8,
+  rate_life_days: Size,
+) {
+  var rng = random.new(seed)
+  var given = Sample { ..Sample.random(edit rng, size, 2), rate_life_days, currency: "USD" }
+  share_kept = rng.float()
+  given.rates.retain(_ => rng.chance(share_kept))
+  rng.shuffle(edit given.rates)
+  _ = compared(given, edit rng)
+}
+
+test "they agree on each life that bridges more of the sample's gaps in its rates" {
+  var rng = random.new(1), counts = Set<Int>()
+  var given = Sample.random(edit rng, 400, 2)
+  for at, edit listing in given.listings { listing.posted = days_ago(at % 90) }
+  for rate_life_days in [0, 1, 2, 6, 7, 8, 12] {
+    given.rate_life_days = rate_life_days
+    _ = compared(given, edit rng)
+    counts.add(given.market().set_aside.count(one => one.reason is :no_rate))
+  }
+
+  expect counts.size == 7
 }
 
 test "they agree in every scope, on refusals, and on every reason to set a listing aside" {

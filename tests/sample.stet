@@ -11,6 +11,7 @@ import time { Date }
 pub data Sample {
   listings: List<Listing>,
   rates: List<Rate>,
+  rate_life_days: Size = 7,
   base: Currency = "USD",
   currency: Currency = "ARS",
   today: Date = days_ago(0),
@@ -18,7 +19,7 @@ pub data Sample {
 }
 
 pub fn Sample.market(self) -> Market {
-  Market.new(@listings, Rates.new(@base, @rates), @currency, @today, @policy)
+  Market.new(@listings, Rates.new(@base, @rates, @rate_life_days), @currency, @today, @policy)
 }
 
 pub fn Sample.random(edit rng: Rng, size: Size, families: Int) -> Sample {
