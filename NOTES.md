@@ -5,6 +5,7 @@ SPEC.md is a brief, so these were decided without the owner.
 - **What is a repost?** Advertisements are for one item if they share an id or a fingerprint, or if one seller offers the same model and storage. So a shop's stock of identical phones counts once too.
 - **Does "separating currencies" forbid comparing them?** We take it that they may be compared once they're converted, and that a price with no usable rate is set aside.
 - **Is 9,999 a joke?** It's also a real price in Mexican pesos. So it counts only when it's near the ordinary prices of other sellers.
+- **What if jokes are most of a narrow scope?** Rules 6 and 7 then pull apart. Four jokers and one honest seller in my region, all within a factor of 3 of their median, are five believed prices. The search stops there, and the jokes set the price, however many honest listings a wider scope has. Jokes that are ten times too high or low can't do that unless there are `min_sellers` of them. We left rule 7 as it is, and tests/jokes.tests has the case.
 - **How few sellers are too few, and how old is stale?** Fewer than 5, and over 90 days. A caller can change both.
 - **Should other variants' prices be corrected?** A wider search uses other conditions, storage sizes and models at a lower weight, and says so. It doesn't guess what the difference is worth. The weights are our judgment, and weren't fitted to real listings.
 

@@ -10,7 +10,7 @@ import ./search { Neighbors, Search }
 import ./shelf { Run, Shelf, Variant }
 import ./unlisted
 
-pub type Family { shelf: Shelf, answers: Map<Profile, Answer> }
+pub type Family { shelf: Shelf, pub readonly answers: Map<Profile, Answer> }
 
 // For a model that nobody has listed, up to one answer is kept for each `items_per_answer` items
 // that its search would take in.

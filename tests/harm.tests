@@ -1,8 +1,9 @@
 // What must never happen to a seller, tested without the plain version's help.
 
-import fairprice { Amount, Appraisal, Counts, Listing, ListingId, Market, Rates, SellerId }
+import fairprice { Amount, Appraisal, Counts, Listing, ListingId, Market, Policy, Rates, SellerId }
 import random
 import ./fixtures { days_ago, galaxy, offer, today }
+import ./harms
 import ./sample { Sample }
 
 fn appraisal(listings: [Listing]) -> Appraisal {
@@ -58,6 +59,13 @@ test "a range lies within the prices of at least five different sellers" (seed: 
   expect Set.of(used.map(one => one.seller)).size == used.size
   expect used.any(one => one.adjusted_price <= found.range.low)
   expect used.any(one => one.adjusted_price >= found.range.high)
+}
+
+test "no suggestion does harm, under any policy" (seed: u32, size: u8, policy: Policy) {
+  var rng = random.new(seed)
+  given = Sample { ..Sample.random(edit rng, size, 1), policy, rate_life_days: rng.below(12) }
+  phones = sample.listed_and_unlisted_phones(edit rng, 4)
+  expect harms.first_harm(given, given.market(), phones) is none
 }
 
 test "reposting and reordering change no answer" (seed: u32, size: u8) {

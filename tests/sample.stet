@@ -55,6 +55,14 @@ pub fn any_phone(edit rng: Rng, families: Int) -> Phone {
   }
 }
 
+// Returns phones of the first family. Every other one is a model that nobody has listed.
+pub fn listed_and_unlisted_phones(edit rng: Rng, count: Size) -> List<Phone> {
+  List.filled_by(count, at => {
+    phone = any_phone(edit rng, 1)
+    if at % 2 == 0 { phone } else { Phone { ..phone, model: "Unlisted" } }
+  })
+}
+
 fn any_listing(edit rng: Rng, id: Int, sellers: Int, families: Int) -> Listing {
   age = rng.below(pick(edit rng, [3, 40, 100])) - Int(rng.chance(0.05))
   dollars = (300.0 * (0.2 * rng.normal()).exp()).to_int() else panic("it's a few hundred")

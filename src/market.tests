@@ -1,0 +1,34 @@
+import random
+import /tests/harms
+import /tests/sample { Sample }
+import ./listing { SellerId }
+
+// The number of answers that are stored for models that nobody has listed.
+fn unlisted_answers(made: Market) -> Int {
+  made.families.values().sum(one => one.answers.count((wanted, _) => wanted.model == names.unknown))
+}
+
+test "stored answers for unlisted models do no harm, from one batch or two" {
+  var rng = random.new(5)
+  (size, shops) = each((15_000, 0), (15_000, 300), (batch.batch_size + 5000, 300))
+  var given = Sample.random(edit rng, size, 1)
+
+  // With shops, a region's own listings often outvote the same seller's from elsewhere.
+  for at, edit listing in given.listings {
+    if at % 3 == 0 and shops > 0 { listing.seller = SellerId(rng.below(shops)) }
+  }
+
+  made = given.market()
+  expect unlisted_answers(made) >= 3
+
+  phones = ["Salta", "Córdoba", "Nowhere"].map(region => Phone {
+    family: "Family 0",
+    model: "Unlisted",
+    storage_gb: 128,
+    condition: :good,
+    region,
+  })
+
+  expect phones.all(phone => made.appraise(phone) is :suggested(_))
+  expect harms.first_harm(given, made, phones) is none
+}

@@ -1,0 +1,123 @@
+// A few joke prices mustn't drag a suggestion away from the honest ones.
+
+import fairprice { Amount, Appraisal, Listing, Market, Phone, PriceRange, Rates, SellerId }
+import random { Rng }
+import ./fixtures { days_ago, galaxy, offer, today }
+
+fn appraisal(listings: [Listing], phone: Phone = galaxy()) -> Appraisal {
+  Market.new(listings, Rates.new("MXN", []), "MXN", today).appraise(phone)
+}
+
+fn range(listings: [Listing], phone: Phone = galaxy()) -> PriceRange {
+  :suggested(found) = appraisal(listings, phone) else panic("no range was offered")
+  found.range
+}
+
+// These ask from 4,600 to 5,000, and are up to `max_age_days` old.
+fn honest(edit rng: Rng, count: Size, max_age_days: Size) -> List<Listing> {
+  List.filled_by(count, id => Listing {
+    ..offer(id, Amount(4600 + rng.below(401))),
+    posted: days_ago(rng.below(max_age_days + 1)),
+  })
+}
+
+// Jokes match the phone exactly and were posted today, so nothing outweighs them. Some are copies
+// of the one before, since jokers who agree are the hardest to tell from a market.
+fn jokes(edit rng: Rng, count: Size, any_price: fn(edit Rng) -> Amount) -> List<Listing> {
+  var price = any_price(edit rng)
+  List.filled_by(count, at => {
+    if rng.chance(0.5) { price = any_price(edit rng) }
+    offer(-1 - at, price)
+  })
+}
+
+// Every factor between the two prices is as likely as any other.
+fn between(edit rng: Rng, low: F64, high: F64) -> Amount {
+  Amount((low * (high / low).pow(rng.float())).to_int_clamped())
+}
+
+// It's at least ten times too high or too low.
+fn absurd(edit rng: Rng) -> Amount {
+  if rng.chance(0.5) { between(edit rng, 1.0, 460.0) } else { between(edit rng, 50_000.0, 9e16) }
+}
+
+test "absurd prices hardly move the price, while the honest ones are a majority" (
+  seed: u32,
+  size: u8,
+) {
+  var rng = random.new(seed)
+  listings = honest(edit rng, 5 + Int(size), 30)
+  added = jokes(edit rng, rng.below(listings.size), absurd)
+  (before, after) = (range(listings), range(listings + added))
+  expect 4600 <= after.low and after.high <= 5000
+
+  // They can still change where the estimate starts, and so how it's rounded.
+  expect (after.price - before.price).abs() <= 10
+}
+
+test "up to four absurd prices are never used, wherever the honest ones are" (seed: u32, size: u8) {
+  var rng = random.new(seed)
+  var listings = honest(edit rng, 5 + size % 12, 90)
+  for edit listing in listings {
+    if rng.chance(0.5) { listing.phone.region = "Jalisco" }
+    if rng.chance(0.3) { listing.phone.condition = :worn }
+    if rng.chance(0.3) { listing.phone.storage_gb = 256 }
+    if rng.chance(0.3) { listing.phone.model = "A55" }
+  }
+
+  found = range(listings + jokes(edit rng, 1 + rng.below(4), absurd))
+  expect 4600 <= found.low and found.high <= 5000
+}
+
+test "a minority at any prices can't take a range past one and a half times the honest ones" (
+  seed: u32,
+  size: u8,
+) {
+  var rng = random.new(seed)
+  listings = honest(edit rng, 5 + Int(size), 30)
+  added = jokes(edit rng, rng.below(listings.size), (edit r) => between(edit r, 1000.0, 25_000.0))
+  found = range(listings + added)
+  expect 3065 <= found.low and found.high <= 7505
+}
+
+test "one believable joke for ten honest prices leaves the price among those" (
+  seed: u32,
+  size: u8,
+) {
+  var rng = random.new(seed)
+  listings = honest(edit rng, 10 + Int(size), 0)
+  added = jokes(edit rng, listings.size / 10, (edit r) => between(edit r, 3000.0, 7600.0))
+  expect 4600 <= range(listings + added).price <= 5050
+}
+
+test "one joker's many listings pull no harder than one" (seed: u32, size: u8) {
+  var rng = random.new(seed)
+  var listings = honest(edit rng, 5, 90)
+  listings[0].phone.model = "A55"
+  joke = offer(-1, between(edit rng, 1000.0, 25_000.0))
+  flood = List.filled_by(size, at => Listing {
+    ..offer(-2 - at, joke.price),
+    seller: joke.seller,
+    phone: Phone { ..galaxy(), model: "Joke {at}" },
+  })
+
+  expect range(listings + [joke] + flood) == range(listings + [joke])
+}
+
+test "absurd prices don't move a stored answer for an unlisted model" {
+  var rng = random.new(each(1, 2, 3))
+  listings = honest(edit rng, 5000, 90)
+  var added = jokes(edit rng, 1000, absurd)
+  for edit joke in added { joke.phone.region = "Jalisco" }
+  unlisted = Phone { ..galaxy(), model: "A56", region: each("Jalisco", "Yucatán", "Nowhere") }
+  expect range(listings + added, unlisted) == range(listings, unlisted)
+}
+
+// NOTES.md has this as an open question.
+test "jokes do set the price if they're most of a scope, and an honest one is within their fence" {
+  var rng = random.new(1)
+  var listings = honest(edit rng, 100, 0)
+  for edit listing in listings[1..] { listing.phone.region = "Jalisco" }
+  added = [offer(-1, 9000), offer(-2, 12_000), offer(-3, 16_000), offer(-4, 20_000)]
+  expect range(listings + added).price > 10_000
+}
