@@ -1,7 +1,7 @@
 // Remembers one value for each hash. A key that collides with another just has its value worked out
 // again, so keys that someone has chosen can't make a lookup take longer than that.
 
-pub type Cache<K: Plain + Equal, V: Plain> { slots: List<(K, V)> }
+pub type Cache<K: Plain + Equal, V: Plain> { pub readonly slots: List<(K, V)> }
 
 // Has room for about `capacity` keys. `filler`'s key has to be one that's never looked up.
 pub fn Cache.new(capacity: Size, filler: (K, V)) -> Cache<K, V> {

@@ -33,6 +33,15 @@ pub type Rates { base: Currency, max_age_days: Size, histories: Map<Text, List<R
 // Takes rates in any order. Each one holds until the next, but for no more than `max_age_days`
 // after its date, which by default is enough for a weekend and holidays.
 pub fn Rates.new(base: Currency, rates: [Rate], max_age_days: Size = 7) -> Rates fails BadRate {
+  // Only the rates that were given are kept, each under its own currency.
+  claim if succeeds {
+    result.base == base
+      and result.max_age_days == max_age_days
+      and every currency, history in result.histories {
+        every rate in history { rate.currency == currency and rates.has(rate) }
+      }
+  }
+
   var histories = Map<Text, List<Rate>>()
   for rate in rates.sorted_by(rate => rate.date) {
     if rate.per_base <= 0 { fail BadRate { rate, fault: :not_positive } }

@@ -22,11 +22,40 @@ pub type Verdict = usable(Usable) | set_aside(Reason)
 // Prices are adjusted to `today`, and to the currency that has `target_rate` on that day.
 pub data Terms { rates: read Rates, today: Date, target_rate: Ratio, max_age_days: Size }
 
+// Whether a listing may be used at this price. It's neither stale nor from the future, there's a
+// rate for the day that it was posted, and that's the rate that its price was adjusted by.
+pub spec fn Terms.admits(self, listing: Listing, adjusted_price: Amount) -> Bool {
+  0 <= time.days_between(listing.posted, @today) <= @max_age_days
+    and @rates.on(listing.currency, listing.posted) is some(rate)
+    and rate > 0
+    and money.convert(listing.price, rate, @target_rate) == adjusted_price
+    and adjusted_price > 0
+}
+
 // Many listings share a currency and a date, so `days` keeps what follows from each pair.
-pub type Screener { terms: Terms, days: Cache<u64, Day> }
+pub type Screener { pub readonly terms: Terms, days: Cache<u64, Day> }
+  // The cache never gives one pair's day for another.
+  claim every (key, day) in @days.slots {
+    every currency: Currency {
+      every posted: Date {
+        if key_of(currency, posted) == key { day.is_for(@terms, currency, posted) }
+      }
+    }
+  }
 
 // `rate` is 0 if there's none.
 data Day { age_days: Int, rate: Ratio }
+
+spec fn Day.is_for(self, terms: Terms, currency: Currency, posted: Date) -> Bool {
+  @age_days == time.days_between(posted, terms.today)
+    and (@rate == 0 or terms.rates.on(currency, posted) == @rate)
+}
+
+// No pair has the key 0.
+spec fn key_of(currency: Currency, posted: Date) -> Int {
+  date = (posted.year * 12 + posted.month) * 31 + posted.day
+  date * (1 << 24) + Int(currency[2]) * (1 << 16) + Int(currency[1]) * (1 << 8) + currency[0]
+}
 
 // `expected` is roughly how many listings will be screened.
 pub fn Screener.new(take terms: Terms, expected: Size) -> Screener {
@@ -34,6 +63,8 @@ pub fn Screener.new(take terms: Terms, expected: Size) -> Screener {
 }
 
 inline fn Screener.day(edit self, currency: Currency, posted: Date) -> Day {
+  claim identical(@terms, old @terms) and result.is_for(@terms, currency, posted)
+
   code = u64(currency.bytes.load_le16(0)) | (u64(currency[2]) << 16)
   date = u64((posted.year * 12 + posted.month) * 31 + posted.day)
   terms = @terms
@@ -46,11 +77,8 @@ inline fn Screener.day(edit self, currency: Currency, posted: Date) -> Day {
 }
 
 pub inline fn Screener.screen(edit self, listing: Listing) -> Verdict {
-  claim if result is :usable(usable) { usable.adjusted_price > 0 }
-  tested claim if result is :usable(_) {
-    0 <= time.days_between(listing.posted, @terms.today) <= @terms.max_age_days
-      and @terms.rates.on(listing.currency, listing.posted) is not none
-  }
+  claim identical(@terms, old @terms)
+  claim if result is :usable(usable) { @terms.admits(listing, usable.adjusted_price) }
 
   Day { age_days, rate } = @day(listing.currency, listing.posted)
   if age_days < 0 { return :set_aside(:future_dated) }
