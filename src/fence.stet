@@ -1,7 +1,7 @@
 // Decides which prices are too far from the others to be believed. Each price has one vote,
 // whatever its weight, so that one fresh joke can't outvote several older honest prices.
 
-import ./levels { Level, max_level }
+import ./levels { Level, is_median, max_level, tally }
 
 // A price within a factor of 1.5 of the median is always believed, and one beyond 3 never is.
 const min_reach = 599
@@ -27,12 +27,29 @@ pub inline fn Span.has(self, level: Level) -> Bool { level -% @low <= @high -% @
 
 // Places the fence among `total` prices, given a way to count those in a span. It finds a bit at a
 // time, since that many vector passes take less time than a sort or a selection.
-pub inline fn Fence.around(total: Size, count: fn(Span) -> Int) -> Fence {
+pub inline fn Fence.around(
+  prices: ProofOnly<List<Level>>,
+  total: Size,
+  count: fn(Span) -> Int,
+) -> Fence {
   require total > 0
+  proved require total == tally(prices, 0, max_level)
+  proved require every high in u16(0)..65_535 {
+    if count(Span { low: 0, high }) returns found { found == tally(prices, 0, high) }
+  }
+
+  claim is_median(prices, result.median)
 
   var median: u16 = 0
   for bit in reverse 0..16 {
+    invariant median % (1 << bit) == 0 and median + (1 << bit) <= 65_536
+    invariant 2 * tally(prices, 0, median - 1)
+      < total
+      <= 2 * tally(prices, 0, median + (1 << bit) - 1)
+
     below = Span { low: 0, high: median | ((u16(1) << bit) - 1) }
+    prove below.high == median + (1 << bit) - 1 by { cases bit }
+    prove (median | (u16(1) << bit)) == median + (1 << bit) by { cases bit }
     median |= u16(2 * count(below) < total) << bit
   }
 

@@ -11,6 +11,7 @@ pub const max_level = 63 * per_doubling
 
 pub fn level_of(price: Amount) -> Level {
   require price > 0
+  claim result <= max_level
 
   level = (F64(price.units).log2() * F64(per_doubling)).round()
   u16(level.to_int(0, max_level) else panic("an Amount has at most 63 bits"))
@@ -33,3 +34,13 @@ const decades_per_level = 323_228_497
 
 // A price that needs a larger step is too large for an Amount, however it's rounded.
 const steps: List<F64> = List.filled_by(18, digits => F64(Int(10).pow(digits)))
+
+// The plain count of the levels from `low` to `high`.
+pub spec fn tally(levels: [Level], low: Int, high: Int) -> Int {
+  levels.count(level => low <= level <= high)
+}
+
+// Whether a level is the middle one of those up to `max_level`, or the lower of the middle two.
+pub spec fn is_median(levels: [Level], median: Int) -> Bool {
+  2 * tally(levels, 0, median - 1) < tally(levels, 0, max_level) <= 2 * tally(levels, 0, median)
+}

@@ -14,7 +14,7 @@ import ./names { Names, Profile }
 import ./policy { Policy }
 import ./reposts { Reposts, grade_count, position_of, region_of }
 import ./screening { Reason, Terms }
-import ./shelf { Item, Offer, Shelf, Variant }
+import ./shelf { Freshness, Item, Offer, Shelf, Variant }
 
 // A snapshot of the listings on one day, with their prices adjusted to one currency.
 pub type Market {
@@ -115,7 +115,7 @@ fn shelve(rows: Intake, merged: Reposts, products: [Size], policy: Policy) -> Sh
     }
   }
 
-  var freshness = Cache<u32, u8>.new(min(size, 1000), (u32.max_value(), 0))
+  var freshness = Cache<u32, Freshness>.new(min(size, 1000), (u32.max_value(), 1))
   Shelf.new(sizes, at => {
     if entries.get(at + lookahead) is some(later) { rows.prefetch(position_of(later)) }
     row = rows.row(position_of(entries[at]))

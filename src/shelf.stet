@@ -2,7 +2,7 @@
 
 import masks
 import ./cache { hash_of }
-import ./levels { Level }
+import ./levels { Level, max_level }
 import ./listing { ListingId, SellerId }
 import ./money { Amount }
 import ./names { Profile }
@@ -13,8 +13,10 @@ import ./votes { Votes, Weight, each_where, lanes }
 // The parts of an item that are only read for the few that an answer names.
 pub data Offer { id: ListingId, seller: SellerId, adjusted_price: Amount }
 
-// `freshness` is the percentage of its weight that an item's age has left it.
-pub data Item { offer: Offer, region: u32, freshness: u8, is_older: Bool, is_doubtful: Bool }
+// The percentage of its weight that an item's age has left it.
+pub type Freshness = u8 where 1 <= it <= 100
+
+pub data Item { offer: Offer, region: u32, freshness: Freshness, is_older: Bool, is_doubtful: Bool }
 
 // Items of one variant can differ only in their region and age.
 pub data Variant { model: u32, storage_gb: u16, grade: u8 }
@@ -39,6 +41,8 @@ pub type Shelf {
   pub readonly repeat_sellers: List<u32>,
   pub readonly repeat_seller_count: Size,
 }
+  claim every level in @levels { level <= max_level }
+  claim every marks in @marks { (marks & freshness_bits) <= 100 }
 
 // A row's marks are its freshness, and these bits.
 const freshness_bits: u16 = 127
@@ -57,6 +61,9 @@ pub inline fn Shelf.new(sizes: [(Variant, Size)], item_at: fn(Int) -> Item) -> S
   var regions = List.filled(size + lanes, u32(0))
   var price_levels = List.filled(size + lanes, Level(0)), marks = List.filled(size + lanes, u16(0))
   offers = List.filled_by(size, row => {
+    invariant every level in price_levels { level <= max_level }
+    invariant every one in marks { (one & freshness_bits) <= 100 }
+
     item = item_at(row)
     regions[row] = item.region
     price_levels[row] = levels.level_of(item.offer.adjusted_price)

@@ -1,12 +1,17 @@
 // The prices that a search has gathered, in columns, and the vector loops that sum them up.
 
+part proofs/votes
+
 import masks
 import ./estimate { Estimate, Limit, Sums }
 import ./fence { Fence, Span, every_level, max_deviation }
-import ./levels { Level }
+import ./levels { Level, is_median, max_level, tally }
 
 // How much a price counts, in ten-thousandths. It's 0 for a vote that was withdrawn.
 pub type Weight = i16
+
+// This is a claim on Votes and not a range on Weight, which would put guards in the vector loops.
+pub const max_weight = 10_000
 
 // Each loop takes this many votes at a time.
 pub const lanes = 32
@@ -25,11 +30,28 @@ pub type Votes {
   pub readonly weights: List<Weight> = [],
   pub readonly rows: List<u32> = [],
 } where ordinary.size == levels.size and weights.size == levels.size and rows.size == levels.size
+  claim @size <= @levels.size
+  claim every at in 0..@levels.size { 0 <= @weights[at] <= max_weight }
+  claim every at in 0..@levels.size {
+    if @weights[at] == 0 { @levels[at] == absent } else { at < @size and @levels[at] <= max_level }
+  }
+  claim every at in 0..@levels.size { @ordinary[at] == @levels[at] or @ordinary[at] == absent }
+
+pub spec fn Votes.is_same_at(self, other: Votes, at: Int) -> Bool {
+  require 0 <= at < @levels.size, at < other.levels.size
+
+  @rows[at] == other.rows[at]
+    and @weights[at] == other.weights[at]
+    and @levels[at] == other.levels[at]
+    and @ordinary[at] == other.ordinary[at]
+}
 
 pub fn Votes.new() -> Votes { Votes {} }
 
 // Removes every vote, and makes room for `capacity` new ones.
 pub inline fn Votes.reset(edit self, capacity: Size) {
+  claim @size == 0
+
   if @levels.size < capacity + lanes {
     room = capacity + lanes
     self = Votes {
@@ -41,6 +63,12 @@ pub inline fn Votes.reset(edit self, capacity: Size) {
   }
 
   for start in 0..@size by lanes {
+    invariant every at in 0..@levels.size {
+      if at < start or at >= @size {
+        @weights[at] == 0 and @levels[at] == absent and @ordinary[at] == absent
+      }
+    }
+
     @levels[start..start + lanes].fill(absent)
     @ordinary[start..start + lanes].fill(absent)
     @weights[start..start + lanes].fill(0)
@@ -60,6 +88,15 @@ pub inline fn Votes.add(
   weights: [Weight; lanes],
 ) {
   require count <= lanes
+  proved require every k in 0..count { 0 <= weights[k] <= max_weight }
+  proved require every k in 0..count { weights[k] == 0 or levels[k] <= max_level }
+  claim @size == old @size + count and @levels.size == old @levels.size
+  claim every at in 0..old @size { @is_same_at(old self, at) }
+  claim every at in old @size..@size {
+    @rows[at] == first_row +% u32(at - old @size)
+      and @weights[at] == weights[at - old @size]
+      and (@weights[at] == 0 or @levels[at] == levels[at - old @size])
+  }
 
   var new_levels = levels, new_ordinary = levels, new_weights = weights, new_rows = [u32(0); lanes]
   taken = u16(count)
@@ -97,22 +134,37 @@ pub inline fn Votes.withdraw(edit self, at: Int) {
 }
 
 // Counts the votes in a span that haven't been withdrawn.
-pub simd fn Votes.count(self, span: Span = every_level) -> Size { count_in(@levels, @size, span) }
+pub simd fn Votes.count(self, span: Span = every_level) -> Size {
+  claim if span.low <= span.high < absent { result == tally(@levels, span.low, span.high) }
 
-pub inline fn Votes.count_ordinary(self, span: Span) -> Size { count_in(@ordinary, @size, span) }
+  count_in(@levels, @size, span)
+}
+
+pub inline fn Votes.count_ordinary(self, span: Span) -> Size {
+  claim if span.low <= span.high < absent { result == tally(@ordinary, span.low, span.high) }
+
+  count_in(@ordinary, @size, span)
+}
 
 // Only ordinary prices place the fence, so doubtful ones can't vouch for each other, however many
 // there are. Returns none if there's no ordinary price.
 pub simd fn Votes.fence(self) -> Fence? {
+  claim (result is none) == (tally(@ordinary, 0, max_level) == 0)
+  claim if result is some(fence) { is_median(@ordinary, fence.median) }
+
   total = @count_ordinary(every_level)
   if total == 0 { return none }
   if @size <= lanes { return small_fence<lanes>(@ordinary, @size, total) }
   if @size <= 2 * lanes { return small_fence<64>(@ordinary, @size, total) }
-  Fence.around(total, span => @count_ordinary(span))
+  Fence.around(proof_only(@ordinary), total, span => @count_ordinary(span))
 }
 
 // With this few votes, it's quickest to compare each with all of the others at once.
 inline fn small_fence<width>(ordinary: [Level], size: Size, total: Size) -> Fence {
+  proved require size <= width and every at in size..ordinary.size { ordinary[at] == absent }
+  proved require 0 < total == tally(ordinary, 0, max_level)
+  claim is_median(ordinary, result.median)
+
   var levels = [absent; width], distances = [absent; width]
   levels.copy_from(ordinary[..width])
   median = lower_median(levels, size, total)
@@ -126,33 +178,82 @@ inline fn small_fence<width>(ordinary: [Level], size: Size, total: Size) -> Fenc
 
 // Of the first `size` values, `total` aren't absent.
 inline fn lower_median<width>(values: [u16; width], size: Size, total: Size) -> u16 {
+  claim if 0 < total == tally(values[..size], 0, max_level) { is_median(values[..size], result) }
+
   var at_most = [u16(0); width]
-  for other in values[..size] {
+  for done, other in values[..size] {
+    invariant every k in 0..width { at_most[k] == tally(values[..done], 0, values[k]) }
+
     for k in 0..width { at_most[k] = at_most[k] +% u16(other <= values[k]) }
   }
 
   half = u16(total.ceil_div(2))
   var median = absent
   for k in 0..width {
+    invariant median == absent or tally(values[..size], 0, median) >= half
+    invariant every j in 0..k { at_most[j] < half or median <= values[j] }
+
     median = min(median, if at_most[k] >= half { values[k] } else { absent })
+  }
+
+  proof {
+    tally_ends_at_a_level(values[..size], max_level)
+    tally_ends_at_a_level(values[..size], median - 1)
   }
 
   median
 }
 
 inline fn count_in(column: [Level], size: Size, span: Span) -> Size {
+  proved require every at in size..column.size { column[at] == absent }
+  claim if span.low <= span.high < absent { result == tally(column, span.low, span.high) }
+
   var count = 0
   for start in 0..size by lanes {
-    block = column[start..start + lanes]
-    count += masks.bitmask_x32(k => span.has(block[k])).count_ones()
+    invariant start <= column.size
+    invariant if span.low <= span.high { count == tally(column[..start], span.low, span.high) }
+
+    count += count_block(column[start..start + lanes], span)
   }
 
   count
 }
 
+inline fn count_block(block: [Level], span: Span) -> Int {
+  require block.size == lanes
+  claim if span.low <= span.high { result == tally(block, span.low, span.high) }
+
+  mask = masks.bitmask_x32(k => span.has(block[k]))
+  prove if span.low <= span.high {
+    ones_below(mask, lanes) == tally(block[..lanes], span.low, span.high)
+  } by {
+    ones_are_counted(mask, block, span, lanes)
+  }
+
+  mask.count_ones()
+}
+
 // Withdraws the votes that are outside a span, and returns the number that are left.
 pub simd fn Votes.keep_only(edit self, span: Span) -> Size {
+  claim if span.low <= span.high < absent {
+    result == tally(old @levels, span.low, span.high) and result == tally(@levels, 0, max_level)
+  }
+
+  claim @size == old @size and @rows == old @rows
+  claim every at in 0..@levels.size {
+    if span.has((old @levels)[at]) { @is_same_at(old self, at) } else { @weights[at] == 0 }
+  }
+
   for start in 0..@size by lanes {
+    invariant @levels.size == old @levels.size
+    invariant every at in 0..@levels.size {
+      if at >= start or span.has((old @levels)[at]) {
+        @is_same_at(old self, at)
+      } else {
+        @weights[at] == 0 and @levels[at] == absent and @ordinary[at] == absent
+      }
+    }
+
     var levels = [absent; lanes], ordinary = [absent; lanes], weights = [Weight(0); lanes]
     levels.copy_from(@levels[start..start + lanes])
     ordinary.copy_from(@ordinary[start..start + lanes])

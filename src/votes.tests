@@ -7,6 +7,8 @@ type AnyLevel = Level where it <= max_level
 type AnyWeight = Weight where 1 <= it <= 10_000
 
 fn votes_of(prices: [(Int, Int)]) -> Votes {
+  require prices.all(((level, weight)) => 0 <= level <= max_level and 0 <= weight <= max_weight)
+
   var made = Votes.new()
   made.reset(prices.size)
   for part in prices.chunks(lanes) {

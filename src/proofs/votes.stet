@@ -1,0 +1,39 @@
+// Why the vector loops over votes give the plain answers.
+
+part of votes
+
+// The number of bits that are set among a mask's lowest `end`.
+spec fn ones_below(mask: u32, end: Int) -> Int {
+  require 0 <= end <= lanes
+
+  (u64(mask) & ((u64(1) << end) - 1)).count_ones()
+}
+
+proof fn next_one(mask: u32, k: Int) {
+  require 0 <= k < lanes
+  claim ones_below(mask, k + 1) == ones_below(mask, k) + Int(has_bit32(mask, k)) by { cases k }
+}
+
+proof fn ones_are_counted(mask: u32, block: [Level], span: Span, end: Int) {
+  require 0 <= end <= lanes, block.size == lanes
+  require every k in 0..lanes { has_bit32(mask, k) == (span.low <= block[k] <= span.high) }
+  claim ones_below(mask, end) == tally(block[..end], span.low, span.high)
+
+  if end > 0 {
+    ones_are_counted(mask, block, span, end - 1)
+    next_one(mask, end - 1)
+  }
+}
+
+// Any count is also the count up to one of the levels that it takes in.
+proof fn tally_ends_at_a_level(levels: [Level], high: Int) {
+  decreases max(high + 1, 0)
+  claim tally(levels, 0, high) == 0 or any last in levels {
+    last <= high and tally(levels, 0, last) == tally(levels, 0, high)
+  }
+
+  if high >= 0 {
+    tally_ends_at_a_level(levels, high - 1)
+    prove levels.any(level => level == high) or tally(levels, 0, high) == tally(levels, 0, high - 1)
+  }
+}
