@@ -283,27 +283,80 @@ pub simd fn Votes.estimate(self, fence: Fence) -> Estimate {
   Estimate.of(fence, (center, limit) => @pulled_in_sums(center, limit))
 }
 
+// Whether every vote's distance from a level fits in 16 bits, as it does inside a fence.
+spec fn Votes.are_near(self, center: Level) -> Bool {
+  every level in @levels { level == absent or -32_768 <= level - center <= 32_767 }
+}
+
+spec data PlainSums { weight: Int, distance: Int, square: Int }
+
+spec fn PlainSums.are(self, sums: Sums) -> Bool {
+  @weight == sums.weight and @distance == sums.distance and @square == sums.square
+}
+
+// The sums of the votes before `end`, a vote at a time and with no limit on a number's size.
+spec fn Votes.plain_sums(self, end: Int, center: Level, limit: Limit) -> PlainSums {
+  if end <= 0 { return PlainSums { weight: 0, distance: 0, square: 0 } }
+  before = @plain_sums(end - 1, center, limit)
+  if end > @size { return before }
+  weight = Int(@weights[end - 1])
+  distance = (Int(@levels[end - 1]) - center).clamp(-limit, limit)
+  PlainSums {
+    weight: before.weight + weight,
+    distance: before.distance + weight * distance,
+    square: before.square + weight * (distance * distance),
+  }
+}
+
 // A weight has 14 bits, and a distance and each half of its square have 12. So this many votes
 // can't overflow a lane of 32 bits, which takes two of each vector.
 const block_size = 16 * lanes
 const pairs = lanes / 2
 
 pub inline fn Votes.pulled_in_sums(self, center: Level, limit: Limit) -> Sums {
+  claim if @are_near(center) { @plain_sums(@size, center, limit).are(result) }
+
   var sums = Sums {}
   for first in 0..@size by block_size {
+    invariant if @are_near(center) { @plain_sums(first, center, limit).are(sums) }
+
+    spec before = @plain_sums(first, center, limit)
     var weight = [i32(0); pairs], distance = [i32(0); pairs]
     var square_low = [i32(0); pairs], square_high = [i32(0); pairs]
     for start in first..min(first + block_size, @size) by lanes {
+      spec done = @plain_sums(start, center, limit)
+
+      invariant (start - first) % lanes == 0
+      invariant fits(weight, start - first, 1) and fits(distance, start - first, 4095)
+      invariant fits(square_low, start - first, 4095) and fits(square_high, start - first, 4095)
+      invariant if @are_near(center) {
+        done.weight == before.weight + weight.sum()
+          and done.distance == before.distance + distance.sum()
+          and done.square == before.square + 4096 * square_high.sum() + square_low.sum()
+      }
+
       levels = @levels[start..start + lanes]
       var weights = [Weight(0); lanes], pulled_in = [i16(0); lanes]
       var low = [i16(0); lanes], high = [i16(0); lanes]
       weights.copy_from(@weights[start..start + lanes])
       for k in 0..lanes {
-        // This only wraps for a withdrawn vote, which has no weight.
-        pulled_in[k] = max(min(i16.wrap(levels[k] -% center), limit), -limit)
-        low[k] = (pulled_in[k] *% pulled_in[k]) & 4095
-        scaled = i32(pulled_in[k] *% 4)
-        high[k] = i16.wrap((scaled * scaled) >> 16)
+        pulled_in[k] = pull_in(levels[k], center, limit)
+        (high[k], low[k]) = halves_of_square(pulled_in[k])
+      }
+
+      proof if @are_near(center) {
+        sums_of_a_vector(
+          self,
+          start,
+          center,
+          limit,
+          weights,
+          [1; lanes],
+          pulled_in,
+          high,
+          low,
+          lanes,
+        )
       }
 
       add_products(edit weight, weights, [1; lanes])
@@ -312,24 +365,76 @@ pub inline fn Votes.pulled_in_sums(self, center: Level, limit: Limit) -> Sums {
       add_products(edit square_high, weights, high)
     }
 
-    var block_weight: i32 = 0, block_distance = 0, block_square = 0
-    for k in 0..pairs { block_weight = block_weight +% weight[k] }
-    for k in 0..pairs { block_distance = block_distance +% Int(distance[k]) }
-    for k in 0..pairs {
-      block_square = block_square +% ((Int(square_high[k]) << 12) + Int(square_low[k]))
+    spec after = @plain_sums(first + block_size, center, limit)
+    prove every end in @size..=first + block_size {
+      @plain_sums(end, center, limit) == @plain_sums(@size, center, limit)
     }
 
-    sums.weight += block_weight
-    sums.distance += block_distance
-    sums.square += block_square
+    prove fits(weight, block_size, 1) and fits(distance, block_size, 4095)
+    prove fits(square_low, block_size, 4095) and fits(square_high, block_size, 4095)
+    prove if @are_near(center) {
+      after.weight == before.weight + weight.sum()
+        and after.distance == before.distance + distance.sum()
+        and after.square == before.square + 4096 * square_high.sum() + square_low.sum()
+    }
+
+    sums.weight += sum_of_lanes(weight)
+    sums.distance += sum_of_lanes(distance)
+    sums.square += 4096 * sum_of_lanes(square_high) + sum_of_lanes(square_low)
   }
 
   sums
 }
 
+inline fn sum_of_lanes(sums: [i32; pairs]) -> Int {
+  claim result == sums.sum()
+
+  var total = 0
+  for k in 0..pairs {
+    invariant total == sums[..k].sum() and total.abs() <= k << 31
+
+    total = total +% Int(sums[k])
+  }
+
+  total
+}
+
+// This only wraps for a withdrawn vote, which has no weight.
+inline fn pull_in(level: Level, center: Level, limit: Limit) -> i16 {
+  claim -limit <= result <= limit
+  claim if -32_768 <= level - center <= 32_767 {
+    result == (Int(level) - center).clamp(-limit, limit)
+  }
+
+  max(min(i16.wrap(level -% center), limit), -limit)
+}
+
+// Returns the high and the low 12 bits of a distance's square.
+inline fn halves_of_square(distance: i16) -> (i16, i16) {
+  proved require -4095 <= distance <= 4095
+  claim 4096 * result.0 + result.1 == distance * distance
+  claim 0 <= result.0 <= 4095 and 0 <= result.1 <= 4095
+
+  scaled = i32(distance *% 4)
+  (i16.wrap((scaled * scaled) >> 16), (distance *% distance) & 4095)
+}
+
 // This is one instruction to multiply, and one to add.
 inline fn add_products(edit sums: [i32; pairs], a: [i16; lanes], b: [i16; lanes]) {
+  proved require every k in 0..lanes { 0 <= a[k] <= max_weight and -4095 <= b[k] <= 4095 }
+  proved require fits(sums, block_size - lanes, 4095)
+  claim sums.sum() == (old sums).sum() + dot(a, b, lanes)
+  claim every k in 0..pairs {
+    sums[k] == (old sums)[k] + a[2 * k] * b[2 * k] + a[2 * k + 1] * b[2 * k + 1]
+  }
+
   for k in 0..pairs {
+    invariant sums.sum() == (old sums).sum() + dot(a, b, 2 * k)
+    invariant every j in k..pairs { sums[j] == (old sums)[j] }
+    invariant every j in 0..k {
+      sums[j] == (old sums)[j] + a[2 * j] * b[2 * j] + a[2 * j + 1] * b[2 * j + 1]
+    }
+
     sums[k] = sums[k] +% (i32(a[2 * k]) * i32(b[2 * k]) +% i32(a[2 * k + 1]) * i32(b[2 * k + 1]))
   }
 }

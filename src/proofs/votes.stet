@@ -37,3 +37,55 @@ proof fn tally_ends_at_a_level(levels: [Level], high: Int) {
     prove levels.any(level => level == high) or tally(levels, 0, high) == tally(levels, 0, high - 1)
   }
 }
+
+// The sum of the first `end` products.
+spec fn dot(a: [i16], b: [i16], end: Int) -> Int {
+  require end <= a.size, end <= b.size
+
+  if end <= 0 { 0 } else { dot(a, b, end - 1) + a[end - 1] * b[end - 1] }
+}
+
+// Whether each lane is within what it can be after some votes, whose weights were each multiplied
+// by at most `factor`.
+spec fn fits(sums: [i32], votes: Int, factor: Int) -> Bool {
+  every sum in sums {
+    -votes * max_weight * factor <= pairs * sum <= votes * max_weight * factor
+  }
+}
+
+proof fn sums_of_a_vector(
+  votes: Votes,
+  start: Int,
+  center: Level,
+  limit: Limit,
+  weights: [i16],
+  ones: [i16],
+  distances: [i16],
+  high: [i16],
+  low: [i16],
+  count: Int,
+) {
+  require 0 <= start, start + lanes <= votes.levels.size, 0 <= count <= lanes
+  require weights.size == lanes,
+    ones.size == lanes,
+    distances.size == lanes,
+    high.size == lanes,
+    low.size == lanes
+  require every k in 0..lanes {
+    weights[k] == votes.weights[start + k]
+      and ones[k] == 1
+      and 4096 * high[k] + low[k] == distances[k] * distances[k]
+      and (weights[k] == 0
+        or distances[k] == (Int(votes.levels[start + k]) - center).clamp(-limit, limit))
+  }
+
+  spec before = votes.plain_sums(start, center, limit)
+  spec after = votes.plain_sums(start + count, center, limit)
+  claim after.weight == before.weight + dot(weights, ones, count)
+  claim after.distance == before.distance + dot(weights, distances, count)
+  claim after.square == before.square + 4096 * dot(weights, high, count) + dot(weights, low, count)
+
+  if count > 0 {
+    sums_of_a_vector(votes, start, center, limit, weights, ones, distances, high, low, count - 1)
+  }
+}
