@@ -1,7 +1,7 @@
 // Broadens a search until enough sellers support a range, and works out that range.
 
 import ./estimate { Estimate }
-import ./fence { Fence, Span }
+import ./fence { Fence, Span, max_reach }
 import ./levels
 import ./listing { ListingId, SellerId }
 import ./money { Amount }
@@ -97,6 +97,7 @@ pub fn broaden(
 
 // Every vote has to be inside the fence, and there has to be one.
 pub simd fn range_of(shelf: Shelf, votes: Votes, fence: Fence) -> PriceRange {
+  proved require votes.are_near(fence.median, max_reach) and votes.surround(fence.median)
   claim result.low <= result.price <= result.high
   tested claim any at in 0..votes.size {
     votes.weights[at] > 0 and shelf.offers[votes.rows[at]].adjusted_price <= result.low

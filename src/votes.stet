@@ -275,17 +275,32 @@ pub simd fn Votes.keep_only(edit self, span: Span) -> Size {
 
 // Every vote has to be inside the fence, and there has to be one.
 pub simd fn Votes.estimate(self, fence: Fence) -> Estimate {
+  proved require @are_near(fence.median, max_gap / 2) and @surround(fence.median)
+
   // The last step limits a suggestion to the prices that were used, which mustn't hide a bad
   // center.
-  tested claim @levels.any(x => x <= result.center)
-    and @levels.any(x => x != absent and x >= result.center)
+  claim @surround(result.center)
 
-  Estimate.of(fence, (center, limit) => @pulled_in_sums(center, limit))
+  spec bounds = plain_extent(@levels)
+  prove every center in bounds.low..=bounds.high {
+    every limit: Limit {
+      if @pulled_in_sums(center, limit) returns sums { sums.lead_within(center, bounds) }
+    }
+  } by {
+    sums_lead_within(self, @size, center, limit, bounds)
+  }
+
+  Estimate.of(fence, (center, limit) => @pulled_in_sums(center, limit), proof_only(bounds))
 }
 
-// Whether every vote's distance from a level fits in 16 bits, as it does inside a fence.
-spec fn Votes.are_near(self, center: Level) -> Bool {
-  every level in @levels { level == absent or -32_768 <= level - center <= 32_767 }
+// Whether a level is between those of two votes, or is one vote's.
+pub spec fn Votes.surround(self, center: Level) -> Bool {
+  (any level in @levels { level <= center }) and any level in @levels { center <= level < absent }
+}
+
+// Whether every vote is within `reach` of a level.
+pub spec fn Votes.are_near(self, center: Level, reach: Int) -> Bool {
+  every level in @levels { level == absent or -reach <= level - center <= reach }
 }
 
 spec data PlainSums { weight: Int, distance: Int, square: Int }
@@ -313,12 +328,15 @@ spec fn Votes.plain_sums(self, end: Int, center: Level, limit: Limit) -> PlainSu
 const block_size = 16 * lanes
 const pairs = lanes / 2
 
+// The sums are exact if no vote is farther than this from the center, as none is inside a fence.
+const max_gap = 32_767
+
 pub inline fn Votes.pulled_in_sums(self, center: Level, limit: Limit) -> Sums {
-  claim if @are_near(center) { @plain_sums(@size, center, limit).are(result) }
+  claim if @are_near(center, max_gap) { @plain_sums(@size, center, limit).are(result) }
 
   var sums = Sums {}
   for first in 0..@size by block_size {
-    invariant if @are_near(center) { @plain_sums(first, center, limit).are(sums) }
+    invariant if @are_near(center, max_gap) { @plain_sums(first, center, limit).are(sums) }
 
     spec before = @plain_sums(first, center, limit)
     var weight = [i32(0); pairs], distance = [i32(0); pairs]
@@ -329,7 +347,7 @@ pub inline fn Votes.pulled_in_sums(self, center: Level, limit: Limit) -> Sums {
       invariant (start - first) % lanes == 0
       invariant fits(weight, start - first, 1) and fits(distance, start - first, 4095)
       invariant fits(square_low, start - first, 4095) and fits(square_high, start - first, 4095)
-      invariant if @are_near(center) {
+      invariant if @are_near(center, max_gap) {
         done.weight == before.weight + weight.sum()
           and done.distance == before.distance + distance.sum()
           and done.square == before.square + 4096 * square_high.sum() + square_low.sum()
@@ -344,7 +362,7 @@ pub inline fn Votes.pulled_in_sums(self, center: Level, limit: Limit) -> Sums {
         (high[k], low[k]) = halves_of_square(pulled_in[k])
       }
 
-      proof if @are_near(center) {
+      proof if @are_near(center, max_gap) {
         sums_of_a_vector(
           self,
           start,
@@ -372,7 +390,7 @@ pub inline fn Votes.pulled_in_sums(self, center: Level, limit: Limit) -> Sums {
 
     prove fits(weight, block_size, 1) and fits(distance, block_size, 4095)
     prove fits(square_low, block_size, 4095) and fits(square_high, block_size, 4095)
-    prove if @are_near(center) {
+    prove if @are_near(center, max_gap) {
       after.weight == before.weight + weight.sum()
         and after.distance == before.distance + distance.sum()
         and after.square == before.square + 4096 * square_high.sum() + square_low.sum()

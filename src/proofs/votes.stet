@@ -89,3 +89,32 @@ proof fn sums_of_a_vector(
     sums_of_a_vector(votes, start, center, limit, weights, ones, distances, high, low, count - 1)
   }
 }
+
+// The lowest and highest levels that aren't absent.
+spec fn plain_extent(levels: [Level]) -> Span {
+  claim every level in levels { level == absent or result.low <= level <= result.high }
+  claim if any level in levels { level != absent } {
+    levels.has(result.low) and levels.has(result.high) and result.low <= result.high < absent
+  } else {
+    result == Span { low: absent, high: 0 }
+  }
+
+  last = levels.last() else return Span { low: absent, high: 0 }
+  rest = plain_extent(levels[..levels.size - 1])
+  if last == absent {
+    rest
+  } else {
+    Span { low: min(rest.low, last), high: max(rest.high, last) }
+  }
+}
+
+// Pulling a vote toward the center never takes it out of bounds that they're both within.
+proof fn sums_lead_within(votes: Votes, end: Int, center: Level, limit: Limit, bounds: Span) {
+  require bounds.low <= center <= bounds.high
+  require every level in votes.levels { level == absent or bounds.low <= level <= bounds.high }
+
+  spec sums = votes.plain_sums(end, center, limit)
+  claim (bounds.low - center) * sums.weight <= sums.distance <= (bounds.high - center) * sums.weight
+
+  if end > 0 { sums_lead_within(votes, end - 1, center, limit, bounds) }
+}
