@@ -71,6 +71,7 @@ pub fn broaden(
   min_sellers: Positive,
   max_strongest: Size,
 ) -> Outcome {
+  proved require near.are_on(shelf)
   claim if result is :enough(support) { support.counts.used >= min_sellers }
   claim if result is :too_few(found) { found.used < min_sellers }
 
@@ -97,13 +98,14 @@ pub fn broaden(
 
 // Every vote has to be inside the fence, and there has to be one.
 pub simd fn range_of(shelf: Shelf, votes: Votes, fence: Fence) -> PriceRange {
+  proved require shelf.has_cast(votes)
   proved require votes.are_near(fence.median, max_reach) and votes.surround(fence.median)
   claim result.low <= result.price <= result.high
-  tested claim any at in 0..votes.size {
+  claim any at in 0..votes.size {
     votes.weights[at] > 0 and shelf.offers[votes.rows[at]].adjusted_price <= result.low
   }
 
-  tested claim any at in 0..votes.size {
+  claim any at in 0..votes.size {
     votes.weights[at] > 0 and shelf.offers[votes.rows[at]].adjusted_price >= result.high
   }
 
@@ -114,11 +116,20 @@ pub simd fn range_of(shelf: Shelf, votes: Votes, fence: Fence) -> PriceRange {
 
   var lowest = Amount.units(Int.max_value()), highest = Amount(0)
   each_extreme(votes, extent, row => {
+    invariant highest == 0 or (has_price(shelf, votes, lowest) and has_price(shelf, votes, highest))
+    invariant highest > 0 or (highest == 0 and lowest.units == Int.max_value())
+
     price = shelf.offers[row].adjusted_price
     (lowest, highest) = (min(lowest, price), max(highest, price))
   })
 
   range_around(estimate, lowest, highest)
+}
+
+spec fn has_price(shelf: Shelf, votes: Votes, price: Amount) -> Bool {
+  any at in 0..votes.size {
+    votes.weights[at] > 0 and shelf.offers.get(votes.rows[at])?.adjusted_price == price
+  }
 }
 
 inline fn each_extreme(votes: Votes, extent: Span, visit: fn(u32)) {

@@ -82,8 +82,12 @@ fn local_answers(
   run: Run,
   min_sellers: Positive,
 ) -> List<(Profile, Answer)> {
+  proved require shelf.variants.has((variant, run))
+
   var answers = List<(Profile, Answer)>(), search = Search.new(), rest = run
   while rest.size() > 0 {
+    invariant run.start <= rest.start <= rest.end and rest.end == run.end
+
     region = shelf.regions[rest.start]
     local = shelf.leading(rest, region)
     rest.start = local.end

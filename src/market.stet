@@ -14,7 +14,7 @@ import ./names { Names, Profile }
 import ./policy { Policy }
 import ./reposts { Reposts, grade_count, position_of, region_of }
 import ./screening { Reason, Terms }
-import ./shelf { Freshness, Item, Offer, Shelf, Variant }
+import ./shelf { Freshness, Item, Offer, Run, Shelf, Variant }
 
 // A snapshot of the listings on one day, with their prices adjusted to one currency.
 pub type Market {
@@ -98,11 +98,15 @@ fn list_set_aside(rows: Intake, merged: Reposts, size: Size) -> List<SetAside> {
 
 // Puts the items of one family's products on a shelf.
 fn shelve(rows: Intake, merged: Reposts, products: [Size], policy: Policy) -> Shelf {
-  var sizes = List<(Variant, Size)>(), size = 0
+  var variants = List<(Variant, Run)>(), size = 0
   var entries = List.filled(products.sum(number => merged.stocks[number].size()), u64(0))
   for number in products.sorted_by(number => rows.products.key_at(number).model) {
+    invariant shelf.are_in_order(variants, size)
+
     Product { model, storage_gb, .. } = rows.products.key_at(number)
     for grade in 0..grade_count {
+      invariant shelf.are_in_order(variants, size)
+
       start = size
       for entry in merged.stocks[number].get(grade) {
         entries[size] = entry
@@ -110,13 +114,18 @@ fn shelve(rows: Intake, merged: Reposts, products: [Size], policy: Policy) -> Sh
       }
 
       if size > start {
-        sizes.push((Variant { model, storage_gb, grade: u8(grade) }, size - start))
+        variants.push(
+          (
+            Variant { model, storage_gb, grade: u8(grade) },
+            Run { start: u32(start), end: u32(size) },
+          )
+        )
       }
     }
   }
 
   var freshness = Cache<u32, Freshness>.new(min(size, 1000), (u32.max_value(), 1))
-  Shelf.new(sizes, at => {
+  Shelf.new(variants, size, at => {
     if entries.get(at + lookahead) is some(later) { rows.prefetch(position_of(later)) }
     row = rows.row(position_of(entries[at]))
     age = row.age_days()

@@ -16,7 +16,15 @@ pub fn Search.new() -> Search { Search { votes: Votes.new(), holders: [] } }
 // the rows of its own, and `local` those that are also from its region.
 pub data Neighbors { variants: [(Variant, Run)], variant: Run, local: Run }
 
+pub spec fn Neighbors.are_on(self, shelf: Shelf) -> Bool {
+  shelf.has_variants(@variants)
+    and shelf.is_in_one_variant(@variant)
+    and shelf.is_in_one_variant(@local)
+}
+
 pub inline fn Neighbors.of(shelf: Shelf, wanted: Profile) -> Neighbors {
+  claim result.are_on(shelf)
+
   variants = shelf.variants_of(wanted.model)
   variant = variants.first_where(
     ((one, _)) => (one.storage_gb == wanted.storage_gb) & (one.grade == wanted.grade)
@@ -35,6 +43,9 @@ pub inline fn Search.gather(
   reach: Scope,
   needed: Int,
 ) -> Size? {
+  proved require near.are_on(shelf)
+  claim if result is not none { shelf.has_cast(@votes) }
+
   match reach {
     :exact | :older | :other_regions => {
       run = if reach is :other_regions { near.variant } else { near.local }
@@ -46,6 +57,9 @@ pub inline fn Search.gather(
 }
 
 simd fn Search.gather_run(edit self, shelf: Shelf, run: Run, region: u32, reach: Scope) -> Size {
+  proved require shelf.is_in_one_variant(run)
+  claim shelf.has_cast(@votes)
+
   @votes.reset(run.size())
   shelf.gather(edit @votes, run, 0, region, fresh_only: reach is :exact)
   @votes.count()
@@ -59,9 +73,14 @@ pub simd fn Search.gather_variants(
   reach: Scope,
   needed: Int,
 ) -> Size? {
+  proved require shelf.has_variants(variants)
+  claim if result is not none { shelf.has_cast(@votes) }
+
   var runs = List.filled(variants.size, (Run { start: 0, end: 0 }, Differences(0)))
   var run_count = 0
   for (variant, run) in variants {
+    invariant every (one, _) in runs { one.start <= one.end <= shelf.offers.size }
+
     differences = variant.differences(wanted)
     runs[run_count] = (run, differences)
     run_count += Int(differences < bound(reach))
@@ -72,7 +91,11 @@ pub simd fn Search.gather_variants(
   if items < needed { return none }
   for (run, _) in runs.first_items(64) { shelf.prefetch(run, with_sellers: true) }
   @votes.reset(items)
-  for (run, differences) in runs { shelf.gather(edit @votes, run, differences, wanted.region) }
+  for (run, differences) in runs {
+    invariant shelf.has_cast(@votes)
+
+    shelf.gather(edit @votes, run, differences, wanted.region)
+  }
 
   // In a narrower scope, a seller's second item would have been a repost.
   if reach is :near_storage | :related_models {

@@ -1,3 +1,4 @@
+import /tests/shelves { shelf_of }
 import ./listing { ListingId, SellerId }
 import ./shelf { Freshness, Item, Offer, Variant }
 
@@ -17,8 +18,7 @@ fn search(
   profile: Profile = wanted,
 ) -> (Int, List<(Int, Int)>) {
   rows = items.sorted_by(((variant, _)) => (variant.model, variant.storage_gb, variant.grade))
-  sizes = rows.chunks_by(((variant, _)) => variant).map(run => (run[0].0, Size(run.size)))
-  family = Shelf.new(sizes, row => rows[row].1)
+  family = shelf_of(rows)
 
   var searched = Search.new()
   item_count =

@@ -41,22 +41,52 @@ pub type Shelf {
   pub readonly repeat_sellers: List<u32>,
   pub readonly repeat_seller_count: Size,
 }
+  claim are_in_order(@variants, @offers.size)
+  claim @levels.size == @offers.size + lanes
+    and @regions.size == @levels.size
+    and @repeat_sellers.size == @levels.size
+  claim every offer in @offers { offer.adjusted_price > 0 }
   claim every level in @levels { level <= max_level }
   claim every marks in @marks { (marks & freshness_bits) <= 100 }
+
+// Whether each variant's run comes after the one before, and they're all within `size` rows.
+pub spec fn are_in_order(variants: [(Variant, Run)], size: Int) -> Bool {
+  (every (_, run) in variants { run.start <= run.end <= size }) and every j in 0..variants.size {
+    every i in 0..j { variants[i].1.end <= variants[j].1.start }
+  }
+}
+
+// Whether these are some of its variants, in order.
+pub spec fn Shelf.has_variants(self, some_variants: [(Variant, Run)]) -> Bool {
+  are_in_order(some_variants, @offers.size) and every one in some_variants { @variants.has(one) }
+}
+
+pub spec fn Shelf.is_in_one_variant(self, run: Run) -> Bool {
+  (run.start == 0 and run.end == 0) or any (_, whole) in @variants {
+    whole.start <= run.start <= whole.end and run.end <= whole.end
+  }
+}
+
+// Whether every vote that still counts is for one of the rows, and at its level.
+pub spec fn Shelf.has_cast(self, votes: Votes) -> Bool {
+  every at in 0..votes.size {
+    votes.weights[at] == 0
+      or (votes.rows[at] < @offers.size and votes.levels[at] == @levels[votes.rows[at]])
+  }
+}
 
 // A row's marks are its freshness, and these bits.
 const freshness_bits: u16 = 127
 const older_bit: u16 = 128
 const doubtful_bit: u16 = 256
 
-// Takes the variants in order, each with its number of items, and a way to get the item for each
-// row.
-pub inline fn Shelf.new(sizes: [(Variant, Size)], item_at: fn(Int) -> Item) -> Shelf {
-  var size = 0
-  variants = sizes.map(((variant, count)) => {
-    size += count
-    (variant, Run { start: u32(size - count), end: u32(size) })
-  })
+// Takes the variants with their runs, and a way to get the item for each of `size` rows.
+pub inline fn Shelf.new(
+  take variants: List<(Variant, Run)>,
+  size: Size,
+  item_at: fn(Int) -> Item,
+) -> Shelf {
+  proved require are_in_order(variants, size)
 
   var regions = List.filled(size + lanes, u32(0))
   var price_levels = List.filled(size + lanes, Level(0)), marks = List.filled(size + lanes, u16(0))
@@ -117,6 +147,8 @@ pub inline fn Variant.differences(self, wanted: Profile) -> Differences {
 }
 
 pub fn Shelf.variants_of(self, model: u32) -> [(Variant, Run)] {
+  claim @has_variants(result)
+
   rest = @variants[@variants.partition_point(((variant, _)) => variant.model < model)..]
   rest[..rest.partition_point(((variant, _)) => variant.model == model)]
 }
@@ -137,6 +169,8 @@ pub inline fn Shelf.prefetch(self, run: Run, with_sellers: Bool = false) {
 
 // Returns the part of one variant's run that's from a region.
 pub inline fn Shelf.in_region(self, run: Run, region: u32) -> Run {
+  claim run.start <= result.start <= run.end and run.start <= result.end <= run.end
+
   regions = @regions[run.start..run.end]
   Run {
     start: run.start + u32(regions.partition_point(other => other < region)),
@@ -146,8 +180,13 @@ pub inline fn Shelf.in_region(self, run: Run, region: u32) -> Run {
 
 // Returns the rows at the start of a variant's run that are from a region.
 pub inline fn Shelf.leading(self, run: Run, region: u32) -> Run {
+  claim result.start == run.start and min(run.start, run.end) <= result.end <= run.end
+  claim every row in result.start..result.end { @regions.get(row) == region }
+
   var end = Int(run.start)
   while end < run.end {
+    invariant run.start <= end and every row in Int(run.start)..end { @regions.get(row) == region }
+
     block = @regions[end..end + lanes]
     same = (~masks.bitmask_x32(k => block[k] == region)).trailing_zeros()
     end += same
@@ -167,10 +206,21 @@ pub inline fn Shelf.gather(
   region: u32,
   fresh_only: Bool = false,
 ) {
+  proved require run.start <= run.end <= @offers.size and @has_cast(into)
+  claim into.size == old into.size + run.size() and @has_cast(into)
+  claim every at in 0..old into.size { into.rows[at] == (old into).rows[at] }
+  claim every at in old into.size..into.size { into.rows[at] == run.start + at - old into.size }
+
   near = u16(similarity[differences])
   far = u16(similarity[differences | flag(:other_regions, true)])
   excluded = if fresh_only { older_bit } else { 0 }
   for start in Int(run.start)..Int(run.end) by lanes {
+    invariant into.size == old into.size + min(start, run.end) - run.start and @has_cast(into)
+    invariant every at in 0..old into.size { into.rows[at] == (old into).rows[at] }
+    invariant every at in old into.size..into.size {
+      into.rows[at] == run.start + at - old into.size
+    }
+
     regions = @regions[start..start + lanes]
     marks = @marks[start..start + lanes]
     var price_levels = [Level(0); lanes], doubts = [u16(0); lanes], weights = [Weight(0); lanes]

@@ -33,6 +33,14 @@ const shortlist_size = 16
 // The rows of a variant that no region has taken yet, and the baseline's vote for the first.
 data Cursor { rest: Run, differences: Differences, first_vote: Size }
 
+// Whether each cursor's rows are on the shelf, and come after those of the one before.
+spec fn are_on(cursors: [Cursor], shelf: Shelf) -> Bool {
+  (every cursor in cursors { cursor.rest.start <= cursor.rest.end <= shelf.offers.size })
+    and every j in 0..cursors.size {
+      every i in 0..j { cursors[i].rest.end <= cursors[j].rest.start }
+    }
+}
+
 // How one region's votes differ from the baseline's. `holders` is like a Search's, for `added`, and
 // `contested` lists the sellers who may have an entry there.
 type Changes { removed: Votes, added: Votes, holders: List<u32>, contested: List<u32> }
@@ -51,7 +59,12 @@ pub fn answers(
   baseline = Baseline.new(shelf, wanted, items_per_answer) else return found
 
   var cursors = List<Cursor>(), first_vote = 0
-  for (variant, rest) in shelf.variants {
+  for done, (variant, rest) in shelf.variants {
+    invariant are_on(cursors, shelf)
+    invariant every cursor in cursors {
+      every later in done..shelf.variants.size { cursor.rest.end <= shelf.variants[later].1.start }
+    }
+
     differences = variant.differences(wanted)
     if differences >= incomparable { continue }
     cursors.push(Cursor { rest, differences, first_vote })
@@ -66,6 +79,8 @@ pub fn answers(
   }
 
   for _ in 0..baseline.items / items_per_answer {
+    invariant are_on(cursors, shelf)
+
     changes.gather(shelf, baseline, edit cursors, wanted.region)
     if changes.answer(shelf, baseline, wanted.region, min_sellers) is some(answer) {
       found.push((wanted, answer))
@@ -107,6 +122,9 @@ simd fn Changes.gather(
   edit cursors: [Cursor],
   region: u32,
 ) {
+  proved require are_on(cursors, shelf)
+  claim are_on(cursors, shelf) and shelf.has_cast(@added)
+
   for seller in @contested { @holders[seller] = 0 }
   @contested.clear()
 
@@ -116,6 +134,12 @@ simd fn Changes.gather(
   @removed.reset(2 * size)  // Each row replaces its own vote, and may outvote another region's.
 
   for at, run in runs {
+    invariant cursors.size == runs.size and shelf.has_cast(@added)
+    invariant every i in 0..cursors.size {
+      cursors[i].rest.end == (old cursors)[i].rest.end
+        and (old cursors)[i].rest.start <= cursors[i].rest.start <= cursors[i].rest.end
+    }
+
     @removed.add_from(baseline.search.votes, cursors[at].first_vote, run.size())
     shelf.gather(edit @added, run, cursors[at].differences, region)
     cursors[at].first_vote += run.size()

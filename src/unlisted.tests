@@ -1,4 +1,5 @@
 import random { Rng }
+import /tests/shelves { shelf_of }
 import ./listing { ListingId, SellerId }
 import ./shelf { Item, Offer, Variant }
 
@@ -37,8 +38,7 @@ fn any_shelf(edit rng: Rng, size: Size) -> Shelf {
 
   rows =
     stock.values().sorted_by(((one, item)) => (one.model, one.storage_gb, one.grade, item.region))
-  sizes = rows.chunks_by(((one, _)) => one).map(run => (run[0].0, Size(run.size)))
-  Shelf.new(sizes, row => rows[row].1)
+  shelf_of(rows)
 }
 
 fn pick_one<T: Copy>(edit rng: Rng, choices: [T]) -> T { choices[rng.below(choices.size)] }

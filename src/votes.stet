@@ -459,8 +459,12 @@ inline fn add_products(edit sums: [i32; pairs], a: [i16; lanes], b: [i16; lanes]
 
 // Returns the lowest and highest levels. There has to be a vote.
 pub inline fn Votes.extent(self) -> Span {
+  claim result.low <= result.high < absent
+
   var lows = [absent; lanes], ends = [Level(0); lanes]
   for start in 0..@size by lanes {
+    invariant every k in 0..lanes { ends[k] == 0 or lows[k] < ends[k] }
+
     block = @levels[start..start + lanes]
     for k in 0..lanes {
       lows[k] = min(lows[k], block[k])
@@ -507,12 +511,26 @@ pub inline fn each_where<T: Plain>(
   visit: fn(Int),
 ) {
   for first in start..end by lanes {
-    block = column[first..first + lanes]
-    var mask =
-      u64(masks.bitmask_x32(k => test(block[k]))) & ((u64(1) << min(end - first, lanes)) - 1)
+    var mask = mask_where(column, first, end, test)
     while mask != 0 {
+      invariant every k in 0..64 {
+        if has_bit(mask, k) { k < lanes and first + k < end and test(column[first + k]) }
+      }
+
       visit(first + masks.first_set_bit(mask))
       mask = masks.clear_first_set_bit(mask)
     }
   }
+}
+
+// Returns a bit for each of a vector of items from `first`, which is set if the item is before
+// `end` and passes `test`.
+pub inline fn mask_where<T: Plain>(column: [T], first: Int, end: Int, test: fn(T) -> Bool) -> u64 {
+  claim 0 <= first and first + lanes <= column.size
+  claim every k in 0..64 {
+    has_bit(result, k) == (k < lanes and first + k < end and test(column[first + k]))
+  }
+
+  block = column[first..first + lanes]
+  u64(masks.bitmask_x32(k => test(block[k]))) & ((u64(1) << min(end - first, lanes)) - 1)
 }
