@@ -21,7 +21,7 @@ pub type Answer {
 
 // `support` has to have `kept_strongest` picks, or all that were used if there are fewer.
 pub fn Answer.new(support: Support, shelf: Shelf) -> Answer {
-  Support { scope, counts, range, picks } = support
+  Support { scope, counts, range, picks, .. } = support
   var offers = [shelf.offers[picks[0].row]; kept_strongest], weights = [Weight(0); kept_strongest]
   for at in 0..min(counts.used, kept_strongest) {
     (offers[at], weights[at]) = (shelf.offers[picks[at].row], picks[at].weight)

@@ -49,15 +49,42 @@ pub fn appraise(
   near = Neighbors.of(shelf, wanted)
   match broaden(shelf, edit search, wanted, near, :related_models, min_sellers, max_strongest) {
     :too_few(counts) => :too_few_sellers(counts)
-    :enough(Support { scope, counts, range, picks }) => {
+    :enough(Support { scope, counts, range, picks, .. }) => {
       comparables = picks.map(pick => comparable(shelf.offers[pick.row], pick.weight))
       :suggested(Suggestion { range, scope, counts, strongest: comparables })
     }
   }
 }
 
-// `picks` are the strongest of the votes that were used, in order.
-pub data Support { scope: Scope, counts: Counts, range: PriceRange, picks: List<Pick> }
+// `used` has the row of each vote that was summed, and `picks` are the strongest of those, in
+// order.
+pub data Support {
+  scope: Scope,
+  counts: Counts,
+  range: PriceRange,
+  picks: List<Pick>,
+  used: ProofOnly<List<u32>>,
+}
+
+pub spec fn Support.is_sound(self, shelf: Shelf, min_sellers: Int) -> Bool {
+  @counts.used >= min_sellers
+    and is_backed(@range, shelf, @used, min_sellers)
+    and are_among(@picks, @used)
+}
+
+// Whether a range may be offered for the rows that were used: there are enough of them, and it lies
+// within their prices.
+pub spec fn is_backed(range: PriceRange, shelf: Shelf, used: [u32], min_sellers: Int) -> Bool {
+  (every row in used { row < shelf.offers.size })
+    and used.size >= min_sellers
+    and range.low <= range.price <= range.high
+    and (any row in used { shelf.offers[row].adjusted_price <= range.low })
+    and any row in used { shelf.offers[row].adjusted_price >= range.high }
+}
+
+pub spec fn are_among(picks: [Pick], rows: [u32]) -> Bool {
+  every one in picks { rows.has(one.row) }
+}
 
 pub type Outcome = enough(Support) | too_few(Counts)
 
@@ -72,7 +99,12 @@ pub fn broaden(
   max_strongest: Size,
 ) -> Outcome {
   proved require near.are_on(shelf)
-  claim if result is :enough(support) { support.counts.used >= min_sellers }
+  claim if result is :enough(support) { support.is_sound(shelf, min_sellers) }
+  claim if result is :enough(support) {
+    support.used == search.votes.live_rows(search.votes.size)
+      and support.used.size == support.counts.used
+  }
+
   claim if result is :too_few(found) { found.used < min_sellers }
 
   var counts = Counts {}
@@ -89,7 +121,8 @@ pub fn broaden(
       var picks = contenders(shelf, search.votes, max_strongest)
       range = range_of(shelf, search.votes, fence)
       keep_strongest(shelf, edit picks, max_strongest)
-      return :enough(Support { scope, counts, range, picks })
+      used: ProofOnly<List<u32>> = proof_only(search.votes.live_rows(search.votes.size))
+      return :enough(Support { scope, counts, range, picks, used })
     }
   }
 
@@ -157,6 +190,8 @@ pub fn range_around(estimate: Estimate, lowest: Amount, highest: Amount) -> Pric
 
 // Returns some of the votes, in no order, which include the `limit` strongest.
 pub simd fn contenders(shelf: Shelf, votes: Votes, limit: Size) -> List<Pick> {
+  claim are_among(result, votes.live_rows(votes.size))
+
   var picks = List<Pick>()
   if limit == 0 { return picks }
 
@@ -168,6 +203,8 @@ pub simd fn contenders(shelf: Shelf, votes: Votes, limit: Size) -> List<Pick> {
     votes.size,
     weight => weight >= least,
     at => {
+      invariant are_among(picks, votes.live_rows(votes.size))
+
       shelf.offers.prefetch(votes.rows[at])
       picks.push(Pick { row: votes.rows[at], weight: votes.weights[at] })
 
@@ -184,11 +221,17 @@ const few = 16
 
 // Leaves up to `limit` of the picks, with the strongest first.
 pub simd fn keep_strongest(shelf: Shelf, edit picks: List<Pick>, limit: Size) {
+  claim every one in picks { (old picks).has(one) }
+
   if picks.size > few {
     picks.sort_with((a, b) => shelf.is_stronger(a, b))
   } else {
     var rows = [u32(0); few], weights = [0; few], ids = [0; few], ranks = [0; few]
     for at, pick in picks {
+      invariant every k in 0..at {
+        k < few and rows[k] == picks[k].row and weights[k] == picks[k].weight
+      }
+
       (rows[at], weights[at], ids[at]) = (pick.row, pick.weight, Int(shelf.offers[pick.row].id))
     }
 
@@ -200,6 +243,8 @@ pub simd fn keep_strongest(shelf: Shelf, edit picks: List<Pick>, limit: Size) {
     }
 
     for at in 0..picks.size {
+      invariant picks.size == old picks.size and every one in picks { (old picks).has(one) }
+
       picks[ranks[at]] = Pick { row: rows[at], weight: i16(weights[at]) }
     }
   }

@@ -9,7 +9,6 @@ import ./appraisal { Counts, PriceRange, Support }
 import ./estimate { Estimate, Sums }
 import ./fence { Fence, Span, every_level }
 import ./histogram { Histogram }
-import ./levels
 import ./money { Amount }
 import ./names { Profile, unknown }
 import ./policy { Positive }
@@ -18,14 +17,18 @@ import ./search { Search, contest, pick }
 import ./shelf { Pick, Run, Shelf }
 import ./votes { Votes }
 
-// The search for a region that has no listings. `shortlist` has its strongest votes, in order.
+// The search for a region that has no listings. `shortlist` has its strongest votes, in order, and
+// `panel` has the positions of a sample of all of them.
 type Baseline {
   search: Search,
   items: Size,
   fence: Fence,
   histogram: Histogram,
   shortlist: List<Pick>,
+  panel: List<u32>,
 }
+  claim appraisal.are_among(@shortlist, @search.votes.live_rows(@search.votes.size))
+  claim is_panel(@panel, @search.votes)
 
 // A region may rule out some of the shortlist, by its fence or by outvoting them.
 const shortlist_size = 16
@@ -56,7 +59,7 @@ pub fn answers(
 ) -> List<(Profile, Answer)> {
   var found = List<(Profile, Answer)>()
   var wanted = Profile { model: unknown, region: unknown, storage_gb, grade }
-  baseline = Baseline.new(shelf, wanted, items_per_answer) else return found
+  baseline = Baseline.new(shelf, wanted, min_sellers, items_per_answer) else return found
 
   var cursors = List<Cursor>(), first_vote = 0
   for done, (variant, rest) in shelf.variants {
@@ -82,8 +85,8 @@ pub fn answers(
     invariant are_on(cursors, shelf)
 
     changes.gather(shelf, baseline, edit cursors, wanted.region)
-    if changes.answer(shelf, baseline, wanted.region, min_sellers) is some(answer) {
-      found.push((wanted, answer))
+    if changes.support(shelf, baseline, wanted.region, min_sellers) is some(support) {
+      found.push((wanted, Answer.new(support, shelf)))
     }
 
     cursors.retain(cursor => cursor.rest.size() > 0)
@@ -97,7 +100,14 @@ pub fn answers(
 // A baseline takes as long as a few dozen answers, so it's only worth making for that many.
 const min_answers = 32
 
-fn Baseline.new(shelf: Shelf, wanted: Profile, items_per_answer: Positive) -> Baseline? {
+fn Baseline.new(
+  shelf: Shelf,
+  wanted: Profile,
+  min_sellers: Positive,
+  items_per_answer: Positive,
+) -> Baseline? {
+  claim if result is some(baseline) { shelf.has_cast(baseline.search.votes) }
+
   var search = Search.new()
   items = try search.gather_variants(
     shelf,
@@ -110,7 +120,43 @@ fn Baseline.new(shelf: Shelf, wanted: Profile, items_per_answer: Positive) -> Ba
   fence = try search.votes.fence()
   var shortlist = appraisal.contenders(shelf, search.votes, shortlist_size)
   appraisal.keep_strongest(shelf, edit shortlist, shortlist_size)
-  Baseline { items, fence, histogram: Histogram.new(search.votes, fence.median), shortlist, search }
+  panel = panel_of(search.votes, min_sellers)
+  Baseline {
+    items,
+    fence,
+    histogram: Histogram.new(search.votes, fence.median),
+    shortlist,
+    panel,
+    search,
+  }
+}
+
+// About a sixth of the prices are beyond each end of a range, so this many nearly always have one.
+const panel_size = 128
+
+fn panel_of(votes: Votes, min_sellers: Positive) -> List<u32> {
+  claim is_panel(result, votes)
+
+  step = max(votes.count() / max(panel_size / 2, min_sellers) / 2, 1)
+  var panel = List<u32>(), at = 0
+  while at < votes.size {
+    invariant at >= 0 and is_panel(panel, votes) and every earlier in panel { earlier < at }
+
+    if votes.weights[at] > 0 {
+      panel.push(u32(at))
+      at += step
+    } else {
+      at += 1
+    }
+  }
+
+  panel
+}
+
+// Whether these are positions of votes that haven't been withdrawn, in order.
+spec fn is_panel(panel: [u32], votes: Votes) -> Bool {
+  (every at in panel { at < votes.size and votes.weights[at] > 0 })
+    and every turn in 1..panel.size { panel[turn - 1] < panel[turn] }
 }
 
 // Finds the changes for a region, and moves the cursors past its rows. No cursor may be at an
@@ -172,13 +218,16 @@ simd fn Changes.gather(
 }
 
 // Returns none unless the baseline and the changes settle every part of a suggestion.
-simd fn Changes.answer(
+simd fn Changes.support(
   edit self,
   shelf: Shelf,
   baseline: Baseline,
   region: u32,
   min_sellers: Positive,
-) -> Answer? {
+) -> Support? {
+  proved require shelf.has_cast(baseline.search.votes) and shelf.has_cast(@added)
+  claim if result is some(support) { support.is_sound(shelf, min_sellers) }
+
   fence = try baseline.fence.moved(
     span => baseline.histogram.count_ordinary(span)
       + @added.count_ordinary(span)
@@ -199,24 +248,131 @@ simd fn Changes.answer(
     }
   })
 
-  // A range has to lie within the prices that were used. A histogram doesn't have the prices, but
-  // it shows whether there's one beyond each end.
+  // A histogram doesn't have the prices to cut a range off at. So a range is only kept if it turns
+  // out not to need that.
   range = appraisal.range_around(estimate, Amount.units(1), Amount.units(Int.max_value()))
-  (low, high) = (levels.level_of(range.low), levels.level_of(range.high))
-  if low <= inside.low or high >= inside.high { return none }
-  for beyond in [
-    Span { low: inside.low, high: low - 1 },
-    Span { low: high + 1, high: inside.high },
-  ] {
-    if baseline.histogram.count(beyond) + @added.count(beyond) == @removed.count(beyond) {
-      return none
-    }
-  }
+  if not @is_confirmed(shelf, baseline, region, inside, range, min_sellers) { return none }
 
   picks = try @strongest(shelf, baseline, region, inside)
   sellers = baseline.histogram.count(every_level)
   counts = Counts { items: baseline.items, sellers, used }
-  Answer.new(Support { scope: :related_models, counts, range, picks }, shelf)
+  Support {
+    scope: :related_models,
+    counts,
+    range,
+    picks,
+    used: proof_only(@used(shelf, baseline, region, inside)),
+  }
+}
+
+// Whether the baseline's vote for a row is used in a region too.
+inline fn Changes.keeps(self, shelf: Shelf, region: u32, inside: Span, row: u32) -> Bool {
+  claim result == @is_kept(shelf, region, inside, row)
+
+  shelf.regions[row] != region
+    and @holders[shelf.repeat_sellers[row]] == 0
+    and inside.has(shelf.levels[row])
+}
+
+// A vote isn't kept if the region weighs it anew, if its seller has a stronger one there, or if
+// it's outside the region's fence.
+spec fn Changes.is_kept(self, shelf: Shelf, region: u32, inside: Span, row: u32) -> Bool {
+  row < shelf.regions.size
+    and shelf.regions[row] != region
+    and @holders.get(shelf.repeat_sellers[row]) == 0
+    and inside.has(shelf.levels[row])
+}
+
+// The rows that a region keeps of the baseline's votes before `end`.
+spec fn Changes.kept(
+  self,
+  shelf: Shelf,
+  votes: Votes,
+  region: u32,
+  inside: Span,
+  end: Int,
+) -> [u32] {
+  require 0 <= end <= votes.size
+
+  votes.live_rows(end).filter(row => @is_kept(shelf, region, inside, row))
+}
+
+// The rows that a region uses: those that it keeps, and its own.
+spec fn Changes.used(self, shelf: Shelf, baseline: Baseline, region: u32, inside: Span) -> [u32] {
+  votes = baseline.search.votes
+  @kept(shelf, votes, region, inside, votes.size) + @added.live_rows(@added.size)
+}
+
+// Looks in the panel for enough prices that are used, with one at or beyond each end of a range.
+fn Changes.is_confirmed(
+  self,
+  shelf: Shelf,
+  baseline: Baseline,
+  region: u32,
+  inside: Span,
+  range: PriceRange,
+  min_sellers: Positive,
+) -> Bool {
+  spec votes = baseline.search.votes
+  spec kept = @kept(shelf, votes, region, inside, votes.size)
+  proved require shelf.has_cast(votes) and range.low <= range.price <= range.high
+  claim if result { appraisal.is_backed(range, shelf, kept, min_sellers) }
+
+  var count = 0, has_low = false, has_high = false
+  for turn, at in baseline.panel {
+    invariant count
+      <= @kept(
+        shelf,
+        votes,
+        region,
+        inside,
+        if turn == 0 { 0 } else { baseline.panel[turn - 1] + 1 },
+      ).size
+    invariant not has_low or any row in kept { shelf.offers[row].adjusted_price <= range.low }
+    invariant not has_high or any row in kept { shelf.offers[row].adjusted_price >= range.high }
+
+    proof {
+      more_are_kept(
+        self,
+        shelf,
+        votes,
+        region,
+        inside,
+        if turn == 0 { 0 } else { baseline.panel[turn - 1] + 1 },
+        at,
+      )
+      more_are_kept(self, shelf, votes, region, inside, at, at + 1)
+      more_are_kept(self, shelf, votes, region, inside, at + 1, votes.size)
+    }
+
+    row = baseline.search.votes.rows[at]
+    if not @keeps(shelf, region, inside, row) { continue }
+    price = shelf.offers[row].adjusted_price
+    count += 1
+    has_low = has_low | (price <= range.low)
+    has_high = has_high | (price >= range.high)
+    if has_low and has_high and count >= min_sellers { return true }
+  }
+
+  false
+}
+
+proof fn more_are_kept(
+  changes: Changes,
+  shelf: Shelf,
+  votes: Votes,
+  region: u32,
+  inside: Span,
+  start: Int,
+  end: Int,
+) {
+  require 0 <= start <= end <= votes.size
+  claim changes.kept(shelf, votes, region, inside, start).size
+    <= changes.kept(shelf, votes, region, inside, end).size
+
+  if start < end {
+    more_are_kept(changes, shelf, votes, region, inside, start, end - 1)
+  }
 }
 
 // Returns none if a vote that isn't on the shortlist might be among them.
@@ -227,11 +383,15 @@ fn Changes.strongest(
   region: u32,
   inside: Span,
 ) -> List<Pick>? {
+  claim if result is some(picks) {
+    appraisal.are_among(picks, @used(shelf, baseline, region, inside))
+  }
+
   var picks = appraisal.contenders(shelf, @added, kept_strongest), room = kept_strongest
   for listed in baseline.shortlist {
-    is_replaced =
-      shelf.regions[listed.row] == region or @holders[shelf.repeat_sellers[listed.row]] != 0
-    if not is_replaced and inside.has(shelf.levels[listed.row]) {
+    invariant appraisal.are_among(picks, @used(shelf, baseline, region, inside))
+
+    if @keeps(shelf, region, inside, listed.row) {
       picks.push(listed)
       room -= 1
       if room == 0 { break }

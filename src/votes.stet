@@ -46,6 +46,21 @@ pub spec fn Votes.is_same_at(self, other: Votes, at: Int) -> Bool {
     and @ordinary[at] == other.ordinary[at]
 }
 
+// The rows of the votes before `end` that haven't been withdrawn.
+pub spec fn Votes.live_rows(self, end: Int) -> [u32] {
+  require 0 <= end <= @size
+  claim every at in 0..end { @weights[at] == 0 or result.has(@rows[at]) }
+  claim every row in result {
+    any at in 0..end { @weights[at] > 0 and @rows[at] == row }
+  }
+
+  claim result.size == tally(@levels[..end], 0, max_level)
+
+  if end == 0 { return [] }
+  before = @live_rows(end - 1)
+  if @weights[end - 1] > 0 { before + [@rows[end - 1]] } else { before }
+}
+
 pub fn Votes.new() -> Votes { Votes {} }
 
 // Removes every vote, and makes room for `capacity` new ones.
@@ -480,6 +495,8 @@ pub inline fn Votes.extent(self) -> Span {
 
 // Returns a weight that the `count` heaviest votes all reach, and usually few others do.
 pub inline fn Votes.weight_to_rank(self, count: Size) -> Weight {
+  claim result > 0
+
   var tops = [Weight(0); lanes]
   for start in 0..@size by lanes {
     block = @weights[start..start + lanes]
