@@ -1,7 +1,7 @@
 // A suggestion that was worked out ahead of time. It's all in one place, so that reading it waits
 // for memory only once.
 
-import ./appraisal { Counts, PriceRange, Suggestion, Support, comparable }
+import ./appraisal { Counts, PriceRange, Suggestion, Support, comparable, is_backed }
 import ./scope { Scope }
 import ./shelf { Offer, Shelf }
 import ./votes { Weight }
@@ -13,17 +13,34 @@ pub type Answer {
   range: PriceRange,
   items: u32,
   sellers: u32,
-  pub readonly used: u32,
+  used: u32,
   scope: Scope,
   weights: [Weight; kept_strongest],
   offers: [Offer; kept_strongest],
+  pub readonly used_rows: ProofOnly<List<u32>>,
+}
+
+pub spec fn Answer.is_sound(self, shelf: Shelf, min_sellers: Int) -> Bool {
+  @used >= min_sellers
+    and is_backed(@range, shelf, @used_rows, min_sellers)
+    and every offer in @offers {
+      any row in @used_rows { shelf.offers[row] == offer }
+    }
 }
 
 // `support` has to have `kept_strongest` picks, or all that were used if there are fewer.
 pub fn Answer.new(support: Support, shelf: Shelf) -> Answer {
-  Support { scope, counts, range, picks, .. } = support
+  claim every min_sellers: Int {
+    if support.is_sound(shelf, min_sellers) { result.is_sound(shelf, min_sellers) }
+  }
+
+  Support { scope, counts, range, picks, used } = support
   var offers = [shelf.offers[picks[0].row]; kept_strongest], weights = [Weight(0); kept_strongest]
   for at in 0..min(counts.used, kept_strongest) {
+    invariant every offer in offers {
+      any pick in picks { shelf.offers.get(pick.row) == offer }
+    }
+
     (offers[at], weights[at]) = (shelf.offers[picks[at].row], picks[at].weight)
   }
 
@@ -35,12 +52,16 @@ pub fn Answer.new(support: Support, shelf: Shelf) -> Answer {
     scope,
     weights,
     offers,
+    used_rows: used,
   }
 }
 
 pub inline fn Answer.suggestion(self, max_strongest: Size) -> Suggestion {
   require max_strongest <= kept_strongest
-  claim result.counts.used == @used
+  claim result.counts.used == @used and result.range == @range
+  claim every one in result.strongest {
+    any offer in @offers { appraisal.describes(one, offer) }
+  }
 
   Suggestion {
     range: @range,

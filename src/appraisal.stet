@@ -36,22 +36,43 @@ pub type Strength = Decimal(4)
 
 pub data Comparable { id: ListingId, seller: SellerId, adjusted_price: Amount, weight: Strength }
 
+pub spec fn describes(one: Comparable, offer: Offer) -> Bool {
+  one.id == offer.id and one.seller == offer.seller and one.adjusted_price == offer.adjusted_price
+}
+
+// An appraisal, with the rows whose prices it used. Only proofs can read those.
+pub data Finding { appraisal: Appraisal, used: ProofOnly<List<u32>> = proof_only([]) }
+
+pub spec fn Finding.is_sound(self, shelf: Shelf, min_sellers: Int) -> Bool {
+  match @appraisal {
+    :too_few_sellers(counts) => counts.used < min_sellers and @used.size == 0
+    :suggested(found) => found.counts.used >= min_sellers
+      and is_backed(found.range, shelf, @used, min_sellers)
+      and every one in found.strongest {
+        any row in @used { describes(one, shelf.offers[row]) }
+      }
+  }
+}
+
 pub fn appraise(
   shelf: Shelf,
   wanted: Profile,
   min_sellers: Positive,
   max_strongest: Size,
-) -> Appraisal {
-  claim if result is :suggested(suggestion) { suggestion.counts.used >= min_sellers }
-  claim if result is :too_few_sellers(found) { found.used < min_sellers }
+) -> Finding {
+  claim result.is_sound(shelf, min_sellers)
+  claim if result.appraisal is :suggested(found) { found.counts.used == result.used.size }
 
   var search = Search.new()
   near = Neighbors.of(shelf, wanted)
   match broaden(shelf, edit search, wanted, near, :related_models, min_sellers, max_strongest) {
-    :too_few(counts) => :too_few_sellers(counts)
-    :enough(Support { scope, counts, range, picks, .. }) => {
+    :too_few(counts) => Finding { appraisal: :too_few_sellers(counts) }
+    :enough(Support { scope, counts, range, picks, used }) => {
       comparables = picks.map(pick => comparable(shelf.offers[pick.row], pick.weight))
-      :suggested(Suggestion { range, scope, counts, strongest: comparables })
+      Finding {
+        appraisal: :suggested(Suggestion { range, scope, counts, strongest: comparables }),
+        used,
+      }
     }
   }
 }

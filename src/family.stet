@@ -3,14 +3,19 @@
 
 import parallel
 import ./answer { Answer, kept_strongest }
-import ./appraisal { Appraisal }
+import ./appraisal { Finding }
 import ./names { Profile, unknown }
 import ./policy { Positive }
 import ./search { Neighbors, Search }
 import ./shelf { Run, Shelf, Variant }
 import ./unlisted
 
-pub type Family { shelf: Shelf, pub readonly answers: Map<Profile, Answer> }
+pub type Family {
+  pub readonly shelf: Shelf,
+  pub readonly min_sellers: Positive,
+  pub readonly answers: Map<Profile, Answer>,
+}
+  claim every _, answer in @answers { answer.is_sound(@shelf, @min_sellers) }
 
 // For a model that nobody has listed, up to one answer is kept for each `items_per_answer` items
 // that its search would take in.
@@ -19,6 +24,8 @@ pub fn Family.new(
   min_sellers: Positive,
   items_per_answer: Positive = 128,
 ) -> Family {
+  claim result.shelf == shelf and result.min_sellers == min_sellers
+
   kinds = common_kinds(shelf)
   found = parallel.filled_by(kinds.size + shelf.variants.size, job => {
     if kinds.get(job) is some((storage_gb, grade)) {
@@ -31,28 +38,34 @@ pub fn Family.new(
 
   var answers = Map<Profile, Answer>()
   answers.reserve(found.sum(part => part.size))
-  for part in found {
-    for (profile, answer) in part { answers[profile] = answer }
+  prove every part in found {
+    every (_, answer) in part { answer.is_sound(shelf, min_sellers) }
   }
 
-  Family { shelf, answers }
+  for part in found {
+    invariant every _, answer in answers { answer.is_sound(shelf, min_sellers) }
+
+    for (profile, answer) in part {
+      invariant every _, stored in answers { stored.is_sound(shelf, min_sellers) }
+
+      answers[profile] = answer
+    }
+  }
+
+  Family { shelf, min_sellers, answers }
 }
 
-pub inline fn Family.appraise(
-  self,
-  wanted: Profile,
-  min_sellers: Positive,
-  max_strongest: Size,
-) -> Appraisal {
-  claim if result is :suggested(suggestion) { suggestion.counts.used >= min_sellers }
+pub inline fn Family.appraise(self, wanted: Profile, max_strongest: Size) -> Finding {
+  claim result.is_sound(@shelf, @min_sellers)
 
-  if max_strongest <= kept_strongest
-      and @answer(wanted) is some(answer)
-      and answer.used >= min_sellers {
-    return :suggested(answer.suggestion(max_strongest))
+  if max_strongest <= kept_strongest and @answer(wanted) is some(answer) {
+    return Finding {
+      appraisal: :suggested(answer.suggestion(max_strongest)),
+      used: answer.used_rows,
+    }
   }
 
-  appraisal.appraise(@shelf, wanted, min_sellers, max_strongest)
+  appraisal.appraise(@shelf, wanted, @min_sellers, max_strongest)
 }
 
 inline fn Family.answer(self, wanted: Profile) -> read Answer? {
@@ -83,10 +96,12 @@ fn local_answers(
   min_sellers: Positive,
 ) -> List<(Profile, Answer)> {
   proved require shelf.variants.has((variant, run))
+  claim every (_, answer) in result { answer.is_sound(shelf, min_sellers) }
 
   var answers = List<(Profile, Answer)>(), search = Search.new(), rest = run
   while rest.size() > 0 {
     invariant run.start <= rest.start <= rest.end and rest.end == run.end
+    invariant every (_, answer) in answers { answer.is_sound(shelf, min_sellers) }
 
     region = shelf.regions[rest.start]
     local = shelf.leading(rest, region)

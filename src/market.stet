@@ -23,6 +23,7 @@ pub type Market {
   policy: Policy,
   pub readonly set_aside: List<SetAside>,  // In the order they were given.
 }
+  claim every _, one in @families { one.min_sellers == @policy.min_sellers }
 
 // A listing that no appraisal will use.
 pub data SetAside { id: ListingId, reason: Reason }
@@ -77,7 +78,7 @@ pub fn Market.appraise(self, phone: Phone, max_strongest: Size = 5) -> Appraisal
     grade: phone.condition.grade,
   }
 
-  listed.appraise(wanted, @policy.min_sellers, max_strongest)
+  listed.appraise(wanted, max_strongest).appraisal
 }
 
 fn list_set_aside(rows: Intake, merged: Reposts, size: Size) -> List<SetAside> {

@@ -57,6 +57,8 @@ pub fn answers(
   min_sellers: Positive,
   items_per_answer: Positive,
 ) -> List<(Profile, Answer)> {
+  claim every (_, answer) in result { answer.is_sound(shelf, min_sellers) }
+
   var found = List<(Profile, Answer)>()
   var wanted = Profile { model: unknown, region: unknown, storage_gb, grade }
   baseline = Baseline.new(shelf, wanted, min_sellers, items_per_answer) else return found
@@ -83,6 +85,7 @@ pub fn answers(
 
   for _ in 0..baseline.items / items_per_answer {
     invariant are_on(cursors, shelf)
+    invariant every (_, answer) in found { answer.is_sound(shelf, min_sellers) }
 
     changes.gather(shelf, baseline, edit cursors, wanted.region)
     if changes.support(shelf, baseline, wanted.region, min_sellers) is some(support) {
