@@ -39,6 +39,17 @@ inline fn Row.new(listing: Listing, region: u16, verdict: Verdict) -> Row {
   Row { id: listing.id, seller: listing.seller, adjusted_price, standing, region, grade }
 }
 
+// Whether a row is for a listing, and is only usable if the terms admit that.
+pub spec fn Row.is_for(self, listing: Listing, terms: Terms) -> Bool {
+  @id == listing.id
+    and @seller == listing.seller
+    and (not @is_usable() or terms.admits(listing, @adjusted_price))
+}
+
+pub spec fn are_for(rows: [Row], listings: [Listing], terms: Terms) -> Bool {
+  rows.size == listings.size and every at in 0..rows.size { rows[at].is_for(listings[at], terms) }
+}
+
 pub inline fn Row.is_usable(self) -> Bool { @standing < unusable }
 
 // An unusable row counts as older than any usable one.
@@ -83,12 +94,15 @@ const lookahead = 24
 
 pub fn Batch.read(listings: [Listing], terms: Terms, bucket_count: Size) -> Batch {
   require listings.size <= batch_size
+  claim are_for(result.rows, listings, terms)
 
   var screener = Screener.new(terms, listings.size)
   var phone_names = Names.new(listings.size), regions = Names.new(listings.size / 32)
   var packed_products = List.filled(listings.size, u64(0))
   var fingerprints = List<(u32, u16)>()
   rows = List.filled_by(listings.size, at => {
+    invariant identical(screener.terms, terms)
+
     listings.prefetch(at + 2 * lookahead)
     if listings.get(at + lookahead) is some(later) {
       later.phone.family.bytes.prefetch(0)

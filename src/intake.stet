@@ -8,8 +8,22 @@ import ./listing { Listing }
 import ./names { Names }
 import ./screening { Terms }
 
-// `products` says which batches have each product, and by what number.
-pub type Intake { parts: List<Part>, pub readonly products: Map<Product, List<Share>> }
+// `products` says which batches have each product, and by what number. `all` has every
+// part's rows, for proofs.
+pub type Intake {
+  parts: List<Part>,
+  pub readonly products: Map<Product, List<Share>>,
+  pub readonly all: ProofOnly<List<Row>>,
+}
+  claim are_parts_of(@parts, @all)
+
+spec fn are_parts_of(parts: [Part], all: [Row]) -> Bool {
+  every number, part in parts {
+    every at, row in part.rows {
+      number * batch_size + at < all.size and all[number * batch_size + at] == row
+    }
+  }
+}
 
 // What's kept of a batch. `regions` turns its numbers for them into the shared ones.
 data Part { rows: List<Row>, regions: List<u32>, by_product: Groups<u16> }
@@ -22,12 +36,24 @@ pub fn Intake.read(
   terms: Terms,
   edit names: Names,
 ) -> (Intake, List<Buckets>) {
+  claim batch.are_for(result.0.all, listings, terms)
+
   bucket_count = buckets.count_for(listings.size)
-  batches =
-    parallel.map(listings.chunks(batch_size).list(), part => Batch.read(part, terms, bucket_count))
+  batches = parallel.filled_by(
+    listings.size.ceil_div(batch_size),
+    number => Batch.read(part_of(listings, number), terms, bucket_count),
+  )
 
   var parts = List<Part>(), filled = List<Buckets>(), products = Map<Product, List<Share>>()
-  for one in take batches {
+  spec read = batches
+  spec var all: List<Row> = []
+  prove read.size == listings.size.ceil_div(batch_size)
+  prove every number, one in read { batch.are_for(one.rows, part_of(listings, number), terms) }
+  for done, one in take batches {
+    invariant parts.size == done and all.size == min(done * batch_size, listings.size)
+    invariant are_parts_of(parts, all) and batch.are_for(all, listings[..all.size], terms)
+
+    spec all += one.rows
     numbers = names.absorb(one.phone_names)
     for number, product in one.products {
       shared = Product {
@@ -49,10 +75,16 @@ pub fn Intake.read(
     filled.push(take one.buckets)
   }
 
-  (Intake { parts, products }, filled)
+  (Intake { parts, products, all: proof_only(all) }, filled)
+}
+
+inline fn part_of(listings: [Listing], number: Int) -> [Listing] {
+  listings[number * batch_size..min((number + 1) * batch_size, listings.size)]
 }
 
 pub inline fn Intake.row(self, at: Position) -> read Row {
+  claim at < @all.size and result == @all[at]
+
   @parts[at / batch_size].rows[at % batch_size]
 }
 
