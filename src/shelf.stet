@@ -46,6 +46,7 @@ pub type Shelf {
     and @regions.size == @levels.size
     and @repeat_sellers.size == @levels.size
   claim every offer in @offers { offer.adjusted_price > 0 }
+  claim are_numbered(@offers, @repeat_sellers)
   claim every level in @levels { level <= max_level }
   claim every marks in @marks { (marks & freshness_bits) <= 100 }
 
@@ -115,12 +116,33 @@ pub inline fn Shelf.new(
   }
 }
 
+// Whether any two rows of one seller have the same number, and it isn't 0.
+spec fn are_numbered(offers: [Offer], numbers: [u32]) -> Bool {
+  numbers.size == offers.size + lanes and every j in 0..offers.size {
+    every i in 0..j {
+      if offers[i].seller == offers[j].seller { numbers[i] == numbers[j] and numbers[i] != 0 }
+    }
+  }
+}
+
 fn number_repeat_sellers(offers: [Offer]) -> (List<u32>, Size) {
+  claim are_numbered(offers, result.0)
+
   var numbers = List.filled(offers.size + lanes, u32(0)), count: u32 = 0
   var first_rows = Map<SellerId, u32>()
   suspects = repeats.suspects(offers.size, row => hash_of(Int(offers[row].seller)))
   first_rows.reserve(suspects.size)
-  for row in suspects {
+  for done, row in suspects {
+    invariant numbers.size == offers.size + lanes
+    invariant every seller, first in first_rows {
+      first < offers.size and offers[first].seller == seller
+    }
+
+    invariant every earlier in suspects[..done] {
+      first_rows.get(offers[earlier].seller) is some(first)
+        and (first == earlier or (numbers[first] != 0 and numbers[earlier] == numbers[first]))
+    }
+
     first = first_rows.get_or_insert(offers[row].seller, row)
     if first == row { continue }
     if numbers[first] == 0 {
