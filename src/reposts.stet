@@ -2,7 +2,7 @@
 
 import parallel
 import sorted/numbers
-import ./batch { Position }
+import ./batch { Position, Row }
 import ./buckets { Buckets }
 import ./cache { hash_of }
 import ./groups { Groups }
@@ -20,6 +20,18 @@ pub const grade_count = 5
 pub inline fn position_of(entry: u64) -> Position { u32.wrap(entry) }
 pub inline fn region_of(entry: u64) -> u32 { u32(entry >> 32) }
 
+// Whether every entry is for a usable row, and no two are from one seller.
+pub spec fn is_stock(entries: [u64], rows: [Row]) -> Bool {
+  (every entry in entries {
+    position_of(entry) < rows.size and rows[position_of(entry)].is_usable()
+  })
+    and every j in 0..entries.size {
+      every i in 0..j {
+        rows[position_of(entries[i])].seller != rows[position_of(entries[j])].seller
+      }
+    }
+}
+
 // `stocks` has one for each of the intake's products. A listing in a stock may still be a repost
 // by its id or its fingerprint. `kept` is the number that aren't.
 pub type Reposts { pub readonly stocks: List<Stock>, pub readonly kept: Size, replaced: List<u64> }
@@ -28,6 +40,8 @@ pub type Reposts { pub readonly stocks: List<Stock>, pub readonly kept: Size, re
 pub inline fn Reposts.is_replaced(self, at: Position) -> Bool { has_bit(@replaced, at) }
 
 pub fn Reposts.find(listings: [Listing], rows: Intake, take batches: List<Buckets>) -> Reposts {
+  claim every stock in result.stocks { is_stock(stock.items, rows.all) }
+
   by_seller =
     parallel.filled_by(rows.products.size, at => one_per_seller(rows, rows.products.value_at(at)))
 
@@ -59,7 +73,12 @@ pub fn Reposts.find(listings: [Listing], rows: Intake, take batches: List<Bucket
   }
 
   var stocks = List<Stock>()
-  for (stock, _) in take by_seller { stocks.push(stock) }
+  for (stock, _) in take by_seller {
+    invariant every earlier in stocks { is_stock(earlier.items, rows.all) }
+
+    stocks.push(stock)
+  }
+
   Reposts { stocks, kept, replaced: take items.replaced }
 }
 
@@ -71,22 +90,62 @@ inline fn is_better(rows: Intake, a: Position, b: Position) -> Bool {
 
 // Returns a product's stock, and a link from each of its other listings to its seller's best.
 fn one_per_seller(rows: Intake, shares: [Share]) -> (Stock, List<Link>) {
+  claim is_stock(result.0.items, rows.all)
+
   positions = rows.positions(shares)
   var entries = List.filled(positions.size, u64(0)), grades = List.filled(positions.size, u8(0))
   sellers = rows.map_rows(
     positions.size,
     turn => positions[turn],
     (turn, row) => {
+      invariant entries.size == positions.size and grades.size == positions.size
+      invariant every done in 0..turn {
+        position_of(entries[done]) == positions[done]
+          and positions[done] < rows.all.size
+          and (grades[done] == dropped or rows.all[positions[done]].is_usable())
+      }
+
       entries[turn] = (u64(rows.region(positions[turn])) << 32) | u64(positions[turn])
       grades[turn] = if row.is_usable() { row.grade } else { dropped }
       row.seller
     },
   )
 
+  prove every turn in 0..positions.size { sellers[turn] == rows.all[positions[turn]].seller }
+  beaten = drop_all_but_best(rows, positions, sellers, edit grades)
+  (stock_of(entries, grades, rows.all), beaten)
+}
+
+// Drops each seller's listings but the best, and returns a link from each of those to it.
+inline fn drop_all_but_best(
+  rows: Intake,
+  positions: [Position],
+  sellers: [SellerId],
+  edit grades: [u8],
+) -> List<Link> {
+  proved require grades.size == sellers.size
+  claim every turn in 0..grades.size {
+    grades[turn] == dropped or grades[turn] == (old grades)[turn]
+  }
+
+  claim every j in 0..grades.size {
+    every i in 0..j {
+      grades[i] == dropped or grades[j] == dropped or sellers[i] != sellers[j]
+    }
+  }
+
   suspects = repeats.suspects(sellers.size, turn => hash_of(Int(sellers[turn])))
   var best = Map<SellerId, u32>(), losers = List<(u32, u32)>()
   best.reserve(suspects.size)
-  for turn in suspects {
+  for done, turn in suspects {
+    invariant every other in 0..grades.size {
+      grades[other] == dropped or grades[other] == (old grades)[other]
+    }
+
+    invariant every earlier in suspects[..done] {
+      grades[earlier] == dropped or best.get(sellers[earlier]) == earlier
+    }
+
     seller = best.position_or_insert(sellers[turn], turn)
     held = best.value_at(seller)
     if held == turn { continue }
@@ -97,17 +156,68 @@ fn one_per_seller(rows: Intake, shares: [Share]) -> (Stock, List<Link>) {
     best.value_at(seller) = winner
   }
 
-  beaten = losers.map(((first, seller)) => Link { first, second: positions[best.value_at(seller)] })
+  losers.map(((first, seller)) => Link { first, second: positions[best.value_at(seller)] })
+}
 
+// Makes a stock of the entries that weren't dropped.
+inline fn stock_of(
+  take entries: List<u64>,
+  take grades: List<u8>,
+  rows: ProofOnly<List<Row>>,
+) -> Stock {
+  proved require entries.size == grades.size and is_stock_once_dropped(entries, grades, rows)
+  claim is_stock(result.items, rows)
+
+  spec all = entries
+  spec all_grades = grades
+  spec var turns: List<Int> = []
   var kept = 0
-  for turn in 0..positions.size {
+  for turn in 0..entries.size {
+    invariant 0 <= kept <= turn
+      and turns.size == kept
+      and entries.size == all.size
+      and grades.size == all.size
+    invariant every at in turn..all.size { entries[at] == all[at] and grades[at] == all_grades[at] }
+    invariant every at in 0..kept {
+      0 <= turns[at] < turn and entries[at] == all[turns[at]] and all_grades[turns[at]] != dropped
+    }
+
+    invariant every j in 0..kept {
+      every i in 0..j { turns[i] < turns[j] }
+    }
+
     (entries[kept], grades[kept]) = (entries[turn], grades[turn])
+    spec turns = if grades[kept] != dropped { turns + [turn] } else { turns }
     kept += Int(grades[kept] != dropped)
   }
 
+  prove is_stock(entries[..kept], rows)
   var stock = Groups.new(kept, grade_count, at => grades[at], at => entries[at])
-  for grade in 0..grade_count { numbers.sort_u64s(edit stock.get(grade)) }
-  (stock, beaten)
+  prove is_stock(stock.items, rows)
+  spec unsorted = stock.items
+  for grade in 0..grade_count {
+    invariant is_permutation(stock.items, unsorted)
+
+    numbers.sort_u64s(edit stock.get(grade))
+  }
+
+  stock
+}
+
+spec fn is_stock_once_dropped(entries: [u64], grades: [u8], rows: [Row]) -> Bool {
+  require entries.size == grades.size
+
+  (every at, entry in entries {
+    position_of(entry) < rows.size
+      and (grades[at] == dropped or rows[position_of(entry)].is_usable())
+  })
+    and every j in 0..entries.size {
+      every i in 0..j {
+        grades[i] == dropped
+          or grades[j] == dropped
+          or rows[position_of(entries[i])].seller != rows[position_of(entries[j])].seller
+      }
+    }
 }
 
 // This stands in for the grade of a listing that's set aside.
