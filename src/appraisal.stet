@@ -274,6 +274,6 @@ pub simd fn keep_strongest(shelf: Shelf, edit picks: List<Pick>, limit: Size) {
 }
 
 pub inline fn comparable(offer: Offer, weight: Weight) -> Comparable {
-  Offer { id, seller, adjusted_price } = offer
+  Offer { id, seller, adjusted_price, .. } = offer
   Comparable { id, seller, adjusted_price, weight: Strength.units(weight) }
 }

@@ -4,17 +4,16 @@
 import parallel
 import time { Date }
 import ./appraisal { Appraisal, Counts }
-import ./batch { Product }
-import ./cache { Cache }
 import ./family { Family }
-import ./intake { Intake, lookahead }
+import ./intake { Intake }
 import ./listing { Listing, ListingId, Phone }
-import ./money { Currency, Rates }
+import ./money { Amount, Currency, Rates }
 import ./names { Names, Profile }
 import ./policy { Policy }
-import ./reposts { Reposts, grade_count, position_of, region_of }
+import ./reposts { Reposts }
 import ./screening { Reason, Terms }
-import ./shelf { Freshness, Item, Offer, Run, Shelf, Variant }
+import ./shelf { Offer }
+import ./shelving { shelve }
 
 // A snapshot of the listings on one day, with their prices adjusted to one currency.
 pub type Market {
@@ -22,8 +21,21 @@ pub type Market {
   families: Map<u32, Family>,
   policy: Policy,
   pub readonly set_aside: List<SetAside>,  // In the order they were given.
+  // What it was made from, for proofs.
+  listings: ProofOnly<List<Listing>>,
+  terms: ProofOnly<Terms>,
 }
+  claim every _, one in @families {
+    every offer in one.shelf.offers { is_for_a_listing(offer, @listings, @terms) }
+  }
   claim every _, one in @families { one.min_sellers == @policy.min_sellers }
+
+spec fn is_for_a_listing(offer: Offer, listings: [Listing], terms: Terms) -> Bool {
+  listings.get(offer.source) is some(listing)
+    and listing.id == offer.id
+    and listing.seller == offer.seller
+    and terms.admits(listing, offer.adjusted_price)
+}
 
 // A listing that no appraisal will use.
 pub data SetAside { id: ListingId, reason: Reason }
@@ -42,6 +54,16 @@ pub fn Market.new(
   today: Date,
   policy: Policy = Policy {},
 ) -> Market fails NoRate {
+  claim fails == (rates.on(currency, today) is none)
+  claim if succeeds {
+    result.listings == listings
+      and result.policy == policy
+      and identical(result.terms.rates, rates)
+      and result.terms.today == today
+      and result.terms.max_age_days == policy.max_age_days
+      and rates.on(currency, today) == result.terms.target_rate
+  }
+
   rate = rates.on(currency, today) else fail NoRate { currency, date: today }
   var names = Names.new(listings.size)
   terms = Terms { rates, today, target_rate: rate, max_age_days: policy.max_age_days }
@@ -51,6 +73,12 @@ pub fn Market.new(
   // Each family's products, in the order that its shelf has them.
   var products = Map<u32, List<Size>>()
   for number in 0..rows.products.size {
+    invariant every family, numbers in products {
+      shelving.are_one_family(numbers, rows) and every earlier in numbers {
+        earlier < number and rows.products.key_at(earlier).family == family
+      }
+    }
+
     products.get_or_insert(rows.products.key_at(number).family, []).push(number)
   }
 
@@ -63,14 +91,62 @@ pub fn Market.new(
   )
   var families = Map<u32, Family>()
   for at, one in take made { families[products.key_at(at)] = one }
-  Market { names, families, policy, set_aside }
+  Market {
+    names,
+    families,
+    policy,
+    set_aside,
+    listings: proof_only(listings),
+    terms: proof_only(terms),
+  }
 }
 
 // Suggests a price for a phone, and lists up to `max_strongest` of the comparables that it used.
 pub fn Market.appraise(self, phone: Phone, max_strongest: Size = 5) -> Appraisal {
-  claim if result is :suggested(suggestion) { suggestion.counts.used >= @policy.min_sellers }
+  spec used = @look_up(phone, max_strongest).used
 
-  listed = @families.get(@names.find(phone.family)) else return :too_few_sellers(Counts {})
+  // Each price that's used is that of a listing which is neither stale nor from the future,
+  // adjusted by the rate for its date.
+  claim every one in used {
+    @listings.has(one.listing) and @terms.admits(one.listing, one.adjusted_price)
+  }
+
+  // The range lies within those prices.
+  claim if result is :suggested(found) {
+    found.range.low <= found.range.price <= found.range.high
+      and (any one in used { one.adjusted_price <= found.range.low })
+      and any one in used { one.adjusted_price >= found.range.high }
+  }
+
+  // There are enough of them, or else there's no range.
+  claim match result {
+    :suggested(found) =>
+      used.size >= @policy.min_sellers and found.counts.used >= @policy.min_sellers
+    :too_few_sellers(counts) => counts.used < @policy.min_sellers
+  }
+
+  // The comparables that are listed are among them.
+  claim if result is :suggested(found) {
+    every listed in found.strongest {
+      any one in used {
+        listed.id == one.listing.id
+          and listed.seller == one.listing.seller
+          and listed.adjusted_price == one.adjusted_price
+      }
+    }
+  }
+
+  @look_up(phone, max_strongest).appraisal
+}
+
+// An appraisal, with the prices that it used. Only proofs can read those.
+data Evidence { appraisal: Appraisal, used: ProofOnly<List<Used>> = proof_only([]) }
+
+spec data Used { listing: Listing, adjusted_price: Amount }
+
+inline fn Market.look_up(self, phone: Phone, max_strongest: Size) -> Evidence {
+  listed = @families.get(@names.find(phone.family))
+    else return Evidence { appraisal: :too_few_sellers(Counts {}) }
   wanted = Profile {
     model: @names.find(phone.model),
     region: @names.find(phone.region),
@@ -78,7 +154,15 @@ pub fn Market.appraise(self, phone: Phone, max_strongest: Size = 5) -> Appraisal
     grade: phone.condition.grade,
   }
 
-  listed.appraise(wanted, max_strongest).appraisal
+  found = listed.appraise(wanted, max_strongest)
+  used: ProofOnly<List<Used>> = proof_only(
+    found.used.map(row => Used {
+      listing: @listings[listed.shelf.offers[row].source],
+      adjusted_price: listed.shelf.offers[row].adjusted_price,
+    })
+  )
+
+  Evidence { appraisal: take found.appraisal, used }
 }
 
 fn list_set_aside(rows: Intake, merged: Reposts, size: Size) -> List<SetAside> {
@@ -95,47 +179,4 @@ fn list_set_aside(rows: Intake, merged: Reposts, size: Size) -> List<SetAside> {
 
   set_aside.truncate(count)
   set_aside
-}
-
-// Puts the items of one family's products on a shelf.
-fn shelve(rows: Intake, merged: Reposts, products: [Size], policy: Policy) -> Shelf {
-  var variants = List<(Variant, Run)>(), size = 0
-  var entries = List.filled(products.sum(number => merged.stocks[number].size()), u64(0))
-  for number in products.sorted_by(number => rows.products.key_at(number).model) {
-    invariant shelf.are_in_order(variants, size)
-
-    Product { model, storage_gb, .. } = rows.products.key_at(number)
-    for grade in 0..grade_count {
-      invariant shelf.are_in_order(variants, size)
-
-      start = size
-      for entry in merged.stocks[number].get(grade) {
-        entries[size] = entry
-        size += Int(not merged.is_replaced(position_of(entry)))
-      }
-
-      if size > start {
-        variants.push(
-          (
-            Variant { model, storage_gb, grade: u8(grade) },
-            Run { start: u32(start), end: u32(size) },
-          )
-        )
-      }
-    }
-  }
-
-  var freshness = Cache<u32, Freshness>.new(min(size, 1000), (u32.max_value(), 1))
-  Shelf.new(variants, size, at => {
-    if entries.get(at + lookahead) is some(later) { rows.prefetch(position_of(later)) }
-    row = rows.row(position_of(entries[at]))
-    age = row.age_days()
-    Item {
-      offer: Offer { id: row.id, seller: row.seller, adjusted_price: row.adjusted_price },
-      region: region_of(entries[at]),
-      freshness: freshness.get_or_put(age, age, () => policy.freshness(age)),
-      is_older: age > policy.fresh_days,
-      is_doubtful: row.is_doubtful(),
-    }
-  })
 }

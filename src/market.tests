@@ -2,6 +2,7 @@ import random
 import /tests/harms
 import /tests/sample { Sample }
 import ./listing { SellerId }
+import ./batch
 
 // The number of answers that are stored for models that nobody has listed.
 fn unlisted_answers(made: Market) -> Int {

@@ -37,10 +37,20 @@ pub spec fn is_stock(entries: [u64], rows: [Row]) -> Bool {
 pub type Reposts { pub readonly stocks: List<Stock>, pub readonly kept: Size, replaced: List<u64> }
 
 // Whether another listing stands for this one's item.
-pub inline fn Reposts.is_replaced(self, at: Position) -> Bool { has_bit(@replaced, at) }
+pub inline fn Reposts.is_replaced(self, at: Position) -> Bool {
+  claim result != @stands(at)
+
+  has_bit(@replaced, at)
+}
+
+pub spec fn Reposts.stands(self, at: Position) -> Bool { is_clear(@replaced, at) }
+
+pub spec fn Reposts.has_stocks_of(self, rows: Intake) -> Bool {
+  every stock in @stocks { is_stock(stock.items, rows.all) }
+}
 
 pub fn Reposts.find(listings: [Listing], rows: Intake, take batches: List<Buckets>) -> Reposts {
-  claim every stock in result.stocks { is_stock(stock.items, rows.all) }
+  claim result.has_stocks_of(rows)
 
   by_seller =
     parallel.filled_by(rows.products.size, at => one_per_seller(rows, rows.products.value_at(at)))
@@ -262,3 +272,7 @@ inline fn Items.shorten(edit self, at: Position) -> Position {
 }
 
 inline fn has_bit(bits: [u64], at: Position) -> Bool { ((bits[at / 64] >> Int(at % 64)) & 1) == 1 }
+
+spec fn is_clear(bits: [u64], at: Int) -> Bool {
+  at >= 0 and bits.get(at / 64) is some(word) and ((word >> (at % 64)) & 1) == 0
+}

@@ -10,8 +10,14 @@ import ./repeats
 import ./scope { Differences, Scope, flag, incomparable, similarity }
 import ./votes { Votes, Weight, each_where, lanes }
 
-// The parts of an item that are only read for the few that an answer names.
-pub data Offer { id: ListingId, seller: SellerId, adjusted_price: Amount }
+// The parts of an item that are only read for the few that an answer names. `source` is its
+// listing's place in the input.
+pub data Offer {
+  id: ListingId,
+  seller: SellerId,
+  adjusted_price: Amount,
+  source: ProofOnly<u32> = proof_only(0),
+}
 
 // The percentage of its weight that an item's age has left it.
 pub type Freshness = u8 where 1 <= it <= 100
@@ -46,6 +52,7 @@ pub type Shelf {
     and @regions.size == @levels.size
     and @repeat_sellers.size == @levels.size
   claim every offer in @offers { offer.adjusted_price > 0 }
+  claim has_one_offer_each(@variants, @offers)
   claim are_numbered(@offers, @repeat_sellers)
   claim every level in @levels { level <= max_level }
   claim every marks in @marks { (marks & freshness_bits) <= 100 }
@@ -54,6 +61,24 @@ pub type Shelf {
 pub spec fn are_in_order(variants: [(Variant, Run)], size: Int) -> Bool {
   (every (_, run) in variants { run.start <= run.end <= size }) and every j in 0..variants.size {
     every i in 0..j { variants[i].1.end <= variants[j].1.start }
+  }
+}
+
+// Whether no seller has two offers of one model and storage size.
+pub spec fn has_one_offer_each(variants: [(Variant, Run)], offers: [Offer]) -> Bool {
+  every (a, a_rows) in variants {
+    every (b, b_rows) in variants {
+      a.model != b.model or a.storage_gb != b.storage_gb or share_no_seller(offers, a_rows, b_rows)
+    }
+  }
+}
+
+// Whether no row of one run has the seller of a different row of the other.
+pub spec fn share_no_seller(offers: [Offer], a: Run, b: Run) -> Bool {
+  every i in Int(a.start)..min(a.end, offers.size) {
+    every j in Int(b.start)..min(b.end, offers.size) {
+      i == j or offers[i].seller != offers[j].seller
+    }
   }
 }
 
@@ -81,13 +106,21 @@ const freshness_bits: u16 = 127
 const older_bit: u16 = 128
 const doubtful_bit: u16 = 256
 
-// Takes the variants with their runs, and a way to get the item for each of `size` rows.
+// Takes the variants with their runs, and a way to get the item for each of `size` rows. `expected`
+// tells proofs what those items' offers are.
 pub inline fn Shelf.new(
   take variants: List<(Variant, Run)>,
   size: Size,
   item_at: fn(Int) -> Item,
+  expected: ProofOnly<List<Offer>>,
 ) -> Shelf {
-  proved require are_in_order(variants, size)
+  proved require are_in_order(variants, size) and expected.size == size
+  proved require every row in 0..size {
+    if item_at(row) returns item { item.offer == expected[row] }
+  }
+
+  proved require has_one_offer_each(variants, expected)
+  claim result.offers == expected
 
   var regions = List.filled(size + lanes, u32(0))
   var price_levels = List.filled(size + lanes, Level(0)), marks = List.filled(size + lanes, u16(0))

@@ -1,0 +1,196 @@
+// Puts the listings that stand for one family's items on a shelf.
+
+import ./batch { Position, Product, Row }
+import ./intake { Intake, lookahead }
+import ./listing { ListingId, SellerId }
+import ./policy { Policy }
+import ./reposts { Reposts, grade_count, position_of, region_of }
+import ./shelf { Freshness, Item, Offer, Run, Shelf, Variant, are_in_order }
+
+// Whether these number some of one family's products, and none twice.
+pub spec fn are_one_family(products: [Size], rows: Intake) -> Bool {
+  (every number in products { number < rows.products.size }) and every j in 0..products.size {
+    every i in 0..j {
+      products[i] != products[j]
+        and rows.products.key_at(products[i]).family == rows.products.key_at(products[j]).family
+    }
+  }
+}
+
+// Whether a listing is usable, and no other stands for its item.
+pub spec fn is_kept(at: Position, rows: Intake, merged: Reposts) -> Bool {
+  at < rows.all.size and rows.all[at].is_usable() and merged.stands(at)
+}
+
+pub spec fn is_from(offer: Offer, row: Row) -> Bool {
+  offer.id == row.id and offer.seller == row.seller and offer.adjusted_price == row.adjusted_price
+}
+
+// A listing's freshness is looked up if it's at most this old.
+const max_table_age = 4000
+
+pub fn shelve(rows: Intake, merged: Reposts, products: [Size], policy: Policy) -> Shelf {
+  proved require are_one_family(products, rows) and merged.has_stocks_of(rows)
+  claim every offer in result.offers {
+    is_kept(offer.source, rows, merged) and is_from(offer, rows.all[offer.source])
+  }
+
+  by_model = products.sorted_by(number => rows.products.key_at(number).model)
+  prove are_one_family(by_model, rows)
+  (variants, entries) = arrange(rows, merged, by_model)
+  prove are_in_order(variants, entries.size)
+  ages = min(entries.size, min(policy.max_age_days, max_table_age) + 1)
+  var freshness = List.filled(ages, Freshness(1))
+  for age in 0..ages { freshness[age] = policy.freshness(age) }
+  offers: ProofOnly<List<Offer>> = proof_only(entries.map(entry => offer_for(rows.all, entry)))
+  Shelf.new(variants, entries.size, at => {
+    if entries.get(at + lookahead) is some(later) { rows.prefetch(position_of(later)) }
+    row = rows.row(position_of(entries[at]))
+    age = row.age_days()
+    Item {
+      offer: offer_of(row, position_of(entries[at])),
+      region: region_of(entries[at]),
+      freshness: freshness.get(age) else policy.freshness(age),
+      is_older: age > policy.fresh_days,
+      is_doubtful: row.is_doubtful(),
+    }
+  }, offers)
+}
+
+inline fn offer_of(row: Row, at: Position) -> Offer {
+  Offer {
+    id: row.id,
+    seller: row.seller,
+    adjusted_price: row.adjusted_price,
+    source: proof_only(at),
+  }
+}
+
+spec fn offer_for(rows: [Row], entry: u64) -> Offer {
+  row = rows.get(position_of(entry))
+    else return Offer { id: ListingId(0), seller: SellerId(0), adjusted_price: 0 }
+  offer_of(row, position_of(entry))
+}
+
+// Returns the entries of some products' stocks that aren't reposts, and the run for each variant.
+fn arrange(rows: Intake, merged: Reposts, products: [Size]) -> (List<(Variant, Run)>, List<u64>) {
+  proved require are_one_family(products, rows) and merged.has_stocks_of(rows)
+  claim are_in_order(result.0, result.1.size)
+  claim every entry in result.1 { is_kept(position_of(entry), rows, merged) }
+  claim shelf.has_one_offer_each(result.0, result.1.map(entry => offer_for(rows.all, entry)))
+
+  var variants = List<(Variant, Run)>(), size = 0
+  var entries = List.filled(products.sum(number => merged.stocks[number].size()), u64(0))
+  spec var origins: List<Origin> = []
+  for turn, number in products {
+    invariant origins.size == size <= entries.size and are_in_order(variants, size)
+    invariant are_traced(entries, origins, merged, products) and are_before(origins, turn, 0)
+    invariant are_labeled(variants, origins, rows, products)
+
+    Product { model, storage_gb, .. } = rows.products.key_at(number)
+    stock = merged.stocks[number]
+    for grade in 0..grade_count {
+      invariant origins.size == size <= entries.size and are_in_order(variants, size)
+      invariant are_traced(entries, origins, merged, products)
+        and are_before(origins, turn, stock.starts.get(grade) else 0)
+      invariant are_labeled(variants, origins, rows, products)
+
+      start = size
+      for done, entry in stock.get(grade) {
+        invariant origins.size == size and start <= size <= entries.size
+        invariant are_traced(entries, origins, merged, products)
+          and are_before(origins, turn, stock.starts[grade] + done)
+        invariant are_labeled(variants, origins, rows, products)
+        invariant every row in start..size { origins[row].turn == turn }
+
+        entries[size] = entry
+        stands = not merged.is_replaced(position_of(entry))
+        spec origins = if stands {
+          origins + [Origin { turn, slot: stock.starts[grade] + done }]
+        } else {
+          origins
+        }
+
+        size += Int(stands)
+      }
+
+      if size > start {
+        variants.push(
+          (
+            Variant { model, storage_gb, grade: u8(grade) },
+            Run { start: u32(start), end: u32(size) },
+          )
+        )
+      }
+    }
+  }
+
+  entries.truncate(size)
+  spec offers = entries.map(entry => offer_for(rows.all, entry))
+  prove every (a, a_rows) in variants {
+    every (b, b_rows) in variants {
+      if a.model == b.model and a.storage_gb == b.storage_gb {
+        shelf.share_no_seller(offers, a_rows, b_rows)
+      }
+    }
+  } by {
+    prove every i in Int(a_rows.start)..Int(a_rows.end) {
+      every j in Int(b_rows.start)..Int(b_rows.end) {
+        if i != j { offers[i].seller != offers[j].seller }
+      }
+    } by {
+      prove rows.products.key_at(products[origins[i].turn])
+        == rows.products.key_at(products[origins[j].turn])
+      map_row(rows.products, products[origins[i].turn])
+      map_row(rows.products, products[origins[j].turn])
+      prove products[origins[i].turn] == products[origins[j].turn]
+      prove origins[i].turn == origins[j].turn
+      prove origins[i].slot != origins[j].slot
+      prove reposts.is_stock(merged.stocks[products[origins[i].turn]].items, rows.all)
+    }
+  }
+
+  (variants, entries)
+}
+
+// Where an entry came from: its product's turn, and its slot in that product's stock.
+spec data Origin { turn: Int, slot: Int }
+
+// Whether each entry is the one at its origin, and stands for its item.
+spec fn are_traced(entries: [u64], origins: [Origin], merged: Reposts, products: [Size]) -> Bool {
+  every row, origin in origins {
+    row < entries.size
+      and merged.stands(position_of(entries[row]))
+      and products.get(origin.turn) is some(number)
+      and merged.stocks.get(number) is some(stock)
+      and stock.items.get(origin.slot) == entries[row]
+  }
+}
+
+// Whether the origins all differ, and come before a slot of a turn.
+spec fn are_before(origins: [Origin], turn: Int, slot: Int) -> Bool {
+  (every origin in origins {
+    origin.turn < turn or (origin.turn == turn and origin.slot < slot)
+  })
+    and every j in 0..origins.size {
+      every i in 0..j { origins[i] != origins[j] }
+    }
+}
+
+// Whether each variant's rows came from a product with its model and storage size.
+spec fn are_labeled(
+  variants: [(Variant, Run)],
+  origins: [Origin],
+  rows: Intake,
+  products: [Size],
+) -> Bool {
+  every (variant, run) in variants {
+    every row in run.start..run.end {
+      origins.get(row) is some(origin)
+        and products.get(origin.turn) is some(number)
+        and number < rows.products.size
+        and rows.products.key_at(number).model == variant.model
+        and rows.products.key_at(number).storage_gb == variant.storage_gb
+    }
+  }
+}
