@@ -8,7 +8,7 @@ import ./money { Amount }
 import ./names { Profile }
 import ./policy { Positive }
 import ./scope { Scope }
-import ./search { Neighbors, Search }
+import ./search { Neighbors, Search, live_rows_differ }
 import ./shelf { Offer, Pick, Shelf }
 import ./votes { Votes, Weight, each_where }
 
@@ -93,11 +93,13 @@ pub spec fn Support.is_sound(self, shelf: Shelf, min_sellers: Int) -> Bool {
     and are_among(@picks, @used)
 }
 
-// Whether a range may be offered for the rows that were used: there are enough of them, and it lies
+// Whether a range may be offered for the rows that were used: they're from enough different
+// sellers, and it lies
 // within their prices.
 pub spec fn is_backed(range: PriceRange, shelf: Shelf, used: [u32], min_sellers: Int) -> Bool {
   (every row in used { row < shelf.offers.size })
     and used.size >= min_sellers
+    and shelf.are_different_sellers(used)
     and range.low <= range.price <= range.high
     and (any row in used { shelf.offers[row].adjusted_price <= range.low })
     and any row in used { shelf.offers[row].adjusted_price >= range.high }
@@ -142,6 +144,7 @@ pub fn broaden(
       var picks = contenders(shelf, search.votes, max_strongest)
       range = range_of(shelf, search.votes, fence)
       keep_strongest(shelf, edit picks, max_strongest)
+      proof live_rows_differ(shelf, search.votes, search.votes.size)
       used: ProofOnly<List<u32>> = proof_only(search.votes.live_rows(search.votes.size))
       return :enough(Support { scope, counts, range, picks, used })
     }

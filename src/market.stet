@@ -1,18 +1,21 @@
 // Prepares a day's listings once, so that each appraisal is a lookup, or a search within one
 // family.
 
+part proofs/market
+
 import parallel
 import time { Date }
-import ./appraisal { Appraisal, Counts }
+import ./appraisal { Appraisal, Counts, Finding }
 import ./family { Family }
 import ./intake { Intake }
 import ./listing { Listing, ListingId, Phone }
-import ./money { Amount, Currency, Rates }
+import ./money { Currency, Rates }
 import ./names { Names, Profile }
 import ./policy { Policy }
 import ./reposts { Reposts }
+import ./rules { Used }
 import ./screening { Reason, Terms }
-import ./shelf { Offer }
+import ./shelf { Offer, Shelf }
 import ./shelving { shelve }
 
 // A snapshot of the listings on one day, with their prices adjusted to one currency.
@@ -29,13 +32,6 @@ pub type Market {
     every offer in one.shelf.offers { is_for_a_listing(offer, @listings, @terms) }
   }
   claim every _, one in @families { one.min_sellers == @policy.min_sellers }
-
-spec fn is_for_a_listing(offer: Offer, listings: [Listing], terms: Terms) -> Bool {
-  listings.get(offer.source) is some(listing)
-    and listing.id == offer.id
-    and listing.seller == offer.seller
-    and terms.admits(listing, offer.adjusted_price)
-}
 
 // A listing that no appraisal will use.
 pub data SetAside { id: ListingId, reason: Reason }
@@ -104,37 +100,10 @@ pub fn Market.new(
 // Suggests a price for a phone, and lists up to `max_strongest` of the comparables that it used.
 pub fn Market.appraise(self, phone: Phone, max_strongest: Size = 5) -> Appraisal {
   spec used = @look_up(phone, max_strongest).used
-
-  // Each price that's used is that of a listing which is neither stale nor from the future,
-  // adjusted by the rate for its date.
-  claim every one in used {
-    @listings.has(one.listing) and @terms.admits(one.listing, one.adjusted_price)
-  }
-
-  // The range lies within those prices.
-  claim if result is :suggested(found) {
-    found.range.low <= found.range.price <= found.range.high
-      and (any one in used { one.adjusted_price <= found.range.low })
-      and any one in used { one.adjusted_price >= found.range.high }
-  }
-
-  // There are enough of them, or else there's no range.
-  claim match result {
-    :suggested(found) =>
-      used.size >= @policy.min_sellers and found.counts.used >= @policy.min_sellers
-    :too_few_sellers(counts) => counts.used < @policy.min_sellers
-  }
-
-  // The comparables that are listed are among them.
-  claim if result is :suggested(found) {
-    every listed in found.strongest {
-      any one in used {
-        listed.id == one.listing.id
-          and listed.seller == one.listing.seller
-          and listed.adjusted_price == one.adjusted_price
-      }
-    }
-  }
+  claim rules.are_admitted(used, @listings, @terms)
+  claim rules.is_within(result, used)
+  claim rules.are_different_sellers(used) and rules.has_enough(result, used, @policy.min_sellers)
+  claim rules.lists_only(result, used)
 
   @look_up(phone, max_strongest).appraisal
 }
@@ -142,9 +111,13 @@ pub fn Market.appraise(self, phone: Phone, max_strongest: Size = 5) -> Appraisal
 // An appraisal, with the prices that it used. Only proofs can read those.
 data Evidence { appraisal: Appraisal, used: ProofOnly<List<Used>> = proof_only([]) }
 
-spec data Used { listing: Listing, adjusted_price: Amount }
-
 inline fn Market.look_up(self, phone: Phone, max_strongest: Size) -> Evidence {
+  claim rules.are_admitted(result.used, @listings, @terms)
+  claim rules.is_within(result.appraisal, result.used)
+  claim rules.are_different_sellers(result.used)
+    and rules.has_enough(result.appraisal, result.used, @policy.min_sellers)
+  claim rules.lists_only(result.appraisal, result.used)
+
   listed = @families.get(@names.find(phone.family))
     else return Evidence { appraisal: :too_few_sellers(Counts {}) }
   wanted = Profile {
@@ -155,13 +128,8 @@ inline fn Market.look_up(self, phone: Phone, max_strongest: Size) -> Evidence {
   }
 
   found = listed.appraise(wanted, max_strongest)
-  used: ProofOnly<List<Used>> = proof_only(
-    found.used.map(row => Used {
-      listing: @listings[listed.shelf.offers[row].source],
-      adjusted_price: listed.shelf.offers[row].adjusted_price,
-    })
-  )
-
+  proof rules_are_kept(found, listed.shelf, @listings, @terms, @policy.min_sellers)
+  used: ProofOnly<List<Used>> = proof_only(prices_of(found.used, listed.shelf, @listings))
   Evidence { appraisal: take found.appraisal, used }
 }
 

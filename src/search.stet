@@ -1,10 +1,13 @@
 // Gathers the items in a scope, and gives each seller one vote, so that nobody can flood the
 // result.
 
+part proofs/search
+
+import masks
 import ./names { Profile }
 import ./scope { Differences, Scope, bound }
 import ./shelf { Pick, Run, Shelf, Variant }
-import ./votes { Votes }
+import ./votes { Votes, lanes, mask_where }
 
 // `holders` has an entry for each of a shelf's repeat sellers. After a scope in which a seller can
 // have several items, that's one more than the position of their vote, or 0 if they have none.
@@ -44,7 +47,7 @@ pub inline fn Search.gather(
   needed: Int,
 ) -> Size? {
   proved require near.are_on(shelf)
-  claim if result is not none { shelf.has_cast(@votes) }
+  claim if result is not none { shelf.has_cast(@votes) and shelf.has_one_vote_each(@votes) }
 
   match reach {
     :exact | :older | :other_regions => {
@@ -58,7 +61,7 @@ pub inline fn Search.gather(
 
 simd fn Search.gather_run(edit self, shelf: Shelf, run: Run, region: u32, reach: Scope) -> Size {
   proved require shelf.is_in_one_variant(run)
-  claim shelf.has_cast(@votes)
+  claim shelf.has_cast(@votes) and shelf.has_one_vote_each(@votes)
 
   @votes.reset(run.size())
   shelf.gather(edit @votes, run, 0, region, fresh_only: reach is :exact)
@@ -74,25 +77,19 @@ pub simd fn Search.gather_variants(
   needed: Int,
 ) -> Size? {
   proved require shelf.has_variants(variants)
-  claim if result is not none { shelf.has_cast(@votes) }
+  claim if result is not none { shelf.has_cast(@votes) and shelf.has_one_vote_each(@votes) }
 
-  var runs = List.filled(variants.size, (Run { start: 0, end: 0 }, Differences(0)))
-  var run_count = 0
-  for (variant, run) in variants {
-    invariant every (one, _) in runs { one.start <= one.end <= shelf.offers.size }
-
-    differences = variant.differences(wanted)
-    runs[run_count] = (run, differences)
-    run_count += Int(differences < bound(reach))
-  }
-
-  runs.truncate(run_count)
-  items = runs.sum(((run, _)) => run.size())
+  chosen = runs_in_scope(shelf, variants, wanted, reach)
+  items = chosen.sum(((run, _)) => run.size())
   if items < needed { return none }
-  for (run, _) in runs.first_items(64) { shelf.prefetch(run, with_sellers: true) }
+  for (run, _) in chosen.first_items(64) { shelf.prefetch(run, with_sellers: true) }
   @votes.reset(items)
-  for (run, differences) in runs {
-    invariant shelf.has_cast(@votes)
+
+  spec runs = chosen.map(((run, _)) => run)
+  for done, (run, differences) in chosen {
+    invariant shelf.has_cast(@votes) and are_laid_out(@votes, runs, done)
+    invariant Int(reach) > Int(Scope.near_condition)
+      or every at in 0..@votes.size { is_of_product(shelf, @votes.rows[at], wanted) }
 
     shelf.gather(edit @votes, run, differences, wanted.region)
   }
@@ -101,20 +98,122 @@ pub simd fn Search.gather_variants(
   if reach is :near_storage | :related_models {
     @holders = List.filled(shelf.repeat_seller_count + 1, 0)
     var first_vote = 0
-    for (run, _) in runs {
-      shelf.each_repeat(
-        run,
-        (seller, at) => contest(shelf, edit @votes, edit @holders[seller], first_vote + at),
-      )
+    for done, (run, _) in chosen {
+      invariant shelf.has_cast(@votes) and are_laid_out(@votes, runs, runs.size)
+      invariant first_vote == votes_before(runs, done)
+        and are_held(shelf, @votes, @holders, first_vote)
+
+      contest_run(shelf, edit @votes, edit @holders, run, first_vote, _ => {})
       first_vote += run.size()
     }
+
+    proof holders_leave_one_each(shelf, @votes, @holders)
   }
 
   items
 }
 
+// Returns the runs of the variants that are in a scope, and how each differs from the phone.
+inline fn runs_in_scope(
+  shelf: Shelf,
+  variants: [(Variant, Run)],
+  wanted: Profile,
+  reach: Scope,
+) -> List<(Run, Differences)> {
+  proved require shelf.has_variants(variants)
+  claim are_runs_on(shelf, result.map(((run, _)) => run))
+  claim Int(reach) > Int(Scope.near_condition)
+    or every (run, _) in result { is_run_of_product(shelf, run, wanted) }
+
+  var runs = List.filled(variants.size, (Run { start: 0, end: 0 }, Differences(0)))
+  var count = 0
+  for done, (variant, run) in variants {
+    invariant 0 <= count <= done and runs.size == variants.size
+    invariant every i in 0..count {
+      runs[i].0.start <= runs[i].0.end <= shelf.offers.size
+        and (done == variants.size or runs[i].0.end <= variants[done].1.start)
+    }
+
+    invariant every j in 0..count {
+      every i in 0..j { runs[i].0.end <= runs[j].0.start }
+    }
+
+    invariant Int(reach) > Int(Scope.near_condition)
+      or every i in 0..count { is_run_of_product(shelf, runs[i].0, wanted) }
+
+    differences = variant.differences(wanted)
+    runs[count] = (run, differences)
+    count += Int(differences < bound(reach))
+  }
+
+  runs.truncate(count)
+  runs
+}
+
+// Has each repeat seller's vote in a run contest their vote so far. The run's votes start at
+// `first_vote`. `on_first` gets the number of each seller who had none.
+pub inline fn contest_run(
+  shelf: Shelf,
+  edit votes: Votes,
+  edit holders: [u32],
+  run: Run,
+  first_vote: Size,
+  on_first: fn(u32),
+) {
+  spec end = first_vote + run.end - run.start
+  proved require run.start <= run.end and end <= votes.size and shelf.has_cast(votes)
+  proved require every at in first_vote..end { votes.rows[at] == run.start + at - first_vote }
+  proved require are_held(shelf, votes, holders, first_vote)
+  claim are_held(shelf, votes, holders, end)
+  claim votes.size == old votes.size and votes.rows == old votes.rows and shelf.has_cast(votes)
+
+  for first in Int(run.start)..Int(run.end) by lanes {
+    invariant votes.size == old votes.size
+      and votes.rows == old votes.rows
+      and shelf.has_cast(votes)
+    invariant are_held(shelf, votes, holders, first_vote + min(first, run.end) - run.start)
+
+    var mask = mask_where(shelf.repeat_sellers, first, run.end, seller => seller != 0)
+    spec var from = 0
+    while mask != 0 {
+      invariant votes.size == old votes.size
+        and votes.rows == old votes.rows
+        and shelf.has_cast(votes)
+      invariant 0 <= from <= lanes and first + from <= run.end
+      invariant every k in 0..64 {
+        has_bit(mask, k)
+          == (from <= k < lanes and first + k < run.end and shelf.repeat_sellers[first + k] != 0)
+      }
+
+      invariant are_held(shelf, votes, holders, first_vote + first + from - run.start)
+
+      row = first + masks.first_set_bit(mask)
+      prove every earlier in first + from..row { shelf.repeat_sellers[earlier] == 0 } by {
+        prove not has_bit(mask, earlier - first)
+      }
+
+      prove are_held(shelf, votes, holders, first_vote + row - run.start)
+      seller = shelf.repeat_sellers[row]
+      if holders[seller] == 0 { on_first(seller) }
+      contest(shelf, edit votes, edit holders[seller], first_vote + row - run.start)
+      spec from = row + 1 - first
+      mask = masks.clear_first_set_bit(mask)
+    }
+
+    prove every later in first + from..min(first + lanes, run.end) {
+      shelf.repeat_sellers[later] == 0
+    } by {
+      prove not has_bit(mask, later - first)
+    }
+  }
+}
+
 // Withdraws the weaker of a seller's vote so far and their vote at `at`.
-pub inline fn contest(shelf: Shelf, edit votes: Votes, edit holder: u32, at: Int) {
+inline fn contest(shelf: Shelf, edit votes: Votes, edit holder: u32, at: Int) {
+  claim votes.is_part_of(old votes)
+  claim holder == at + 1 or (holder == old holder and votes.weights.get(at) == 0)
+  claim holder == old holder or old holder == 0 or votes.weights.get(old holder - 1) == 0
+
   if holder == 0 {
     holder = u32(at + 1)
     return

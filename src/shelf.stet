@@ -8,7 +8,7 @@ import ./money { Amount }
 import ./names { Profile }
 import ./repeats
 import ./scope { Differences, Scope, flag, incomparable, similarity }
-import ./votes { Votes, Weight, each_where, lanes }
+import ./votes { Votes, Weight, lanes }
 
 // The parts of an item that are only read for the few that an answer names. `source` is its
 // listing's place in the input.
@@ -101,6 +101,25 @@ pub spec fn Shelf.has_cast(self, votes: Votes) -> Bool {
   }
 }
 
+// Whether no two of the votes that still count are from one seller.
+pub spec fn Shelf.has_one_vote_each(self, votes: Votes) -> Bool {
+  every j in 0..votes.size {
+    every i in 0..j {
+      votes.weights[i] == 0
+        or votes.weights[j] == 0
+        or @seller(votes.rows[i]) != @seller(votes.rows[j])
+    }
+  }
+}
+
+pub spec fn Shelf.are_different_sellers(self, rows: [u32]) -> Bool {
+  every j in 0..rows.size {
+    every i in 0..j { @seller(rows[i]) != @seller(rows[j]) }
+  }
+}
+
+pub spec fn Shelf.seller(self, row: Int) -> SellerId? { @offers.get(row)?.seller }
+
 // A row's marks are its freshness, and these bits.
 const freshness_bits: u16 = 127
 const older_bit: u16 = 128
@@ -191,6 +210,10 @@ fn number_repeat_sellers(offers: [Offer]) -> (List<u32>, Size) {
 
 // Returns how a variant's items differ from a phone, apart from their region and age.
 pub inline fn Variant.differences(self, wanted: Profile) -> Differences {
+  claim if result < scope.bound(:near_condition) {
+    @model == wanted.model and @storage_gb == wanted.storage_gb
+  }
+
   grade_gap = max(@grade, wanted.grade) - min(@grade, wanted.grade)
   less_storage = min(@storage_gb, wanted.storage_gb)
   storage_gap = max(@storage_gb, wanted.storage_gb) - less_storage
@@ -289,17 +312,6 @@ pub inline fn Shelf.gather(
 
     into.add(u32(start), min(run.end - start, lanes), price_levels, doubts, weights)
   }
-}
-
-// Calls `visit` with the number of each repeat seller in a run, and their row's place in the run.
-pub inline fn Shelf.each_repeat(self, run: Run, visit: fn(u32, Int)) {
-  each_where(
-    @repeat_sellers,
-    run.start,
-    run.end,
-    seller => seller != 0,
-    row => visit(@repeat_sellers[row], row - run.start),
-  )
 }
 
 // A vote, as it's ranked against others.

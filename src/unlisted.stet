@@ -4,6 +4,8 @@
 // is. So it's done once, for a region that has no listings. Each real region's answer then comes
 // from those totals, by taking out the votes that its own listings replace, and adding theirs.
 
+part proofs/unlisted
+
 import ./answer { Answer, kept_strongest }
 import ./appraisal { Counts, PriceRange, Support }
 import ./estimate { Estimate, Sums }
@@ -13,7 +15,10 @@ import ./money { Amount }
 import ./names { Profile, unknown }
 import ./policy { Positive }
 import ./scope { Differences, incomparable }
-import ./search { Search, contest, pick }
+import ./search {
+  Search, are_held, are_laid_out, are_rising, are_runs_on, contest_run, holders_leave_one_each,
+  live_rows_differ, pick, votes_before,
+}
 import ./shelf { Pick, Run, Shelf }
 import ./votes { Votes }
 
@@ -29,6 +34,10 @@ type Baseline {
 }
   claim appraisal.are_among(@shortlist, @search.votes.live_rows(@search.votes.size))
   claim is_panel(@panel, @search.votes)
+
+spec fn Baseline.is_of(self, shelf: Shelf) -> Bool {
+  shelf.has_cast(@search.votes) and shelf.has_one_vote_each(@search.votes)
+}
 
 // A region may rule out some of the shortlist, by its fence or by outvoting them.
 const shortlist_size = 16
@@ -47,6 +56,19 @@ spec fn are_on(cursors: [Cursor], shelf: Shelf) -> Bool {
 // How one region's votes differ from the baseline's. `holders` is like a Search's, for `added`, and
 // `contested` lists the sellers who may have an entry there.
 type Changes { removed: Votes, added: Votes, holders: List<u32>, contested: List<u32> }
+
+// Whether the added votes are all from a region, and each repeat seller holds the one that they
+// have.
+spec fn Changes.are_for(self, shelf: Shelf, region: u32) -> Bool {
+  shelf.has_cast(@added)
+    and are_rising(@added)
+    and are_from(shelf, @added, region)
+    and are_held(shelf, @added, @holders, @added.size)
+}
+
+spec fn are_from(shelf: Shelf, votes: Votes, region: u32) -> Bool {
+  every at in 0..votes.size { shelf.regions.get(votes.rows[at]) == region }
+}
 
 // Returns the answers for phones with this storage size and grade, but no more than one for each
 // `items_per_answer` items in the scope. A region is left out if it needs a search of its own.
@@ -109,7 +131,7 @@ fn Baseline.new(
   min_sellers: Positive,
   items_per_answer: Positive,
 ) -> Baseline? {
-  claim if result is some(baseline) { shelf.has_cast(baseline.search.votes) }
+  claim if result is some(baseline) { baseline.is_of(shelf) }
 
   var search = Search.new()
   items = try search.gather_variants(
@@ -172,7 +194,7 @@ simd fn Changes.gather(
   region: u32,
 ) {
   proved require are_on(cursors, shelf)
-  claim are_on(cursors, shelf) and shelf.has_cast(@added)
+  claim are_on(cursors, shelf) and @are_for(shelf, region)
 
   for seller in @contested { @holders[seller] = 0 }
   @contested.clear()
@@ -182,7 +204,9 @@ simd fn Changes.gather(
   @added.reset(size)
   @removed.reset(2 * size)  // Each row replaces its own vote, and may outvote another region's.
 
+  prove are_runs_on(shelf, runs)
   for at, run in runs {
+    invariant are_laid_out(@added, runs, at) and are_from(shelf, @added, region)
     invariant cursors.size == runs.size and shelf.has_cast(@added)
     invariant every i in 0..cursors.size {
       cursors[i].rest.end == (old cursors)[i].rest.end
@@ -196,17 +220,28 @@ simd fn Changes.gather(
   }
 
   var first_vote = 0
-  for run in runs {
-    shelf.each_repeat(run, (seller, at) => {
-      if @holders[seller] == 0 { @contested.push(seller) }
-      contest(shelf, edit @added, edit @holders[seller], first_vote + at)
-    })
+  for done, run in runs {
+    invariant shelf.has_cast(@added)
+      and are_laid_out(@added, runs, runs.size)
+      and are_from(shelf, @added, region)
+    invariant first_vote == votes_before(runs, done)
+      and are_held(shelf, @added, @holders, first_vote)
 
+    contest_run(
+      shelf,
+      edit @added,
+      edit @holders,
+      run,
+      first_vote,
+      seller => @contested.push(seller),
+    )
     first_vote += run.size()
   }
 
   // A seller's best listing here may be up against a better one from elsewhere.
   for seller in @contested {
+    invariant @are_for(shelf, region)
+
     here = Int(@holders[seller]) - 1
     held = Int(baseline.search.holders[seller]) - 1
     rival = pick(baseline.search.votes, held)
@@ -228,7 +263,7 @@ simd fn Changes.support(
   region: u32,
   min_sellers: Positive,
 ) -> Support? {
-  proved require shelf.has_cast(baseline.search.votes) and shelf.has_cast(@added)
+  proved require baseline.is_of(shelf) and @are_for(shelf, region)
   claim if result is some(support) { support.is_sound(shelf, min_sellers) }
 
   fence = try baseline.fence.moved(
@@ -256,6 +291,7 @@ simd fn Changes.support(
   range = appraisal.range_around(estimate, Amount.units(1), Amount.units(Int.max_value()))
   if not @is_confirmed(shelf, baseline, region, inside, range, min_sellers) { return none }
 
+  proof used_rows_differ(self, shelf, baseline, region, inside)
   picks = try @strongest(shelf, baseline, region, inside)
   sellers = baseline.histogram.count(every_level)
   counts = Counts { items: baseline.items, sellers, used }
@@ -318,8 +354,12 @@ fn Changes.is_confirmed(
 ) -> Bool {
   spec votes = baseline.search.votes
   spec kept = @kept(shelf, votes, region, inside, votes.size)
-  proved require shelf.has_cast(votes) and range.low <= range.price <= range.high
-  claim if result { appraisal.is_backed(range, shelf, kept, min_sellers) }
+  proved require shelf.has_cast(votes)
+  claim if result {
+    kept.size >= min_sellers
+      and (any row in kept { shelf.offers[row].adjusted_price <= range.low })
+      and any row in kept { shelf.offers[row].adjusted_price >= range.high }
+  }
 
   var count = 0, has_low = false, has_high = false
   for turn, at in baseline.panel {
@@ -358,24 +398,6 @@ fn Changes.is_confirmed(
   }
 
   false
-}
-
-proof fn more_are_kept(
-  changes: Changes,
-  shelf: Shelf,
-  votes: Votes,
-  region: u32,
-  inside: Span,
-  start: Int,
-  end: Int,
-) {
-  require 0 <= start <= end <= votes.size
-  claim changes.kept(shelf, votes, region, inside, start).size
-    <= changes.kept(shelf, votes, region, inside, end).size
-
-  if start < end {
-    more_are_kept(changes, shelf, votes, region, inside, start, end - 1)
-  }
 }
 
 // Returns none if a vote that isn't on the shortlist might be among them.

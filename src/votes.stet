@@ -46,6 +46,13 @@ pub spec fn Votes.is_same_at(self, other: Votes, at: Int) -> Bool {
     and @ordinary[at] == other.ordinary[at]
 }
 
+// Whether these are another list's votes, of which some may have been withdrawn.
+pub spec fn Votes.is_part_of(self, whole: Votes) -> Bool {
+  @size == whole.size
+    and @rows == whole.rows
+    and every at in 0..@levels.size { @weights[at] == 0 or @is_same_at(whole, at) }
+}
+
 // The rows of the votes before `end` that haven't been withdrawn.
 pub spec fn Votes.live_rows(self, end: Int) -> [u32] {
   require 0 <= end <= @size
@@ -143,6 +150,8 @@ pub inline fn Votes.add_from(edit self, other: Votes, first: Size, count: Size) 
 }
 
 pub inline fn Votes.withdraw(edit self, at: Int) {
+  claim @is_part_of(old self) and @weights.get(at) == 0
+
   @levels[at] = absent
   @ordinary[at] = absent
   @weights[at] = 0

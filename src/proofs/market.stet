@@ -1,0 +1,47 @@
+// Why what's proved of a shelf's rows holds of the listings that they came from.
+
+part of market
+
+spec fn is_for_a_listing(offer: Offer, listings: [Listing], terms: Terms) -> Bool {
+  listings.get(offer.source) is some(listing)
+    and listing.id == offer.id
+    and listing.seller == offer.seller
+    and terms.admits(listing, offer.adjusted_price)
+}
+
+spec fn are_traceable(rows: [u32], shelf: Shelf, listings: [Listing]) -> Bool {
+  every row in rows {
+    row < shelf.offers.size and shelf.offers[row].source < listings.size
+  }
+}
+
+// The listings and prices of some of a shelf's rows.
+spec fn prices_of(rows: [u32], shelf: Shelf, listings: [Listing]) -> [Used] {
+  require are_traceable(rows, shelf, listings)
+
+  rows.map(row => Used {
+    at: shelf.offers[row].source,
+    listing: listings[shelf.offers[row].source],
+    adjusted_price: shelf.offers[row].adjusted_price,
+  })
+}
+
+proof fn rules_are_kept(
+  found: Finding,
+  shelf: Shelf,
+  listings: [Listing],
+  terms: Terms,
+  min_sellers: Int,
+) {
+  require found.is_sound(shelf, min_sellers), are_traceable(found.used, shelf, listings)
+  require every offer in shelf.offers { is_for_a_listing(offer, listings, terms) }
+
+  spec used = prices_of(found.used, shelf, listings)
+  claim rules.are_admitted(used, listings, terms)
+  claim rules.is_within(found.appraisal, used)
+  claim rules.are_different_sellers(used)
+  claim rules.has_enough(found.appraisal, used, min_sellers)
+  claim rules.lists_only(found.appraisal, used)
+
+  prove every i in 0..used.size { shelf.seller(found.used[i]) == used[i].listing.seller }
+}

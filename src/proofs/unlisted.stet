@@ -1,0 +1,58 @@
+// Why the rows that a region uses are from different sellers, and how many it keeps.
+
+part of unlisted
+
+proof fn more_are_kept(
+  changes: Changes,
+  shelf: Shelf,
+  votes: Votes,
+  region: u32,
+  inside: Span,
+  start: Int,
+  end: Int,
+) {
+  require 0 <= start <= end <= votes.size
+  claim changes.kept(shelf, votes, region, inside, start).size
+    <= changes.kept(shelf, votes, region, inside, end).size
+
+  if start < end {
+    more_are_kept(changes, shelf, votes, region, inside, start, end - 1)
+  }
+}
+
+proof fn kept_rows_differ(
+  changes: Changes,
+  shelf: Shelf,
+  votes: Votes,
+  region: u32,
+  inside: Span,
+  end: Int,
+) {
+  require 0 <= end <= votes.size, shelf.has_one_vote_each(votes)
+  claim shelf.are_different_sellers(changes.kept(shelf, votes, region, inside, end))
+
+  live_rows_differ(shelf, votes, end)
+}
+
+// A seller with a kept vote and an added one would have rows in two regions. They'd be a repeat
+// seller, who holds the added vote, and so the other wouldn't be kept.
+proof fn used_rows_differ(
+  changes: Changes,
+  shelf: Shelf,
+  baseline: Baseline,
+  region: u32,
+  inside: Span,
+) {
+  require baseline.is_of(shelf), changes.are_for(shelf, region)
+  claim shelf.are_different_sellers(changes.used(shelf, baseline, region, inside))
+
+  votes = baseline.search.votes
+  kept_rows_differ(changes, shelf, votes, region, inside, votes.size)
+  holders_leave_one_each(shelf, changes.added, changes.holders)
+  live_rows_differ(shelf, changes.added, changes.added.size)
+  prove every old_row in changes.kept(shelf, votes, region, inside, votes.size) {
+    every new_row in changes.added.live_rows(changes.added.size) {
+      shelf.seller(old_row) != shelf.seller(new_row)
+    }
+  }
+}

@@ -1,0 +1,50 @@
+// The rules that an appraisal keeps, in terms of the listings whose prices it used.
+
+import ./appraisal { Appraisal }
+import ./listing { Listing }
+import ./money { Amount }
+import ./screening { Terms }
+
+// A price that was used. `at` is its listing's place in the input.
+pub spec data Used { at: Int, listing: Listing, adjusted_price: Amount }
+
+// Each is from a listing that's neither stale nor from the future, adjusted by its date's rate.
+pub spec fn are_admitted(used: [Used], listings: [Listing], terms: Terms) -> Bool {
+  every one in used {
+    listings.get(one.at) == one.listing and terms.admits(one.listing, one.adjusted_price)
+  }
+}
+
+// A range is in order, and lies within the prices.
+pub spec fn is_within(answer: Appraisal, used: [Used]) -> Bool {
+  :suggested(found) = answer else return true
+  found.range.low <= found.range.price <= found.range.high
+    and (any one in used { one.adjusted_price <= found.range.low })
+    and any one in used { one.adjusted_price >= found.range.high }
+}
+
+pub spec fn are_different_sellers(used: [Used]) -> Bool {
+  every j in 0..used.size {
+    every i in 0..j { used[i].listing.seller != used[j].listing.seller }
+  }
+}
+
+// A range is only offered for enough prices, and a refusal reports too few.
+pub spec fn has_enough(answer: Appraisal, used: [Used], min_sellers: Int) -> Bool {
+  match answer {
+    :suggested(found) => used.size >= min_sellers and found.counts.used >= min_sellers
+    :too_few_sellers(counts) => counts.used < min_sellers
+  }
+}
+
+// Each comparable that's listed is one of the prices.
+pub spec fn lists_only(answer: Appraisal, used: [Used]) -> Bool {
+  :suggested(found) = answer else return true
+  every listed in found.strongest {
+    any one in used {
+      listed.id == one.listing.id
+        and listed.seller == one.listing.seller
+        and listed.adjusted_price == one.adjusted_price
+    }
+  }
+}
