@@ -89,12 +89,25 @@ pub data Batch {
   buckets: Buckets,
 }
 
+// Whether the listing at a place in a batch can be found by its id, and by any fingerprint.
+pub spec fn is_in_buckets(listing: Listing, at: Int, filled: Buckets, count: Int) -> Bool {
+  buckets.has_key(filled.ids, count, u32.wrap(hash_of(Int(listing.id))), at)
+    and (listing.fingerprint.is_blank()
+      or buckets.has_key(
+        filled.fingerprints,
+        count,
+        buckets.hash_of_bytes(listing.fingerprint),
+        at,
+      ))
+}
+
 // A listing's texts may be anywhere in memory, so they're asked for this many listings early.
 const lookahead = 24
 
 pub fn Batch.read(listings: [Listing], terms: Terms, bucket_count: Size) -> Batch {
   require listings.size <= batch_size
   claim are_for(result.rows, listings, terms)
+  claim every at, listing in listings { is_in_buckets(listing, at, result.buckets, bucket_count) }
 
   var screener = Screener.new(terms, listings.size)
   var phone_names = Names.new(listings.size), regions = Names.new(listings.size / 32)
@@ -102,6 +115,10 @@ pub fn Batch.read(listings: [Listing], terms: Terms, bucket_count: Size) -> Batc
   var fingerprints = List<(u32, u16)>()
   rows = List.filled_by(listings.size, at => {
     invariant identical(screener.terms, terms)
+    invariant every done in 0..at {
+      listings[done].fingerprint.is_blank()
+        or fingerprints.has((buckets.hash_of_bytes(listings[done].fingerprint), u16(done)))
+    }
 
     listings.prefetch(at + 2 * lookahead)
     if listings.get(at + lookahead) is some(later) {

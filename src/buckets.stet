@@ -14,8 +14,19 @@ pub data Buckets { ids: Groups<Entry>, fingerprints: Groups<Entry> }
 // for every bucket, so too many of them would cost more than they saved.
 pub fn count_for(listings: Size) -> Size { (listings / 2048).clamp(1, 4096) }
 
+// Whether a position is in the bucket for a hash, with that hash's tag.
+pub spec fn has_key(filled: Groups<Entry>, count: Int, hash: u32, at: Int) -> Bool {
+  0 <= at < 1 << 16
+    and bucket_of(hash, count) < count
+    and filled.holds(bucket_of(hash, count), Entry { tag: u16.wrap(hash), at: u16(at) })
+}
+
+pub spec fn bucket_of(hash: u32, count: Int) -> Int { (Int(hash >> 16) * count) >> 16 }
+
 // `key_at` returns a hash and its position in the batch.
 pub inline fn fill(size: Size, count: Size, key_at: pure fn(Int) -> (u32, u16)) -> Groups<Entry> {
+  claim every at in 0..size { has_key(result, count, key_at(at).0, key_at(at).1) }
+
   Groups.new(
     size,
     count,

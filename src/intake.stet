@@ -30,13 +30,21 @@ data Part { rows: List<Row>, regions: List<u32>, by_product: Groups<u16> }
 
 pub data Share { batch: u32, product: u32 }
 
+// Whether each listing is in its batch's buckets.
+pub spec fn are_in_buckets(listings: [Listing], batches: [Buckets]) -> Bool {
+  every at, listing in listings {
+    batches.get(at / batch_size) is some(filled)
+      and batch.is_in_buckets(listing, at % batch_size, filled, buckets.count_for(listings.size))
+  }
+}
+
 // Adds the listings' names to `names`, and also returns each batch's buckets.
 pub fn Intake.read(
   listings: [Listing],
   terms: Terms,
   edit names: Names,
 ) -> (Intake, List<Buckets>) {
-  claim batch.are_for(result.0.all, listings, terms)
+  claim batch.are_for(result.0.all, listings, terms) and are_in_buckets(listings, result.1)
 
   bucket_count = buckets.count_for(listings.size)
   batches = parallel.filled_by(
@@ -51,6 +59,8 @@ pub fn Intake.read(
   prove every number, one in read { batch.are_for(one.rows, part_of(listings, number), terms) }
   for done, one in take batches {
     invariant parts.size == done and all.size == min(done * batch_size, listings.size)
+    invariant filled.size == done
+      and every number in 0..done { filled[number] == read[number].buckets }
     invariant are_parts_of(parts, all) and batch.are_for(all, listings[..all.size], terms)
 
     spec all += one.rows
@@ -73,6 +83,12 @@ pub fn Intake.read(
     })
 
     filled.push(take one.buckets)
+  }
+
+  prove every at, listing in listings {
+    batch.is_in_buckets(listing, at % batch_size, read[at / batch_size].buckets, bucket_count)
+  } by {
+    prove part_of(listings, at / batch_size)[at % batch_size] == listing
   }
 
   (Intake { parts, products, all: proof_only(all) }, filled)

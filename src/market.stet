@@ -50,6 +50,7 @@ pub fn Market.new(
   today: Date,
   policy: Policy = Policy {},
 ) -> Market fails NoRate {
+  require listings.size < 1 << 32  // A Position has 32 bits.
   claim fails == (rates.on(currency, today) is none)
   claim if succeeds {
     result.listings == listings

@@ -50,6 +50,7 @@ pub spec fn Reposts.has_stocks_of(self, rows: Intake) -> Bool {
 }
 
 pub fn Reposts.find(listings: [Listing], rows: Intake, take batches: List<Buckets>) -> Reposts {
+  proved require intake.are_in_buckets(listings, batches) and links.has_ids_of(rows, listings)
   claim result.has_stocks_of(rows)
 
   by_seller =

@@ -48,3 +48,8 @@ pub spec fn lists_only(answer: Appraisal, used: [Used]) -> Bool {
     }
   }
 }
+
+// Whether two listings have the same id, or the same fingerprint. Either makes them one item.
+pub spec fn share_a_key(a: Listing, b: Listing) -> Bool {
+  a.id == b.id or (a.fingerprint == b.fingerprint and not a.fingerprint.is_blank())
+}
