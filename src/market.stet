@@ -27,9 +27,13 @@ pub type Market {
   // What it was made from, for proofs.
   listings: ProofOnly<List<Listing>>,
   terms: ProofOnly<Terms>,
+  items: ProofOnly<List<u32>>,
 }
+  claim rules.are_items(@items, @listings)
   claim every _, one in @families {
-    every offer in one.shelf.offers { is_for_a_listing(offer, @listings, @terms) }
+    every offer in one.shelf.offers {
+      is_for_a_listing(offer, @listings, @terms) and @items.get(offer.source) == offer.source
+    }
   }
   claim every _, one in @families { one.min_sellers == @policy.min_sellers }
 
@@ -95,6 +99,7 @@ pub fn Market.new(
     set_aside,
     listings: proof_only(listings),
     terms: proof_only(terms),
+    items: merged.items,
   }
 }
 
@@ -104,6 +109,7 @@ pub fn Market.appraise(self, phone: Phone, max_strongest: Size = 5) -> Appraisal
   claim rules.are_admitted(used, @listings, @terms)
   claim rules.is_within(result, used)
   claim rules.are_different_sellers(used) and rules.has_enough(result, used, @policy.min_sellers)
+  claim rules.are_different_items(used, @items)
   claim rules.lists_only(result, used)
 
   @look_up(phone, max_strongest).appraisal
@@ -117,6 +123,7 @@ inline fn Market.look_up(self, phone: Phone, max_strongest: Size) -> Evidence {
   claim rules.is_within(result.appraisal, result.used)
   claim rules.are_different_sellers(result.used)
     and rules.has_enough(result.appraisal, result.used, @policy.min_sellers)
+  claim rules.are_different_items(result.used, @items)
   claim rules.lists_only(result.appraisal, result.used)
 
   listed = @families.get(@names.find(phone.family))
@@ -130,6 +137,7 @@ inline fn Market.look_up(self, phone: Phone, max_strongest: Size) -> Evidence {
 
   found = listed.appraise(wanted, max_strongest)
   proof rules_are_kept(found, listed.shelf, @listings, @terms, @policy.min_sellers)
+  proof items_differ(prices_of(found.used, listed.shelf, @listings), @listings, @terms, @items)
   used: ProofOnly<List<Used>> = proof_only(prices_of(found.used, listed.shelf, @listings))
   Evidence { appraisal: take found.appraisal, used }
 }

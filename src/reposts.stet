@@ -10,6 +10,7 @@ import ./intake { Intake, Share }
 import ./links { Link }
 import ./listing { Condition, Listing, SellerId }
 import ./repeats
+import ./rules
 
 // A product's newest usable listing from each seller, in a group for each grade. Each entry has a
 // region above a position, and they're in order.
@@ -34,7 +35,15 @@ pub spec fn is_stock(entries: [u64], rows: [Row]) -> Bool {
 
 // `stocks` has one for each of the intake's products. A listing in a stock may still be a repost
 // by its id or its fingerprint. `kept` is the number that aren't.
-pub type Reposts { pub readonly stocks: List<Stock>, pub readonly kept: Size, replaced: List<u64> }
+//
+// For proofs, `items` has the listing that stands for each one.
+pub type Reposts {
+  pub readonly stocks: List<Stock>,
+  pub readonly kept: Size,
+  replaced: List<u64>,
+  pub readonly items: ProofOnly<List<Position>>,
+}
+  claim every at, item in @items { item == at or not is_clear(@replaced, at) }
 
 // Whether another listing stands for this one's item.
 pub inline fn Reposts.is_replaced(self, at: Position) -> Bool {
@@ -51,7 +60,7 @@ pub spec fn Reposts.has_stocks_of(self, rows: Intake) -> Bool {
 
 pub fn Reposts.find(listings: [Listing], rows: Intake, take batches: List<Buckets>) -> Reposts {
   proved require intake.are_in_buckets(listings, batches) and links.has_ids_of(rows, listings)
-  claim result.has_stocks_of(rows)
+  claim result.has_stocks_of(rows) and rules.are_items(result.items, listings)
 
   by_seller =
     parallel.filled_by(rows.products.size, at => one_per_seller(rows, rows.products.value_at(at)))
@@ -60,28 +69,20 @@ pub fn Reposts.find(listings: [Listing], rows: Intake, take batches: List<Bucket
   (_, linked) = parallel.both_complete(
     () => {
       for (_, beaten) in by_seller {
-        for link in beaten { items.replace(link.first, link.second) }
+        invariant items.roots.size == listings.size
+
+        for link in beaten {
+          invariant items.roots.size == listings.size
+
+          items.replace(link.first, link.second)
+        }
       }
     },
     () => links.find(listings, rows, batches),
   )
 
-  // Most links are within one seller's stock, and say nothing new.
-  news = parallel.map(
-    linked,
-    part => part.filter(link => items.best(link.first) != items.best(link.second)),
-  )
-  var kept = by_seller.sum(((stock, _)) => stock.size())
-  for part in news {
-    for link in part {
-      rows.prefetch(items.shorten(link.first))
-      rows.prefetch(items.shorten(link.second))
-    }
-
-    for link in part {
-      if items.join(rows, link) is some(loser) and rows.row(loser).is_usable() { kept -= 1 }
-    }
-  }
+  prove items.roots.size == listings.size
+  kept = by_seller.sum(((stock, _)) => stock.size()) - items.join_all(rows, linked)
 
   var stocks = List<Stock>()
   for (stock, _) in take by_seller {
@@ -90,7 +91,7 @@ pub fn Reposts.find(listings: [Listing], rows: Intake, take batches: List<Bucket
     stocks.push(stock)
   }
 
-  Reposts { stocks, kept, replaced: take items.replaced }
+  Reposts { stocks, kept, replaced: take items.replaced, items: items.roots }
 }
 
 // A usable listing is better than an unusable one. Then the newer is, then the one with the higher
@@ -238,25 +239,103 @@ const dropped: u8 = grade_count
 // show that two others are for one item.
 //
 // If a listing's bit in `replaced` is set, `betters` has a better listing of the same item.
-type Items { betters: List<Position>, replaced: List<u64> }
+// For proofs, `roots` has the best.
+type Items { betters: List<Position>, replaced: List<u64>, roots: ProofOnly<List<Position>> }
+  claim @roots.size == @betters.size and @roots.size <= 64 * @replaced.size
+  claim every at, root in @roots {
+    if is_clear(@replaced, at) { root == at } else { @roots.get(@betters[at]) == root }
+  }
+
+// Whether any two listings that were one item still are.
+spec fn Items.keeps_together(self, before: Items) -> Bool {
+  @roots.size == before.roots.size and every a in 0..@roots.size {
+    every b in 0..@roots.size { before.roots[a] != before.roots[b] or @roots[a] == @roots[b] }
+  }
+}
+
+spec fn Items.has_joined(self, link: Link) -> Bool {
+  @roots.get(link.first) == @roots.get(link.second)
+}
 
 fn Items.new(size: Size) -> Items {
-  Items { betters: List.filled(size, 0), replaced: List.filled(size.ceil_div(64), 0) }
+  require size < 1 << 32
+  claim result.roots.size == size
+
+  Items {
+    betters: List.filled(size, 0),
+    replaced: List.filled(size.ceil_div(64), 0),
+    roots: proof_only(range_list(0, size).map(at => u32.wrap(at))),
+  }
 }
 
 inline fn Items.replace(edit self, at: Position, better: Position) {
+  require at < @betters.size and better < @betters.size and not has_bit(@replaced, at)
+  claim @keeps_together(old self) and @has_joined(Link { first: at, second: better })
+
+  spec before = @roots
+  spec was_replaced = @replaced
   @betters[at] = better
   @replaced[at / 64] |= u64(1) << Int(at % 64)
+  prove every other in 0..before.size {
+    is_clear(@replaced, other) == (other != at and is_clear(was_replaced, other))
+  }
+
+  @roots = proof_only(before.map(root => if root == at { before[better] } else { root }))
 }
 
 inline fn Items.best(self, at: Position) -> Position {
+  require at < @betters.size
+  claim result == @roots[at] and @roots.get(result) == result
+
   var best = at
-  while has_bit(@replaced, best) { best = @betters[best] }
+  while has_bit(@replaced, best) {
+    invariant @roots.get(best) == @roots[at]
+
+    best = @betters[best]
+  }
+
   best
+}
+
+// Joins the items of every link, and returns the number of usable listings that this replaces.
+inline fn Items.join_all(edit self, rows: Intake, linked: [List<Link>]) -> Size {
+  claim @roots.size == old @roots.size
+  claim every part in linked {
+    every link in part { @has_joined(link) }
+  }
+
+  // Most links are within one seller's stock, and say nothing new.
+  news = parallel.map(linked, part => part.filter(link => @best(link.first) != @best(link.second)))
+  spec start = self
+  var count = 0
+  for turn, part in news {
+    invariant @keeps_together(start)
+    invariant every earlier in news[..turn] {
+      every link in earlier { @has_joined(link) }
+    }
+
+    spec before = self
+    for link in part {
+      invariant @roots == before.roots
+
+      rows.prefetch(@shorten(link.first))
+      rows.prefetch(@shorten(link.second))
+    }
+
+    for done, link in part {
+      invariant @keeps_together(before) and every earlier in part[..done] { @has_joined(earlier) }
+
+      if @join(rows, link) is some(loser) and rows.row(loser).is_usable() { count += 1 }
+    }
+  }
+
+  count
 }
 
 // Returns the listing that's newly replaced, unless the two were already one item.
 fn Items.join(edit self, rows: Intake, link: Link) -> Position? {
+  claim @keeps_together(old self) and @has_joined(link)
+
   (a, b) = (@shorten(link.first), @shorten(link.second))
   if a == b { return none }
   (loser, winner) = if is_better(rows, a, b) { (b, a) } else { (a, b) }
@@ -266,9 +345,19 @@ fn Items.join(edit self, rows: Intake, link: Link) -> Position? {
 
 // Returns the best listing of an item, and points those on the way straight at it.
 inline fn Items.shorten(edit self, at: Position) -> Position {
+  claim @roots == old @roots and @roots.get(at) == result and @roots.get(result) == result
+
   best = @best(at)
   var step = at
-  while step != best { step = replace(edit @betters[step], best) }
+  while step != best {
+    invariant @betters.size == @roots.size and @roots.get(step) == best
+    invariant every other, root in @roots {
+      is_clear(@replaced, other) or @roots.get(@betters[other]) == root
+    }
+
+    step = replace(edit @betters[step], best)
+  }
+
   best
 }
 

@@ -53,3 +53,23 @@ pub spec fn lists_only(answer: Appraisal, used: [Used]) -> Bool {
 pub spec fn share_a_key(a: Listing, b: Listing) -> Bool {
   a.id == b.id or (a.fingerprint == b.fingerprint and not a.fingerprint.is_blank())
 }
+
+// Whether `items` numbers the listings so that any two which share a key have the same number. So
+// do any that a chain of such pairs connects.
+pub spec fn are_items(items: [u32], listings: [Listing]) -> Bool {
+  items.size == listings.size and every b in 0..listings.size {
+    every a in 0..b {
+      if share_a_key(listings[a], listings[b]) { items[a] == items[b] }
+    }
+  }
+}
+
+// No item has two prices.
+pub spec fn are_different_items(used: [Used], items: [u32]) -> Bool {
+  every j in 0..used.size {
+    every i in 0..j {
+      items.get(used[i].at) != items.get(used[j].at)
+        and not share_a_key(used[i].listing, used[j].listing)
+    }
+  }
+}

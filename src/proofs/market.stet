@@ -45,3 +45,11 @@ proof fn rules_are_kept(
 
   prove every i in 0..used.size { shelf.seller(found.used[i]) == used[i].listing.seller }
 }
+
+// Different sellers have different listings, and only one listing stands for an item.
+proof fn items_differ(used: [Used], listings: [Listing], terms: Terms, items: [u32]) {
+  require rules.are_admitted(used, listings, terms), rules.are_different_sellers(used)
+  require rules.are_items(items, listings)
+  require every one in used { items.get(one.at) is some(item) and item == one.at }
+  claim rules.are_different_items(used, items)
+}
