@@ -29,6 +29,13 @@ BadRate is Shown {
 
 // Each currency's history is in order of date.
 pub type Rates { base: Currency, max_age_days: Size, histories: Map<Text, List<Rate>> }
+  claim every _, history in @histories { are_in_order(history) }
+
+spec fn are_in_order(rates: [Rate]) -> Bool {
+  every j in 0..rates.size {
+    every i in 0..j { rates[i].date <= rates[j].date }
+  }
+}
 
 // Takes rates in any order. Each one holds until the next, but for no more than `max_age_days`
 // after its date, which by default is enough for a weekend and holidays.
@@ -43,7 +50,14 @@ pub fn Rates.new(base: Currency, rates: [Rate], max_age_days: Size = 7) -> Rates
   }
 
   var histories = Map<Text, List<Rate>>()
-  for rate in rates.sorted_by(rate => rate.date) {
+  by_date = rates.sorted_by(rate => rate.date)
+  for done, rate in by_date {
+    invariant every currency, kept in histories {
+      are_in_order(kept) and every earlier in kept {
+        earlier.currency == currency and by_date[..done].has(earlier)
+      }
+    }
+
     if rate.per_base <= 0 { fail BadRate { rate, fault: :not_positive } }
     if rate.currency == base and rate.per_base != 1 {
       fail BadRate { rate, fault: :base_is_not_one }
@@ -68,6 +82,17 @@ pub fn Rates.on(self, currency: Str, date: Date) -> Ratio? {
       rate.per_base == per_base and 0 <= time.days_between(rate.date, date) <= @max_age_days
     }
   }
+
+  // It's the latest by that date, and a recent one is always found.
+  claim if currency != @base and @histories.get(currency) is some(rates) {
+    every rate in rates {
+      if 0 <= time.days_between(rate.date, date) <= @max_age_days {
+        any found in rates { result == found.per_base and rate.date <= found.date <= date }
+      }
+    }
+  }
+
+  claim if currency == @base { result == 1 }
 
   if currency == @base { return 1 }
   history = try @histories.get(currency)
