@@ -22,6 +22,7 @@ pub type Answer {
 
 pub spec fn Answer.is_sound(self, shelf: Shelf, min_sellers: Int) -> Bool {
   @used >= min_sellers
+    and (@used == @used_rows.size or @scope is :related_models)
     and is_backed(@range, shelf, @used_rows, min_sellers)
     and every offer in @offers {
       any row in @used_rows { shelf.offers[row] == offer }
@@ -58,7 +59,7 @@ pub fn Answer.new(support: Support, shelf: Shelf) -> Answer {
 
 pub inline fn Answer.suggestion(self, max_strongest: Size) -> Suggestion {
   require max_strongest <= kept_strongest
-  claim result.counts.used == @used and result.range == @range
+  claim result.counts.used == @used and result.range == @range and result.scope == @scope
   claim every one in result.strongest {
     any offer in @offers { appraisal.describes(one, offer) }
   }

@@ -47,6 +47,7 @@ pub spec fn Finding.is_sound(self, shelf: Shelf, min_sellers: Int) -> Bool {
   match @appraisal {
     :too_few_sellers(counts) => counts.used < min_sellers and @used.size == 0
     :suggested(found) => found.counts.used >= min_sellers
+      and (found.counts.used == @used.size or found.scope is :related_models)
       and is_backed(found.range, shelf, @used, min_sellers)
       and every one in found.strongest {
         any row in @used { describes(one, shelf.offers[row]) }
@@ -89,6 +90,7 @@ pub data Support {
 
 pub spec fn Support.is_sound(self, shelf: Shelf, min_sellers: Int) -> Bool {
   @counts.used >= min_sellers
+    and (@counts.used == @used.size or @scope is :related_models)
     and is_backed(@range, shelf, @used, min_sellers)
     and are_among(@picks, @used)
 }

@@ -110,7 +110,7 @@ pub fn Market.appraise(self, phone: Phone, max_strongest: Size = 5) -> Appraisal
   claim rules.is_within(result, used)
   claim rules.are_different_sellers(used) and rules.has_enough(result, used, @policy.min_sellers)
   claim rules.are_different_items(used, @items)
-  claim rules.lists_only(result, used)
+  claim rules.is_counted(result, used) and rules.lists_only(result, used)
 
   @look_up(phone, max_strongest).appraisal
 }
@@ -124,6 +124,7 @@ inline fn Market.look_up(self, phone: Phone, max_strongest: Size) -> Evidence {
   claim rules.are_different_sellers(result.used)
     and rules.has_enough(result.appraisal, result.used, @policy.min_sellers)
   claim rules.are_different_items(result.used, @items)
+  claim rules.is_counted(result.appraisal, result.used)
   claim rules.lists_only(result.appraisal, result.used)
 
   listed = @families.get(@names.find(phone.family))

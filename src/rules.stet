@@ -37,6 +37,13 @@ pub spec fn has_enough(answer: Appraisal, used: [Used], min_sellers: Int) -> Boo
   }
 }
 
+// The count that's reported is the number of prices. That leaves out the broadest scope, where a
+// stored answer gets its count from a histogram.
+pub spec fn is_counted(answer: Appraisal, used: [Used]) -> Bool {
+  :suggested(found) = answer else return true
+  found.counts.used == used.size or found.scope is :related_models
+}
+
 // Each comparable that's listed is one of the prices.
 pub spec fn lists_only(answer: Appraisal, used: [Used]) -> Bool {
   :suggested(found) = answer else return true

@@ -41,7 +41,7 @@ proof fn rules_are_kept(
   claim rules.is_within(found.appraisal, used)
   claim rules.are_different_sellers(used)
   claim rules.has_enough(found.appraisal, used, min_sellers)
-  claim rules.lists_only(found.appraisal, used)
+  claim rules.is_counted(found.appraisal, used) and rules.lists_only(found.appraisal, used)
 
   prove every i in 0..used.size { shelf.seller(found.used[i]) == used[i].listing.seller }
 }
