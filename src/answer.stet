@@ -38,10 +38,6 @@ pub fn Answer.new(support: Support, shelf: Shelf) -> Answer {
   Support { scope, counts, range, picks, used } = support
   var offers = [shelf.offers[picks[0].row]; kept_strongest], weights = [Weight(0); kept_strongest]
   for at in 0..min(counts.used, kept_strongest) {
-    invariant every offer in offers {
-      any pick in picks { shelf.offers.get(pick.row) == offer }
-    }
-
     (offers[at], weights[at]) = (shelf.offers[picks[at].row], picks[at].weight)
   }
 

@@ -229,8 +229,6 @@ pub simd fn contenders(shelf: Shelf, votes: Votes, limit: Size) -> List<Pick> {
     votes.size,
     weight => weight >= least,
     at => {
-      invariant are_among(picks, votes.live_rows(votes.size))
-
       shelf.offers.prefetch(votes.rows[at])
       picks.push(Pick { row: votes.rows[at], weight: votes.weights[at] })
 
@@ -254,10 +252,6 @@ pub simd fn keep_strongest(shelf: Shelf, edit picks: List<Pick>, limit: Size) {
   } else {
     var rows = [u32(0); few], weights = [0; few], ids = [0; few], ranks = [0; few]
     for at, pick in picks {
-      invariant every k in 0..at {
-        k < few and rows[k] == picks[k].row and weights[k] == picks[k].weight
-      }
-
       (rows[at], weights[at], ids[at]) = (pick.row, pick.weight, Int(shelf.offers[pick.row].id))
     }
 
@@ -269,8 +263,6 @@ pub simd fn keep_strongest(shelf: Shelf, edit picks: List<Pick>, limit: Size) {
     }
 
     for at in 0..picks.size {
-      invariant picks.size == old picks.size and every one in picks { (old picks).has(one) }
-
       picks[ranks[at]] = Pick { row: rows[at], weight: i16(weights[at]) }
     }
   }

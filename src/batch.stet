@@ -114,7 +114,6 @@ pub fn Batch.read(listings: [Listing], terms: Terms, bucket_count: Size) -> Batc
   var packed_products = List.filled(listings.size, u64(0))
   var fingerprints = List<(u32, u16)>()
   rows = List.filled_by(listings.size, at => {
-    invariant identical(screener.terms, terms)
     invariant every done in 0..at {
       listings[done].fingerprint.is_blank()
         or fingerprints.has((buckets.hash_of_bytes(listings[done].fingerprint), u16(done)))

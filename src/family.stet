@@ -38,18 +38,11 @@ pub fn Family.new(
 
   var answers = Map<Profile, Answer>()
   answers.reserve(found.sum(part => part.size))
-  prove every part in found {
-    every (_, answer) in part { answer.is_sound(shelf, min_sellers) }
-  }
 
   for part in found {
     invariant every _, answer in answers { answer.is_sound(shelf, min_sellers) }
 
-    for (profile, answer) in part {
-      invariant every _, stored in answers { stored.is_sound(shelf, min_sellers) }
-
-      answers[profile] = answer
-    }
+    for (profile, answer) in part { answers[profile] = answer }
   }
 
   Family { shelf, min_sellers, answers }
@@ -100,9 +93,6 @@ fn local_answers(
 
   var answers = List<(Profile, Answer)>(), search = Search.new(), rest = run
   while rest.size() > 0 {
-    invariant run.start <= rest.start <= rest.end and rest.end == run.end
-    invariant every (_, answer) in answers { answer.is_sound(shelf, min_sellers) }
-
     region = shelf.regions[rest.start]
     local = shelf.leading(rest, region)
     rest.start = local.end

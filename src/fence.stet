@@ -48,8 +48,8 @@ pub inline fn Fence.around(
       <= 2 * tally(prices, 0, median + (1 << bit) - 1)
 
     below = Span { low: 0, high: median | ((u16(1) << bit) - 1) }
-    prove below.high == median + (1 << bit) - 1 by { cases bit }
-    prove (median | (u16(1) << bit)) == median + (1 << bit) by { cases bit }
+    prove below.high == median + (1 << bit) - 1
+    prove (median | (u16(1) << bit)) == median + (1 << bit)
     median |= u16(2 * count(below) < total) << bit
   }
 

@@ -87,8 +87,6 @@ pub fn Intake.read(
 
   prove every at, listing in listings {
     batch.is_in_buckets(listing, at % batch_size, read[at / batch_size].buckets, bucket_count)
-  } by {
-    prove part_of(listings, at / batch_size)[at % batch_size] == listing
   }
 
   (Intake { parts, products, all: proof_only(all) }, filled)

@@ -118,7 +118,6 @@ inline fn link_equal<K: Key + Copy>(edit links: List<Link>, positions: [Position
   var firsts = Map<K, Position>()
   firsts.reserve(keys.size)
   for turn, second in positions {
-    invariant every link in old links { links.has(link) }
     invariant every done in 0..turn {
       firsts.get(keys[done]) is some(held) and leads(links, held, positions[done])
     }
@@ -157,11 +156,6 @@ inline fn suspects(batch_count: Size, part: fn(Int) -> [Entry]) -> List<Position
     edit some_tags = tags[start..start + entries.size]
     edit some_positions = positions[start..start + entries.size]
     for at, entry in entries {
-      invariant every done in 0..at {
-        some_tags[done] == entries[done].tag
-          and some_positions[done] == number * batch_size + entries[done].at
-      }
-
       (some_tags[at], some_positions[at]) = (entry.tag, first | u32(entry.at))
     }
 

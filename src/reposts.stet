@@ -71,17 +71,12 @@ pub fn Reposts.find(listings: [Listing], rows: Intake, take batches: List<Bucket
       for (_, beaten) in by_seller {
         invariant items.roots.size == listings.size
 
-        for link in beaten {
-          invariant items.roots.size == listings.size
-
-          items.replace(link.first, link.second)
-        }
+        for link in beaten { items.replace(link.first, link.second) }
       }
     },
     () => links.find(listings, rows, batches),
   )
 
-  prove items.roots.size == listings.size
   kept = by_seller.sum(((stock, _)) => stock.size()) - items.join_all(rows, linked)
 
   var stocks = List<Stock>()
@@ -110,7 +105,6 @@ fn one_per_seller(rows: Intake, shares: [Share]) -> (Stock, List<Link>) {
     positions.size,
     turn => positions[turn],
     (turn, row) => {
-      invariant entries.size == positions.size and grades.size == positions.size
       invariant every done in 0..turn {
         position_of(entries[done]) == positions[done]
           and positions[done] < rows.all.size
@@ -189,11 +183,11 @@ inline fn stock_of(
       and turns.size == kept
       and entries.size == all.size
       and grades.size == all.size
-    invariant every at in turn..all.size { entries[at] == all[at] and grades[at] == all_grades[at] }
     invariant every at in 0..kept {
       0 <= turns[at] < turn and entries[at] == all[turns[at]] and all_grades[turns[at]] != dropped
     }
 
+    // No entry is kept twice.
     invariant every j in 0..kept {
       every i in 0..j { turns[i] < turns[j] }
     }
@@ -205,7 +199,6 @@ inline fn stock_of(
 
   prove is_stock(entries[..kept], rows)
   var stock = Groups.new(kept, grade_count, at => grades[at], at => entries[at])
-  prove is_stock(stock.items, rows)
   spec unsorted = stock.items
   for grade in 0..grade_count {
     invariant is_permutation(stock.items, unsorted)
@@ -273,12 +266,8 @@ inline fn Items.replace(edit self, at: Position, better: Position) {
   claim @keeps_together(old self) and @has_joined(Link { first: at, second: better })
 
   spec before = @roots
-  spec was_replaced = @replaced
   @betters[at] = better
   @replaced[at / 64] |= u64(1) << Int(at % 64)
-  prove every other in 0..before.size {
-    is_clear(@replaced, other) == (other != at and is_clear(was_replaced, other))
-  }
 
   @roots = proof_only(before.map(root => if root == at { before[better] } else { root }))
 }
@@ -288,11 +277,7 @@ inline fn Items.best(self, at: Position) -> Position {
   claim result == @roots[at] and @roots.get(result) == result
 
   var best = at
-  while has_bit(@replaced, best) {
-    invariant @roots.get(best) == @roots[at]
-
-    best = @betters[best]
-  }
+  while has_bit(@replaced, best) { best = @betters[best] }
 
   best
 }
@@ -316,8 +301,6 @@ inline fn Items.join_all(edit self, rows: Intake, linked: [List<Link>]) -> Size 
 
     spec before = self
     for link in part {
-      invariant @roots == before.roots
-
       rows.prefetch(@shorten(link.first))
       rows.prefetch(@shorten(link.second))
     }
@@ -351,9 +334,6 @@ inline fn Items.shorten(edit self, at: Position) -> Position {
   var step = at
   while step != best {
     invariant @betters.size == @roots.size and @roots.get(step) == best
-    invariant every other, root in @roots {
-      is_clear(@replaced, other) or @roots.get(@betters[other]) == root
-    }
 
     step = replace(edit @betters[step], best)
   }

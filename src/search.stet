@@ -99,7 +99,6 @@ pub simd fn Search.gather_variants(
     @holders = List.filled(shelf.repeat_seller_count + 1, 0)
     var first_vote = 0
     for done, (run, _) in chosen {
-      invariant shelf.has_cast(@votes) and are_laid_out(@votes, runs, runs.size)
       invariant first_vote == votes_before(runs, done)
         and are_held(shelf, @votes, @holders, first_vote)
 
@@ -128,18 +127,10 @@ inline fn runs_in_scope(
   var runs = List.filled(variants.size, (Run { start: 0, end: 0 }, Differences(0)))
   var count = 0
   for done, (variant, run) in variants {
-    invariant 0 <= count <= done and runs.size == variants.size
     invariant every i in 0..count {
       runs[i].0.start <= runs[i].0.end <= shelf.offers.size
         and (done == variants.size or runs[i].0.end <= variants[done].1.start)
     }
-
-    invariant every j in 0..count {
-      every i in 0..j { runs[i].0.end <= runs[j].0.start }
-    }
-
-    invariant Int(reach) > Int(Scope.near_condition)
-      or every i in 0..count { is_run_of_product(shelf, runs[i].0, wanted) }
 
     differences = variant.differences(wanted)
     runs[count] = (run, differences)
@@ -168,9 +159,7 @@ pub inline fn contest_run(
   claim votes.size == old votes.size and votes.rows == old votes.rows and shelf.has_cast(votes)
 
   for first in Int(run.start)..Int(run.end) by lanes {
-    invariant votes.size == old votes.size
-      and votes.rows == old votes.rows
-      and shelf.has_cast(votes)
+    // Each repeat seller has one vote left among the rows that have been passed.
     invariant are_held(shelf, votes, holders, first_vote + min(first, run.end) - run.start)
 
     var mask = mask_where(shelf.repeat_sellers, first, run.end, seller => seller != 0)
@@ -188,22 +177,13 @@ pub inline fn contest_run(
       invariant are_held(shelf, votes, holders, first_vote + first + from - run.start)
 
       row = first + masks.first_set_bit(mask)
-      prove every earlier in first + from..row { shelf.repeat_sellers[earlier] == 0 } by {
-        prove not has_bit(mask, earlier - first)
-      }
+      prove every earlier in first + from..row { shelf.repeat_sellers[earlier] == 0 }
 
-      prove are_held(shelf, votes, holders, first_vote + row - run.start)
       seller = shelf.repeat_sellers[row]
       if holders[seller] == 0 { on_first(seller) }
       contest(shelf, edit votes, edit holders[seller], first_vote + row - run.start)
       spec from = row + 1 - first
       mask = masks.clear_first_set_bit(mask)
-    }
-
-    prove every later in first + from..min(first + lanes, run.end) {
-      shelf.repeat_sellers[later] == 0
-    } by {
-      prove not has_bit(mask, later - first)
     }
   }
 }

@@ -144,9 +144,6 @@ pub inline fn Shelf.new(
   var regions = List.filled(size + lanes, u32(0))
   var price_levels = List.filled(size + lanes, Level(0)), marks = List.filled(size + lanes, u16(0))
   offers = List.filled_by(size, row => {
-    invariant every level in price_levels { level <= max_level }
-    invariant every one in marks { (one & freshness_bits) <= 100 }
-
     item = item_at(row)
     regions[row] = item.region
     price_levels[row] = levels.level_of(item.offer.adjusted_price)
@@ -185,7 +182,6 @@ fn number_repeat_sellers(offers: [Offer]) -> (List<u32>, Size) {
   suspects = repeats.suspects(offers.size, row => hash_of(Int(offers[row].seller)))
   first_rows.reserve(suspects.size)
   for done, row in suspects {
-    invariant numbers.size == offers.size + lanes
     invariant every seller, first in first_rows {
       first < offers.size and offers[first].seller == seller
     }
@@ -263,8 +259,6 @@ pub inline fn Shelf.leading(self, run: Run, region: u32) -> Run {
 
   var end = Int(run.start)
   while end < run.end {
-    invariant run.start <= end and every row in Int(run.start)..end { @regions.get(row) == region }
-
     block = @regions[end..end + lanes]
     same = (~masks.bitmask_x32(k => block[k] == region)).trailing_zeros()
     end += same
@@ -294,10 +288,6 @@ pub inline fn Shelf.gather(
   excluded = if fresh_only { older_bit } else { 0 }
   for start in Int(run.start)..Int(run.end) by lanes {
     invariant into.size == old into.size + min(start, run.end) - run.start and @has_cast(into)
-    invariant every at in 0..old into.size { into.rows[at] == (old into).rows[at] }
-    invariant every at in old into.size..into.size {
-      into.rows[at] == run.start + at - old into.size
-    }
 
     regions = @regions[start..start + lanes]
     marks = @marks[start..start + lanes]

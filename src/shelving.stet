@@ -36,9 +36,7 @@ pub fn shelve(rows: Intake, merged: Reposts, products: [Size], policy: Policy) -
   }
 
   by_model = products.sorted_by(number => rows.products.key_at(number).model)
-  prove are_one_family(by_model, rows)
   (variants, entries) = arrange(rows, merged, by_model)
-  prove are_in_order(variants, entries.size)
   ages = min(entries.size, min(policy.max_age_days, max_table_age) + 1)
   var freshness = List.filled(ages, Freshness(1))
   for age in 0..ages { freshness[age] = policy.freshness(age) }
@@ -90,9 +88,6 @@ fn arrange(rows: Intake, merged: Reposts, products: [Size]) -> (List<(Variant, R
     Product { model, storage_gb, .. } = rows.products.key_at(number)
     stock = merged.stocks[number]
     for grade in 0..grade_count {
-      invariant origins.size == size <= entries.size and are_in_order(variants, size)
-      invariant are_traced(entries, origins, merged, products)
-        and are_before(origins, turn, stock.starts.get(grade) else 0)
       invariant are_labeled(variants, origins, rows, products)
 
       start = size
@@ -100,7 +95,6 @@ fn arrange(rows: Intake, merged: Reposts, products: [Size]) -> (List<(Variant, R
         invariant origins.size == size and start <= size <= entries.size
         invariant are_traced(entries, origins, merged, products)
           and are_before(origins, turn, stock.starts[grade] + done)
-        invariant are_labeled(variants, origins, rows, products)
         invariant every row in start..size { origins[row].turn == turn }
 
         entries[size] = entry
@@ -142,8 +136,6 @@ fn arrange(rows: Intake, merged: Reposts, products: [Size]) -> (List<(Variant, R
       prove rows.products.key_at(products[origins[i].turn])
         == rows.products.key_at(products[origins[j].turn])
       map_row(rows.products, products[origins[i].turn])
-      map_row(rows.products, products[origins[j].turn])
-      prove products[origins[i].turn] == products[origins[j].turn]
       prove origins[i].turn == origins[j].turn
       prove origins[i].slot != origins[j].slot
       prove reposts.is_stock(merged.stocks[products[origins[i].turn]].items, rows.all)

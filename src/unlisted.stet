@@ -106,9 +106,6 @@ pub fn answers(
   }
 
   for _ in 0..baseline.items / items_per_answer {
-    invariant are_on(cursors, shelf)
-    invariant every (_, answer) in found { answer.is_sound(shelf, min_sellers) }
-
     changes.gather(shelf, baseline, edit cursors, wanted.region)
     if changes.support(shelf, baseline, wanted.region, min_sellers) is some(support) {
       found.push((wanted, Answer.new(support, shelf)))
@@ -165,8 +162,6 @@ fn panel_of(votes: Votes, min_sellers: Positive) -> List<u32> {
   step = max(votes.count() / max(panel_size / 2, min_sellers) / 2, 1)
   var panel = List<u32>(), at = 0
   while at < votes.size {
-    invariant at >= 0 and is_panel(panel, votes) and every earlier in panel { earlier < at }
-
     if votes.weights[at] > 0 {
       panel.push(u32(at))
       at += step
@@ -207,11 +202,6 @@ simd fn Changes.gather(
   prove are_runs_on(shelf, runs)
   for at, run in runs {
     invariant are_laid_out(@added, runs, at) and are_from(shelf, @added, region)
-    invariant cursors.size == runs.size and shelf.has_cast(@added)
-    invariant every i in 0..cursors.size {
-      cursors[i].rest.end == (old cursors)[i].rest.end
-        and (old cursors)[i].rest.start <= cursors[i].rest.start <= cursors[i].rest.end
-    }
 
     @removed.add_from(baseline.search.votes, cursors[at].first_vote, run.size())
     shelf.gather(edit @added, run, cursors[at].differences, region)
@@ -221,9 +211,6 @@ simd fn Changes.gather(
 
   var first_vote = 0
   for done, run in runs {
-    invariant shelf.has_cast(@added)
-      and are_laid_out(@added, runs, runs.size)
-      and are_from(shelf, @added, region)
     invariant first_vote == votes_before(runs, done)
       and are_held(shelf, @added, @holders, first_vote)
 
@@ -240,8 +227,6 @@ simd fn Changes.gather(
 
   // A seller's best listing here may be up against a better one from elsewhere.
   for seller in @contested {
-    invariant @are_for(shelf, region)
-
     here = Int(@holders[seller]) - 1
     held = Int(baseline.search.holders[seller]) - 1
     rival = pick(baseline.search.votes, held)

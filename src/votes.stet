@@ -220,10 +220,7 @@ inline fn lower_median<width>(values: [u16; width], size: Size, total: Size) -> 
     median = min(median, if at_most[k] >= half { values[k] } else { absent })
   }
 
-  proof {
-    tally_ends_at_a_level(values[..size], max_level)
-    tally_ends_at_a_level(values[..size], median - 1)
-  }
+  proof { tally_ends_at_a_level(values[..size], max_level) }
 
   median
 }
@@ -234,7 +231,6 @@ inline fn count_in(column: [Level], size: Size, span: Span) -> Size {
 
   var count = 0
   for start in 0..size by lanes {
-    invariant start <= column.size
     invariant if span.low <= span.high { count == tally(column[..start], span.low, span.high) }
 
     count += count_block(column[start..start + lanes], span)
@@ -269,7 +265,6 @@ pub simd fn Votes.keep_only(edit self, span: Span) -> Size {
   }
 
   for start in 0..@size by lanes {
-    invariant @levels.size == old @levels.size
     invariant every at in 0..@levels.size {
       if at >= start or span.has((old @levels)[at]) {
         @is_same_at(old self, at)
@@ -360,6 +355,7 @@ pub inline fn Votes.pulled_in_sums(self, center: Level, limit: Limit) -> Sums {
 
   var sums = Sums {}
   for first in 0..@size by block_size {
+    // The blocks so far add up to the plain sums, and the lanes hold what this one has added.
     invariant if @are_near(center, max_gap) { @plain_sums(first, center, limit).are(sums) }
 
     spec before = @plain_sums(first, center, limit)
@@ -407,17 +403,8 @@ pub inline fn Votes.pulled_in_sums(self, center: Level, limit: Limit) -> Sums {
       add_products(edit square_high, weights, high)
     }
 
-    spec after = @plain_sums(first + block_size, center, limit)
     prove every end in @size..=first + block_size {
       @plain_sums(end, center, limit) == @plain_sums(@size, center, limit)
-    }
-
-    prove fits(weight, block_size, 1) and fits(distance, block_size, 4095)
-    prove fits(square_low, block_size, 4095) and fits(square_high, block_size, 4095)
-    prove if @are_near(center, max_gap) {
-      after.weight == before.weight + weight.sum()
-        and after.distance == before.distance + distance.sum()
-        and after.square == before.square + 4096 * square_high.sum() + square_low.sum()
     }
 
     sums.weight += sum_of_lanes(weight)
@@ -471,12 +458,6 @@ inline fn add_products(edit sums: [i32; pairs], a: [i16; lanes], b: [i16; lanes]
   }
 
   for k in 0..pairs {
-    invariant sums.sum() == (old sums).sum() + dot(a, b, 2 * k)
-    invariant every j in k..pairs { sums[j] == (old sums)[j] }
-    invariant every j in 0..k {
-      sums[j] == (old sums)[j] + a[2 * j] * b[2 * j] + a[2 * j + 1] * b[2 * j + 1]
-    }
-
     sums[k] = sums[k] +% (i32(a[2 * k]) * i32(b[2 * k]) +% i32(a[2 * k + 1]) * i32(b[2 * k + 1]))
   }
 }

@@ -25,8 +25,6 @@ proof fn below_rises(groups: [Int], low: Int, high: Int) {
 proof fn slot_is_in_group(groups: [Int], at: Int) {
   require 0 <= at < groups.size
   claim below(groups, groups[at]) <= slot_of(groups, at) < below(groups, groups[at] + 1)
-
-  below_next(groups, groups[at])
 }
 
 proof fn slots_differ(groups: [Int], i: Int, j: Int) {
@@ -47,8 +45,6 @@ proof fn slot_is_filled_by(groups: [Int], group: Int, end: Int, slot: Int) {
 
   if slot < below(groups, group) + members(groups[..end - 1], group) {
     slot_is_filled_by(groups, group, end - 1, slot)
-  } else {
-    prove slot_of(groups, end - 1) == slot
   }
 }
 
@@ -57,7 +53,6 @@ proof fn slot_is_filled(groups: [Int], group_count: Int, slot: Int) {
   require 0 <= slot < below(groups, group_count)
   claim any at in 0..groups.size { slot_of(groups, at) == slot }
 
-  below_next(groups, group_count - 1)
   if slot < below(groups, group_count - 1) {
     slot_is_filled(groups, group_count - 1, slot)
   } else {

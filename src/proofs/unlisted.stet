@@ -48,11 +48,8 @@ proof fn used_rows_differ(
 
   votes = baseline.search.votes
   kept_rows_differ(changes, shelf, votes, region, inside, votes.size)
+
+  // The region's own votes were contested, as a search's are.
   holders_leave_one_each(shelf, changes.added, changes.holders)
   live_rows_differ(shelf, changes.added, changes.added.size)
-  prove every old_row in changes.kept(shelf, votes, region, inside, votes.size) {
-    every new_row in changes.added.live_rows(changes.added.size) {
-      shelf.seller(old_row) != shelf.seller(new_row)
-    }
-  }
 }

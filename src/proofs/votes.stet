@@ -11,7 +11,7 @@ spec fn ones_below(mask: u32, end: Int) -> Int {
 
 proof fn next_one(mask: u32, k: Int) {
   require 0 <= k < lanes
-  claim ones_below(mask, k + 1) == ones_below(mask, k) + Int(has_bit32(mask, k)) by { cases k }
+  claim ones_below(mask, k + 1) == ones_below(mask, k) + Int(has_bit32(mask, k))
 }
 
 proof fn ones_are_counted(mask: u32, block: [Level], span: Span, end: Int) {
@@ -32,10 +32,7 @@ proof fn tally_ends_at_a_level(levels: [Level], high: Int) {
     last <= high and tally(levels, 0, last) == tally(levels, 0, high)
   }
 
-  if high >= 0 {
-    tally_ends_at_a_level(levels, high - 1)
-    prove levels.any(level => level == high) or tally(levels, 0, high) == tally(levels, 0, high - 1)
-  }
+  if high >= 0 { tally_ends_at_a_level(levels, high - 1) }
 }
 
 // The sum of the first `end` products.
