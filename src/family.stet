@@ -38,7 +38,6 @@ pub fn Family.new(
 
   var answers = Map<Profile, Answer>()
   answers.reserve(found.sum(part => part.size))
-
   for part in found {
     invariant every _, answer in answers { answer.is_sound(shelf, min_sellers) }
 

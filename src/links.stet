@@ -1,5 +1,7 @@
 // Finds the listings that share an id or a fingerprint.
 
+part proofs/links
+
 import parallel
 import ./batch { Position, batch_size }
 import ./buckets { Buckets, Entry }
@@ -52,14 +54,6 @@ pub fn find(listings: [Listing], rows: Intake, batches: [Buckets]) -> List<List<
 pub spec fn has_ids_of(rows: Intake, listings: [Listing]) -> Bool {
   rows.all.size == listings.size < 1 << 32
     and every at, listing in listings { rows.all[at].id == listing.id }
-}
-
-// The bucket in which two listings with the same id or fingerprint meet.
-spec fn shared_bucket(a: Listing, b: Listing, count: Int) -> Int {
-  buckets.bucket_of(
-    if a.id == b.id { u32.wrap(hash_of(Int(a.id))) } else { buckets.hash_of_bytes(a.fingerprint) },
-    count,
-  )
 }
 
 fn find_in(bucket: Size, listings: [Listing], rows: Intake, batches: [Buckets]) -> List<Link> {
@@ -163,10 +157,4 @@ inline fn suspects(batch_count: Size, part: fn(Int) -> [Entry]) -> List<Position
   }
 
   repeats.suspects(size, at => tags[at]).map(at => positions[at])
-}
-
-spec fn is_copied(entry: Entry, number: Int, tags: [u16], positions: [Position]) -> Bool {
-  any at in 0..min(tags.size, positions.size) {
-    tags[at] == entry.tag and positions[at] == number * batch_size + entry.at
-  }
 }

@@ -24,7 +24,7 @@ pub type Market {
   families: Map<u32, Family>,
   policy: Policy,
   pub readonly set_aside: List<SetAside>,  // In the order they were given.
-  // What it was made from, for proofs.
+  // For proofs, these are what it was made from, and the listing that stands for each one's item.
   listings: ProofOnly<List<Listing>>,
   terms: ProofOnly<Terms>,
   items: ProofOnly<List<u32>>,
@@ -105,6 +105,7 @@ pub fn Market.new(
 
 // Suggests a price for a phone, and lists up to `max_strongest` of the comparables that it used.
 pub fn Market.appraise(self, phone: Phone, max_strongest: Size = 5) -> Appraisal {
+  // These are the listings and prices that the answer was worked out from.
   spec used = @look_up(phone, max_strongest).used
   claim rules.are_admitted(used, @listings, @terms)
   claim rules.is_within(result, used)

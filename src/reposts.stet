@@ -1,5 +1,7 @@
 // Works out which listings advertise the same item, and which one stands for it.
 
+part proofs/reposts
+
 import parallel
 import sorted/numbers
 import ./batch { Position, Row }
@@ -209,22 +211,6 @@ inline fn stock_of(
   stock
 }
 
-spec fn is_stock_once_dropped(entries: [u64], grades: [u8], rows: [Row]) -> Bool {
-  require entries.size == grades.size
-
-  (every at, entry in entries {
-    position_of(entry) < rows.size
-      and (grades[at] == dropped or rows[position_of(entry)].is_usable())
-  })
-    and every j in 0..entries.size {
-      every i in 0..j {
-        grades[i] == dropped
-          or grades[j] == dropped
-          or rows[position_of(entries[i])].seller != rows[position_of(entries[j])].seller
-      }
-    }
-}
-
 // This stands in for the grade of a listing that's set aside.
 const dropped: u8 = grade_count
 
@@ -238,17 +224,6 @@ type Items { betters: List<Position>, replaced: List<u64>, roots: ProofOnly<List
   claim every at, root in @roots {
     if is_clear(@replaced, at) { root == at } else { @roots.get(@betters[at]) == root }
   }
-
-// Whether any two listings that were one item still are.
-spec fn Items.keeps_together(self, before: Items) -> Bool {
-  @roots.size == before.roots.size and every a in 0..@roots.size {
-    every b in 0..@roots.size { before.roots[a] != before.roots[b] or @roots[a] == @roots[b] }
-  }
-}
-
-spec fn Items.has_joined(self, link: Link) -> Bool {
-  @roots.get(link.first) == @roots.get(link.second)
-}
 
 fn Items.new(size: Size) -> Items {
   require size < 1 << 32
@@ -268,7 +243,6 @@ inline fn Items.replace(edit self, at: Position, better: Position) {
   spec before = @roots
   @betters[at] = better
   @replaced[at / 64] |= u64(1) << Int(at % 64)
-
   @roots = proof_only(before.map(root => if root == at { before[better] } else { root }))
 }
 
@@ -278,7 +252,6 @@ inline fn Items.best(self, at: Position) -> Position {
 
   var best = at
   while has_bit(@replaced, best) { best = @betters[best] }
-
   best
 }
 
@@ -342,7 +315,3 @@ inline fn Items.shorten(edit self, at: Position) -> Position {
 }
 
 inline fn has_bit(bits: [u64], at: Position) -> Bool { ((bits[at / 64] >> Int(at % 64)) & 1) == 1 }
-
-spec fn is_clear(bits: [u64], at: Int) -> Bool {
-  at >= 0 and bits.get(at / 64) is some(word) and ((word >> (at % 64)) & 1) == 0
-}

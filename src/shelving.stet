@@ -1,5 +1,7 @@
 // Puts the listings that stand for one family's items on a shelf.
 
+part proofs/shelving
+
 import ./batch { Position, Product, Row }
 import ./intake { Intake, lookahead }
 import ./listing { ListingId, SellerId }
@@ -37,6 +39,9 @@ pub fn shelve(rows: Intake, merged: Reposts, products: [Size], policy: Policy) -
 
   by_model = products.sorted_by(number => rows.products.key_at(number).model)
   (variants, entries) = arrange(rows, merged, by_model)
+
+  // With `filled_by` in place of this loop, the proof of Market.new looks inside this function, and
+  // gets stuck.
   ages = min(entries.size, min(policy.max_age_days, max_table_age) + 1)
   var freshness = List.filled(ages, Freshness(1))
   for age in 0..ages { freshness[age] = policy.freshness(age) }
@@ -62,12 +67,6 @@ inline fn offer_of(row: Row, at: Position) -> Offer {
     adjusted_price: row.adjusted_price,
     source: proof_only(at),
   }
-}
-
-spec fn offer_for(rows: [Row], entry: u64) -> Offer {
-  row = rows.get(position_of(entry))
-    else return Offer { id: ListingId(0), seller: SellerId(0), adjusted_price: 0 }
-  offer_of(row, position_of(entry))
 }
 
 // Returns the entries of some products' stocks that aren't reposts, and the run for each variant.
@@ -109,12 +108,8 @@ fn arrange(rows: Intake, merged: Reposts, products: [Size]) -> (List<(Variant, R
       }
 
       if size > start {
-        variants.push(
-          (
-            Variant { model, storage_gb, grade: u8(grade) },
-            Run { start: u32(start), end: u32(size) },
-          )
-        )
+        run = Run { start: u32(start), end: u32(size) }
+        variants.push((Variant { model, storage_gb, grade: u8(grade) }, run))
       }
     }
   }
@@ -143,46 +138,4 @@ fn arrange(rows: Intake, merged: Reposts, products: [Size]) -> (List<(Variant, R
   }
 
   (variants, entries)
-}
-
-// Where an entry came from: its product's turn, and its slot in that product's stock.
-spec data Origin { turn: Int, slot: Int }
-
-// Whether each entry is the one at its origin, and stands for its item.
-spec fn are_traced(entries: [u64], origins: [Origin], merged: Reposts, products: [Size]) -> Bool {
-  every row, origin in origins {
-    row < entries.size
-      and merged.stands(position_of(entries[row]))
-      and products.get(origin.turn) is some(number)
-      and merged.stocks.get(number) is some(stock)
-      and stock.items.get(origin.slot) == entries[row]
-  }
-}
-
-// Whether the origins all differ, and come before a slot of a turn.
-spec fn are_before(origins: [Origin], turn: Int, slot: Int) -> Bool {
-  (every origin in origins {
-    origin.turn < turn or (origin.turn == turn and origin.slot < slot)
-  })
-    and every j in 0..origins.size {
-      every i in 0..j { origins[i] != origins[j] }
-    }
-}
-
-// Whether each variant's rows came from a product with its model and storage size.
-spec fn are_labeled(
-  variants: [(Variant, Run)],
-  origins: [Origin],
-  rows: Intake,
-  products: [Size],
-) -> Bool {
-  every (variant, run) in variants {
-    every row in run.start..run.end {
-      origins.get(row) is some(origin)
-        and products.get(origin.turn) is some(number)
-        and number < rows.products.size
-        and rows.products.key_at(number).model == variant.model
-        and rows.products.key_at(number).storage_gb == variant.storage_gb
-    }
-  }
 }

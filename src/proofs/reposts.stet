@@ -1,0 +1,35 @@
+// The terms in which the steps that merge reposts are proved.
+
+part of reposts
+
+// Whether the entries that aren't dropped would make a stock.
+spec fn is_stock_once_dropped(entries: [u64], grades: [u8], rows: [Row]) -> Bool {
+  require entries.size == grades.size
+
+  (every at, entry in entries {
+    position_of(entry) < rows.size
+      and (grades[at] == dropped or rows[position_of(entry)].is_usable())
+  })
+    and every j in 0..entries.size {
+      every i in 0..j {
+        grades[i] == dropped
+          or grades[j] == dropped
+          or rows[position_of(entries[i])].seller != rows[position_of(entries[j])].seller
+      }
+    }
+}
+
+// Whether any two listings that were one item still are.
+spec fn Items.keeps_together(self, before: Items) -> Bool {
+  @roots.size == before.roots.size and every a in 0..@roots.size {
+    every b in 0..@roots.size { before.roots[a] != before.roots[b] or @roots[a] == @roots[b] }
+  }
+}
+
+spec fn Items.has_joined(self, link: Link) -> Bool {
+  @roots.get(link.first) == @roots.get(link.second)
+}
+
+spec fn is_clear(bits: [u64], at: Int) -> Bool {
+  at >= 0 and bits.get(at / 64) is some(word) and ((word >> (at % 64)) & 1) == 0
+}
