@@ -33,3 +33,9 @@ test "stored answers for unlisted models do no harm, from one batch or two" {
   expect phones.all(phone => made.appraise(phone) is :suggested(_))
   expect harms.first_harm(given, made, phones) is none
 }
+
+test "a policy that asks for more sellers than a panel usually has still gets stored answers" {
+  var rng = random.new(5)
+  given = Sample { ..Sample.random(edit rng, 15_000, 1), policy: Policy { min_sellers: 500 } }
+  expect unlisted_answers(given.market()) >= 3
+}
