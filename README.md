@@ -74,15 +74,31 @@ These times are for a national site's daily job, with 1,000,000 listings in 150 
 A stored answer takes about 0.2 µs, and a typical search 1 to 8 µs. A family in which nearly every listing has a model or a storage size of its own is searched more slowly, at up to about 10 ns for each of its listings. bench/main.stet times other sizes of market.
 
 ## What's proved and what's tested
-Proved, for calls that return:
-- A suggestion's count of used prices is at least `min_sellers`. For a stored answer, that's checked on every call. That the prices come from different sellers is only tested.
-- A range is worked out in order, and within the lowest and highest prices that its last step is given. That those are prices that were used is only tested. So is storing a range, and that the center is among the prices even before that step.
-- Screening never passes a price that's adjusted to nothing.
-- A rate that `Rates.on` finds for a currency other than the base is a stored one, from that date or at most the rates' `max_age_days` before it. Storing the rates, finding the latest and caching them during screening are only tested.
+### Proved of `market.appraise`
+These hold for any listings, rates, policy and phone, for calls that return, whether the answer is stored or searched. src/rules.stet states them, in terms of the listings whose prices were used.
 
-The rest is only tested, including all the vector code:
-- Counts, scopes, ranges, strongest comparables and the listings set aside equal those of a plain version (tests/plain.stet) exactly, on generated markets, on a national site's 1,000,000 listings, and on one family of 300,000.
-- Nothing that's stale, from the future or without a rate passes screening.
-- A reposted item counts once, the search stops at the first scope with enough sellers, absurd prices leave a range unchanged, and one seller or one phone can't pass for many.
+| Proved | Where the proof stops, and tests go on |
+|-|-|
+| Every price that's used is from a listing that you gave, which isn't stale or from the future. It has a rate for its date, and is adjusted by that rate and today's. | The conversion's arithmetic, and recognizing placeholders. |
+| The range is in order, and lies within the adjusted prices that were used. The comparables that are listed are among those. | That those comparables are the strongest, their weights, and how wide the range is. |
+| The prices that are used are from different sellers, and a range has at least `min_sellers` of them. A refusal reports fewer. | That a range is offered whenever it could be. Code that refused every phone would pass the proofs. |
+| No two of them are from listings that share an id or a fingerprint, or that a chain of such listings connects. | Chains through one seller's listings of the same model and storage. That the newest listing stands for an item, that no item is lost, and that `counts.items` has each once. |
+| `counts.used` is the number of those prices, in every scope but `related_models`. | That scope's count, if the answer is stored. |
 
-Indexes and arithmetic that the compiler couldn't prove safe are checked at run time. The vector sums are instead done in blocks too small to overflow, which is tested at the extremes.
+For a search, the prices that were used are those that it summed. A stored answer for an unlisted model is worked out from running totals instead, and that those add up just its prices is only tested. Its range and its minimum of sellers are checked against a sample of those prices as it's stored. The check is proved, and a phone whose answer fails it gets a search.
+
+### Proved of the parts
+- **Rates.** `Rates.new` keeps only rates that you gave. For a currency other than the base, `Rates.on` finds the latest kept one from that date or at most the rates' `max_age_days` before it, or else none. That it keeps all of them is only tested.
+- **Vector counts.** Counting the votes in a span of prices, and withdrawing those outside it, give what a plain loop would. So does the median that places a search's fence.
+- **Vector sums.** Every weight is from 0 to 10,000, and a search's weighted sums equal the plain ones, so no lane overflows.
+- **The center.** A search's center is between the lowest and highest prices that it summed, even before the range is cut off.
+
+The last three are about votes on the log scale. Putting a price on that scale and back, which listings get a vote in each scope, and the fence's width are only tested.
+
+### Only tested
+- Counts, scopes, ranges, strongest comparables and the listings set aside equal those of a plain version (tests/plain.stet) exactly. That's on generated markets, under any policy and any life of a rate, on a national site's 1,000,000 listings, and on one family of 300,000. It covers matching names, and stopping at the first scope with enough sellers.
+- Jokes, at generated prices (tests/jokes.tests). Up to four absurd ones leave the range within the honest prices, whichever scopes those are in. While the honest ones are most of a scope and close together, no jokes take the range past one and a half times their prices. NOTES.md says what happens when they aren't.
+- Reposting and reordering change no answer. Without the plain version's help, tests/harms.stet also looks for a broken rule in markets that have stored answers and several batches.
+
+### Checked at run time
+Indexes and arithmetic that the compiler couldn't prove safe, and that there are fewer than 2^32 listings. Nothing is proved about panics, or that a call ends.

@@ -55,7 +55,10 @@ test "absurd prices hardly move the price, while the honest ones are a majority"
   expect (after.price - before.price).abs() <= 10
 }
 
-test "up to four absurd prices are never used, wherever the honest ones are" (seed: u32, size: u8) {
+test "up to four absurd prices leave a range within the honest ones, in any scope" (
+  seed: u32,
+  size: u8,
+) {
   var rng = random.new(seed)
   var listings = honest(edit rng, 5 + size % 12, 90)
   for edit listing in listings {
