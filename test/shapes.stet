@@ -1,6 +1,7 @@
 // Checks that a market of an unusual shape doesn't take far longer to prepare than its size calls
 // for. Work that grows with the square of the size is several times over the limit.
 
+import fairprice { Listing, ListingId, SellerId }
 import random
 import /tests/plain
 import /tests/sample { Sample }
@@ -10,25 +11,63 @@ const size = 200_000
 // Brazil has this many municipalities.
 const towns = 5570
 
+// Each takes one thing that the package groups, sorts or links by to an extreme.
+type Twist =
+  | own_family
+  | own_model
+  | own_region
+  | many_towns
+  | many_sizes
+  | one_seller
+  | only_shops
+  | one_id
+  | one_chain
+  | one_price
+
+fn Twist.apply(self, edit listing: Listing, at: Int) {
+  match self {
+    // allow(slow-guard): a name is a few bytes.
+    :own_family => listing.phone.family = "Family {at}"
+    // allow(slow-guard): a name is a few bytes.
+    :own_model => listing.phone.model = "Model {at}"
+    :own_region => listing.phone.region = "Street {at}"
+    :many_towns => listing.phone.region = "Town {at % towns}"
+    :many_sizes => listing.phone.storage_gb = if at % 2 == 0 { 40_000 } else { u16.wrap(at) }
+    :one_seller => listing.seller = SellerId(0)
+    :only_shops => listing.seller = SellerId(at % 499)
+    :one_id => listing.id = ListingId(0)
+    :one_chain => (listing.id, listing.fingerprint) = (ListingId(at / 2), "{(at + 1) / 2}")
+    :one_price => (listing.price, listing.currency) = (300, "USD")
+  }
+}
+
 fn main() -> u8 {
   var rng = random.new(6)
-  var given = Sample.random(edit rng, size, 1)
+  ordinary = Sample.random(edit rng, size, 1)
 
   // Timing the plain version makes the limit follow the speed of the machine.
-  limit = time_of(() => plain.large_market(given).set_aside.size) * 5
-  for at, edit listing in given.listings {
-    // allow(slow-guard): a name is a few bytes.
-    listing.phone.model = "Model {at}"
-    listing.phone.region = "Town {at % towns}"
+  limit = time_of(() => plain.large_market(ordinary).set_aside.size) * 5
+
+  // It takes two twists to find a loop over one thing inside a loop over another.
+  var is_in_time = true
+  for turn, first in Twist.all {
+    for second in Twist.all[turn..] {
+      var given = copy ordinary
+      for at, edit listing in given.listings {
+        first.apply(edit listing, at)
+        second.apply(edit listing, at)
+      }
+
+      taken = time_of(() => given.market().set_aside.size)
+      if taken > limit {
+        Log.line("{first} with {second} took {taken}, and the limit is {limit}")
+        is_in_time = false
+      }
+    }
   }
 
-  taken = time_of(() => given.market().set_aside.size)
-  if taken > limit {
-    Log.line("the market took {taken}, and the limit is {limit}")
-    return 1
-  }
-
-  Console.print("The market was prepared in time.")
+  if not is_in_time { return 1 }
+  Console.print("Every market was prepared in time.")
   0
 }
 
