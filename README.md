@@ -99,6 +99,7 @@ The last three are about votes on the log scale. Putting a price on that scale a
 - Counts, scopes, ranges, strongest comparables and the listings set aside equal those of a plain version (tests/plain.stet) exactly. That's on generated markets, under any policy and any life of a rate, on a national site's 1,000,000 listings, and on one family of 300,000. It covers matching names, and stopping at the first scope with enough sellers.
 - Jokes, at generated prices (tests/jokes.tests). Up to four absurd ones leave the range within the honest prices, whichever scopes those are in. While the honest ones are most of a scope and close together, no jokes take the range past one and a half times their prices. NOTES.md says what happens when they aren't.
 - Reposting and reordering change no answer. Without the plain version's help, tests/harms.stet also looks for a broken rule in markets that have stored answers and several batches.
+- `Market.new` doesn't stall on an unusual market, such as one where every listing has a model and a region of its own. test/shapes.stet times 55 such shapes, at 200,000 listings.
 
 ### Checked at run time
 Indexes and arithmetic that the compiler couldn't prove safe, and that there are fewer than 2^32 listings. Nothing is proved about panics, or that a call ends.

@@ -39,3 +39,22 @@ test "a policy that asks for more sellers than a panel usually has still gets st
   given = Sample { ..Sample.random(edit rng, 15_000, 1), policy: Policy { min_sellers: 500 } }
   expect unlisted_answers(given.market()) >= 3
 }
+
+test "many models in more towns than have room still get stored answers, which a search confirms" {
+  var rng = random.new(5)
+  var given = Sample.random(edit rng, 15_000, 1)
+  for at, edit listing in given.listings {
+    listing.phone.model = "Model {at % 3000}"
+    listing.phone.region = "Town {rng.below(100)}"
+    if at % 3 == 0 { listing.seller = SellerId(rng.below(300)) }
+  }
+
+  made = given.market()
+  expect unlisted_answers(made) >= 100
+  for town in 0..100 {
+    phone = Phone { ..sample.any_phone(edit rng, 1), region: "Town {town}" }
+    :suggested(stored) = made.appraise(phone) else panic("no range was offered")
+    :suggested(searched) = made.appraise(phone, 6) else panic("a search found no range")
+    expect stored == appraisal.Suggestion { ..searched, strongest: searched.strongest[..5] }
+  }
+}

@@ -42,14 +42,17 @@ spec fn Baseline.is_of(self, shelf: Shelf) -> Bool {
 // A region may rule out some of the shortlist, by its fence or by outvoting them.
 const shortlist_size = 16
 
-// The rows of a variant that no region has taken yet, and the baseline's vote for the first.
-data Cursor { rest: Run, differences: Differences, first_vote: Size }
+// A variant's rows from one region, and the baseline's vote for the first.
+data Stretch { run: Run, differences: Differences, first_vote: Size }
 
-// Whether each cursor's rows are on the shelf, and come after those of the one before.
-spec fn are_on(cursors: [Cursor], shelf: Shelf) -> Bool {
-  (every cursor in cursors { cursor.rest.start <= cursor.rest.end <= shelf.offers.size })
-    and every j in 0..cursors.size {
-      every i in 0..j { cursors[i].rest.end <= cursors[j].rest.start }
+// Whether each stretch's rows are from the region, and come after those of the one before.
+spec fn are_on(stretches: [Stretch], shelf: Shelf, region: u32) -> Bool {
+  (every one in stretches {
+    one.run.start <= one.run.end <= shelf.offers.size
+      and every row in one.run.start..one.run.end { shelf.regions.get(row) == region }
+  })
+    and every j in 0..stretches.size {
+      every i in 0..j { stretches[i].run.end <= stretches[j].run.start }
     }
 }
 
@@ -82,21 +85,8 @@ pub fn answers(
   claim every (_, answer) in result { answer.is_sound(shelf, min_sellers) }
 
   var found = List<(Profile, Answer)>()
-  var wanted = Profile { model: unknown, region: unknown, storage_gb, grade }
+  wanted = Profile { model: unknown, region: unknown, storage_gb, grade }
   baseline = Baseline.new(shelf, wanted, min_sellers, items_per_answer) else return found
-
-  var cursors = List<Cursor>(), first_vote = 0
-  for done, (variant, rest) in shelf.variants {
-    invariant are_on(cursors, shelf)
-    invariant every cursor in cursors {
-      every later in done..shelf.variants.size { cursor.rest.end <= shelf.variants[later].1.start }
-    }
-
-    differences = variant.differences(wanted)
-    if differences >= incomparable { continue }
-    cursors.push(Cursor { rest, differences, first_vote })
-    first_vote += rest.size()
-  }
 
   var changes = Changes {
     removed: Votes.new(),
@@ -105,18 +95,56 @@ pub fn answers(
     contested: [],
   }
 
-  for _ in 0..baseline.items / items_per_answer {
-    changes.gather(shelf, baseline, edit cursors, wanted.region)
-    if changes.support(shelf, baseline, wanted.region, min_sellers) is some(support) {
-      found.push((wanted, Answer.new(support, shelf)))
+  for region, stretches in stretches_by_region(shelf, wanted, baseline.items / items_per_answer) {
+    changes.gather(shelf, baseline, stretches, region)
+    if changes.support(shelf, baseline, region, min_sellers) is some(support) {
+      found.push((Profile { ..wanted, region }, Answer.new(support, shelf)))
     }
-
-    cursors.retain(cursor => cursor.rest.size() > 0)
-    next = cursors.min_by(cursor => shelf.regions[cursor.rest.start]) else break
-    wanted.region = shelf.regions[next.rest.start]
   }
 
   found
+}
+
+// Splits the baseline's rows among the first `max_regions` regions that it comes to, starting with
+// the one that has no listings. A family can have thousands of both variants and regions, so this
+// is one pass, and not one for each region.
+simd fn stretches_by_region(
+  shelf: Shelf,
+  wanted: Profile,
+  max_regions: Size,
+) -> Map<u32, List<Stretch>> {
+  claim every region, stretches in result { are_on(stretches, shelf, region) }
+
+  var by_region = Map<u32, List<Stretch>>(), first_vote = 0
+  by_region[unknown] = []
+  for done, (variant, whole) in shelf.variants {
+    invariant are_before(
+      by_region,
+      shelf,
+      if done == 0 { 0 } else { shelf.variants[done - 1].1.end },
+    )
+
+    differences = variant.differences(wanted)
+    if differences >= incomparable { continue }
+
+    var rest = whole
+    while rest.size() > 0 {
+      invariant rest.start <= rest.end
+        and rest.end == whole.end
+        and are_before(by_region, shelf, rest.start)
+
+      region = shelf.regions[rest.start]
+      run = shelf.leading(rest, region)
+      if by_region.size < max_regions or by_region.has(region) {
+        by_region.get_or_insert(region, []).push(Stretch { run, differences, first_vote })
+      }
+
+      first_vote += run.size()
+      rest.start = run.end
+    }
+  }
+
+  by_region
 }
 
 // A baseline takes as long as a few dozen answers, so it's only worth making for that many.
@@ -179,22 +207,21 @@ spec fn is_panel(panel: [u32], votes: Votes) -> Bool {
     and every turn in 1..panel.size { panel[turn - 1] < panel[turn] }
 }
 
-// Finds the changes for a region, and moves the cursors past its rows. No cursor may be at an
-// earlier region.
+// Finds the changes for a region, given all of its stretches.
 simd fn Changes.gather(
   edit self,
   shelf: Shelf,
   baseline: Baseline,
-  edit cursors: [Cursor],
+  stretches: [Stretch],
   region: u32,
 ) {
-  proved require are_on(cursors, shelf)
-  claim are_on(cursors, shelf) and @are_for(shelf, region)
+  proved require are_on(stretches, shelf, region)
+  claim @are_for(shelf, region)
 
   for seller in @contested { @holders[seller] = 0 }
   @contested.clear()
 
-  runs = cursors.map(cursor => shelf.leading(cursor.rest, region))
+  runs = stretches.map(stretch => stretch.run)
   size = runs.sum(run => run.size())
   @added.reset(size)
   @removed.reset(2 * size)  // Each row replaces its own vote, and may outvote another region's.
@@ -203,10 +230,8 @@ simd fn Changes.gather(
   for at, run in runs {
     invariant are_laid_out(@added, runs, at) and are_from(shelf, @added, region)
 
-    @removed.add_from(baseline.search.votes, cursors[at].first_vote, run.size())
-    shelf.gather(edit @added, run, cursors[at].differences, region)
-    cursors[at].first_vote += run.size()
-    cursors[at].rest.start = run.end
+    @removed.add_from(baseline.search.votes, stretches[at].first_vote, run.size())
+    shelf.gather(edit @added, run, stretches[at].differences, region)
   }
 
   var first_vote = 0

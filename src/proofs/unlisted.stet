@@ -2,6 +2,13 @@
 
 part of unlisted
 
+// Whether each region's stretches are its own, in order, and stop by the row `end`.
+spec fn are_before(by_region: Map<u32, List<Stretch>>, shelf: Shelf, end: Int) -> Bool {
+  every region, stretches in by_region {
+    are_on(stretches, shelf, region) and every one in stretches { one.run.end <= end }
+  }
+}
+
 proof fn more_are_kept(
   changes: Changes,
   shelf: Shelf,
