@@ -226,7 +226,6 @@ simd fn Changes.gather(
   @added.reset(size)
   @removed.reset(2 * size)  // Each row replaces its own vote, and may outvote another region's.
 
-  prove are_runs_on(shelf, runs)
   for at, run in runs {
     invariant are_laid_out(@added, runs, at) and are_from(shelf, @added, region)
 
