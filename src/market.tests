@@ -51,8 +51,12 @@ test "many models in more towns than have room still get stored answers, which a
 
   made = given.market()
   expect unlisted_answers(made) >= 100
+
+  // A listed model mustn't get the answer that's stored for the unlisted ones.
+  listed = Phone { ..given.listings[0].phone, storage_gb: 128, condition: :good }
+  asked = each(listed, Phone { ..listed, model: "Unlisted" })
   for town in 0..100 {
-    phone = Phone { ..sample.any_phone(edit rng, 1), region: "Town {town}" }
+    phone = Phone { ..asked, region: "Town {town}" }
     :suggested(stored) = made.appraise(phone) else panic("no range was offered")
     :suggested(searched) = made.appraise(phone, 6) else panic("a search found no range")
     expect stored == appraisal.Suggestion { ..searched, strongest: searched.strongest[..5] }
