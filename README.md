@@ -79,7 +79,7 @@ These hold for any listings, rates, policy and phone, for calls that return, whe
 
 | Proved | Where the proof stops, and tests go on |
 |-|-|
-| Every price that's used is from a listing that you gave, which isn't stale or from the future. It has a rate for its date, and is adjusted by that rate and today's. | The conversion's arithmetic, and recognizing placeholders. |
+| Every price that's used is from a listing that you gave, which isn't stale or from the future. It has a rate for its date, and is adjusted by that rate and today's. | Recognizing placeholders. |
 | The range is in order, and lies within the adjusted prices that were used. The comparables that are listed are among those. | That those comparables are the strongest, their weights, and how wide the range is. |
 | The prices that are used are from different sellers, and a range has at least `min_sellers` of them. A refusal reports fewer. | That a range is offered whenever it could be. Code that refused every phone would pass the proofs. |
 | No two of them are from listings that share an id or a fingerprint, or that a chain of such listings connects. | Chains through one seller's listings of the same model and storage. That the newest listing stands for an item, that no item is lost, and that `counts.items` has each once. |
@@ -89,6 +89,7 @@ For a search, the prices that were used are those that it summed. A stored answe
 
 ### Proved of the parts
 - **Rates.** `Rates.new` keeps only rates that you gave. For a currency other than the base, `Rates.on` finds the latest kept one from that date or at most the rates' `max_age_days` before it, or else none. That it keeps all of them is only tested.
+- **Conversion.** An adjusted price is the exact product and quotient, rounded once to the cent, with a half going to the even one.
 - **Vector counts.** Counting the votes in a span of prices, and withdrawing those outside it, give what a plain loop would. So does the median that places a search's fence.
 - **Vector sums.** Every weight is from 0 to 10,000, and a search's weighted sums equal the plain ones, so no lane overflows.
 - **The center.** A search's center is between the lowest and highest prices that it summed, even before the range is cut off.

@@ -105,6 +105,7 @@ pub fn Rates.on(self, currency: Str, date: Date) -> Ratio? {
 // rounding once. Returns none if the result is too large for an Amount.
 pub inline fn convert(price: Amount, from: Ratio, to: Ratio) -> Amount? {
   require from > 0
+  claim result == price.mul_div_decimal(to, from, :half_even)
 
   // For any ordinary price, this is one division, and no branch that's hard to predict.
   (cents, times, over) = (u64.wrap(price.units), u64.wrap(to.units), u64(from.units))
