@@ -79,7 +79,7 @@ These hold for any listings, rates, policy and phone, for calls that return, whe
 
 | Proved | Where the proof stops, and tests go on |
 |-|-|
-| Every price that's used is from a listing that you gave, which isn't stale or from the future. It has a rate for its date, and is adjusted by that rate and today's. | Recognizing placeholders. |
+| Every price that's used is from a listing that you gave, which isn't stale, from the future or a placeholder. It has a rate for its date, and is adjusted by that rate and today's. | Which numbers are placeholders. |
 | The range is in order, and lies within the adjusted prices that were used. The comparables that are listed are among those. | That those comparables are the strongest, their weights, and how wide the range is. |
 | The prices that are used are from different sellers, and a range has at least `min_sellers` of them. A refusal reports fewer. | That a range is offered whenever it could be. Code that refused every phone would pass the proofs. |
 | No two of them are from listings that share an id or a fingerprint, or that a chain of such listings connects. | Chains through one seller's listings of the same model and storage. That the newest listing stands for an item, that no item is lost, and that `counts.items` has each once. |

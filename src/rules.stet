@@ -8,7 +8,7 @@ import ./screening { Terms }
 // A price that was used. `at` is its listing's place in the input.
 pub spec data Used { at: Int, listing: Listing, adjusted_price: Amount }
 
-// Each is from a listing that's neither stale nor from the future, adjusted by its date's rate.
+// Each is from a listing that isn't stale, from the future or a placeholder, at its date's rate.
 pub spec fn are_admitted(used: [Used], listings: [Listing], terms: Terms) -> Bool {
   every one in used {
     listings.get(one.at) == one.listing and terms.admits(one.listing, one.adjusted_price)

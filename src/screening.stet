@@ -22,10 +22,11 @@ pub type Verdict = usable(Usable) | set_aside(Reason)
 // Prices are adjusted to `today`, and to the currency that has `target_rate` on that day.
 pub data Terms { rates: read Rates, today: Date, target_rate: Ratio, max_age_days: Size }
 
-// Whether a listing may be used at this price. It's neither stale nor from the future, there's a
-// rate for the day that it was posted, and that's the rate that its price was adjusted by.
+// Whether a listing may be used at this price. It isn't stale, from the future or a placeholder,
+// there's a rate for the day that it was posted, and its price was adjusted by that rate.
 pub spec fn Terms.admits(self, listing: Listing, adjusted_price: Amount) -> Bool {
   0 <= time.days_between(listing.posted, @today) <= @max_age_days
+    and placeholders.credibility(listing.price) is not :placeholder
     and @rates.on(listing.currency, listing.posted) is some(rate)
     and rate > 0
     and money.convert(listing.price, rate, @target_rate) == adjusted_price
