@@ -1,11 +1,12 @@
 # Notes
 
 ## Open questions
-SPEC.md is a brief, so these were decided without the owner.
-- **What is a repost?** Advertisements are for one item if they share an id or a fingerprint, or if one seller offers the same model and storage. So a shop's stock of identical phones counts once too.
+SPEC.md is a brief, so these were decided without the owner. tests/jokes.tests and src/reposts.tests have the cases.
+- **What is a repost?** Advertisements are for one item if they share an id or a fingerprint, or if one seller offers the same model and storage. So a shop's stock of identical phones counts once too, even after it's sold: five owners' phones, each with its own fingerprint, are one item if the shop's stale listings of them are in the input, and they get no range. Different fingerprints could keep them apart instead, but a seller could then hide a repost by changing one.
 - **Does "separating currencies" forbid comparing them?** We take it that they may be compared once they're converted, and that a price with no usable rate is set aside.
-- **Is 9,999 a joke?** It's also a real price in Mexican pesos. So it counts only when it's near the ordinary prices of other sellers.
-- **What if jokes are most of a narrow scope?** Rules 6 and 7 then pull apart. Four jokers and one honest seller in my region, all within a factor of 3 of their median, are five believed prices. The search stops there, and the jokes set the price, however many honest listings a wider scope has. Jokes that are ten times too high or low can't do that unless there are `min_sellers` of them. We left rule 7 as it is, and tests/jokes.tests has the case.
+- **Is 9,999 a joke?** It's also a real price in Mexican pesos. So it counts only when it's near the ordinary prices of other sellers. One such seller can decide it either way. A 1,000,000 vouches for four 999,999s, and a joke of 50 takes the range away from twenty 9,999s and a 9,500. A plausible span of prices in the `Policy` would settle both, but each site would have to keep it up to date.
+- **Should a wider scope check a narrow one's prices?** Rules 6 and 7 pull apart when a scope has few sellers, and today rule 7 wins. Honest prices of 4,000, 4,800 and 6,000 with jokes of 15,000 and 17,000 give 7,830, though 99 sellers in another region ask about 4,800. Four jokers and one honest seller can give over 10,000. The fence could be placed by all regions' prices instead, but a region whose prices really differ could then lose its own answer.
+- **May one seller outweigh all the rest?** Each seller counts toward `min_sellers`, however little they weigh. One fresh exact match at 6,900, with ten old listings of another variant at about 4,800, gives 6,650 to 6,900 from "11 sellers". A cap on one seller's share of the weight would stop that, but would also discount the only true comparable.
 - **How few sellers are too few, and how old is stale?** Fewer than 5, and over 90 days. A caller can change both.
 - **Should other variants' prices be corrected?** A wider search uses other conditions, storage sizes and models at a lower weight, and says so. It doesn't guess what the difference is worth. The weights are our judgment, and weren't fitted to real listings.
 
@@ -21,10 +22,11 @@ SPEC.md is a brief, so these were decided without the owner.
 ## Other rules
 - When listings tie in date or weight, the higher id wins. Of two copies with one id and date, the later in the input wins.
 - A listing that's set aside still links the reposts that it connects, and links carry through any number of listings.
-- Families, models and regions match whatever their case, accents and outer spaces. Fingerprints have to match exactly, and a blank one matches nothing.
+- Families, models and regions match whatever their case, accents and outer spaces, but a zero-width space makes another name. Blank regions match each other. Fingerprints have to match exactly, and a blank one matches nothing.
 - A price's pattern is judged as it was typed, before it's converted, and without its cents.
 - If every price is doubtful, there's no range, even if many sellers ask 9,999.
 - If a seller's heaviest listing is outside the fence, their others in that scope don't replace it.
 - The fence ignores weights, and with an even number of prices it's centered on the lower of the middle two.
 - Age never takes a weight below 1% of what it was.
+- If an id is given twice, `set_aside` can name it for one copy while an appraisal uses the other.
 - A refusal reports the counts of the broadest scope.

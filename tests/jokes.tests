@@ -116,11 +116,48 @@ test "absurd prices don't move a stored answer for an unlisted model" {
   expect range(listings + added, unlisted) == range(listings, unlisted)
 }
 
-// NOTES.md has this as an open question.
+// NOTES.md has the cases from here on as open questions.
 test "jokes do set the price if they're most of a scope, and an honest one is within their fence" {
   var rng = random.new(1)
   var listings = honest(edit rng, 100, 0)
   for edit listing in listings[1..] { listing.phone.region = "Jalisco" }
   added = [offer(-1, 9000), offer(-2, 12_000), offer(-3, 16_000), offer(-4, 20_000)]
   expect range(listings + added).price > 10_000
+}
+
+fn asking(first_id: Int, prices: [Amount]) -> List<Listing> {
+  List.filled_by(prices.size, at => offer(first_id + at, prices[at]))
+}
+
+// Returns the range for some local prices, when 99 honest sellers are in another region.
+fn local_range(prices: [Amount]) -> PriceRange {
+  var rng = random.new(1)
+  var elsewhere = honest(edit rng, 99, 0)
+  for edit listing in elsewhere { listing.phone.region = "Jalisco" }
+  range(elsewhere + asking(100, prices))
+}
+
+test "two jokes do get inside the fence if three honest prices are far apart" {
+  expect local_range([4000, 4800, 6000, 15_000, 17_000]).price == 7830
+}
+
+test "one ordinary joke does vouch for doubtful ones" {
+  expect local_range([1_000_000, 999_999, 999_999, 999_999, 999_999]).price == 1_000_000
+}
+
+test "one joke does take the range away if all but one of the honest prices are doubtful" {
+  listings = asking(1, [9999; 20]) + [offer(0, 9500)]
+  expect range(listings).price == 9980
+  expect appraisal(listings + [offer(-1, 50)]) is :too_few_sellers(_)
+}
+
+test "one fresh exact match does set the whole range if the others are old and unlike it" {
+  var rng = random.new(1)
+  distant = honest(edit rng, 10, 0).map(listing => Listing {
+    ..listing,
+    phone: Phone { ..galaxy(), model: "A55", storage_gb: 256, region: "Jalisco" },
+    posted: days_ago(85),
+  })
+
+  expect range(distant + [offer(-1, 6900)]) == PriceRange { low: 6650, price: 6850, high: 6900 }
 }
