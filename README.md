@@ -62,7 +62,7 @@ A `Policy` sets `min_sellers` (5), `fresh_days` (30), `max_age_days` (90) and `h
 These are asking prices, and not what buyers paid. One person with many accounts and no shared fingerprint counts as many sellers.
 
 ## Speed
-`Market.new` uses every core, and its result doesn't depend on how many there are. It also works out the answers that are asked for most: for a phone that has enough sellers in its own region, and for a model that nobody has listed in a large family. Other phones take a search of just the rows in scope, and so does a call that asks for more than five comparables. The medians and the sums are vector loops over integers, so the order of the listings doesn't affect a sum.
+`Market.new` uses every core, though one huge family gains little from that, and its result doesn't depend on how many there are. It also works out the answers that are asked for most: for a phone that has enough sellers in its own region, and for a model that nobody has listed in a large family. Other phones take a search of just the rows in scope, and so does a call that asks for more than five comparables. The medians and the sums are vector loops over integers, so the order of the listings doesn't affect a sum.
 
 These times are for a national site's daily job, with 1,000,000 listings in 150 families, by `stet build bench/daily.stet -o tmp/daily && tmp/daily 1000000 50000`. They're from a shared AMD EPYC with AVX-512, and vary by a third between runs.
 
@@ -79,8 +79,8 @@ These hold for any listings, rates, policy and phone, for calls that return, whe
 
 | Proved | Where the proof stops, and tests go on |
 |-|-|
-| Every price that's used is from a listing that you gave, which isn't stale, from the future or a placeholder. It has a rate for its date, and is adjusted by that rate and today's. | Which numbers are placeholders. |
-| The range is in order, and lies within the adjusted prices that were used. The comparables that are listed are among those. | That those comparables are the strongest, their weights, and how wide the range is. |
+| Every price that's used is from a listing that you gave, which isn't stale, from the future or a placeholder. It has a rate for its date, and is adjusted by that rate and today's. | Which numbers are placeholders. That the listing is like your phone, or even of its family. |
+| The range is in order, and lies within the adjusted prices that were used. The comparables that are listed are among those. | That those comparables are the strongest, their weights, and where the range falls among the prices. |
 | The prices that are used are from different sellers, and a range has at least `min_sellers` of them. A refusal reports fewer. | That a range is offered whenever it could be. Code that refused every phone would pass the proofs. |
 | No two of them are from listings that share an id or a fingerprint, or that a chain of such listings connects. | Chains through one seller's listings of the same model and storage. That the newest listing stands for an item, that no item is lost, and that `counts.items` has each once. |
 | `counts.used` is the number of those prices, in every scope but `related_models`. | That scope's count, if the answer is stored. |
@@ -88,7 +88,7 @@ These hold for any listings, rates, policy and phone, for calls that return, whe
 For a search, the prices that were used are those that it summed. A stored answer for an unlisted model is worked out from running totals instead, and that those add up just its prices is only tested. Its range and its minimum of sellers are checked against a sample of those prices as it's stored. The check is proved, and a phone whose answer fails it gets a search.
 
 ### Proved of the parts
-- **Rates.** `Rates.new` keeps only rates that you gave. For a currency other than the base, `Rates.on` finds the latest kept one from that date or at most the rates' `max_age_days` before it, or else none. That it keeps all of them is only tested.
+- **Rates.** `Rates.new` keeps only rates that you gave. For a currency other than the base, `Rates.on` finds the latest kept one from that date or at most the rates' `max_age_days` before it, or else none. That it accepts good rates, and keeps all of them, is only tested.
 - **Conversion.** An adjusted price is the exact product and quotient, rounded once to the cent, with a half going to the even one.
 - **Vector counts.** Counting the votes in a span of prices, and withdrawing those outside it, give what a plain loop would. So does the median that places a search's fence.
 - **Vector sums.** Every weight is from 0 to 10,000, and a search's weighted sums equal the plain ones, so no lane overflows.
@@ -98,8 +98,8 @@ The last three are about votes on the log scale. Putting a price on that scale a
 
 ### Only tested
 - Counts, scopes, ranges, strongest comparables and the listings set aside equal those of a plain version (tests/plain.stet) exactly. That's on generated markets, under any policy and any life of a rate, on a national site's 1,000,000 listings, and on one family of 300,000. It covers matching names, and stopping at the first scope with enough sellers.
-- Jokes, at generated prices (tests/jokes.tests). Up to four absurd ones leave the range within the honest prices, whichever scopes those are in. While the honest ones are most of a scope and close together, no jokes take the range past one and a half times their prices. NOTES.md says what happens when they aren't.
-- Reposting and reordering change no answer. Without the plain version's help, tests/harms.stet also looks for a broken rule in markets that have stored answers and several batches.
+- Jokes, at generated prices (tests/jokes.tests). Up to four absurd ones leave the range within the honest prices, whichever scopes those are in. While the honest ones are most of a scope and close together, no jokes take the range past one and a half times their prices. In those tests nearly all of the honest prices are ordinary ones, and not like 9,999. NOTES.md has cases where jokes do move a range, or take it away.
+- Adding copies of listings changes no price or count. Nor does reordering them, if their ids differ. Without the plain version's help, tests/harms.stet also looks for a broken rule in markets that have stored answers and several batches.
 - `Market.new` doesn't stall on an unusual market, such as one where every listing has a model and a region of its own. test/shapes.stet times 55 such shapes, at 200,000 listings.
 
 ### Checked at run time
