@@ -1,5 +1,6 @@
 // Dates and listings for the tests to start from.
 
+import fairprice { Market, Policy, Rates, Suggestion }
 import time { Date }
 import /src/listing { Listing, ListingId, Phone, SellerId }
 import /src/money { Amount }
@@ -22,4 +23,23 @@ pub fn offer(id: Int, price: Amount) -> Listing {
     currency: "MXN",
     posted: today,
   }
+}
+
+// Each price has a seller of its own.
+pub fn asking(first_id: Int, prices: [Amount]) -> List<Listing> {
+  List.filled_by(prices.size, at => offer(first_id + at, prices[at]))
+}
+
+// The answer from listings in pesos. Asking for more comparables takes a search, so this also
+// checks any answer that's stored.
+pub fn suggestion(
+  listings: [Listing],
+  policy: Policy = Policy {},
+  phone: Phone = galaxy(),
+) -> Suggestion {
+  market = Market.new(listings, Rates.new("MXN", []), "MXN", today, policy)
+  :suggested(found) = market.appraise(phone) else panic("no range was offered")
+  :suggested(searched) = market.appraise(phone, 6) else panic("a search found no range")
+  expect found == Suggestion { ..searched, strongest: searched.strongest.first_items(5) }
+  found
 }

@@ -2,7 +2,7 @@
 
 import fairprice { Amount, Appraisal, Listing, Market, Phone, PriceRange, Rates, SellerId }
 import random { Rng }
-import ./fixtures { days_ago, galaxy, offer, today }
+import ./fixtures { asking, days_ago, galaxy, offer, today }
 
 fn appraisal(listings: [Listing], phone: Phone = galaxy()) -> Appraisal {
   Market.new(listings, Rates.new("MXN", []), "MXN", today).appraise(phone)
@@ -123,10 +123,6 @@ test "jokes do set the price if they're most of a scope, and an honest one is wi
   for edit listing in listings[1..] { listing.phone.region = "Jalisco" }
   added = [offer(-1, 9000), offer(-2, 12_000), offer(-3, 16_000), offer(-4, 20_000)]
   expect range(listings + added).price > 10_000
-}
-
-fn asking(first_id: Int, prices: [Amount]) -> List<Listing> {
-  List.filled_by(prices.size, at => offer(first_id + at, prices[at]))
 }
 
 // Returns the range for some local prices, when 99 honest sellers are in another region.
