@@ -68,6 +68,12 @@ test "no suggestion does harm, under any policy" (seed: u32, size: u8, policy: P
   expect harms.first_harm(given, given.market(), phones) is none
 }
 
+test "no suggestion does harm where sellers disagree" (seed: u32, size: u8) {
+  var rng = random.new(seed)
+  given = Sample.disputed(edit rng, size % 80)
+  expect harms.first_harm(given, given.market(), [sample.disputed_phone()]) is none
+}
+
 test "reposting and reordering change no answer" (seed: u32, size: u8) {
   var rng = random.new(seed)
   var given = Sample.random(edit rng, size, 1)

@@ -9,6 +9,7 @@ pub fn first_harm(given: Sample, market: Market, phones: [Phone]) -> Text? {
   by_id = given.listings.group_by(listing => Int(listing.id))
   for phone in phones {
     if harm(given, by_id, market, phone) is some(found) { return "{found}, for {phone}" }
+    if harm_against_country(given, market, phone) is some(found) { return "{found}, for {phone}" }
   }
 
   none
@@ -42,6 +43,26 @@ fn harm(given: Sample, by_id: Map<Int, List<Listing>>, market: Market, phone: Ph
       if listing.fingerprint != "" and fingerprints.get_or_insert(listing.fingerprint, id) != id {
         return "the phone in listing {id} counts twice"
       }
+    }
+  }
+
+  none
+}
+
+// A region with no listings gets the country's answer, which lists every price that it believes.
+fn harm_against_country(given: Sample, market: Market, phone: Phone) -> Text? {
+  :suggested(country) =
+    market.appraise(Phone { ..phone, region: "Nowhere" }, given.listings.size) else return none
+  if country.scope is not :other_regions { return none }
+
+  believed = Set.of(country.strongest.map(one => one.id))
+  for max_strongest in [5, given.listings.size] {
+    :suggested(found) =
+      market.appraise(phone, max_strongest) else return "the country has a range, and a region none"
+    if Int(found.scope) > Int(country.scope) { return "a search went further than it had to" }
+    if believed.size / 3 >= given.policy.min_sellers
+      and found.strongest.any(one => not believed.has(one.id)) {
+      return "a price is used that the country doesn't believe"
     }
   }
 

@@ -44,6 +44,38 @@ pub fn Sample.random(edit rng: Rng, size: Size, families: Int) -> Sample {
   Sample { listings, rates }
 }
 
+// A market for little but `disputed_phone`. Its sellers come in groups who agree on a region, an age
+// and roughly a price, so a region is often at odds with the country, or one seller with the rest.
+pub fn Sample.disputed(edit rng: Rng, size: Size) -> Sample {
+  regions = ["Salta", "Jujuy", "Chaco"]
+  region_count = 1 + rng.below(regions.size)
+  var listings = List<Listing>()
+  while listings.size < size {
+    var phone = Phone { ..disputed_phone(), region: regions[rng.below(region_count)] }
+    if rng.chance(0.1) { phone.storage_gb = 256 }
+    if rng.chance(0.1) { phone.model = "Pro" }
+    posted = days_ago(pick(edit rng, [0, 0, 20, 45, 85]))
+    price = pick(edit rng, [500.0, 2222.0, 4800.0, 4800.0, 4800.0, 7000.0, 9999.0, 16_000.0])
+    spread = pick(edit rng, [0.0, 0.05, 0.3])
+    for _ in 0..min(1 + rng.below(pick(edit rng, [2, 12])), size - listings.size) {
+      listings.push(Listing {
+        id: ListingId(listings.size),
+        seller: SellerId(listings.size),
+        phone,
+        price: Amount((price * (spread * rng.normal()).exp()).to_int() else panic("it's small")),
+        currency: "ARS",
+        posted,
+      })
+    }
+  }
+
+  Sample { listings, rates: [], base: "ARS", policy: Policy { min_sellers: 1 + rng.below(6) } }
+}
+
+pub fn disputed_phone() -> Phone {
+  Phone { family: "Family 0", model: "Base", storage_gb: 128, condition: :good, region: "Salta" }
+}
+
 pub fn any_phone(edit rng: Rng, families: Int) -> Phone {
   Phone {
     // allow(slow-guard): a name is a few bytes.
