@@ -5,7 +5,6 @@ SPEC.md is a brief, so these were decided without the owner. tests/jokes.tests a
 - **What is a repost?** Advertisements are for one item if they share an id or a fingerprint, or if one seller offers the same model and storage. So a shop's stock of identical phones counts once too, even after it's sold: five owners' phones, each with its own fingerprint, are one item if the shop's stale listings of them are in the input, and they get no range. Different fingerprints could keep them apart instead, but a seller could then hide a repost by changing one.
 - **Does "separating currencies" forbid comparing them?** We take it that they may be compared once they're converted, and that a price with no usable rate is set aside.
 - **Is 9,999 a joke?** It's also a real price in Mexican pesos. So it counts only when it's near the ordinary prices of other sellers. One such seller can decide it either way. A 1,000,000 vouches for four 999,999s, and a joke of 50 takes the range away from twenty 9,999s and a 9,500. A plausible span of prices in the `Policy` would settle both, but each site would have to keep it up to date.
-- **Should a wider scope check a narrow one's prices?** Rules 6 and 7 pull apart when a scope has few sellers, and today rule 7 wins. Honest prices of 4,000, 4,800 and 6,000 with jokes of 15,000 and 17,000 give 7,830, though 99 sellers in another region ask about 4,800. Four jokers and one honest seller can give over 10,000. The fence could be placed by all regions' prices instead, but a region whose prices really differ could then lose its own answer.
 - **May one seller outweigh all the rest?** Each seller counts toward `min_sellers`, however little they weigh. One fresh exact match at 6,900, with ten old listings of another variant at about 4,800, gives 6,650 to 6,900 from "11 sellers". A cap on one seller's share of the weight would stop that, but would also discount the only true comparable.
 - **How few sellers are too few, and how old is stale?** Fewer than 5, and over 90 days. A caller can change both.
 - **Should other variants' prices be corrected?** A wider search uses other conditions, storage sizes and models at a lower weight, and says so. It doesn't guess what the difference is worth. The weights are our judgment, and weren't fitted to real listings.
@@ -16,8 +15,9 @@ SPEC.md is a brief, so these were decided without the owner. tests/jokes.tests a
 3. The suggested price and its range stay within the adjusted prices that were used.
 4. No range is offered when too few different sellers support it.
 5. A price is never used without a rate for its date, or when its advertisement is stale.
-6. A few joke prices can't drag my suggestion away from the honest ones.
-7. The search is broadened no further than it has to be.
+6. A few joke prices can't drag my suggestion away from the honest ones, within the limits that README.md gives.
+7. The search is broadened no further than it takes to find enough believed prices.
+8. Where enough of the country's sellers agree on my phone's price, no local price outside their fence is ever used.
 
 ## Other rules
 - When listings tie in date or weight, the higher id wins. Of two copies with one id and date, the later in the input wins.
@@ -27,6 +27,7 @@ SPEC.md is a brief, so these were decided without the owner. tests/jokes.tests a
 - If every price is doubtful, there's no range, even if many sellers ask 9,999.
 - If a seller's heaviest listing is outside the fence, their others in that scope don't replace it.
 - The fence ignores weights, and with an even number of prices it's centered on the lower of the middle two.
+- The country's fence is placed by the region's own prices too, and they count toward the number that it has to believe. So do doubtful prices that are inside it.
 - Age never takes a weight below 1% of what it was.
 - If an id is given twice, `set_aside` can name it for one copy while an appraisal uses the other.
 - A refusal reports the counts of the broadest scope.

@@ -48,7 +48,8 @@ A `Policy` sets `min_sellers` (5), `fresh_days` (30), `max_age_days` (90) and `h
 3. **Merge reposts.** Listings are for one item if they share an id, a fingerprint, or a seller, model and storage size. The newest usable one stands for it. A fingerprint has to identify one physical phone, so don't take it from a stock photo.
 4. **Search.** The scopes below are tried in order, each including those above it, until `min_sellers` prices are believed. Each seller contributes only their heaviest listing. Weights multiply, and halve every `half_life_days`.
 5. **Fence.** A price is believed if it's within 4.5 median deviations of the median, on a log scale. The fence is at least a factor of 1.5 away, and at most 3. Doubtful prices, such as 123 and 9,999, can be inside it but have no say in where it is.
-6. **Estimate.** Repeated weighted sums find a center and spread, with far prices pulled in (Huber's method). The range is one spread, and at least 3%, to each side. It's rounded to three digits, and cut off at the lowest and highest prices that were used.
+6. **Check.** If the fence of `other_regions` believes at least three times `min_sellers` prices, the country checks the region. A price outside that fence is then not believed in `exact` or `older`, and has no say in their fences, though it still counts in `items` and `sellers`. An answer from the remaining local prices keeps its scope. Other conditions, storage sizes and models check nothing.
+7. **Estimate.** Repeated weighted sums find a center and spread, with far prices pulled in (Huber's method). The range is one spread, and at least 3%, to each side. It's rounded to three digits, and cut off at the lowest and highest prices that were used.
 
 | Scope | Adds listings that | Weight |
 |-|-|-|
@@ -59,7 +60,11 @@ A `Policy` sets `min_sellers` (5), `fresh_days` (30), `max_age_days` (90) and `h
 | `near_storage` | have from half to double the storage | 50% |
 | `related_models` | are of the same family | 30% |
 
-These are asking prices, and not what buyers paid. One person with many accounts and no shared fingerprint counts as many sellers.
+## Limits
+- These are asking prices, and not what buyers paid.
+- One person with many accounts and no shared fingerprint counts as many sellers.
+- Prices alone can't tell jokers from a region that's really far dearer or cheaper than the country. Such a region gets the country's answer.
+- Jokes can still win where too few sellers list the phone for the check to apply. Honest prices of 4,000, 4,800 and 6,000 with jokes of 15,000 and 17,000 then give 7,830.
 
 ## Speed
 `Market.new` uses every core, though one huge family gains little from that, and its result doesn't depend on how many there are. It also works out the answers that are asked for most: for a phone that has enough sellers in its own region, and for a model that nobody has listed in a large family. Other phones take a search of just the rows in scope, and so does a call that asks for more than five comparables. The medians and the sums are vector loops over integers, so the order of the listings doesn't affect a sum.
@@ -98,7 +103,7 @@ The last three are about votes on the log scale. Putting a price on that scale a
 
 ### Only tested
 - Counts, scopes, ranges, strongest comparables and the listings set aside equal those of a plain version (tests/plain.stet) exactly. That's on generated markets, under any policy and any life of a rate, on a national site's 1,000,000 listings, and on one family of 300,000. It covers matching names, and stopping at the first scope with enough sellers.
-- Jokes, at generated prices (tests/jokes.tests). Up to four absurd ones leave the range within the honest prices, whichever scopes those are in. While the honest ones are most of a scope and close together, no jokes take the range past one and a half times their prices. In those tests nearly all of the honest prices are ordinary ones, and not like 9,999. NOTES.md has cases where jokes do move a range, or take it away.
+- Jokes, at generated prices (tests/jokes.tests). Up to four absurd ones leave the range within the honest prices, whichever scopes those are in. While the honest ones are most of a scope and close together, no jokes take the range past one and a half times their prices. In those tests nearly all of the honest prices are ordinary ones, and not like 9,999. However many local jokes there are, those beyond that factor leave the range within the honest prices of a country that has three times as many sellers, and 15 more. Limits, above, has cases where jokes do move a range, or take it away.
 - Adding copies of listings changes no price or count. Nor does reordering them, if their ids differ. Without the plain version's help, tests/harms.stet also looks for a broken rule in markets that have stored answers and several batches.
 - `Market.new` doesn't stall on an unusual market, such as one where every listing has a model and a region of its own. test/shapes.stet times 55 such shapes, at 200,000 listings.
 

@@ -58,6 +58,7 @@ pub spec fn Finding.is_sound(self, shelf: Shelf, min_sellers: Int) -> Bool {
 pub fn appraise(
   shelf: Shelf,
   wanted: Profile,
+  country_fence: Span?,
   min_sellers: Positive,
   max_strongest: Size,
 ) -> Finding {
@@ -66,7 +67,16 @@ pub fn appraise(
 
   var search = Search.new()
   near = Neighbors.of(shelf, wanted)
-  match broaden(shelf, edit search, wanted, near, :related_models, min_sellers, max_strongest) {
+  match broaden(
+    shelf,
+    edit search,
+    wanted,
+    near,
+    country_fence,
+    :related_models,
+    min_sellers,
+    max_strongest,
+  ) {
     :too_few(counts) => Finding { appraisal: :too_few_sellers(counts) }
     :enough(Support { scope, counts, range, picks, used }) => {
       comparables = picks.map(pick => comparable(shelf.offers[pick.row], pick.weight))
@@ -113,12 +123,14 @@ pub spec fn are_among(picks: [Pick], rows: [u32]) -> Bool {
 
 pub type Outcome = enough(Support) | too_few(Counts)
 
-// Tries the scopes up to `broadest`. `search` is only passed so that its memory can be used again.
+// Tries the scopes up to `broadest`. If there's a `country_fence`, a local scope believes no price
+// outside it. `search` is only passed so that its memory can be used again.
 pub fn broaden(
   shelf: Shelf,
   edit search: Search,
   wanted: Profile,
   near: Neighbors,
+  country_fence: Span?,
   broadest: Scope,
   min_sellers: Positive,
   max_strongest: Size,
@@ -134,11 +146,21 @@ pub fn broaden(
 
   var counts = Counts {}
   for scope in Scope.all[..=Int(broadest)] {
-    // A scope that has too few items, or no new ones, is passed over. But a refusal needs the
-    // counts of the last.
-    needed = if scope is :related_models { 0 } else { max(min_sellers, counts.items + 1) }
+    // A scope that has too few items, or no new ones, is passed over.
+    needed = match scope {
+      // Without the check, the same items can have a wider fence.
+      :other_regions if country_fence is not none => min_sellers
+      // A refusal needs the counts of the last.
+      :related_models => 0
+      else => max(min_sellers, counts.items + 1)
+    }
+
     items = search.gather(shelf, wanted, near, scope, needed) else continue
     counts = Counts { items, sellers: search.votes.count() }
+    if scope is :exact | :older and country_fence is some(believed) {
+      _ = search.votes.keep_only(believed)
+    }
+
     fence = search.votes.fence() else continue
     counts.used = search.votes.keep_only(fence.inside())
     if counts.used >= min_sellers {

@@ -4,6 +4,7 @@
 import parallel
 import ./answer { Answer, kept_strongest }
 import ./appraisal { Finding }
+import ./fence { Span }
 import ./names { Profile, unknown }
 import ./policy { Positive }
 import ./search { Neighbors, Search }
@@ -13,6 +14,7 @@ import ./unlisted
 pub type Family {
   pub readonly shelf: Shelf,
   pub readonly min_sellers: Positive,
+  country_fences: Map<Variant, Span>,  // For the variants whose local prices are checked.
   pub readonly answers: Map<Profile, Answer>,
 }
   claim every _, answer in @answers { answer.is_sound(@shelf, @min_sellers) }
@@ -26,13 +28,14 @@ pub fn Family.new(
 ) -> Family {
   claim result.shelf == shelf and result.min_sellers == min_sellers
 
+  country_fences = country_fences_of(shelf, min_sellers)
   kinds = common_kinds(shelf)
   found = parallel.filled_by(kinds.size + shelf.variants.size, job => {
     if kinds.get(job) is some((storage_gb, grade)) {
       unlisted.answers(shelf, storage_gb, grade, min_sellers, items_per_answer)
     } else {
       (variant, run) = shelf.variants[job - kinds.size]
-      local_answers(shelf, variant, run, min_sellers)
+      local_answers(shelf, variant, run, country_fences.get(variant), min_sellers)
     }
   })
 
@@ -44,7 +47,7 @@ pub fn Family.new(
     for (profile, answer) in part { answers[profile] = answer }
   }
 
-  Family { shelf, min_sellers, answers }
+  Family { shelf, min_sellers, country_fences, answers }
 }
 
 pub inline fn Family.appraise(self, wanted: Profile, max_strongest: Size) -> Finding {
@@ -57,13 +60,25 @@ pub inline fn Family.appraise(self, wanted: Profile, max_strongest: Size) -> Fin
     }
   }
 
-  appraisal.appraise(@shelf, wanted, @min_sellers, max_strongest)
+  Profile { model, storage_gb, grade, .. } = wanted
+  country_fence = @country_fences.get(Variant { model, storage_gb, grade })
+  appraisal.appraise(@shelf, wanted, country_fence, @min_sellers, max_strongest)
 }
 
 inline fn Family.answer(self, wanted: Profile) -> read Answer? {
   if @answers.get(wanted) is some(answer) { return answer }
   if not @shelf.variants_of(wanted.model).is_empty() { return none }
   @answers.get(Profile { ..wanted, model: unknown })
+}
+
+// These are kept so that a search of one region needn't read the whole country's rows.
+fn country_fences_of(shelf: Shelf, min_sellers: Positive) -> Map<Variant, Span> {
+  var fences = Map<Variant, Span>(), search = Search.new()
+  for (variant, run) in shelf.variants {
+    if search.country_fence(shelf, run, min_sellers) is some(fence) { fences[variant] = fence }
+  }
+
+  fences
 }
 
 // Returns the pairs of a storage size and a grade that at least 1 in 64 of the items have. Each
@@ -85,6 +100,7 @@ fn local_answers(
   shelf: Shelf,
   variant: Variant,
   run: Run,
+  country_fence: Span?,
   min_sellers: Positive,
 ) -> List<(Profile, Answer)> {
   proved require shelf.variants.has((variant, run))
@@ -100,8 +116,16 @@ fn local_answers(
     Variant { model, storage_gb, grade } = variant
     wanted = Profile { model, storage_gb, grade, region }
     near = Neighbors { variants: [], variant: run, local }
-    outcome =
-      appraisal.broaden(shelf, edit search, wanted, near, :older, min_sellers, kept_strongest)
+    outcome = appraisal.broaden(
+      shelf,
+      edit search,
+      wanted,
+      near,
+      country_fence,
+      :older,
+      min_sellers,
+      kept_strongest,
+    )
     if outcome is :enough(support) { answers.push((wanted, Answer.new(support, shelf))) }
   }
 

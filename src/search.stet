@@ -4,7 +4,9 @@
 part proofs/search
 
 import masks
-import ./names { Profile }
+import ./fence { Span }
+import ./names { Profile, unknown }
+import ./policy { Positive }
 import ./scope { Differences, Scope, bound }
 import ./shelf { Pick, Run, Shelf, Variant }
 import ./votes { Votes, lanes, mask_where }
@@ -58,6 +60,20 @@ pub inline fn Search.gather(
     :related_models => @gather_variants(shelf, shelf.variants, wanted, reach, needed)
   }
 }
+
+// Returns the levels that `other_regions` believes for a variant, if it believes enough prices to
+// check a region's. A fence ignores weights, so it's the same wherever the phone is.
+pub fn Search.country_fence(edit self, shelf: Shelf, variant: Run, min_sellers: Positive) -> Span? {
+  proved require shelf.is_in_one_variant(variant)
+
+  if not can_check(variant.size(), min_sellers) { return none }
+  _ = @gather_run(shelf, variant, unknown, :other_regions)
+  inside = (try @votes.fence()).inside()
+  if can_check(@votes.count(inside), min_sellers) { inside } else { none }
+}
+
+// It takes three times `min_sellers`, which may be more than an Int holds.
+fn can_check(prices: Size, min_sellers: Positive) -> Bool { prices / 3 >= min_sellers }
 
 simd fn Search.gather_run(edit self, shelf: Shelf, run: Run, region: u32, reach: Scope) -> Size {
   proved require shelf.is_in_one_variant(run)

@@ -48,7 +48,7 @@ fn checked_answers(edit rng: Rng, size: Size, min_sellers: Positive) -> Int {
   family = any_shelf(edit rng, size)
   found = answers(family, 128, 3, min_sellers, 1)
   for (wanted, answer) in found {
-    expect appraisal.appraise(family, wanted, min_sellers, kept_strongest).appraisal
+    expect appraisal.appraise(family, wanted, none, min_sellers, kept_strongest).appraisal
       == :suggested(answer.suggestion(kept_strongest))
   }
 

@@ -65,3 +65,11 @@ test "other conditions, storage sizes and models check nothing" {
   others = country().map(listing => Listing { ..listing, phone: other })
   expect suggestion(far_dearer() + others) == suggestion(far_dearer())
 }
+
+test "the search stops at the country's answer, even if all of its sellers are local" {
+  // The first four widen the country's fence to take in the 9,999s. The local fence is placed
+  // without them, and believes only two prices.
+  found = suggestion(asking(1, [100, 200, 90_000, 95_000, 4000, 4100]) + asking(7, [9999; 13]))
+  expect found.scope == :other_regions
+  expect found.counts == Counts { items: 19, sellers: 19, used: 15 }
+}

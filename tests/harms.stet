@@ -61,7 +61,7 @@ fn harm_against_country(given: Sample, market: Market, phone: Phone) -> Text? {
       market.appraise(phone, max_strongest) else return "the country has a range, and a region none"
     if Int(found.scope) > Int(country.scope) { return "a search went further than it had to" }
     if believed.size / 3 >= given.policy.min_sellers
-      and found.strongest.any(one => not believed.has(one.id)) {
+        and found.strongest.any(one => not believed.has(one.id)) {
       return "a price is used that the country doesn't believe"
     }
   }

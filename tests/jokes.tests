@@ -116,29 +116,45 @@ test "absurd prices don't move a stored answer for an unlisted model" {
   expect range(listings + added, unlisted) == range(listings, unlisted)
 }
 
-// NOTES.md has the cases from here on as open questions.
-test "jokes do set the price if they're most of a scope, and an honest one is within their fence" {
+// Adds honest listings from another region.
+fn with_country(local: [Listing], count: Size) -> List<Listing> {
   var rng = random.new(1)
-  var listings = honest(edit rng, 100, 0)
-  for edit listing in listings[1..] { listing.phone.region = "Jalisco" }
-  added = [offer(-1, 9000), offer(-2, 12_000), offer(-3, 16_000), offer(-4, 20_000)]
-  expect range(listings + added).price > 10_000
-}
-
-// Returns the range for some local prices, when 99 honest sellers are in another region.
-fn local_range(prices: [Amount]) -> PriceRange {
-  var rng = random.new(1)
-  var elsewhere = honest(edit rng, 99, 0)
+  var elsewhere = honest(edit rng, count, 0)
   for edit listing in elsewhere { listing.phone.region = "Jalisco" }
-  range(elsewhere + asking(100, prices))
+  elsewhere + local
 }
 
-test "two jokes do get inside the fence if three honest prices are far apart" {
-  expect local_range([4000, 4800, 6000, 15_000, 17_000]).price == 7830
+test "any number of local jokes leave a range within the honest prices of a larger country" (
+  seed: u32,
+  size: u8,
+) {
+  var rng = random.new(seed)
+  local = asking(1000, List.filled(rng.below(8), Amount(4800)))
+  added = jokes(edit rng, size % 40, (edit r) => {
+    if r.chance(0.5) { between(edit r, 100.0, 3000.0) } else { between(edit r, 7600.0, 50_000.0) }
+  })
+
+  found = range(with_country(local + added, 15 + 3 * added.size))
+  expect 4600 <= found.low and found.high <= 5000
 }
 
-test "one ordinary joke does vouch for doubtful ones" {
-  expect local_range([1_000_000, 999_999, 999_999, 999_999, 999_999]).price == 1_000_000
+// README.md gives the cases from here on as limits.
+test "jokes that are most of a scope set the price, unless the country can check them" {
+  local = asking(100, [4800, 9000, 12_000, 16_000, 20_000])
+  expect range(with_country(local, 9)).price > 10_000
+  expect 4600 <= range(with_country(local, 99)).price <= 5000
+}
+
+test "two jokes get inside the fence of three scattered prices, unless the country can check them" {
+  local = asking(100, [4000, 4800, 6000, 15_000, 17_000])
+  expect range(with_country(local, 9)).price == 7830
+  expect 4600 <= range(with_country(local, 99)).price <= 5000
+}
+
+test "one ordinary joke vouches for doubtful ones, unless the country can check them" {
+  local = asking(100, [1_000_000, 999_999, 999_999, 999_999, 999_999])
+  expect range(with_country(local, 9)).price == 1_000_000
+  expect 4600 <= range(with_country(local, 99)).price <= 5000
 }
 
 test "one joke does take the range away if all but one of the honest prices are doubtful" {

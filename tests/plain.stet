@@ -144,31 +144,47 @@ data Weighted { item: Item, weight: Int, level: Int }
 
 pub fn Market.appraise(self, phone: Phone, given: Sample, max_strongest: Size = 5) -> Appraisal {
   wanted = folded(phone)
+  (_, country) = @ranked_in(:other_regions, wanted, given)
+  agreed = Set.of(believed(country).map(one => one.item.listing.id))
+  is_checked = agreed.size >= 3 * i128(given.policy.min_sellers)
+
   var counts = Counts {}
   for scope in Scope.all {
-    found = @items.filter(
-      item => narrowest_scope(item, wanted, given) is some(needed) and Int(needed) <= Int(scope)
-    )
-    var ranked = found.map(item => Weighted {
-      item,
-      weight: weight(item, wanted, given),
-      level: level(item.adjusted_price),
-    })
+    (items, ranked) = @ranked_in(scope, wanted, given)
+    remaining = if is_checked and scope is :exact | :older {
+      ranked.filter(one => agreed.has(one.item.listing.id))
+    } else {
+      ranked
+    }
 
-    ranked.sort_by(one => (one.weight, Int(one.item.listing.id)))
-    ranked.reverse()
-
-    var sellers = Set<Int>()
-    ranked.retain(one => sellers.add(Int(one.item.listing.seller)))
-    used = believed(ranked)
-    counts = Counts { items: found.size, sellers: sellers.size, used: used.size }
+    used = believed(remaining)
+    counts = Counts { items, sellers: ranked.size, used: used.size }
     if used.size >= given.policy.min_sellers {
       strongest = used.first_items(max_strongest).map(comparable)
-      return :suggested(Suggestion { range: range(used, ranked), scope, counts, strongest })
+      return :suggested(Suggestion { range: range(used, remaining), scope, counts, strongest })
     }
   }
 
   :too_few_sellers(counts)
+}
+
+// Returns the number of items in a scope, and each seller's heaviest, with the strongest first.
+fn Market.ranked_in(self, scope: Scope, wanted: Phone, given: Sample) -> (Size, List<Weighted>) {
+  found = @items.filter(
+    item => narrowest_scope(item, wanted, given) is some(needed) and Int(needed) <= Int(scope)
+  )
+  var ranked = found.map(item => Weighted {
+    item,
+    weight: weight(item, wanted, given),
+    level: level(item.adjusted_price),
+  })
+
+  ranked.sort_by(one => (one.weight, Int(one.item.listing.id)))
+  ranked.reverse()
+
+  var sellers = Set<Int>()
+  ranked.retain(one => sellers.add(Int(one.item.listing.seller)))
+  (found.size, ranked)
 }
 
 fn narrowest_scope(item: Item, wanted: Phone, given: Sample) -> Scope? {

@@ -23,6 +23,19 @@ test "every answer is the plain version's, under any policy" (seed: u32, size: u
   _ = compared(Sample { ..Sample.random(edit rng, size, 2), policy, currency }, edit rng)
 }
 
+test "they agree where sellers disagree about one phone" (seed: u32, size: u8) {
+  var rng = random.new(seed)
+  given = Sample.disputed(edit rng, size % 80)
+  (fast, slow) = (given.market(), market(given))
+  for (model, region) in [("Base", "Salta"), ("Base", "Jujuy"), ("Unlisted", "Salta")] {
+    // allow(slow-guard): a name is a few bytes.
+    phone = Phone { ..sample.disputed_phone(), model, region }
+    for max_strongest in [0, 5, 9] {
+      expect fast.appraise(phone, max_strongest) == slow.appraise(phone, given, max_strongest)
+    }
+  }
+}
+
 test "they agree however long a rate lives, and whichever rates are missing" (
   seed: u32,
   size: u8,

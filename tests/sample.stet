@@ -44,8 +44,9 @@ pub fn Sample.random(edit rng: Rng, size: Size, families: Int) -> Sample {
   Sample { listings, rates }
 }
 
-// A market for little but `disputed_phone`. Its sellers come in groups who agree on a region, an age
-// and roughly a price, so a region is often at odds with the country, or one seller with the rest.
+// A market for little but `disputed_phone`. Its sellers come in groups who agree on a region, an
+// age and roughly a price, so a region is often at odds with the country, or one seller with the
+// rest.
 pub fn Sample.disputed(edit rng: Rng, size: Size) -> Sample {
   regions = ["Salta", "Jujuy", "Chaco"]
   region_count = 1 + rng.below(regions.size)
