@@ -180,6 +180,7 @@ pub fn broaden(
 // Every vote has to be inside the fence, and there has to be one.
 pub simd fn range_of(shelf: Shelf, votes: Votes, fence: Fence) -> PriceRange {
   proved require shelf.has_cast(votes)
+  proved require votes.is_balanced()
   proved require votes.are_near(fence.median, max_reach) and votes.surround(fence.median)
   claim result.low <= result.price <= result.high
   claim any at in 0..votes.size {

@@ -322,6 +322,16 @@ pub spec fn Votes.are_near(self, center: Level, reach: Int) -> Bool {
   every level in @levels { level == absent or -reach <= level - center <= reach }
 }
 
+// Whether no vote weighs more than both every other and a quarter of the whole, unless it's alone.
+pub spec fn Votes.is_balanced(self) -> Bool {
+  whole = @weights[..@size].sum()
+  every at in 0..@size {
+    4 * @weights[at] <= whole
+      or @weights[at] == whole
+      or any other in 0..@size { other != at and @weights[other] >= @weights[at] }
+  }
+}
+
 spec data PlainSums { weight: Int, distance: Int, square: Int }
 
 spec fn PlainSums.are(self, sums: Sums) -> Bool {

@@ -1,6 +1,7 @@
 // No seller counts in a range for more than the next heaviest, or a quarter of the whole.
 
-import fairprice { Amount, Counts, Listing, ListingId, Phone, Policy, PriceRange }
+import fairprice { Amount, Counts, Listing, ListingId, Phone, Policy, PriceRange, SellerId }
+import random { Rng }
 import ./fixtures { asking, days_ago, galaxy, offer, suggestion }
 
 fn old_and_unlike(listing: Listing) -> Listing {
@@ -37,4 +38,42 @@ test "a price that's alone isn't limited" {
   found = suggestion(fresh_and_older(), Policy { min_sellers: 1 })
   expect found.range == PriceRange { low: 6000, price: 6000, high: 6000 }
   expect found.scope == :exact and found.counts == Counts { items: 1, sellers: 1, used: 1 }
+}
+
+// Each of the sellers has the same price for all of their listings, which are of different models.
+// The weight of each is 0.0336, so a third of 16 is less than that of any listing from last week.
+fn light_sellers(edit rng: Rng, sellers: Size, listings_each: Size) -> List<Listing> {
+  prices = List.filled_by(sellers, _ => Amount(4000 + 10 * rng.below(190)))
+  List.filled_by(sellers * listings_each, at => {
+    var listing = old_and_unlike(offer(at, prices[at % sellers]))
+    listing.seller = SellerId(at % sellers)
+
+    // allow(slow-guard): a name is a few bytes.
+    listing.phone.model = "Model {at / sellers}"
+    listing.phone.storage_gb = 128  // Answers are only stored for a family's common sizes.
+    listing
+  })
+}
+
+// A seller who's over the limit counts for just that, so their age and likeness can't matter.
+fn expect_limited(edit rng: Rng, others: [Listing], phone: Phone) {
+  heavy = offer(-1, Amount(4000 + 10 * rng.below(190)))
+  var lighter = Listing { ..heavy, posted: days_ago(1 + rng.below(7)) }
+  if rng.chance(0.5) { lighter.phone.region = "Sonora" }
+  expect suggestion(others + [heavy], phone: phone).range
+    == suggestion(others + [lighter], phone: phone).range
+}
+
+test "past the limit, a seller's weight doesn't move a range" (seed: u32, size: u8) {
+  var rng = random.new(seed)
+  phone = if rng.chance(0.5) { galaxy() } else { Phone { ..galaxy(), model: "A56" } }
+  others = light_sellers(edit rng, 4 + size % 13, 1 + rng.below(3))
+  expect_limited(edit rng, others, phone)
+}
+
+test "nor does it in a family that's large enough to store answers for unlisted models" {
+  var rng = random.new(each(1, 2, 3))
+  phone = Phone { ..galaxy(), model: "A56", region: each("Yucatán", "Nowhere") }
+  others = light_sellers(edit rng, 16, 260)
+  expect_limited(edit rng, others, phone)
 }
