@@ -5,7 +5,6 @@ SPEC.md is a brief, so these were decided without the owner. tests/jokes.tests a
 - **What is a repost?** Advertisements are for one item if they share an id or a fingerprint, or if one seller offers the same model and storage. So a shop's stock of identical phones counts once too, even after it's sold: five owners' phones, each with its own fingerprint, are one item if the shop's stale listings of them are in the input, and they get no range. Different fingerprints could keep them apart instead, but a seller could then hide a repost by changing one.
 - **Does "separating currencies" forbid comparing them?** We take it that they may be compared once they're converted, and that a price with no usable rate is set aside.
 - **Is 9,999 a joke?** It's also a real price in Mexican pesos. So it counts only when it's near the ordinary prices of other sellers. One such seller can decide it either way. A 1,000,000 vouches for four 999,999s, and a joke of 50 takes the range away from twenty 9,999s and a 9,500. A plausible span of prices in the `Policy` would settle both, but each site would have to keep it up to date.
-- **May one seller outweigh all the rest?** Each seller counts toward `min_sellers`, however little they weigh. One fresh exact match at 6,900, with ten old listings of another variant at about 4,800, gives 6,650 to 6,900 from "11 sellers". A cap on one seller's share of the weight would stop that, but would also discount the only true comparable.
 - **How few sellers are too few, and how old is stale?** Fewer than 5, and over 90 days. A caller can change both.
 - **Should other variants' prices be corrected?** A wider search uses other conditions, storage sizes and models at a lower weight, and says so. It doesn't guess what the difference is worth. The weights are our judgment, and weren't fitted to real listings.
 
@@ -18,6 +17,7 @@ SPEC.md is a brief, so these were decided without the owner. tests/jokes.tests a
 6. A few joke prices can't drag my suggestion away from the honest ones, within the limits that README.md gives.
 7. The search is broadened no further than it takes to find enough believed prices.
 8. Where enough of the country's sellers agree on my phone's price, no local price outside their fence is ever used.
+9. Where two or more prices are used, no seller counts in the range for more than the next heaviest or a quarter of the whole, whichever is more.
 
 ## Other rules
 - When listings tie in date or weight, the higher id wins. Of two copies with one id and date, the later in the input wins.
@@ -28,6 +28,7 @@ SPEC.md is a brief, so these were decided without the owner. tests/jokes.tests a
 - If a seller's heaviest listing is outside the fence, their others in that scope don't replace it.
 - The fence ignores weights, and with an even number of prices it's centered on the lower of the middle two.
 - The country's fence is placed by the region's own prices too, and they count toward the number that it has to believe. So do doubtful prices that are inside it.
+- Only the heaviest price is limited, so two sellers of equal weight can still outweigh all the rest.
 - Age never takes a weight below 1% of what it was.
 - If an id is given twice, `set_aside` can name it for one copy while an appraisal uses the other.
 - A refusal reports the counts of the broadest scope.

@@ -49,7 +49,7 @@ A `Policy` sets `min_sellers` (5), `fresh_days` (30), `max_age_days` (90) and `h
 4. **Search.** The scopes below are tried in order, each including those above it, until `min_sellers` prices are believed. Each seller contributes only their heaviest listing. Weights multiply, and halve every `half_life_days`.
 5. **Fence.** A price is believed if it's within 4.5 median deviations of the median, on a log scale. The fence is at least a factor of 1.5 away, and at most 3. Doubtful prices, such as 123 and 9,999, can be inside it but have no say in where it is.
 6. **Check.** If the fence of `other_regions` believes at least three times `min_sellers` prices, the country checks the region. A price outside that fence is then not believed in `exact` or `older`, and has no say in their fences, though it still counts in `items` and `sellers`. An answer from the remaining local prices keeps its scope. Other conditions, storage sizes and models check nothing.
-7. **Estimate.** Repeated weighted sums find a center and spread, with far prices pulled in (Huber's method). The range is one spread, and at least 3%, to each side. It's rounded to three digits, and cut off at the lowest and highest prices that were used.
+7. **Estimate.** Repeated weighted sums find a center and spread, with far prices pulled in (Huber's method). If there are several prices, the heaviest counts there for no more than the second heaviest or a third of all the others (rounded down to four decimals), whichever is more. The comparables still show their full weights. The range is one spread, and at least 3%, to each side. It's rounded to three digits, and cut off at the lowest and highest prices that were used.
 
 | Scope | Adds listings that | Weight |
 |-|-|-|

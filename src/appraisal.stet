@@ -164,8 +164,10 @@ pub fn broaden(
     fence = search.votes.fence() else continue
     counts.used = search.votes.keep_only(fence.inside())
     if counts.used >= min_sellers {
-      // In this order, the picks' offers arrive from memory while the range is worked out.
+      // In this order, the picks keep their full weights, and their offers arrive from memory while
+      // the range is worked out.
       var picks = contenders(shelf, search.votes, max_strongest)
+      search.votes.limit_heaviest()
       range = range_of(shelf, search.votes, fence)
       keep_strongest(shelf, edit picks, max_strongest)
       proof live_rows_differ(shelf, search.votes, search.votes.size)

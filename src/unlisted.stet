@@ -8,9 +8,10 @@ part proofs/unlisted
 
 import ./answer { Answer, kept_strongest }
 import ./appraisal { Counts, PriceRange, Support }
-import ./estimate { Estimate, Sums }
+import ./estimate { Estimate, Limit, Sums }
 import ./fence { Fence, Span, every_level }
 import ./histogram { Histogram }
+import ./levels { Level }
 import ./money { Amount }
 import ./names { Profile, unknown }
 import ./policy { Positive }
@@ -20,7 +21,7 @@ import ./search {
   live_rows_differ, pick, votes_before,
 }
 import ./shelf { Pick, Run, Shelf }
-import ./votes { Votes }
+import ./votes { Votes, weight_limit }
 
 // The search for a region that has no listings. `shortlist` has its strongest votes, in order, and
 // `panel` has the positions of a sample of all of them.
@@ -284,16 +285,12 @@ simd fn Changes.support(
   used = baseline.histogram.count(inside) + @added.keep_only(inside) - @removed.keep_only(inside)
   if used < max(min_sellers, kept_strongest) { return none }
 
-  estimate = Estimate.of(fence, (center, limit) => {
-    all = baseline.histogram.pulled_in_sums(inside, center, limit)
-    added = @added.pulled_in_sums(center, limit)
-    removed = @removed.pulled_in_sums(center, limit)
-    Sums {
-      weight: all.weight + added.weight - removed.weight,
-      distance: all.distance + added.distance - removed.distance,
-      square: all.square + added.square - removed.square,
-    }
-  })
+  // Among this many items a weight is seldom over the limit, so that's left to a search.
+  picks = try @strongest(shelf, baseline, region, inside)
+  others = @pulled_in_sums(baseline, inside, fence.median, 0).weight - picks[0].weight
+  if picks[0].weight > weight_limit(picks[1].weight, others) { return none }
+
+  estimate = Estimate.of(fence, (center, limit) => @pulled_in_sums(baseline, inside, center, limit))
 
   // A histogram doesn't have the prices to cut a range off at. So a range is only kept if it turns
   // out not to need that.
@@ -301,7 +298,6 @@ simd fn Changes.support(
   if not @is_confirmed(shelf, baseline, region, inside, range, min_sellers) { return none }
 
   proof used_rows_differ(self, shelf, baseline, region, inside)
-  picks = try @strongest(shelf, baseline, region, inside)
   sellers = baseline.histogram.count(every_level)
   counts = Counts { items: baseline.items, sellers, used }
   Support {
@@ -310,6 +306,24 @@ simd fn Changes.support(
     range,
     picks,
     used: proof_only(@used(shelf, baseline, region, inside)),
+  }
+}
+
+// Adds up a region's votes in `inside`. The changes mustn't have any outside it.
+inline fn Changes.pulled_in_sums(
+  self,
+  baseline: Baseline,
+  inside: Span,
+  center: Level,
+  limit: Limit,
+) -> Sums {
+  all = baseline.histogram.pulled_in_sums(inside, center, limit)
+  added = @added.pulled_in_sums(center, limit)
+  removed = @removed.pulled_in_sums(center, limit)
+  Sums {
+    weight: all.weight + added.weight - removed.weight,
+    distance: all.distance + added.distance - removed.distance,
+    square: all.square + added.square - removed.square,
   }
 }
 

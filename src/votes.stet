@@ -292,6 +292,27 @@ pub simd fn Votes.keep_only(edit self, span: Span) -> Size {
   count_in(@levels, @size, span)
 }
 
+// The most that the heaviest vote may count for, given the next one's weight and all the others'.
+pub inline fn weight_limit(second: Weight, others: Int) -> Int { max(Int(second), others / 3) }
+
+// Lowers the heaviest vote's weight to its limit, unless it's the only vote.
+pub simd fn Votes.limit_heaviest(edit self) {
+  claim @is_balanced()
+  claim @size == old @size and @rows == old @rows
+  claim @levels == old @levels and @ordinary == old @ordinary
+
+  weights = @weights[..@size]
+  heaviest = weights.max() else return
+  others = weights.sum() - heaviest
+
+  // Most searches end here, without looking for the second heaviest.
+  if others == 0 or heaviest <= weight_limit(0, others) { return }
+
+  at = weights.find(heaviest) else panic("it's one of them")
+  second = max(weights[..at].max() else 0, weights[at + 1..].max() else 0)
+  @weights[at] = i16(weight_limit(second, others))
+}
+
 // Every vote has to be inside the fence, and there has to be one.
 pub simd fn Votes.estimate(self, fence: Fence) -> Estimate {
   proved require @are_near(fence.median, max_gap / 2) and @surround(fence.median)

@@ -100,6 +100,23 @@ test "the center leans toward the heavier price" {
   expect made.estimate(Fence { median: middle, deviation: 0 }).center == middle + 60
 }
 
+test "the heaviest vote is limited to the next, or to a third of the others, rounded down" {
+  (before, after) = each(
+    (List<Int>(), List<Int>()),
+    ([0, 9000, 0], [0, 9000, 0]),
+    ([7, 0, 10_000], [7, 0, 7]),
+    ([9000, 10, 9000], [9000, 10, 9000]),
+    ([100, 100, 9000, 100, 101], [100, 100, 133, 100, 101]),
+    ([134, 100, 100, 100, 101], [133, 100, 100, 100, 101]),
+    ([133, 100, 100, 100, 101], [133, 100, 100, 100, 101]),
+    (List.filled(70, 7) + [9000], List.filled(70, 7) + [163]),
+  )
+
+  var made = votes_of(before.map(weight => (middle, weight)))
+  made.limit_heaviest()
+  expect made.weights[..made.size].map(weight => Int(weight)) == after
+}
+
 test "equal prices still have a spread" {
   expect equally_weighted([0, 0, 0], 0) == Estimate { center: middle, spread: 44 }
 }

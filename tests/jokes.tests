@@ -162,14 +162,3 @@ test "one joke does take the range away if all but one of the honest prices are 
   expect range(listings).price == 9980
   expect appraisal(listings + [offer(-1, 50)]) is :too_few_sellers(_)
 }
-
-test "one fresh exact match does set the whole range if the others are old and unlike it" {
-  var rng = random.new(1)
-  distant = honest(edit rng, 10, 0).map(listing => Listing {
-    ..listing,
-    phone: Phone { ..galaxy(), model: "A55", storage_gb: 256, region: "Jalisco" },
-    posted: days_ago(85),
-  })
-
-  expect range(distant + [offer(-1, 6900)]) == PriceRange { low: 6650, price: 6850, high: 6900 }
-}

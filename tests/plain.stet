@@ -161,7 +161,8 @@ pub fn Market.appraise(self, phone: Phone, given: Sample, max_strongest: Size = 
     counts = Counts { items, sellers: ranked.size, used: used.size }
     if used.size >= given.policy.min_sellers {
       strongest = used.first_items(max_strongest).map(comparable)
-      return :suggested(Suggestion { range: range(used, remaining), scope, counts, strongest })
+      found = range(limited(used), remaining)
+      return :suggested(Suggestion { range: found, scope, counts, strongest })
     }
   }
 
@@ -248,6 +249,16 @@ fn believed(prices: [Weighted]) -> List<Weighted> {
   reach =
     (deviation * 9 / 2).clamp(nearest(1024.0 * F64(1.5).log2()), nearest(1024.0 * F64(3).log2()))
   prices.filter(one => (one.level - median).abs() <= reach)
+}
+
+// The prices have to be in order, with the heaviest first.
+fn limited(take prices: List<Weighted>) -> List<Weighted> {
+  if prices.size > 1 {
+    limit = max(prices[1].weight, prices[1..].sum(one => one.weight) / 3)
+    prices[0].weight = min(prices[0].weight, limit)
+  }
+
+  prices
 }
 
 fn range(used: [Weighted], all: [Weighted]) -> PriceRange {
