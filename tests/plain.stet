@@ -146,17 +146,13 @@ pub fn Market.appraise(self, phone: Phone, given: Sample, max_strongest: Size = 
   wanted = folded(phone)
   (_, country) = @ranked_in(:other_regions, wanted, given)
   agreed = Set.of(believed(country).map(one => one.item.listing.id))
-  is_checked = agreed.size >= 3 * i128(given.policy.min_sellers)
+  is_enough = agreed.size >= 3 * i128(given.policy.min_sellers)
 
   var counts = Counts {}
   for scope in Scope.all {
     (items, ranked) = @ranked_in(scope, wanted, given)
-    remaining = if is_checked and scope is :exact | :older {
-      ranked.filter(one => agreed.has(one.item.listing.id))
-    } else {
-      ranked
-    }
-
+    is_checked = is_enough and scope is :exact | :older
+    remaining = ranked.filter(one => not is_checked or agreed.has(one.item.listing.id))
     used = believed(remaining)
     counts = Counts { items, sellers: ranked.size, used: used.size }
     if used.size >= given.policy.min_sellers {
