@@ -97,9 +97,11 @@ For a search, the prices that were used are those that it summed. A stored answe
 - **Conversion.** An adjusted price is the exact product and quotient, rounded once to the cent, with a half going to the even one.
 - **Vector counts.** Counting the votes in a span of prices, and withdrawing those outside it, give what a plain loop would. So does the median that places a search's fence.
 - **Vector sums.** Every weight is from 0 to 10,000, and a search's weighted sums equal the plain ones, so no lane overflows.
+- **The country's check.** A search that's given the country's fence uses no price outside it in `exact` or `older`. Placing that fence, deciding that it applies, and giving each search the right one are only tested.
+- **The heaviest price.** Where a search uses several prices, none weighs more in its center and spread than the next heaviest or a quarter of the whole, whichever is more. If that's already so, no weight is changed. That a weight is lowered no further than its limit is only tested, and so is the rule itself for an unlisted model's stored answer.
 - **The center.** A search's center is between the lowest and highest prices that it summed, even before the range is cut off.
 
-The last three are about votes on the log scale. Putting a price on that scale and back, which listings get a vote in each scope, and the fence's width are only tested.
+The last five are about votes on the log scale. Putting a price on that scale and back, which listings get a vote in each scope, and the fence's width are only tested.
 
 ### Only tested
 - Counts, scopes, ranges, strongest comparables and the listings set aside equal those of a plain version (tests/plain.stet) exactly. That's on generated markets, under any policy and any life of a rate, on a national site's 1,000,000 listings, and on one family of 300,000. It covers matching names, and stopping at the first scope with enough sellers.

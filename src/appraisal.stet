@@ -142,6 +142,12 @@ pub fn broaden(
       and support.used.size == support.counts.used
   }
 
+  claim if result is :enough(support) and support.scope is :exact | :older {
+    if country_fence is some(believed) {
+      every row in support.used { believed.has(shelf.levels[row]) }
+    }
+  }
+
   claim if result is :too_few(found) { found.used < min_sellers }
 
   var counts = Counts {}

@@ -300,6 +300,7 @@ pub simd fn Votes.limit_heaviest(edit self) {
   claim @is_balanced()
   claim @size == old @size and @rows == old @rows
   claim @levels == old @levels and @ordinary == old @ordinary
+  claim if (old self).is_balanced() { @weights == old @weights }
 
   weights = @weights[..@size]
   heaviest = weights.max() else return
