@@ -1,12 +1,7 @@
 # Notes
 
 ## Open questions
-SPEC.md is a brief, so these were decided without the owner. tests/jokes.tests and src/reposts.tests have the cases.
-- **What is a repost?** Advertisements are for one item if they share an id or a fingerprint, or if one seller offers the same model and storage. So a shop's stock of identical phones counts once too, even after it's sold: five owners' phones, each with its own fingerprint, are one item if the shop's stale listings of them are in the input, and they get no range. Different fingerprints could keep them apart instead, but a seller could then hide a repost by changing one.
-- **Does "separating currencies" forbid comparing them?** We take it that they may be compared once they're converted, and that a price with no usable rate is set aside.
-- **Is 9,999 a joke?** It's also a real price in Mexican pesos. So it counts only when it's near the ordinary prices of other sellers. One such seller can decide it either way. A 1,000,000 vouches for four 999,999s, and a joke of 50 takes the range away from twenty 9,999s and a 9,500. A plausible span of prices in the `Policy` would settle both, but each site would have to keep it up to date.
-- **How few sellers are too few, and how old is stale?** Fewer than 5, and over 90 days. A caller can change both.
-- **Should other variants' prices be corrected?** A wider search uses other conditions, storage sizes and models at a lower weight, and says so. It doesn't guess what the difference is worth. The weights are our judgment, and weren't fitted to real listings.
+None.
 
 ## Rules that must always hold
 1. A reposted item counts once.
@@ -20,6 +15,8 @@ SPEC.md is a brief, so these were decided without the owner. tests/jokes.tests a
 9. Where two or more prices are used, no seller counts in the range for more than the next heaviest or a quarter of the whole, whichever is more.
 
 ## Other rules
+- Currencies may be compared once they're converted.
+- A wider search uses the prices of other conditions, storage sizes and models at a lower weight, and doesn't correct them for the difference. The weights are our judgment, and weren't fitted to real listings.
 - When listings tie in date or weight, the higher id wins. Of two copies with one id and date, the later in the input wins.
 - A listing that's set aside still links the reposts that it connects, and links carry through any number of listings.
 - Families, models and regions match whatever their case, accents and outer spaces, but a zero-width space makes another name. Blank regions match each other. Fingerprints have to match exactly, and a blank one matches nothing.

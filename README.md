@@ -64,7 +64,9 @@ A `Policy` sets `min_sellers` (5), `fresh_days` (30), `max_age_days` (90) and `h
 - These are asking prices, and not what buyers paid.
 - One person with many accounts and no shared fingerprint counts as many sellers.
 - Prices alone can't tell jokers from a region that's really far dearer or cheaper than the country. Such a region gets the country's answer.
-- Jokes can still win where too few sellers list the phone for the check to apply. Honest prices of 4,000, 4,800 and 6,000 with jokes of 15,000 and 17,000 then give 7,830.
+- Jokes can still win where too few sellers list the phone for the check to apply. Honest prices of 4,000, 4,800 and 6,000 with jokes of 15,000 and 17,000 then give 7,830. They can also win by being most of the whole country's prices.
+- There's no plausible span of prices, so 9,999 is doubtful even where it's a real price. A phone may get no range if nearly every price is doubtful: one joke of 50 takes it away from twenty 9,999s and a 9,500. And where the country's check doesn't apply, one 1,000,000 can vouch for four 999,999s.
+- Counting too few items is safer than counting one twice. So a shop's stock of identical phones counts once, even after it's sold: five owners' phones, each with its own fingerprint, are one item if the shop's old listings of them are in the input.
 
 ## Speed
 `Market.new` uses every core, though one huge family gains little from that, and its result doesn't depend on how many there are. It also works out the answers that are asked for most: for a phone that has enough sellers in its own region, and for a model that nobody has listed in a large family. Other phones take a search of just the rows in scope, and so does a call that asks for more than five comparables. The medians and the sums are vector loops over integers, so the order of the listings doesn't affect a sum.
@@ -104,9 +106,9 @@ For a search, the prices that were used are those that it summed. A stored answe
 The last five are about votes on the log scale. Putting a price on that scale and back, which listings get a vote in each scope, and the fence's width are only tested.
 
 ### Only tested
-- Counts, scopes, ranges, strongest comparables and the listings set aside equal those of a plain version (tests/plain.stet) exactly. That's on generated markets, under any policy and any life of a rate, on a national site's 1,000,000 listings, and on one family of 300,000. It covers matching names, and stopping at the first scope with enough sellers.
-- Jokes, at generated prices (tests/jokes.tests). Up to four absurd ones leave the range within the honest prices, whichever scopes those are in. While the honest ones are most of a scope and close together, no jokes take the range past one and a half times their prices. In those tests nearly all of the honest prices are ordinary ones, and not like 9,999. However many local jokes there are, those beyond that factor leave the range within the honest prices of a country that has three times as many sellers, and 15 more. Limits, above, has cases where jokes do move a range, or take it away.
-- Adding copies of listings changes no price or count. Nor does reordering them, if their ids differ. Without the plain version's help, tests/harms.stet also looks for a broken rule in markets that have stored answers and several batches.
+- Counts, scopes, ranges, strongest comparables and the listings set aside equal those of a plain version (tests/plain.stet) exactly. That's on generated markets, under any policy and any life of a rate, on a national site's 1,000,000 listings, and on one family of 300,000. It covers matching names, the country's check, the limit on the heaviest price, and stopping at the first scope with enough believed prices.
+- Jokes, at generated prices (tests/jokes.tests). Up to four absurd ones leave the range within the honest prices, whichever scopes those are in. While the honest ones are most of a scope and close together, no jokes take the range past one and a half times their prices. In those tests nearly all of the honest prices are ordinary ones, and not like 9,999. Up to 39 local ones beyond that factor leave the range within the honest prices, if other regions have three times as many honest sellers and 15 more. Limits, above, has cases where jokes do move a range, or take it away.
+- Adding copies of listings changes no price or count. Nor does reordering them, if their ids differ. Without the plain version's help, tests/harms.stet also looks for a broken rule in markets that have stored answers and several batches, and in those whose regions disagree.
 - `Market.new` doesn't stall on an unusual market, such as one where every listing has a model and a region of its own. test/shapes.stet times 55 such shapes, at 200,000 listings.
 
 ### Checked at run time

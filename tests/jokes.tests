@@ -124,7 +124,7 @@ fn with_country(local: [Listing], count: Size) -> List<Listing> {
   elsewhere + local
 }
 
-test "any number of local jokes leave a range within the honest prices of a larger country" (
+test "even a majority of local jokes leave a range within the honest prices of a larger country" (
   seed: u32,
   size: u8,
 ) {
