@@ -13,14 +13,21 @@ None.
 7. The search is broadened no further than it takes to find enough believed prices.
 8. Where enough of the country's sellers agree on my phone's price, no local price outside their fence is ever used.
 9. Where two or more prices are used, no seller counts in the range for more than the next heaviest or a quarter of the whole, whichever is more.
+10. A guide never changes an answer from `exact`, `older` or `other_regions`, or what's set aside.
+11. Every price that's used is corrected by exactly the guide's ratios. That's its adjusted price, as in rule 3.
+12. Only ratios matter: a guide whose values are all equal changes no range, scope or comparable, nor `items`, `sellers` or `used`.
 
 ## Other rules
 - Currencies may be compared once they're converted.
-- A wider search uses the prices of other conditions, storage sizes and models at a lower weight, and doesn't correct them for the difference. The weights are our judgment, and weren't fitted to real listings.
+- A wider search uses the prices of other conditions, storage sizes and models at a lower weight, whether or not a guide corrects them. The weights are our judgment, and weren't fitted to real listings.
+- A difference is corrected only if the guide has both values. A family with any storage value of its own uses no general ones, and likewise for conditions.
+- A difference between two equal values counts as corrected, so an all-equal guide can still lower `uncorrected`.
+- A price that's corrected to zero, or past the largest amount, isn't believed and has no say in the fence. It still counts in `items` and `sellers`, its seller's others don't replace it, and it isn't set aside.
+- A faulty guide's failure names its first entry that's out of range or contradicts an earlier one.
 - When listings tie in date or weight, the higher id wins. Of two copies with one id and date, the later in the input wins.
 - A listing that's set aside still links the reposts that it connects, and links carry through any number of listings.
 - Families, models and regions match whatever their case, accents and outer spaces, but a zero-width space makes another name. Blank regions match each other. Fingerprints have to match exactly, and a blank one matches nothing.
-- A price's pattern is judged as it was typed, before it's converted, and without its cents.
+- A price's pattern is judged as it was typed, before it's converted or corrected, and without its cents.
 - If every price is doubtful, there's no range, even if many sellers ask 9,999.
 - If a seller's heaviest listing is outside the fence, their others in that scope don't replace it.
 - The fence ignores weights, and with an even number of prices it's centered on the lower of the middle two.
