@@ -66,6 +66,14 @@ test "the strongest comparables are the newest and the most alike" {
   expect found.strongest.map(one => (Int(one.id), one.weight)) == expected.first_items(limit)
 }
 
+test "a comparable gives its converted price beside its adjusted one" {
+  rates = Rates.new("USD", [Rate { currency: "MXN", date: today, per_base: 20 }])
+  listings = honest() + [Listing { ..offer(6, 245), currency: "USD" }]
+  :suggested(found) =
+    Market.new(listings, rates, "MXN", today).appraise(galaxy()) else panic("no range was offered")
+  expect found.strongest[0].converted_price == 4900 and found.strongest[0].adjusted_price == 4900
+}
+
 test "fresh prices count for more than old ones" {
   var listings = offers([4000, 4000, 4000, 5000, 5000, 5000])
   expect suggestion(listings).range.price == 4470

@@ -34,10 +34,19 @@ pub data Counts {
 // This is 1 for an exact match that was posted today.
 pub type Strength = Decimal(4)
 
-pub data Comparable { id: ListingId, seller: SellerId, adjusted_price: Amount, weight: Strength }
+pub data Comparable {
+  id: ListingId,
+  seller: SellerId,
+  converted_price: Amount,  // In the market's currency, at today's value.
+  adjusted_price: Amount,   // What the appraisal used.
+  weight: Strength,
+}
 
 pub spec fn describes(one: Comparable, offer: Offer) -> Bool {
-  one.id == offer.id and one.seller == offer.seller and one.adjusted_price == offer.adjusted_price
+  one.id == offer.id
+    and one.seller == offer.seller
+    and one.converted_price == offer.converted_price
+    and one.adjusted_price == offer.converted_price
 }
 
 // An appraisal, with the rows whose prices it used. Only proofs can read those.
@@ -113,8 +122,8 @@ pub spec fn is_backed(range: PriceRange, shelf: Shelf, used: [u32], min_sellers:
     and used.size >= min_sellers
     and shelf.are_different_sellers(used)
     and range.low <= range.price <= range.high
-    and (any row in used { shelf.offers[row].adjusted_price <= range.low })
-    and any row in used { shelf.offers[row].adjusted_price >= range.high }
+    and (any row in used { shelf.offers[row].converted_price <= range.low })
+    and any row in used { shelf.offers[row].converted_price >= range.high }
 }
 
 pub spec fn are_among(picks: [Pick], rows: [u32]) -> Bool {
@@ -192,11 +201,11 @@ pub simd fn range_of(shelf: Shelf, votes: Votes, fence: Fence) -> PriceRange {
   proved require votes.are_near(fence.median, max_reach) and votes.surround(fence.median)
   claim result.low <= result.price <= result.high
   claim any at in 0..votes.size {
-    votes.weights[at] > 0 and shelf.offers[votes.rows[at]].adjusted_price <= result.low
+    votes.weights[at] > 0 and shelf.offers[votes.rows[at]].converted_price <= result.low
   }
 
   claim any at in 0..votes.size {
-    votes.weights[at] > 0 and shelf.offers[votes.rows[at]].adjusted_price >= result.high
+    votes.weights[at] > 0 and shelf.offers[votes.rows[at]].converted_price >= result.high
   }
 
   // Levels rise with prices, so only the votes at the first and last levels need a closer look.
@@ -209,7 +218,7 @@ pub simd fn range_of(shelf: Shelf, votes: Votes, fence: Fence) -> PriceRange {
     invariant highest == 0 or (has_price(shelf, votes, lowest) and has_price(shelf, votes, highest))
     invariant highest > 0 or (highest == 0 and lowest.units == Int.max_value())
 
-    price = shelf.offers[row].adjusted_price
+    price = shelf.offers[row].converted_price
     (lowest, highest) = (min(lowest, price), max(highest, price))
   })
 
@@ -218,7 +227,7 @@ pub simd fn range_of(shelf: Shelf, votes: Votes, fence: Fence) -> PriceRange {
 
 spec fn has_price(shelf: Shelf, votes: Votes, price: Amount) -> Bool {
   any at in 0..votes.size {
-    votes.weights[at] > 0 and shelf.offers.get(votes.rows[at])?.adjusted_price == price
+    votes.weights[at] > 0 and shelf.offers.get(votes.rows[at])?.converted_price == price
   }
 }
 
@@ -302,6 +311,12 @@ pub simd fn keep_strongest(shelf: Shelf, edit picks: List<Pick>, limit: Size) {
 }
 
 pub inline fn comparable(offer: Offer, weight: Weight) -> Comparable {
-  Offer { id, seller, adjusted_price, .. } = offer
-  Comparable { id, seller, adjusted_price, weight: Strength.units(weight) }
+  Offer { id, seller, converted_price, .. } = offer
+  Comparable {
+    id,
+    seller,
+    converted_price,
+    adjusted_price: converted_price,
+    weight: Strength.units(weight),
+  }
 }

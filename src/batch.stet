@@ -18,7 +18,7 @@ pub type Position = u32
 pub type Row {
   pub readonly id: ListingId,
   pub readonly seller: SellerId,
-  pub readonly adjusted_price: Amount,
+  pub readonly converted_price: Amount,
   // If it's usable, this is twice its age, and one more if it's doubtful. Otherwise it's
   // `unusable` plus its Reason.
   standing: u32,
@@ -30,20 +30,20 @@ pub type Row {
 const unusable: u32 = 1 << 30
 
 inline fn Row.new(listing: Listing, region: u16, verdict: Verdict) -> Row {
-  (adjusted_price, standing) = match verdict {
-    :usable(usable) => (usable.adjusted_price, 2 * u32(usable.age_days) + u32(usable.is_doubtful))
+  (converted_price, standing) = match verdict {
+    :usable(usable) => (usable.converted_price, 2 * u32(usable.age_days) + u32(usable.is_doubtful))
     :set_aside(reason) => (Amount(0), unusable + u32(Int(reason)))
   }
 
   grade = listing.phone.condition.grade
-  Row { id: listing.id, seller: listing.seller, adjusted_price, standing, region, grade }
+  Row { id: listing.id, seller: listing.seller, converted_price, standing, region, grade }
 }
 
 // Whether a row is for a listing, and is only usable if the terms admit that.
 pub spec fn Row.is_for(self, listing: Listing, terms: Terms) -> Bool {
   @id == listing.id
     and @seller == listing.seller
-    and (not @is_usable() or terms.admits(listing, @adjusted_price))
+    and (not @is_usable() or terms.admits(listing, @converted_price))
 }
 
 pub spec fn are_for(rows: [Row], listings: [Listing], terms: Terms) -> Bool {

@@ -18,7 +18,7 @@ import ./screening { Reason, Terms }
 import ./shelf { Offer, Shelf }
 import ./shelving { shelve }
 
-// A snapshot of the listings on one day, with their prices adjusted to one currency.
+// A snapshot of the listings on one day, with their prices converted to one currency.
 pub type Market {
   names: Names,
   families: Map<u32, Family>,
@@ -40,7 +40,7 @@ pub type Market {
 // A listing that no appraisal will use.
 pub data SetAside { id: ListingId, reason: Reason }
 
-// Without today's rate for the market's own currency, no price can be adjusted.
+// Without today's rate for the market's own currency, no price can be converted.
 pub data NoRate { currency: Currency, date: Date }
 
 NoRate is Shown {

@@ -12,25 +12,25 @@ pub type Reason =
   | stale
   | placeholder
   | no_rate
-  | out_of_range  // The adjusted price rounds to nothing, or is too large for an Amount.
+  | out_of_range  // The converted price rounds to nothing, or is too large for an Amount.
   | repost
 
-pub data Usable { adjusted_price: Amount, age_days: Size, is_doubtful: Bool }
+pub data Usable { converted_price: Amount, age_days: Size, is_doubtful: Bool }
 
 pub type Verdict = usable(Usable) | set_aside(Reason)
 
-// Prices are adjusted to `today`, and to the currency that has `target_rate` on that day.
+// Prices are converted to `today`, and to the currency that has `target_rate` on that day.
 pub data Terms { rates: read Rates, today: Date, target_rate: Ratio, max_age_days: Size }
 
 // Whether a listing may be used at this price. It isn't stale, from the future or a placeholder,
-// there's a rate for the day that it was posted, and its price was adjusted by that rate.
-pub spec fn Terms.admits(self, listing: Listing, adjusted_price: Amount) -> Bool {
+// there's a rate for the day that it was posted, and its price was converted by that rate.
+pub spec fn Terms.admits(self, listing: Listing, converted_price: Amount) -> Bool {
   0 <= time.days_between(listing.posted, @today) <= @max_age_days
     and placeholders.credibility(listing.price) is not :placeholder
     and @rates.on(listing.currency, listing.posted) is some(rate)
     and rate > 0
-    and money.convert(listing.price, rate, @target_rate) == adjusted_price
-    and adjusted_price > 0
+    and money.convert(listing.price, rate, @target_rate) == converted_price
+    and converted_price > 0
 }
 
 // Many listings share a currency and a date, so `days` keeps what follows from each pair.
@@ -79,7 +79,7 @@ inline fn Screener.day(edit self, currency: Currency, posted: Date) -> Day {
 
 pub inline fn Screener.screen(edit self, listing: Listing) -> Verdict {
   claim identical(@terms, old @terms)
-  claim if result is :usable(usable) { @terms.admits(listing, usable.adjusted_price) }
+  claim if result is :usable(usable) { @terms.admits(listing, usable.converted_price) }
 
   Day { age_days, rate } = @day(listing.currency, listing.posted)
   if age_days < 0 { return :set_aside(:future_dated) }
@@ -89,9 +89,9 @@ pub inline fn Screener.screen(edit self, listing: Listing) -> Verdict {
   if credibility is :placeholder { return :set_aside(:placeholder) }
 
   if rate == 0 { return :set_aside(:no_rate) }
-  adjusted_price =
+  converted_price =
     money.convert(listing.price, rate, @terms.target_rate) else return :set_aside(:out_of_range)
-  if adjusted_price <= 0 { return :set_aside(:out_of_range) }
+  if converted_price <= 0 { return :set_aside(:out_of_range) }
 
-  :usable(Usable { adjusted_price, age_days, is_doubtful: credibility is :doubtful })
+  :usable(Usable { converted_price, age_days, is_doubtful: credibility is :doubtful })
 }

@@ -16,20 +16,20 @@ fn verdict(price: Amount, currency: Currency, age_days: Int) -> Verdict {
 
 test "a price in another currency is converted" {
   expect verdict(300, "USD", 5)
-    == :usable(Usable { adjusted_price: 6000, age_days: 5, is_doubtful: false })
+    == :usable(Usable { converted_price: 6000, age_days: 5, is_doubtful: false })
   expect verdict(3_000_000, "PYG", 0)
-    == :usable(Usable { adjusted_price: 6000, age_days: 0, is_doubtful: false })
+    == :usable(Usable { converted_price: 6000, age_days: 0, is_doubtful: false })
 }
 
 test "an old price is raised by as much as its currency has fallen" {
   expect verdict(4800, "MXN", 90)
-    == :usable(Usable { adjusted_price: 6000, age_days: 90, is_doubtful: false })
+    == :usable(Usable { converted_price: 6000, age_days: 90, is_doubtful: false })
 }
 
 test "a pattern is judged before it's converted" {
   expect verdict(1234, "USD", 0) == :set_aside(:placeholder)
   expect verdict(999, "USD", 0)
-    == :usable(Usable { adjusted_price: 19_980, age_days: 0, is_doubtful: true })
+    == :usable(Usable { converted_price: 19_980, age_days: 0, is_doubtful: true })
 }
 
 expect verdict(300, "USD", each(-1, -2_000_000)) == :set_aside(:future_dated)

@@ -6,7 +6,7 @@ const wanted = Profile { model: 2, region: 3, storage_gb: 128, grade: 3 }
 
 fn item(id: Int, seller: Int, profile: Profile, freshness: Freshness = 100) -> (Variant, Item) {
   Profile { model, storage_gb, grade, region, .. } = profile
-  offer = Offer { id: ListingId(id), seller: SellerId(seller), adjusted_price: 1 }
+  offer = Offer { id: ListingId(id), seller: SellerId(seller), converted_price: 1 }
   listed = Item { offer, region, freshness, is_older: freshness < 50, is_doubtful: false }
   (Variant { model, storage_gb, grade }, listed)
 }

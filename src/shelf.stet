@@ -15,7 +15,7 @@ import ./votes { Votes, Weight, lanes }
 pub data Offer {
   id: ListingId,
   seller: SellerId,
-  adjusted_price: Amount,
+  converted_price: Amount,
   source: ProofOnly<u32> = proof_only(0),
 }
 
@@ -51,7 +51,7 @@ pub type Shelf {
   claim @levels.size == @offers.size + lanes
     and @regions.size == @levels.size
     and @repeat_sellers.size == @levels.size
-  claim every offer in @offers { offer.adjusted_price > 0 }
+  claim every offer in @offers { offer.converted_price > 0 }
   claim has_one_offer_each(@variants, @offers)
   claim are_numbered(@offers, @repeat_sellers)
   claim every level in @levels { level <= max_level }
@@ -146,7 +146,7 @@ pub inline fn Shelf.new(
   offers = List.filled_by(size, row => {
     item = item_at(row)
     regions[row] = item.region
-    price_levels[row] = levels.level_of(item.offer.adjusted_price)
+    price_levels[row] = levels.level_of(item.offer.converted_price)
     marks[row] = u16(item.freshness)
       | (older_bit * u16(item.is_older))
       | (doubtful_bit * u16(item.is_doubtful))

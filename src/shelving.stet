@@ -25,7 +25,7 @@ pub spec fn is_kept(at: Position, rows: Intake, merged: Reposts) -> Bool {
 }
 
 pub spec fn is_from(offer: Offer, row: Row) -> Bool {
-  offer.id == row.id and offer.seller == row.seller and offer.adjusted_price == row.adjusted_price
+  offer.id == row.id and offer.seller == row.seller and offer.converted_price == row.converted_price
 }
 
 // A listing's freshness is looked up if it's at most this old.
@@ -64,7 +64,7 @@ inline fn offer_of(row: Row, at: Position) -> Offer {
   Offer {
     id: row.id,
     seller: row.seller,
-    adjusted_price: row.adjusted_price,
+    converted_price: row.converted_price,
     source: proof_only(at),
   }
 }

@@ -380,8 +380,8 @@ fn Changes.is_confirmed(
   proved require shelf.has_cast(votes)
   claim if result {
     kept.size >= min_sellers
-      and (any row in kept { shelf.offers[row].adjusted_price <= range.low })
-      and any row in kept { shelf.offers[row].adjusted_price >= range.high }
+      and (any row in kept { shelf.offers[row].converted_price <= range.low })
+      and any row in kept { shelf.offers[row].converted_price >= range.high }
   }
 
   var count = 0, has_low = false, has_high = false
@@ -394,8 +394,8 @@ fn Changes.is_confirmed(
         inside,
         if turn == 0 { 0 } else { baseline.panel[turn - 1] + 1 },
       ).size
-    invariant not has_low or any row in kept { shelf.offers[row].adjusted_price <= range.low }
-    invariant not has_high or any row in kept { shelf.offers[row].adjusted_price >= range.high }
+    invariant not has_low or any row in kept { shelf.offers[row].converted_price <= range.low }
+    invariant not has_high or any row in kept { shelf.offers[row].converted_price >= range.high }
 
     proof {
       more_are_kept(
@@ -413,7 +413,7 @@ fn Changes.is_confirmed(
 
     row = baseline.search.votes.rows[at]
     if not @keeps(shelf, region, inside, row) { continue }
-    price = shelf.offers[row].adjusted_price
+    price = shelf.offers[row].converted_price
     count += 1
     has_low = has_low | (price <= range.low)
     has_high = has_high | (price >= range.high)

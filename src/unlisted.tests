@@ -25,7 +25,7 @@ fn any_shelf(edit rng: Rng, size: Size) -> Shelf {
       offer: Offer {
         id: ListingId(id),
         seller: SellerId(seller),
-        adjusted_price: Amount.units(cents),
+        converted_price: Amount.units(cents),
       },
       region: u32(1 + rng.below(4)),
       freshness: u8(100 - rng.below(ages)),

@@ -13,7 +13,7 @@ import ./sample { Sample }
 
 pub data Market { items: List<Item>, set_aside: List<SetAside> }
 
-pub data Item { listing: Listing, adjusted_price: Amount, age_days: Int }
+pub data Item { listing: Listing, converted_price: Amount, age_days: Int }
 
 pub fn market(given: Sample) -> Market { market_by(given, same_items) }
 
@@ -35,9 +35,9 @@ fn market_by(given: Sample, items: fn([Listing]) -> List<List<Int>>) -> Market {
     if reasons[at] is some(reason) {
       made.set_aside.push(SetAside { id: listing.id, reason })
     } else {
-      adjusted_price = adjusted(listing, given) else panic("it has no fault")
+      converted_price = converted(listing, given) else panic("it has no fault")
       age_days = time.days_between(listing.posted, given.today)
-      made.items.push(Item { listing, adjusted_price, age_days })
+      made.items.push(Item { listing, converted_price, age_days })
     }
   }
 
@@ -60,7 +60,7 @@ fn fault(listing: Listing, given: Sample) -> Reason? {
   if time.days_between(listing.posted, given.today) > given.policy.max_age_days { return :stale }
   if is_placeholder(listing.price) { return :placeholder }
   if rate(listing.currency, listing.posted, given) is none { return :no_rate }
-  if adjusted(listing, given) is some(price) and price > 0 { none } else { :out_of_range }
+  if converted(listing, given) is some(price) and price > 0 { none } else { :out_of_range }
 }
 
 const counting = "12345678901234567890"
@@ -85,7 +85,7 @@ fn rate(currency: Str, date: Date, given: Sample) -> Ratio? {
   recent.max_by(one => one.date)?.per_base
 }
 
-fn adjusted(listing: Listing, given: Sample) -> Amount? {
+fn converted(listing: Listing, given: Sample) -> Amount? {
   then = try rate(listing.currency, listing.posted, given)
   now = try rate(given.currency, given.today, given)
   Amount.units(try listing.price.units.mul_div(now.units, then.units, :half_even))
@@ -173,7 +173,7 @@ fn Market.ranked_in(self, scope: Scope, wanted: Phone, given: Sample) -> (Size, 
   var ranked = found.map(item => Weighted {
     item,
     weight: weight(item, wanted, given),
-    level: level(item.adjusted_price),
+    level: level(item.converted_price),
   })
 
   ranked.sort_by(one => (one.weight, Int(one.item.listing.id)))
@@ -222,7 +222,8 @@ fn comparable(one: Weighted) -> Comparable {
   Comparable {
     id,
     seller,
-    adjusted_price: one.item.adjusted_price,
+    converted_price: one.item.converted_price,
+    adjusted_price: one.item.converted_price,
     weight: Strength.units(one.weight),
   }
 }
@@ -268,7 +269,7 @@ fn range(used: [Weighted], all: [Weighted]) -> PriceRange {
     spread = max(nearest(1.134 * (F64(pulled.sum(((w, d)) => w * d * d)) / total).sqrt()), 44)
   }
 
-  prices = used.map(one => one.item.adjusted_price.units).sorted()
+  prices = used.map(one => one.item.converted_price.units).sorted()
   PriceRange {
     low: rounded_price(center - spread, prices),
     price: rounded_price(center, prices),

@@ -6,7 +6,7 @@ spec fn is_for_a_listing(offer: Offer, listings: [Listing], terms: Terms) -> Boo
   listings.get(offer.source) is some(listing)
     and listing.id == offer.id
     and listing.seller == offer.seller
-    and terms.admits(listing, offer.adjusted_price)
+    and terms.admits(listing, offer.converted_price)
 }
 
 spec fn are_traceable(rows: [u32], shelf: Shelf, listings: [Listing]) -> Bool {
@@ -22,7 +22,7 @@ spec fn prices_of(rows: [u32], shelf: Shelf, listings: [Listing]) -> [Used] {
   rows.map(row => Used {
     at: shelf.offers[row].source,
     listing: listings[shelf.offers[row].source],
-    adjusted_price: shelf.offers[row].adjusted_price,
+    adjusted_price: shelf.offers[row].converted_price,
   })
 }
 

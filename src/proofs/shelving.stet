@@ -4,7 +4,7 @@ part of shelving
 
 spec fn offer_for(rows: [Row], entry: u64) -> Offer {
   row = rows.get(position_of(entry))
-    else return Offer { id: ListingId(0), seller: SellerId(0), adjusted_price: 0 }
+    else return Offer { id: ListingId(0), seller: SellerId(0), converted_price: 0 }
   offer_of(row, position_of(entry))
 }
 
