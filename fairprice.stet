@@ -5,6 +5,7 @@
 pub module
 
 import ./src/appraisal
+import ./src/guide
 import ./src/listing
 import ./src/market
 import ./src/money
@@ -30,6 +31,12 @@ pub type SellerId = listing.SellerId
 pub type Phone = listing.Phone
 pub type Name = listing.Name
 pub type Condition = listing.Condition
+
+// A price guide, which is optional.
+pub type Guide = guide.Guide
+pub type GuideEntry = guide.GuideEntry
+pub type GuideFault = guide.GuideFault
+pub type BadGuide = guide.BadGuide
 
 // The market that's made from them.
 pub type Market = market.Market

@@ -95,4 +95,5 @@ pub inline fn Names.find(self, name: Str) -> u32 {
   @recent_number(name) else @by_spelling.get(name) else @by_key.get(key(name)) else unknown
 }
 
-fn key(name: Str) -> Text { text_search.fold(unicode.trim(name)) }
+// Two names match if their keys are equal.
+pub fn key(name: Str) -> Text { text_search.fold(unicode.trim(name)) }

@@ -1,0 +1,74 @@
+// A site's relative values for models, storage sizes and conditions.
+
+import ./listing { Condition, Name }
+import ./names
+
+// With none for its family, a storage size's or a condition's value is a general one.
+pub type GuideEntry =
+  | model(family: Name, model: Name, value: Int)
+  | storage(family: Name?, storage_gb: u16, value: Int)
+  | condition(family: Name?, condition: Condition, value: Int)
+
+pub type GuideFault = out_of_range | conflicting
+pub data BadGuide { entry: GuideEntry, fault: GuideFault }
+
+BadGuide is Shown {
+  fn text(self) -> Text {
+    subject = match @entry {
+      :model(family, model, _) => "{model} {place(family)}"
+      :storage(family, storage_gb, _) => "{storage_gb} GB {place(family)}"
+      :condition(family, condition, _) => "{condition.name} {place(family)}"
+    }
+
+    complaint = match @fault {
+      :out_of_range => "isn't from 1 to 1,000,000"
+      :conflicting => "differs from an earlier one"
+    }
+
+    "the value {@entry.value()} for {subject} {complaint}"
+  }
+}
+
+fn place(family: Name?) -> Text {
+  if family is some(name) { "in {name}" } else { "in general" }
+}
+
+pub type Value = Int where 1 <= it <= 1_000_000
+
+// What an entry is about, with its names in the form that they're matched by.
+pub type Subject =
+  | model(family: Text, model: Text)
+  | storage(family: Text?, storage_gb: u16)
+  | condition(family: Text?, condition: Condition)
+
+fn GuideEntry.subject(self) -> Subject {
+  match self {
+    :model(family, model, _) => :model(names.key(family), names.key(model))
+    :storage(family, storage_gb, _) => :storage(family.map(name => names.key(name)), storage_gb)
+    :condition(family, condition, _) => :condition(family.map(name => names.key(name)), condition)
+  }
+}
+
+fn GuideEntry.value(self) -> Int {
+  match self {
+    :model(_, _, value) | :storage(_, _, value) | :condition(_, _, value) => value
+  }
+}
+
+pub type Guide { internal readonly values: Map<Subject, Value> }
+
+// This one corrects nothing.
+pub fn Guide.empty() -> Guide { Guide { values: Map() } }
+
+// Takes entries in any order. One may be repeated, but not with another value.
+pub fn Guide.new(entries: [GuideEntry]) -> Guide fails BadGuide {
+  var values = Map<Subject, Value>()
+  for entry in entries {
+    value = Value.of(entry.value()) else fail BadGuide { entry, fault: :out_of_range }
+    if values.get_or_insert(entry.subject(), value) != value {
+      fail BadGuide { entry, fault: :conflicting }
+    }
+  }
+
+  Guide { values }
+}
