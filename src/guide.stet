@@ -41,6 +41,13 @@ pub type Subject =
   | storage(family: Text?, storage_gb: u16)
   | condition(family: Text?, condition: Condition)
 
+pub fn Subject.family(self) -> Text? {
+  match self {
+    :model(family, _) => family
+    :storage(family, _) | :condition(family, _) => family
+  }
+}
+
 fn GuideEntry.subject(self) -> Subject {
   match self {
     :model(family, model, _) => :model(names.key(family), names.key(model))

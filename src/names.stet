@@ -71,7 +71,7 @@ fn Names.remember(edit self, name: Str, number: u32) {
   if Spelling.of(name) is some(spelling) { @recent.put(spelling, spelling.hash(), number) }
 }
 
-fn Names.number_key(edit self, folded: Str) -> u32 {
+pub fn Names.number_key(edit self, folded: Str) -> u32 {
   next = u32(@by_key.size + 1)
   @by_key.get_or_insert(folded, next)
 }
