@@ -2,8 +2,9 @@
 // for memory only once.
 
 import ./appraisal { Counts, PriceRange, Suggestion, Support, comparable, is_backed }
+import ./money { Amount }
 import ./scope { Scope }
-import ./shelf { Offer, Shelf }
+import ./shelf { Offer, Shelf, Variant }
 import ./votes { Weight }
 
 // This many comparables are kept, which is as many as an appraisal lists by default.
@@ -17,6 +18,7 @@ pub type Answer {
   scope: Scope,
   weights: [Weight; kept_strongest],
   offers: [Offer; kept_strongest],
+  adjusted_prices: [Amount; kept_strongest],
   pub readonly used_rows: ProofOnly<List<u32>>,
 }
 
@@ -30,15 +32,17 @@ pub spec fn Answer.is_sound(self, shelf: Shelf, min_sellers: Int) -> Bool {
 }
 
 // `support` has to have `kept_strongest` picks, or all that were used if there are fewer.
-pub fn Answer.new(support: Support, shelf: Shelf) -> Answer {
+pub fn Answer.new(support: Support, shelf: Shelf, mine: Variant) -> Answer {
   claim every min_sellers: Int {
     if support.is_sound(shelf, min_sellers) { result.is_sound(shelf, min_sellers) }
   }
 
   Support { scope, counts, range, picks, used } = support
   var offers = [shelf.offers[picks[0].row]; kept_strongest], weights = [Weight(0); kept_strongest]
+  var adjusted_prices = [shelf.adjusted_price(picks[0].row, mine); kept_strongest]
   for at in 0..min(counts.used, kept_strongest) {
     (offers[at], weights[at]) = (shelf.offers[picks[at].row], picks[at].weight)
+    adjusted_prices[at] = shelf.adjusted_price(picks[at].row, mine)
   }
 
   Answer {
@@ -49,6 +53,7 @@ pub fn Answer.new(support: Support, shelf: Shelf) -> Answer {
     scope,
     weights,
     offers,
+    adjusted_prices,
     used_rows: used,
   }
 }
@@ -66,7 +71,7 @@ pub inline fn Answer.suggestion(self, max_strongest: Size) -> Suggestion {
     counts: Counts { items: @items, sellers: @sellers, used: @used },
     strongest: List.filled_by(
       min(max_strongest, @used),
-      at => comparable(@offers[at], @weights[at]),
+      at => comparable(@offers[at], @adjusted_prices[at], @weights[at]),
     ),
   }
 }

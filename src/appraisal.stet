@@ -9,7 +9,7 @@ import ./names { Profile }
 import ./policy { Positive }
 import ./scope { Scope }
 import ./search { Neighbors, Search, live_rows_differ }
-import ./shelf { Offer, Pick, Shelf }
+import ./shelf { Offer, Pick, Shelf, Variant }
 import ./votes { Votes, Weight, each_where }
 
 // A refusal has the counts of the broadest scope.
@@ -38,7 +38,7 @@ pub data Comparable {
   id: ListingId,
   seller: SellerId,
   converted_price: Amount,  // In the market's currency, at today's value.
-  adjusted_price: Amount,   // What the appraisal used.
+  adjusted_price: Amount,   // The same, once any guide has corrected it for my phone.
   weight: Strength,
 }
 
@@ -88,7 +88,11 @@ pub fn appraise(
   ) {
     :too_few(counts) => Finding { appraisal: :too_few_sellers(counts) }
     :enough(Support { scope, counts, range, picks, used }) => {
-      comparables = picks.map(pick => comparable(shelf.offers[pick.row], pick.weight))
+      comparables = picks.map(pick => {
+        price = shelf.adjusted_price(pick.row, Variant.of(wanted))
+        comparable(shelf.offers[pick.row], price, pick.weight)
+      })
+
       Finding {
         appraisal: :suggested(Suggestion { range, scope, counts, strongest: comparables }),
         used,
@@ -159,6 +163,7 @@ pub fn broaden(
 
   claim if result is :too_few(found) { found.used < min_sellers }
 
+  mine = Variant.of(wanted)
   var counts = Counts {}
   for scope in Scope.all[..=Int(broadest)] {
     // A scope that has too few items, or no new ones, is passed over.
@@ -172,6 +177,7 @@ pub fn broaden(
 
     items = search.gather(shelf, wanted, near, scope, needed) else continue
     counts = Counts { items, sellers: search.votes.count() }
+    if scope.has_other_phones() { shelf.correct(edit search.votes, mine) }
     if scope is :exact | :older and country_fence is some(believed) {
       _ = search.votes.keep_only(believed)
     }
@@ -183,7 +189,7 @@ pub fn broaden(
       // the range is worked out.
       var picks = contenders(shelf, search.votes, max_strongest)
       search.votes.limit_heaviest()
-      range = range_of(shelf, search.votes, fence)
+      range = range_of(shelf, mine, search.votes, fence)
       keep_strongest(shelf, edit picks, max_strongest)
       proof live_rows_differ(shelf, search.votes, search.votes.size)
       used: ProofOnly<List<u32>> = proof_only(search.votes.live_rows(search.votes.size))
@@ -195,7 +201,7 @@ pub fn broaden(
 }
 
 // Every vote has to be inside the fence, and there has to be one.
-pub simd fn range_of(shelf: Shelf, votes: Votes, fence: Fence) -> PriceRange {
+pub simd fn range_of(shelf: Shelf, mine: Variant, votes: Votes, fence: Fence) -> PriceRange {
   proved require shelf.has_cast(votes)
   proved require votes.is_balanced()
   proved require votes.are_near(fence.median, max_reach) and votes.surround(fence.median)
@@ -218,7 +224,7 @@ pub simd fn range_of(shelf: Shelf, votes: Votes, fence: Fence) -> PriceRange {
     invariant highest == 0 or (has_price(shelf, votes, lowest) and has_price(shelf, votes, highest))
     invariant highest > 0 or (highest == 0 and lowest.units == Int.max_value())
 
-    price = shelf.offers[row].converted_price
+    price = shelf.adjusted_price(row, mine)
     (lowest, highest) = (min(lowest, price), max(highest, price))
   })
 
@@ -310,13 +316,7 @@ pub simd fn keep_strongest(shelf: Shelf, edit picks: List<Pick>, limit: Size) {
   picks.truncate(limit)
 }
 
-pub inline fn comparable(offer: Offer, weight: Weight) -> Comparable {
+pub inline fn comparable(offer: Offer, adjusted_price: Amount, weight: Weight) -> Comparable {
   Offer { id, seller, converted_price, .. } = offer
-  Comparable {
-    id,
-    seller,
-    converted_price,
-    adjusted_price: converted_price,
-    weight: Strength.units(weight),
-  }
+  Comparable { id, seller, converted_price, adjusted_price, weight: Strength.units(weight) }
 }

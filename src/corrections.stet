@@ -17,6 +17,10 @@ pub fn FamilyGuide.empty() -> FamilyGuide {
   FamilyGuide { models: nothing, sizes: nothing, grades: nothing }
 }
 
+pub inline fn FamilyGuide.is_empty(self) -> Bool {
+  @models.is_empty() and @sizes.is_empty() and @grades.is_empty()
+}
+
 // A guide with a market's numbers for its names. `own` has just each family's own values.
 pub type NumberedGuide { general: FamilyGuide, own: Map<u32, FamilyGuide> }
 
@@ -74,9 +78,11 @@ inline fn Correction.including(self, values: Table, listed: u32, mine: u32) -> C
   }
 }
 
+pub inline fn Correction.changes_nothing(self) -> Bool { @times == @over }
+
 // Rounds once, and returns none if that leaves nothing, or too much for an Amount.
 pub inline fn Correction.apply(self, price: Amount) -> Amount? {
-  if @times == @over { return price }
+  if @changes_nothing() { return price }
   corrected = try money.convert(price, Ratio.units(@over), Ratio.units(@times))
   if corrected > 0 { corrected } else { none }
 }

@@ -29,7 +29,7 @@ pub fn Family.new(
   claim result.shelf == shelf and result.min_sellers == min_sellers
 
   country_fences = country_fences_of(shelf, min_sellers)
-  kinds = common_kinds(shelf)
+  kinds = if shelf.guide.is_empty() { common_kinds(shelf) } else { [] }
   found = parallel.filled_by(kinds.size + shelf.variants.size, job => {
     if kinds.get(job) is some((storage_gb, grade)) {
       unlisted.answers(shelf, storage_gb, grade, min_sellers, items_per_answer)
@@ -60,8 +60,7 @@ pub inline fn Family.appraise(self, wanted: Profile, max_strongest: Size) -> Fin
     }
   }
 
-  Profile { model, storage_gb, grade, .. } = wanted
-  country_fence = @country_fences.get(Variant { model, storage_gb, grade })
+  country_fence = @country_fences.get(Variant.of(wanted))
   appraisal.appraise(@shelf, wanted, country_fence, @min_sellers, max_strongest)
 }
 
@@ -126,7 +125,7 @@ fn local_answers(
       min_sellers,
       kept_strongest,
     )
-    if outcome is :enough(support) { answers.push((wanted, Answer.new(support, shelf))) }
+    if outcome is :enough(support) { answers.push((wanted, Answer.new(support, shelf, variant))) }
   }
 
   answers

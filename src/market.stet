@@ -6,7 +6,9 @@ part proofs/market
 import parallel
 import time { Date }
 import ./appraisal { Appraisal, Counts, Finding }
+import ./corrections { NumberedGuide }
 import ./family { Family }
+import ./guide { Guide }
 import ./intake { Intake }
 import ./listing { Listing, ListingId, Phone }
 import ./money { Currency, Rates }
@@ -47,12 +49,14 @@ NoRate is Shown {
   fn text(self) -> Text { "there's no recent rate for {@currency} on {@date}" }
 }
 
+// A `guide` corrects the prices of other models, storage sizes and conditions than a phone's own.
 pub fn Market.new(
   listings: [Listing],
   rates: Rates,
   currency: Currency,
   today: Date,
   policy: Policy = Policy {},
+  guide: Guide = Guide.empty(),
 ) -> Market fails NoRate {
   require listings.size < 1 << 32  // A Position has 32 bits.
   claim fails == (rates.on(currency, today) is none)
@@ -70,6 +74,7 @@ pub fn Market.new(
   terms = Terms { rates, today, target_rate: rate, max_age_days: policy.max_age_days }
   (rows, buckets) = Intake.read(listings, terms, edit names)
   merged = Reposts.find(listings, rows, buckets)
+  values = NumberedGuide.new(guide, edit names)
 
   // Each family's products, in the order that its shelf has them.
   var products = Map<u32, List<Size>>()
@@ -85,10 +90,13 @@ pub fn Market.new(
 
   (set_aside, made) = parallel.both_complete(
     () => list_set_aside(rows, merged, listings.size),
-    () => parallel.filled_by(
-      products.size,
-      at => Family.new(shelve(rows, merged, products.value_at(at), policy), policy.min_sellers),
-    ),
+    () => parallel.filled_by(products.size, at => {
+      own_values = values.for_family(products.key_at(at))
+      Family.new(
+        shelve(rows, merged, products.value_at(at), policy, own_values),
+        policy.min_sellers,
+      )
+    }),
   )
   var families = Map<u32, Family>()
   for at, one in take made { families[products.key_at(at)] = one }

@@ -11,6 +11,9 @@ pub table Scope  | percent: Int {
   related_models | 30  // Of the same family.
 }
 
+// Whether a scope takes in other models, storage sizes or conditions, which a guide can correct.
+internal inline fn Scope.has_other_phones(self) -> Bool { Int(self) >= Int(Scope.near_condition) }
+
 // Has a bit for each scope whose difference a listing has, with higher bits for broader scopes. So
 // one comparison says whether a scope includes a listing.
 pub type Differences = u8

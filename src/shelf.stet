@@ -2,6 +2,7 @@
 
 import masks
 import ./cache { hash_of }
+import ./corrections { Correction, FamilyGuide }
 import ./levels { Level, max_level }
 import ./listing { ListingId, SellerId }
 import ./money { Amount }
@@ -27,6 +28,10 @@ pub data Item { offer: Offer, region: u32, freshness: Freshness, is_older: Bool,
 // Items of one variant can differ only in their region and age.
 pub data Variant { model: u32, storage_gb: u16, grade: u8 }
 
+pub inline fn Variant.of(phone: Profile) -> Variant {
+  Variant { model: phone.model, storage_gb: phone.storage_gb, grade: phone.grade }
+}
+
 // The rows from `start` up to `end`.
 pub data Run { start: u32, end: u32 }
 
@@ -46,6 +51,7 @@ pub type Shelf {
   // The sellers who have several rows are numbered from 1, and the others' rows have 0.
   pub readonly repeat_sellers: List<u32>,
   pub readonly repeat_seller_count: Size,
+  pub readonly guide: FamilyGuide,
 }
   claim are_in_order(@variants, @offers.size)
   claim @levels.size == @offers.size + lanes
@@ -132,6 +138,7 @@ pub inline fn Shelf.new(
   size: Size,
   item_at: fn(Int) -> Item,
   expected: ProofOnly<List<Offer>>,
+  take guide: FamilyGuide,
 ) -> Shelf {
   proved require are_in_order(variants, size) and expected.size == size
   proved require every row in 0..size {
@@ -162,6 +169,7 @@ pub inline fn Shelf.new(
     marks,
     repeat_sellers,
     repeat_seller_count,
+    guide,
   }
 }
 
@@ -302,6 +310,42 @@ pub inline fn Shelf.gather(
 
     into.add(u32(start), min(run.end - start, lanes), price_levels, doubts, weights)
   }
+}
+
+// Moves each vote to the level of its adjusted price, or withdraws it if it has none. Sellers have
+// to be counted first, and each left with one vote, so that no other listing replaces such a price.
+pub fn Shelf.correct(self, edit votes: Votes, mine: Variant) {
+  if @guide.is_empty() { return }
+
+  var run = Run { start: 0, end: 0 }, correction = Correction {}
+  for at in 0..votes.size {
+    if votes.weights[at] == 0 { continue }
+    row = votes.rows[at]
+    if not run.start <= row < run.end {
+      (variant, rows) = @variant_at(row)
+      (run, correction) = (rows, @guide.correction(variant, mine))
+    }
+
+    if correction.changes_nothing() { continue }
+    match correction.apply(@offers[row].converted_price) {
+      some(price) => votes.set_level(at, levels.level_of(price))
+      none => votes.withdraw(at)
+    }
+  }
+}
+
+// Returns a row's price once it's corrected for my phone. Its vote mustn't have been withdrawn.
+pub inline fn Shelf.adjusted_price(self, row: u32, mine: Variant) -> Amount {
+  if @guide.is_empty() { @offers[row].converted_price } else { @corrected_price(row, mine) }
+}
+
+fn Shelf.corrected_price(self, row: u32, mine: Variant) -> Amount {
+  @guide.correction(@variant_at(row).0, mine).apply(@offers[row].converted_price)
+    else panic("a vote with no price is withdrawn")
+}
+
+inline fn Shelf.variant_at(self, row: u32) -> (Variant, Run) {
+  @variants[@variants.partition_point(((_, run)) => run.end <= row)]
 }
 
 // A vote, as it's ranked against others.

@@ -3,6 +3,7 @@
 part proofs/shelving
 
 import ./batch { Position, Product, Row }
+import ./corrections { FamilyGuide }
 import ./intake { Intake, lookahead }
 import ./listing { ListingId, SellerId }
 import ./policy { Policy }
@@ -31,7 +32,13 @@ pub spec fn is_from(offer: Offer, row: Row) -> Bool {
 // A listing's freshness is looked up if it's at most this old.
 const max_table_age = 4000
 
-pub fn shelve(rows: Intake, merged: Reposts, products: [Size], policy: Policy) -> Shelf {
+pub fn shelve(
+  rows: Intake,
+  merged: Reposts,
+  products: [Size],
+  policy: Policy,
+  take guide: FamilyGuide,
+) -> Shelf {
   proved require are_one_family(products, rows) and merged.has_stocks_of(rows)
   claim every offer in result.offers {
     is_kept(offer.source, rows, merged) and is_from(offer, rows.all[offer.source])
@@ -57,7 +64,7 @@ pub fn shelve(rows: Intake, merged: Reposts, products: [Size], policy: Policy) -
       is_older: age > policy.fresh_days,
       is_doubtful: row.is_doubtful(),
     }
-  }, offers)
+  }, offers, guide)
 }
 
 inline fn offer_of(row: Row, at: Position) -> Offer {

@@ -20,7 +20,7 @@ import ./search {
   Search, are_held, are_laid_out, are_rising, are_runs_on, contest_run, holders_leave_one_each,
   live_rows_differ, pick, votes_before,
 }
-import ./shelf { Pick, Run, Shelf }
+import ./shelf { Pick, Run, Shelf, Variant }
 import ./votes { Votes, weight_limit }
 
 // The search for a region that has no listings. `shortlist` has its strongest votes, in order, and
@@ -99,7 +99,7 @@ pub fn answers(
   for region, stretches in stretches_by_region(shelf, wanted, baseline.items / items_per_answer) {
     changes.gather(shelf, baseline, stretches, region)
     if changes.support(shelf, baseline, region, min_sellers) is some(support) {
-      found.push((Profile { ..wanted, region }, Answer.new(support, shelf)))
+      found.push((Profile { ..wanted, region }, Answer.new(support, shelf, Variant.of(wanted))))
     }
   }
 

@@ -157,6 +157,14 @@ pub inline fn Votes.withdraw(edit self, at: Int) {
   @weights[at] = 0
 }
 
+// Gives a vote another level. A doubtful one stays doubtful.
+pub inline fn Votes.set_level(edit self, at: Int, level: Level) {
+  proved require 0 <= at < @size and @weights[at] > 0 and level <= max_level
+
+  @levels[at] = level
+  @ordinary[at] = if @ordinary[at] == absent { absent } else { level }
+}
+
 // Counts the votes in a span that haven't been withdrawn.
 pub simd fn Votes.count(self, span: Span = every_level) -> Size {
   claim if span.low <= span.high < absent { result == tally(@levels, span.low, span.high) }

@@ -1,6 +1,6 @@
 // Dates and listings for the tests to start from.
 
-import fairprice { Market, Policy, Rates, Suggestion }
+import fairprice { Guide, Market, Policy, Rates, Suggestion }
 import time { Date }
 import /src/listing { Listing, ListingId, Phone, SellerId }
 import /src/money { Amount }
@@ -36,8 +36,9 @@ pub fn suggestion(
   listings: [Listing],
   policy: Policy = Policy {},
   phone: Phone = galaxy(),
+  guide: Guide = Guide.empty(),
 ) -> Suggestion {
-  market = Market.new(listings, Rates.new("MXN", []), "MXN", today, policy)
+  market = Market.new(listings, Rates.new("MXN", []), "MXN", today, policy, guide)
   :suggested(found) = market.appraise(phone) else panic("no range was offered")
   :suggested(searched) = market.appraise(phone, 6) else panic("a search found no range")
   expect found == Suggestion { ..searched, strongest: searched.strongest.first_items(5) }

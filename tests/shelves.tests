@@ -1,7 +1,8 @@
+import /src/corrections { FamilyGuide }
 import /src/shelf { Item, Run, Shelf, Variant }
 
 // Makes a shelf from items that are in order of variant, and have no reposts among them.
-pub fn shelf_of(rows: [(Variant, Item)]) -> Shelf {
+pub fn shelf_of(rows: [(Variant, Item)], take guide: FamilyGuide = FamilyGuide.empty()) -> Shelf {
   require Set.of(rows.map(((one, item)) => (one.model, one.storage_gb, item.offer.seller))).size
     == rows.size
 
@@ -16,5 +17,6 @@ pub fn shelf_of(rows: [(Variant, Item)]) -> Shelf {
     rows.size,
     row => rows[row].1,
     proof_only(rows.map(((_, item)) => item.offer)),
+    guide,
   )
 }
