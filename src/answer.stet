@@ -15,6 +15,7 @@ pub type Answer {
   items: u32,
   sellers: u32,
   used: u32,
+  uncorrected: u32,
   scope: Scope,
   weights: [Weight; kept_strongest],
   offers: [Offer; kept_strongest],
@@ -37,7 +38,7 @@ pub fn Answer.new(support: Support, shelf: Shelf, mine: Variant) -> Answer {
     if support.is_sound(shelf, min_sellers) { result.is_sound(shelf, min_sellers) }
   }
 
-  Support { scope, counts, range, picks, used } = support
+  Support { scope, counts, uncorrected, range, picks, used } = support
   var offers = [shelf.offers[picks[0].row]; kept_strongest], weights = [Weight(0); kept_strongest]
   var adjusted_prices = [shelf.adjusted_price(picks[0].row, mine); kept_strongest]
   for at in 0..min(counts.used, kept_strongest) {
@@ -50,6 +51,7 @@ pub fn Answer.new(support: Support, shelf: Shelf, mine: Variant) -> Answer {
     items: u32(counts.items),
     sellers: u32(counts.sellers),
     used: u32(counts.used),
+    uncorrected: u32(uncorrected),
     scope,
     weights,
     offers,
@@ -69,6 +71,7 @@ pub inline fn Answer.suggestion(self, max_strongest: Size) -> Suggestion {
     range: @range,
     scope: @scope,
     counts: Counts { items: @items, sellers: @sellers, used: @used },
+    uncorrected: @uncorrected,
     strongest: List.filled_by(
       min(max_strongest, @used),
       at => comparable(@offers[at], @adjusted_prices[at], @weights[at]),

@@ -19,6 +19,7 @@ pub data Suggestion {
   range: PriceRange,
   scope: Scope,  // The narrowest that had enough sellers.
   counts: Counts,
+  uncorrected: Size,  // The prices used that still differ in model, storage size or condition.
   strongest: List<Comparable>,  // The heaviest first.
 }
 
@@ -87,14 +88,20 @@ pub fn appraise(
     max_strongest,
   ) {
     :too_few(counts) => Finding { appraisal: :too_few_sellers(counts) }
-    :enough(Support { scope, counts, range, picks, used }) => {
+    :enough(Support { scope, counts, uncorrected, range, picks, used }) => {
       comparables = picks.map(pick => {
         price = shelf.adjusted_price(pick.row, Variant.of(wanted))
         comparable(shelf.offers[pick.row], price, pick.weight)
       })
 
       Finding {
-        appraisal: :suggested(Suggestion { range, scope, counts, strongest: comparables }),
+        appraisal: :suggested(Suggestion {
+          range,
+          scope,
+          counts,
+          uncorrected,
+          strongest: comparables,
+        }),
         used,
       }
     }
@@ -106,6 +113,7 @@ pub fn appraise(
 pub data Support {
   scope: Scope,
   counts: Counts,
+  uncorrected: Size,
   range: PriceRange,
   picks: List<Pick>,
   used: ProofOnly<List<u32>>,
@@ -191,13 +199,36 @@ pub fn broaden(
       search.votes.limit_heaviest()
       range = range_of(shelf, mine, search.votes, fence)
       keep_strongest(shelf, edit picks, max_strongest)
+      uncorrected = count_uncorrected(shelf, search.votes, mine, near, scope)
       proof live_rows_differ(shelf, search.votes, search.votes.size)
       used: ProofOnly<List<u32>> = proof_only(search.votes.live_rows(search.votes.size))
-      return :enough(Support { scope, counts, range, picks, used })
+      return :enough(Support { scope, counts, uncorrected, range, picks, used })
     }
   }
 
   :too_few(counts)
+}
+
+inline fn count_uncorrected(
+  shelf: Shelf,
+  votes: Votes,
+  mine: Variant,
+  near: Neighbors,
+  scope: Scope,
+) -> Size {
+  if not scope.has_other_phones() { return 0 }
+
+  // A family can have very many models, and none of the others is corrected if mine has no value.
+  corrects_models = scope is :related_models and shelf.guide.has_model(mine.model)
+  variants = if corrects_models { shelf.variants[..] } else { near.variants }
+  var count = votes.count()
+  for (variant, run) in variants {
+    if shelf.guide.correction(variant, mine).is_complete {
+      count -= votes.count_for_rows(run.start, run.end)
+    }
+  }
+
+  count
 }
 
 // Every vote has to be inside the fence, and there has to be one.

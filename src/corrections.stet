@@ -21,6 +21,8 @@ pub inline fn FamilyGuide.is_empty(self) -> Bool {
   @models.is_empty() and @sizes.is_empty() and @grades.is_empty()
 }
 
+pub inline fn FamilyGuide.has_model(self, model: u32) -> Bool { @models.has(model) }
+
 // A guide with a market's numbers for its names. `own` has just each family's own values.
 pub type NumberedGuide { general: FamilyGuide, own: Map<u32, FamilyGuide> }
 

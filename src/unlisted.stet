@@ -303,6 +303,7 @@ simd fn Changes.support(
   Support {
     scope: :related_models,
     counts,
+    uncorrected: used,  // Every price is of another model, and this one has no value.
     range,
     picks,
     used: proof_only(@used(shelf, baseline, region, inside)),

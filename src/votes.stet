@@ -172,6 +172,14 @@ pub simd fn Votes.count(self, span: Span = every_level) -> Size {
   count_in(@levels, @size, span)
 }
 
+// Counts those for the rows from `start` up to `end`. The votes have to be in order of row.
+pub inline fn Votes.count_for_rows(self, start: u32, end: u32) -> Size {
+  rows = @rows[..@size]
+  @weights[rows.partition_point(row => row < start)..rows.partition_point(row => row < end)].count(
+    weight => weight > 0
+  )
+}
+
 pub inline fn Votes.count_ordinary(self, span: Span) -> Size {
   claim if span.low <= span.high < absent { result == tally(@ordinary, span.low, span.high) }
 

@@ -50,19 +50,19 @@ fn counts(items: Size, sellers: Size, used: Size) -> Counts { Counts { items, se
 test "another storage size's prices are corrected, and keep their weights" {
   found = guided(five(), phone(storage_gb: 256))
   expect found.scope == :near_storage and found.counts == counts(5, 5, 5)
-  expect found.range == range(5340, 5520, 5700)
+  expect found.range == range(5340, 5520, 5700) and found.uncorrected == 0
   best = found.strongest[0]
   expect best.converted_price == 5000 and best.adjusted_price == 5750 and best.weight == 0.5
 }
 
 test "a condition is corrected along with a storage size" {
   found = guided(five(), phone(storage_gb: 256, condition: :worn))
-  expect found.range == range(4270, 4410, 4560)
+  expect found.range == range(4270, 4410, 4560) and found.uncorrected == 0
 }
 
 test "nothing is corrected without a guide, or by an empty one" {
   found = suggestion(five(), phone: phone(storage_gb: 256))
-  expect found.range == range(4640, 4800, 4960)
+  expect found.range == range(4640, 4800, 4960) and found.uncorrected == 5
   expect guided(five(), phone(storage_gb: 256), []) == found
 }
 
@@ -77,37 +77,37 @@ fn mostly_a52s() -> List<Listing> {
 test "a cheaper model sets my price only if there's no guide" {
   found = guided(mostly_a52s(), phone())
   expect found.scope == :related_models and found.counts == counts(16, 16, 16)
-  expect found.range == range(4630, 4770, 4920)
+  expect found.range == range(4630, 4770, 4920) and found.uncorrected == 0
 
   unguided = suggestion(mostly_a52s())
   expect unguided.counts == counts(16, 16, 12)
-  expect unguided.range == range(2320, 2400, 2480)
+  expect unguided.range == range(2320, 2400, 2480) and unguided.uncorrected == 12
 }
 
 test "a model that the guide lacks is used as it is" {
   found = guided(mostly_a52s() + selling(phone("A53"), 17, [4500]), phone())
   expect found.counts == counts(17, 17, 17)
-  expect found.range == range(4620, 4760, 4910)
+  expect found.range == range(4620, 4760, 4910) and found.uncorrected == 1
 }
 
 test "a model that's in the guide is priced though nobody has listed it" {
   found = guided(five(), phone("A56", 256))
   expect found.scope == :related_models and found.counts == counts(5, 5, 5)
-  expect found.range == range(8000, 8270, 8550)
+  expect found.range == range(8000, 8270, 8550) and found.uncorrected == 0
 }
 
 test "if the guide lacks my model, the other differences are still corrected" {
   found = guided(five(), phone("A57", 256))
   expect found.scope == :related_models and found.counts == counts(5, 5, 5)
-  expect found.range == range(5340, 5520, 5700)
+  expect found.range == range(5340, 5520, 5700) and found.uncorrected == 5
 }
 
 test "a family that has storage values of its own uses only those" {
   entries = usual() + [:storage(" galaxy a5X", 128, 10), :storage("Galaxy A5x", 256, 13)]
   larger = guided(five(), phone(storage_gb: 256), entries)
-  expect larger.range == range(6030, 6240, 6450)
+  expect larger.range == range(6030, 6240, 6450) and larger.uncorrected == 0
   smaller = guided(five(), phone(storage_gb: 64), entries)
-  expect smaller.range == range(4640, 4800, 4960)
+  expect smaller.range == range(4640, 4800, 4960) and smaller.uncorrected == 5
 }
 
 test "a price is rounded once, with a half going to the even cent" {
@@ -153,4 +153,11 @@ test "its seller's other listing doesn't replace such a price" {
 
   listings = five()[..4] + selling(phone("A52"), 5, [5_000_000_000_000]) + [lighter]
   expect market(listings, lopsided()).appraise(phone()) == :too_few_sellers(counts(6, 5, 4))
+}
+
+test "only the prices that were used count as uncorrected" {
+  others = selling(phone("A53"), 5, [4800, 90_000])
+  outvoted = Listing { ..selling(phone("A53"), 7, [4800])[0], seller: SellerId(1) }
+  found = guided(five()[..4] + others + [outvoted], phone())
+  expect found.counts == counts(7, 6, 5) and found.uncorrected == 1
 }

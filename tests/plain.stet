@@ -158,7 +158,9 @@ pub fn Market.appraise(self, phone: Phone, given: Sample, max_strongest: Size = 
     if used.size >= given.policy.min_sellers {
       strongest = used.first_items(max_strongest).map(comparable)
       found = range(limited(used), remaining)
-      return :suggested(Suggestion { range: found, scope, counts, strongest })
+      uncorrected =
+        used.count(one => Phone { ..one.item.listing.phone, region: wanted.region } != wanted)
+      return :suggested(Suggestion { range: found, scope, counts, uncorrected, strongest })
     }
   }
 
