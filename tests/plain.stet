@@ -2,8 +2,8 @@
 // package, and has no vectors, columns or indexes.
 
 import fairprice {
-  Amount, Appraisal, Comparable, Condition, Counts, Listing, Phone, PriceRange, Ratio, Reason,
-  Scope, SetAside, Strength, Suggestion,
+  Amount, Appraisal, Comparable, Condition, Counts, GuideEntry, Listing, Phone, PriceRange, Ratio,
+  Reason, Scope, SetAside, Strength, Suggestion,
 }
 import graph { UnionFind }
 import text_search
@@ -140,26 +140,31 @@ fn is_repost(a: Listing, b: Listing) -> Bool {
     and a.phone.storage_gb == b.phone.storage_gb
 }
 
-data Weighted { item: Item, weight: Int, level: Int }
+data Ranked { item: Item, weight: Int }
+data Weighted { item: Item, weight: Int, adjusted_price: Amount, level: Int, is_corrected: Bool }
 
 pub fn Market.appraise(self, phone: Phone, given: Sample, max_strongest: Size = 5) -> Appraisal {
   wanted = folded(phone)
+  values = values_for(wanted.family, given.guide)
   (_, country) = @ranked_in(:other_regions, wanted, given)
-  agreed = Set.of(believed(country).map(one => one.item.listing.id))
+  agreed = Set.of(
+    believed(country.filter_map(one => corrected(one, wanted, values)))
+      .map(one => one.item.listing.id)
+  )
   is_enough = agreed.size >= 3 * i128(given.policy.min_sellers)
 
   var counts = Counts {}
   for scope in Scope.all {
     (items, ranked) = @ranked_in(scope, wanted, given)
     is_checked = is_enough and scope is :exact | :older
-    remaining = ranked.filter(one => not is_checked or agreed.has(one.item.listing.id))
+    priced = ranked.filter_map(one => corrected(one, wanted, values))
+    remaining = priced.filter(one => not is_checked or agreed.has(one.item.listing.id))
     used = believed(remaining)
     counts = Counts { items, sellers: ranked.size, used: used.size }
     if used.size >= given.policy.min_sellers {
       strongest = used.first_items(max_strongest).map(comparable)
       found = range(limited(used), remaining)
-      uncorrected =
-        used.count(one => Phone { ..one.item.listing.phone, region: wanted.region } != wanted)
+      uncorrected = used.count(one => not one.is_corrected)
       return :suggested(Suggestion { range: found, scope, counts, uncorrected, strongest })
     }
   }
@@ -168,16 +173,11 @@ pub fn Market.appraise(self, phone: Phone, given: Sample, max_strongest: Size = 
 }
 
 // Returns the number of items in a scope, and each seller's heaviest, with the strongest first.
-fn Market.ranked_in(self, scope: Scope, wanted: Phone, given: Sample) -> (Size, List<Weighted>) {
+fn Market.ranked_in(self, scope: Scope, wanted: Phone, given: Sample) -> (Size, List<Ranked>) {
   found = @items.filter(
     item => narrowest_scope(item, wanted, given) is some(needed) and Int(needed) <= Int(scope)
   )
-  var ranked = found.map(item => Weighted {
-    item,
-    weight: weight(item, wanted, given),
-    level: level(item.converted_price),
-  })
-
+  var ranked = found.map(item => Ranked { item, weight: weight(item, wanted, given) })
   ranked.sort_by(one => (one.weight, Int(one.item.listing.id)))
   ranked.reverse()
 
@@ -219,13 +219,82 @@ fn weight(item: Item, wanted: Phone, given: Sample) -> Int {
   percent * max(nearest(100.0 * (-halvings).exp2()), 1)
 }
 
+// The values that a family uses.
+data Values { models: Map<Text, Int>, sizes: Map<u16, Int>, conditions: Map<Condition, Int> }
+
+fn values_for(family: Str, guide: [GuideEntry]) -> Values {
+  (own, general) = (values_under(family, guide), values_under(none, guide))
+  Values {
+    models: own.models,
+    sizes: if own.sizes.is_empty() { general.sizes } else { own.sizes },
+    conditions: if own.conditions.is_empty() { general.conditions } else { own.conditions },
+  }
+}
+
+fn values_under(heading: Text?, guide: [GuideEntry]) -> Values {
+  var found = Values { models: Map(), sizes: Map(), conditions: Map() }
+  for entry in guide {
+    match entry {
+      :model(family, model, value) if fold(family) == heading => found.models[fold(model)] = value
+      :storage(family, size, value) if family.map(name => fold(name)) == heading =>
+        found.sizes[size] = value
+      :condition(family, condition, value) if family.map(name => fold(name)) == heading =>
+        found.conditions[condition] = value
+      else => {}
+    }
+  }
+
+  found
+}
+
+// Returns none if the price is corrected to zero, or past the largest amount.
+fn corrected(one: Ranked, wanted: Phone, values: Values) -> Weighted? {
+  phone = one.item.listing.phone
+  Values { models, sizes, conditions } = values
+  aspects = [
+    (phone.model != wanted.model, models.get(wanted.model), models.get(phone.model)),
+    (
+      phone.storage_gb != wanted.storage_gb,
+      sizes.get(wanted.storage_gb),
+      sizes.get(phone.storage_gb),
+    ),
+    (
+      phone.condition != wanted.condition,
+      conditions.get(wanted.condition),
+      conditions.get(phone.condition),
+    ),
+  ]
+
+  var top = i128(one.item.converted_price.units), bottom = i128(1), is_corrected = true
+  for (differs, my_value, its_value) in aspects {
+    if not differs { continue }
+    if my_value is some(mine) and its_value is some(its) {
+      (top, bottom) = (top * mine, bottom * its)
+    } else {
+      is_corrected = false
+    }
+  }
+
+  (whole, twice_left) = (top / bottom, 2 * (top % bottom))
+  rounds_up = twice_left > bottom or (twice_left == bottom and whole % 2 == 1)
+  adjusted_price = Amount.units(try Int.of(if rounds_up { whole + 1 } else { whole }))
+  if adjusted_price == 0 { return none }
+  Weighted {
+    item: one.item,
+    weight: one.weight,
+    adjusted_price,
+    level: level(adjusted_price),
+    is_corrected,
+  }
+}
+
 fn comparable(one: Weighted) -> Comparable {
   Listing { id, seller, .. } = one.item.listing
   Comparable {
     id,
     seller,
     converted_price: one.item.converted_price,
-    adjusted_price: one.item.converted_price,
+    adjusted_price: one.adjusted_price,
     weight: Strength.units(one.weight),
   }
 }
@@ -271,7 +340,7 @@ fn range(used: [Weighted], all: [Weighted]) -> PriceRange {
     spread = max(nearest(1.134 * (F64(pulled.sum(((w, d)) => w * d * d)) / total).sqrt()), 44)
   }
 
-  prices = used.map(one => one.item.converted_price.units).sorted()
+  prices = used.map(one => one.adjusted_price.units).sorted()
   PriceRange {
     low: rounded_price(center - spread, prices),
     price: rounded_price(center, prices),

@@ -83,3 +83,38 @@ test "looking reposts up finds the same as comparing every pair" (seed: u32, siz
   given = Sample.random(edit rng, size, 2)
   expect large_market(given) == market(given)
 }
+
+// Like `compared`, for a market with a guide, and for unlisted models too.
+fn compared_with_guide(edit rng: Rng, size: Size, policy: Policy) -> List<Appraisal> {
+  given = Sample { ..Sample.random(edit rng, size, 2), policy, guide: sample.any_guide(edit rng) }
+  (fast, slow) = (given.market(), market(given))
+  List.filled_by(8, turn => {
+    var phone = sample.any_phone(edit rng, 2)
+    if turn == 0 { phone.model = "new" }
+    if turn == 1 { phone.model = "Unlisted" }
+    max_strongest = rng.below(12)
+    answer = fast.appraise(phone, max_strongest)
+    expect answer == slow.appraise(phone, given, max_strongest)
+    answer
+  })
+}
+
+test "they agree under any guide" (seed: u32, size: u8, policy: Policy) {
+  var rng = random.new(seed)
+  _ = compared_with_guide(edit rng, size, policy)
+  _ = compared_with_guide(edit rng, size, Policy {})
+}
+
+test "they agree in each wider scope, whether all of its prices are corrected or only some" {
+  var rng = random.new(1), seen = Set<(Scope, Bool)>()
+  for size in 20..200 by 2 {
+    for answer in compared_with_guide(edit rng, size, Policy {}) {
+      :suggested(found) = answer else continue
+      if found.strongest.any(one => one.adjusted_price != one.converted_price) {
+        seen.add((found.scope, found.uncorrected == 0))
+      }
+    }
+  }
+
+  expect seen.size == 6
+}

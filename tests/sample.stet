@@ -1,8 +1,8 @@
 // Makes up an Argentine classifieds site, with its jokes, reposts, dollars and falling peso.
 
 import fairprice {
-  Amount, Condition, Currency, Listing, ListingId, Market, Phone, Policy, Rate, Rates, Ratio,
-  SellerId,
+  Amount, Condition, Currency, Guide, GuideEntry, Listing, ListingId, Market, Name, Phone, Policy,
+  Rate, Rates, Ratio, SellerId,
 }
 import random { Rng }
 import time { Date }
@@ -16,10 +16,12 @@ pub data Sample {
   currency: Currency = "ARS",
   today: Date = days_ago(0),
   policy: Policy = Policy {},
+  guide: List<GuideEntry> = [],
 }
 
 pub fn Sample.market(self) -> Market {
-  Market.new(@listings, Rates.new(@base, @rates, @rate_life_days), @currency, @today, @policy)
+  rates = Rates.new(@base, @rates, @rate_life_days)
+  Market.new(@listings, rates, @currency, @today, @policy, Guide.new(@guide))
 }
 
 pub fn Sample.random(edit rng: Rng, size: Size, families: Int) -> Sample {
@@ -94,6 +96,48 @@ pub fn listed_and_unlisted_phones(edit rng: Rng, count: Size) -> List<Phone> {
     phone = any_phone(edit rng, 1)
     if at % 2 == 0 { phone } else { Phone { ..phone, model: "Unlisted" } }
   })
+}
+
+// A guide to the first two families, in no order, and often with gaps. Its values may be far enough
+// apart to take a price out of range. Nobody lists the model New.
+pub fn any_guide(edit rng: Rng) -> List<GuideEntry> {
+  (share_given, share_extreme) = (pick(edit rng, [0.3, 0.8, 1.0]), pick(edit rng, [0.0, 0.0, 0.5]))
+  var entries = List<GuideEntry>()
+  for entry in full_guide() {
+    value = if rng.chance(share_extreme) {
+      pick(edit rng, [1, 1_000_000])
+    } else {
+      50 + rng.below(100)
+    }
+
+    if rng.chance(share_given) { entries.push(revalued(entry, _ => value)) }
+  }
+
+  rng.shuffle(edit entries)
+  entries
+}
+
+fn full_guide() -> List<GuideEntry> {
+  families: List<Name?> = [none, "FAMILY 0", " Family 1"]
+  models: List<Name> = ["Báse", "pro ", "New"]
+  var entries = List<GuideEntry>()
+  for family in families {
+    for size in [u16(64), 128, 256] { entries.push(:storage(family, size, 1)) }
+    for condition in Condition.all { entries.push(:condition(family, condition, 1)) }
+    if family is some(name) {
+      for model in models { entries.push(:model(name, model, 1)) }
+    }
+  }
+
+  entries
+}
+
+pub fn revalued(entry: GuideEntry, change: fn(Int) -> Int) -> GuideEntry {
+  match entry {
+    :model(family, model, value) => :model(family, model, change(value))
+    :storage(family, size, value) => :storage(family, size, change(value))
+    :condition(family, condition, value) => :condition(family, condition, change(value))
+  }
 }
 
 fn any_listing(edit rng: Rng, id: Int, sellers: Int, families: Int) -> Listing {
