@@ -1,7 +1,8 @@
 // Times three days of a national site's job: prepare a market, read what was set aside, and
-// appraise phones one at a time. Its arguments are the numbers of listings and of phones.
+// appraise phones one at a time. Its arguments are the numbers of listings and of phones, and then
+// `guided` if the site has a guide.
 
-import fairprice { Appraisal, Market, Rates }
+import fairprice { Appraisal, Guide, Market, Rates }
 import random
 import time { Date }
 import /tests/national { Site }
@@ -9,17 +10,22 @@ import /tests/national { Site }
 const first_day = Date { year: 2027, month: 1, day: 8 }
 
 fn main() -> u8 {
-  [some(size), some(phone_count)] = Env.args().map(arg => arg.to_int()) else return usage()
+  args = Env.args()
+  is_guided = args.last() is some(last) and last == "guided"
+  numbers = args[..args.size - Int(is_guided)]
+  [some(size), some(phone_count)] = numbers.map(arg => arg.to_int()) else return usage()
   if size < 0 or phone_count < 0 { return usage() }
 
   var rng = random.new(1)
   site = Site.new(edit rng, 150)
+  entries = if is_guided { site.guide() } else { [] }
   for today in [0, 1, 2].filter_map(days => first_day.plus_days(days)) {
     given = site.day(edit rng, today, size)
     phones = List.filled_by(phone_count, _ => site.phone_to_appraise(edit rng))
 
     start = Clock.monotonic()
-    market = Market.new(given.listings, Rates.new("USD", given.rates), "ARS", today)
+    rates = Rates.new("USD", given.rates)
+    market = Market.new(given.listings, rates, "ARS", today, guide: Guide.new(entries))
     var digest: u64 = 0
     for one in market.set_aside { digest = mixed(digest, Int(one.id) * 8 + Int(one.reason)) }
     prepared = Clock.monotonic()
@@ -63,6 +69,6 @@ fn combined(numbers: [Int]) -> u64 {
 fn mixed(digest: u64, number: Int) -> u64 { digest *% 1_000_003 +% u64.wrap(number) }
 
 fn usage() -> u8 {
-  Log.line("usage: daily LISTINGS PHONES")
+  Log.line("usage: daily LISTINGS PHONES [guided]")
   2
 }

@@ -1,7 +1,7 @@
 // Makes up a national classifieds site, with popular and rare phones, shops and many regions.
 
 import codec
-import fairprice { Amount, Condition, Listing, ListingId, Phone, Rate, Ratio, SellerId }
+import fairprice { Amount, Condition, GuideEntry, Listing, ListingId, Phone, Rate, Ratio, SellerId }
 import random { Rng }
 import time { Date }
 import ./sample { Sample }
@@ -107,6 +107,26 @@ pub fn Site.day(self, edit rng: Rng, today: Date, size: Size) -> Sample {
   }
 
   Sample { listings, rates, today }
+}
+
+// A guide to every model, storage size and condition that's listed.
+pub fn Site.guide(self) -> List<GuideEntry> {
+  var entries = List<GuideEntry>()
+  for size in sizes { entries.push(:storage(none, size, 1152 + Int(size))) }
+  for condition in Condition.all {
+    entries.push(:condition(none, condition, 40 + 15 * Int(condition.grade)))
+  }
+
+  for family in @families {
+    for model in family.models {
+      dollars = model.dollars.to_int() else panic("it's a few hundred")
+
+      // allow(slow-guard): a name is a few bytes.
+      entries.push(:model(family.name, model.name, dollars))
+    }
+  }
+
+  entries
 }
 
 // One in twenty is a model that nobody has listed.
