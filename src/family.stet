@@ -19,8 +19,8 @@ pub type Family {
 }
   claim every _, answer in @answers { answer.is_sound(@shelf, @min_sellers) }
 
-// For a model that nobody has listed, up to one answer is kept for each `items_per_answer` items
-// that its search would take in.
+// For a model that nobody has listed and the guide lacks, up to one answer is kept for each
+// `items_per_answer` items that its search would take in.
 pub fn Family.new(
   take shelf: Shelf,
   min_sellers: Positive,
@@ -29,7 +29,7 @@ pub fn Family.new(
   claim result.shelf == shelf and result.min_sellers == min_sellers
 
   country_fences = country_fences_of(shelf, min_sellers)
-  kinds = if shelf.guide.is_empty() { common_kinds(shelf) } else { [] }
+  kinds = common_kinds(shelf)
   found = parallel.filled_by(kinds.size + shelf.variants.size, job => {
     if kinds.get(job) is some((storage_gb, grade)) {
       unlisted.answers(shelf, storage_gb, grade, min_sellers, items_per_answer)
@@ -67,6 +67,7 @@ pub inline fn Family.appraise(self, wanted: Profile, max_strongest: Size) -> Fin
 inline fn Family.answer(self, wanted: Profile) -> read Answer? {
   if @answers.get(wanted) is some(answer) { return answer }
   if not @shelf.variants_of(wanted.model).is_empty() { return none }
+  if @shelf.guide.has_model(wanted.model) { return none }
   @answers.get(Profile { ..wanted, model: unknown })
 }
 

@@ -1,7 +1,8 @@
 import random
 import /tests/harms
+import /tests/plain
 import /tests/sample { Sample }
-import ./listing { SellerId }
+import ./listing { Name, SellerId }
 import ./batch
 
 // The number of answers that are stored for models that nobody has listed.
@@ -60,5 +61,25 @@ test "many models in more towns than have room still get stored answers, which a
     :suggested(stored) = made.appraise(phone) else panic("no range was offered")
     :suggested(searched) = made.appraise(phone, 6) else panic("a search found no range")
     expect stored == appraisal.Suggestion { ..searched, strongest: searched.strongest[..5] }
+  }
+}
+
+test "a stored answer is corrected, and a model that's in the guide doesn't get it" {
+  var rng = random.new(5)
+  var given = Sample.random(edit rng, 15_000, 1)
+  given.guide = [
+    :model("Family 0", "Base", 100),
+    :model("Family 0", "New", 130),
+    :model("Family 1", "Elsewhere", 130),
+    :storage(none, 64, 80),
+    :storage(none, 128, 100),
+  ]
+  (made, slow) = (given.market(), plain.large_market(given))
+  expect unlisted_answers(made) >= 3
+
+  models: List<Name> = ["New", "Elsewhere", "Unlisted"]
+  for model in models {
+    phone = Phone { ..sample.disputed_phone(), model }
+    expect made.appraise(phone) == slow.appraise(phone, given)
   }
 }

@@ -339,6 +339,11 @@ pub inline fn Shelf.adjusted_price(self, row: u32, mine: Variant) -> Amount {
   if @guide.is_empty() { @offers[row].converted_price } else { @corrected_price(row, mine) }
 }
 
+// Likewise for its level.
+pub inline fn Shelf.adjusted_level(self, row: u32, mine: Variant) -> Level {
+  if @guide.is_empty() { @levels[row] } else { levels.level_of(@corrected_price(row, mine)) }
+}
+
 fn Shelf.corrected_price(self, row: u32, mine: Variant) -> Amount {
   @guide.correction(@variant_at(row).0, mine).apply(@offers[row].converted_price)
     else panic("a vote with no price is withdrawn")

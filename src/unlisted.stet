@@ -1,4 +1,5 @@
-// Works out the answers for a model that nobody has listed, in every region at once.
+// Works out the answers for a model that nobody has listed and the guide lacks, in every region at
+// once.
 //
 // Such a search takes in much of its family, and nearly all of it is the same wherever the phone
 // is. So it's done once, for a region that has no listings. Each real region's answer then comes
@@ -9,7 +10,7 @@ part proofs/unlisted
 import ./answer { Answer, kept_strongest }
 import ./appraisal { Counts, PriceRange, Support }
 import ./estimate { Estimate, Limit, Sums }
-import ./fence { Fence, Span, every_level }
+import ./fence { Fence, Span }
 import ./histogram { Histogram }
 import ./levels { Level }
 import ./money { Amount }
@@ -21,13 +22,17 @@ import ./search {
   live_rows_differ, pick, votes_before,
 }
 import ./shelf { Pick, Run, Shelf, Variant }
-import ./votes { Votes, weight_limit }
+import ./votes { Votes, Weight, weight_limit }
 
 // The search for a region that has no listings. `shortlist` has its strongest votes, in order, and
-// `panel` has the positions of a sample of all of them.
+// `panel` has the positions of a sample of all of them. `cast_weights` are the votes' weights from
+// before a correction withdrew any.
 type Baseline {
+  mine: Variant,
   search: Search,
+  cast_weights: List<Weight>,
   items: Size,
+  sellers: Size,
   fence: Fence,
   histogram: Histogram,
   shortlist: List<Pick>,
@@ -99,7 +104,7 @@ pub fn answers(
   for region, stretches in stretches_by_region(shelf, wanted, baseline.items / items_per_answer) {
     changes.gather(shelf, baseline, stretches, region)
     if changes.support(shelf, baseline, region, min_sellers) is some(support) {
-      found.push((Profile { ..wanted, region }, Answer.new(support, shelf, Variant.of(wanted))))
+      found.push((Profile { ..wanted, region }, Answer.new(support, shelf, baseline.mine)))
     }
   }
 
@@ -168,12 +173,20 @@ fn Baseline.new(
     min_answers * items_per_answer,
   )
   if items > histogram.max_votes { return none }
+
+  mine = Variant.of(wanted)
+  sellers = search.votes.count()
+  cast_weights = search.votes.weights
+  shelf.correct(edit search.votes, mine)
   fence = try search.votes.fence()
   var shortlist = appraisal.contenders(shelf, search.votes, shortlist_size)
   appraisal.keep_strongest(shelf, edit shortlist, shortlist_size)
   panel = panel_of(search.votes, min_sellers)
   Baseline {
+    mine,
+    cast_weights,
     items,
+    sellers,
     fence,
     histogram: Histogram.new(search.votes, fence.median),
     shortlist,
@@ -254,7 +267,7 @@ simd fn Changes.gather(
   for seller in @contested {
     here = Int(@holders[seller]) - 1
     held = Int(baseline.search.holders[seller]) - 1
-    rival = pick(baseline.search.votes, held)
+    rival = Pick { row: baseline.search.votes.rows[held], weight: baseline.cast_weights[held] }
     if shelf.regions[rival.row] == region { continue }
     if shelf.is_stronger(pick(@added, here), rival) {
       @removed.add_from(baseline.search.votes, held, 1)
@@ -263,6 +276,8 @@ simd fn Changes.gather(
       @holders[seller] = 0
     }
   }
+
+  shelf.correct(edit @added, baseline.mine)
 }
 
 // Returns none unless the baseline and the changes settle every part of a suggestion.
@@ -298,8 +313,7 @@ simd fn Changes.support(
   if not @is_confirmed(shelf, baseline, region, inside, range, min_sellers) { return none }
 
   proof used_rows_differ(self, shelf, baseline, region, inside)
-  sellers = baseline.histogram.count(every_level)
-  counts = Counts { items: baseline.items, sellers, used }
+  counts = Counts { items: baseline.items, sellers: baseline.sellers, used }
   Support {
     scope: :related_models,
     counts,
@@ -329,12 +343,19 @@ inline fn Changes.pulled_in_sums(
 }
 
 // Whether the baseline's vote for a row is used in a region too.
-inline fn Changes.keeps(self, shelf: Shelf, region: u32, inside: Span, row: u32) -> Bool {
+inline fn Changes.keeps(
+  self,
+  shelf: Shelf,
+  mine: Variant,
+  region: u32,
+  inside: Span,
+  row: u32,
+) -> Bool {
   claim result == @is_kept(shelf, region, inside, row)
 
   shelf.regions[row] != region
     and @holders[shelf.repeat_sellers[row]] == 0
-    and inside.has(shelf.levels[row])
+    and inside.has(shelf.adjusted_level(row, mine))
 }
 
 // A vote isn't kept if the region weighs it anew, if its seller has a stronger one there, or if
@@ -413,8 +434,8 @@ fn Changes.is_confirmed(
     }
 
     row = baseline.search.votes.rows[at]
-    if not @keeps(shelf, region, inside, row) { continue }
-    price = shelf.offers[row].converted_price
+    if not @keeps(shelf, baseline.mine, region, inside, row) { continue }
+    price = shelf.adjusted_price(row, baseline.mine)
     count += 1
     has_low = has_low | (price <= range.low)
     has_high = has_high | (price >= range.high)
@@ -440,7 +461,7 @@ fn Changes.strongest(
   for listed in baseline.shortlist {
     invariant appraisal.are_among(picks, @used(shelf, baseline, region, inside))
 
-    if @keeps(shelf, region, inside, listed.row) {
+    if @keeps(shelf, baseline.mine, region, inside, listed.row) {
       picks.push(listed)
       room -= 1
       if room == 0 { break }

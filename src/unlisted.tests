@@ -1,10 +1,14 @@
 import random { Rng }
+import /tests/sample
 import /tests/shelves { shelf_of }
+import ./corrections { FamilyGuide, NumberedGuide }
+import ./guide { Guide }
 import ./listing { ListingId, SellerId }
+import ./names { Names }
 import ./shelf { Item, Offer, Variant }
 
 // Each shelf has its own mix of prices, ages and sellers, from ordinary to all alike.
-fn any_shelf(edit rng: Rng, size: Size) -> Shelf {
+fn any_shelf(edit rng: Rng, size: Size, values: FamilyGuide) -> Shelf {
   spread = pick_one(edit rng, [0.0, 0.01, 0.2, 0.2, 0.2, 1.0, 3.0])
   scale = pick_one(edit rng, [3.0, 5e5, 5e5, 5e5, 4e18])
   ages = pick_one(edit rng, [1, 5, 100])
@@ -38,14 +42,19 @@ fn any_shelf(edit rng: Rng, size: Size) -> Shelf {
 
   rows =
     stock.values().sorted_by(((one, item)) => (one.model, one.storage_gb, one.grade, item.region))
-  shelf_of(rows)
+  shelf_of(rows, values)
 }
 
 fn pick_one<T: Copy>(edit rng: Rng, choices: [T]) -> T { choices[rng.below(choices.size)] }
 
 // Returns the number of answers, after checking each against a search of its own.
-fn checked_answers(edit rng: Rng, size: Size, min_sellers: Positive) -> Int {
-  family = any_shelf(edit rng, size)
+fn checked_answers(
+  edit rng: Rng,
+  size: Size,
+  min_sellers: Positive,
+  values: FamilyGuide = FamilyGuide.empty(),
+) -> Int {
+  family = any_shelf(edit rng, size, values)
   found = answers(family, 128, 3, min_sellers, 1)
   for (wanted, answer) in found {
     expect appraisal.appraise(family, wanted, none, min_sellers, kept_strongest).appraisal
@@ -64,4 +73,26 @@ test "many of a varied sample of regions get such an answer" {
   var rng = random.new(1), total = 0
   for _ in 0..100 { total += checked_answers(edit rng, 300, 5) }
   expect total >= 100
+}
+
+fn any_values(edit rng: Rng) -> FamilyGuide {
+  var numbers = Names.new()
+  numbered = NumberedGuide.new(Guide.new(sample.any_guide(edit rng)), edit numbers)
+  numbered.for_family(numbers.find("Family 0"))
+}
+
+test "it's what a search finds under any guide" (seed: u32, size: u8, min_sellers: u8) {
+  var rng = random.new(seed)
+  values = any_values(edit rng)
+  _ = checked_answers(edit rng, 3 * Int(size), 1 + min_sellers % 40, values)
+}
+
+test "many regions get such an answer under a guide too" {
+  var rng = random.new(1), total = 0
+  for _ in 0..200 {
+    values = any_values(edit rng)
+    total += checked_answers(edit rng, 300, 5, values)
+  }
+
+  expect total >= 200
 }
