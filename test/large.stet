@@ -22,10 +22,18 @@ fn main() {
     slow.set_aside.extend(screened.set_aside)
   }
 
+  compare(given, slow)
+  for _ in 0..3 {
+    given.guide = sample.any_guide(edit rng)
+    compare(given, slow)
+  }
+}
+
+fn compare(given: Sample, slow: plain.Market) {
   fast = given.market()
   if fast.set_aside != slow.set_aside { panic("other listings were set aside") }
 
-  for model in ["Base", "Pro", "Unlisted"] {
+  for model in ["Base", "Pro", "New", "Unlisted"] {
     phone = Phone { family: "Family 0", model, storage_gb: 128, condition: :good, region: "Salta" }
     answer = fast.appraise(phone)
     if answer != slow.appraise(phone, given) { panic("the plain version has another answer") }

@@ -1,19 +1,26 @@
 // Compares the built package with the plain version on a national site's million listings. That
 // takes many batches and buckets, several cores, and families that are large enough to have their
-// answers for unlisted models worked out ahead of time.
+// answers for unlisted models worked out ahead of time. It's done without a guide, and with one.
 
 import fairprice { Scope }
-import random
+import random { Rng }
 import time { Date }
 import /tests/national { Site }
 import /tests/plain
+import /tests/sample { Sample }
 
 fn main() {
   var rng = random.new(2)
   site = Site.new(edit rng, 150)
-  given = site.day(edit rng, Date { year: 2027, month: 1, day: 8 }, 1_000_000)
-  fast = given.market()
+  var given = site.day(edit rng, Date { year: 2027, month: 1, day: 8 }, 1_000_000)
   slow = plain.large_market(given)
+  compare(site, given, slow, edit rng)
+  given.guide = site.guide()
+  compare(site, given, slow, edit rng)
+}
+
+fn compare(site: Site, given: Sample, slow: plain.Market, edit rng: Rng) {
+  fast = given.market()
   if fast.set_aside != slow.set_aside { panic("other listings were set aside") }
 
   families = slow.items.group_by(item => item.listing.phone.family)

@@ -1,7 +1,7 @@
 // Checks that a market of an unusual shape doesn't take far longer to prepare than its size calls
 // for. Work that grows with the square of the size is several times over the limit.
 
-import fairprice { Listing, ListingId, SellerId }
+import fairprice { Guide, GuideEntry, Listing, ListingId, Market, Rates, SellerId }
 import random
 import /tests/plain
 import /tests/sample { Sample }
@@ -48,6 +48,9 @@ fn main() -> u8 {
   // Timing the plain version makes the limit follow the speed of the machine.
   limit = time_of(() => plain.large_market(ordinary).set_aside.size) * 5
 
+  rates = Rates.new(ordinary.base, ordinary.rates)
+  guides = [("no guide", Guide.empty()), ("a guide", Guide.new(huge_guide()))]
+
   // It takes two twists to find a loop over one thing inside a loop over another.
   var is_in_time = true
   for turn, first in Twist.all {
@@ -58,10 +61,20 @@ fn main() -> u8 {
         second.apply(edit listing, at)
       }
 
-      taken = time_of(() => given.market().set_aside.size)
-      if taken > limit {
-        Log.line("{first} with {second} took {taken}, and the limit is {limit}")
-        is_in_time = false
+      for (label, guide) in guides {
+        taken = time_of(
+          () => Market.new(
+            given.listings,
+            rates,
+            given.currency,
+            given.today,
+            guide: guide,
+          ).set_aside.size
+        )
+        if taken > limit {
+          Log.line("{first} with {second} and {label} took {taken}, and the limit is {limit}")
+          is_in_time = false
+        }
       }
     }
   }
@@ -69,6 +82,14 @@ fn main() -> u8 {
   if not is_in_time { return 1 }
   Console.print("Every market was prepared in time.")
   0
+}
+
+// It has every storage size, and every model that a twist makes up.
+fn huge_guide() -> List<GuideEntry> {
+  sizes = List.filled_by(1 << 16, at => GuideEntry.storage(none, u16(at), 100_000 + at))
+
+  // allow(slow-guard): a name is a few bytes.
+  sizes + List.filled_by(size, at => GuideEntry.model("Family 0", "Model {at}", 100 + at % 50))
 }
 
 fn time_of<E>(work: fn() -> Size fails E) -> Duration fails E {

@@ -1,6 +1,8 @@
 // What must never happen to a seller, tested without the plain version's help.
 
-import fairprice { Amount, Appraisal, Counts, Listing, ListingId, Market, Policy, Rates, SellerId }
+import fairprice {
+  Amount, Appraisal, Counts, Listing, ListingId, Market, Phone, Policy, Rates, SellerId, Suggestion,
+}
 import random
 import ./fixtures { days_ago, galaxy, offer, today }
 import ./harms
@@ -86,4 +88,71 @@ test "reposting and reordering change no answer" (seed: u32, size: u8) {
   given.listings.append(copies)
   rng.shuffle(edit given.listings)
   expect given.market().appraise(phone) == before
+}
+
+test "no suggestion does harm, under any guide" (seed: u32, size: u8) {
+  var rng = random.new(seed)
+  given = Sample { ..Sample.random(edit rng, size, 1), guide: sample.any_guide(edit rng) }
+  phones = sample.listed_and_unlisted_phones(edit rng, 4) + [new_model()]
+  expect harms.first_harm(given, given.market(), phones) is none
+}
+
+fn new_model() -> Phone { Phone { ..sample.disputed_phone(), model: "New" } }
+
+fn is_from_my_own_phone(answer: Appraisal) -> Bool {
+  answer is :suggested(found) and found.scope is :exact | :older | :other_regions
+}
+
+test "a guide changes no answer from my own phone's listings, nor what's set aside" (
+  seed: u32,
+  size: u8,
+) {
+  var rng = random.new(seed)
+  for given in [Sample.random(edit rng, size, 1), Sample.disputed(edit rng, size % 80)] {
+    (before, after) =
+      (given.market(), Sample { ..given, guide: sample.any_guide(edit rng) }.market())
+    expect after.set_aside == before.set_aside
+    for phone in [sample.disputed_phone(), sample.any_phone(edit rng, 1)] {
+      max_strongest = rng.below(12)
+      answers = [before.appraise(phone, max_strongest), after.appraise(phone, max_strongest)]
+      if answers.any(is_from_my_own_phone) { expect answers[0] == answers[1] }
+    }
+  }
+}
+
+fn without_warning(answer: Appraisal) -> Appraisal {
+  :suggested(found) = answer else return answer
+  :suggested(Suggestion { ..found, uncorrected: 0 })
+}
+
+test "a guide whose values are all equal changes nothing but what's uncorrected" (
+  seed: u32,
+  size: u8,
+) {
+  var rng = random.new(seed)
+  given = Sample.random(edit rng, size, 1)
+  value = [1, 1_000_000, 1 + rng.below(1_000_000)][rng.below(3)]
+  guide = sample.any_guide(edit rng).map(entry => sample.revalued(entry, _ => value))
+  (before, after) = (given.market(), Sample { ..given, guide }.market())
+  for phone in sample.listed_and_unlisted_phones(edit rng, 4) + [new_model()] {
+    expect without_warning(after.appraise(phone)) == without_warning(before.appraise(phone))
+  }
+}
+
+test "scaling a guide's values, and reordering and repeating them, change no answer" (
+  seed: u32,
+  size: u8,
+) {
+  var rng = random.new(seed)
+  guide = sample.any_guide(edit rng).map(entry => sample.revalued(entry, value => min(value, 1000)))
+  var given = Sample { ..Sample.random(edit rng, size, 1), guide }
+  before = given.market()
+
+  factor = 1 + rng.below(1000)
+  given.guide = (guide + guide).map(entry => sample.revalued(entry, value => value * factor))
+  rng.shuffle(edit given.guide)
+  after = given.market()
+  for phone in sample.listed_and_unlisted_phones(edit rng, 4) + [new_model()] {
+    expect after.appraise(phone) == before.appraise(phone)
+  }
 }
