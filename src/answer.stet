@@ -23,19 +23,21 @@ pub type Answer {
   pub readonly used_rows: ProofOnly<List<u32>>,
 }
 
-pub spec fn Answer.is_sound(self, shelf: Shelf, min_sellers: Int) -> Bool {
+pub spec fn Answer.is_sound(self, shelf: Shelf, mine: Variant, min_sellers: Int) -> Bool {
   @used >= min_sellers
     and (@used == @used_rows.size or @scope is :related_models)
-    and is_backed(@range, shelf, @used_rows, min_sellers)
-    and every offer in @offers {
-      any row in @used_rows { shelf.offers[row] == offer }
+    and is_backed(@range, shelf, mine, @used_rows, min_sellers)
+    and every at in 0..kept_strongest {
+      any row in @used_rows {
+        shelf.offers[row] == @offers[at] and shelf.price(row, mine) == @adjusted_prices[at]
+      }
     }
 }
 
 // `support` has to have `kept_strongest` picks, or all that were used if there are fewer.
 pub fn Answer.new(support: Support, shelf: Shelf, mine: Variant) -> Answer {
   claim every min_sellers: Int {
-    if support.is_sound(shelf, min_sellers) { result.is_sound(shelf, min_sellers) }
+    if support.is_sound(shelf, mine, min_sellers) { result.is_sound(shelf, mine, min_sellers) }
   }
 
   Support { scope, counts, uncorrected, range, picks, used } = support
@@ -64,7 +66,7 @@ pub inline fn Answer.suggestion(self, max_strongest: Size) -> Suggestion {
   require max_strongest <= kept_strongest
   claim result.counts.used == @used and result.range == @range and result.scope == @scope
   claim every one in result.strongest {
-    any offer in @offers { appraisal.describes(one, offer) }
+    any at in 0..kept_strongest { appraisal.describes(one, @offers[at], @adjusted_prices[at]) }
   }
 
   Suggestion {

@@ -9,7 +9,7 @@ import ./names { Profile }
 import ./policy { Positive }
 import ./scope { Scope }
 import ./search { Neighbors, Search, live_rows_differ }
-import ./shelf { Offer, Pick, Shelf, Variant }
+import ./shelf { Offer, Pick, Shelf, Variant, prices_are_unchanged }
 import ./votes { Votes, Weight, each_where }
 
 // A refusal has the counts of the broadest scope.
@@ -43,24 +43,24 @@ pub data Comparable {
   weight: Strength,
 }
 
-pub spec fn describes(one: Comparable, offer: Offer) -> Bool {
+pub spec fn describes(one: Comparable, offer: Offer, adjusted_price: Amount) -> Bool {
   one.id == offer.id
     and one.seller == offer.seller
     and one.converted_price == offer.converted_price
-    and one.adjusted_price == offer.converted_price
+    and one.adjusted_price == adjusted_price
 }
 
 // An appraisal, with the rows whose prices it used. Only proofs can read those.
 pub data Finding { appraisal: Appraisal, used: ProofOnly<List<u32>> = proof_only([]) }
 
-pub spec fn Finding.is_sound(self, shelf: Shelf, min_sellers: Int) -> Bool {
+pub spec fn Finding.is_sound(self, shelf: Shelf, mine: Variant, min_sellers: Int) -> Bool {
   match @appraisal {
     :too_few_sellers(counts) => counts.used < min_sellers and @used.size == 0
     :suggested(found) => found.counts.used >= min_sellers
       and (found.counts.used == @used.size or found.scope is :related_models)
-      and is_backed(found.range, shelf, @used, min_sellers)
+      and is_backed(found.range, shelf, mine, @used, min_sellers)
       and every one in found.strongest {
-        any row in @used { describes(one, shelf.offers[row]) }
+        any row in @used { describes(one, shelf.offers[row], shelf.price(row, mine)) }
       }
   }
 }
@@ -72,7 +72,7 @@ pub fn appraise(
   min_sellers: Positive,
   max_strongest: Size,
 ) -> Finding {
-  claim result.is_sound(shelf, min_sellers)
+  claim result.is_sound(shelf, Variant.of(wanted), min_sellers)
   claim if result.appraisal is :suggested(found) { found.counts.used == result.used.size }
 
   var search = Search.new()
@@ -119,23 +119,28 @@ pub data Support {
   used: ProofOnly<List<u32>>,
 }
 
-pub spec fn Support.is_sound(self, shelf: Shelf, min_sellers: Int) -> Bool {
+pub spec fn Support.is_sound(self, shelf: Shelf, mine: Variant, min_sellers: Int) -> Bool {
   @counts.used >= min_sellers
     and (@counts.used == @used.size or @scope is :related_models)
-    and is_backed(@range, shelf, @used, min_sellers)
+    and is_backed(@range, shelf, mine, @used, min_sellers)
     and are_among(@picks, @used)
 }
 
 // Whether a range may be offered for the rows that were used: they're from enough different
-// sellers, and it lies
-// within their prices.
-pub spec fn is_backed(range: PriceRange, shelf: Shelf, used: [u32], min_sellers: Int) -> Bool {
-  (every row in used { row < shelf.offers.size })
+// sellers, and it lies within their adjusted prices.
+pub spec fn is_backed(
+  range: PriceRange,
+  shelf: Shelf,
+  mine: Variant,
+  used: [u32],
+  min_sellers: Int,
+) -> Bool {
+  (every row in used { row < shelf.offers.size and shelf.price(row, mine) > 0 })
     and used.size >= min_sellers
     and shelf.are_different_sellers(used)
     and range.low <= range.price <= range.high
-    and (any row in used { shelf.offers[row].converted_price <= range.low })
-    and any row in used { shelf.offers[row].converted_price >= range.high }
+    and (any row in used { shelf.price(row, mine) <= range.low })
+    and any row in used { shelf.price(row, mine) >= range.high }
 }
 
 pub spec fn are_among(picks: [Pick], rows: [u32]) -> Bool {
@@ -156,8 +161,8 @@ pub fn broaden(
   min_sellers: Positive,
   max_strongest: Size,
 ) -> Outcome {
-  proved require near.are_on(shelf)
-  claim if result is :enough(support) { support.is_sound(shelf, min_sellers) }
+  proved require near.are_on(shelf, Variant.of(wanted))
+  claim if result is :enough(support) { support.is_sound(shelf, Variant.of(wanted), min_sellers) }
   claim if result is :enough(support) {
     support.used == search.votes.live_rows(search.votes.size)
       and support.used.size == support.counts.used
@@ -172,6 +177,7 @@ pub fn broaden(
   claim if result is :too_few(found) { found.used < min_sellers }
 
   mine = Variant.of(wanted)
+  proof prices_are_unchanged(shelf, mine)
   var counts = Counts {}
   for scope in Scope.all[..=Int(broadest)] {
     // A scope that has too few items, or no new ones, is passed over.
@@ -186,6 +192,7 @@ pub fn broaden(
     items = search.gather(shelf, wanted, near, scope, needed) else continue
     counts = Counts { items, sellers: search.votes.count() }
     if scope.has_other_phones() { shelf.correct(edit search.votes, mine) }
+    prove shelf.has_priced(search.votes, mine) and shelf.has_one_vote_each(search.votes)
     if scope is :exact | :older and country_fence is some(believed) {
       _ = search.votes.keep_only(believed)
     }
@@ -193,20 +200,46 @@ pub fn broaden(
     fence = search.votes.fence() else continue
     counts.used = search.votes.keep_only(fence.inside())
     if counts.used >= min_sellers {
-      // In this order, the picks keep their full weights, and their offers arrive from memory while
-      // the range is worked out.
-      var picks = contenders(shelf, search.votes, max_strongest)
-      search.votes.limit_heaviest()
-      range = range_of(shelf, mine, search.votes, fence)
-      keep_strongest(shelf, edit picks, max_strongest)
-      uncorrected = count_uncorrected(shelf, search.votes, mine, near, scope)
-      proof live_rows_differ(shelf, search.votes, search.votes.size)
-      used: ProofOnly<List<u32>> = proof_only(search.votes.live_rows(search.votes.size))
-      return :enough(Support { scope, counts, uncorrected, range, picks, used })
+      return :enough(
+        support_from(shelf, edit search.votes, mine, near, scope, counts, fence, max_strongest)
+      )
     }
   }
 
   :too_few(counts)
+}
+
+// Works out a range from the votes that a scope's fence believes.
+inline fn support_from(
+  shelf: Shelf,
+  edit votes: Votes,
+  mine: Variant,
+  near: Neighbors,
+  scope: Scope,
+  counts: Counts,
+  fence: Fence,
+  max_strongest: Size,
+) -> Support {
+  proved require shelf.has_priced(votes, mine) and shelf.has_one_vote_each(votes)
+  proved require votes.are_near(fence.median, max_reach) and votes.surround(fence.median)
+  proved require counts.used == votes.live_rows(votes.size).size
+  claim result.scope == scope and result.counts == counts
+  claim result.used == votes.live_rows(votes.size) and result.used.size == counts.used
+  claim result.is_sound(shelf, mine, counts.used)
+  claim votes.size == old votes.size
+    and votes.rows == old votes.rows
+    and votes.levels == old votes.levels
+
+  // In this order, the picks keep their full weights, and their offers arrive from memory while the
+  // range is worked out.
+  var picks = contenders(shelf, votes, max_strongest)
+  votes.limit_heaviest()
+  range = range_of(shelf, mine, votes, fence)
+  keep_strongest(shelf, edit picks, max_strongest)
+  uncorrected = count_uncorrected(shelf, votes, mine, near, scope)
+  proof live_rows_differ(shelf, votes, votes.size)
+  used: ProofOnly<List<u32>> = proof_only(votes.live_rows(votes.size))
+  Support { scope, counts, uncorrected, range, picks, used }
 }
 
 inline fn count_uncorrected(
@@ -233,16 +266,16 @@ inline fn count_uncorrected(
 
 // Every vote has to be inside the fence, and there has to be one.
 pub simd fn range_of(shelf: Shelf, mine: Variant, votes: Votes, fence: Fence) -> PriceRange {
-  proved require shelf.has_cast(votes)
+  proved require shelf.has_priced(votes, mine)
   proved require votes.is_balanced()
   proved require votes.are_near(fence.median, max_reach) and votes.surround(fence.median)
   claim result.low <= result.price <= result.high
   claim any at in 0..votes.size {
-    votes.weights[at] > 0 and shelf.offers[votes.rows[at]].converted_price <= result.low
+    votes.weights[at] > 0 and shelf.price(votes.rows[at], mine) <= result.low
   }
 
   claim any at in 0..votes.size {
-    votes.weights[at] > 0 and shelf.offers[votes.rows[at]].converted_price >= result.high
+    votes.weights[at] > 0 and shelf.price(votes.rows[at], mine) >= result.high
   }
 
   // Levels rise with prices, so only the votes at the first and last levels need a closer look.
@@ -252,7 +285,8 @@ pub simd fn range_of(shelf: Shelf, mine: Variant, votes: Votes, fence: Fence) ->
 
   var lowest = Amount.units(Int.max_value()), highest = Amount(0)
   each_extreme(votes, extent, row => {
-    invariant highest == 0 or (has_price(shelf, votes, lowest) and has_price(shelf, votes, highest))
+    invariant highest == 0
+      or (has_price(shelf, mine, votes, lowest) and has_price(shelf, mine, votes, highest))
     invariant highest > 0 or (highest == 0 and lowest.units == Int.max_value())
 
     price = shelf.adjusted_price(row, mine)
@@ -262,9 +296,9 @@ pub simd fn range_of(shelf: Shelf, mine: Variant, votes: Votes, fence: Fence) ->
   range_around(estimate, lowest, highest)
 }
 
-spec fn has_price(shelf: Shelf, votes: Votes, price: Amount) -> Bool {
+spec fn has_price(shelf: Shelf, mine: Variant, votes: Votes, price: Amount) -> Bool {
   any at in 0..votes.size {
-    votes.weights[at] > 0 and shelf.offers.get(votes.rows[at])?.converted_price == price
+    votes.weights[at] > 0 and shelf.price(votes.rows[at], mine) == price
   }
 }
 

@@ -1,8 +1,8 @@
 // Works out what a guide makes of one phone's price, as the price of another of its family.
 
-import ./guide { Guide, Value }
+import ./guide { Guide, Subject, Value }
 import ./money { Amount, Ratio }
-import ./names { Names }
+import ./names { Names, unknown }
 import ./policy { Positive }
 import ./shelf { Variant }
 
@@ -11,6 +11,49 @@ type Table = Frozen<Map<u32, Value>>
 
 // The values that apply to one family.
 pub type FamilyGuide { models: Table, sizes: Table, grades: Table }
+  claim not @models.has(unknown)
+
+// What a listed variant's price comes to for mine, or 0 if it's out of range.
+pub spec fn FamilyGuide.corrected(self, price: Amount, listed: Variant, mine: Variant) -> Amount {
+  (times, over) = @ratio(listed, mine)
+  scaled(price, times, over)
+}
+
+spec fn FamilyGuide.ratio(self, listed: Variant, mine: Variant) -> (Int, Int) {
+  opaque
+
+  claim result.0 >= 1 and result.1 >= 1
+
+  model = ratio_in(@models, listed.model, mine.model)
+  size = ratio_in(@sizes, listed.storage_gb, mine.storage_gb)
+  grade = ratio_in(@grades, listed.grade, mine.grade)
+  (model.0 * size.0 * grade.0, model.1 * size.1 * grade.1)
+}
+
+// My value over the listing's, if they differ and there are both.
+spec fn ratio_in(values: Table, listed: u32, mine: u32) -> (Int, Int) {
+  if listed != mine and values.get(mine) is some(times) and values.get(listed) is some(over) {
+    (times, over)
+  } else {
+    (1, 1)
+  }
+}
+
+// The exact product and quotient, rounded once, or 0 if that's too large for an Amount.
+spec fn scaled(price: Amount, times: Int, over: Int) -> Amount {
+  opaque
+
+  require over > 0
+
+  (whole, twice_left) = (price.units * times / over, 2 * (price.units * times % over))
+  cents = if twice_left > over or (twice_left == over and whole % 2 == 1) {
+    whole + 1
+  } else {
+    whole
+  }
+
+  if 0 < cents <= Int.max_value() { Amount.units(cents) } else { 0 }
+}
 
 pub fn FamilyGuide.empty() -> FamilyGuide {
   nothing = Frozen.of(Map<u32, Value>())
@@ -36,14 +79,18 @@ pub fn NumberedGuide.new(given: Guide, edit names: Names) -> NumberedGuide {
       numbered.general
     }
 
-    match subject {
-      :model(_, model) => put(edit values.models, names.number_key(model), value)
-      :storage(_, storage_gb) => put(edit values.sizes, storage_gb, value)
-      :condition(_, condition) => put(edit values.grades, condition.grade, value)
-    }
+    values.set(subject, value, edit names)
   }
 
   numbered
+}
+
+fn FamilyGuide.set(edit self, subject: Subject, value: Value, edit names: Names) {
+  match subject {
+    :model(_, model) => put(edit @models, names.number_key(model), value)
+    :storage(_, storage_gb) => put(edit @sizes, storage_gb, value)
+    :condition(_, condition) => put(edit @grades, condition.grade, value)
+  }
 }
 
 fn put(edit values: Table, key: u32, value: Value) {
@@ -63,8 +110,14 @@ pub fn NumberedGuide.for_family(self, family: u32) -> FamilyGuide {
 // A ratio, as products of up to three values. It's complete if it covers every difference.
 pub data Correction { times: Positive = 1, over: Positive = 1, is_complete: Bool = true }
 
+pub spec fn Correction.is_for(self, values: FamilyGuide, listed: Variant, mine: Variant) -> Bool {
+  @times == values.ratio(listed, mine).0 and @over == values.ratio(listed, mine).1
+}
+
 // Returns the correction from a listed variant's prices to those of mine.
 pub inline fn FamilyGuide.correction(self, listed: Variant, mine: Variant) -> Correction {
+  claim result.is_for(self, listed, mine)
+
   Correction {}
     .including(@models, listed.model, mine.model)
     .including(@sizes, listed.storage_gb, mine.storage_gb)
@@ -84,7 +137,26 @@ pub inline fn Correction.changes_nothing(self) -> Bool { @times == @over }
 
 // Rounds once, and returns none if that leaves nothing, or too much for an Amount.
 pub inline fn Correction.apply(self, price: Amount) -> Amount? {
+  proved require price > 0
+  claim result != 0 and (result else 0) == scaled(price, @times, @over)
+
   if @changes_nothing() { return price }
   corrected = try money.convert(price, Ratio.units(@over), Ratio.units(@times))
   if corrected > 0 { corrected } else { none }
+}
+
+pub proof fn is_unchanged(values: FamilyGuide, price: Amount, listed: Variant, mine: Variant) {
+  require 0 < price.units <= Int.max_value(), values.is_empty() or listed == mine
+  claim values.corrected(price, listed, mine) == price
+}
+
+// This is why one stored answer serves every unlisted model that the guide lacks.
+pub proof fn lacking_models_are_alike(values: FamilyGuide, mine: Variant) {
+  require not values.has_model(mine.model)
+  claim every price: Amount {
+    every listed: Variant {
+      values.corrected(price, listed, mine)
+        == values.corrected(price, listed, Variant { ..mine, model: unknown })
+    }
+  }
 }

@@ -4,11 +4,12 @@
 import parallel
 import ./answer { Answer, kept_strongest }
 import ./appraisal { Finding }
+import ./corrections
 import ./fence { Span }
 import ./names { Profile, unknown }
 import ./policy { Positive }
 import ./search { Neighbors, Search }
-import ./shelf { Run, Shelf, Variant }
+import ./shelf { Run, Shelf, Variant, runs_have_their_variants }
 import ./unlisted
 
 pub type Family {
@@ -17,7 +18,7 @@ pub type Family {
   country_fences: Map<Variant, Span>,  // For the variants whose local prices are checked.
   pub readonly answers: Map<Profile, Answer>,
 }
-  claim every _, answer in @answers { answer.is_sound(@shelf, @min_sellers) }
+  claim every asked, answer in @answers { answer.is_sound(@shelf, Variant.of(asked), @min_sellers) }
 
 // For a model that nobody has listed and the guide lacks, up to one answer is kept for each
 // `items_per_answer` items that its search would take in.
@@ -42,7 +43,9 @@ pub fn Family.new(
   var answers = Map<Profile, Answer>()
   answers.reserve(found.sum(part => part.size))
   for part in found {
-    invariant every _, answer in answers { answer.is_sound(shelf, min_sellers) }
+    invariant every asked, answer in answers {
+      answer.is_sound(shelf, Variant.of(asked), min_sellers)
+    }
 
     for (profile, answer) in part { answers[profile] = answer }
   }
@@ -51,7 +54,7 @@ pub fn Family.new(
 }
 
 pub inline fn Family.appraise(self, wanted: Profile, max_strongest: Size) -> Finding {
-  claim result.is_sound(@shelf, @min_sellers)
+  claim result.is_sound(@shelf, Variant.of(wanted), @min_sellers)
 
   if max_strongest <= kept_strongest and @answer(wanted) is some(answer) {
     return Finding {
@@ -65,9 +68,12 @@ pub inline fn Family.appraise(self, wanted: Profile, max_strongest: Size) -> Fin
 }
 
 inline fn Family.answer(self, wanted: Profile) -> read Answer? {
+  claim if result is some(found) { found.is_sound(@shelf, Variant.of(wanted), @min_sellers) }
+
   if @answers.get(wanted) is some(answer) { return answer }
   if not @shelf.variants_of(wanted.model).is_empty() { return none }
   if @shelf.guide.has_model(wanted.model) { return none }
+  proof corrections.lacking_models_are_alike(@shelf.guide, Variant.of(wanted))
   @answers.get(Profile { ..wanted, model: unknown })
 }
 
@@ -104,8 +110,9 @@ fn local_answers(
   min_sellers: Positive,
 ) -> List<(Profile, Answer)> {
   proved require shelf.variants.has((variant, run))
-  claim every (_, answer) in result { answer.is_sound(shelf, min_sellers) }
+  claim every (asked, answer) in result { answer.is_sound(shelf, Variant.of(asked), min_sellers) }
 
+  proof runs_have_their_variants(shelf)
   var answers = List<(Profile, Answer)>(), search = Search.new(), rest = run
   while rest.size() > 0 {
     region = shelf.regions[rest.start]

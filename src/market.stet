@@ -17,7 +17,7 @@ import ./policy { Policy }
 import ./reposts { Reposts }
 import ./rules { Used }
 import ./screening { Reason, Terms }
-import ./shelf { Offer, Shelf }
+import ./shelf { Offer, Shelf, Variant }
 import ./shelving { shelve }
 
 // A snapshot of the listings on one day, with their prices converted to one currency.
@@ -146,9 +146,15 @@ inline fn Market.look_up(self, phone: Phone, max_strongest: Size) -> Evidence {
   }
 
   found = listed.appraise(wanted, max_strongest)
-  proof rules_are_kept(found, listed.shelf, @listings, @terms, @policy.min_sellers)
-  proof items_differ(prices_of(found.used, listed.shelf, @listings), @listings, @terms, @items)
-  used: ProofOnly<List<Used>> = proof_only(prices_of(found.used, listed.shelf, @listings))
+  spec mine = Variant.of(wanted)
+  proof rules_are_kept(found, listed.shelf, mine, @listings, @terms, @policy.min_sellers)
+  proof items_differ(
+    prices_of(found.used, listed.shelf, mine, @listings),
+    @listings,
+    @terms,
+    @items,
+  )
+  used: ProofOnly<List<Used>> = proof_only(prices_of(found.used, listed.shelf, mine, @listings))
   Evidence { appraisal: take found.appraisal, used }
 }
 

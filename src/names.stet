@@ -13,6 +13,7 @@ pub data Profile { model: u32, region: u32, storage_gb: u16, grade: u8 }
 // `by_spelling` saves folding the same text again for each listing, and `recent` is a quicker way
 // to most of the same numbers.
 pub type Names { by_key: Map<Text, u32>, by_spelling: Map<Text, u32>, recent: Cache<Spelling, u32> }
+  claim every _, number in @by_key { number != unknown }
 
 // A name of up to 32 bytes, as words that together cover it. They overlap if it's shorter.
 data Spelling { words: [u64; 4], size: u32 }
@@ -72,6 +73,8 @@ fn Names.remember(edit self, name: Str, number: u32) {
 }
 
 pub fn Names.number_key(edit self, folded: Str) -> u32 {
+  claim result != unknown
+
   next = u32(@by_key.size + 1)
   @by_key.get_or_insert(folded, next)
 }

@@ -6,12 +6,12 @@ import ./money { Amount }
 import ./screening { Terms }
 
 // A price that was used. `at` is its listing's place in the input.
-pub spec data Used { at: Int, listing: Listing, adjusted_price: Amount }
+pub spec data Used { at: Int, listing: Listing, converted_price: Amount, adjusted_price: Amount }
 
 // Each is from a listing that isn't stale, from the future or a placeholder, at its date's rate.
 pub spec fn are_admitted(used: [Used], listings: [Listing], terms: Terms) -> Bool {
   every one in used {
-    listings.get(one.at) == one.listing and terms.admits(one.listing, one.adjusted_price)
+    listings.get(one.at) == one.listing and terms.admits(one.listing, one.converted_price)
   }
 }
 
@@ -51,6 +51,7 @@ pub spec fn lists_only(answer: Appraisal, used: [Used]) -> Bool {
     any one in used {
       listed.id == one.listing.id
         and listed.seller == one.listing.seller
+        and listed.converted_price == one.converted_price
         and listed.adjusted_price == one.adjusted_price
     }
   }

@@ -8,7 +8,7 @@ import ./fence { Span }
 import ./names { Profile, unknown }
 import ./policy { Positive }
 import ./scope { Differences, Scope, bound }
-import ./shelf { Pick, Run, Shelf, Variant }
+import ./shelf { Pick, Run, Shelf, Variant, runs_have_their_variants }
 import ./votes { Votes, lanes, mask_where }
 
 // `holders` has an entry for each of a shelf's repeat sellers. After a scope in which a seller can
@@ -21,15 +21,18 @@ pub fn Search.new() -> Search { Search { votes: Votes.new(), holders: [] } }
 // the rows of its own, and `local` those that are also from its region.
 pub data Neighbors { variants: [(Variant, Run)], variant: Run, local: Run }
 
-pub spec fn Neighbors.are_on(self, shelf: Shelf) -> Bool {
+pub spec fn Neighbors.are_on(self, shelf: Shelf, mine: Variant) -> Bool {
   shelf.has_variants(@variants)
     and shelf.is_in_one_variant(@variant)
     and shelf.is_in_one_variant(@local)
+    and (every row in @variant.start..@variant.end { shelf.variant_of(row) == mine })
+    and every row in @local.start..@local.end { shelf.variant_of(row) == mine }
 }
 
 pub inline fn Neighbors.of(shelf: Shelf, wanted: Profile) -> Neighbors {
-  claim result.are_on(shelf)
+  claim result.are_on(shelf, Variant.of(wanted))
 
+  proof runs_have_their_variants(shelf)
   variants = shelf.variants_of(wanted.model)
   variant = variants.first_where(
     ((one, _)) => (one.storage_gb == wanted.storage_gb) & (one.grade == wanted.grade)
@@ -48,7 +51,11 @@ pub inline fn Search.gather(
   reach: Scope,
   needed: Int,
 ) -> Size? {
-  proved require near.are_on(shelf)
+  proved require near.are_on(shelf, Variant.of(wanted))
+  claim if result is not none and not reach.has_other_phones() {
+    every at in 0..@votes.size { shelf.variant_of(@votes.rows[at]) == Variant.of(wanted) }
+  }
+
   claim if result is not none { shelf.has_cast(@votes) and shelf.has_one_vote_each(@votes) }
 
   match reach {
@@ -78,6 +85,7 @@ fn can_check(prices: Size, min_sellers: Positive) -> Bool { prices / 3 >= min_se
 simd fn Search.gather_run(edit self, shelf: Shelf, run: Run, region: u32, reach: Scope) -> Size {
   proved require shelf.is_in_one_variant(run)
   claim shelf.has_cast(@votes) and shelf.has_one_vote_each(@votes)
+  claim every at in 0..@votes.size { run.start <= @votes.rows[at] < run.end }
 
   @votes.reset(run.size())
   shelf.gather(edit @votes, run, 0, region, fresh_only: reach is :exact)

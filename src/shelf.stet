@@ -1,5 +1,7 @@
 // Holds one family's items in columns, in an order that makes every scope a few runs of rows.
 
+part proofs/shelf
+
 import masks
 import ./cache { hash_of }
 import ./corrections { Correction, FamilyGuide }
@@ -53,7 +55,8 @@ pub type Shelf {
   pub readonly repeat_seller_count: Size,
   pub readonly guide: FamilyGuide,
 }
-  claim are_in_order(@variants, @offers.size)
+  claim are_in_order(@variants, @offers.size) and end_at(@variants, @offers.size)
+  claim are_by_model(@variants)
   claim @levels.size == @offers.size + lanes
     and @regions.size == @levels.size
     and @repeat_sellers.size == @levels.size
@@ -67,6 +70,16 @@ pub type Shelf {
 pub spec fn are_in_order(variants: [(Variant, Run)], size: Int) -> Bool {
   (every (_, run) in variants { run.start <= run.end <= size }) and every j in 0..variants.size {
     every i in 0..j { variants[i].1.end <= variants[j].1.start }
+  }
+}
+
+pub spec fn end_at(variants: [(Variant, Run)], size: Int) -> Bool {
+  if variants.last() is some((_, run)) { run.end == size } else { size == 0 }
+}
+
+pub spec fn are_by_model(variants: [(Variant, Run)]) -> Bool {
+  every j in 0..variants.size {
+    every i in 0..j { variants[i].0.model <= variants[j].0.model }
   }
 }
 
@@ -107,6 +120,39 @@ pub spec fn Shelf.has_cast(self, votes: Votes) -> Bool {
   }
 }
 
+pub spec fn Shelf.variant_of(self, row: Int) -> Variant? {
+  opaque
+
+  @variants.first_where(((_, run)) => row < run.end)?.0
+}
+
+// A row's adjusted price for my phone, or 0 if it has none.
+pub spec fn Shelf.price(self, row: Int, mine: Variant) -> Amount {
+  opaque
+
+  claim result >= 0 and (result == 0 or 0 <= row < @offers.size)
+
+  if @offers.get(row) is some(offer) and @variant_of(row) is some(listed) {
+    @guide.corrected(offer.converted_price, listed, mine)
+  } else {
+    0
+  }
+}
+
+// Whether every vote that still counts is for a row that has an adjusted price, and at its level.
+pub spec fn Shelf.has_priced(self, votes: Votes, mine: Variant) -> Bool {
+  every at in 0..votes.size {
+    votes.weights[at] == 0 or @is_priced_at(votes.rows[at], mine, votes.levels[at])
+  }
+}
+
+pub spec fn Shelf.is_priced_at(self, row: u32, mine: Variant, level: Level) -> Bool {
+  price = @price(row, mine)
+  price > 0
+    and ((price == @offers[row].converted_price and level == @levels[row])
+      or if levels.level_of(price) returns found { found == level })
+}
+
 // Whether no two of the votes that still count are from one seller.
 pub spec fn Shelf.has_one_vote_each(self, votes: Votes) -> Bool {
   every j in 0..votes.size {
@@ -140,13 +186,14 @@ pub inline fn Shelf.new(
   expected: ProofOnly<List<Offer>>,
   take guide: FamilyGuide,
 ) -> Shelf {
-  proved require are_in_order(variants, size) and expected.size == size
+  proved require are_in_order(variants, size) and end_at(variants, size) and are_by_model(variants)
+  proved require expected.size == size
   proved require every row in 0..size {
     if item_at(row) returns item { item.offer == expected[row] }
   }
 
   proved require has_one_offer_each(variants, expected)
-  claim result.offers == expected
+  claim result.offers == expected and identical(result.guide, guide)
 
   var regions = List.filled(size + lanes, u32(0))
   var price_levels = List.filled(size + lanes, Level(0)), marks = List.filled(size + lanes, u16(0))
@@ -229,7 +276,7 @@ pub inline fn Variant.differences(self, wanted: Profile) -> Differences {
 }
 
 pub fn Shelf.variants_of(self, model: u32) -> [(Variant, Run)] {
-  claim @has_variants(result)
+  claim @has_variants(result) and every (variant, _) in result { variant.model == model }
 
   rest = @variants[@variants.partition_point(((variant, _)) => variant.model < model)..]
   rest[..rest.partition_point(((variant, _)) => variant.model == model)]
@@ -315,10 +362,34 @@ pub inline fn Shelf.gather(
 // Moves each vote to the level of its adjusted price, or withdraws it if it has none. Sellers have
 // to be counted first, and each left with one vote, so that no other listing replaces such a price.
 pub fn Shelf.correct(self, edit votes: Votes, mine: Variant) {
+  proved require @has_cast(votes)
+  claim @has_priced(votes, mine)
+  claim votes.size == old votes.size and votes.rows == old votes.rows
+  claim every at in 0..votes.size {
+    votes.weights[at] == if @price(votes.rows[at], mine) > 0 { (old votes).weights[at] } else { 0 }
+  }
+
+  proof prices_are_unchanged(self, mine)
   if @guide.is_empty() { return }
 
   var run = Run { start: 0, end: 0 }, correction = Correction {}
   for at in 0..votes.size {
+    invariant votes.size == old votes.size and votes.rows == old votes.rows
+    invariant every row in run.start..run.end {
+      @variant_of(row) is some(listed) and correction.is_for(@guide, listed, mine)
+    }
+
+    invariant every later in at..votes.size {
+      votes.weights[later] == (old votes).weights[later]
+        and (votes.weights[later] == 0 or votes.levels[later] == (old votes).levels[later])
+    }
+
+    invariant every done in 0..at {
+      (votes.weights[done] == 0 or @is_priced_at(votes.rows[done], mine, votes.levels[done]))
+        and votes.weights[done]
+          == if @price(votes.rows[done], mine) > 0 { (old votes).weights[done] } else { 0 }
+    }
+
     if votes.weights[at] == 0 { continue }
     row = votes.rows[at]
     if not run.start <= row < run.end {
@@ -336,6 +407,9 @@ pub fn Shelf.correct(self, edit votes: Votes, mine: Variant) {
 
 // Returns a row's price once it's corrected for my phone. Its vote mustn't have been withdrawn.
 pub inline fn Shelf.adjusted_price(self, row: u32, mine: Variant) -> Amount {
+  claim result == @price(row, mine)
+
+  proof prices_are_unchanged(self, mine)
   if @guide.is_empty() { @offers[row].converted_price } else { @corrected_price(row, mine) }
 }
 
@@ -345,11 +419,17 @@ pub inline fn Shelf.adjusted_level(self, row: u32, mine: Variant) -> Level {
 }
 
 fn Shelf.corrected_price(self, row: u32, mine: Variant) -> Amount {
+  claim result == @price(row, mine)
+
   @guide.correction(@variant_at(row).0, mine).apply(@offers[row].converted_price)
     else panic("a vote with no price is withdrawn")
 }
 
 inline fn Shelf.variant_at(self, row: u32) -> (Variant, Run) {
+  claim @variant_of(row) == result.0
+  claim every other in result.1.start..result.1.end { @variant_of(other) == result.0 }
+
+  proof runs_have_their_variants(self)
   @variants[@variants.partition_point(((_, run)) => run.end <= row)]
 }
 

@@ -8,7 +8,7 @@ import ./intake { Intake, lookahead }
 import ./listing { ListingId, SellerId }
 import ./policy { Policy }
 import ./reposts { Reposts, grade_count, position_of, region_of }
-import ./shelf { Freshness, Item, Offer, Run, Shelf, Variant, are_in_order }
+import ./shelf { Freshness, Item, Offer, Run, Shelf, Variant, are_by_model, are_in_order, end_at }
 
 // Whether these number some of one family's products, and none twice.
 pub spec fn are_one_family(products: [Size], rows: Intake) -> Bool {
@@ -79,7 +79,14 @@ inline fn offer_of(row: Row, at: Position) -> Offer {
 // Returns the entries of some products' stocks that aren't reposts, and the run for each variant.
 fn arrange(rows: Intake, merged: Reposts, products: [Size]) -> (List<(Variant, Run)>, List<u64>) {
   proved require are_one_family(products, rows) and merged.has_stocks_of(rows)
-  claim are_in_order(result.0, result.1.size)
+  proved require every j in 0..products.size {
+    every i in 0..j {
+      rows.products.key_at(products[i]).model <= rows.products.key_at(products[j]).model
+    }
+  }
+
+  claim are_by_model(result.0)
+  claim are_in_order(result.0, result.1.size) and end_at(result.0, result.1.size)
   claim every entry in result.1 { is_kept(position_of(entry), rows, merged) }
   claim shelf.has_one_offer_each(result.0, result.1.map(entry => offer_for(rows.all, entry)))
 
@@ -88,13 +95,19 @@ fn arrange(rows: Intake, merged: Reposts, products: [Size]) -> (List<(Variant, R
   spec var origins: List<Origin> = []
   for turn, number in products {
     invariant origins.size == size <= entries.size and are_in_order(variants, size)
+    invariant end_at(variants, size) and are_by_model(variants)
+    invariant every (variant, _) in variants {
+      turn > 0 and variant.model <= rows.products.key_at(products[turn - 1]).model
+    }
+
     invariant are_traced(entries, origins, merged, products) and are_before(origins, turn, 0)
     invariant are_labeled(variants, origins, rows, products)
 
     Product { model, storage_gb, .. } = rows.products.key_at(number)
     stock = merged.stocks[number]
     for grade in 0..grade_count {
-      invariant are_labeled(variants, origins, rows, products)
+      invariant are_labeled(variants, origins, rows, products) and end_at(variants, size)
+      invariant are_by_model(variants) and every (variant, _) in variants { variant.model <= model }
 
       start = size
       for done, entry in stock.get(grade) {

@@ -42,7 +42,7 @@ type Baseline {
   claim is_panel(@panel, @search.votes)
 
 spec fn Baseline.is_of(self, shelf: Shelf) -> Bool {
-  shelf.has_cast(@search.votes) and shelf.has_one_vote_each(@search.votes)
+  shelf.has_priced(@search.votes, @mine) and shelf.has_one_vote_each(@search.votes)
 }
 
 // A region may rule out some of the shortlist, by its fence or by outvoting them.
@@ -68,8 +68,8 @@ type Changes { removed: Votes, added: Votes, holders: List<u32>, contested: List
 
 // Whether the added votes are all from a region, and each repeat seller holds the one that they
 // have.
-spec fn Changes.are_for(self, shelf: Shelf, region: u32) -> Bool {
-  shelf.has_cast(@added)
+spec fn Changes.are_for(self, shelf: Shelf, mine: Variant, region: u32) -> Bool {
+  shelf.has_priced(@added, mine)
     and are_rising(@added)
     and are_from(shelf, @added, region)
     and are_held(shelf, @added, @holders, @added.size)
@@ -88,7 +88,7 @@ pub fn answers(
   min_sellers: Positive,
   items_per_answer: Positive,
 ) -> List<(Profile, Answer)> {
-  claim every (_, answer) in result { answer.is_sound(shelf, min_sellers) }
+  claim every (asked, answer) in result { answer.is_sound(shelf, Variant.of(asked), min_sellers) }
 
   var found = List<(Profile, Answer)>()
   wanted = Profile { model: unknown, region: unknown, storage_gb, grade }
@@ -162,7 +162,9 @@ fn Baseline.new(
   min_sellers: Positive,
   items_per_answer: Positive,
 ) -> Baseline? {
-  claim if result is some(baseline) { baseline.is_of(shelf) }
+  claim if result is some(baseline) {
+    baseline.is_of(shelf) and baseline.mine == Variant.of(wanted)
+  }
 
   var search = Search.new()
   items = try search.gather_variants(
@@ -230,7 +232,7 @@ simd fn Changes.gather(
   region: u32,
 ) {
   proved require are_on(stretches, shelf, region)
-  claim @are_for(shelf, region)
+  claim @are_for(shelf, baseline.mine, region)
 
   for seller in @contested { @holders[seller] = 0 }
   @contested.clear()
@@ -265,6 +267,9 @@ simd fn Changes.gather(
 
   // A seller's best listing here may be up against a better one from elsewhere.
   for seller in @contested {
+    invariant shelf.has_cast(@added) and are_held(shelf, @added, @holders, @added.size)
+    invariant are_rising(@added) and are_from(shelf, @added, region)
+
     here = Int(@holders[seller]) - 1
     held = Int(baseline.search.holders[seller]) - 1
     rival = Pick { row: baseline.search.votes.rows[held], weight: baseline.cast_weights[held] }
@@ -288,8 +293,8 @@ simd fn Changes.support(
   region: u32,
   min_sellers: Positive,
 ) -> Support? {
-  proved require baseline.is_of(shelf) and @are_for(shelf, region)
-  claim if result is some(support) { support.is_sound(shelf, min_sellers) }
+  proved require baseline.is_of(shelf) and @are_for(shelf, baseline.mine, region)
+  claim if result is some(support) { support.is_sound(shelf, baseline.mine, min_sellers) }
 
   fence = try baseline.fence.moved(
     span => baseline.histogram.count_ordinary(span)
@@ -351,7 +356,7 @@ inline fn Changes.keeps(
   inside: Span,
   row: u32,
 ) -> Bool {
-  claim result == @is_kept(shelf, region, inside, row)
+  claim result == @is_kept(shelf, mine, region, inside, row)
 
   shelf.regions[row] != region
     and @holders[shelf.repeat_sellers[row]] == 0
@@ -360,17 +365,25 @@ inline fn Changes.keeps(
 
 // A vote isn't kept if the region weighs it anew, if its seller has a stronger one there, or if
 // it's outside the region's fence.
-spec fn Changes.is_kept(self, shelf: Shelf, region: u32, inside: Span, row: u32) -> Bool {
+spec fn Changes.is_kept(
+  self,
+  shelf: Shelf,
+  mine: Variant,
+  region: u32,
+  inside: Span,
+  row: u32,
+) -> Bool {
   row < shelf.regions.size
     and shelf.regions[row] != region
     and @holders.get(shelf.repeat_sellers[row]) == 0
-    and inside.has(shelf.levels[row])
+    and if shelf.adjusted_level(row, mine) returns level { inside.has(level) }
 }
 
 // The rows that a region keeps of the baseline's votes before `end`.
 spec fn Changes.kept(
   self,
   shelf: Shelf,
+  mine: Variant,
   votes: Votes,
   region: u32,
   inside: Span,
@@ -378,13 +391,13 @@ spec fn Changes.kept(
 ) -> [u32] {
   require 0 <= end <= votes.size
 
-  votes.live_rows(end).filter(row => @is_kept(shelf, region, inside, row))
+  votes.live_rows(end).filter(row => @is_kept(shelf, mine, region, inside, row))
 }
 
 // The rows that a region uses: those that it keeps, and its own.
 spec fn Changes.used(self, shelf: Shelf, baseline: Baseline, region: u32, inside: Span) -> [u32] {
   votes = baseline.search.votes
-  @kept(shelf, votes, region, inside, votes.size) + @added.live_rows(@added.size)
+  @kept(shelf, baseline.mine, votes, region, inside, votes.size) + @added.live_rows(@added.size)
 }
 
 // Looks in the panel for enough prices that are used, with one at or beyond each end of a range.
@@ -398,12 +411,12 @@ fn Changes.is_confirmed(
   min_sellers: Positive,
 ) -> Bool {
   spec votes = baseline.search.votes
-  spec kept = @kept(shelf, votes, region, inside, votes.size)
-  proved require shelf.has_cast(votes)
+  spec kept = @kept(shelf, baseline.mine, votes, region, inside, votes.size)
+  proved require shelf.has_priced(votes, baseline.mine)
   claim if result {
     kept.size >= min_sellers
-      and (any row in kept { shelf.offers[row].converted_price <= range.low })
-      and any row in kept { shelf.offers[row].converted_price >= range.high }
+      and (any row in kept { shelf.price(row, baseline.mine) <= range.low })
+      and any row in kept { shelf.price(row, baseline.mine) >= range.high }
   }
 
   var count = 0, has_low = false, has_high = false
@@ -411,26 +424,28 @@ fn Changes.is_confirmed(
     invariant count
       <= @kept(
         shelf,
+        baseline.mine,
         votes,
         region,
         inside,
         if turn == 0 { 0 } else { baseline.panel[turn - 1] + 1 },
       ).size
-    invariant not has_low or any row in kept { shelf.offers[row].converted_price <= range.low }
-    invariant not has_high or any row in kept { shelf.offers[row].converted_price >= range.high }
+    invariant not has_low or any row in kept { shelf.price(row, baseline.mine) <= range.low }
+    invariant not has_high or any row in kept { shelf.price(row, baseline.mine) >= range.high }
 
     proof {
       more_are_kept(
         self,
         shelf,
+        baseline.mine,
         votes,
         region,
         inside,
         if turn == 0 { 0 } else { baseline.panel[turn - 1] + 1 },
         at,
       )
-      more_are_kept(self, shelf, votes, region, inside, at, at + 1)
-      more_are_kept(self, shelf, votes, region, inside, at + 1, votes.size)
+      more_are_kept(self, shelf, baseline.mine, votes, region, inside, at, at + 1)
+      more_are_kept(self, shelf, baseline.mine, votes, region, inside, at + 1, votes.size)
     }
 
     row = baseline.search.votes.rows[at]

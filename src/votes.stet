@@ -160,6 +160,8 @@ pub inline fn Votes.withdraw(edit self, at: Int) {
 // Gives a vote another level. A doubtful one stays doubtful.
 pub inline fn Votes.set_level(edit self, at: Int, level: Level) {
   proved require 0 <= at < @size and @weights[at] > 0 and level <= max_level
+  claim @size == old @size and @rows == old @rows and @weights == old @weights
+  claim @levels == (old @levels).with_item_at(at, level)
 
   @levels[at] = level
   @ordinary[at] = if @ordinary[at] == absent { absent } else { level }

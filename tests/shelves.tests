@@ -3,6 +3,7 @@ import /src/shelf { Item, Run, Shelf, Variant }
 
 // Makes a shelf from items that are in order of variant, and have no reposts among them.
 pub fn shelf_of(rows: [(Variant, Item)], take guide: FamilyGuide = FamilyGuide.empty()) -> Shelf {
+  require rows.map(((one, _)) => one.model).is_sorted()
   require Set.of(rows.map(((one, item)) => (one.model, one.storage_gb, item.offer.seller))).size
     == rows.size
 

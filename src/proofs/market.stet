@@ -16,27 +16,29 @@ spec fn are_traceable(rows: [u32], shelf: Shelf, listings: [Listing]) -> Bool {
 }
 
 // The listings and prices of some of a shelf's rows.
-spec fn prices_of(rows: [u32], shelf: Shelf, listings: [Listing]) -> [Used] {
+spec fn prices_of(rows: [u32], shelf: Shelf, mine: Variant, listings: [Listing]) -> [Used] {
   require are_traceable(rows, shelf, listings)
 
   rows.map(row => Used {
     at: shelf.offers[row].source,
     listing: listings[shelf.offers[row].source],
-    adjusted_price: shelf.offers[row].converted_price,
+    converted_price: shelf.offers[row].converted_price,
+    adjusted_price: shelf.price(row, mine),
   })
 }
 
 proof fn rules_are_kept(
   found: Finding,
   shelf: Shelf,
+  mine: Variant,
   listings: [Listing],
   terms: Terms,
   min_sellers: Int,
 ) {
-  require found.is_sound(shelf, min_sellers), are_traceable(found.used, shelf, listings)
+  require found.is_sound(shelf, mine, min_sellers), are_traceable(found.used, shelf, listings)
   require every offer in shelf.offers { is_for_a_listing(offer, listings, terms) }
 
-  spec used = prices_of(found.used, shelf, listings)
+  spec used = prices_of(found.used, shelf, mine, listings)
   claim rules.are_admitted(used, listings, terms)
   claim rules.is_within(found.appraisal, used)
   claim rules.are_different_sellers(used)

@@ -51,7 +51,8 @@ pub spec fn are_held(shelf: Shelf, votes: Votes, holders: [u32], end: Int) -> Bo
 }
 
 pub proof fn holders_leave_one_each(shelf: Shelf, votes: Votes, holders: [u32]) {
-  require shelf.has_cast(votes), are_rising(votes), are_held(shelf, votes, holders, votes.size)
+  require every at in 0..votes.size { votes.weights[at] == 0 or votes.rows[at] < shelf.offers.size }
+  require are_rising(votes), are_held(shelf, votes, holders, votes.size)
   claim shelf.has_one_vote_each(votes)
 }
 

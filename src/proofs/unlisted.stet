@@ -12,6 +12,7 @@ spec fn are_before(by_region: Map<u32, List<Stretch>>, shelf: Shelf, end: Int) -
 proof fn more_are_kept(
   changes: Changes,
   shelf: Shelf,
+  mine: Variant,
   votes: Votes,
   region: u32,
   inside: Span,
@@ -19,24 +20,25 @@ proof fn more_are_kept(
   end: Int,
 ) {
   require 0 <= start <= end <= votes.size
-  claim changes.kept(shelf, votes, region, inside, start).size
-    <= changes.kept(shelf, votes, region, inside, end).size
+  claim changes.kept(shelf, mine, votes, region, inside, start).size
+    <= changes.kept(shelf, mine, votes, region, inside, end).size
 
   if start < end {
-    more_are_kept(changes, shelf, votes, region, inside, start, end - 1)
+    more_are_kept(changes, shelf, mine, votes, region, inside, start, end - 1)
   }
 }
 
 proof fn kept_rows_differ(
   changes: Changes,
   shelf: Shelf,
+  mine: Variant,
   votes: Votes,
   region: u32,
   inside: Span,
   end: Int,
 ) {
   require 0 <= end <= votes.size, shelf.has_one_vote_each(votes)
-  claim shelf.are_different_sellers(changes.kept(shelf, votes, region, inside, end))
+  claim shelf.are_different_sellers(changes.kept(shelf, mine, votes, region, inside, end))
 
   live_rows_differ(shelf, votes, end)
 }
@@ -50,11 +52,11 @@ proof fn used_rows_differ(
   region: u32,
   inside: Span,
 ) {
-  require baseline.is_of(shelf), changes.are_for(shelf, region)
+  require baseline.is_of(shelf), changes.are_for(shelf, baseline.mine, region)
   claim shelf.are_different_sellers(changes.used(shelf, baseline, region, inside))
 
   votes = baseline.search.votes
-  kept_rows_differ(changes, shelf, votes, region, inside, votes.size)
+  kept_rows_differ(changes, shelf, baseline.mine, votes, region, inside, votes.size)
 
   // The region's own votes were contested, as a search's are.
   holders_leave_one_each(shelf, changes.added, changes.holders)
