@@ -27,6 +27,7 @@ pub spec fn Answer.is_sound(self, shelf: Shelf, mine: Variant, min_sellers: Int)
   @used >= min_sellers
     and (@used == @used_rows.size or @scope is :related_models)
     and is_backed(@range, shelf, mine, @used_rows, min_sellers)
+    and appraisal.are_left_alone(@scope, shelf, mine, @used_rows)
     and every at in 0..kept_strongest {
       any row in @used_rows {
         shelf.offers[row] == @offers[at] and shelf.price(row, mine) == @adjusted_prices[at]

@@ -59,6 +59,7 @@ pub spec fn Finding.is_sound(self, shelf: Shelf, mine: Variant, min_sellers: Int
     :suggested(found) => found.counts.used >= min_sellers
       and (found.counts.used == @used.size or found.scope is :related_models)
       and is_backed(found.range, shelf, mine, @used, min_sellers)
+      and are_left_alone(found.scope, shelf, mine, @used)
       and every one in found.strongest {
         any row in @used { describes(one, shelf.offers[row], shelf.price(row, mine)) }
       }
@@ -123,6 +124,7 @@ pub spec fn Support.is_sound(self, shelf: Shelf, mine: Variant, min_sellers: Int
   @counts.used >= min_sellers
     and (@counts.used == @used.size or @scope is :related_models)
     and is_backed(@range, shelf, mine, @used, min_sellers)
+    and are_left_alone(@scope, shelf, mine, @used)
     and are_among(@picks, @used)
 }
 
@@ -141,6 +143,13 @@ pub spec fn is_backed(
     and range.low <= range.price <= range.high
     and (any row in used { shelf.price(row, mine) <= range.low })
     and any row in used { shelf.price(row, mine) >= range.high }
+}
+
+// Whether the rows keep their converted prices, if the scope has only my own phone.
+pub spec fn are_left_alone(scope: Scope, shelf: Shelf, mine: Variant, used: [u32]) -> Bool {
+  scope.has_other_phones() or every row in used {
+    shelf.offers.get(row)?.converted_price == shelf.price(row, mine)
+  }
 }
 
 pub spec fn are_among(picks: [Pick], rows: [u32]) -> Bool {
@@ -223,6 +232,7 @@ inline fn support_from(
   proved require shelf.has_priced(votes, mine) and shelf.has_one_vote_each(votes)
   proved require votes.are_near(fence.median, max_reach) and votes.surround(fence.median)
   proved require counts.used == votes.live_rows(votes.size).size
+  proved require are_left_alone(scope, shelf, mine, votes.live_rows(votes.size))
   claim result.scope == scope and result.counts == counts
   claim result.used == votes.live_rows(votes.size) and result.used.size == counts.used
   claim result.is_sound(shelf, mine, counts.used)

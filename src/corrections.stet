@@ -1,5 +1,7 @@
 // Works out what a guide makes of one phone's price, as the price of another of its family.
 
+part proofs/corrections
+
 import ./guide { Guide, Subject, Value }
 import ./money { Amount, Ratio }
 import ./names { Names, unknown }
@@ -55,6 +57,23 @@ spec fn scaled(price: Amount, times: Int, over: Int) -> Amount {
   if 0 < cents <= Int.max_value() { Amount.units(cents) } else { 0 }
 }
 
+pub spec fn FamilyGuide.is_level(self) -> Bool {
+  are_equal(@models) and are_equal(@sizes) and are_equal(@grades)
+}
+
+spec fn are_equal(values: Table) -> Bool {
+  every _, a in values.value {
+    every _, b in values.value { a == b }
+  }
+}
+
+// Whether each of its values is one of a guide's.
+pub spec fn FamilyGuide.is_from(self, given: Guide) -> Bool {
+  (every _, value in @models.value { given.has_value(value) })
+    and (every _, value in @sizes.value { given.has_value(value) })
+    and every _, value in @grades.value { given.has_value(value) }
+}
+
 pub fn FamilyGuide.empty() -> FamilyGuide {
   nothing = Frozen.of(Map<u32, Value>())
   FamilyGuide { models: nothing, sizes: nothing, grades: nothing }
@@ -69,10 +88,18 @@ pub inline fn FamilyGuide.has_model(self, model: u32) -> Bool { @models.has(mode
 // A guide with a market's numbers for its names. `own` has just each family's own values.
 pub type NumberedGuide { general: FamilyGuide, own: Map<u32, FamilyGuide> }
 
+pub spec fn NumberedGuide.is_from(self, given: Guide) -> Bool {
+  @general.is_from(given) and every _, values in @own { values.is_from(given) }
+}
+
 // This adds the guide's names to `names`, so that a model has a number even if it isn't listed.
 pub fn NumberedGuide.new(given: Guide, edit names: Names) -> NumberedGuide {
+  claim result.is_from(given)
+
   var numbered = NumberedGuide { general: FamilyGuide.empty(), own: Map() }
   for subject, value in given.values {
+    invariant numbered.is_from(given)
+
     edit values = if subject.family() is some(family) {
       numbered.own.get_or_insert_by(names.number_key(family), FamilyGuide.empty)
     } else {
@@ -99,6 +126,10 @@ fn put(edit values: Table, key: u32, value: Value) {
 
 // A family with any value of its own in a table uses none of the general ones there.
 pub fn NumberedGuide.for_family(self, family: u32) -> FamilyGuide {
+  claim every given: Guide {
+    if @is_from(given) { result.is_from(given) }
+  }
+
   own = @own.get(family) else return @general
   FamilyGuide {
     models: own.models,
@@ -143,20 +174,4 @@ pub inline fn Correction.apply(self, price: Amount) -> Amount? {
   if @changes_nothing() { return price }
   corrected = try money.convert(price, Ratio.units(@over), Ratio.units(@times))
   if corrected > 0 { corrected } else { none }
-}
-
-pub proof fn is_unchanged(values: FamilyGuide, price: Amount, listed: Variant, mine: Variant) {
-  require 0 < price.units <= Int.max_value(), values.is_empty() or listed == mine
-  claim values.corrected(price, listed, mine) == price
-}
-
-// This is why one stored answer serves every unlisted model that the guide lacks.
-pub proof fn lacking_models_are_alike(values: FamilyGuide, mine: Variant) {
-  require not values.has_model(mine.model)
-  claim every price: Amount {
-    every listed: Variant {
-      values.corrected(price, listed, mine)
-        == values.corrected(price, listed, Variant { ..mine, model: unknown })
-    }
-  }
 }

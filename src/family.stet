@@ -4,12 +4,11 @@
 import parallel
 import ./answer { Answer, kept_strongest }
 import ./appraisal { Finding }
-import ./corrections
 import ./fence { Span }
 import ./names { Profile, unknown }
 import ./policy { Positive }
 import ./search { Neighbors, Search }
-import ./shelf { Run, Shelf, Variant, runs_have_their_variants }
+import ./shelf { Run, Shelf, Variant, lacking_models_share_prices, runs_have_their_variants }
 import ./unlisted
 
 pub type Family {
@@ -73,7 +72,7 @@ inline fn Family.answer(self, wanted: Profile) -> read Answer? {
   if @answers.get(wanted) is some(answer) { return answer }
   if not @shelf.variants_of(wanted.model).is_empty() { return none }
   if @shelf.guide.has_model(wanted.model) { return none }
-  proof corrections.lacking_models_are_alike(@shelf.guide, Variant.of(wanted))
+  proof lacking_models_share_prices(@shelf, Variant.of(wanted))
   @answers.get(Profile { ..wanted, model: unknown })
 }
 

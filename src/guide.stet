@@ -64,13 +64,46 @@ fn GuideEntry.value(self) -> Int {
 
 pub type Guide { internal readonly values: Map<Subject, Value> }
 
+pub spec fn Guide.has_value(self, value: Int) -> Bool {
+  any _, one in @values { one == value }
+}
+
+// Whether its values are all equal, as an empty guide's are.
+pub spec fn Guide.is_level(self) -> Bool {
+  every _, a in @values {
+    every _, b in @values { a == b }
+  }
+}
+
 // This one corrects nothing.
 pub fn Guide.empty() -> Guide { Guide { values: Map() } }
 
 // Takes entries in any order. One may be repeated, but not with another value.
 pub fn Guide.new(entries: [GuideEntry]) -> Guide fails BadGuide {
+  // Each entry's value is kept, so none is out of range or contradicted. No other value is.
+  claim if succeeds {
+    (every entry in entries { result.values.get(entry.subject()) == entry.value() })
+      and every subject, value in result.values {
+        any entry in entries { entry.subject() == subject and entry.value() == value }
+      }
+  }
+
+  // A sound guide isn't refused.
+  claim if fails {
+    any entry in entries {
+      not 1 <= entry.value() <= 1_000_000 or any other in entries {
+        other.subject() == entry.subject() and other.value() != entry.value()
+      }
+    }
+  }
+
   var values = Map<Subject, Value>()
-  for entry in entries {
+  for done, entry in entries {
+    invariant every earlier in entries[..done] { values.get(earlier.subject()) == earlier.value() }
+    invariant every subject, kept in values {
+      any earlier in entries[..done] { earlier.subject() == subject and earlier.value() == kept }
+    }
+
     value = Value.of(entry.value()) else fail BadGuide { entry, fault: :out_of_range }
     if values.get_or_insert(entry.subject(), value) != value {
       fail BadGuide { entry, fault: :conflicting }

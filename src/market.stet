@@ -17,7 +17,7 @@ import ./policy { Policy }
 import ./reposts { Reposts }
 import ./rules { Used }
 import ./screening { Reason, Terms }
-import ./shelf { Offer, Shelf, Variant }
+import ./shelf { Offer, Shelf, Variant, prices_are_unchanged }
 import ./shelving { shelve }
 
 // A snapshot of the listings on one day, with their prices converted to one currency.
@@ -29,6 +29,7 @@ pub type Market {
   // For proofs, these are what it was made from, and the listing that stands for each one's item.
   listings: ProofOnly<List<Listing>>,
   terms: ProofOnly<Terms>,
+  guide: ProofOnly<Guide>,
   items: ProofOnly<List<u32>>,
 }
   claim rules.are_items(@items, @listings)
@@ -38,6 +39,7 @@ pub type Market {
     }
   }
   claim every _, one in @families { one.min_sellers == @policy.min_sellers }
+  claim every _, one in @families { one.shelf.guide.is_from(@guide) }
 
 // A listing that no appraisal will use.
 pub data SetAside { id: ListingId, reason: Reason }
@@ -63,6 +65,7 @@ pub fn Market.new(
   claim if succeeds {
     result.listings == listings
       and result.policy == policy
+      and identical(result.guide, guide)
       and identical(result.terms.rates, rates)
       and result.terms.today == today
       and result.terms.max_age_days == policy.max_age_days
@@ -107,6 +110,7 @@ pub fn Market.new(
     set_aside,
     listings: proof_only(listings),
     terms: proof_only(terms),
+    guide: proof_only(guide),
     items: merged.items,
   }
 }
@@ -120,6 +124,13 @@ pub fn Market.appraise(self, phone: Phone, max_strongest: Size = 5) -> Appraisal
   claim rules.are_different_sellers(used) and rules.has_enough(result, used, @policy.min_sellers)
   claim rules.are_different_items(used, @items)
   claim rules.is_counted(result, used) and rules.lists_only(result, used)
+  claim if @families.get(@names.find(phone.family)) is some(one) {
+    rules.are_corrected(used, one.shelf.guide, Variant.of(@profile_of(phone)))
+  }
+
+  claim if @guide.is_level() or rules.is_from_my_own_phone(result) {
+    rules.are_only_converted(used)
+  }
 
   @look_up(phone, max_strongest).appraisal
 }
@@ -135,19 +146,21 @@ inline fn Market.look_up(self, phone: Phone, max_strongest: Size) -> Evidence {
   claim rules.are_different_items(result.used, @items)
   claim rules.is_counted(result.appraisal, result.used)
   claim rules.lists_only(result.appraisal, result.used)
+  claim if @families.get(@names.find(phone.family)) is some(one) {
+    rules.are_corrected(result.used, one.shelf.guide, Variant.of(@profile_of(phone)))
+  }
+
+  claim if @guide.is_level() or rules.is_from_my_own_phone(result.appraisal) {
+    rules.are_only_converted(result.used)
+  }
 
   listed = @families.get(@names.find(phone.family))
     else return Evidence { appraisal: :too_few_sellers(Counts {}) }
-  wanted = Profile {
-    model: @names.find(phone.model),
-    region: @names.find(phone.region),
-    storage_gb: phone.storage_gb,
-    grade: phone.condition.grade,
-  }
-
+  wanted = @profile_of(phone)
   found = listed.appraise(wanted, max_strongest)
   spec mine = Variant.of(wanted)
   proof rules_are_kept(found, listed.shelf, mine, @listings, @terms, @policy.min_sellers)
+  proof corrections_are_exact(found, listed.shelf, mine, @listings, @guide, @policy.min_sellers)
   proof items_differ(
     prices_of(found.used, listed.shelf, mine, @listings),
     @listings,
@@ -156,6 +169,15 @@ inline fn Market.look_up(self, phone: Phone, max_strongest: Size) -> Evidence {
   )
   used: ProofOnly<List<Used>> = proof_only(prices_of(found.used, listed.shelf, mine, @listings))
   Evidence { appraisal: take found.appraisal, used }
+}
+
+inline fn Market.profile_of(self, phone: Phone) -> Profile {
+  Profile {
+    model: @names.find(phone.model),
+    region: @names.find(phone.region),
+    storage_gb: phone.storage_gb,
+    grade: phone.condition.grade,
+  }
 }
 
 fn list_set_aside(rows: Intake, merged: Reposts, size: Size) -> List<SetAside> {

@@ -1,18 +1,43 @@
 // The rules that an appraisal keeps, in terms of the listings whose prices it used.
 
 import ./appraisal { Appraisal }
+import ./corrections { FamilyGuide }
 import ./listing { Listing }
 import ./money { Amount }
 import ./screening { Terms }
+import ./shelf { Variant }
 
-// A price that was used. `at` is its listing's place in the input.
-pub spec data Used { at: Int, listing: Listing, converted_price: Amount, adjusted_price: Amount }
+// A price that was used. `at` is its listing's place in the input, and `variant` is what it was
+// shelved under.
+pub spec data Used {
+  at: Int,
+  listing: Listing,
+  variant: Variant,
+  converted_price: Amount,
+  adjusted_price: Amount,
+}
 
 // Each is from a listing that isn't stale, from the future or a placeholder, at its date's rate.
 pub spec fn are_admitted(used: [Used], listings: [Listing], terms: Terms) -> Bool {
   every one in used {
     listings.get(one.at) == one.listing and terms.admits(one.listing, one.converted_price)
   }
+}
+
+// Each is corrected for my phone by exactly its family's ratios, and isn't out of range.
+pub spec fn are_corrected(used: [Used], values: FamilyGuide, mine: Variant) -> Bool {
+  every one in used {
+    one.adjusted_price == values.corrected(one.converted_price, one.variant, mine)
+      and one.adjusted_price > 0
+  }
+}
+
+pub spec fn are_only_converted(used: [Used]) -> Bool {
+  every one in used { one.adjusted_price == one.converted_price }
+}
+
+pub spec fn is_from_my_own_phone(answer: Appraisal) -> Bool {
+  answer is :suggested(found) and found.scope is :exact | :older | :other_regions
 }
 
 // A range is in order, and lies within the prices.

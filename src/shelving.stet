@@ -40,6 +40,7 @@ pub fn shelve(
   take guide: FamilyGuide,
 ) -> Shelf {
   proved require are_one_family(products, rows) and merged.has_stocks_of(rows)
+  claim identical(result.guide, guide)
   claim every offer in result.offers {
     is_kept(offer.source, rows, merged) and is_from(offer, rows.all[offer.source])
   }

@@ -22,6 +22,7 @@ spec fn prices_of(rows: [u32], shelf: Shelf, mine: Variant, listings: [Listing])
   rows.map(row => Used {
     at: shelf.offers[row].source,
     listing: listings[shelf.offers[row].source],
+    variant: shelf.variant_of(row) else mine,
     converted_price: shelf.offers[row].converted_price,
     adjusted_price: shelf.price(row, mine),
   })
@@ -46,6 +47,27 @@ proof fn rules_are_kept(
   claim rules.is_counted(found.appraisal, used) and rules.lists_only(found.appraisal, used)
 
   prove every i in 0..used.size { shelf.seller(found.used[i]) == used[i].listing.seller }
+}
+
+proof fn corrections_are_exact(
+  found: Finding,
+  shelf: Shelf,
+  mine: Variant,
+  listings: [Listing],
+  given: Guide,
+  min_sellers: Int,
+) {
+  require found.is_sound(shelf, mine, min_sellers), are_traceable(found.used, shelf, listings)
+  require shelf.guide.is_from(given)
+
+  spec used = prices_of(found.used, shelf, mine, listings)
+  claim rules.are_corrected(used, shelf.guide, mine)
+  claim if given.is_level() or rules.is_from_my_own_phone(found.appraisal) {
+    rules.are_only_converted(used)
+  }
+
+  prove if given.is_level() { shelf.guide.is_level() }
+  prices_are_unchanged(shelf, mine)
 }
 
 // Different sellers have different listings, and only one listing stands for an item.

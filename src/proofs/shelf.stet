@@ -14,7 +14,7 @@ pub proof fn every_row_has_a_variant(shelf: Shelf) {
 
 pub proof fn prices_are_unchanged(shelf: Shelf, mine: Variant) {
   claim every row in 0..shelf.offers.size {
-    if shelf.guide.is_empty() or shelf.variant_of(row) == mine {
+    if shelf.guide.is_level() or shelf.variant_of(row) == mine {
       shelf.price(row, mine) == shelf.offers[row].converted_price
     }
   } by {
@@ -26,4 +26,13 @@ pub proof fn prices_are_unchanged(shelf: Shelf, mine: Variant) {
       mine,
     )
   }
+}
+
+pub proof fn lacking_models_share_prices(shelf: Shelf, mine: Variant) {
+  require not shelf.guide.has_model(mine.model)
+  claim every row: Int {
+    shelf.price(row, mine) == shelf.price(row, Variant { ..mine, model: names.unknown })
+  }
+
+  corrections.lacking_models_are_alike(shelf.guide, mine)
 }
