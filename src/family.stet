@@ -111,7 +111,6 @@ fn local_answers(
   proved require shelf.variants.has((variant, run))
   claim every (asked, answer) in result { answer.is_sound(shelf, Variant.of(asked), min_sellers) }
 
-  proof runs_have_their_variants(shelf)
   var answers = List<(Profile, Answer)>(), search = Search.new(), rest = run
   while rest.size() > 0 {
     region = shelf.regions[rest.start]

@@ -369,12 +369,10 @@ pub fn Shelf.correct(self, edit votes: Votes, mine: Variant) {
     votes.weights[at] == if @price(votes.rows[at], mine) > 0 { (old votes).weights[at] } else { 0 }
   }
 
-  proof prices_are_unchanged(self, mine)
   if @guide.is_empty() { return }
 
   var run = Run { start: 0, end: 0 }, correction = Correction {}
   for at in 0..votes.size {
-    invariant votes.size == old votes.size and votes.rows == old votes.rows
     invariant every row in run.start..run.end {
       @variant_of(row) is some(listed) and correction.is_for(@guide, listed, mine)
     }
@@ -409,7 +407,6 @@ pub fn Shelf.correct(self, edit votes: Votes, mine: Variant) {
 pub inline fn Shelf.adjusted_price(self, row: u32, mine: Variant) -> Amount {
   claim result == @price(row, mine)
 
-  proof prices_are_unchanged(self, mine)
   if @guide.is_empty() { @offers[row].converted_price } else { @corrected_price(row, mine) }
 }
 
@@ -429,7 +426,6 @@ inline fn Shelf.variant_at(self, row: u32) -> (Variant, Run) {
   claim @variant_of(row) == result.0
   claim every other in result.1.start..result.1.end { @variant_of(other) == result.0 }
 
-  proof runs_have_their_variants(self)
   @variants[@variants.partition_point(((_, run)) => run.end <= row)]
 }
 

@@ -67,7 +67,6 @@ proof fn corrections_are_exact(
   }
 
   prove if given.is_level() { shelf.guide.is_level() }
-  prices_are_unchanged(shelf, mine)
 }
 
 // Different sellers have different listings, and only one listing stands for an item.

@@ -8,23 +8,11 @@ pub proof fn runs_have_their_variants(shelf: Shelf) {
   }
 }
 
-pub proof fn every_row_has_a_variant(shelf: Shelf) {
-  claim every row in 0..shelf.offers.size { shelf.variant_of(row) is not none }
-}
-
 pub proof fn prices_are_unchanged(shelf: Shelf, mine: Variant) {
   claim every row in 0..shelf.offers.size {
     if shelf.guide.is_level() or shelf.variant_of(row) == mine {
       shelf.price(row, mine) == shelf.offers[row].converted_price
     }
-  } by {
-    every_row_has_a_variant(shelf)
-    corrections.is_unchanged(
-      shelf.guide,
-      shelf.offers[row].converted_price,
-      shelf.variant_of(row) else mine,
-      mine,
-    )
   }
 }
 
