@@ -1,6 +1,9 @@
 // The choices that a site can make for itself.
 
+import ./money { Amount }
+
 pub type Positive = Int where it >= 1
+pub type PriceStep = Amount where it > 0
 
 pub data Policy {
   min_sellers: Positive = 5,      // A range needs this many different sellers.
