@@ -41,6 +41,7 @@ pub type BadGuide = guide.BadGuide
 // The market that's made from them.
 pub type Market = market.Market
 pub type Policy = policy.Policy
+pub type PriceStep = policy.PriceStep
 pub type SetAside = market.SetAside
 pub type Reason = screening.Reason
 pub type NoRate = market.NoRate

@@ -6,7 +6,8 @@ import ./levels
 import ./listing { ListingId, SellerId }
 import ./money { Amount }
 import ./names { Profile }
-import ./policy { Positive }
+import ./policy { Positive, PriceStep }
+import ./rounding
 import ./scope { Scope }
 import ./search { Neighbors, Search, live_rows_differ }
 import ./shelf { Offer, Pick, Shelf, Variant, prices_are_unchanged }
@@ -71,6 +72,7 @@ pub fn appraise(
   wanted: Profile,
   country_fence: Span?,
   min_sellers: Positive,
+  price_step: PriceStep?,
   max_strongest: Size,
 ) -> Finding {
   claim result.is_sound(shelf, Variant.of(wanted), min_sellers)
@@ -86,6 +88,7 @@ pub fn appraise(
     country_fence,
     :related_models,
     min_sellers,
+    price_step,
     max_strongest,
   ) {
     :too_few(counts) => Finding { appraisal: :too_few_sellers(counts) }
@@ -168,6 +171,7 @@ pub fn broaden(
   country_fence: Span?,
   broadest: Scope,
   min_sellers: Positive,
+  price_step: PriceStep?,
   max_strongest: Size,
 ) -> Outcome {
   proved require near.are_on(shelf, Variant.of(wanted))
@@ -210,7 +214,17 @@ pub fn broaden(
     counts.used = search.votes.keep_only(fence.inside())
     if counts.used >= min_sellers {
       return :enough(
-        support_from(shelf, edit search.votes, mine, near, scope, counts, fence, max_strongest)
+        support_from(
+          shelf,
+          edit search.votes,
+          mine,
+          near,
+          scope,
+          counts,
+          fence,
+          price_step,
+          max_strongest,
+        )
       )
     }
   }
@@ -227,6 +241,7 @@ inline fn support_from(
   scope: Scope,
   counts: Counts,
   fence: Fence,
+  price_step: PriceStep?,
   max_strongest: Size,
 ) -> Support {
   proved require shelf.has_priced(votes, mine) and shelf.has_one_vote_each(votes)
@@ -244,7 +259,7 @@ inline fn support_from(
   // range is worked out.
   var picks = contenders(shelf, votes, max_strongest)
   votes.limit_heaviest()
-  range = range_of(shelf, mine, votes, fence)
+  range = range_of(shelf, mine, votes, fence, price_step)
   keep_strongest(shelf, edit picks, max_strongest)
   uncorrected = count_uncorrected(shelf, votes, mine, near, scope)
   proof live_rows_differ(shelf, votes, votes.size)
@@ -275,7 +290,13 @@ inline fn count_uncorrected(
 }
 
 // Every vote has to be inside the fence, and there has to be one.
-pub simd fn range_of(shelf: Shelf, mine: Variant, votes: Votes, fence: Fence) -> PriceRange {
+pub simd fn range_of(
+  shelf: Shelf,
+  mine: Variant,
+  votes: Votes,
+  fence: Fence,
+  price_step: PriceStep?,
+) -> PriceRange {
   proved require shelf.has_priced(votes, mine)
   proved require votes.is_balanced()
   proved require votes.are_near(fence.median, max_reach) and votes.surround(fence.median)
@@ -303,7 +324,8 @@ pub simd fn range_of(shelf: Shelf, mine: Variant, votes: Votes, fence: Fence) ->
     (lowest, highest) = (min(lowest, price), max(highest, price))
   })
 
-  range_around(estimate, lowest, highest)
+  range = range_around(estimate, lowest, highest)
+  if price_step is some(step) { rounding.to_step(range, step, lowest, highest) } else { range }
 }
 
 spec fn has_price(shelf: Shelf, mine: Variant, votes: Votes, price: Amount) -> Bool {

@@ -6,7 +6,7 @@ import ./answer { Answer, kept_strongest }
 import ./appraisal { Finding }
 import ./fence { Span }
 import ./names { Profile, unknown }
-import ./policy { Positive }
+import ./policy { Positive, PriceStep }
 import ./search { Neighbors, Search }
 import ./shelf { Run, Shelf, Variant, lacking_models_share_prices, runs_have_their_variants }
 import ./unlisted
@@ -14,6 +14,7 @@ import ./unlisted
 pub type Family {
   pub readonly shelf: Shelf,
   pub readonly min_sellers: Positive,
+  price_step: PriceStep?,
   country_fences: Map<Variant, Span>,  // For the variants whose local prices are checked.
   pub readonly answers: Map<Profile, Answer>,
 }
@@ -24,18 +25,21 @@ pub type Family {
 pub fn Family.new(
   take shelf: Shelf,
   min_sellers: Positive,
+  price_step: PriceStep?,
   items_per_answer: Positive = 128,
 ) -> Family {
   claim result.shelf == shelf and result.min_sellers == min_sellers
 
   country_fences = country_fences_of(shelf, min_sellers)
-  kinds = common_kinds(shelf)
+
+  // An unlisted model's stored answer doesn't have the prices that a step has to stay within.
+  kinds = if price_step is none { common_kinds(shelf) } else { [] }
   found = parallel.filled_by(kinds.size + shelf.variants.size, job => {
     if kinds.get(job) is some((storage_gb, grade)) {
       unlisted.answers(shelf, storage_gb, grade, min_sellers, items_per_answer)
     } else {
       (variant, run) = shelf.variants[job - kinds.size]
-      local_answers(shelf, variant, run, country_fences.get(variant), min_sellers)
+      local_answers(shelf, variant, run, country_fences.get(variant), min_sellers, price_step)
     }
   })
 
@@ -49,7 +53,7 @@ pub fn Family.new(
     for (profile, answer) in part { answers[profile] = answer }
   }
 
-  Family { shelf, min_sellers, country_fences, answers }
+  Family { shelf, min_sellers, price_step, country_fences, answers }
 }
 
 pub inline fn Family.appraise(self, wanted: Profile, max_strongest: Size) -> Finding {
@@ -63,7 +67,7 @@ pub inline fn Family.appraise(self, wanted: Profile, max_strongest: Size) -> Fin
   }
 
   country_fence = @country_fences.get(Variant.of(wanted))
-  appraisal.appraise(@shelf, wanted, country_fence, @min_sellers, max_strongest)
+  appraisal.appraise(@shelf, wanted, country_fence, @min_sellers, @price_step, max_strongest)
 }
 
 inline fn Family.answer(self, wanted: Profile) -> read Answer? {
@@ -107,6 +111,7 @@ fn local_answers(
   run: Run,
   country_fence: Span?,
   min_sellers: Positive,
+  price_step: PriceStep?,
 ) -> List<(Profile, Answer)> {
   proved require shelf.variants.has((variant, run))
   claim every (asked, answer) in result { answer.is_sound(shelf, Variant.of(asked), min_sellers) }
@@ -129,6 +134,7 @@ fn local_answers(
       country_fence,
       :older,
       min_sellers,
+      price_step,
       kept_strongest,
     )
     if outcome is :enough(support) { answers.push((wanted, Answer.new(support, shelf, variant))) }

@@ -98,6 +98,7 @@ pub fn Market.new(
       Family.new(
         shelve(rows, merged, products.value_at(at), policy, own_values),
         policy.min_sellers,
+        policy.price_step,
       )
     }),
   )

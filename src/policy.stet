@@ -10,6 +10,7 @@ pub data Policy {
   fresh_days: Size = 30,          // Older listings are used only when the search is broadened.
   max_age_days: Size = 90,        // Older listings are stale, and are never used.
   half_life_days: Positive = 30,  // A listing's weight halves in this time.
+  price_step: PriceStep? = none,  // A range is rounded to this much of the market's currency.
 }
 
 // Returns the percentage of its weight that a listing still has. That's never 0, since a listing

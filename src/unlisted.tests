@@ -57,7 +57,7 @@ fn checked_answers(
   family = any_shelf(edit rng, size, values)
   found = answers(family, 128, 3, min_sellers, 1)
   for (wanted, answer) in found {
-    expect appraisal.appraise(family, wanted, none, min_sellers, kept_strongest).appraisal
+    expect appraisal.appraise(family, wanted, none, min_sellers, none, kept_strongest).appraisal
       == :suggested(answer.suggestion(kept_strongest))
   }
 

@@ -163,7 +163,8 @@ pub fn Market.appraise(self, phone: Phone, given: Sample, max_strongest: Size = 
     counts = Counts { items, sellers: ranked.size, used: used.size }
     if used.size >= given.policy.min_sellers {
       strongest = used.first_items(max_strongest).map(comparable)
-      found = range(limited(used), remaining)
+      var found = range(limited(used), remaining)
+      if given.policy.price_step is some(step) { found = stepped(found, step, used) }
       uncorrected = used.count(one => not one.is_corrected)
       return :suggested(Suggestion { range: found, scope, counts, uncorrected, strongest })
     }
@@ -346,6 +347,27 @@ fn range(used: [Weighted], all: [Weighted]) -> PriceRange {
     price: rounded_price(center, prices),
     high: rounded_price(center + spread, prices),
   }
+}
+
+// A figure's nearest multiple stands if it's within the prices. Otherwise the figure takes the next
+// multiple in, so long as that's within them, and is no farther out than the range's own.
+fn stepped(found: PriceRange, step: Amount, used: [Weighted]) -> PriceRange {
+  size = i128(step.units)
+  nearest_ones = [found.low, found.price, found.high].map(
+    figure => (2 * i128(figure.units) + size) / (2 * size) * size
+  )
+
+  var figures = List<Amount>()
+  for multiple in nearest_ones {
+    chosen = [multiple, multiple - size, multiple + size].first_where(
+      cents => nearest_ones[0] <= cents <= nearest_ones[2]
+        and used.any(one => one.adjusted_price.units <= cents)
+        and used.any(one => one.adjusted_price.units >= cents)
+    ) else return found
+    figures.push(Amount.units(Int(chosen)))
+  }
+
+  PriceRange { low: figures[0], price: figures[1], high: figures[2] }
 }
 
 fn rounded_price(at_level: Int, sorted_cents: [Int]) -> Amount {

@@ -118,3 +118,10 @@ test "they agree in each wider scope, whether all of its prices are corrected or
 
   expect seen.size == 6
 }
+
+test "they agree under any step, with a guide or without" (seed: u32, size: u8) {
+  var rng = random.new(seed)
+  policy = Policy { min_sellers: 1 + rng.below(6), price_step: sample.any_step(edit rng) }
+  _ = compared(Sample { ..Sample.random(edit rng, size, 2), policy }, edit rng)
+  _ = compared_with_guide(edit rng, size, policy)
+}

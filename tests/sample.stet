@@ -2,7 +2,7 @@
 
 import fairprice {
   Amount, Condition, Currency, Guide, GuideEntry, Listing, ListingId, Market, Name, Phone, Policy,
-  Rate, Rates, Ratio, SellerId,
+  PriceStep, Rate, Rates, Ratio, SellerId,
 }
 import random { Rng }
 import time { Date }
@@ -96,6 +96,12 @@ pub fn listed_and_unlisted_phones(edit rng: Rng, count: Size) -> List<Phone> {
     phone = any_phone(edit rng, 1)
     if at % 2 == 0 { phone } else { Phone { ..phone, model: "Unlisted" } }
   })
+}
+
+// A step from a cent to far more than any honest price. Most are round, as prices are.
+pub fn any_step(edit rng: Rng) -> PriceStep {
+  digits = if rng.chance(0.7) { pick(edit rng, [1, 2, 5]) } else { 1 + rng.below(99) }
+  Amount.units(digits * Int(10).pow(rng.below(9)))
 }
 
 // A guide to the first two families, in no order, and often with gaps. Its values may be far enough
