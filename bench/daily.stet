@@ -1,8 +1,8 @@
 // Times three days of a national site's job: prepare a market, read what was set aside, and
 // appraise phones one at a time. Its arguments are the numbers of listings and of phones, and then
-// `guided` if the site has a guide.
+// any price step in pesos, and then `guided` if the site has a guide.
 
-import fairprice { Appraisal, Guide, Market, Rates }
+import fairprice { Amount, Appraisal, Guide, Market, Policy, PriceStep, Rates }
 import random
 import time { Date }
 import /tests/national { Site }
@@ -13,8 +13,12 @@ fn main() -> u8 {
   args = Env.args()
   is_guided = args.last() is some(last) and last == "guided"
   numbers = args[..args.size - Int(is_guided)]
-  [some(size), some(phone_count)] = numbers.map(arg => arg.to_int()) else return usage()
-  if size < 0 or phone_count < 0 { return usage() }
+  [some(size), some(phone_count)] =
+    numbers.first_items(2).map(arg => arg.to_int()) else return usage()
+  if size < 0 or phone_count < 0 or numbers.size > 3 { return usage() }
+
+  var policy = Policy {}
+  if numbers.get(2) is some(arg) { policy.price_step = step_of(arg) else return usage() }
 
   var rng = random.new(1)
   site = Site.new(edit rng, 150)
@@ -25,7 +29,7 @@ fn main() -> u8 {
 
     start = Clock.monotonic()
     rates = Rates.new("USD", given.rates)
-    market = Market.new(given.listings, rates, "ARS", today, guide: Guide.new(entries))
+    market = Market.new(given.listings, rates, "ARS", today, policy, Guide.new(entries))
     var digest: u64 = 0
     for one in market.set_aside { digest = mixed(digest, Int(one.id) * 8 + Int(one.reason)) }
     prepared = Clock.monotonic()
@@ -39,6 +43,8 @@ fn main() -> u8 {
 
   0
 }
+
+fn step_of(arg: [u8]) -> PriceStep? { PriceStep.of(try Amount.read(try arg.utf8())) }
 
 // Covers every part of an answer, so that two builds can be compared.
 fn digest_of(appraisal: Appraisal) -> u64 {
@@ -69,6 +75,6 @@ fn combined(numbers: [Int]) -> u64 {
 fn mixed(digest: u64, number: Int) -> u64 { digest *% 1_000_003 +% u64.wrap(number) }
 
 fn usage() -> u8 {
-  Log.line("usage: daily LISTINGS PHONES [guided]")
+  Log.line("usage: daily LISTINGS PHONES [STEP] [guided]")
   2
 }
