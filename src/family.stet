@@ -31,12 +31,10 @@ pub fn Family.new(
   claim result.shelf == shelf and result.min_sellers == min_sellers
 
   country_fences = country_fences_of(shelf, min_sellers)
-
-  // An unlisted model's stored answer doesn't have the prices that a step has to stay within.
-  kinds = if price_step is none { common_kinds(shelf) } else { [] }
+  kinds = common_kinds(shelf)
   found = parallel.filled_by(kinds.size + shelf.variants.size, job => {
     if kinds.get(job) is some((storage_gb, grade)) {
-      unlisted.answers(shelf, storage_gb, grade, min_sellers, items_per_answer)
+      unlisted.answers(shelf, storage_gb, grade, min_sellers, price_step, items_per_answer)
     } else {
       (variant, run) = shelf.variants[job - kinds.size]
       local_answers(shelf, variant, run, country_fences.get(variant), min_sellers, price_step)

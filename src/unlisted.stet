@@ -11,11 +11,13 @@ import ./answer { Answer, kept_strongest }
 import ./appraisal { Counts, PriceRange, Support }
 import ./estimate { Estimate, Limit, Sums }
 import ./fence { Fence, Span }
+import ./fringe { Fringe }
 import ./histogram { Histogram }
 import ./levels { Level }
 import ./money { Amount }
 import ./names { Profile, unknown }
-import ./policy { Positive }
+import ./policy { Positive, PriceStep }
+import ./rounding
 import ./scope { Differences, incomparable }
 import ./search {
   Search, are_held, are_laid_out, are_rising, are_runs_on, contest_run, holders_leave_one_each,
@@ -26,7 +28,7 @@ import ./votes { Votes, Weight, weight_limit }
 
 // The search for a region that has no listings. `shortlist` has its strongest votes, in order, and
 // `panel` has the positions of a sample of all of them. `cast_weights` are the votes' weights from
-// before a correction withdrew any.
+// before a correction withdrew any. `fringe` is empty unless there's a price step.
 type Baseline {
   mine: Variant,
   search: Search,
@@ -37,12 +39,15 @@ type Baseline {
   histogram: Histogram,
   shortlist: List<Pick>,
   panel: List<u32>,
+  fringe: Fringe,
 }
   claim appraisal.are_among(@shortlist, @search.votes.live_rows(@search.votes.size))
   claim is_panel(@panel, @search.votes)
 
 spec fn Baseline.is_of(self, shelf: Shelf) -> Bool {
-  shelf.has_priced(@search.votes, @mine) and shelf.has_one_vote_each(@search.votes)
+  shelf.has_priced(@search.votes, @mine)
+    and shelf.has_one_vote_each(@search.votes)
+    and @fringe.is_of(shelf, @mine, @search.votes)
 }
 
 // A region may rule out some of the shortlist, by its fence or by outvoting them.
@@ -86,13 +91,15 @@ pub fn answers(
   storage_gb: u16,
   grade: u8,
   min_sellers: Positive,
+  price_step: PriceStep?,
   items_per_answer: Positive,
 ) -> List<(Profile, Answer)> {
   claim every (asked, answer) in result { answer.is_sound(shelf, Variant.of(asked), min_sellers) }
 
   var found = List<(Profile, Answer)>()
   wanted = Profile { model: unknown, region: unknown, storage_gb, grade }
-  baseline = Baseline.new(shelf, wanted, min_sellers, items_per_answer) else return found
+  baseline =
+    Baseline.new(shelf, wanted, min_sellers, price_step, items_per_answer) else return found
 
   var changes = Changes {
     removed: Votes.new(),
@@ -103,7 +110,7 @@ pub fn answers(
 
   for region, stretches in stretches_by_region(shelf, wanted, baseline.items / items_per_answer) {
     changes.gather(shelf, baseline, stretches, region)
-    if changes.support(shelf, baseline, region, min_sellers) is some(support) {
+    if changes.support(shelf, baseline, region, min_sellers, price_step) is some(support) {
       found.push((Profile { ..wanted, region }, Answer.new(support, shelf, baseline.mine)))
     }
   }
@@ -160,6 +167,7 @@ fn Baseline.new(
   shelf: Shelf,
   wanted: Profile,
   min_sellers: Positive,
+  price_step: PriceStep?,
   items_per_answer: Positive,
 ) -> Baseline? {
   claim if result is some(baseline) {
@@ -184,15 +192,23 @@ fn Baseline.new(
   var shortlist = appraisal.contenders(shelf, search.votes, shortlist_size)
   appraisal.keep_strongest(shelf, edit shortlist, shortlist_size)
   panel = panel_of(search.votes, min_sellers)
+  totals = Histogram.new(search.votes, fence.median)
+  ends = if price_step is none {
+    Fringe.empty()
+  } else {
+    Fringe.new(shelf, mine, search.votes, fence, totals)
+  }
+
   Baseline {
     mine,
     cast_weights,
     items,
     sellers,
     fence,
-    histogram: Histogram.new(search.votes, fence.median),
+    histogram: totals,
     shortlist,
     panel,
+    fringe: ends,
     search,
   }
 }
@@ -292,6 +308,7 @@ simd fn Changes.support(
   baseline: Baseline,
   region: u32,
   min_sellers: Positive,
+  price_step: PriceStep?,
 ) -> Support? {
   proved require baseline.is_of(shelf) and @are_for(shelf, baseline.mine, region)
   claim if result is some(support) { support.is_sound(shelf, baseline.mine, min_sellers) }
@@ -314,8 +331,12 @@ simd fn Changes.support(
 
   // A histogram doesn't have the prices to cut a range off at. So a range is only kept if it turns
   // out not to need that.
-  range = appraisal.range_around(estimate, Amount.units(1), Amount.units(Int.max_value()))
+  var range = appraisal.range_around(estimate, Amount.units(1), Amount.units(Int.max_value()))
   if not @is_confirmed(shelf, baseline, region, inside, range, min_sellers) { return none }
+  if price_step is some(step) {
+    (lowest, highest) = try @extremes(shelf, baseline, region, inside)
+    range = rounding.to_step(range, step, lowest, highest)
+  }
 
   proof used_rows_differ(self, shelf, baseline, region, inside)
   counts = Counts { items: baseline.items, sellers: baseline.sellers, used }
@@ -458,6 +479,30 @@ fn Changes.is_confirmed(
   }
 
   false
+}
+
+// Returns the lowest and highest prices that a region uses, or none if the fringe may lack one.
+inline fn Changes.extremes(
+  self,
+  shelf: Shelf,
+  baseline: Baseline,
+  region: u32,
+  inside: Span,
+) -> (Amount, Amount)? {
+  spec rows = @used(shelf, baseline, region, inside)
+  proved require baseline.is_of(shelf)
+  claim if result is some((lowest, highest)) {
+    (any row in rows { shelf.price(row, baseline.mine) == lowest })
+      and any row in rows { shelf.price(row, baseline.mine) == highest }
+  }
+
+  baseline.fringe.extremes(
+    shelf,
+    baseline.mine,
+    inside,
+    row => @keeps(shelf, baseline.mine, region, inside, row),
+    @added,
+  )
 }
 
 // Returns none if a vote that isn't on the shortlist might be among them.

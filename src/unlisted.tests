@@ -53,12 +53,14 @@ fn checked_answers(
   size: Size,
   min_sellers: Positive,
   values: FamilyGuide = FamilyGuide.empty(),
+  price_step: PriceStep? = none,
 ) -> Int {
   family = any_shelf(edit rng, size, values)
-  found = answers(family, 128, 3, min_sellers, 1)
+  found = answers(family, 128, 3, min_sellers, price_step, 1)
   for (wanted, answer) in found {
-    expect appraisal.appraise(family, wanted, none, min_sellers, none, kept_strongest).appraisal
-      == :suggested(answer.suggestion(kept_strongest))
+    expect appraisal.appraise(
+      family, wanted, none, min_sellers, price_step, kept_strongest,
+    ).appraisal == :suggested(answer.suggestion(kept_strongest))
   }
 
   found.size
@@ -95,4 +97,58 @@ test "many regions get such an answer under a guide too" {
   }
 
   expect total >= 200
+}
+
+test "it's what a search finds under any step" (seed: u32, size: u8, min_sellers: u8) {
+  var rng = random.new(seed)
+  values = if rng.chance(0.5) { any_values(edit rng) } else { FamilyGuide.empty() }
+  step = sample.any_step(edit rng)
+  _ = checked_answers(edit rng, 3 * Int(size), 1 + min_sellers % 40, values, step)
+}
+
+// Most shelves' prices are around 5,000, so these steps often reach the lowest or the highest.
+test "a step, however coarse, leaves nearly as many regions with such an answer" {
+  var without = 0, stepped = 0
+  for seed in 0..150 {
+    var rng = random.new(seed), same_rng = random.new(seed)
+    without += checked_answers(edit rng, 300, 5)
+    stepped += checked_answers(edit same_rng, 300, 5, price_step: Amount(1 + 40 * seed))
+  }
+
+  expect without >= 150 and stepped >= without * 95 / 100
+}
+
+// Rounding only shows a wrong price where a multiple is near it, so this looks at the prices.
+test "a region's lowest and highest prices are exactly those that a search uses" (seed: u32) {
+  var rng = random.new(seed)
+  values = if rng.chance(0.5) { any_values(edit rng) } else { FamilyGuide.empty() }
+  family = any_shelf(edit rng, rng.below(700), values)
+  wanted = Profile { model: unknown, region: unknown, storage_gb: 128, grade: 3 }
+  baseline = Baseline.new(family, wanted, 1, 1, 1) else return
+  for region, stretches in stretches_by_region(family, wanted, 9) {
+    holders = List.filled(baseline.search.holders.size, u32(0))
+    var changes = Changes { removed: Votes.new(), added: Votes.new(), holders, contested: [] }
+    changes.gather(family, baseline, stretches, region)
+
+    var searched = Search.new()
+    _ = searched.gather_variants(
+      family,
+      family.variants,
+      Profile { ..wanted, region },
+      :related_models,
+      0,
+    )
+    family.correct(edit searched.votes, baseline.mine)
+    placed = searched.votes.fence() else continue
+
+    // A region whose median is this far from the baseline's gets a search.
+    if (Int(placed.median) - baseline.fence.median).abs() >= fence.max_drift { continue }
+    inside = placed.inside()
+    (lowest, highest) = changes.extremes(family, baseline, region, inside) else continue
+    prices = List
+      .filled_by(searched.votes.size, at => at)
+      .filter(at => inside.has(searched.votes.levels[at]))
+      .map(at => family.adjusted_price(searched.votes.rows[at], baseline.mine))
+    expect prices.min() == lowest and prices.max() == highest
+  }
 }
