@@ -41,6 +41,13 @@ test "a policy that asks for more sellers than a panel usually has still gets st
   expect unlisted_answers(given.market()) >= 3
 }
 
+test "so does one with a step, whether it's fine or too coarse for the prices" {
+  var rng = random.new(5)
+  given = Sample.random(edit rng, 15_000, 1)
+  stepped = Sample { ..given, policy: Policy { price_step: each(10_000, 400_000, 5_000_000) } }
+  expect unlisted_answers(stepped.market()) == unlisted_answers(given.market())
+}
+
 test "many models in more towns than have room still get stored answers, which a search confirms" {
   var rng = random.new(5)
   var given = Sample.random(edit rng, 15_000, 1)

@@ -1,6 +1,7 @@
 // Compares the built package with the plain version on a national site's million listings. That
 // takes many batches and buckets, several cores, and families that are large enough to have their
-// answers for unlisted models worked out ahead of time. It's done without a guide, and with one.
+// answers for unlisted models worked out ahead of time. It's done without a guide and with one,
+// and then for fewer phones with a price step.
 
 import fairprice { Scope }
 import random { Rng }
@@ -17,15 +18,21 @@ fn main() {
   compare(site, given, slow, edit rng)
   given.guide = site.guide()
   compare(site, given, slow, edit rng)
+
+  // The second step is coarse enough to reach many phones' lowest or highest prices.
+  given.policy.price_step = 10_000
+  compare(site, given, slow, edit rng, 100)
+  (given.guide, given.policy.price_step) = ([], 250_000)
+  compare(site, given, slow, edit rng, 100)
 }
 
-fn compare(site: Site, given: Sample, slow: plain.Market, edit rng: Rng) {
+fn compare(site: Site, given: Sample, slow: plain.Market, edit rng: Rng, phone_count: Size = 600) {
   fast = given.market()
   if fast.set_aside != slow.set_aside { panic("other listings were set aside") }
 
   families = slow.items.group_by(item => item.listing.phone.family)
   var scopes = Set<Scope>()
-  for turn in 0..600 {
+  for turn in 0..phone_count {
     var phone = site.phone_to_appraise(edit rng)
     if turn % 5 == 0 { phone.model = "Unlisted" }
     if turn % 35 == 0 { phone.region = "Nowhere" }

@@ -1,7 +1,7 @@
 // Checks that a market of an unusual shape doesn't take far longer to prepare than its size calls
 // for. Work that grows with the square of the size is several times over the limit.
 
-import fairprice { Guide, GuideEntry, Listing, ListingId, Market, Rates, SellerId }
+import fairprice { Guide, GuideEntry, Listing, ListingId, Market, Policy, Rates, SellerId }
 import random
 import /tests/plain
 import /tests/sample { Sample }
@@ -49,7 +49,11 @@ fn main() -> u8 {
   limit = time_of(() => plain.large_market(ordinary).set_aside.size) * 5
 
   rates = Rates.new(ordinary.base, ordinary.rates)
-  guides = [("no guide", Guide.empty()), ("a guide", Guide.new(huge_guide()))]
+  settings = [
+    ("no guide", Policy {}, Guide.empty()),
+    ("a guide", Policy {}, Guide.new(huge_guide())),
+    ("a step", Policy { price_step: 250_000 }, Guide.empty()),
+  ]
 
   // It takes two twists to find a loop over one thing inside a loop over another.
   var is_in_time = true
@@ -61,14 +65,17 @@ fn main() -> u8 {
         second.apply(edit listing, at)
       }
 
-      for (label, guide) in guides {
+      for (label, policy, guide) in settings {
+        // A step adds work for each region, among the lowest and highest prices.
+        if policy.price_step is not none
+            and first != :many_towns
+            and second is not :many_towns | :one_price {
+          continue
+        }
+
         taken = time_of(
           () => Market.new(
-            given.listings,
-            rates,
-            given.currency,
-            given.today,
-            guide: guide,
+            given.listings, rates, given.currency, given.today, policy, guide,
           ).set_aside.size
         )
         if taken > limit {

@@ -1,7 +1,8 @@
 // What must never happen to a seller, tested without the plain version's help.
 
 import fairprice {
-  Amount, Appraisal, Counts, Listing, ListingId, Market, Phone, Policy, Rates, SellerId, Suggestion,
+  Amount, Appraisal, Counts, Listing, ListingId, Market, Phone, Policy, PriceStep, Rates, SellerId,
+  Suggestion,
 }
 import random
 import ./fixtures { days_ago, galaxy, offer, today }
@@ -155,4 +156,58 @@ test "scaling a guide's values, and reordering and repeating them, change no ans
   for phone in sample.listed_and_unlisted_phones(edit rng, 4) + [new_model()] {
     expect after.appraise(phone) == before.appraise(phone)
   }
+}
+
+// Compares a market's answers with and without a step.
+fn check_step(given: Sample, step: PriceStep, phones: [Phone]) {
+  stepped = Sample { ..given, policy: Policy { ..given.policy, price_step: step } }
+  (before, after) = (given.market(), stepped.market())
+  expect after.set_aside == before.set_aside
+  expect harms.first_harm(stepped, after, phones) is none
+  for phone in phones {
+    :suggested(full) = before.appraise(phone, given.listings.size) else {
+      expect after.appraise(phone) == before.appraise(phone)
+      continue
+    }
+
+    :suggested(found) = after.appraise(phone) else panic("a step took the range away")
+    expect found
+      == Suggestion { ..full, range: found.range, strongest: full.strongest.first_items(5) }
+
+    (was, now) = (full.range, found.range)
+    expect max(was.low - now.low, now.high - was.high).units <= step.units / 2
+    for (figure, rounded) in [(was.low, now.low), (was.price, now.price), (was.high, now.high)] {
+      nearest = (2 * i128(figure.units) + step.units) / (2 * i128(step.units)) * step.units
+      if full.strongest.any(one => one.adjusted_price.units <= nearest)
+          and full.strongest.any(one => one.adjusted_price.units >= nearest) {
+        expect rounded.units == nearest
+      }
+    }
+  }
+}
+
+test "a step changes only the figures, to the nearest multiples wherever the prices allow" (
+  seed: u32,
+  size: u8,
+) {
+  var rng = random.new(seed)
+  guide = if rng.chance(0.5) { sample.any_guide(edit rng) } else { [] }
+  given = Sample { ..Sample.random(edit rng, size, 1), guide }
+  phones = sample.listed_and_unlisted_phones(edit rng, 4) + [new_model()]
+  check_step(given, sample.any_step(edit rng), phones)
+  check_step(Sample.disputed(edit rng, size % 80), sample.any_step(edit rng), [
+    sample.disputed_phone(),
+  ])
+}
+
+test "so it does in a market that has stored answers for unlisted models" {
+  var rng = random.new(5)
+  given = Sample.random(edit rng, 15_000, 1)
+  phones = ["Salta", "Nowhere"].map(region => Phone {
+    ..sample.disputed_phone(),
+    model: "Unlisted",
+    region,
+  })
+
+  check_step(given, each(10_000, 230_000, 800_000, 5_000_000), phones)
 }

@@ -27,6 +27,10 @@ fn harm(given: Sample, by_id: Map<Int, List<Listing>>, market: Market, phone: Ph
 
   if Set.of(used.map(one => one.seller)).size != used.size { return "a seller counts twice" }
   if used.size < given.policy.min_sellers { return "too few sellers support a range" }
+  if not found.range.low <= found.range.price <= found.range.high {
+    return "a range is out of order"
+  }
+
   if used.all(one => one.adjusted_price > found.range.low) { return "a range starts too low" }
   if used.all(one => one.adjusted_price < found.range.high) { return "a range ends too high" }
 

@@ -1,8 +1,9 @@
 // A few joke prices mustn't drag a suggestion away from the honest ones.
 
-import fairprice { Amount, Appraisal, Listing, Market, Phone, PriceRange, Rates, SellerId }
+import fairprice { Amount, Appraisal, Listing, Market, Phone, Policy, PriceRange, Rates, SellerId }
 import random { Rng }
-import ./fixtures { asking, days_ago, galaxy, offer, today }
+import ./fixtures { asking, days_ago, galaxy, offer, suggestion, today }
+import ./sample
 
 fn appraisal(listings: [Listing], phone: Phone = galaxy()) -> Appraisal {
   Market.new(listings, Rates.new("MXN", []), "MXN", today).appraise(phone)
@@ -69,6 +70,13 @@ test "up to four absurd prices leave a range within the honest ones, in any scop
   }
 
   found = range(listings + jokes(edit rng, 1 + rng.below(4), absurd))
+  expect 4600 <= found.low and found.high <= 5000
+}
+
+test "they do so under any step" (seed: u32, size: u8) {
+  var rng = random.new(seed)
+  listings = honest(edit rng, 5 + size % 12, 90) + jokes(edit rng, 1 + rng.below(4), absurd)
+  found = suggestion(listings, Policy { price_step: sample.any_step(edit rng) }).range
   expect 4600 <= found.low and found.high <= 5000
 }
 
