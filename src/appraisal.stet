@@ -328,7 +328,7 @@ pub simd fn range_of(
   if price_step is some(step) { rounding.to_step(range, step, lowest, highest) } else { range }
 }
 
-spec fn has_price(shelf: Shelf, mine: Variant, votes: Votes, price: Amount) -> Bool {
+pub spec fn has_price(shelf: Shelf, mine: Variant, votes: Votes, price: Amount) -> Bool {
   any at in 0..votes.size {
     votes.weights[at] > 0 and shelf.price(votes.rows[at], mine) == price
   }

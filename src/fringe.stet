@@ -1,7 +1,8 @@
 // The cheapest and dearest of a search's votes, in order of price. A step has to stay within the
 // exact prices that a region uses, and this finds those without reading every vote for each region.
 
-import ./fence { Fence, Span, max_drift, max_reach }
+import ./appraisal { has_price }
+import ./fence { Fence, Span, every_level, max_drift, max_reach }
 import ./histogram { Histogram }
 import ./levels { Level }
 import ./money { Amount }
@@ -17,7 +18,11 @@ pub fn Fringe.empty() -> Fringe { Fringe {} }
 
 // Whether these are votes that haven't been withdrawn, at their adjusted prices.
 pub spec fn Fringe.is_of(self, shelf: Shelf, mine: Variant, votes: Votes) -> Bool {
-  every one in @by_price {
+  are_cast(@by_price, shelf, mine, votes)
+}
+
+spec fn are_cast(all: [Priced], shelf: Shelf, mine: Variant, votes: Votes) -> Bool {
+  every one in all {
     votes.live_rows(votes.size).has(one.row) and one.price == shelf.price(one.row, mine)
   }
 }
@@ -49,6 +54,8 @@ pub simd fn Fringe.new(
 
   var by_price = List<Priced>()
   each_in_fringe(votes, core, Span.around(fence.median, max_reach + max_drift), at => {
+    invariant are_cast(by_price, shelf, mine, votes)
+
     row = votes.rows[at]
     by_price.push(Priced { row, level: votes.levels[at], price: shelf.adjusted_price(row, mine) })
   })
@@ -57,21 +64,34 @@ pub simd fn Fringe.new(
   Fringe { core, by_price }
 }
 
-// Returns the lowest and highest prices in `inside`, among the rows that a region keeps and the
+// Returns the votes that a fence believes, with the cheapest first.
+pub fn Fringe.believed(self, inside: Span) -> [Priced] {
+  claim every one in result { @by_price.has(one) }
+
+  rest = @by_price[@by_price.partition_point(one => one.level < inside.low)..]
+  rest[..rest.partition_point(one => one.level <= inside.high)]
+}
+
+// Returns a region's lowest and highest prices, given those that it keeps of the fringe, and the
 // votes that it adds. Returns none if either might be in the core.
-pub inline fn Fringe.extremes(
+pub simd fn Fringe.extremes(
   self,
   shelf: Shelf,
   mine: Variant,
-  inside: Span,
-  keeps: fn(u32) -> Bool,
+  cheapest: Amount,
+  dearest: Amount,
   added: Votes,
 ) -> (Amount, Amount)? {
-  start = @by_price.partition_point(one => one.level < inside.low)
-  end = @by_price.partition_point(one => one.level <= inside.high)
-  var lowest = (try @by_price[start..end].first_where(one => keeps(one.row))).price
-  var highest = (try @by_price[start..end].last_where(one => keeps(one.row))).price
-  each_in_fringe(added, @core, inside, at => {
+  claim if result is some((lowest, highest)) {
+    (lowest == cheapest or has_price(shelf, mine, added, lowest))
+      and (highest == dearest or has_price(shelf, mine, added, highest))
+  }
+
+  var lowest = cheapest, highest = dearest
+  each_in_fringe(added, @core, every_level, at => {
+    invariant lowest == cheapest or has_price(shelf, mine, added, lowest)
+    invariant highest == dearest or has_price(shelf, mine, added, highest)
+
     price = shelf.adjusted_price(added.rows[at], mine)
     (lowest, highest) = (min(lowest, price), max(highest, price))
   })

@@ -10,6 +10,15 @@ import ./policy { PriceStep }
 pub fn to_step(range: PriceRange, step: PriceStep, lowest: Amount, highest: Amount) -> PriceRange {
   require 0 < lowest <= range.low <= range.price <= range.high <= highest
   claim lowest <= result.low <= result.price <= result.high <= highest
+  claim is_rounded(range.low, result.low, step, lowest, highest)
+  claim is_rounded(range.price, result.price, step, lowest, highest)
+  claim is_rounded(range.high, result.high, step, lowest, highest)
+  claim result == range
+    or every figure in [result.low, result.price, result.high] { figure.units % step.units == 0 }
+
+  // However far off a price is, it takes neither end outward by more than half a step.
+  claim 2 * (range.low.units - result.low.units) <= step.units
+  claim 2 * (result.high.units - range.high.units) <= step.units
 
   // These are counted in steps, so that a multiple past the largest amount is never worked out.
   low = max(nearest_steps(range.low, step), lowest.units.ceil_div(step.units))
@@ -22,6 +31,20 @@ pub fn to_step(range: PriceRange, step: PriceStep, lowest: Amount, highest: Amou
     price: Amount.units(price * step.units),
     high: Amount.units(high * step.units),
   }
+}
+
+// Whether a figure went to its nearest multiple, if that's within the prices. Either way, it has to
+// have moved by less than a step.
+spec fn is_rounded(
+  from: Amount,
+  to: Amount,
+  step: PriceStep,
+  lowest: Amount,
+  highest: Amount,
+) -> Bool {
+  nearest = (2 * from.units + step.units) / (2 * step.units) * step.units
+  (to.units == nearest or not lowest.units <= nearest <= highest.units)
+    and -step.units < to.units - from.units < step.units
 }
 
 // A figure that's exactly halfway goes up.

@@ -481,8 +481,9 @@ fn Changes.is_confirmed(
   false
 }
 
-// Returns the lowest and highest prices that a region uses, or none if the fringe may lack one.
-inline fn Changes.extremes(
+// Returns the lowest and highest prices that a region uses, or none if the fringe may lack one. The
+// changes mustn't have any votes outside `inside`.
+fn Changes.extremes(
   self,
   shelf: Shelf,
   baseline: Baseline,
@@ -496,13 +497,11 @@ inline fn Changes.extremes(
       and any row in rows { shelf.price(row, baseline.mine) == highest }
   }
 
-  baseline.fringe.extremes(
-    shelf,
-    baseline.mine,
-    inside,
-    row => @keeps(shelf, baseline.mine, region, inside, row),
-    @added,
-  )
+  believed = baseline.fringe.believed(inside)
+  cheapest = try believed.first_where(one => @keeps(shelf, baseline.mine, region, inside, one.row))
+  dearest = try believed.last_where(one => @keeps(shelf, baseline.mine, region, inside, one.row))
+  prove rows.has(cheapest.row) and rows.has(dearest.row)
+  baseline.fringe.extremes(shelf, baseline.mine, cheapest.price, dearest.price, @added)
 }
 
 // Returns none if a vote that isn't on the shortlist might be among them.

@@ -144,6 +144,7 @@ test "a region's lowest and highest prices are exactly those that a search uses"
     // A region whose median is this far from the baseline's gets a search.
     if (Int(placed.median) - baseline.fence.median).abs() >= fence.max_drift { continue }
     inside = placed.inside()
+    _ = changes.added.keep_only(inside)
     (lowest, highest) = changes.extremes(family, baseline, region, inside) else continue
     prices = List
       .filled_by(searched.votes.size, at => at)
