@@ -41,7 +41,22 @@ That prints `Ask 876.00 to 1010.00 soles.` demo/main.stet is a fuller example: `
 | `market.appraise(phone, max_strongest = 5)` | Returns `:suggested`, with a `range`, `scope`, `counts`, `uncorrected` and the `strongest` comparables, or else `:too_few_sellers`. |
 | `market.set_aside` | Lists the listings that no appraisal will use, and why. Watch it for `:no_rate`, which means a gap in your rates. |
 
-A `Policy` sets `min_sellers` (5), `fresh_days` (30), `max_age_days` (90) and `half_life_days` (30). Check outside text with `Currency.of` and `Name.of`, since it's a panic to store a currency that isn't three capitals, or a blank family or model. Put models in one family only if they sell for similar prices, or your guide has them all.
+A `Policy` sets `min_sellers` (5), `fresh_days` (30), `max_age_days` (90), `half_life_days` (30) and `price_step` (none). Check outside text with `Currency.of` and `Name.of`, since it's a panic to store a currency that isn't three capitals, or a blank family or model. Put models in one family only if they sell for similar prices, or your guide has them all.
+
+### Round prices
+A `price_step` rounds a range as people do in advertisements. It's an amount above zero in the market's currency, such as 0.50 or 10,000, and `PriceStep.of` checks one from outside. To try it, import `Policy` too, and add this to `main` above:
+
+```stet
+  rounded = Market.new(listings, rates, "PEN", today, Policy { price_step: 25 })
+  if rounded.appraise(phone) is :suggested(found) {
+    Console.print("Ask {found.range.price}, or from {found.range.low} to {found.range.high}.")
+  }
+```
+That prints `Ask 950.00, or from 875.00 to 1000.00.` Without the step, those are 939, 876 and 1,010.
+
+- Each figure goes to the nearest multiple, and up from halfway, so two or all three may be equal. Nothing else changes, and the comparables' prices aren't rounded.
+- **A range still stays within the prices that were used.** If a figure's nearest multiple is outside them, it takes the next one in. For listings from 4,600 to 5,000, a step of 300 gives 4,800 for all three, and not 4,500 to 5,100.
+- **So a range isn't always round.** It's left as it is if no multiple is within those prices, or if all three figures are nearest to one that's outside them. Five sellers who all ask 4,990 give 4,990, even with a step of 100.
 
 ### A price guide
 Without a guide, a broadened search uses other phones' prices as they are. A guide gives relative values, from 1 to 1,000,000, for models within a family, and for storage sizes and conditions. To try one, import `Guide` too, and add this to `main` above:
@@ -79,6 +94,7 @@ Nobody has listed an A56, but that prints `Ask 1620.00, with 0 prices uncorrecte
 6. **Fence.** A price is believed if it's within 4.5 median deviations of the median, on a log scale. The fence is at least a factor of 1.5 away, and at most 3. Doubtful prices, such as 123 and 9,999, can be inside it but have no say in where it is.
 7. **Check.** If the fence of `other_regions` believes at least three times `min_sellers` prices, the country checks the region. A price outside that fence is then not believed in `exact` or `older`, and has no say in their fences, though it still counts in `items` and `sellers`. An answer from the remaining local prices keeps its scope. Other conditions, storage sizes and models check nothing.
 8. **Estimate.** Repeated weighted sums find a center and spread, with far prices pulled in (Huber's method). If there are several prices, the heaviest counts there for no more than the second heaviest or a third of all the others (rounded down to four decimals), whichever is more. The comparables still show their full weights. The range is one spread, and at least 3%, to each side. It's rounded to three digits, and cut off at the lowest and highest prices that were used.
+9. **Round.** If the policy has a `price_step`, those three figures are rounded to it, as above.
 
 | Scope | Adds listings that | Weight |
 |-|-|-|
@@ -100,7 +116,7 @@ Nobody has listed an A56, but that prints `Ask 1620.00, with 0 prices uncorrecte
 ## Speed
 `Market.new` uses every core, though one huge family gains little from that, and its result doesn't depend on how many there are. It also works out the answers that are asked for most: for a phone that has enough sellers in its own region, and for a model that nobody has listed in a large family, unless it's in the guide. Other phones take a search of just the rows in scope, and so does a call that asks for more than five comparables. The medians and the sums are vector loops over integers, so the order of the listings doesn't affect a sum.
 
-These times are for a national site's daily job, with 1,000,000 listings in 150 families, by `stet build bench/daily.stet -o tmp/daily && tmp/daily 1000000 50000`. Add `guided` for a guide to every listed model, storage size and condition. They're from a shared AMD EPYC with AVX-512, and vary by a third between runs.
+These times are for a national site's daily job, with 1,000,000 listings in 150 families, by `stet build bench/daily.stet -o tmp/daily && tmp/daily 1000000 50000`. Add a price step in pesos, such as `10000`, and then `guided` for a guide to every listed model, storage size and condition. They're from a shared AMD EPYC with AVX-512, and vary by a third between runs.
 
 | Cores | Guide | `Market.new` | 50,000 appraisals, one at a time | Peak memory, with 250 MB of listings |
 |-|-|-|-|-|
@@ -109,7 +125,7 @@ These times are for a national site's daily job, with 1,000,000 listings in 150 
 | 1 | no | 224 ms | 47 ms | 340 MB |
 | 1 | yes | 296 ms | 82 ms | 340 MB |
 
-A stored answer takes about 0.2 µs, and a typical search 1 to 8 µs. A family in which nearly every listing has a model or a storage size of its own is searched more slowly, at up to about 10 ns for each of its listings. A search that corrects its prices takes up to four times as long. An unlisted model that's in the guide always takes one, at about 20 ns for each item in scope, or 2 ms for 100,000. bench/main.stet times other sizes of market.
+A price step, fine or coarse, changes those times by less than they vary between runs, and answers are stored already rounded. A stored answer takes about 0.2 µs, and a typical search 1 to 8 µs. A family in which nearly every listing has a model or a storage size of its own is searched more slowly, at up to about 10 ns for each of its listings. A search that corrects its prices takes up to four times as long. An unlisted model that's in the guide always takes one, at about 20 ns for each item in scope, or 2 ms for 100,000. bench/main.stet times other sizes of market.
 
 ## What's proved and what's tested
 ### Proved of `market.appraise`
@@ -120,17 +136,18 @@ These hold for any listings, rates, policy, guide and phone, for calls that retu
 | Every price that's used is from a listing that you gave, which isn't stale, from the future or a placeholder. It has a rate for its date, and is converted by that rate and today's. | Which numbers are placeholders. That the listing is like your phone, or even of its family. |
 | Its adjusted price is above zero, and is that converted price times the exact ratios of the values that the market looks up, rounded once. | That those are the right values: choosing a family's own or the general ones, and filing a listing under its model, storage size and condition. The count `uncorrected`. |
 | No price that's used is changed in `exact`, `older` or `other_regions`, or in any scope if there's no guide or its values are all equal. | That the rest of such an answer, and what's set aside, are as they'd be without a guide. |
-| The range is in order, and lies within the adjusted prices that were used. The comparables that are listed are among those. | That those comparables are the strongest, their weights, and where the range falls among the prices. |
+| The range is in order, and lies within the adjusted prices that were used, with a price step or without. The comparables that are listed are among those. | That those comparables are the strongest, their weights, and where the range falls among the prices. |
 | The prices that are used are from different sellers, and a range has at least `min_sellers` of them. A refusal reports fewer. | That a range is offered whenever it could be. Code that refused every phone would pass the proofs. |
 | No two of them are from listings that share an id or a fingerprint, or that a chain of such listings connects. | Chains through one seller's listings of the same model and storage. That the newest listing stands for an item, that no item is lost, and that `counts.items` has each once. |
 | `counts.used` is the number of those prices, in every scope but `related_models`. | That scope's count, if the answer is stored. |
 
-For a search, the prices that were used are those that it summed. A stored answer for an unlisted model is worked out from running totals instead, and that those add up just its prices is only tested. Its range and its minimum of sellers are checked against a sample of those prices as it's stored. The check is proved, and a phone whose answer fails it gets a search.
+For a search, the prices that were used are those that it summed. A stored answer for an unlisted model is worked out from running totals instead, and that those add up just its prices is only tested. Its range and its minimum of sellers are checked against a sample of those prices as it's stored. The check is proved, and a phone whose answer fails it gets a search. With a price step, the two prices that it's then rounded within are proved to be among those used.
 
 ### Proved of the parts
 - **Rates.** `Rates.new` keeps only rates that you gave. For a currency other than the base, `Rates.on` finds the latest kept one from that date or at most the rates' `max_age_days` before it, or else none. That it accepts good rates, and keeps all of them, is only tested.
 - **Guides.** `Guide.new` keeps every value that you gave and no other, and fails only if one is out of range or contradicted. Which names match, and which entry the failure has, are only tested.
 - **Conversion.** A converted price is the exact product and quotient, rounded once to the cent, with a half going to the even one.
+- **Rounding to a step.** Given a range and its lowest and highest prices, each figure goes to its nearest multiple, and up from halfway, whenever that's within those prices. Either all three become multiples or none changes. None moves by a whole step, and neither end moves outward by more than half of one. That every answer is rounded, by the policy's step and within its true lowest and highest prices, is only tested. So is when a figure takes the next multiple in.
 - **Vector counts.** Counting the votes in a span of prices, and withdrawing those outside it, give what a plain loop would. So does the median that places a search's fence.
 - **Vector sums.** Every weight is from 0 to 10,000, and a search's weighted sums equal the plain ones, so no lane overflows.
 - **The country's check.** A search that's given the country's fence uses no price outside it in `exact` or `older`. Placing that fence, deciding that it applies, and giving each search the right one are only tested.
@@ -140,11 +157,12 @@ For a search, the prices that were used are those that it summed. A stored answe
 The last five are about votes on the log scale. Putting a price on that scale and back, which listings get a vote in each scope, and the fence's width are only tested.
 
 ### Only tested
-- Counts, scopes, ranges, `uncorrected`, strongest comparables and the listings set aside equal those of a plain version (tests/plain.stet) exactly. That's on generated markets, under any policy and any life of a rate, on a national site's 1,000,000 listings, and on one family of 300,000, each with and without a guide. It covers matching names, corrections, the country's check, the limit on the heaviest price, and stopping at the first scope with enough believed prices.
+- Counts, scopes, ranges, `uncorrected`, strongest comparables and the listings set aside equal those of a plain version (tests/plain.stet) exactly. That's on generated markets, under any policy and any life of a rate, on a national site's 1,000,000 listings, and on one family of 300,000, each with and without a guide. Price steps are compared on the first two. It covers matching names, corrections, the country's check, the limit on the heaviest price, and stopping at the first scope with enough believed prices.
 - Jokes, at generated prices (tests/jokes.tests). Up to four absurd ones leave the range within the honest prices, whichever scopes those are in. While the honest ones are most of a scope and close together, no jokes take the range past one and a half times their prices. In those tests nearly all of the honest prices are ordinary ones, and not like 9,999. Up to 39 local ones beyond that factor leave the range within the honest prices, if other regions have three times as many honest sellers and 15 more. Limits, above, has cases where jokes do move a range, or take it away.
 - On generated markets, a guide changes no answer from `exact`, `older` or `other_regions`, nor what's set aside. One whose values are all equal changes only `uncorrected`, and scaling, reordering or repeating a guide's entries changes nothing.
+- On generated markets, a price step changes nothing but a range's three figures, and absurd prices still leave those within the honest ones.
 - Adding copies of listings changes no price or count. Nor does reordering them, if their ids differ. Without the plain version's help, tests/harms.stet also looks for a broken rule in markets that have stored answers and several batches, and in those whose regions disagree.
-- `Market.new` doesn't stall on an unusual market, such as one where every listing has a model and a region of its own. test/shapes.stet times 55 such shapes, at 200,000 listings, with and without a huge guide.
+- `Market.new` doesn't stall on an unusual market, such as one where every listing has a model and a region of its own. test/shapes.stet times 55 such shapes, at 200,000 listings, with and without a huge guide, and 19 of them with a price step.
 
 ### Checked at run time
 Indexes and arithmetic that the compiler couldn't prove safe, and that there are fewer than 2^32 listings. Nothing is proved about panics, or that a call ends.
