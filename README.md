@@ -129,7 +129,7 @@ A price step, fine or coarse, changes those times by less than they vary between
 
 ## What's proved and what's tested
 ### Proved of `market.appraise`
-These hold for any listings, rates, policy, guide and phone, for calls that return, whether the answer is stored or searched. src/rules.stet states them, in terms of the listings whose prices were used.
+These hold for any listings, rates, policy, guide and phone, for calls that return, whether the answer is stored or searched. src/rules.stet states them, in terms of the listings whose prices were used. A joke that's inside the fence is one of those prices, so nothing here proves that a range stays near the honest ones.
 
 | Proved | Where the proof stops, and tests go on |
 |-|-|
@@ -139,26 +139,26 @@ These hold for any listings, rates, policy, guide and phone, for calls that retu
 | The range is in order, and lies within the adjusted prices that were used, with a price step or without. The comparables that are listed are among those. | That those comparables are the strongest, their weights, and where the range falls among the prices. |
 | The prices that are used are from different sellers, and a range has at least `min_sellers` of them. A refusal reports fewer. | That a range is offered whenever it could be. Code that refused every phone would pass the proofs. |
 | No two of them are from listings that share an id or a fingerprint, or that a chain of such listings connects. | Chains through one seller's listings of the same model and storage. That the newest listing stands for an item, that no item is lost, and that `counts.items` has each once. |
-| `counts.used` is the number of those prices, in every scope but `related_models`. | That scope's count, if the answer is stored. |
+| A suggestion's `counts.used` is the number of those prices, in every scope but `related_models`. | That scope's count if the answer is stored, a refusal's exact counts, and `counts.sellers`. |
 
-For a search, the prices that were used are those that it summed. A stored answer for an unlisted model is worked out from running totals instead, and that those add up just its prices is only tested. Its range and its minimum of sellers are checked against a sample of those prices as it's stored. The check is proved, and a phone whose answer fails it gets a search. With a price step, the two prices that it's then rounded within are proved to be among those used.
+For a search, the prices that were used are those that it summed. A stored answer for an unlisted model comes from running totals instead, and it's only tested that those add up the right prices. Before such an answer is stored, a proved check confirms that its range is within the prices used, and that it has enough sellers. If that fails, the phone gets a search. A price step is proved to keep the range within those prices too.
 
 ### Proved of the parts
 - **Rates.** `Rates.new` keeps only rates that you gave. For a currency other than the base, `Rates.on` finds the latest kept one from that date or at most the rates' `max_age_days` before it, or else none. That it accepts good rates, and keeps all of them, is only tested.
 - **Guides.** `Guide.new` keeps every value that you gave and no other, and fails only if one is out of range or contradicted. Which names match, and which entry the failure has, are only tested.
 - **Conversion.** A converted price is the exact product and quotient, rounded once to the cent, with a half going to the even one.
-- **Rounding to a step.** Given a range and its lowest and highest prices, each figure goes to its nearest multiple, and up from halfway, whenever that's within those prices. Either all three become multiples or none changes. None moves by a whole step, and neither end moves outward by more than half of one. That every answer is rounded, by the policy's step and within its true lowest and highest prices, is only tested. So is when a figure takes the next multiple in.
-- **Vector counts.** Counting the votes in a span of prices, and withdrawing those outside it, give what a plain loop would. So does the median that places a search's fence.
+- **Rounding to a step.** Each figure goes to its nearest multiple, and up from halfway, whenever that's within the lowest and highest prices that the rounding is given. Either all three become multiples or none changes. The low falls, and the high rises, by at most half a step, but the price can move by almost a whole one. It's only tested that every answer goes through this rounding, with the policy's step and its true lowest and highest prices. So is what happens when a nearest multiple is outside them.
+- **Vector counts.** Counting the prices in a span, and dropping those outside it, give what a plain loop would. So does the median that places a search's fence.
 - **Vector sums.** Every weight is from 0 to 10,000, and a search's weighted sums equal the plain ones, so no lane overflows.
 - **The country's check.** A search that's given the country's fence uses no price outside it in `exact` or `older`. Placing that fence, deciding that it applies, and giving each search the right one are only tested.
 - **The heaviest price.** Where a search uses several prices, none weighs more in its center and spread than the next heaviest or a quarter of the whole, whichever is more. If that's already so, no weight is changed. That a weight is lowered no further than its limit is only tested, and so is the rule itself for an unlisted model's stored answer.
 - **The center.** A search's center is between the lowest and highest prices that it summed, even before the range is cut off.
 
-The last five are about votes on the log scale. Putting a price on that scale and back, which listings get a vote in each scope, and the fence's width are only tested.
+The last five are about prices on the log scale. Putting a price on that scale and back, choosing the listings for each scope, and the fence's width are only tested.
 
 ### Only tested
 - Counts, scopes, ranges, `uncorrected`, strongest comparables and the listings set aside equal those of a plain version (tests/plain.stet) exactly. That's on generated markets, under any policy and any life of a rate, on a national site's 1,000,000 listings, and on one family of 300,000, each with and without a guide. Price steps are compared on the first two. It covers matching names, corrections, the country's check, the limit on the heaviest price, and stopping at the first scope with enough believed prices.
-- Jokes, at generated prices (tests/jokes.tests). Up to four absurd ones leave the range within the honest prices, whichever scopes those are in. While the honest ones are most of a scope and close together, no jokes take the range past one and a half times their prices. In those tests nearly all of the honest prices are ordinary ones, and not like 9,999. Up to 39 local ones beyond that factor leave the range within the honest prices, if other regions have three times as many honest sellers and 15 more. Limits, above, has cases where jokes do move a range, or take it away.
+- Jokes, at generated prices (tests/jokes.tests). Up to four absurd ones leave the range within the honest prices, whichever scopes those are in. While the honest ones are most of a scope and close together, no jokes take the range past one and a half times their prices. In those tests nearly all of the honest prices are ordinary ones, and not like 9,999. Up to 39 local ones beyond that factor leave the range within the honest prices, if other regions have three times as many honest sellers and 15 more. Limits, above, has cases where jokes do move a range, or take it away. These tests use a price step only with absurd jokes, and REVIEWS.md shows one believable joke moving a rounded range off the honest prices.
 - On generated markets, a guide changes no answer from `exact`, `older` or `other_regions`, nor what's set aside. One whose values are all equal changes only `uncorrected`, and scaling, reordering or repeating a guide's entries changes nothing.
 - On generated markets, a price step changes nothing but a range's three figures, and absurd prices still leave those within the honest ones.
 - Adding copies of listings changes no price or count. Nor does reordering them, if their ids differ. Without the plain version's help, tests/harms.stet also looks for a broken rule in markets that have stored answers and several batches, and in those whose regions disagree.
