@@ -1,6 +1,6 @@
 // Dates and listings for the tests to start from.
 
-import fairprice { Guide, Market, Policy, Rates, Suggestion }
+import fairprice { Appraisal, Guide, Market, Policy, Rates, Suggestion }
 import time { Date }
 import /src/listing { Listing, ListingId, Phone, SellerId }
 import /src/money { Amount }
@@ -43,4 +43,8 @@ pub fn suggestion(
   :suggested(searched) = market.appraise(phone, 6) else panic("a search found no range")
   expect found == Suggestion { ..searched, strongest: searched.strongest.first_items(5) }
   found
+}
+
+pub fn appraisal(listings: [Listing], policy: Policy = Policy {}) -> Appraisal {
+  Market.new(listings, Rates.new("MXN", []), "MXN", today, policy).appraise(galaxy())
 }
