@@ -3,8 +3,9 @@
 
 import ./levels { Level, is_median, max_level, tally }
 
-// A price within a factor of 1.5 of the median is always believed, and one beyond 3 never is.
-const min_reach = 599
+// A price within a factor of 1.5 of the median is always believed. That's 599.002 levels, so once
+// the two are rounded, they can be 600 apart. The longest reach is a factor of 3.
+const min_reach = 600
 pub const max_reach = 1623
 
 // A larger deviation would change nothing. By this one, both the fence's reach and the limit of an

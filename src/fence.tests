@@ -1,7 +1,7 @@
 import ./money { Amount }
 
 test "the fence reaches 4.5 deviations, but from 1.5 to 3 times the median" {
-  (deviation, reach) = each((0, 599), (200, 900), (max_deviation, 1623), (60_000, 1623))
+  (deviation, reach) = each((0, 600), (200, 900), (max_deviation, 1623), (60_000, 1623))
   inside = Fence { median: 20_000, deviation: u16(deviation) }.inside()
   side = each(-1, 1)
   expect inside.has(u16(20_000 + side * reach))
@@ -9,11 +9,11 @@ test "the fence reaches 4.5 deviations, but from 1.5 to 3 times the median" {
 }
 
 test "the fence ends where the levels do" {
-  expect Fence { median: 5, deviation: 0 }.inside() == Span { low: 0, high: 604 }
+  expect Fence { median: 5, deviation: 0 }.inside() == Span { low: 0, high: 605 }
   expect Fence { median: max_level, deviation: max_deviation }.inside().high == max_level
 }
 
-expect levels.level_of(0.03) - levels.level_of(0.02) == min_reach
+expect levels.level_of(12_825) - levels.level_of(8550) == min_reach
 expect levels.level_of(0.03) - levels.level_of(0.01) == max_reach
 
 fn narrowest_believes(median_cents: Int, cents: Int) -> Bool {

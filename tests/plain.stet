@@ -315,8 +315,8 @@ fn median_and_deviation(prices: [Weighted]) -> (Int, Int)? {
 
 fn believed(prices: [Weighted]) -> List<Weighted> {
   (median, deviation) = median_and_deviation(prices) else return []
-  reach =
-    (deviation * 9 / 2).clamp(nearest(1024.0 * F64(1.5).log2()), nearest(1024.0 * F64(3).log2()))
+  least = nearest((1024.0 * F64(1.5).log2()).ceil())
+  reach = (deviation * 9 / 2).clamp(least, nearest(1024.0 * F64(3).log2()))
   prices.filter(one => (one.level - median).abs() <= reach)
 }
 
