@@ -146,6 +146,57 @@ test "even a majority of local jokes leave a range within the honest prices of a
   expect 4600 <= found.low and found.high <= 5000
 }
 
+// These ask from 7,400 to 11,100, which is a factor of 1.5. All but `ordinary` are doubtful.
+fn honest_with_doubts(edit rng: Rng, ordinary: Size, doubtful: Size) -> List<Listing> {
+  List.filled_by(ordinary + doubtful, id => {
+    price = if id < ordinary { 7400 + 100 * rng.below(38) } else { 1111 * (7 + rng.below(3)) }
+    offer(id, Amount(price))
+  })
+}
+
+fn far_from_those(edit rng: Rng) -> Amount {
+  if rng.chance(0.2) {
+    return if rng.chance(0.5) { 555 } else { 999_999 }
+  }
+
+  if rng.chance(0.5) { between(edit rng, 2.0, 740.0) } else { between(edit rng, 111_000.0, 9e16) }
+}
+
+test "an honest majority is believed in any scope, if just enough of its prices are ordinary" (
+  seed: u32,
+  size: u8,
+) {
+  var rng = random.new(seed)
+  policy = Policy { min_sellers: 1 + rng.below(6) }
+  majority = honest_with_doubts(edit rng, policy.min_sellers + rng.below(3), size)
+  listings = majority + jokes(edit rng, rng.below(majority.size), far_from_those)
+  market = Market.new(listings, Rates.new("MXN", []), "MXN", today, policy)
+  for phone in [
+    galaxy(),
+    Phone { ..galaxy(), region: "Sonora" },
+    Phone { ..galaxy(), condition: :worn },
+    Phone { ..galaxy(), storage_gb: 256 },
+    Phone { ..galaxy(), model: "Unlisted" },
+  ] {
+    :suggested(found) = market.appraise(phone) else panic("no range was offered")
+    expect found.counts.used == majority.size
+    expect 7400 <= found.range.low and found.range.high <= 11_100
+  }
+}
+
+test "it checks a region too, however its prices and the jokes are spread" (seed: u32, size: u8) {
+  var rng = random.new(seed)
+  majority = honest_with_doubts(edit rng, 5 + rng.below(3), 10 + Int(size))
+  var listings = majority + jokes(edit rng, rng.below(majority.size), far_from_those)
+  share_elsewhere = rng.float()
+  for edit listing in listings[..majority.size] {
+    if rng.chance(share_elsewhere) { listing.phone.region = "Sonora" }
+  }
+
+  found = suggestion(listings).range
+  expect 7400 <= found.low and found.high <= 11_100
+}
+
 // README.md gives the cases from here on as limits.
 test "jokes that are most of a scope set the price, unless the country can check them" {
   local = asking(100, [4800, 9000, 12_000, 16_000, 20_000])
