@@ -20,6 +20,7 @@
 12. Only ratios matter: a guide whose values are all equal changes no range, scope or comparable, nor `items`, `sellers` or `used`.
 13. A price step changes only the three figures of a range. It never changes whether I get one, or its scope, counts, `uncorrected` or comparables, or what's set aside.
 14. My low is never above my price, and my price is never above my high.
+15. Where most of the prices that a fence judges are within a factor of 1.5 of one another, and `min_sellers` of those are ordinary, it never leaves them all out.
 
 ## Other rules
 - Currencies may be compared once they're converted.
@@ -36,6 +37,7 @@
 - If every price is doubtful, there's no range, even if many sellers ask 9,999.
 - If a seller's heaviest listing is outside the fence, their others in that scope don't replace it.
 - The fence ignores weights, and with an even number of prices it's centered on the lower of the middle two.
+- A fence judges one price from each seller in its scope. It doesn't judge those that the country's check has ruled out, or that are corrected out of range, so they don't count toward its half.
 - The country's fence is placed by the region's own prices too, and they count toward the number that it has to believe. So do doubtful prices that are inside it.
 - Only the heaviest price is limited, so two sellers of equal weight can still outweigh all the rest.
 - Age never takes a weight below 1% of what it was.

@@ -91,7 +91,7 @@ Nobody has listed an A56, but that prints `Ask 1620.00, with 0 prices uncorrecte
 3. **Merge reposts.** Listings are for one item if they share an id, a fingerprint, or a seller, model and storage size. The newest usable one stands for it. A fingerprint has to identify one physical phone, so don't take it from a stock photo.
 4. **Search.** The scopes below are tried in order, each including those above it, until `min_sellers` prices are believed. Each seller contributes only their heaviest listing. Weights multiply, and halve every `half_life_days`.
 5. **Correct.** For each of model, storage size and condition in which a listing differs, its price is multiplied by your phone's value in the guide and divided by its own. That's rounded once, to the cent, with a half going to the even one, and the steps below use this adjusted price. Placeholders and doubtful prices are still judged as typed. A price that's corrected to zero or past the largest amount isn't believed, though it counts in `items` and `sellers`.
-6. **Fence.** A price is believed if it's within 4.5 median deviations of the median, on a log scale. The fence is at least a factor of 1.5 away, and at most 3. The scale has steps of 0.07%, so its edge isn't exact: a price from two thirds of the median to 1.5 times it, inclusive, is always inside, and one up to 0.2% beyond may go either way. A wider fence is exact to about 0.5%, and never reaches 0.1% past a factor of 3. Doubtful prices, such as 123 and 9,999, can be inside it but have no say in where it is.
+6. **Fence.** A price is believed if it's within 4.5 median deviations of the median, on a log scale. The fence is at least a factor of 1.5 away, and at most 3. The scale has steps of 0.07%, so its edge isn't exact: a price from two thirds of the median to 1.5 times it, inclusive, is always inside, and one up to 0.2% beyond may go either way. A wider fence is exact to about 0.5%, and never reaches 0.1% past a factor of 3. Doubtful prices, such as 123 and 9,999, can be inside it but at first have no say in where it is. If any fence, including the country's below, believes fewer than half of the prices that it judges, a second is placed in which they have their say too. That takes its place if it believes more than half of the prices, and at least `min_sellers` ordinary ones.
 7. **Check.** If the fence of `other_regions` believes at least three times `min_sellers` prices, the country checks the region. A price outside that fence is then not believed in `exact` or `older`, and has no say in their fences, though it still counts in `items` and `sellers`. An answer from the remaining local prices keeps its scope. Other conditions, storage sizes and models check nothing.
 8. **Estimate.** Repeated weighted sums find a center and spread, with far prices pulled in (Huber's method). If there are several prices, the heaviest counts there for no more than the second heaviest or a third of all the others (rounded down to four decimals), whichever is more. The comparables still show their full weights. The range is one spread, and at least 3%, to each side. It's rounded to three digits, and cut off at the lowest and highest prices that were used.
 9. **Round.** If the policy has a `price_step`, those three figures are rounded to it, as above.
@@ -111,6 +111,7 @@ Nobody has listed an A56, but that prints `Ask 1620.00, with 0 prices uncorrecte
 - Prices alone can't tell jokers from a region that's really far dearer or cheaper than the country. Such a region gets the country's answer.
 - Jokes can still win where too few sellers list the phone for the check to apply. Honest prices of 4,000, 4,800 and 6,000 with jokes of 15,000 and 17,000 then give 7,830. They can also win by being most of the whole country's prices.
 - There's no plausible span of prices, so 9,999 is doubtful even where it's a real price. A phone may get no range if nearly every price is doubtful: one joke of 50 takes it away from twenty 9,999s and a 9,500. And where the country's check doesn't apply, one 1,000,000 can vouch for four 999,999s.
+- Prices alone can't settle every dispute between doubtful and ordinary ones. Jokes can still win if too few ordinary prices back the 9,999s: twenty of those and four at 10,000 lose to five jokes of 500. And a majority of doubtful jokes can win if enough ordinary jokes back them: twenty at 999,999 and five at 1,000,000 beat six honest sellers.
 - Counting too few items is safer than counting one twice. So a shop's stock of identical phones counts once, even after it's sold: five owners' phones, each with its own fingerprint, are one item if the shop's old listings of them are in the input.
 
 ## Speed

@@ -210,7 +210,7 @@ pub fn broaden(
       _ = search.votes.keep_only(believed)
     }
 
-    fence = search.votes.fence() else continue
+    fence = search.votes.fence(min_sellers) else continue
     counts.used = search.votes.keep_only(fence.inside())
     if counts.used >= min_sellers {
       return :enough(

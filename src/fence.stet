@@ -96,3 +96,11 @@ pub inline fn Fence.inside(self) -> Span {
   // If prices are normally distributed, this is three standard deviations.
   Span.around(@median, (Int(@deviation) * 9 / 2).clamp(min_reach, max_reach))
 }
+
+// Whether the first fence believes so few of the prices that it judges that a second is placed.
+pub inline fn is_disputed(believed: Int, judged: Int) -> Bool { 2 * believed < judged }
+
+// Whether the second takes its place. `ordinary` is how many of those that it believes are so.
+pub inline fn overrules(believed: Int, judged: Int, ordinary: Int, min_sellers: Int) -> Bool {
+  2 * believed > judged and ordinary >= min_sellers
+}

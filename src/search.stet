@@ -75,7 +75,7 @@ pub fn Search.country_fence(edit self, shelf: Shelf, variant: Run, min_sellers: 
 
   if not can_check(variant.size(), min_sellers) { return none }
   _ = @gather_run(shelf, variant, unknown, :other_regions)
-  inside = (try @votes.fence()).inside()
+  inside = (try @votes.fence(min_sellers)).inside()
   if can_check(@votes.count(inside), min_sellers) { inside } else { none }
 }
 

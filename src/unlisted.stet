@@ -10,7 +10,7 @@ part proofs/unlisted
 import ./answer { Answer, kept_strongest }
 import ./appraisal { Counts, PriceRange, Support }
 import ./estimate { Estimate, Limit, Sums }
-import ./fence { Fence, Span }
+import ./fence { Fence, Span, every_level, is_disputed }
 import ./fringe { Fringe }
 import ./histogram { Histogram }
 import ./levels { Level }
@@ -188,7 +188,7 @@ fn Baseline.new(
   sellers = search.votes.count()
   cast_weights = search.votes.weights
   shelf.correct(edit search.votes, mine)
-  fence = try search.votes.fence()
+  fence = try search.votes.first_fence()
   var shortlist = appraisal.contenders(shelf, search.votes, shortlist_size)
   appraisal.keep_strongest(shelf, edit shortlist, shortlist_size)
   panel = panel_of(search.votes, min_sellers)
@@ -319,7 +319,9 @@ simd fn Changes.support(
       - @removed.count_ordinary(span)
   )
   inside = fence.inside()
+  judged = baseline.histogram.count(every_level) + @added.count() - @removed.count()
   used = baseline.histogram.count(inside) + @added.keep_only(inside) - @removed.keep_only(inside)
+  if is_disputed(used, judged) { return none }
   if used < max(min_sellers, kept_strongest) { return none }
 
   // Among this many items a weight is seldom over the limit, so that's left to a search.

@@ -139,7 +139,7 @@ test "a region's lowest and highest prices are exactly those that a search uses"
       0,
     )
     family.correct(edit searched.votes, baseline.mine)
-    placed = searched.votes.fence() else continue
+    placed = searched.votes.first_fence() else continue
 
     // A region whose median is this far from the baseline's gets a search.
     if (Int(placed.median) - baseline.fence.median).abs() >= fence.max_drift { continue }

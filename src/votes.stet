@@ -4,8 +4,9 @@ part proofs/votes
 
 import masks
 import ./estimate { Estimate, Limit, Sums }
-import ./fence { Fence, Span, every_level, max_deviation }
+import ./fence { Fence, Span, every_level, is_disputed, max_deviation, overrules }
 import ./levels { Level, is_median, max_level, tally }
+import ./policy { Positive }
 
 // How much a price counts, in ten-thousandths. It's 0 for a vote that was withdrawn.
 pub type Weight = i16
@@ -188,27 +189,53 @@ pub inline fn Votes.count_ordinary(self, span: Span) -> Size {
   count_in(@ordinary, @size, span)
 }
 
-// Only ordinary prices place the fence, so doubtful ones can't vouch for each other, however many
-// there are. Returns none if there's no ordinary price.
-pub simd fn Votes.fence(self) -> Fence? {
+// Returns the fence that stands, or none if there's no ordinary price.
+pub simd fn Votes.fence(self, min_sellers: Positive) -> Fence? {
   claim (result is none) == (tally(@ordinary, 0, max_level) == 0)
-  claim if result is some(fence) { is_median(@ordinary, fence.median) }
+  claim if result is some(placed) {
+    is_median(@ordinary, placed.median) or is_median(@levels, placed.median)
+  }
 
-  total = @count_ordinary(every_level)
+  first = try @first_fence()
+  judged = @count()
+  if not is_disputed(@count(first.inside()), judged) { return first }
+
+  second = try @second_fence()
+  inside = second.inside()
+  if overrules(@count(inside), judged, @count_ordinary(inside), min_sellers) {
+    second
+  } else {
+    first
+  }
+}
+
+// Only ordinary prices place the first fence, so doubtful ones can't vouch for each other.
+pub inline fn Votes.first_fence(self) -> Fence? { fence_among(@ordinary, @size) }
+
+// All have their say in the second, so a few ordinary jokes can't outvote many honest 9,999s.
+pub inline fn Votes.second_fence(self) -> Fence? { fence_among(@levels, @size) }
+
+simd fn fence_among(column: [Level], size: Size) -> Fence? {
+  proved require every at in size..column.size { column[at] == absent }
+  proved require every level in column { level <= max_level or level == absent }
+  claim (result is none) == (tally(column, 0, max_level) == 0)
+  claim if result is some(placed) { is_median(column, placed.median) }
+
+  total = count_in(column, size, every_level)
   if total == 0 { return none }
-  if @size <= lanes { return small_fence<lanes>(@ordinary, @size, total) }
-  if @size <= 2 * lanes { return small_fence<64>(@ordinary, @size, total) }
-  Fence.around(proof_only(@ordinary), total, span => @count_ordinary(span))
+  if size <= lanes { return small_fence<lanes>(column, size, total) }
+  if size <= 2 * lanes { return small_fence<64>(column, size, total) }
+  Fence.around(proof_only(column), total, span => count_in(column, size, span))
 }
 
 // With this few votes, it's quickest to compare each with all of the others at once.
-inline fn small_fence<width>(ordinary: [Level], size: Size, total: Size) -> Fence {
-  proved require size <= width and every at in size..ordinary.size { ordinary[at] == absent }
-  proved require 0 < total == tally(ordinary, 0, max_level)
-  claim is_median(ordinary, result.median)
+inline fn small_fence<width>(column: [Level], size: Size, total: Size) -> Fence {
+  proved require size <= width and every at in size..column.size { column[at] == absent }
+  proved require 0 < total == tally(column, 0, max_level)
+  claim is_median(column, result.median)
 
   var levels = [absent; width], distances = [absent; width]
-  levels.copy_from(ordinary[..width])
+  levels.copy_from(column[..width])
   median = lower_median(levels, size, total)
   for k in 0..width {
     distance = min(max(levels[k], median) - min(levels[k], median), max_deviation)

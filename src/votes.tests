@@ -30,7 +30,7 @@ test "the median and the deviation are those that sorting finds" (
   prices = (rest + [first]).map(price => Int(price) >> Int(squeeze & 7))
   median = median_by_sorting(prices)
   deviation = min(median_by_sorting(prices.map(price => (price - median).abs())), max_deviation)
-  expect votes_of(prices.map(price => (price, 1))).fence()
+  expect votes_of(prices.map(price => (price, 1))).first_fence()
     == Fence { median: u16(median), deviation: u16(deviation) }
 }
 

@@ -216,6 +216,15 @@ test "one ordinary joke vouches for doubtful ones, unless the country can check 
   expect 4600 <= range(with_country(local, 99)).price <= 5000
 }
 
+test "jokes win if too few ordinary prices back the 9,999s" {
+  expect range(asking(1, [9999; 20]) + asking(21, [10_000; 4]) + asking(25, [500; 5])).price == 500
+}
+
+test "a majority of doubtful jokes wins if enough ordinary jokes back it" {
+  added = asking(7, [999_999; 20]) + asking(27, [1_000_000; 5])
+  expect range(asking(1, [4800; 6]) + added).price == 1_000_000
+}
+
 test "one joke does take the range away if all but one of the honest prices are doubtful" {
   listings = asking(1, [9999; 20]) + [offer(0, 9500)]
   expect range(listings).price == 9980

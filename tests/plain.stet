@@ -148,7 +148,7 @@ pub fn Market.appraise(self, phone: Phone, given: Sample, max_strongest: Size = 
   values = values_for(wanted.family, given.guide)
   (_, country) = @ranked_in(:other_regions, wanted, given)
   agreed = Set.of(
-    believed(country.filter_map(one => corrected(one, wanted, values)))
+    believed(country.filter_map(one => corrected(one, wanted, values)), given)
       .map(one => one.item.listing.id)
   )
   is_enough = agreed.size >= 3 * i128(given.policy.min_sellers)
@@ -159,11 +159,12 @@ pub fn Market.appraise(self, phone: Phone, given: Sample, max_strongest: Size = 
     is_checked = is_enough and scope is :exact | :older
     priced = ranked.filter_map(one => corrected(one, wanted, values))
     remaining = priced.filter(one => not is_checked or agreed.has(one.item.listing.id))
-    used = believed(remaining)
+    used = believed(remaining, given)
     counts = Counts { items, sellers: ranked.size, used: used.size }
     if used.size >= given.policy.min_sellers {
       strongest = used.first_items(max_strongest).map(comparable)
-      var found = range(limited(used), remaining)
+      fence = standing_fence(remaining, given) else panic("some price was believed")
+      var found = range(limited(used), fence)
       if given.policy.price_step is some(step) { found = stepped(found, step, used) }
       uncorrected = used.count(one => not one.is_corrected)
       return :suggested(Suggestion { range: found, scope, counts, uncorrected, strongest })
@@ -306,15 +307,33 @@ fn nearest(x: F64) -> Int { x.round().to_int() else panic("it's a small number")
 
 fn lower_median(values: [Int]) -> Int { values.sorted()[(values.size - 1) / 2] }
 
-fn median_and_deviation(prices: [Weighted]) -> (Int, Int)? {
-  levels = prices.filter(one => not is_doubtful(one.item.listing.price)).map(one => one.level)
-  if levels.is_empty() { return none }
-  median = lower_median(levels)
-  (median, lower_median(levels.map(one => (one - median).abs())))
+data Fence { median: Int, deviation: Int }
+
+fn fence_around(prices: [Weighted]) -> Fence {
+  median = lower_median(prices.map(one => one.level))
+  Fence { median, deviation: lower_median(prices.map(one => (one.level - median).abs())) }
 }
 
-fn believed(prices: [Weighted]) -> List<Weighted> {
-  (median, deviation) = median_and_deviation(prices) else return []
+fn ordinary(prices: [Weighted]) -> List<Weighted> {
+  prices.filter(one => not is_doubtful(one.item.listing.price))
+}
+
+fn standing_fence(prices: [Weighted], given: Sample) -> Fence? {
+  if ordinary(prices).is_empty() { return none }
+  (first, second) = (fence_around(ordinary(prices)), fence_around(prices))
+  half = F64(prices.size) / 2.0
+  is_replaced = F64(inside(first, prices).size) < half
+    and F64(inside(second, prices).size) > half
+    and ordinary(inside(second, prices)).size >= given.policy.min_sellers
+  if is_replaced { second } else { first }
+}
+
+fn believed(prices: [Weighted], given: Sample) -> List<Weighted> {
+  inside(standing_fence(prices, given) else return [], prices)
+}
+
+fn inside(fence: Fence, prices: [Weighted]) -> List<Weighted> {
+  Fence { median, deviation } = fence
   least = nearest((1024.0 * F64(1.5).log2()).ceil())
   reach = (deviation * 9 / 2).clamp(least, nearest(1024.0 * F64(3).log2()))
   prices.filter(one => (one.level - median).abs() <= reach)
@@ -330,9 +349,8 @@ fn limited(take prices: List<Weighted>) -> List<Weighted> {
   prices
 }
 
-fn range(used: [Weighted], all: [Weighted]) -> PriceRange {
-  (median, deviation) = median_and_deviation(all) else panic("some price was believed")
-  var center = median, spread = max(deviation * 3 / 2, 44)
+fn range(used: [Weighted], fence: Fence) -> PriceRange {
+  var center = fence.median, spread = max(fence.deviation * 3 / 2, 44)
   total = F64(used.sum(one => one.weight))
   for _ in 0..50 {
     limit = spread * 3 / 2
