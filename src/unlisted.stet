@@ -10,7 +10,7 @@ part proofs/unlisted
 import ./answer { Answer, kept_strongest }
 import ./appraisal { Counts, PriceRange, Support }
 import ./estimate { Estimate, Limit, Sums }
-import ./fence { Fence, Span, every_level, is_disputed }
+import ./fence { Fence, Span, every_level, is_disputed, max_drift, overrules }
 import ./fringe { Fringe }
 import ./histogram { Histogram }
 import ./levels { Level }
@@ -28,15 +28,17 @@ import ./votes { Votes, Weight, weight_limit }
 
 // The search for a region that has no listings. `shortlist` has its strongest votes, in order, and
 // `panel` has the positions of a sample of all of them. `cast_weights` are the votes' weights from
-// before a correction withdrew any. `fringe` is empty unless there's a price step.
+// before a correction withdrew any. There's a `second` fence only if the `first` is disputed, and
+// `standing` is one of the two. `fringe` is empty unless there's a price step.
 type Baseline {
   mine: Variant,
   search: Search,
   cast_weights: List<Weight>,
   items: Size,
   sellers: Size,
-  fence: Fence,
-  histogram: Histogram,
+  first: Frozen<Anchor>,
+  second: Frozen<Anchor>?,
+  standing: Frozen<Anchor>,
   shortlist: List<Pick>,
   panel: List<u32>,
   fringe: Fringe,
@@ -48,6 +50,13 @@ spec fn Baseline.is_of(self, shelf: Shelf) -> Bool {
   shelf.has_priced(@search.votes, @mine)
     and shelf.has_one_vote_each(@search.votes)
     and @fringe.is_of(shelf, @mine, @search.votes)
+}
+
+// A fence, and the totals around it from which each region places its own.
+data Anchor { fence: Fence, histogram: Histogram }
+
+fn anchor(votes: Votes, fence: Fence) -> Frozen<Anchor> {
+  Frozen.of(Anchor { fence, histogram: Histogram.new(votes, fence.median) })
 }
 
 // A region may rule out some of the shortlist, by its fence or by outvoting them.
@@ -188,15 +197,21 @@ fn Baseline.new(
   sellers = search.votes.count()
   cast_weights = search.votes.weights
   shelf.correct(edit search.votes, mine)
-  fence = try search.votes.first_fence()
+  first = anchor(search.votes, try search.votes.first_fence())
+  var second: Frozen<Anchor>? = none, standing = first
+  if is_disputed(first.histogram.count(first.fence.inside()), first.histogram.count(every_level)) {
+    rival = anchor(search.votes, try search.votes.second_fence())
+    if search.votes.fence(min_sellers) == rival.fence { standing = rival }
+    second = rival
+  }
+
   var shortlist = appraisal.contenders(shelf, search.votes, shortlist_size)
   appraisal.keep_strongest(shelf, edit shortlist, shortlist_size)
   panel = panel_of(search.votes, min_sellers)
-  totals = Histogram.new(search.votes, fence.median)
   ends = if price_step is none {
     Fringe.empty()
   } else {
-    Fringe.new(shelf, mine, search.votes, fence, totals)
+    Fringe.new(shelf, mine, search.votes, standing.fence, standing.histogram)
   }
 
   Baseline {
@@ -204,8 +219,9 @@ fn Baseline.new(
     cast_weights,
     items,
     sellers,
-    fence,
-    histogram: totals,
+    first,
+    second,
+    standing,
     shortlist,
     panel,
     fringe: ends,
@@ -313,15 +329,14 @@ simd fn Changes.support(
   proved require baseline.is_of(shelf) and @are_for(shelf, baseline.mine, region)
   claim if result is some(support) { support.is_sound(shelf, baseline.mine, min_sellers) }
 
-  fence = try baseline.fence.moved(
-    span => baseline.histogram.count_ordinary(span)
-      + @added.count_ordinary(span)
-      - @removed.count_ordinary(span)
-  )
+  // A region that settles a dispute the other way is beyond the histogram and the fringe.
+  fence = try @fence(baseline, min_sellers)
+  if (Int(fence.median) - baseline.standing.fence.median).abs() >= max_drift { return none }
+
   inside = fence.inside()
-  judged = baseline.histogram.count(every_level) + @added.count() - @removed.count()
-  used = baseline.histogram.count(inside) + @added.keep_only(inside) - @removed.keep_only(inside)
-  if is_disputed(used, judged) { return none }
+  used = baseline.standing.histogram.count(inside)
+    + @added.keep_only(inside)
+    - @removed.keep_only(inside)
   if used < max(min_sellers, kept_strongest) { return none }
 
   // Among this many items a weight is seldom over the limit, so that's left to a search.
@@ -352,6 +367,28 @@ simd fn Changes.support(
   }
 }
 
+// Returns the fence that a search would, or none if the baseline has none near it.
+inline fn Changes.fence(self, baseline: Baseline, min_sellers: Positive) -> Fence? {
+  totals = baseline.first.histogram
+  first = try baseline.first.fence.moved(span => @count_ordinary(totals, span))
+  judged = @count(totals, every_level)
+  if not is_disputed(@count(totals, first.inside()), judged) { return first }
+
+  rival = try baseline.second
+  second = try rival.fence.moved(span => @count(rival.histogram, span))
+  believed = @count(rival.histogram, second.inside())
+  ordinary = @count_ordinary(rival.histogram, second.inside())
+  if overrules(believed, judged, ordinary, min_sellers) { second } else { first }
+}
+
+inline fn Changes.count(self, totals: Histogram, span: Span) -> Int {
+  totals.count(span) + @added.count(span) - @removed.count(span)
+}
+
+inline fn Changes.count_ordinary(self, totals: Histogram, span: Span) -> Int {
+  totals.count_ordinary(span) + @added.count_ordinary(span) - @removed.count_ordinary(span)
+}
+
 // Adds up a region's votes in `inside`. The changes mustn't have any outside it.
 inline fn Changes.pulled_in_sums(
   self,
@@ -360,7 +397,7 @@ inline fn Changes.pulled_in_sums(
   center: Level,
   limit: Limit,
 ) -> Sums {
-  all = baseline.histogram.pulled_in_sums(inside, center, limit)
+  all = baseline.standing.histogram.pulled_in_sums(inside, center, limit)
   added = @added.pulled_in_sums(center, limit)
   removed = @removed.pulled_in_sums(center, limit)
   Sums {

@@ -7,13 +7,15 @@ import ./listing { ListingId, SellerId }
 import ./names { Names }
 import ./shelf { Item, Offer, Variant }
 
-// Each shelf has its own mix of prices, ages and sellers, from ordinary to all alike.
-fn any_shelf(edit rng: Rng, size: Size, values: FamilyGuide) -> Shelf {
+// Each shelf has its own mix of prices, ages and sellers, from ordinary to all alike. If
+// `has_dispute`, most of its ordinary prices are far below the doubtful ones.
+fn any_shelf(edit rng: Rng, size: Size, values: FamilyGuide, has_dispute: Bool = false) -> Shelf {
   spread = pick_one(edit rng, [0.0, 0.01, 0.2, 0.2, 0.2, 1.0, 3.0])
   scale = pick_one(edit rng, [3.0, 5e5, 5e5, 5e5, 4e18])
   ages = pick_one(edit rng, [1, 5, 100])
   sellers = pick_one(edit rng, [4, size / 4 + 1, size + 1])
-  doubts = pick_one(edit rng, [0.0, 0.1, 0.9])
+  doubts = pick_one(edit rng, if has_dispute { [0.3, 0.5, 0.8] } else { [0.0, 0.1, 0.9] })
+  share_cheap = if has_dispute { pick_one(edit rng, [0.5, 0.7, 0.9, 1.0]) } else { 0.0 }
 
   var stock = Map<(u32, u16, Int), (Variant, Item)>()
   for id in 0..size {
@@ -25,7 +27,7 @@ fn any_shelf(edit rng: Rng, size: Size, values: FamilyGuide) -> Shelf {
 
     seller = rng.below(sellers)
     cents = (scale * (spread * rng.normal()).exp()).to_int_clamped(1, Int.max_value())
-    item = Item {
+    var item = Item {
       offer: Offer {
         id: ListingId(id),
         seller: SellerId(seller),
@@ -35,6 +37,10 @@ fn any_shelf(edit rng: Rng, size: Size, values: FamilyGuide) -> Shelf {
       freshness: u8(100 - rng.below(ages)),
       is_older: false,
       is_doubtful: rng.chance(doubts),
+    }
+
+    if has_dispute and not item.is_doubtful and rng.chance(share_cheap) {
+      item.offer.converted_price = Amount.units(cents / 20 + 1)
     }
 
     stock[(variant.model, variant.storage_gb, seller)] = (variant, item)
@@ -54,8 +60,9 @@ fn checked_answers(
   min_sellers: Positive,
   values: FamilyGuide = FamilyGuide.empty(),
   price_step: PriceStep? = none,
+  has_dispute: Bool = false,
 ) -> Int {
-  family = any_shelf(edit rng, size, values)
+  family = any_shelf(edit rng, size, values, has_dispute)
   found = answers(family, 128, 3, min_sellers, price_step, 1)
   for (wanted, answer) in found {
     expect appraisal.appraise(
@@ -118,6 +125,36 @@ test "a step, however coarse, leaves nearly as many regions with such an answer"
   expect without >= 150 and stepped >= without * 95 / 100
 }
 
+test "it's what a search finds where the first fence is disputed" (
+  seed: u32,
+  size: u8,
+  min_sellers: u8,
+) {
+  var rng = random.new(seed)
+  values = if rng.chance(0.3) { any_values(edit rng) } else { FamilyGuide.empty() }
+  step: PriceStep? = if rng.chance(0.5) { sample.any_step(edit rng) } else { none }
+  _ = checked_answers(edit rng, 3 * Int(size), 1 + min_sellers % 20, values, step, true)
+}
+
+test "many regions get such an answer there, whichever fence stands" {
+  var by_first = 0, by_second = 0
+  for seed in 0..300 {
+    var rng = random.new(seed), same_rng = random.new(seed)
+    count = checked_answers(edit rng, 300, 5, has_dispute: true)
+    family = any_shelf(edit same_rng, 300, FamilyGuide.empty(), true)
+    wanted = Profile { model: unknown, region: unknown, storage_gb: 128, grade: 3 }
+    baseline = Baseline.new(family, wanted, 5, none, 1) else continue
+    if baseline.second is none { continue }
+    if baseline.standing.fence == baseline.first.fence {
+      by_first += count
+    } else {
+      by_second += count
+    }
+  }
+
+  expect by_first >= 100 and by_second >= 100
+}
+
 // Rounding only shows a wrong price where a multiple is near it, so this looks at the prices.
 test "a region's lowest and highest prices are exactly those that a search uses" (seed: u32) {
   var rng = random.new(seed)
@@ -139,10 +176,10 @@ test "a region's lowest and highest prices are exactly those that a search uses"
       0,
     )
     family.correct(edit searched.votes, baseline.mine)
-    placed = searched.votes.first_fence() else continue
+    placed = searched.votes.fence(1) else continue
 
     // A region whose median is this far from the baseline's gets a search.
-    if (Int(placed.median) - baseline.fence.median).abs() >= fence.max_drift { continue }
+    if (Int(placed.median) - baseline.standing.fence.median).abs() >= fence.max_drift { continue }
     inside = placed.inside()
     _ = changes.added.keep_only(inside)
     (lowest, highest) = changes.extremes(family, baseline, region, inside) else continue
