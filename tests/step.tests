@@ -101,3 +101,15 @@ test "a believable joke doesn't draw the range to itself by being the only multi
   found = suggestion(listings, Policy { price_step: 3500 })
   expect found.counts == all(6) and found == suggestion(listings)
 }
+
+fn hundred() -> List<Listing> { asking(1, List.filled_by(100, at => Amount(4550 + at))) }
+
+test "nor by bringing a multiple beside the range within the prices" {
+  (listings, price_step, expected): (List<Listing>, PriceStep, PriceRange) = each(
+    (hundred() + asking(101, [3333]), 1000, range(4460, 4600, 4649)),
+    (asking(1, [5100, 5200, 5300, 5400, 5450, 7777]), 1000, range(5150, 5350, 5560)),
+    (asking(1, [4999, 4999, 4999, 4999, 4999, 4500]), 100, range(4810, 4960, 4999)),
+  )
+  found = suggestion(listings, Policy { price_step })
+  expect found.range == expected and found == suggestion(listings)
+}
