@@ -16,7 +16,9 @@ pub fn to_step(range: PriceRange, step: PriceStep, lowest: Amount, highest: Amou
   claim result == range
     or every figure in [result.low, result.price, result.high] { figure.units % step.units == 0 }
 
-  // However far off a price is, it takes neither end outward by more than half a step.
+  // However far off a joke is, it moves my price by at most half a step, and neither end outward
+  // by more.
+  claim 2 * (result.price.units - range.price.units).abs() <= step.units
   claim 2 * (range.low.units - result.low.units) <= step.units
   claim 2 * (result.high.units - range.high.units) <= step.units
 

@@ -5,7 +5,7 @@ import fairprice {
   Suggestion,
 }
 import random
-import ./fixtures { days_ago, galaxy, offer, today }
+import ./fixtures { asking, days_ago, galaxy, offer, today }
 import ./harms
 import ./sample { Sample }
 
@@ -175,6 +175,7 @@ fn check_step(given: Sample, step: PriceStep, phones: [Phone]) {
       == Suggestion { ..full, range: found.range, strongest: full.strongest.first_items(5) }
 
     (was, now) = (full.range, found.range)
+    expect (now.price - was.price).abs().units <= step.units / 2
     expect max(was.low - now.low, now.high - was.high).units <= step.units / 2
     for (figure, rounded) in [(was.low, now.low), (was.price, now.price), (was.high, now.high)] {
       nearest = (2 * i128(figure.units) + step.units) / (2 * i128(step.units)) * step.units
@@ -198,6 +199,16 @@ test "a step changes only the figures, to the nearest multiples wherever the pri
   check_step(Sample.disputed(edit rng, size % 80), sample.any_step(edit rng), [
     sample.disputed_phone(),
   ])
+}
+
+test "so it does where a few believable jokes are far from the rest" (seed: u32, size: u8) {
+  var rng = random.new(seed)
+  usual = 4000 + rng.below(2000)
+  prices = List.filled_by(5 + size % 40, _ => Amount(usual + rng.below(200)))
+    + List.filled_by(1 + rng.below(2), _ => Amount(usual * (70 + rng.below(80)) / 100))
+  given = Sample { listings: asking(1, prices), rates: [], base: "MXN", currency: "MXN" }
+  phones = [galaxy(), Phone { ..galaxy(), model: "Unlisted" }]
+  check_step(given, Amount(100 * (1 + rng.below(20))), phones)
 }
 
 test "so it does in a market that has stored answers for unlisted models" {
