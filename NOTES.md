@@ -1,14 +1,12 @@
 # Notes
 
 ## Open questions
-1. **May a price step take a figure outside the prices that were used?** The ticket asks for the nearest multiple, but rule 3 keeps a range within those prices, and the ticket doesn't lift it. For five listings from 4,600 to 5,000, a step of 300 would give 4,500 to 5,100, and one of 10,000 would give 0. So rule 3 wins, on just the figures where they clash:
-   - Such a figure takes the nearest multiple within the prices. The step of 300 gives 4,800 for all three.
-   - If none is both within the prices and between the multiples nearest to the low and the high, the range stays as it is without a step. The step of 10,000 gives 4,640, 4,800 and 4,960. Going further for a multiple would let one joke draw the whole range to itself, against rule 6.
+None.
 
 ## Rules that must always hold
 1. A reposted item counts once.
 2. The counts of comparables are exactly those of the plain version.
-3. The suggested price and its range stay within the adjusted prices that were used.
+3. The suggested price and its range stay within the adjusted prices that were used, with a price step or without.
 4. No range is offered when too few different sellers support it.
 5. A price is never used without a rate for its date, or when its advertisement is stale.
 6. A few joke prices can't drag my suggestion away from the honest ones, within the limits that README.md gives.
@@ -21,6 +19,7 @@
 13. A price step changes only the three figures of a range. It never changes whether I get one, or its scope, counts, `uncorrected` or comparables, or what's set aside.
 14. My low is never above my price, and my price is never above my high.
 15. Where most of the prices that a fence judges are within a factor of 1.5 of one another, and `min_sellers` of those are ordinary, it never leaves them all out.
+16. A step never moves my price by more than half a step.
 
 ## Other rules
 - Currencies may be compared once they're converted.
@@ -29,7 +28,7 @@
 - A difference between two equal values counts as corrected, so an all-equal guide can still lower `uncorrected`.
 - A price that's corrected to zero, or past the largest amount, isn't believed and has no say in the fence. It still counts in `items` and `sellers`, its seller's others don't replace it, and it isn't set aside.
 - A faulty guide's failure names its first entry that's out of range or contradicts an earlier one.
-- A price step rounds the figures that I'd get without it, which are already rounded to three digits. Each goes to the nearest multiple, and up from halfway, except as in question 1.
+- A price step rounds the figures that I'd get without it, which are already rounded to three digits. The half a step in rule 16 is measured from there.
 - When listings tie in date or weight, the higher id wins. Of two copies with one id and date, the later in the input wins.
 - A listing that's set aside still links the reposts that it connects, and links carry through any number of listings.
 - Families, models and regions match whatever their case, accents and outer spaces, but a zero-width space makes another name. Blank regions match each other. Fingerprints have to match exactly, and a blank one matches nothing.

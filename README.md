@@ -55,8 +55,9 @@ A `price_step` rounds a range as people do in advertisements. It's an amount abo
 That prints `Ask 950.00, or from 875.00 to 1000.00.` Without the step, those are 939, 876 and 1,010.
 
 - Each figure goes to the nearest multiple, and up from halfway, so two or all three may be equal. Nothing else changes, and the comparables' prices aren't rounded.
-- **A range still stays within the prices that were used.** If a figure's nearest multiple is outside them, it takes the next one in. For listings from 4,600 to 5,000, a step of 300 gives 4,800 for all three, and not 4,500 to 5,100.
-- **So a range isn't always round.** It's left as it is if no multiple is within those prices, or if all three figures are nearest to one that's outside them. Five sellers who all ask 4,990 give 4,990, even with a step of 100.
+- **A range still stays within the prices that were used.** If the low's or the high's nearest multiple is outside them, it takes the next one in. For listings from 4,600 to 5,000, a step of 300 gives 4,800 for all three, and not 4,500 to 5,100.
+- **So a range isn't always round.** If the multiple nearest to its price is outside those prices, all three figures stay as they'd be with no step, and no flag says so. Five sellers who all ask 4,990 give 4,990, even with a step of 100.
+- A step never moves the price by more than half a step, but **a joke can still decide whether a range is rounded.** With a step of 1,000, a hundred sellers from 4,550 to 4,649 give a price of 4,600, and one joke of 6,000 makes that 5,000.
 
 ### A price guide
 Without a guide, a broadened search uses other phones' prices as they are. A guide gives relative values, from 1 to 1,000,000, for models within a family, and for storage sizes and conditions. To try one, import `Guide` too, and add this to `main` above:
@@ -148,7 +149,7 @@ For a search, the prices that were used are those that it summed. A stored answe
 - **Rates.** `Rates.new` keeps only rates that you gave. For a currency other than the base, `Rates.on` finds the latest kept one from that date or at most the rates' `max_age_days` before it, or else none. That it accepts good rates, and keeps all of them, is only tested.
 - **Guides.** `Guide.new` keeps every value that you gave and no other, and fails only if one is out of range or contradicted. Which names match, and which entry the failure has, are only tested.
 - **Conversion.** A converted price is the exact product and quotient, rounded once to the cent, with a half going to the even one.
-- **Rounding to a step.** Each figure goes to its nearest multiple, and up from halfway, whenever that's within the lowest and highest prices that the rounding is given. Either all three become multiples or none changes. The low falls, and the high rises, by at most half a step, but the price can move by almost a whole one. It's only tested that every answer goes through this rounding, with the policy's step and its true lowest and highest prices. So is what happens when a nearest multiple is outside them.
+- **Rounding to a step.** If the price's nearest multiple is outside the lowest and highest prices that the rounding is given, no figure changes. Otherwise each goes to its nearest multiple, and up from halfway, or to the next one in if that's outside them. The price moves by at most half a step, and the low falls and the high rises by no more. It's only tested that every answer goes through this rounding, with the policy's step and its true lowest and highest prices.
 - **Vector counts.** Counting the prices in a span, and dropping those outside it, give what a plain loop would. So does the median that places a search's fence.
 - **Vector sums.** Every weight is from 0 to 10,000, and a search's weighted sums equal the plain ones, so no lane overflows.
 - **The country's check.** A search that's given the country's fence uses no price outside it in `exact` or `older`. Placing that fence, deciding that it applies, and giving each search the right one are only tested.
@@ -159,9 +160,9 @@ The last five are about prices on the log scale. Putting a price on that scale a
 
 ### Only tested
 - Counts, scopes, ranges, `uncorrected`, strongest comparables and the listings set aside equal those of a plain version (tests/plain.stet) exactly. That's on generated markets, under any policy and any life of a rate, on a national site's 1,000,000 listings, and on one family of 300,000, each with and without a guide. Price steps are compared on the first two. It covers matching names, corrections, the country's check, the limit on the heaviest price, and stopping at the first scope with enough believed prices.
-- Jokes, at generated prices (tests/jokes.tests). Up to four absurd ones leave the range within the honest prices, whichever scopes those are in. While the honest ones are most of a scope and close together, no jokes take the range past one and a half times their prices. In those tests nearly all of the honest prices are ordinary ones, and not like 9,999. Up to 39 local ones beyond that factor leave the range within the honest prices, if other regions have three times as many honest sellers and 15 more. Limits, above, has cases where jokes do move a range, or take it away. These tests use a price step only with absurd jokes, and REVIEWS.md shows one believable joke moving a rounded range off the honest prices.
+- Jokes, at generated prices (tests/jokes.tests). Up to four absurd ones leave the range within the honest prices, whichever scopes those are in. While the honest ones are most of a scope and close together, no jokes take the range past one and a half times their prices. In those tests nearly all of the honest prices are ordinary ones, and not like 9,999. Up to 39 local ones beyond that factor leave the range within the honest prices, if other regions have three times as many honest sellers and 15 more. Limits, above, has cases where jokes do move a range, or take it away.
 - On generated markets, a guide changes no answer from `exact`, `older` or `other_regions`, nor what's set aside. One whose values are all equal changes only `uncorrected`, and scaling, reordering or repeating a guide's entries changes nothing.
-- On generated markets, a price step changes nothing but a range's three figures, and absurd prices still leave those within the honest ones.
+- On generated markets, a price step changes nothing but a range's three figures, and moves its price by at most half a step, with believable jokes or without. Absurd prices still leave the figures within the honest ones.
 - Adding copies of listings changes no price or count. Nor does reordering them, if their ids differ. Without the plain version's help, tests/harms.stet also looks for a broken rule in markets that have stored answers and several batches, and in those whose regions disagree.
 - `Market.new` doesn't stall on an unusual market, such as one where every listing has a model and a region of its own. test/shapes.stet times 55 such shapes, at 200,000 listings, with and without a huge guide, and 19 of them with a price step.
 

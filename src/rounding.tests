@@ -9,10 +9,14 @@ test "a multiple may be the lowest or the highest price itself" {
   expect to_step(range(4640, 4800, 4960), 100, 4600, 5000) == range(4600, 4800, 5000)
 }
 
-test "a figure takes the next multiple in, if the nearest is outside the prices" {
+test "a low or a high takes the next multiple in, if the nearest is outside the prices" {
   expect to_step(range(4640, 4800, 4960), 100, 4600.01, 5000) == range(4700, 4800, 5000)
   expect to_step(range(4640, 4800, 4960), 100, 4600, 4999.99) == range(4600, 4800, 4900)
-  expect to_step(range(4610, 4620, 4660), 100, 4610, 4700) == range(4700, 4700, 4700)
+}
+
+test "the price never does, and the whole range then stays as it is" {
+  expect to_step(range(4610, 4620, 4660), 100, 4610, 4700) == range(4610, 4620, 4660)
+  expect to_step(range(4640, 4650, 4690), 100, 4600, 4699.99) == range(4640, 4650, 4690)
 }
 
 test "a range stays as it is if no multiple is within the prices" {
@@ -30,5 +34,6 @@ test "the largest amount can be a figure or a step" {
   top = range(largest, largest, largest)
   expect to_step(top, each(0.01, 0.10, largest), largest, largest) == top
   expect to_step(top, 0.10, 1, largest) == top
-  expect to_step(range(1, 2, largest), largest, 1, largest) == top
+  expect to_step(range(1, 2, largest), largest, 1, largest) == range(1, 2, largest)
+  expect to_step(range(1, largest - 1, largest), largest, 1, largest) == top
 }

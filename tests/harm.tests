@@ -177,14 +177,23 @@ fn check_step(given: Sample, step: PriceStep, phones: [Phone]) {
     (was, now) = (full.range, found.range)
     expect (now.price - was.price).abs().units <= step.units / 2
     expect max(was.low - now.low, now.high - was.high).units <= step.units / 2
+    if nearest_within(was.price, step, full) is none {
+      expect now == was
+      continue
+    }
+
     for (figure, rounded) in [(was.low, now.low), (was.price, now.price), (was.high, now.high)] {
-      nearest = (2 * i128(figure.units) + step.units) / (2 * i128(step.units)) * step.units
-      if full.strongest.any(one => one.adjusted_price.units <= nearest)
-          and full.strongest.any(one => one.adjusted_price.units >= nearest) {
-        expect rounded.units == nearest
-      }
+      if nearest_within(figure, step, full) is some(nearest) { expect rounded.units == nearest }
     }
   }
+}
+
+// Returns a figure's nearest multiple in cents, if that's within the comparables' prices.
+fn nearest_within(figure: Amount, step: PriceStep, full: Suggestion) -> i128? {
+  nearest = (2 * i128(figure.units) + step.units) / (2 * i128(step.units)) * step.units
+  is_within = full.strongest.any(one => one.adjusted_price.units <= nearest)
+    and full.strongest.any(one => one.adjusted_price.units >= nearest)
+  if is_within { nearest } else { none }
 }
 
 test "a step changes only the figures, to the nearest multiples wherever the prices allow" (

@@ -367,25 +367,25 @@ fn range(used: [Weighted], fence: Fence) -> PriceRange {
   }
 }
 
-// A figure's nearest multiple stands if it's within the prices. Otherwise the figure takes the next
-// multiple in, so long as that's within them, and is no farther out than the range's own.
+// A range is rounded only if its price's nearest multiple is within the prices. A low or a high
+// whose own is outside them takes the next one in.
 fn stepped(found: PriceRange, step: Amount, used: [Weighted]) -> PriceRange {
   size = i128(step.units)
-  nearest_ones = [found.low, found.price, found.high].map(
+  [low, price, high] = [found.low, found.price, found.high].map(
     figure => (2 * i128(figure.units) + size) / (2 * size) * size
-  )
+  ) else panic("there are three")
+  if not is_within(price, used) { return found }
 
-  var figures = List<Amount>()
-  for multiple in nearest_ones {
-    chosen = [multiple, multiple - size, multiple + size].first_where(
-      cents => nearest_ones[0] <= cents <= nearest_ones[2]
-        and used.any(one => one.adjusted_price.units <= cents)
-        and used.any(one => one.adjusted_price.units >= cents)
-    ) else return found
-    figures.push(Amount.units(Int(chosen)))
+  PriceRange {
+    low: Amount.units(Int(if is_within(low, used) { low } else { low + size })),
+    price: Amount.units(Int(price)),
+    high: Amount.units(Int(if is_within(high, used) { high } else { high - size })),
   }
+}
 
-  PriceRange { low: figures[0], price: figures[1], high: figures[2] }
+fn is_within(cents: i128, used: [Weighted]) -> Bool {
+  used.any(one => one.adjusted_price.units <= cents)
+    and used.any(one => one.adjusted_price.units >= cents)
 }
 
 fn rounded_price(at_level: Int, sorted_cents: [Int]) -> Amount {

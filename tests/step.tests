@@ -83,7 +83,6 @@ test "a large market's range is rounded, for a listed model or not, and however 
   }
 }
 
-// NOTES.md's first question has the cases from here on.
 test "a step takes no figure outside the prices that were used" {
   expect suggestion(five(), Policy { price_step: 300 }).range == range(4800, 4800, 4800)
   expect suggestion(five(), Policy { price_step: 10_000 }).range == range(4640, 4800, 4960)
@@ -112,4 +111,11 @@ test "nor by bringing a multiple beside the range within the prices" {
   )
   found = suggestion(listings, Policy { price_step })
   expect found.range == expected and found == suggestion(listings)
+}
+
+// README.md gives this as a limit.
+test "a joke can still decide whether a range is rounded" {
+  policy = Policy { price_step: 1000 }
+  expect suggestion(hundred(), policy).range == range(4550, 4600, 4649)
+  expect suggestion(hundred() + asking(101, [6000]), policy).range.price == 5000
 }
