@@ -1,0 +1,62 @@
+// A joke repost mustn't wipe out an item's honest price.
+
+import fairprice { Amount, Counts, Listing, Market, PriceRange, Rate, Rates, SellerId }
+import ./fixtures { appraisal, asking, days_ago, galaxy, offer, suggestion, today }
+
+const all_five = Counts { items: 5, sellers: 5, used: 5 }
+
+fn from_seller(seller: Int, id: Int, price: Amount, age_days: Int) -> Listing {
+  Listing { ..offer(id, price), seller: SellerId(seller), posted: days_ago(age_days) }
+}
+
+fn older_five() -> List<Listing> {
+  List.filled_by(5, at => from_seller(1 + at, 1 + at, Amount(4600 + 100 * at), 3))
+}
+
+// Returns the ids that are set aside, which all have to be reposts.
+fn reposts(listings: [Listing], rates: Rates = Rates.new("MXN", [])) -> List<Int> {
+  set_aside = Market.new(listings, rates, "MXN", today).set_aside
+  expect set_aside.all(one => one.reason is :repost)
+  set_aside.map(one => Int(one.id))
+}
+
+test "a repost at a far doubtful price is set aside, and the honest one stands" {
+  listings = older_five() + [from_seller(1, 6, each(999_999, 123), 0)]
+  found = suggestion(listings)
+  expect found.range == PriceRange { low: 4640, price: 4800, high: 4960 }
+  expect found.scope == :exact and found.counts == all_five and reposts(listings) == [6]
+}
+
+test "the newest of the rest stands, though it's doubtful too" {
+  listings = older_five() + [from_seller(1, 6, each(999_999, 123), 0), from_seller(1, 7, 4444, 1)]
+  found = suggestion(listings)
+  expect found.range == PriceRange { low: 4550, price: 4770, high: 4990 }
+  expect found.scope == :exact and found.counts == all_five and reposts(listings) == [1, 6]
+}
+
+fn cut_to_4444(from: Amount) -> List<Listing> {
+  asking(1, [4600, 4700, 4800, 4900]) + [from_seller(5, 5, from, 3), from_seller(5, 6, 4444, 0)]
+}
+
+test "a doubtful price that's just a third of the ordinary one stands" {
+  found = suggestion(cut_to_4444(13_332))
+  expect found.range == PriceRange { low: 4510, price: 4690, high: 4870 }
+  expect found.scope == :exact and found.counts == all_five and reposts(cut_to_4444(13_332)) == [5]
+}
+
+test "one that's any less doesn't" {
+  listings = cut_to_4444(each(13_333, 13_332.01))
+  expect appraisal(listings) == :too_few_sellers(Counts { items: 5, sellers: 5, used: 4 })
+  expect reposts(listings) == [6]
+}
+
+test "the same goes for three times the ordinary price, once both are converted" {
+  rates = Rates.new("MXN", [Rate { currency: "USD", date: today, per_base: 0.05 }])
+  doubtful = Listing { ..from_seller(1, 2, 555, 0), currency: "USD" }
+  expect reposts([from_seller(1, 1, 3700, 0), doubtful], rates) == [1]
+  expect reposts([from_seller(1, 1, 3699.99, 0), doubtful], rates) == [2]
+}
+
+test "an item with no ordinary price keeps its newest" {
+  expect reposts([from_seller(1, 1, 4444, 3), from_seller(1, 2, 999_999, 0)]) == [1]
+}
