@@ -1,7 +1,12 @@
 // A joke repost mustn't wipe out an item's honest price.
 
-import fairprice { Amount, Counts, Listing, Market, PriceRange, Rate, Rates, SellerId }
+import fairprice {
+  Amount, Counts, Listing, ListingId, Market, PriceRange, Rate, Rates, SellerId, SetAside,
+}
+import random { Rng }
+import /src/placeholders
 import ./fixtures { appraisal, asking, days_ago, galaxy, offer, suggestion, today }
+import ./sample { Sample }
 
 const all_five = Counts { items: 5, sellers: 5, used: 5 }
 
@@ -59,4 +64,47 @@ test "the same goes for three times the ordinary price, once both are converted"
 
 test "an item with no ordinary price keeps its newest" {
   expect reposts([from_seller(1, 1, 4444, 3), from_seller(1, 2, 999_999, 0)]) == [1]
+}
+
+// It's as new as a listing can be, and is tied to the original in just one way.
+fn joke_repost(edit rng: Rng, original: Listing, number: Int) -> Listing {
+  joke = Listing {
+    id: ListingId(number),
+    seller: SellerId(number),
+    phone: sample.any_phone(edit rng, 1),
+    price: if rng.chance(0.5) { 123 } else { 777_777_777_777 },
+    currency: "ARS",
+    posted: today,
+  }
+
+  if rng.chance(0.3) { return Listing { ..joke, id: original.id } }
+  if original.fingerprint != "" { return Listing { ..joke, fingerprint: original.fingerprint } }
+  Listing { ..joke, seller: original.seller, phone: original.phone }
+}
+
+test "joke reposts of ordinary prices change no answer, however they're linked" (
+  seed: u32,
+  size: u8,
+) {
+  var rng = random.new(seed)
+  var given = Sample.random(edit rng, size, 1)
+  before = given.market()
+  var originals = given.listings.filter(
+    listing => placeholders.credibility(listing.price) is :ordinary
+      and not before.set_aside.any(one => one.id == listing.id)
+  )
+
+  var expected = copy before.set_aside
+  for number in 1000..1000 + originals.size {
+    joke = joke_repost(edit rng, originals[rng.below(originals.size)], number)
+    given.listings.push(joke)
+    expected.push(SetAside { id: joke.id, reason: :repost })
+    originals.push(joke)  // A joke may be reposted in turn.
+  }
+
+  after = given.market()
+  expect after.set_aside == expected
+  for phone in sample.listed_and_unlisted_phones(edit rng, 4) {
+    expect after.appraise(phone) == before.appraise(phone)
+  }
 }
