@@ -30,6 +30,7 @@ None.
 - A faulty guide's failure names its first entry that's out of range or contradicts an earlier one.
 - A price step rounds the figures that I'd get without it, which are already rounded to three digits. The half a step in rule 16 is measured from there.
 - When listings tie in date or weight, the higher id wins. Of two copies with one id and date, the later in the input wins.
+- A doubtful repost is measured against its item's newest usable ordinary price as it was converted, whatever its phone or account, and even if that price is a joke.
 - A listing that's set aside still links the reposts that it connects, and links carry through any number of listings.
 - Families, models and regions match whatever their case, accents and outer spaces, but a zero-width space makes another name. Blank regions match each other. Fingerprints have to match exactly, and a blank one matches nothing.
 - A price's pattern is judged as it was typed, before it's converted or corrected, and without its cents.

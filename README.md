@@ -89,7 +89,7 @@ Nobody has listed an A56, but that prints `Ask 1620.00, with 0 prices uncorrecte
 ## How a price is found
 1. **Screen.** A listing is set aside if it's stale, dated in the future, has no rate, or has a placeholder price: under 2, or four or more digits like 1111 or 1234.
 2. **Convert.** Its price goes into the base currency at the rate for the day it was posted, and into the market's at today's. So old peso prices follow the dollar, or an inflation index if that's your base.
-3. **Merge reposts.** Listings are for one item if they share an id, a fingerprint, or a seller, model and storage size. The newest usable one stands for it. A fingerprint has to identify one physical phone, so don't take it from a stock photo.
+3. **Merge reposts.** Listings are for one item if they share an id, a fingerprint, or a seller, model and storage size. The newest usable one stands for it, but not at a doubtful price (step 6) that's over three times, or under a third of, the item's newest usable ordinary one, once both are converted. Such a listing is set aside as a repost. A fingerprint has to identify one physical phone, so don't take it from a stock photo.
 4. **Search.** The scopes below are tried in order, each including those above it, until `min_sellers` prices are believed. Each seller contributes only their heaviest listing. Weights multiply, and halve every `half_life_days`.
 5. **Correct.** For each of model, storage size and condition in which a listing differs, its price is multiplied by your phone's value in the guide and divided by its own. That's rounded once, to the cent, with a half going to the even one, and the steps below use this adjusted price. Placeholders and doubtful prices are still judged as typed. A price that's corrected to zero or past the largest amount isn't believed, though it counts in `items` and `sellers`.
 6. **Fence.** A price is believed if it's within 4.5 median deviations of the median, on a log scale. The fence is at least a factor of 1.5 away, and at most 3. The scale has steps of 0.07%, so its edge isn't exact: a price from two thirds of the median to 1.5 times it, inclusive, is always inside, and one up to 0.2% beyond may go either way. A wider fence is exact to about 0.5%, and never reaches 0.1% past a factor of 3. Doubtful prices, such as 123 and 9,999, can be inside it but at first have no say in where it is. If any fence, including the country's below, believes fewer than half of the prices that it judges, a second is placed in which they have their say too. That takes its place if it believes more than half of the prices, and at least `min_sellers` ordinary ones.

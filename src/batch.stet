@@ -55,7 +55,9 @@ pub inline fn Row.is_usable(self) -> Bool { @standing < unusable }
 // An unusable row counts as older than any usable one.
 pub inline fn Row.age_days(self) -> u32 { @standing / 2 }
 
-pub inline fn Row.is_doubtful(self) -> Bool { @standing % 2 == 1 }
+// An unusable row is neither of these.
+pub inline fn Row.is_doubtful(self) -> Bool { @is_usable() & (@standing % 2 == 1) }
+pub inline fn Row.is_ordinary(self) -> Bool { @is_usable() & (@standing % 2 == 0) }
 
 // Why the row is set aside, if it is. Nothing but being a repost can be wrong with a usable one.
 pub inline fn Row.reason(self) -> Reason {

@@ -11,10 +11,11 @@ import ./groups { Groups }
 import ./intake { Intake, Share }
 import ./links { Link }
 import ./listing { Condition, Listing, SellerId }
+import ./money { Amount }
 import ./repeats
 import ./rules
 
-// A product's newest usable listing from each seller, in a group for each grade. Each entry has a
+// One usable listing of a product from each seller, in a group for each grade. Each entry has a
 // region above a position, and they're in order.
 pub type Stock = Groups<u64>
 
@@ -64,42 +65,58 @@ pub fn Reposts.find(listings: [Listing], rows: Intake, take batches: List<Bucket
   proved require intake.are_in_buckets(listings, batches) and links.has_ids_of(rows, listings)
   claim result.has_stocks_of(rows) and rules.are_items(result.items, listings)
 
-  by_seller =
+  drafts =
     parallel.filled_by(rows.products.size, at => one_per_seller(rows, rows.products.value_at(at)))
 
   var items = Items.new(listings.size)
   (_, linked) = parallel.both_complete(
     () => {
-      for (_, beaten) in by_seller {
+      for draft in drafts {
         invariant items.roots.size == listings.size
 
-        for link in beaten { items.replace(link.first, link.second) }
+        for one in draft.beaten { items.replace(one.at, one.best) }
       }
     },
     () => links.find(listings, rows, batches),
   )
 
-  kept = by_seller.sum(((stock, _)) => stock.size()) - items.join_all(rows, linked)
+  var doubted = drafts.flat_map(draft => draft.doubted.map(one => one.at))
+  joined = items.join_all(rows, linked, edit doubted)
+  items.promote_newest(rows, doubted)
 
-  var stocks = List<Stock>()
-  for (stock, _) in take by_seller {
-    invariant every earlier in stocks { is_stock(earlier.items, rows.all) }
-
-    stocks.push(stock)
-  }
-
+  stocks = parallel.filled_by(drafts.size, at => drafts[at].stock(rows, items.replaced))
+  kept = stocks.sum(stock => stock.size()) - joined
   Reposts { stocks, kept, replaced: take items.replaced, items: items.roots }
 }
 
-// A usable listing is better than an unusable one. Then the newer is, then the one with the higher
-// id, and then the later in the input.
+// An ordinary price is better than any other, and then the newer listing is. So an item's best is
+// the one that its doubtful prices are measured against.
 inline fn is_better(rows: Intake, a: Position, b: Position) -> Bool {
+  is_ordinary = rows.row(a).is_ordinary()
+  if is_ordinary == rows.row(b).is_ordinary() { is_newer(rows, a, b) } else { is_ordinary }
+}
+
+// A usable listing counts as newer than an unusable one. On one date, so does the one with the
+// higher id, and then the later in the input.
+inline fn is_newer(rows: Intake, a: Position, b: Position) -> Bool {
   (rows.row(b).age_days(), rows.row(a).id, a) > (rows.row(a).age_days(), rows.row(b).id, b)
 }
 
-// Returns a product's stock, and a link from each of its other listings to its seller's best.
-fn one_per_seller(rows: Intake, shares: [Share]) -> (Stock, List<Link>) {
-  claim is_stock(result.0.items, rows.all)
+// Whether neither price is over three times the other.
+inline fn are_near(a: Amount, b: Amount) -> Bool { max(a, b).units <= 3 * i128(min(a, b).units) }
+
+// A product's stock, before it's known which listings stand. It has an entry for every listing, but
+// all except each seller's best are `beaten`, and dropped. `doubted` are those of them that have
+// doubtful prices, and so may yet stand.
+data Draft { entries: List<u64>, grades: List<u8>, beaten: List<Beaten>, doubted: List<Beaten> }
+
+// A listing, its seller's best, and that one's place in the draft.
+data Beaten { at: Position, best: Position, slot: u32 }
+
+inline fn entry_for(rows: Intake, at: Position) -> u64 { (u64(rows.region(at)) << 32) | u64(at) }
+
+fn one_per_seller(rows: Intake, shares: [Share]) -> Draft {
+  claim result.is_of(rows.all)
 
   positions = rows.positions(shares)
   var entries = List.filled(positions.size, u64(0)), grades = List.filled(positions.size, u8(0))
@@ -113,7 +130,7 @@ fn one_per_seller(rows: Intake, shares: [Share]) -> (Stock, List<Link>) {
           and (grades[done] == dropped or rows.all[positions[done]].is_usable())
       }
 
-      entries[turn] = (u64(rows.region(positions[turn])) << 32) | u64(positions[turn])
+      entries[turn] = entry_for(rows, positions[turn])
       grades[turn] = if row.is_usable() { row.grade } else { dropped }
       row.seller
     },
@@ -121,16 +138,31 @@ fn one_per_seller(rows: Intake, shares: [Share]) -> (Stock, List<Link>) {
 
   prove every turn in 0..positions.size { sellers[turn] == rows.all[positions[turn]].seller }
   beaten = drop_all_but_best(rows, positions, sellers, edit grades)
-  (stock_of(entries, grades, rows.all), beaten)
+  doubted = beaten.filter(one => rows.row(one.at).is_doubtful())
+  Draft { entries, grades, beaten, doubted }
 }
 
-// Drops each seller's listings but the best, and returns a link from each of those to it.
+// A doubted listing that now stands for its item takes the place of its seller's best.
+fn Draft.stock(self, rows: Intake, replaced: [u64]) -> Stock {
+  proved require @is_of(rows.all)
+  claim is_stock(result.items, rows.all)
+
+  var entries = copy @entries, grades = copy @grades
+  for one in @doubted {
+    if has_bit(replaced, one.at) { continue }
+    (entries[one.slot], grades[one.slot]) = (entry_for(rows, one.at), rows.row(one.at).grade)
+  }
+
+  stock_of(entries, grades, rows.all)
+}
+
+// Drops each seller's listings but the best, and returns them.
 inline fn drop_all_but_best(
   rows: Intake,
   positions: [Position],
   sellers: [SellerId],
   edit grades: [u8],
-) -> List<Link> {
+) -> List<Beaten> {
   proved require grades.size == sellers.size
   claim every turn in 0..grades.size {
     grades[turn] == dropped or grades[turn] == (old grades)[turn]
@@ -164,7 +196,10 @@ inline fn drop_all_but_best(
     best.value_at(seller) = winner
   }
 
-  losers.map(((first, seller)) => Link { first, second: positions[best.value_at(seller)] })
+  losers.map(((at, seller)) => {
+    slot = best.value_at(seller)
+    Beaten { at, best: positions[slot], slot }
+  })
 }
 
 // Makes a stock of the entries that weren't dropped.
@@ -214,11 +249,11 @@ inline fn stock_of(
 // This stands in for the grade of a listing that's set aside.
 const dropped: u8 = grade_count
 
-// This is a union-find whose roots are the best listings. Even a listing that can't be used may
-// show that two others are for one item.
+// This is a union-find whose roots are the best listings, until `promote_newest` makes them those
+// that stand. Even a listing that can't be used may show that two others are for one item.
 //
-// If a listing's bit in `replaced` is set, `betters` has a better listing of the same item.
-// For proofs, `roots` has the best.
+// If a listing's bit in `replaced` is set, `betters` has a listing of the same item that's nearer
+// to its root. For proofs, `roots` has that root.
 type Items { betters: List<Position>, replaced: List<u64>, roots: ProofOnly<List<Position>> }
   claim @roots.size == @betters.size and @roots.size <= 64 * @replaced.size
   claim every at, root in @roots {
@@ -256,7 +291,13 @@ inline fn Items.best(self, at: Position) -> Position {
 }
 
 // Joins the items of every link, and returns the number of usable listings that this replaces.
-inline fn Items.join_all(edit self, rows: Intake, linked: [List<Link>]) -> Size {
+// Those that have doubtful prices are added to `doubted`.
+inline fn Items.join_all(
+  edit self,
+  rows: Intake,
+  linked: [List<Link>],
+  edit doubted: List<Position>,
+) -> Size {
   claim @roots.size == old @roots.size
   claim every part in linked {
     every link in part { @has_joined(link) }
@@ -281,7 +322,9 @@ inline fn Items.join_all(edit self, rows: Intake, linked: [List<Link>]) -> Size 
     for done, link in part {
       invariant @keeps_together(before) and every earlier in part[..done] { @has_joined(earlier) }
 
-      if @join(rows, link) is some(loser) and rows.row(loser).is_usable() { count += 1 }
+      loser = @join(rows, link) else continue
+      count += Int(rows.row(loser).is_usable())
+      if rows.row(loser).is_doubtful() { doubted.push(loser) }
     }
   }
 
@@ -297,6 +340,37 @@ fn Items.join(edit self, rows: Intake, link: Link) -> Position? {
   (loser, winner) = if is_better(rows, a, b) { (b, a) } else { (a, b) }
   @replace(loser, winner)
   loser
+}
+
+// Has each item's newest listing stand for it, leaving out doubtful prices that aren't near its
+// best's. `doubted` has every listing with a doubtful price that isn't a best.
+fn Items.promote_newest(edit self, rows: Intake, doubted: [Position]) {
+  claim @keeps_together(old self)
+
+  // These are all found first, since a promotion would change what the rest are measured against.
+  var believable = List<Position>()
+  for at in doubted {
+    best = @shorten(at)
+    if are_near(rows.row(at).converted_price, rows.row(best).converted_price) {
+      believable.push(at)
+    }
+  }
+
+  for at in believable {
+    if is_newer(rows, at, @shorten(at)) { @promote(at) }
+  }
+}
+
+// Makes a listing the root of its item.
+inline fn Items.promote(edit self, at: Position) {
+  claim @keeps_together(old self)
+
+  spec before = @roots
+  best = @best(at)
+  @betters[best] = at
+  @replaced[best / 64] |= u64(1) << Int(best % 64)
+  @replaced[at / 64] &= ~(u64(1) << Int(at % 64))
+  @roots = proof_only(before.map(root => if root == best { at } else { root }))
 }
 
 // Returns the best listing of an item, and points those on the way straight at it.

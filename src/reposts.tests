@@ -61,6 +61,22 @@ test "an unusable listing links others, but doesn't replace them" {
   expect kept([offer(1, 5000), Listing { ..offer(2, 5000), fingerprint: "imei" }, bridge]) == [1]
 }
 
+test "so does a joke repost" {
+  bridge = Listing { ..offer(3, 999_999), seller: SellerId(1), fingerprint: "imei" }
+  expect kept([offer(1, 5000), Listing { ..offer(2, 5000), fingerprint: "imei" }, bridge]) == [1]
+}
+
+test "a doubtful price is measured against the newest ordinary one, from whichever account" {
+  own = [offer(1, 4600), offer(3, 4444), offer(4, 22_222)].map(listing => Listing {
+    ..listing,
+    seller: SellerId(1),
+    fingerprint: "imei",
+  })
+
+  (price, expected) = each((Amount(4600), 1), (Amount(20_000), 2), (Amount(100_000), 3))
+  expect kept(own + [Listing { ..offer(2, price), fingerprint: "imei" }]) == [expected]
+}
+
 test "of two copies with one id and date, the later stands for the item" {
   again = Listing { ..offer(1, 5200), seller: SellerId(each(1, 2)) }
   expect kept([offer(1, 5000), again]) == [1]

@@ -26,8 +26,13 @@ fn market_by(given: Sample, items: fn([Listing]) -> List<List<Int>>) -> Market {
   for group in items(listings) {
     var usable = group.filter(at => reasons[at] is none)
     usable.sort_by(at => (listings[at].posted, Int(listings[at].id), at))
-    _ = usable.pop()
-    for at in usable { reasons[at] = :repost }
+    anchor = usable.last_where(at => not is_doubtful(listings[at].price))
+    stands = usable.last_where(
+      at => anchor is not some(other) or not is_joke_repost(listings[at], listings[other], given)
+    )
+    for at in usable {
+      if at != stands { reasons[at] = :repost }
+    }
   }
 
   var made = Market { items: [], set_aside: [] }
@@ -42,6 +47,13 @@ fn market_by(given: Sample, items: fn([Listing]) -> List<List<Int>>) -> Market {
   }
 
   made
+}
+
+fn is_joke_repost(listing: Listing, ordinary_one: Listing, given: Sample) -> Bool {
+  [price, usual] = [listing, ordinary_one].map(
+    one => i128((converted(one, given) else panic("it's usable")).units)
+  ) else panic("there are two")
+  is_doubtful(listing.price) and (price > 3 * usual or 3 * price < usual)
 }
 
 fn folded(phone: Phone) -> Phone {

@@ -1,4 +1,4 @@
-import fairprice { Policy }
+import fairprice { ListingId, Policy, SellerId }
 import random { Rng }
 import ./fixtures { days_ago }
 
@@ -124,4 +124,26 @@ test "they agree under any step, with a guide or without" (seed: u32, size: u8) 
   policy = Policy { min_sellers: 1 + rng.below(6), price_step: sample.any_step(edit rng) }
   _ = compared(Sample { ..Sample.random(edit rng, size, 2), policy }, edit rng)
   _ = compared_with_guide(edit rng, size, policy)
+}
+
+// A few sellers, ids and fingerprints tie these together in every way, and their prices are at, and
+// just past, a factor of three from each other.
+test "they agree on which of an item's ordinary and doubtful prices stands" (seed: u32, size: u8) {
+  var rng = random.new(seed)
+  prices: List<Amount> = [1, 123, 740, 1481, 2222, 4444, 4600, 6666, 9999, 13_332, 13_333, 999_999]
+  count = 2 + size % 40
+  listings = List.filled_by(count, _ => Listing {
+    id: ListingId(rng.below(3 * count)),
+    seller: SellerId(rng.below(count / 3 + 1)),
+    phone: sample.any_phone(edit rng, 1),
+    price: prices[rng.below(prices.size)],
+    currency: "ARS",
+    posted: days_ago(rng.below(4)),
+    fingerprint: if rng.chance(0.5) { "{rng.below(count / 2)}" } else { "" },
+  })
+
+  _ = compared(
+    Sample { listings, rates: [], base: "ARS", policy: Policy { min_sellers: 1 } },
+    edit rng,
+  )
 }

@@ -19,6 +19,11 @@ spec fn is_stock_once_dropped(entries: [u64], grades: [u8], rows: [Row]) -> Bool
     }
 }
 
+// Whether a draft would make a stock, whichever of its doubted listings take their slots.
+spec fn Draft.is_of(self, rows: [Row]) -> Bool {
+  @entries.size == @grades.size and is_stock_once_dropped(@entries, @grades, rows)
+}
+
 // Whether any two listings that were one item still are.
 spec fn Items.keeps_together(self, before: Items) -> Bool {
   @roots.size == before.roots.size and every a in 0..@roots.size {
