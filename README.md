@@ -140,7 +140,7 @@ These hold for any listings, rates, policy, guide and phone, for calls that retu
 | No price that's used is changed in `exact`, `older` or `other_regions`, or in any scope if there's no guide or its values are all equal. | That the rest of such an answer, and what's set aside, are as they'd be without a guide. |
 | The range is in order, and lies within the adjusted prices that were used, with a price step or without. The comparables that are listed are among those. | That those comparables are the strongest, their weights, and where the range falls among the prices. |
 | The prices that are used are from different sellers, and a range has at least `min_sellers` of them. A refusal reports fewer. | That a range is offered whenever it could be. Code that refused every phone would pass the proofs. |
-| No two of them are from listings that share an id or a fingerprint, or that a chain of such listings connects. | Chains through one seller's listings of the same model and storage. That the newest listing stands for an item, that no item is lost, and that `counts.items` has each once. |
+| No two of them are from listings that share an id or a fingerprint, or that a chain of such listings connects. | Chains through one seller's listings of the same model and storage. Which listing stands for an item, that no item is lost, and that `counts.items` has each once. |
 | A suggestion's `counts.used` is the number of those prices, in every scope but `related_models`. | That scope's count if the answer is stored, a refusal's exact counts, and `counts.sellers`. |
 
 For a search, the prices that were used are those that it summed. A stored answer for an unlisted model comes from running totals instead, and it's only tested that those add up the right prices. Before such an answer is stored, a proved check confirms that its range is within the prices used, and that it has enough sellers. If that fails, the phone gets a search. A price step is proved to keep the range within those prices too.
@@ -150,19 +150,21 @@ For a search, the prices that were used are those that it summed. A stored answe
 - **Guides.** `Guide.new` keeps every value that you gave and no other, and fails only if one is out of range or contradicted. Which names match, and which entry the failure has, are only tested.
 - **Conversion.** A converted price is the exact product and quotient, rounded once to the cent, with a half going to the even one.
 - **Rounding to a step.** If the price's nearest multiple is outside the lowest and highest prices that the rounding is given, no figure changes. Otherwise each goes to its nearest multiple, and up from halfway, or to the next one in if that's outside them. The price moves by at most half a step, and the low falls and the high rises by no more. It's only tested that every answer goes through this rounding, with the policy's step and its true lowest and highest prices.
-- **Vector counts.** Counting the prices in a span, and dropping those outside it, give what a plain loop would. So does the median that places a search's fence.
+- **Vector counts.** Counting the prices in a span, and dropping those outside it, give what a plain loop would. So does the median that places a search's first fence, or its second.
+- **A majority.** Where most of the prices that a search's or the country's fence judges are within a factor of 1.5 of one another, and it's asked for a `min_sellers` that their ordinary ones reach, it believes at least one of them. Just when the second fence stands is only tested, and so is the rule itself for an unlisted model's stored answer.
 - **Vector sums.** Every weight is from 0 to 10,000, and a search's weighted sums equal the plain ones, so no lane overflows.
 - **The country's check.** A search that's given the country's fence uses no price outside it in `exact` or `older`. Placing that fence, deciding that it applies, and giving each search the right one are only tested.
 - **The heaviest price.** Where a search uses several prices, none weighs more in its center and spread than the next heaviest or a quarter of the whole, whichever is more. If that's already so, no weight is changed. That a weight is lowered no further than its limit is only tested, and so is the rule itself for an unlisted model's stored answer.
 - **The center.** A search's center is between the lowest and highest prices that it summed, even before the range is cut off.
 
-The last five are about prices on the log scale. Putting a price on that scale and back, choosing the listings for each scope, and the fence's width are only tested.
+The last six are about prices on the log scale. Putting a price on that scale and back, choosing the listings for each scope, and the fence's width are only tested.
 
 ### Only tested
-- Counts, scopes, ranges, `uncorrected`, strongest comparables and the listings set aside equal those of a plain version (tests/plain.stet) exactly. That's on generated markets, under any policy and any life of a rate, on a national site's 1,000,000 listings, and on one family of 300,000, each with and without a guide. Price steps are compared on the first two. It covers matching names, corrections, the country's check, the limit on the heaviest price, and stopping at the first scope with enough believed prices.
-- Jokes, at generated prices (tests/jokes.tests). Up to four absurd ones leave the range within the honest prices, whichever scopes those are in. While the honest ones are most of a scope and close together, no jokes take the range past one and a half times their prices. In those tests nearly all of the honest prices are ordinary ones, and not like 9,999. Up to 39 local ones beyond that factor leave the range within the honest prices, if other regions have three times as many honest sellers and 15 more. Limits, above, has cases where jokes do move a range, or take it away.
+- Counts, scopes, ranges, `uncorrected`, strongest comparables and the listings set aside equal those of a plain version (tests/plain.stet) exactly. That's on generated markets, under any policy and any life of a rate, on a national site's 1,000,000 listings, and on one family of 300,000, each with and without a guide. Price steps are compared on the first two. It covers matching names, reposts, corrections, the second fence, the country's check, the limit on the heaviest price, and stopping at the first scope with enough believed prices.
+- Jokes, at generated prices (tests/jokes.tests). Up to four absurd ones leave the range within the honest prices, whichever scopes those are in. While the honest ones are most of a scope and close together, no jokes take the range past one and a half times their prices. In those tests nearly all of the honest prices are ordinary ones. In others, only about `min_sellers` are and the rest are like 9,999, and a minority of absurd jokes still leaves the range within them, in every scope. Up to 39 local ones beyond that factor leave the range within the honest prices, if other regions have three times as many honest sellers and 15 more. Limits, above, has cases where jokes do move a range, or take it away.
 - On generated markets, a guide changes no answer from `exact`, `older` or `other_regions`, nor what's set aside. One whose values are all equal changes only `uncorrected`, and scaling, reordering or repeating a guide's entries changes nothing.
 - On generated markets, a price step changes nothing but a range's three figures, and moves its price by at most half a step, with believable jokes or without. Absurd prices still leave the figures within the honest ones.
+- Reposting an ordinary price at a far doubtful one changes no answer, and sets aside only the repost, whether they share an id, a fingerprint or a seller.
 - Adding copies of listings changes no price or count. Nor does reordering them, if their ids differ. Without the plain version's help, tests/harms.stet also looks for a broken rule in markets that have stored answers and several batches, and in those whose regions disagree.
 - `Market.new` doesn't stall on an unusual market, such as one where every listing has a model and a region of its own. test/shapes.stet times 55 such shapes, at 200,000 listings, with and without a huge guide, and 19 of them with a price step.
 

@@ -149,6 +149,11 @@ fn Draft.stock(self, rows: Intake, replaced: [u64]) -> Stock {
 
   var entries = copy @entries, grades = copy @grades
   for one in @doubted {
+    invariant entries.size == grades.size and is_stock_once_dropped(entries, grades, rows.all)
+    invariant every other in @doubted {
+      has_slot(rows.all[other.at].seller, other.slot, entries, grades, rows.all)
+    }
+
     if has_bit(replaced, one.at) { continue }
     (entries[one.slot], grades[one.slot]) = (entry_for(rows, one.at), rows.row(one.at).grade)
   }
@@ -163,7 +168,15 @@ inline fn drop_all_but_best(
   sellers: [SellerId],
   edit grades: [u8],
 ) -> List<Beaten> {
-  proved require grades.size == sellers.size
+  proved require grades.size == sellers.size and positions.size == sellers.size
+  proved require every turn, at in positions { rows.all.get(at)?.seller == sellers[turn] }
+  claim share_slots(result, rows.all)
+  claim every one in result {
+    every turn in 0..grades.size {
+      turn == one.slot or grades[turn] == dropped or rows.all.get(one.at)?.seller != sellers[turn]
+    }
+  }
+
   claim every turn in 0..grades.size {
     grades[turn] == dropped or grades[turn] == (old grades)[turn]
   }
@@ -185,6 +198,12 @@ inline fn drop_all_but_best(
     invariant every earlier in suspects[..done] {
       grades[earlier] == dropped or best.get(sellers[earlier]) == earlier
     }
+
+    invariant every (at, seller) in losers {
+      seller < best.size and rows.all.get(at)?.seller == best.key_at(seller)
+    }
+
+    invariant every seller, held in best { sellers.get(held) == seller and suspects.has(held) }
 
     seller = best.position_or_insert(sellers[turn], turn)
     held = best.value_at(seller)

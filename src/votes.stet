@@ -196,6 +196,15 @@ pub simd fn Votes.fence(self, min_sellers: Positive) -> Fence? {
     is_median(@ordinary, placed.median) or is_median(@levels, placed.median)
   }
 
+  claim if result is some(placed) { @levels.has(placed.median) and placed.median <= max_level }
+  claim every low in 0..=max_level {
+    if @has_majority_from(low, min_sellers) {
+      result is some(placed) and @has_one_from(low, placed.inside())
+    }
+  } by {
+    majority_is_believed(self, low, min_sellers)
+  }
+
   first = try @first_fence()
   judged = @count()
   if not is_disputed(@count(first.inside()), judged) { return first }
@@ -209,23 +218,43 @@ pub simd fn Votes.fence(self, min_sellers: Positive) -> Fence? {
   }
 }
 
+// Two prices that are within a factor of 1.5 are at most this many levels apart.
+const agreement = 600
+
+// Whether most of the votes agree, from the level `low` up, and `min_sellers` of those are
+// ordinary.
+spec fn Votes.has_majority_from(self, low: Int, min_sellers: Int) -> Bool {
+  2 * tally(@levels, low, low + agreement) > tally(@levels, 0, max_level)
+    and tally(@ordinary, low, low + agreement) >= min_sellers
+}
+
+// Whether one of those votes is inside a span.
+spec fn Votes.has_one_from(self, low: Int, inside: Span) -> Bool {
+  tally(@levels, max(low, inside.low), min(low + agreement, inside.high)) > 0
+}
+
 // Only ordinary prices place the first fence, so doubtful ones can't vouch for each other.
-pub inline fn Votes.first_fence(self) -> Fence? { fence_among(@ordinary, @size) }
+pub simd fn Votes.first_fence(self) -> Fence? {
+  claim (result is none) == (tally(@ordinary, 0, max_level) == 0)
+  claim if result is some(placed) { is_median(@ordinary, placed.median) }
+
+  fence_among(@ordinary, @size, span => @count_ordinary(span))
+}
 
 // All have their say in the second, so a few ordinary jokes can't outvote many honest 9,999s.
-pub inline fn Votes.second_fence(self) -> Fence? { fence_among(@levels, @size) }
+pub simd fn Votes.second_fence(self) -> Fence? {
+  claim (result is none) == (tally(@levels, 0, max_level) == 0)
+  claim if result is some(placed) { is_median(@levels, placed.median) }
 
-simd fn fence_among(column: [Level], size: Size) -> Fence? {
-  proved require every at in size..column.size { column[at] == absent }
-  proved require every level in column { level <= max_level or level == absent }
-  claim (result is none) == (tally(column, 0, max_level) == 0)
-  claim if result is some(placed) { is_median(column, placed.median) }
+  fence_among(@levels, @size, span => @count(span))
+}
 
-  total = count_in(column, size, every_level)
+inline fn fence_among(column: [Level], size: Size, count: fn(Span) -> Int) -> Fence? {
+  total = count(every_level)
   if total == 0 { return none }
   if size <= lanes { return small_fence<lanes>(column, size, total) }
   if size <= 2 * lanes { return small_fence<64>(column, size, total) }
-  Fence.around(proof_only(column), total, span => count_in(column, size, span))
+  Fence.around(proof_only(column), total, count)
 }
 
 // With this few votes, it's quickest to compare each with all of the others at once.
