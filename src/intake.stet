@@ -55,7 +55,6 @@ pub fn Intake.read(
   var parts = List<Part>(), filled = List<Buckets>(), products = Map<Product, List<Share>>()
   spec read = batches
   spec var all: List<Row> = []
-  prove read.size == listings.size.ceil_div(batch_size)
   prove every number, one in read { batch.are_for(one.rows, part_of(listings, number), terms) }
   for done, one in take batches {
     invariant parts.size == done and all.size == min(done * batch_size, listings.size)

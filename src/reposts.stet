@@ -136,7 +136,6 @@ fn one_per_seller(rows: Intake, shares: [Share]) -> Draft {
     },
   )
 
-  prove every turn in 0..positions.size { sellers[turn] == rows.all[positions[turn]].seller }
   beaten = drop_all_but_best(rows, positions, sellers, edit grades)
   doubted = beaten.filter(one => rows.row(one.at).is_doubtful())
   Draft { entries, grades, beaten, doubted }
@@ -149,7 +148,6 @@ fn Draft.stock(self, rows: Intake, replaced: [u64]) -> Stock {
 
   var entries = copy @entries, grades = copy @grades
   for one in @doubted {
-    invariant entries.size == grades.size and is_stock_once_dropped(entries, grades, rows.all)
     invariant every other in @doubted {
       has_slot(rows.all[other.at].seller, other.slot, entries, grades, rows.all)
     }

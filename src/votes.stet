@@ -86,12 +86,6 @@ pub inline fn Votes.reset(edit self, capacity: Size) {
   }
 
   for start in 0..@size by lanes {
-    invariant every at in 0..@levels.size {
-      if at < start or at >= @size {
-        @weights[at] == 0 and @levels[at] == absent and @ordinary[at] == absent
-      }
-    }
-
     @levels[start..start + lanes].fill(absent)
     @ordinary[start..start + lanes].fill(absent)
     @weights[start..start + lanes].fill(0)

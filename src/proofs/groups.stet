@@ -31,6 +31,7 @@ proof fn slots_differ(groups: [Int], i: Int, j: Int) {
   require 0 <= i < j < groups.size
   claim slot_of(groups, i) != slot_of(groups, j)
 
+  // Each slot is within its group, and a later group starts after an earlier one ends.
   slot_is_in_group(groups, i)
   slot_is_in_group(groups, j)
   if groups[i] < groups[j] { below_rises(groups, groups[i] + 1, groups[j]) }
