@@ -22,6 +22,7 @@ type Twist =
   | only_shops
   | one_id
   | one_chain
+  | mostly_doubtful
   | one_price
 
 fn Twist.apply(self, edit listing: Listing, at: Int) {
@@ -37,6 +38,10 @@ fn Twist.apply(self, edit listing: Listing, at: Int) {
     :only_shops => listing.seller = SellerId(at % 499)
     :one_id => listing.id = ListingId(0)
     :one_chain => (listing.id, listing.fingerprint) = (ListingId(at / 2), "{(at + 1) / 2}")
+    :mostly_doubtful => {
+      listing.price = if at % 10 < 6 { 444 } else if at % 10 == 6 { 400 } else { 5 }
+      listing.currency = "USD"
+    }
     :one_price => (listing.price, listing.currency) = (300, "USD")
   }
 }
