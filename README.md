@@ -113,10 +113,13 @@ Nobody has listed an A56, but that prints `Ask 1620.00, with 0 prices uncorrecte
 - Jokes can still win where too few sellers list the phone for the check to apply. Honest prices of 4,000, 4,800 and 6,000 with jokes of 15,000 and 17,000 then give 7,830. They can also win by being most of the whole country's prices.
 - There's no plausible span of prices, so 9,999 is doubtful even where it's a real price. A phone may get no range if nearly every price is doubtful: one joke of 50 takes it away from twenty 9,999s and a 9,500. And where the country's check doesn't apply, one 1,000,000 can vouch for four 999,999s.
 - Prices alone can't settle every dispute between doubtful and ordinary ones. Jokes can still win if too few ordinary prices back the 9,999s: twenty of those and four at 10,000 lose to five jokes of 500. And a majority of doubtful jokes can win if enough ordinary jokes back them: twenty at 999,999 and five at 1,000,000 beat six honest sellers.
+- After prices move by more than the country's fence, old advertisements can overrule fresh ones, since a fence ignores age. Ten sellers who ask about 5,500 today lose to fifteen who asked about 8,900 85 days ago. A lower `max_age_days` helps.
+- Rates aren't checked against listings, so a mistyped one gives a wrong range without warning.
+- A missing fingerprint must be blank, since all who give "N/A" are one item.
 - Counting too few items is safer than counting one twice. So a shop's stock of identical phones counts once, even after it's sold: five owners' phones, each with its own fingerprint, are one item if the shop's old listings of them are in the input.
 
 ## Speed
-`Market.new` uses every core, though one huge family gains little from that, and its result doesn't depend on how many there are. It also works out the answers that are asked for most: for a phone that has enough sellers in its own region, and for a model that nobody has listed in a large family, unless it's in the guide. Other phones take a search of just the rows in scope, and so does a call that asks for more than five comparables. The medians and the sums are vector loops over integers, so the order of the listings doesn't affect a sum.
+`Market.new` uses every core, though one huge family gains little from that, and its result doesn't depend on how many there are. It also works out the answers that are asked for most: for a phone that has enough sellers in its own region, and for a model that nobody has listed in a large family, unless it's in the guide. An unlisted model's answer isn't always stored, though: with 1,000,000 listings in one family and region, each appraisal took about 10 ms. Other phones take a search of just the rows in scope, and so does a call that asks for more than five comparables. The medians and the sums are vector loops over integers, so the order of the listings doesn't affect a sum.
 
 These times are for a national site's daily job, with 1,000,000 listings in 150 families, by `stet build bench/daily.stet -o tmp/daily && tmp/daily 1000000 50000`. Add a price step in pesos, such as `10000`, and then `guided` for a guide to every listed model, storage size and condition. They're from a shared AMD EPYC with AVX-512, and vary by a third between runs.
 

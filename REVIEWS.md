@@ -1,4 +1,5 @@
 # Reviews
+Each describes the program at its own commit. The three bugs below have since been fixed, and README.md says what holds today.
 
 ## 2027-01-08, at e360abc
 One bug was found. Unless a case says otherwise, prices are in MXN, the policy is the default, and each listing is an exact match from its own seller, posted today. A range is low, price and high.
