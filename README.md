@@ -154,7 +154,7 @@ For a search, the prices that were used are those that it summed. A stored answe
 - **Conversion.** A converted price is the exact product and quotient, rounded once to the cent, with a half going to the even one.
 - **Rounding to a step.** If the price's nearest multiple is outside the lowest and highest prices that the rounding is given, no figure changes. Otherwise each goes to its nearest multiple, and up from halfway, or to the next one in if that's outside them. The price moves by at most half a step, and the low falls and the high rises by no more. It's only tested that every answer goes through this rounding, with the policy's step and its true lowest and highest prices.
 - **Vector counts.** Counting the prices in a span, and dropping those outside it, give what a plain loop would. So does the median that places a search's first fence, or its second.
-- **A majority.** Where most of the prices that a search's or the country's fence judges are within a factor of 1.5 of one another, and it's asked for a `min_sellers` that their ordinary ones reach, it believes at least one of them. Just when the second fence stands is only tested, and so is the rule itself for an unlisted model's stored answer.
+- **A majority.** Where most of the prices that a search's or the country's fence judges are within a factor of 1.5 of one another, and `min_sellers` of those are ordinary, it believes at least one of them. Which prices are ordinary, that each fence is given the policy's `min_sellers`, and just when the second one stands are only tested. So is the rule itself for an unlisted model's stored answer.
 - **Vector sums.** Every weight is from 0 to 10,000, and a search's weighted sums equal the plain ones, so no lane overflows.
 - **The country's check.** A search that's given the country's fence uses no price outside it in `exact` or `older`. Placing that fence, deciding that it applies, and giving each search the right one are only tested.
 - **The heaviest price.** Where a search uses several prices, none weighs more in its center and spread than the next heaviest or a quarter of the whole, whichever is more. If that's already so, no weight is changed. That a weight is lowered no further than its limit is only tested, and so is the rule itself for an unlisted model's stored answer.

@@ -191,6 +191,8 @@ pub simd fn Votes.fence(self, min_sellers: Positive) -> Fence? {
   }
 
   claim if result is some(placed) { @levels.has(placed.median) and placed.median <= max_level }
+
+  // A majority that agrees is never all left out, if enough of its prices are ordinary.
   claim every low in 0..=max_level {
     if @has_majority_from(low, min_sellers) {
       result is some(placed) and @has_one_from(low, placed.inside())
