@@ -6,40 +6,46 @@ None.
 ## Rules that must always hold
 1. A reposted item counts once.
 2. The counts of comparables are exactly those of the plain version.
-3. The suggested price and its range stay within the adjusted prices that were used, with a price step or without.
+3. My low, my price and my high are in that order, and stay within the adjusted prices that were used, with a price step or without.
 4. No range is offered when too few different sellers support it.
 5. A price is never used without a rate for its date, or when its advertisement is stale.
 6. A few joke prices can't drag my suggestion away from the honest ones, within the limits that README.md gives.
 7. The search is broadened no further than it takes to find enough believed prices.
 8. Where enough of the country's sellers agree on my phone's price, no local price outside their fence is ever used.
-9. Where two or more prices are used, no seller counts in the range for more than the next heaviest or a quarter of the whole, whichever is more.
-10. A guide never changes an answer from `exact`, `older` or `other_regions`, or what's set aside.
-11. Every price that's used is corrected by exactly the guide's ratios. That's its adjusted price, as in rule 3.
-12. Only ratios matter: a guide whose values are all equal changes no range, scope or comparable, nor `items`, `sellers` or `used`.
-13. A price step changes only the three figures of a range. It never changes whether I get one, or its scope, counts, `uncorrected` or comparables, or what's set aside.
-14. My low is never above my price, and my price is never above my high.
-15. Where most of the prices that a fence judges are within a factor of 1.5 of one another, and `min_sellers` of those are ordinary, it never leaves them all out.
-16. A step never moves my price by more than half a step.
+9. Where most of the prices that a fence judges are within a factor of 1.5 of one another, and `min_sellers` of those are ordinary, it never leaves them all out.
+10. Where two or more prices are used, no seller counts in the range for more than the next heaviest or a quarter of the whole, whichever is more.
+11. Every price that's used is corrected by exactly the guide's ratios. So a guide whose values are all equal changes no range, scope or comparable, nor `items`, `sellers` or `used`.
+12. A guide never changes an answer from `exact`, `older` or `other_regions`, or what's set aside.
+13. A price step changes nothing but the three figures of a range, and never moves my price by more than half a step from the one that I'd get without it.
 
 ## Other rules
-- Currencies may be compared once they're converted.
-- A wider search uses the prices of other conditions, storage sizes and models at a lower weight, whether or not a guide corrects them. The weights are our judgment, and weren't fitted to real listings.
-- A difference is corrected only if the guide has both values. A family with any storage value of its own uses no general ones, and likewise for conditions.
-- A difference between two equal values counts as corrected, so an all-equal guide can still lower `uncorrected`.
-- A price that's corrected to zero, or past the largest amount, isn't believed and has no say in the fence. It still counts in `items` and `sellers`, its seller's others don't replace it, and it isn't set aside.
-- A faulty guide's failure names its first entry that's out of range or contradicts an earlier one.
-- A price step rounds the figures that I'd get without it, which are already rounded to three digits. The half a step in rule 16 is measured from there.
-- When listings tie in date or weight, the higher id wins. Of two copies with one id and date, the later in the input wins.
+### Reposts
 - A doubtful repost is measured against its item's newest usable ordinary price as it was converted, whatever its phone or account, and even if that price is a joke.
 - A listing that's set aside still links the reposts that it connects, and links carry through any number of listings.
-- Families, models and regions match whatever their case, accents and outer spaces, but a zero-width space makes another name. Blank regions match each other. Fingerprints have to match exactly, and a blank one matches nothing.
-- A price's pattern is judged as it was typed, before it's converted or corrected, and without its cents.
-- If every price is doubtful, there's no range, even if many sellers ask 9,999.
-- If a seller's heaviest listing is outside the fence, their others in that scope don't replace it.
-- The fence ignores weights, and with an even number of prices it's centered on the lower of the middle two.
+- When listings tie in date or weight, the higher id wins. Of two copies with one id and date, the later in the input wins.
+- If an id is given twice, `set_aside` can name it for one copy while an appraisal uses the other.
+
+### Names
+- A zero-width space makes another name, and blank regions match each other.
+- Fingerprints have to match exactly, and a blank one matches nothing.
+
+### Fences and weights
 - A fence judges one price from each seller in its scope. It doesn't judge those that the country's check has ruled out, or that are corrected out of range, so they don't count toward its half.
+- If a seller's heaviest listing is outside the fence, or is corrected out of range, their others in that scope don't replace it.
+- With an even number of prices, a fence is centered on the lower of the middle two.
 - The country's fence is placed by the region's own prices too, and they count toward the number that it has to believe. So do doubtful prices that are inside it.
 - Only the heaviest price is limited, so two sellers of equal weight can still outweigh all the rest.
 - Age never takes a weight below 1% of what it was.
-- If an id is given twice, `set_aside` can name it for one copy while an appraisal uses the other.
+
+### Guides
+- A difference between two equal values counts as corrected, so an all-equal guide can still lower `uncorrected`.
+- A listing whose price is corrected out of range isn't set aside.
+- A faulty guide's failure names its first entry that's out of range or contradicts an earlier one.
+
+### Others
+- Families, models and regions match whatever their case, accents and outer spaces.
+- A price's pattern is judged as it was typed, before it's converted or corrected, and without its cents.
+- If every price is doubtful, there's no range, even if many sellers ask 9,999.
+- A fence ignores weights.
+- The scopes' weights are our judgment, and weren't fitted to real listings.
 - A refusal reports the counts of the broadest scope.
