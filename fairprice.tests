@@ -1,49 +1,35 @@
-import ./tests/fixtures { days_ago, galaxy, offer, today }
-
-fn in_pesos(listings: [Listing], rules: Policy = Policy {}) -> Market {
-  Market.new(listings, Rates.new("MXN", []), "MXN", today, rules)
+import ./tests/fixtures {
+  appraisal, asking, counts, days_ago, galaxy, market, offer, range, suggested, suggestion, today,
 }
 
-fn suggestion(listings: [Listing], rules: Policy = Policy {}) -> Suggestion {
-  :suggested(found) =
-    in_pesos(listings, rules).appraise(galaxy()) else panic("no range was offered")
-  found
-}
-
-// Each price has its own seller, and they're numbered from 1.
-fn offers(prices: [Amount]) -> List<Listing> {
-  List.filled_by(prices.size, at => offer(at + 1, prices[at]))
-}
-
-fn honest() -> List<Listing> { offers([4600, 4800, 5000, 5200, 5400]) }
+fn honest() -> List<Listing> { asking(1, [4600, 4800, 5000, 5200, 5400]) }
 
 test "five sellers support a range" {
   found = suggestion(honest())
-  expect found.range == PriceRange { low: 4680, price: 4990, high: 5330 }
-  expect found.scope == :exact and found.counts == Counts { items: 5, sellers: 5, used: 5 }
+  expect found.range == range(4680, 4990, 5330)
+  expect found.scope == :exact and found.counts == counts(5, 5, 5)
 }
 
 test "four don't, unless the policy allows it" {
   four = honest()[..4]
-  expect in_pesos(four).appraise(galaxy())
-    == :too_few_sellers(Counts { items: 4, sellers: 4, used: 4 })
+  expect appraisal(four) == :too_few_sellers(counts(4, 4, 4))
   expect suggestion(four, Policy { min_sellers: 4 }).counts.used == 4
 }
 
 test "a policy may ask for more sellers than any market has" {
-  expect in_pesos(honest(), Policy { min_sellers: Int.max_value() }).appraise(galaxy())
-    == :too_few_sellers(Counts { items: 5, sellers: 5, used: 5 })
+  expect appraisal(honest(), Policy { min_sellers: Int.max_value() })
+    == :too_few_sellers(counts(5, 5, 5))
 }
 
 test "an empty market or an unknown family has no comparables" {
-  expect in_pesos([]).appraise(galaxy()) == :too_few_sellers(Counts {})
-  expect in_pesos(honest()).appraise(Phone { ..galaxy(), family: "Pixel" })
+  expect appraisal([]) == :too_few_sellers(Counts {})
+  expect appraisal(honest(), phone: Phone { ..galaxy(), family: "Pixel" })
     == :too_few_sellers(Counts {})
 }
 
 test "if everyone asks one price, that's the whole range, to the cent" {
   price: Amount = each(2.01, 4987.65, Amount.units(Int.max_value()))
-  expect suggestion(offers([price; 5])).range == PriceRange { low: price, price, high: price }
+  expect suggestion(asking(1, [price; 5])).range == range(price, price, price)
 }
 
 test "the search stops at the first scope that has enough sellers" {
@@ -60,8 +46,7 @@ test "the strongest comparables are the newest and the most alike" {
   listings[3].phone.region = "Jalisco"
   listings[2].phone.condition = :worn
   limit = each(0, 3, 99)
-  :suggested(found) =
-    in_pesos(listings).appraise(galaxy(), limit) else panic("no range was offered")
+  found = suggested(market(listings).appraise(galaxy(), limit))
   expected: List<(Int, Strength)> = [(2, 1), (1, 1), (4, 0.8), (3, 0.6), (5, 0.5)]
   expect found.strongest.map(one => (Int(one.id), one.weight)) == expected.first_items(limit)
 }
@@ -69,13 +54,12 @@ test "the strongest comparables are the newest and the most alike" {
 test "a comparable gives its converted price beside its adjusted one" {
   rates = Rates.new("USD", [Rate { currency: "MXN", date: today, per_base: 20 }])
   listings = honest() + [Listing { ..offer(6, 245), currency: "USD" }]
-  :suggested(found) =
-    Market.new(listings, rates, "MXN", today).appraise(galaxy()) else panic("no range was offered")
+  found = suggested(Market.new(listings, rates, "MXN", today).appraise(galaxy()))
   expect found.strongest[0].converted_price == 4900 and found.strongest[0].adjusted_price == 4900
 }
 
 test "fresh prices count for more than old ones" {
-  var listings = offers([4000, 4000, 4000, 5000, 5000, 5000])
+  var listings = asking(1, [4000, 4000, 4000, 5000, 5000, 5000])
   expect suggestion(listings).range.price == 4470
   for edit older in listings[..3] { older.posted = days_ago(60) }
 

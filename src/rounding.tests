@@ -1,4 +1,4 @@
-fn range(low: Amount, price: Amount, high: Amount) -> PriceRange { PriceRange { low, price, high } }
+import /tests/fixtures { range }
 
 test "each figure goes to the nearest multiple, and up from halfway" {
   expect to_step(range(4649.99, 4850, 4950), 100, 4000, 6000) == range(4600, 4900, 5000)

@@ -1,59 +1,51 @@
 // Where enough of the country's sellers agree on a phone's price, they check a region's.
 
-import fairprice { Amount, Counts, Listing, Phone, PriceRange, Scope }
-import ./fixtures { asking, days_ago, galaxy, suggestion }
+import fairprice { Listing, Phone, Scope }
+import ./fixtures {
+  asking, counts, five, galaxy, in_sonora, posted, range, rising, suggestion, usual_range,
+}
 
 // The cheapest `count` of twenty in another region, who ask from 4,610 to 4,990.
-fn country(count: Size = 20) -> List<Listing> {
-  asking(100, List.filled_by(count, at => Amount(4610 + 20 * at)))
-    .map(listing => Listing { ..listing, phone: Phone { ..galaxy(), region: "Sonora" } })
-}
+fn country(count: Size = 20) -> List<Listing> { asking(100, rising(count, 4610, 20), in_sonora()) }
 
 test "two local jokes don't beat the country, though three honest prices are far apart" {
   found = suggestion(asking(1, [4000, 4800, 6000, 15_000, 17_000]) + country())
-  expect found.range == PriceRange { low: 4660, price: 4800, high: 4940 }
-  expect found.scope == :other_regions
-    and found.counts == Counts { items: 25, sellers: 25, used: 23 }
+  expect found.range == range(4660, 4800, 4940)
+  expect found.scope == :other_regions and found.counts == counts(25, 25, 23)
 }
 
 test "six down payments don't beat five honest local sellers, and the answer stays local" {
   (age_days, scope) = each((0, Scope.exact), (45, Scope.older))
-  local = (asking(1, [4600, 4700, 4800, 4900, 5000]) + asking(6, [500; 6])).map(listing => Listing {
-    ..listing,
-    posted: days_ago(age_days),
-  })
-
+  local = posted(age_days, five() + asking(6, [500; 6]))
   found = suggestion(local + country())
-  expect found.range == PriceRange { low: 4640, price: 4800, high: 4960 }
-  expect found.scope == scope and found.counts == Counts { items: 11, sellers: 11, used: 5 }
+  expect found.range == usual_range
+  expect found.scope == scope and found.counts == counts(11, 11, 5)
 }
 
 test "one ordinary joke can't vouch for doubtful ones against the country" {
   found = suggestion(asking(1, [1_000_000, 999_999, 999_999, 999_999, 999_999]) + country())
-  expect found.range == PriceRange { low: 4660, price: 4800, high: 4940 }
-  expect found.scope == :other_regions
-    and found.counts == Counts { items: 25, sellers: 25, used: 20 }
+  expect found.range == range(4660, 4800, 4940)
+  expect found.scope == :other_regions and found.counts == counts(25, 25, 20)
 }
 
 test "a dearer region keeps its answer" {
   found = suggestion(asking(1, [6000, 6100, 6200, 6300, 6400]) + country())
-  expect found.range == PriceRange { low: 6020, price: 6200, high: 6380 }
-  expect found.scope == :exact and found.counts == Counts { items: 5, sellers: 5, used: 5 }
+  expect found.range == range(6020, 6200, 6380)
+  expect found.scope == :exact and found.counts == counts(5, 5, 5)
 }
 
 fn far_dearer() -> List<Listing> { asking(1, [9000, 9100, 9200, 9300, 9400]) }
 
 test "fourteen believed prices check nothing" {
   found = suggestion(far_dearer() + country(14))
-  expect found.range == PriceRange { low: 9000, price: 9200, high: 9400 }
-  expect found.scope == :exact and found.counts == Counts { items: 5, sellers: 5, used: 5 }
+  expect found.range == range(9000, 9200, 9400)
+  expect found.scope == :exact and found.counts == counts(5, 5, 5)
 }
 
 test "fifteen give a far dearer region the country's answer" {
   found = suggestion(far_dearer() + country(15))
-  expect found.range == PriceRange { low: 4610, price: 4750, high: 4890 }
-  expect found.scope == :other_regions
-    and found.counts == Counts { items: 20, sellers: 20, used: 15 }
+  expect found.range == range(4610, 4750, 4890)
+  expect found.scope == :other_regions and found.counts == counts(20, 20, 15)
 }
 
 test "other conditions, storage sizes and models check nothing" {
@@ -71,5 +63,5 @@ test "the search stops at the country's answer, even if all of its sellers are l
   // without them, and believes only two prices.
   found = suggestion(asking(1, [100, 200, 90_000, 95_000, 4000, 4100]) + asking(7, [9999; 13]))
   expect found.scope == :other_regions
-  expect found.counts == Counts { items: 19, sellers: 19, used: 15 }
+  expect found.counts == counts(19, 19, 15)
 }

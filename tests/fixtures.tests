@@ -1,17 +1,24 @@
-// Dates and listings for the tests to start from.
+// Listings, markets and expected answers that the tests share. Prices are in pesos.
 
-import fairprice { Appraisal, Guide, Market, Policy, Rates, Suggestion }
+import fairprice {
+  Amount, Appraisal, Counts, Guide, Listing, ListingId, Market, Phone, Policy, PriceRange, Rates,
+  SellerId, Suggestion,
+}
 import time { Date }
-import /src/listing { Listing, ListingId, Phone, SellerId }
-import /src/money { Amount }
 
 pub const today = Date { year: 2027, month: 1, day: 8 }
 
 pub fn days_ago(days: Int) -> Date { today.plus_days(-days) else panic("that's a date") }
 
+// This is what's listed and asked about, unless a test says otherwise.
 pub fn galaxy() -> Phone {
   Phone { family: "Galaxy A5x", model: "A54", storage_gb: 128, condition: :good, region: "Yucatán" }
 }
+
+pub fn in_sonora() -> Phone { Phone { ..galaxy(), region: "Sonora" } }
+
+// Nobody lists this model.
+pub fn a57() -> Phone { Phone { ..galaxy(), model: "A57" } }
 
 // A listing from today, by a seller who has no others.
 pub fn offer(id: Int, price: Amount) -> Listing {
@@ -25,26 +32,69 @@ pub fn offer(id: Int, price: Amount) -> Listing {
   }
 }
 
-// Each price has a seller of its own.
-pub fn asking(first_id: Int, prices: [Amount]) -> List<Listing> {
-  List.filled_by(prices.size, at => offer(first_id + at, prices[at]))
+pub fn from_seller(seller: Int, id: Int, price: Amount, age_days: Int = 0) -> Listing {
+  Listing { ..offer(id, price), seller: SellerId(seller), posted: days_ago(age_days) }
 }
 
-// The answer from listings in pesos. Asking for more comparables takes a search, so this also
-// checks any answer that's stored.
+// Each price has a seller of its own, whose number is the listing's id.
+pub fn asking(first_id: Int, prices: [Amount], phone: Phone = galaxy()) -> List<Listing> {
+  List.filled_by(prices.size, at => Listing { ..offer(first_id + at, prices[at]), phone })
+}
+
+pub fn times(count: Size, price: Amount) -> List<Amount> { List.filled(count, price) }
+
+// Returns `count` prices that start at `first` and go up by `gap`.
+pub fn rising(count: Size, first: Int, gap: Int) -> List<Amount> {
+  List.filled_by(count, at => Amount(first + gap * at))
+}
+
+pub fn posted(age_days: Int, listings: [Listing]) -> List<Listing> {
+  listings.map(listing => Listing { ..listing, posted: days_ago(age_days) })
+}
+
+// These are just enough for a range, which is `usual_range`.
+pub fn five() -> List<Listing> { asking(1, [4600, 4700, 4800, 4900, 5000]) }
+
+pub const usual_range = PriceRange { low: 4640, price: 4800, high: 4960 }
+
+pub fn range(low: Amount, price: Amount, high: Amount) -> PriceRange {
+  PriceRange { low, price, high }
+}
+
+pub fn counts(items: Size, sellers: Size, used: Size) -> Counts { Counts { items, sellers, used } }
+
+pub fn market(
+  listings: [Listing],
+  policy: Policy = Policy {},
+  guide: Guide = Guide.empty(),
+) -> Market {
+  Market.new(listings, Rates.new("MXN", []), "MXN", today, policy, guide)
+}
+
+// Asking for more than five comparables takes a search, so this also checks any stored answer.
+pub fn appraisal(
+  listings: [Listing],
+  policy: Policy = Policy {},
+  phone: Phone = galaxy(),
+  guide: Guide = Guide.empty(),
+) -> Appraisal {
+  made = market(listings, policy, guide)
+  var searched = made.appraise(phone, 6)
+  if edit searched is :suggested(found) { found.strongest.truncate(5) }
+  expect made.appraise(phone) == searched
+  searched
+}
+
 pub fn suggestion(
   listings: [Listing],
   policy: Policy = Policy {},
   phone: Phone = galaxy(),
   guide: Guide = Guide.empty(),
 ) -> Suggestion {
-  market = Market.new(listings, Rates.new("MXN", []), "MXN", today, policy, guide)
-  :suggested(found) = market.appraise(phone) else panic("no range was offered")
-  :suggested(searched) = market.appraise(phone, 6) else panic("a search found no range")
-  expect found == Suggestion { ..searched, strongest: searched.strongest.first_items(5) }
-  found
+  suggested(appraisal(listings, policy, phone, guide))
 }
 
-pub fn appraisal(listings: [Listing], policy: Policy = Policy {}) -> Appraisal {
-  Market.new(listings, Rates.new("MXN", []), "MXN", today, policy).appraise(galaxy())
+pub fn suggested(answer: Appraisal) -> Suggestion {
+  :suggested(found) = answer else panic("no range was offered")
+  found
 }

@@ -1,10 +1,10 @@
 // A guide corrects the prices of other models, storage sizes and conditions.
 
-import fairprice {
-  Amount, Condition, Counts, Guide, GuideEntry, Listing, Market, Name, Phone, Policy, PriceRange,
-  Rates, SellerId, Suggestion,
+import fairprice { Amount, Condition, Guide, GuideEntry, Listing, Name, Phone, Policy, Suggestion }
+import ./fixtures {
+  appraisal, asking, counts, five, from_seller, galaxy, market, range, rising, suggestion,
+  usual_range,
 }
-import ./fixtures { asking, days_ago, galaxy, suggestion, today }
 
 fn usual() -> List<GuideEntry> {
   [
@@ -21,31 +21,17 @@ fn usual() -> List<GuideEntry> {
   ]
 }
 
-fn lopsided() -> List<GuideEntry> {
-  [:model("Galaxy A5x", "A52", 1), :model("Galaxy A5x", "A54", 1_000_000)]
+fn lopsided() -> Guide {
+  Guide.new([:model("Galaxy A5x", "A52", 1), :model("Galaxy A5x", "A54", 1_000_000)])
 }
 
 fn phone(model: Name = "A54", storage_gb: u16 = 128, condition: Condition = :good) -> Phone {
   Phone { ..galaxy(), model, storage_gb, condition }
 }
 
-fn selling(sold: Phone, first_id: Int, prices: [Amount]) -> List<Listing> {
-  asking(first_id, prices).map(listing => Listing { ..listing, phone: sold })
-}
-
-fn five() -> List<Listing> { asking(1, [4600, 4700, 4800, 4900, 5000]) }
-
 fn guided(listings: [Listing], mine: Phone, entries: [GuideEntry] = usual()) -> Suggestion {
   suggestion(listings, phone: mine, guide: Guide.new(entries))
 }
-
-fn market(listings: [Listing], entries: [GuideEntry] = usual()) -> Market {
-  Market.new(listings, Rates.new("MXN", []), "MXN", today, guide: Guide.new(entries))
-}
-
-fn range(low: Amount, price: Amount, high: Amount) -> PriceRange { PriceRange { low, price, high } }
-
-fn counts(items: Size, sellers: Size, used: Size) -> Counts { Counts { items, sellers, used } }
 
 test "another storage size's prices are corrected, and keep their weights" {
   found = guided(five(), phone(storage_gb: 256))
@@ -62,17 +48,16 @@ test "a condition is corrected along with a storage size" {
 
 test "nothing is corrected without a guide, or by an empty one" {
   found = suggestion(five(), phone: phone(storage_gb: 256))
-  expect found.range == range(4640, 4800, 4960) and found.uncorrected == 5
+  expect found.range == usual_range and found.uncorrected == 5
   expect guided(five(), phone(storage_gb: 256), []) == found
 }
 
 test "a guide doesn't make a working phone comparable with one for parts" {
-  expect market(five()).appraise(phone(condition: :for_parts)) == :too_few_sellers(counts(0, 0, 0))
+  expect appraisal(five(), phone: phone(condition: :for_parts), guide: Guide.new(usual()))
+    == :too_few_sellers(counts(0, 0, 0))
 }
 
-fn mostly_a52s() -> List<Listing> {
-  five()[..4] + selling(phone("A52"), 5, List.filled_by(12, at => Amount(2290 + 20 * at)))
-}
+fn mostly_a52s() -> List<Listing> { five()[..4] + asking(5, rising(12, 2290, 20), phone("A52")) }
 
 test "a cheaper model sets my price only if there's no guide" {
   found = guided(mostly_a52s(), phone())
@@ -85,7 +70,7 @@ test "a cheaper model sets my price only if there's no guide" {
 }
 
 test "a model that the guide lacks is used as it is" {
-  found = guided(mostly_a52s() + selling(phone("A53"), 17, [4500]), phone())
+  found = guided(mostly_a52s() + asking(17, [4500], phone("A53")), phone())
   expect found.counts == counts(17, 17, 17)
   expect found.range == range(4620, 4760, 4910) and found.uncorrected == 1
 }
@@ -107,7 +92,7 @@ test "a family that has storage values of its own uses only those" {
   larger = guided(five(), phone(storage_gb: 256), entries)
   expect larger.range == range(6030, 6240, 6450) and larger.uncorrected == 0
   smaller = guided(five(), phone(storage_gb: 64), entries)
-  expect smaller.range == range(4640, 4800, 4960) and smaller.uncorrected == 5
+  expect smaller.range == usual_range and smaller.uncorrected == 5
 }
 
 test "a price is rounded once, with a half going to the even cent" {
@@ -116,7 +101,7 @@ test "a price is rounded once, with a half going to the even cent" {
     (phone("A56", 64, :like_new), 1000.60, phone(), 673.80),
   )
   found =
-    suggestion(selling(listed, 1, [asked]), Policy { min_sellers: 1 }, mine, Guide.new(usual()))
+    suggestion(asking(1, [asked], listed), Policy { min_sellers: 1 }, mine, Guide.new(usual()))
   expect found.strongest[0].adjusted_price == price and found.range == range(price, price, price)
 }
 
@@ -127,37 +112,34 @@ test "a price that's corrected to a placeholder's number is still a price" {
 }
 
 test "a doubtful price is still doubtful once it's corrected" {
-  expect market(asking(1, [9999; 5])).appraise(phone(storage_gb: 256))
+  expect appraisal(asking(1, [9999; 5]), phone: phone(storage_gb: 256), guide: Guide.new(usual()))
     == :too_few_sellers(counts(5, 5, 0))
 }
 
 test "a price that's corrected past the largest amount is counted, and not believed" {
-  made = market(five()[..4] + selling(phone("A52"), 5, [5_000_000_000_000; 6]), lopsided())
+  made = market(five()[..4] + asking(5, [5_000_000_000_000; 6], phone("A52")), guide: lopsided())
   expect made.appraise(phone()) == :too_few_sellers(counts(10, 10, 4))
   expect made.set_aside.is_empty()
 }
 
 test "so is one that's corrected to zero" {
-  made =
-    market(selling(phone("A52"), 1, [4600, 4700, 4800, 4900]) + asking(5, [5000; 6]), lopsided())
+  made = market(
+    asking(1, [4600, 4700, 4800, 4900], phone("A52")) + asking(5, [5000; 6]),
+    guide: lopsided(),
+  )
   expect made.appraise(phone("A52")) == :too_few_sellers(counts(10, 10, 4))
   expect made.set_aside.is_empty()
 }
 
 test "its seller's other listing doesn't replace such a price" {
-  lighter = Listing {
-    ..selling(phone("A53"), 6, [5000])[0],
-    seller: SellerId(5),
-    posted: days_ago(9),
-  }
-
-  listings = five()[..4] + selling(phone("A52"), 5, [5_000_000_000_000]) + [lighter]
-  expect market(listings, lopsided()).appraise(phone()) == :too_few_sellers(counts(6, 5, 4))
+  lighter = Listing { ..from_seller(5, 6, 5000, 9), phone: phone("A53") }
+  listings = five()[..4] + asking(5, [5_000_000_000_000], phone("A52")) + [lighter]
+  expect appraisal(listings, guide: lopsided()) == :too_few_sellers(counts(6, 5, 4))
 }
 
 test "only the prices that were used count as uncorrected" {
-  others = selling(phone("A53"), 5, [4800, 90_000])
-  outvoted = Listing { ..selling(phone("A53"), 7, [4800])[0], seller: SellerId(1) }
+  others = asking(5, [4800, 90_000], phone("A53"))
+  outvoted = Listing { ..from_seller(1, 7, 4800), phone: phone("A53") }
   found = guided(five()[..4] + others + [outvoted], phone())
   expect found.counts == counts(7, 6, 5) and found.uncorrected == 1
 }

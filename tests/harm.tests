@@ -1,27 +1,19 @@
 // What must never happen to a seller, tested without the plain version's help.
 
 import fairprice {
-  Amount, Appraisal, Counts, Listing, ListingId, Market, Phone, Policy, PriceStep, Rates, SellerId,
-  Suggestion,
+  Amount, Appraisal, Listing, ListingId, Phone, Policy, PriceStep, SellerId, Suggestion,
 }
 import random
-import ./fixtures { asking, days_ago, galaxy, offer, today }
+import ./fixtures { appraisal, asking, counts, galaxy, offer, posted, rising, suggestion }
 import ./harms
 import ./sample { Sample }
 
-fn appraisal(listings: [Listing]) -> Appraisal {
-  Market.new(listings, Rates.new("MXN", []), "MXN", today).appraise(galaxy())
-}
-
-fn honest(count: Size) -> List<Listing> {
-  List.filled_by(count, id => offer(id, Amount(4600 + 200 * id)))
-}
+fn honest(count: Size) -> List<Listing> { asking(0, rising(count, 4600, 200)) }
 
 test "two absurd prices don't move the range, even if they're the only fresh ones" {
-  older = honest(5).map(listing => Listing { ..listing, posted: days_ago(85) })
+  older = posted(85, honest(5))
   jokes = [offer(10, each(0, 20, 1234, 99_999, 1_000_000)), offer(11, each(20, 1_000_000))]
-  :suggested(before) = appraisal(older) else panic("five sellers are enough")
-  :suggested(after) = appraisal(older + jokes) else panic("the jokes took the range away")
+  (before, after) = (suggestion(older), suggestion(older + jokes))
   expect after.range == before.range and after.strongest == before.strongest
 }
 
@@ -32,9 +24,8 @@ test "jokes don't make up the number of sellers" {
 
 test "a crowd that asks 999,999 is ignored, but 5,555 among its neighbors is a price" {
   crowd = List.filled_by(30, at => offer(100 + at, 999_999))
-  expect appraisal(crowd) == :too_few_sellers(Counts { items: 30, sellers: 30, used: 0 })
-  :suggested(found) =
-    appraisal(honest(4) + crowd + [offer(9, 5555)]) else panic("5,555 wasn't used")
+  expect appraisal(crowd) == :too_few_sellers(counts(30, 30, 0))
+  found = suggestion(honest(4) + crowd + [offer(9, 5555)])
   expect found.counts.used == 5 and found.range.high <= 5555
 }
 
@@ -45,12 +36,12 @@ test "one seller can't pass for many by varying the storage size" {
     listing.phone.storage_gb = u16(128 + at)
   }
 
-  expect appraisal(flood) == :too_few_sellers(Counts { items: 20, sellers: 1, used: 1 })
+  expect appraisal(flood) == :too_few_sellers(counts(20, 1, 1))
 }
 
 test "one phone can't pass for many by using other accounts" {
   flood = honest(20).map(listing => Listing { ..listing, fingerprint: "imei" })
-  expect appraisal(flood) == :too_few_sellers(Counts { items: 1, sellers: 1, used: 1 })
+  expect appraisal(flood) == :too_few_sellers(counts(1, 1, 1))
 }
 
 test "a range lies within the prices of at least five different sellers" (seed: u32, size: u8) {

@@ -1,18 +1,11 @@
 // A few joke prices mustn't drag a suggestion away from the honest ones.
 
-import fairprice { Amount, Appraisal, Listing, Market, Phone, Policy, PriceRange, Rates, SellerId }
+import fairprice { Amount, Listing, Phone, Policy }
 import random { Rng }
-import ./fixtures { asking, days_ago, galaxy, offer, suggestion, today }
+import ./fixtures {
+  appraisal, asking, days_ago, galaxy, in_sonora, market, offer, suggested, suggestion,
+}
 import ./sample
-
-fn appraisal(listings: [Listing], phone: Phone = galaxy()) -> Appraisal {
-  Market.new(listings, Rates.new("MXN", []), "MXN", today).appraise(phone)
-}
-
-fn range(listings: [Listing], phone: Phone = galaxy()) -> PriceRange {
-  :suggested(found) = appraisal(listings, phone) else panic("no range was offered")
-  found.range
-}
 
 // These ask from 4,600 to 5,000, and are up to `max_age_days` old.
 fn honest(edit rng: Rng, count: Size, max_age_days: Size) -> List<Listing> {
@@ -49,7 +42,7 @@ test "absurd prices hardly move the price, while the honest ones are a majority"
   var rng = random.new(seed)
   listings = honest(edit rng, 5 + Int(size), 30)
   added = jokes(edit rng, rng.below(listings.size), absurd)
-  (before, after) = (range(listings), range(listings + added))
+  (before, after) = (suggestion(listings).range, suggestion(listings + added).range)
   expect 4600 <= after.low and after.high <= 5000
 
   // They can still change where the estimate starts, and so how it's rounded.
@@ -69,7 +62,7 @@ test "up to four absurd prices leave a range within the honest ones, in any scop
     if rng.chance(0.3) { listing.phone.model = "A55" }
   }
 
-  found = range(listings + jokes(edit rng, 1 + rng.below(4), absurd))
+  found = suggestion(listings + jokes(edit rng, 1 + rng.below(4), absurd)).range
   expect 4600 <= found.low and found.high <= 5000
 }
 
@@ -87,7 +80,7 @@ test "a minority at any prices can't take a range past one and a half times the 
   var rng = random.new(seed)
   listings = honest(edit rng, 5 + Int(size), 30)
   added = jokes(edit rng, rng.below(listings.size), (edit r) => between(edit r, 1000.0, 25_000.0))
-  found = range(listings + added)
+  found = suggestion(listings + added).range
   expect 3065 <= found.low and found.high <= 7505
 }
 
@@ -98,7 +91,7 @@ test "one believable joke for ten honest prices leaves the price among those" (
   var rng = random.new(seed)
   listings = honest(edit rng, 10 + Int(size), 0)
   added = jokes(edit rng, listings.size / 10, (edit r) => between(edit r, 3000.0, 7600.0))
-  expect 4600 <= range(listings + added).price <= 5050
+  expect 4600 <= suggestion(listings + added).range.price <= 5050
 }
 
 test "one joker's many listings pull no harder than one" (seed: u32, size: u8) {
@@ -112,7 +105,7 @@ test "one joker's many listings pull no harder than one" (seed: u32, size: u8) {
     phone: Phone { ..galaxy(), model: "Joke {at}" },
   })
 
-  expect range(listings + [joke] + flood) == range(listings + [joke])
+  expect suggestion(listings + [joke] + flood).range == suggestion(listings + [joke]).range
 }
 
 test "absurd prices don't move a stored answer for an unlisted model" {
@@ -121,7 +114,8 @@ test "absurd prices don't move a stored answer for an unlisted model" {
   var added = jokes(edit rng, 1000, absurd)
   for edit joke in added { joke.phone.region = "Jalisco" }
   unlisted = Phone { ..galaxy(), model: "A56", region: each("Jalisco", "Yucatán", "Nowhere") }
-  expect range(listings + added, unlisted) == range(listings, unlisted)
+  expect suggestion(listings + added, phone: unlisted).range
+    == suggestion(listings, phone: unlisted).range
 }
 
 // Adds honest listings from another region.
@@ -142,7 +136,7 @@ test "even a majority of local jokes leave a range within the honest prices of a
     if r.chance(0.5) { between(edit r, 100.0, 3000.0) } else { between(edit r, 7600.0, 50_000.0) }
   })
 
-  found = range(with_country(local + added, 15 + 3 * added.size))
+  found = suggestion(with_country(local + added, 15 + 3 * added.size)).range
   expect 4600 <= found.low and found.high <= 5000
 }
 
@@ -170,15 +164,15 @@ test "an honest majority is believed in any scope, if just enough of its prices 
   policy = Policy { min_sellers: 1 + rng.below(6) }
   majority = honest_with_doubts(edit rng, policy.min_sellers + rng.below(3), size)
   listings = majority + jokes(edit rng, rng.below(majority.size), far_from_those)
-  market = Market.new(listings, Rates.new("MXN", []), "MXN", today, policy)
+  made = market(listings, policy)
   for phone in [
     galaxy(),
-    Phone { ..galaxy(), region: "Sonora" },
+    in_sonora(),
     Phone { ..galaxy(), condition: :worn },
     Phone { ..galaxy(), storage_gb: 256 },
     Phone { ..galaxy(), model: "Unlisted" },
   ] {
-    :suggested(found) = market.appraise(phone) else panic("no range was offered")
+    found = suggested(made.appraise(phone))
     expect found.counts.used == majority.size
     expect 7400 <= found.range.low and found.range.high <= 11_100
   }
@@ -200,33 +194,35 @@ test "it checks a region too, however its prices and the jokes are spread" (seed
 // README.md gives the cases from here on as limits.
 test "jokes that are most of a scope set the price, unless the country can check them" {
   local = asking(100, [4800, 9000, 12_000, 16_000, 20_000])
-  expect range(with_country(local, 9)).price > 10_000
-  expect 4600 <= range(with_country(local, 99)).price <= 5000
+  expect suggestion(with_country(local, 9)).range.price > 10_000
+  expect 4600 <= suggestion(with_country(local, 99)).range.price <= 5000
 }
 
 test "two jokes get inside the fence of three scattered prices, unless the country can check them" {
   local = asking(100, [4000, 4800, 6000, 15_000, 17_000])
-  expect range(with_country(local, 9)).price == 7830
-  expect 4600 <= range(with_country(local, 99)).price <= 5000
+  expect suggestion(with_country(local, 9)).range.price == 7830
+  expect 4600 <= suggestion(with_country(local, 99)).range.price <= 5000
 }
 
 test "one ordinary joke vouches for doubtful ones, unless the country can check them" {
   local = asking(100, [1_000_000, 999_999, 999_999, 999_999, 999_999])
-  expect range(with_country(local, 9)).price == 1_000_000
-  expect 4600 <= range(with_country(local, 99)).price <= 5000
+  expect suggestion(with_country(local, 9)).range.price == 1_000_000
+  expect 4600 <= suggestion(with_country(local, 99)).range.price <= 5000
 }
 
 test "jokes win if too few ordinary prices back the 9,999s" {
-  expect range(asking(1, [9999; 20]) + asking(21, [10_000; 4]) + asking(25, [500; 5])).price == 500
+  expect suggestion(
+    asking(1, [9999; 20]) + asking(21, [10_000; 4]) + asking(25, [500; 5])
+  ).range.price == 500
 }
 
 test "a majority of doubtful jokes wins if enough ordinary jokes back it" {
   added = asking(7, [999_999; 20]) + asking(27, [1_000_000; 5])
-  expect range(asking(1, [4800; 6]) + added).price == 1_000_000
+  expect suggestion(asking(1, [4800; 6]) + added).range.price == 1_000_000
 }
 
 test "one joke does take the range away if all but one of the honest prices are doubtful" {
   listings = asking(1, [9999; 20]) + [offer(0, 9500)]
-  expect range(listings).price == 9980
+  expect suggestion(listings).range.price == 9980
   expect appraisal(listings + [offer(-1, 50)]) is :too_few_sellers(_)
 }

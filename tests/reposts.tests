@@ -1,22 +1,12 @@
 // A joke repost mustn't wipe out an item's honest price.
 
-import fairprice {
-  Amount, Counts, Listing, ListingId, Market, PriceRange, Rate, Rates, SellerId, SetAside,
-}
+import fairprice { Amount, Listing, ListingId, Market, Rate, Rates, SellerId, SetAside }
 import random { Rng }
 import /src/placeholders
-import ./fixtures { appraisal, asking, days_ago, galaxy, offer, suggestion, today }
+import ./fixtures {
+  appraisal, asking, counts, five, from_seller, posted, range, suggestion, today, usual_range,
+}
 import ./sample { Sample }
-
-const all_five = Counts { items: 5, sellers: 5, used: 5 }
-
-fn from_seller(seller: Int, id: Int, price: Amount, age_days: Int) -> Listing {
-  Listing { ..offer(id, price), seller: SellerId(seller), posted: days_ago(age_days) }
-}
-
-fn older_five() -> List<Listing> {
-  List.filled_by(5, at => from_seller(1 + at, 1 + at, Amount(4600 + 100 * at), 3))
-}
 
 // Returns the ids that are set aside, which all have to be reposts.
 fn reposts(listings: [Listing], rates: Rates = Rates.new("MXN", [])) -> List<Int> {
@@ -26,17 +16,18 @@ fn reposts(listings: [Listing], rates: Rates = Rates.new("MXN", [])) -> List<Int
 }
 
 test "a repost at a far doubtful price is set aside, and the honest one stands" {
-  listings = older_five() + [from_seller(1, 6, each(999_999, 123), 0)]
+  listings = posted(3, five()) + [from_seller(1, 6, each(999_999, 123), 0)]
   found = suggestion(listings)
-  expect found.range == PriceRange { low: 4640, price: 4800, high: 4960 }
-  expect found.scope == :exact and found.counts == all_five and reposts(listings) == [6]
+  expect found.range == usual_range
+  expect found.scope == :exact and found.counts == counts(5, 5, 5) and reposts(listings) == [6]
 }
 
 test "the newest of the rest stands, though it's doubtful too" {
-  listings = older_five() + [from_seller(1, 6, each(999_999, 123), 0), from_seller(1, 7, 4444, 1)]
+  listings =
+    posted(3, five()) + [from_seller(1, 6, each(999_999, 123), 0), from_seller(1, 7, 4444, 1)]
   found = suggestion(listings)
-  expect found.range == PriceRange { low: 4550, price: 4770, high: 4990 }
-  expect found.scope == :exact and found.counts == all_five and reposts(listings) == [1, 6]
+  expect found.range == range(4550, 4770, 4990)
+  expect found.scope == :exact and found.counts == counts(5, 5, 5) and reposts(listings) == [1, 6]
 }
 
 fn cut_to_4444(from: Amount) -> List<Listing> {
@@ -45,13 +36,15 @@ fn cut_to_4444(from: Amount) -> List<Listing> {
 
 test "a doubtful price that's just a third of the ordinary one stands" {
   found = suggestion(cut_to_4444(13_332))
-  expect found.range == PriceRange { low: 4510, price: 4690, high: 4870 }
-  expect found.scope == :exact and found.counts == all_five and reposts(cut_to_4444(13_332)) == [5]
+  expect found.range == range(4510, 4690, 4870)
+  expect found.scope == :exact
+    and found.counts == counts(5, 5, 5)
+    and reposts(cut_to_4444(13_332)) == [5]
 }
 
 test "one that's any less doesn't" {
   listings = cut_to_4444(each(13_333, 13_332.01))
-  expect appraisal(listings) == :too_few_sellers(Counts { items: 5, sellers: 5, used: 4 })
+  expect appraisal(listings) == :too_few_sellers(counts(5, 5, 4))
   expect reposts(listings) == [6]
 }
 

@@ -1,15 +1,12 @@
 // A price step rounds a range's figures, as people do in advertisements.
 
 import fairprice {
-  Amount, Counts, Guide, Listing, Market, Phone, Policy, PriceRange, PriceStep, Rate, Rates,
+  Amount, Guide, Listing, Market, Phone, Policy, PriceRange, PriceStep, Rate, Rates,
 }
-import ./fixtures { asking, galaxy, suggestion, today }
-
-fn five() -> List<Listing> { asking(1, [4600, 4700, 4800, 4900, 5000]) }
-
-fn range(low: Amount, price: Amount, high: Amount) -> PriceRange { PriceRange { low, price, high } }
-
-fn all(count: Size) -> Counts { Counts { items: count, sellers: count, used: count } }
+import ./fixtures {
+  a57, appraisal, asking, counts, five, galaxy, market, range, rising, suggested, suggestion, today,
+  usual_range,
+}
 
 test "a step has to be above zero" {
   expect PriceStep.of(each(0, -0.01, -100)) is none
@@ -18,13 +15,13 @@ test "a step has to be above zero" {
 
 test "each figure is rounded to the nearest multiple of the step" {
   (price_step, expected): (PriceStep?, PriceRange) = each(
-    (none, range(4640, 4800, 4960)),
-    (0.01, range(4640, 4800, 4960)),
+    (none, usual_range),
+    (0.01, usual_range),
     (50, range(4650, 4800, 4950)),
     (100, range(4600, 4800, 5000)),
   )
   found = suggestion(five(), Policy { price_step })
-  expect found.range == expected and found.scope == :exact and found.counts == all(5)
+  expect found.range == expected and found.scope == :exact and found.counts == counts(5, 5, 5)
 }
 
 test "the figures may come out equal, and the comparables aren't rounded" {
@@ -35,13 +32,12 @@ test "the figures may come out equal, and the comparables aren't rounded" {
 
 test "a range from corrected prices is rounded too, and up from halfway" {
   guide = Guide.new([:model("Galaxy A5x", "A52", 50), :model("Galaxy A5x", "A54", 100)])
-  var a52s = asking(5, List.filled_by(12, at => Amount(2290 + 20 * at)))
-  for edit listing in a52s { listing.phone.model = "A52" }
+  a52s = asking(5, rising(12, 2290, 20), Phone { ..galaxy(), model: "A52" })
   (price_step, expected): (PriceStep?, PriceRange) =
     each((none, range(4630, 4770, 4920)), (20, range(4640, 4780, 4920)))
   found = suggestion(five()[..4] + a52s, Policy { price_step }, guide: guide)
   expect found.range == expected and found.scope == :related_models
-  expect found.counts == all(16) and found.uncorrected == 0
+  expect found.counts == counts(16, 16, 16) and found.uncorrected == 0
 }
 
 test "a step is in the market's currency" {
@@ -49,8 +45,8 @@ test "a step is in the market's currency" {
   rates = Rates.new("USD", [Rate { currency: "PEN", date: today, per_base: 3.75 }])
   (price_step, expected): (PriceStep?, PriceRange) =
     each((none, range(876, 939, 1010)), (25, range(875, 950, 1000)))
-  market = Market.new(listings, rates, "PEN", today, Policy { price_step })
-  :suggested(found) = market.appraise(galaxy()) else panic("no range was offered")
+  made = Market.new(listings, rates, "PEN", today, Policy { price_step })
+  found = suggested(made.appraise(galaxy()))
   best = found.strongest[0]
   expect found.range == expected
   expect best.converted_price == 1031.25 and best.adjusted_price == 1031.25
@@ -63,29 +59,29 @@ test "a step may have cents" {
 }
 
 test "four sellers are still too few" {
-  market = Market.new(five()[..4], Rates.new("MXN", []), "MXN", today, Policy { price_step: 100 })
-  expect market.appraise(galaxy()) == :too_few_sellers(all(4))
+  expect appraisal(five()[..4], Policy { price_step: 100 }) == :too_few_sellers(counts(4, 4, 4))
 }
 
 test "a large market's range is rounded, for a listed model or not, and however it's asked for" {
   listings = asking(1, List.filled_by(10_000, at => Amount(4000 + at % 2000)))
   (price_step, expected): (PriceStep?, PriceRange) =
     each((none, range(4360, 4970, 5660)), (250, range(4250, 5000, 5750)))
-  market = Market.new(listings, Rates.new("MXN", []), "MXN", today, Policy { price_step })
+  made = market(listings, Policy { price_step })
   for max_strongest in [5, 20] {
-    :suggested(listed) = market.appraise(galaxy(), max_strongest) else panic("no range for an A54")
-    expect listed.range == expected and listed.scope == :exact and listed.counts == all(10_000)
+    listed = suggested(made.appraise(galaxy(), max_strongest))
+    expect listed.range == expected
+      and listed.scope == :exact
+      and listed.counts == counts(10_000, 10_000, 10_000)
 
-    :suggested(unlisted) = market.appraise(Phone { ..galaxy(), model: "A57" }, max_strongest)
-      else panic("no range for an A57")
+    unlisted = suggested(made.appraise(a57(), max_strongest))
     expect unlisted.range == expected and unlisted.scope == :related_models
-    expect unlisted.counts == all(10_000) and unlisted.uncorrected == 10_000
+    expect unlisted.counts == counts(10_000, 10_000, 10_000) and unlisted.uncorrected == 10_000
   }
 }
 
 test "a step takes no figure outside the prices that were used" {
   expect suggestion(five(), Policy { price_step: 300 }).range == range(4800, 4800, 4800)
-  expect suggestion(five(), Policy { price_step: 10_000 }).range == range(4640, 4800, 4960)
+  expect suggestion(five(), Policy { price_step: 10_000 }).range == usual_range
   expect suggestion(asking(1, [4987.65; 5]), Policy { price_step: 100 }).range
     == range(4987.65, 4987.65, 4987.65)
 }
@@ -98,10 +94,10 @@ test "a price that isn't believed makes no room for a multiple" {
 test "a believable joke doesn't draw the range to itself by being the only multiple" {
   listings = five() + asking(6, [7000])
   found = suggestion(listings, Policy { price_step: 3500 })
-  expect found.counts == all(6) and found == suggestion(listings)
+  expect found.counts == counts(6, 6, 6) and found == suggestion(listings)
 }
 
-fn hundred() -> List<Listing> { asking(1, List.filled_by(100, at => Amount(4550 + at))) }
+fn hundred() -> List<Listing> { asking(1, rising(100, 4550, 1)) }
 
 test "nor by bringing a multiple beside the range within the prices" {
   (listings, price_step, expected): (List<Listing>, PriceStep, PriceRange) = each(
