@@ -1,5 +1,6 @@
 import ./tests/fixtures {
-  appraisal, asking, counts, days_ago, galaxy, market, offer, range, suggested, suggestion, today,
+  appraisal, asking, counts, days_ago, five, galaxy, market, offer, posted, range, suggested,
+  suggestion, today, usual_range,
 }
 
 fn honest() -> List<Listing> { asking(1, [4600, 4800, 5000, 5200, 5400]) }
@@ -65,6 +66,39 @@ test "fresh prices count for more than old ones" {
 
   // The weighted mean is 4782, but with a fifth of the weight, the old prices are pulled in too.
   expect suggestion(listings).range.price == 4940
+}
+
+test "a listing's age sets its scope and its weight, which never falls below 1%" {
+  (age_days, max_age_days, scope, weight): (Int, Size, Scope, Strength) = each(
+    (30, 90, :exact, 0.5),
+    (31, 90, :older, 0.49),
+    (90, 90, :older, 0.13),
+    (900, 1000, :older, 0.01),
+  )
+  found = suggestion(posted(age_days, five()), Policy { max_age_days })
+  expect found.range == usual_range and found.counts == counts(5, 5, 5) and found.scope == scope
+  expect found.strongest.map(one => one.weight) == List.filled(5, weight)
+}
+
+test "a listing is stale after 90 days" {
+  stale = posted(91, five())
+  expect appraisal(stale) == :too_few_sellers(counts(0, 0, 0))
+  expect market(stale).set_aside == stale.map(one => SetAside { id: one.id, reason: :stale })
+}
+
+test "blank regions match each other" {
+  var listings = five()
+  for at, edit listing in listings {
+    listing.phone.region = if at < 3 { "" } else { " " }
+  }
+
+  found = suggestion(listings, phone: Phone { ..galaxy(), region: "" })
+  expect found.scope == :exact and found.counts == counts(5, 5, 5) and found.range == usual_range
+}
+
+test "a zero-width space makes another family" {
+  expect appraisal(five(), phone: Phone { ..galaxy(), family: "Galaxy A5x\u{200B}" })
+    == :too_few_sellers(counts(0, 0, 0))
 }
 
 test "a market needs today's rate for its own currency" {

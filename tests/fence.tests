@@ -1,9 +1,9 @@
 // Which prices a fence believes.
 
-import fairprice { Amount, Scope }
+import fairprice { Amount, Listing, Phone, Scope }
 import ./fixtures {
-  a57, appraisal, asking, counts, five, galaxy, in_sonora, market, range, rising, suggested,
-  suggestion, times, usual_range,
+  a57, appraisal, asking, counts, five, from_seller, galaxy, in_sonora, market, range, rising,
+  suggested, suggestion, times, usual_range,
 }
 
 test "a price at just 1.5 times the median, or two thirds of it, is believed" {
@@ -66,4 +66,35 @@ test "it stands if it believes just half of the prices, and not if it believes f
     each((5, counts(20, 20, 10), range(500, 500, 500)), (6, counts(21, 21, 11), near_ten_thousand))
   found = suggestion(asking(1, dear_five + times(doubtful, 9999) + times(10, 500)))
   expect found.range == expected and found.scope == :exact and found.counts == expected_counts
+}
+
+test "prices that the country rules out don't count toward a local fence's half" {
+  local = dear_five + times(6, 9999) + times(10, 5000) + times(3, 50)
+  found = suggestion(asking(1, local) + asking(25, times(20, 7200), in_sonora()))
+  expect found.range == near_ten_thousand
+  expect found.scope == :exact and found.counts == counts(24, 24, 11)
+}
+
+test "one seller's vote can make a region settle an unlisted model's dispute the other way" {
+  a55 = Listing { ..from_seller(5000, 5001, 500), phone: Phone { ..in_sonora(), model: "A55" } }
+  made = market(asking(1, rising(500, 9500, 2) + times(2499, 500) + times(2001, 9999)) + [a55])
+  for max_strongest in [5, 20] {
+    here = suggested(made.appraise(a57(), max_strongest))
+    expect here.scope == :related_models and here.counts == counts(5001, 5000, 2501)
+    expect here.range == near_ten_thousand
+
+    there = suggested(made.appraise(Phone { ..a57(), region: "Sonora" }, max_strongest))
+    expect there.scope == :related_models and there.counts == counts(5001, 5000, 2500)
+    expect there.range == range(500, 500, 500)
+  }
+}
+
+test "a seller's lighter listing doesn't replace their heaviest when that's outside the fence" {
+  larger = Listing { ..from_seller(5, 6, 5000), phone: Phone { ..galaxy(), storage_gb: 256 } }
+  expect appraisal(five()[..4] + asking(5, [50_000]) + [larger])
+    == :too_few_sellers(counts(6, 5, 4))
+
+  found = suggestion(five()[..4] + [larger])
+  expect found.scope == :near_storage and found.counts == counts(5, 5, 5)
+  expect found.range == range(4630, 4780, 4930)
 }

@@ -1,10 +1,11 @@
 // A joke repost mustn't wipe out an item's honest price.
 
-import fairprice { Amount, Listing, ListingId, Market, Rate, Rates, SellerId, SetAside }
+import fairprice { Amount, Listing, ListingId, Market, Phone, Rate, Rates, SellerId, SetAside }
 import random { Rng }
 import /src/placeholders
 import ./fixtures {
-  appraisal, asking, counts, five, from_seller, posted, range, suggestion, today, usual_range,
+  appraisal, asking, counts, five, from_seller, in_sonora, market, posted, range, suggestion, today,
+  usual_range,
 }
 import ./sample { Sample }
 
@@ -57,6 +58,25 @@ test "the same goes for three times the ordinary price, once both are converted"
 
 test "an item with no ordinary price keeps its newest" {
   expect reposts([from_seller(1, 1, 4444, 3), from_seller(1, 2, 999_999, 0)]) == [1]
+}
+
+test "a doubtful repost that stands brings its own condition and region" {
+  moved = Listing { ..from_seller(1, 6, 4444), phone: Phone { ..in_sonora(), condition: :worn } }
+  listings = posted(3, five()) + [moved]
+  found = suggestion(listings)
+  expect found.scope == :near_condition and found.counts == counts(5, 5, 5)
+  expect found.range == range(4670, 4820, 4970) and found.uncorrected == 1
+  expect found.strongest[4].adjusted_price == 4444 and found.strongest[4].weight == 0.48
+  expect reposts(listings) == [1]
+}
+
+test "an id that's given again at a placeholder price is set aside, and its first copy is used" {
+  listings = posted(3, five()) + [from_seller(5, 5, 1)]
+  found = suggestion(listings)
+  expect found.scope == :exact and found.counts == counts(5, 5, 5) and found.range == usual_range
+  expect market(listings).set_aside == [SetAside { id: ListingId(5), reason: :placeholder }]
+  best = found.strongest[0]
+  expect best.id == ListingId(5) and best.adjusted_price == 5000 and best.weight == 0.93
 }
 
 // It's as new as a listing can be, and is tied to the original in just one way.
