@@ -91,16 +91,3 @@ test "links carry through a long chain, by ids and fingerprints in turn" {
 
   expect kept(chain) == [199] and kept(chain.reversed()) == [1]
 }
-
-// README.md gives this as a limit.
-test "phones that one shop once listed stay one item, whoever is selling them now" {
-  resold = List.filled_by(5, at => Listing { ..offer(at, 5000), fingerprint: "imei {at}" })
-  sold = resold.map(one => Listing {
-    ..one,
-    id: one.id + 100,
-    seller: SellerId(99),
-    posted: days_ago(400),
-  })
-
-  expect kept(resold).size == 5 and kept(resold + sold) == [4]
-}

@@ -4,6 +4,7 @@ import fairprice {
   Amount, Appraisal, Counts, Guide, Listing, ListingId, Market, Phone, Policy, PriceRange, Rates,
   SellerId, Suggestion,
 }
+import random { Rng }
 import time { Date }
 
 pub const today = Date { year: 2027, month: 1, day: 8 }
@@ -56,6 +57,22 @@ pub fn posted(age_days: Int, listings: [Listing]) -> List<Listing> {
 pub fn five() -> List<Listing> { asking(1, [4600, 4700, 4800, 4900, 5000]) }
 
 pub const usual_range = PriceRange { low: 4640, price: 4800, high: 4960 }
+
+// These ask from 4,600 to 5,000, and are up to `max_age_days` old.
+pub fn any_honest(edit rng: Rng, count: Size, max_age_days: Size) -> List<Listing> {
+  List.filled_by(count, id => Listing {
+    ..offer(id, Amount(4600 + rng.below(401))),
+    posted: days_ago(rng.below(max_age_days + 1)),
+  })
+}
+
+// Adds honest listings from another region.
+pub fn with_country(local: [Listing], count: Size) -> List<Listing> {
+  var rng = random.new(1)
+  var elsewhere = any_honest(edit rng, count, 0)
+  for edit listing in elsewhere { listing.phone.region = "Jalisco" }
+  elsewhere + local
+}
 
 pub fn range(low: Amount, price: Amount, high: Amount) -> PriceRange {
   PriceRange { low, price, high }

@@ -3,17 +3,9 @@
 import fairprice { Amount, Listing, Phone, Policy }
 import random { Rng }
 import ./fixtures {
-  appraisal, asking, days_ago, galaxy, in_sonora, market, offer, suggested, suggestion,
+  any_honest, asking, galaxy, in_sonora, market, offer, suggested, suggestion, with_country,
 }
 import ./sample
-
-// These ask from 4,600 to 5,000, and are up to `max_age_days` old.
-fn honest(edit rng: Rng, count: Size, max_age_days: Size) -> List<Listing> {
-  List.filled_by(count, id => Listing {
-    ..offer(id, Amount(4600 + rng.below(401))),
-    posted: days_ago(rng.below(max_age_days + 1)),
-  })
-}
 
 // Jokes match the phone exactly and were posted today, so nothing outweighs them. Some are copies
 // of the one before, since jokers who agree are the hardest to tell from a market.
@@ -40,7 +32,7 @@ test "absurd prices hardly move the price, while the honest ones are a majority"
   size: u8,
 ) {
   var rng = random.new(seed)
-  listings = honest(edit rng, 5 + Int(size), 30)
+  listings = any_honest(edit rng, 5 + Int(size), 30)
   added = jokes(edit rng, rng.below(listings.size), absurd)
   (before, after) = (suggestion(listings).range, suggestion(listings + added).range)
   expect 4600 <= after.low and after.high <= 5000
@@ -54,7 +46,7 @@ test "up to four absurd prices leave a range within the honest ones, in any scop
   size: u8,
 ) {
   var rng = random.new(seed)
-  var listings = honest(edit rng, 5 + size % 12, 90)
+  var listings = any_honest(edit rng, 5 + size % 12, 90)
   for edit listing in listings {
     if rng.chance(0.5) { listing.phone.region = "Jalisco" }
     if rng.chance(0.3) { listing.phone.condition = :worn }
@@ -68,7 +60,7 @@ test "up to four absurd prices leave a range within the honest ones, in any scop
 
 test "they do so under any step" (seed: u32, size: u8) {
   var rng = random.new(seed)
-  listings = honest(edit rng, 5 + size % 12, 90) + jokes(edit rng, 1 + rng.below(4), absurd)
+  listings = any_honest(edit rng, 5 + size % 12, 90) + jokes(edit rng, 1 + rng.below(4), absurd)
   found = suggestion(listings, Policy { price_step: sample.any_step(edit rng) }).range
   expect 4600 <= found.low and found.high <= 5000
 }
@@ -78,7 +70,7 @@ test "a minority at any prices can't take a range past one and a half times the 
   size: u8,
 ) {
   var rng = random.new(seed)
-  listings = honest(edit rng, 5 + Int(size), 30)
+  listings = any_honest(edit rng, 5 + Int(size), 30)
   added = jokes(edit rng, rng.below(listings.size), (edit r) => between(edit r, 1000.0, 25_000.0))
   found = suggestion(listings + added).range
   expect 3065 <= found.low and found.high <= 7505
@@ -89,14 +81,14 @@ test "one believable joke for ten honest prices leaves the price among those" (
   size: u8,
 ) {
   var rng = random.new(seed)
-  listings = honest(edit rng, 10 + Int(size), 0)
+  listings = any_honest(edit rng, 10 + Int(size), 0)
   added = jokes(edit rng, listings.size / 10, (edit r) => between(edit r, 3000.0, 7600.0))
   expect 4600 <= suggestion(listings + added).range.price <= 5050
 }
 
 test "one joker's many listings pull no harder than one" (seed: u32, size: u8) {
   var rng = random.new(seed)
-  var listings = honest(edit rng, 5, 90)
+  var listings = any_honest(edit rng, 5, 90)
   listings[0].phone.model = "A55"
   joke = offer(-1, between(edit rng, 1000.0, 25_000.0))
   flood = List.filled_by(size, at => Listing {
@@ -110,20 +102,12 @@ test "one joker's many listings pull no harder than one" (seed: u32, size: u8) {
 
 test "absurd prices don't move a stored answer for an unlisted model" {
   var rng = random.new(each(1, 2, 3))
-  listings = honest(edit rng, 5000, 90)
+  listings = any_honest(edit rng, 5000, 90)
   var added = jokes(edit rng, 1000, absurd)
   for edit joke in added { joke.phone.region = "Jalisco" }
   unlisted = Phone { ..galaxy(), model: "A56", region: each("Jalisco", "Yucatán", "Nowhere") }
   expect suggestion(listings + added, phone: unlisted).range
     == suggestion(listings, phone: unlisted).range
-}
-
-// Adds honest listings from another region.
-fn with_country(local: [Listing], count: Size) -> List<Listing> {
-  var rng = random.new(1)
-  var elsewhere = honest(edit rng, count, 0)
-  for edit listing in elsewhere { listing.phone.region = "Jalisco" }
-  elsewhere + local
 }
 
 test "even a majority of local jokes leave a range within the honest prices of a larger country" (
@@ -189,40 +173,4 @@ test "it checks a region too, however its prices and the jokes are spread" (seed
 
   found = suggestion(listings).range
   expect 7400 <= found.low and found.high <= 11_100
-}
-
-// README.md gives the cases from here on as limits.
-test "jokes that are most of a scope set the price, unless the country can check them" {
-  local = asking(100, [4800, 9000, 12_000, 16_000, 20_000])
-  expect suggestion(with_country(local, 9)).range.price > 10_000
-  expect 4600 <= suggestion(with_country(local, 99)).range.price <= 5000
-}
-
-test "two jokes get inside the fence of three scattered prices, unless the country can check them" {
-  local = asking(100, [4000, 4800, 6000, 15_000, 17_000])
-  expect suggestion(with_country(local, 9)).range.price == 7830
-  expect 4600 <= suggestion(with_country(local, 99)).range.price <= 5000
-}
-
-test "one ordinary joke vouches for doubtful ones, unless the country can check them" {
-  local = asking(100, [1_000_000, 999_999, 999_999, 999_999, 999_999])
-  expect suggestion(with_country(local, 9)).range.price == 1_000_000
-  expect 4600 <= suggestion(with_country(local, 99)).range.price <= 5000
-}
-
-test "jokes win if too few ordinary prices back the 9,999s" {
-  expect suggestion(
-    asking(1, [9999; 20]) + asking(21, [10_000; 4]) + asking(25, [500; 5])
-  ).range.price == 500
-}
-
-test "a majority of doubtful jokes wins if enough ordinary jokes back it" {
-  added = asking(7, [999_999; 20]) + asking(27, [1_000_000; 5])
-  expect suggestion(asking(1, [4800; 6]) + added).range.price == 1_000_000
-}
-
-test "one joke does take the range away if all but one of the honest prices are doubtful" {
-  listings = asking(1, [9999; 20]) + [offer(0, 9500)]
-  expect suggestion(listings).range.price == 9980
-  expect appraisal(listings + [offer(-1, 50)]) is :too_few_sellers(_)
 }

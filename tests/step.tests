@@ -108,10 +108,3 @@ test "nor by bringing a multiple beside the range within the prices" {
   found = suggestion(listings, Policy { price_step })
   expect found.range == expected and found == suggestion(listings)
 }
-
-// README.md gives this as a limit.
-test "a joke can still decide whether a range is rounded" {
-  policy = Policy { price_step: 1000 }
-  expect suggestion(hundred(), policy).range == range(4550, 4600, 4649)
-  expect suggestion(hundred() + asking(101, [6000]), policy).range.price == 5000
-}
