@@ -11,7 +11,7 @@ test "five sellers support a range" {
   expect found.scope == :exact and found.counts == counts(5, 5, 5)
 }
 
-test "four don't, unless the policy allows it" {
+test "four sellers support no range, unless the policy allows it" {
   four = honest()[..4]
   expect appraisal(four) == :too_few_sellers(counts(4, 4, 4))
   expect suggestion(four, Policy { min_sellers: 4 }).counts.used == 4

@@ -24,10 +24,8 @@ test "stored answers for unlisted models do no harm, from one batch or two" {
   expect unlisted_answers(made) >= 3
 
   phones = ["Salta", "Córdoba", "Nowhere"].map(region => Phone {
-    family: "Family 0",
+    ..sample.base_phone(),
     model: "Unlisted",
-    storage_gb: 128,
-    condition: :good,
     region,
   })
 
@@ -41,7 +39,7 @@ test "a policy that asks for more sellers than a panel usually has still gets st
   expect unlisted_answers(given.market()) >= 3
 }
 
-test "so does one with a step, whether it's fine or too coarse for the prices" {
+test "a step, fine or too coarse for the prices, leaves as many answers stored" {
   var rng = random.new(5)
   given = Sample.random(edit rng, 15_000, 1)
   stepped = Sample { ..given, policy: Policy { price_step: each(10_000, 400_000, 5_000_000) } }
@@ -86,7 +84,7 @@ test "a stored answer is corrected, and a model that's in the guide doesn't get 
 
   models: List<Name> = ["New", "Elsewhere", "Unlisted"]
   for model in models {
-    phone = Phone { ..sample.disputed_phone(), model }
+    phone = Phone { ..sample.base_phone(), model }
     expect made.appraise(phone) == slow.appraise(phone, given)
   }
 }

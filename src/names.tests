@@ -6,7 +6,7 @@ test "case, accents and outer spaces don't matter" {
   expect names.number(respelled) == first
 }
 
-test "other names get other numbers" {
+test "different names get different numbers" {
   var names = Names.new()
   first = names.number("A54")
   expect names.find("A54+") == unknown

@@ -32,11 +32,11 @@ test "empty prices, rows of ones and counting are placeholders" {
   expect credibility(each(-5, 0, 1, 1.99, 1111, 111_111.11, 1234, 1_234_567_890)) == :placeholder
 }
 
-test "other rows of one digit, and short patterns, are doubtful" {
+test "short patterns, and rows of any digit but one, are doubtful" {
   expect credibility(each(111, 123, 999, 5555, 9999.99, 999_999_999)) == :doubtful
 }
 
-test "the rest are ordinary" {
+test "numbers that aren't a pattern are ordinary" {
   expect credibility(each(2, 12, 99, 1000, 1235, 2345, 8999, 11_110, 1_200_000)) == :ordinary
 }
 

@@ -61,7 +61,7 @@ test "an unusable listing links others, but doesn't replace them" {
   expect kept([offer(1, 5000), Listing { ..offer(2, 5000), fingerprint: "imei" }, bridge]) == [1]
 }
 
-test "so does a joke repost" {
+test "a joke repost links others, but doesn't replace them" {
   bridge = Listing { ..offer(3, 999_999), seller: SellerId(1), fingerprint: "imei" }
   expect kept([offer(1, 5000), Listing { ..offer(2, 5000), fingerprint: "imei" }, bridge]) == [1]
 }

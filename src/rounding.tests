@@ -14,7 +14,7 @@ test "a low or a high takes the next multiple in, if the nearest is outside the 
   expect to_step(range(4640, 4800, 4960), 100, 4600, 4999.99) == range(4600, 4800, 4900)
 }
 
-test "the price never does, and the whole range then stays as it is" {
+test "a range stays as it is if its price's nearest multiple is outside the prices" {
   expect to_step(range(4610, 4620, 4660), 100, 4610, 4700) == range(4610, 4620, 4660)
   expect to_step(range(4640, 4650, 4690), 100, 4600, 4699.99) == range(4640, 4650, 4690)
 }
@@ -24,7 +24,7 @@ test "a range stays as it is if no multiple is within the prices" {
     == range(4640, 4800, 4960)
 }
 
-test "or if only a far price brings one within them" {
+test "a range stays as it is if only a far price brings a multiple within the prices" {
   expect to_step(range(4640, 4800, 4960), 3500, 4600, 7000) == range(4640, 4800, 4960)
   expect to_step(range(4640, 4800, 4960), 3000, 3000, 5000) == range(4640, 4800, 4960)
 }

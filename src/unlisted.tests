@@ -78,7 +78,7 @@ test "an answer from the baseline is what a search finds" (seed: u32, size: u8, 
   _ = checked_answers(edit rng, 3 * Int(size), 1 + min_sellers % 40)
 }
 
-test "many of a varied sample of regions get such an answer" {
+test "many of a varied sample of regions get an answer from the baseline" {
   var rng = random.new(1), total = 0
   for _ in 0..100 { total += checked_answers(edit rng, 300, 5) }
   expect total >= 100
@@ -90,13 +90,17 @@ fn any_values(edit rng: Rng) -> FamilyGuide {
   numbered.for_family(numbers.find("Family 0"))
 }
 
-test "it's what a search finds under any guide" (seed: u32, size: u8, min_sellers: u8) {
+test "an answer from the baseline is what a search finds, under any guide" (
+  seed: u32,
+  size: u8,
+  min_sellers: u8,
+) {
   var rng = random.new(seed)
   values = any_values(edit rng)
   _ = checked_answers(edit rng, 3 * Int(size), 1 + min_sellers % 40, values)
 }
 
-test "many regions get such an answer under a guide too" {
+test "many regions get an answer from the baseline under a guide" {
   var rng = random.new(1), total = 0
   for _ in 0..200 {
     values = any_values(edit rng)
@@ -106,7 +110,11 @@ test "many regions get such an answer under a guide too" {
   expect total >= 200
 }
 
-test "it's what a search finds under any step" (seed: u32, size: u8, min_sellers: u8) {
+test "an answer from the baseline is what a search finds, under any step" (
+  seed: u32,
+  size: u8,
+  min_sellers: u8,
+) {
   var rng = random.new(seed)
   values = if rng.chance(0.5) { any_values(edit rng) } else { FamilyGuide.empty() }
   step = sample.any_step(edit rng)
@@ -114,7 +122,7 @@ test "it's what a search finds under any step" (seed: u32, size: u8, min_sellers
 }
 
 // Most shelves' prices are around 5,000, so these steps often reach the lowest or the highest.
-test "a step, however coarse, leaves nearly as many regions with such an answer" {
+test "a step, however coarse, leaves nearly as many regions with an answer from the baseline" {
   var without = 0, stepped = 0
   for seed in 0..150 {
     var rng = random.new(seed), same_rng = random.new(seed)
@@ -125,7 +133,7 @@ test "a step, however coarse, leaves nearly as many regions with such an answer"
   expect without >= 150 and stepped >= without * 95 / 100
 }
 
-test "it's what a search finds where the first fence is disputed" (
+test "an answer from the baseline is what a search finds, where the first fence is disputed" (
   seed: u32,
   size: u8,
   min_sellers: u8,
@@ -136,7 +144,7 @@ test "it's what a search finds where the first fence is disputed" (
   _ = checked_answers(edit rng, 3 * Int(size), 1 + min_sellers % 20, values, step, true)
 }
 
-test "many regions get such an answer there, whichever fence stands" {
+test "many regions get an answer from a disputed baseline, whichever fence stands" {
   var by_first = 0, by_second = 0
   for seed in 0..300 {
     var rng = random.new(seed), same_rng = random.new(seed)

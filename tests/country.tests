@@ -36,19 +36,19 @@ test "a dearer region keeps its answer" {
 
 fn far_dearer() -> List<Listing> { asking(1, [9000, 9100, 9200, 9300, 9400]) }
 
-test "fourteen believed prices check nothing" {
+test "fourteen believed prices are too few for the country to check a region" {
   found = suggestion(far_dearer() + country(14))
   expect found.range == range(9000, 9200, 9400)
   expect found.scope == :exact and found.counts == counts(5, 5, 5)
 }
 
-test "fifteen give a far dearer region the country's answer" {
+test "fifteen believed prices give a far dearer region the country's answer" {
   found = suggestion(far_dearer() + country(15))
   expect found.range == range(4610, 4750, 4890)
   expect found.scope == :other_regions and found.counts == counts(20, 20, 15)
 }
 
-test "other conditions, storage sizes and models check nothing" {
+test "other conditions, storage sizes and models don't check a region" {
   other = each(
     Phone { ..galaxy(), condition: :worn },
     Phone { ..galaxy(), storage_gb: 256 },

@@ -16,7 +16,7 @@ test "a price at just 1.5 times the median, or two thirds of it, is believed" {
   expect found.counts == counts(5, 5, 5)
 }
 
-test "one that's 0.3% farther isn't" {
+test "a price that's 0.3% past 1.5 times the median isn't believed" {
   expect appraisal(asking(1, [8550, 8550, 8550, 8550, 12_860])) == :too_few_sellers(counts(5, 5, 4))
 }
 
@@ -35,14 +35,14 @@ test "five jokes don't beat twenty-five honest sellers, of whom twenty ask 9,999
   expect found.range == expected and found.scope == scope and found.counts == expected_counts
 }
 
-test "nor do jokes from another region overrule a sound local answer" {
+test "jokes from another region don't overrule a region where most sellers ask 9,999" {
   local = rising(15, 9300, 100) + times(60, 9999)
   found = suggestion(asking(1, local) + asking(76, times(15, 500), in_sonora()))
   expect found.range == near_ten_thousand
   expect found.scope == :exact and found.counts == counts(75, 75, 75)
 }
 
-test "nor do they set an unlisted model's price in a large market, however it's asked for" {
+test "jokes don't set an unlisted model's price in a large market where most sellers ask 9,999" {
   listings = asking(1, rising(500, 9500, 2))
     + asking(501, times(9000, 9999), in_sonora())
     + asking(9501, times(600, 500))
@@ -61,7 +61,7 @@ test "the first fence stands if too few ordinary prices back the doubtful ones" 
   expect found.scope == :exact and found.counts == counts(29, 29, 5)
 }
 
-test "it stands if it believes just half of the prices, and not if it believes fewer" {
+test "the first fence stands if it believes just half of the prices, and not if it believes fewer" {
   (doubtful, expected_counts, expected) =
     each((5, counts(20, 20, 10), range(500, 500, 500)), (6, counts(21, 21, 11), near_ten_thousand))
   found = suggestion(asking(1, dear_five + times(doubtful, 9999) + times(10, 500)))

@@ -122,7 +122,7 @@ test "a price that's corrected past the largest amount is counted, and not belie
   expect made.set_aside.is_empty()
 }
 
-test "so is one that's corrected to zero" {
+test "a price that's corrected to zero is counted, and not believed" {
   made = market(
     asking(1, [4600, 4700, 4800, 4900], phone("A52")) + asking(5, [5000; 6]),
     guide: lopsided(),
@@ -131,7 +131,7 @@ test "so is one that's corrected to zero" {
   expect made.set_aside.is_empty()
 }
 
-test "its seller's other listing doesn't replace such a price" {
+test "a seller's other listing doesn't replace a price that's corrected out of range" {
   lighter = Listing { ..from_seller(5, 6, 5000, 9), phone: phone("A53") }
   listings = five()[..4] + asking(5, [5_000_000_000_000], phone("A52")) + [lighter]
   expect appraisal(listings, guide: lopsided()) == :too_few_sellers(counts(6, 5, 4))

@@ -64,8 +64,8 @@ test "no suggestion does harm, under any policy" (seed: u32, size: u8, policy: P
 
 test "no suggestion does harm where sellers disagree" (seed: u32, size: u8) {
   var rng = random.new(seed)
-  given = Sample.disputed(edit rng, size % 80)
-  expect harms.first_harm(given, given.market(), [sample.disputed_phone()]) is none
+  given = Sample.with_factions(edit rng, size % 80)
+  expect harms.first_harm(given, given.market(), [sample.base_phone()]) is none
 }
 
 test "reposting and reordering change no answer" (seed: u32, size: u8) {
@@ -89,7 +89,7 @@ test "no suggestion does harm, under any guide" (seed: u32, size: u8) {
   expect harms.first_harm(given, given.market(), phones) is none
 }
 
-fn new_model() -> Phone { Phone { ..sample.disputed_phone(), model: "New" } }
+fn new_model() -> Phone { Phone { ..sample.base_phone(), model: "New" } }
 
 fn is_from_my_own_phone(answer: Appraisal) -> Bool {
   answer is :suggested(found) and found.scope is :exact | :older | :other_regions
@@ -100,11 +100,11 @@ test "a guide changes no answer from my own phone's listings, nor what's set asi
   size: u8,
 ) {
   var rng = random.new(seed)
-  for given in [Sample.random(edit rng, size, 1), Sample.disputed(edit rng, size % 80)] {
+  for given in [Sample.random(edit rng, size, 1), Sample.with_factions(edit rng, size % 80)] {
     (before, after) =
       (given.market(), Sample { ..given, guide: sample.any_guide(edit rng) }.market())
     expect after.set_aside == before.set_aside
-    for phone in [sample.disputed_phone(), sample.any_phone(edit rng, 1)] {
+    for phone in [sample.base_phone(), sample.any_phone(edit rng, 1)] {
       max_strongest = rng.below(12)
       answers = [before.appraise(phone, max_strongest), after.appraise(phone, max_strongest)]
       if answers.any(is_from_my_own_phone) { expect answers[0] == answers[1] }
@@ -196,12 +196,15 @@ test "a step changes only the figures, to the nearest multiples wherever the pri
   given = Sample { ..Sample.random(edit rng, size, 1), guide }
   phones = sample.listed_and_unlisted_phones(edit rng, 4) + [new_model()]
   check_step(given, sample.any_step(edit rng), phones)
-  check_step(Sample.disputed(edit rng, size % 80), sample.any_step(edit rng), [
-    sample.disputed_phone(),
+  check_step(Sample.with_factions(edit rng, size % 80), sample.any_step(edit rng), [
+    sample.base_phone(),
   ])
 }
 
-test "so it does where a few believable jokes are far from the rest" (seed: u32, size: u8) {
+test "a step only rounds the figures where a few believable jokes are far from the rest" (
+  seed: u32,
+  size: u8,
+) {
   var rng = random.new(seed)
   usual = 4000 + rng.below(2000)
   prices = List.filled_by(5 + size % 40, _ => Amount(usual + rng.below(200)))
@@ -211,14 +214,11 @@ test "so it does where a few believable jokes are far from the rest" (seed: u32,
   check_step(given, Amount(100 * (1 + rng.below(20))), phones)
 }
 
-test "so it does in a market that has stored answers for unlisted models" {
+test "a step only rounds the figures in a market that has stored answers for unlisted models" {
   var rng = random.new(5)
   given = Sample.random(edit rng, 15_000, 1)
-  phones = ["Salta", "Nowhere"].map(region => Phone {
-    ..sample.disputed_phone(),
-    model: "Unlisted",
-    region,
-  })
+  phones =
+    ["Salta", "Nowhere"].map(region => Phone { ..sample.base_phone(), model: "Unlisted", region })
 
   check_step(given, each(10_000, 230_000, 800_000, 5_000_000), phones)
 }

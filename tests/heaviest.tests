@@ -71,7 +71,7 @@ test "past the limit, a seller's weight doesn't move a range" (seed: u32, size: 
   expect_limited(edit rng, others, phone)
 }
 
-test "nor does it in a family that's large enough to store answers for unlisted models" {
+test "past the limit, a seller's weight doesn't move a range in a family that has stored answers" {
   var rng = random.new(each(1, 2, 3))
   phone = Phone { ..galaxy(), model: "A56", region: each("Yucatán", "Nowhere") }
   others = light_sellers(edit rng, 16, 260)

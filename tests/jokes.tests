@@ -58,14 +58,17 @@ test "up to four absurd prices leave a range within the honest ones, in any scop
   expect 4600 <= found.low and found.high <= 5000
 }
 
-test "they do so under any step" (seed: u32, size: u8) {
+test "up to four absurd prices leave a range within the honest ones, under any step" (
+  seed: u32,
+  size: u8,
+) {
   var rng = random.new(seed)
   listings = any_honest(edit rng, 5 + size % 12, 90) + jokes(edit rng, 1 + rng.below(4), absurd)
   found = suggestion(listings, Policy { price_step: sample.any_step(edit rng) }).range
   expect 4600 <= found.low and found.high <= 5000
 }
 
-test "a minority at any prices can't take a range past one and a half times the honest ones" (
+test "a minority of jokes can't take a range past one and a half times the honest prices" (
   seed: u32,
   size: u8,
 ) {
@@ -162,7 +165,10 @@ test "an honest majority is believed in any scope, if just enough of its prices 
   }
 }
 
-test "it checks a region too, however its prices and the jokes are spread" (seed: u32, size: u8) {
+test "a mostly doubtful honest majority checks a region, however it and the jokes are spread" (
+  seed: u32,
+  size: u8,
+) {
   var rng = random.new(seed)
   majority = honest_with_doubts(edit rng, 5 + rng.below(3), 10 + Int(size))
   var listings = majority + jokes(edit rng, rng.below(majority.size), far_from_those)

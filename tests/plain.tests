@@ -23,20 +23,23 @@ test "every answer is the plain version's, under any policy" (seed: u32, size: u
   _ = compared(Sample { ..Sample.random(edit rng, size, 2), policy, currency }, edit rng)
 }
 
-test "they agree where sellers disagree about one phone" (seed: u32, size: u8) {
+test "every answer is the plain version's, where sellers disagree about one phone" (
+  seed: u32,
+  size: u8,
+) {
   var rng = random.new(seed)
-  given = Sample.disputed(edit rng, size % 80)
+  given = Sample.with_factions(edit rng, size % 80)
   (fast, slow) = (given.market(), market(given))
   for (model, region) in [("Base", "Salta"), ("Base", "Jujuy"), ("Unlisted", "Salta")] {
     // allow(slow-guard): a name is a few bytes.
-    phone = Phone { ..sample.disputed_phone(), model, region }
+    phone = Phone { ..sample.base_phone(), model, region }
     for max_strongest in [0, 5, 9] {
       expect fast.appraise(phone, max_strongest) == slow.appraise(phone, given, max_strongest)
     }
   }
 }
 
-test "they agree however long a rate lives, and whichever rates are missing" (
+test "every answer is the plain version's, however long a rate lives and whichever are missing" (
   seed: u32,
   size: u8,
   rate_life_days: Size,
@@ -49,7 +52,7 @@ test "they agree however long a rate lives, and whichever rates are missing" (
   _ = compared(given, edit rng)
 }
 
-test "they agree on each life that bridges more of the sample's gaps in its rates" {
+test "every answer is the plain version's, for each life of a rate that bridges more gaps" {
   var rng = random.new(1), counts = Set<Int>()
   var given = Sample.random(edit rng, 400, 2)
   for at, edit listing in given.listings { listing.posted = days_ago(at % 90) }
@@ -62,7 +65,7 @@ test "they agree on each life that bridges more of the sample's gaps in its rate
   expect counts.size == 7
 }
 
-test "they agree in every scope, on refusals, and on every reason to set a listing aside" {
+test "the plain version agrees in every scope, on refusals, and on every reason to set aside" {
   var rng = random.new(1), scopes = Set<Scope>(), reasons = Set<Reason>(), refusals = 0
   for size in 0..300 by 10 {
     given = Sample.random(edit rng, size, 2)
@@ -99,13 +102,13 @@ fn compared_with_guide(edit rng: Rng, size: Size, policy: Policy) -> List<Apprai
   })
 }
 
-test "they agree under any guide" (seed: u32, size: u8, policy: Policy) {
+test "every answer is the plain version's, under any guide" (seed: u32, size: u8, policy: Policy) {
   var rng = random.new(seed)
   _ = compared_with_guide(edit rng, size, policy)
   _ = compared_with_guide(edit rng, size, Policy {})
 }
 
-test "they agree in each wider scope, whether all of its prices are corrected or only some" {
+test "the plain version agrees in each wider scope, whether all prices are corrected or only some" {
   var rng = random.new(1), seen = Set<(Scope, Bool)>()
   for size in 20..200 by 2 {
     for answer in compared_with_guide(edit rng, size, Policy {}) {
@@ -119,7 +122,10 @@ test "they agree in each wider scope, whether all of its prices are corrected or
   expect seen.size == 6
 }
 
-test "they agree under any step, with a guide or without" (seed: u32, size: u8) {
+test "every answer is the plain version's, under any step, with a guide or without" (
+  seed: u32,
+  size: u8,
+) {
   var rng = random.new(seed)
   policy = Policy { min_sellers: 1 + rng.below(6), price_step: sample.any_step(edit rng) }
   _ = compared(Sample { ..Sample.random(edit rng, size, 2), policy }, edit rng)
@@ -128,7 +134,10 @@ test "they agree under any step, with a guide or without" (seed: u32, size: u8) 
 
 // A few sellers, ids and fingerprints tie these together in every way, and their prices are at, and
 // just past, a factor of three from each other.
-test "they agree on which of an item's ordinary and doubtful prices stands" (seed: u32, size: u8) {
+test "the plain version agrees on which of an item's ordinary and doubtful prices stands" (
+  seed: u32,
+  size: u8,
+) {
   var rng = random.new(seed)
   prices: List<Amount> = [1, 123, 740, 1481, 2222, 4444, 4600, 6666, 9999, 13_332, 13_333, 999_999]
   count = 2 + size % 40

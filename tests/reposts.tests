@@ -23,7 +23,7 @@ test "a repost at a far doubtful price is set aside, and the honest one stands" 
   expect found.scope == :exact and found.counts == counts(5, 5, 5) and reposts(listings) == [6]
 }
 
-test "the newest of the rest stands, though it's doubtful too" {
+test "a near doubtful repost stands, though a far one is newer" {
   listings =
     posted(3, five()) + [from_seller(1, 6, each(999_999, 123), 0), from_seller(1, 7, 4444, 1)]
   found = suggestion(listings)
@@ -43,13 +43,13 @@ test "a doubtful price that's just a third of the ordinary one stands" {
     and reposts(cut_to_4444(13_332)) == [5]
 }
 
-test "one that's any less doesn't" {
+test "a doubtful price that's under a third of the ordinary one doesn't stand" {
   listings = cut_to_4444(each(13_333, 13_332.01))
   expect appraisal(listings) == :too_few_sellers(counts(5, 5, 4))
   expect reposts(listings) == [6]
 }
 
-test "the same goes for three times the ordinary price, once both are converted" {
+test "a doubtful price stands at up to three times the ordinary one, once both are converted" {
   rates = Rates.new("MXN", [Rate { currency: "USD", date: today, per_base: 0.05 }])
   doubtful = Listing { ..from_seller(1, 2, 555, 0), currency: "USD" }
   expect reposts([from_seller(1, 1, 3700, 0), doubtful], rates) == [1]

@@ -46,15 +46,14 @@ pub fn Sample.random(edit rng: Rng, size: Size, families: Int) -> Sample {
   Sample { listings, rates }
 }
 
-// A market for little but `disputed_phone`. Its sellers come in groups who agree on a region, an
-// age and roughly a price, so a region is often at odds with the country, or one seller with the
-// rest.
-pub fn Sample.disputed(edit rng: Rng, size: Size) -> Sample {
+// A market for little but `base_phone`. Its sellers come in factions who agree on a region, an age
+// and roughly a price, so a region is often at odds with the country, or one seller with the rest.
+pub fn Sample.with_factions(edit rng: Rng, size: Size) -> Sample {
   regions = ["Salta", "Jujuy", "Chaco"]
   region_count = 1 + rng.below(regions.size)
   var listings = List<Listing>()
   while listings.size < size {
-    var phone = Phone { ..disputed_phone(), region: regions[rng.below(region_count)] }
+    var phone = Phone { ..base_phone(), region: regions[rng.below(region_count)] }
     if rng.chance(0.1) { phone.storage_gb = 256 }
     if rng.chance(0.1) { phone.model = "Pro" }
     posted = days_ago(pick(edit rng, [0, 0, 20, 45, 85]))
@@ -75,7 +74,8 @@ pub fn Sample.disputed(edit rng: Rng, size: Size) -> Sample {
   Sample { listings, rates: [], base: "ARS", policy: Policy { min_sellers: 1 + rng.below(6) } }
 }
 
-pub fn disputed_phone() -> Phone {
+// A common phone in every sample's first family.
+pub fn base_phone() -> Phone {
   Phone { family: "Family 0", model: "Base", storage_gb: 128, condition: :good, region: "Salta" }
 }
 

@@ -58,7 +58,7 @@ test "a step may have cents" {
   expect suggestion(listings, Policy { price_step: 0.50 }).range == range(21.50, 23, 24.50)
 }
 
-test "four sellers are still too few" {
+test "four sellers are too few with a step, as they are without one" {
   expect appraisal(five()[..4], Policy { price_step: 100 }) == :too_few_sellers(counts(4, 4, 4))
 }
 
@@ -99,7 +99,7 @@ test "a believable joke doesn't draw the range to itself by being the only multi
 
 fn hundred() -> List<Listing> { asking(1, rising(100, 4550, 1)) }
 
-test "nor by bringing a multiple beside the range within the prices" {
+test "a believable joke doesn't draw the range away by bringing a multiple within the prices" {
   (listings, price_step, expected): (List<Listing>, PriceStep, PriceRange) = each(
     (hundred() + asking(101, [3333]), 1000, range(4460, 4600, 4649)),
     (asking(1, [5100, 5200, 5300, 5400, 5450, 7777]), 1000, range(5150, 5350, 5560)),
