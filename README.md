@@ -163,7 +163,7 @@ For a search, the prices that were used are those that it summed. A stored answe
 The last six are about prices on the log scale. Putting a price on that scale and back, choosing the listings for each scope, and the fence's width are only tested.
 
 ### Only tested
-- Counts, scopes, ranges, `uncorrected`, strongest comparables and the listings set aside equal those of a plain version (tests/plain.stet) exactly. That's on generated markets, under any policy and any life of a rate, on a national site's 1,000,000 listings, and on one family of 300,000, each with and without a guide. Price steps are compared on the first two, and on a family of 200,000 whose prices are mostly doubtful. It covers matching names, reposts, corrections, the second fence, the country's check, the limit on the heaviest price, and stopping at the first scope with enough believed prices.
+- Counts, scopes, ranges, `uncorrected`, strongest comparables and the listings set aside equal those of a plain version (tests/plain.stet) exactly. That's on generated markets, under any policy and any life of a rate, on a national site's 1,000,000 listings, and on one family of 500,000, each with and without a guide. Price steps are compared on the first two, and on a family of 200,000 whose prices are mostly doubtful. It covers matching names, reposts, corrections, the second fence, the country's check, the limit on the heaviest price, and stopping at the first scope with enough believed prices.
 - Jokes, at generated prices (tests/jokes.tests). Up to four absurd ones leave the range within the honest prices, whichever scopes those are in. While the honest ones are most of a scope and close together, no jokes take the range past one and a half times their prices. In those tests nearly all of the honest prices are ordinary ones. In others, only about `min_sellers` are and the rest are like 9,999, and a minority of absurd jokes still leaves the range within them, in every scope. Up to 39 local ones beyond that factor leave the range within the honest prices, if other regions have three times as many honest sellers and 15 more. Limits, above, has cases where jokes do move a range, or take it away.
 - On generated markets, a guide changes no answer from `exact`, `older` or `other_regions`, nor what's set aside. One whose values are all equal changes only `uncorrected`, and scaling, reordering or repeating a guide's entries changes nothing.
 - On generated markets, a price step changes nothing but a range's three figures, and moves its price by at most half a step, with believable jokes or without. Absurd prices still leave the figures within the honest ones.

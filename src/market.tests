@@ -1,4 +1,5 @@
 import random
+import /tests/comparison { Comparison }
 import /tests/harms
 import /tests/plain
 import /tests/sample { Sample }
@@ -79,12 +80,9 @@ test "a stored answer is corrected, and a model that's in the guide doesn't get 
     :storage(none, 64, 80),
     :storage(none, 128, 100),
   ]
-  (made, slow) = (given.market(), plain.large_market(given))
-  expect unlisted_answers(made) >= 3
+  expect unlisted_answers(given.market()) >= 3
 
+  both = Comparison.new(given, plain.large_market(given))
   models: List<Name> = ["New", "Elsewhere", "Unlisted"]
-  for model in models {
-    phone = Phone { ..sample.base_phone(), model }
-    expect made.appraise(phone) == slow.appraise(phone, given)
-  }
+  for model in models { _ = both.appraise(Phone { ..sample.base_phone(), model }) }
 }

@@ -3,6 +3,7 @@
 
 import fairprice { ListingId }
 import random
+import /tests/comparison { Comparison }
 import /tests/plain
 import /tests/sample { Sample }
 
@@ -16,16 +17,7 @@ fn main() {
     listing.id = ListingId(if at % 2 == 0 { Int.min_value() + at } else { Int.max_value() - at })
   }
 
-  fast = given.market()
-  slow = plain.large_market(given)
-  if fast.set_aside != slow.set_aside { panic("other listings were set aside") }
-
-  for at in [0, 65_535, 65_536, 69_999] {
-    phone = given.listings[at].phone
-    if fast.appraise(phone) != slow.appraise(phone, given) {
-      panic("the plain version has another answer for {phone}")
-    }
-  }
-
+  both = Comparison.new(given, plain.large_market(given))
+  for at in [0, 65_535, 65_536, 69_999] { _ = both.appraise(given.listings[at].phone) }
   Console.print("The answers agree.")
 }

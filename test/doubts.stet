@@ -3,6 +3,7 @@
 
 import fairprice { Amount }
 import random
+import /tests/comparison { Comparison }
 import /tests/plain
 import /tests/sample { Sample }
 
@@ -21,16 +22,9 @@ fn main() {
   slow = plain.large_market(given)
   phones = sample.listed_and_unlisted_phones(edit rng, 8)
   for _ in 0..2 {
-    fast = given.market()
-    if fast.set_aside != slow.set_aside { panic("other listings were set aside") }
-
+    both = Comparison.new(given, slow)
     for phone in phones {
-      answer = fast.appraise(phone)
-      if answer != slow.appraise(phone, given) {
-        panic("the plain version has another answer for {phone}")
-      }
-
-      if answer is not :suggested(found) or found.range.low < 300_000 {
+      if both.appraise(phone) is not :suggested(found) or found.range.low < 300_000 {
         panic("the jokes won, for {phone}")
       }
     }

@@ -7,6 +7,7 @@ import fairprice { Scope }
 import random { Rng }
 import time { Date }
 import /tests/national { Site }
+import /tests/comparison { Comparison }
 import /tests/plain
 import /tests/sample { Sample }
 
@@ -27,25 +28,15 @@ fn main() {
 }
 
 fn compare(site: Site, given: Sample, slow: plain.Market, edit rng: Rng, phone_count: Size = 600) {
-  fast = given.market()
-  if fast.set_aside != slow.set_aside { panic("other listings were set aside") }
-
-  families = slow.items.group_by(item => item.listing.phone.family)
+  both = Comparison.new(given, slow)
   var scopes = Set<Scope>()
   for turn in 0..phone_count {
     var phone = site.phone_to_appraise(edit rng)
     if turn % 5 == 0 { phone.model = "Unlisted" }
     if turn % 35 == 0 { phone.region = "Nowhere" }
 
-    // The plain version would take seconds to pass over the other families' items each time.
-    items = families.get(plain.fold(phone.family)) else panic("every family is listed")
     max_strongest = if turn % 3 == 0 { rng.below(40) } else { 5 }
-    answer = fast.appraise(phone, max_strongest)
-    if answer != plain.Market { items, set_aside: [] }.appraise(phone, given, max_strongest) {
-      panic("the plain version has another answer for {phone}")
-    }
-
-    if answer is :suggested(found) { scopes.add(found.scope) }
+    if both.appraise(phone, max_strongest) is :suggested(found) { scopes.add(found.scope) }
   }
 
   Console.print("The answers agree, in {scopes.size} scopes.")

@@ -1,20 +1,22 @@
 import fairprice { ListingId, Policy, SellerId }
 import random { Rng }
+import ./comparison { Comparison }
 import ./fixtures { days_ago }
 
 // Returns the package's appraisals of a few phones, after checking them against the plain version.
+// Nobody lists the first two models, though a guide may have the first.
 fn compared(given: Sample, edit rng: Rng) -> List<Appraisal> {
-  fast = given.market()
-  slow = market(given)
-  expect fast.set_aside == slow.set_aside
-
-  List.filled_by(6, _ => {
-    phone = sample.any_phone(edit rng, 2)
-    max_strongest = rng.below(12)
-    answer = fast.appraise(phone, max_strongest)
-    expect answer == slow.appraise(phone, given, max_strongest)
-    answer
+  both = Comparison.new(given, market(given))
+  List.filled_by(8, turn => {
+    var phone = sample.any_phone(edit rng, 2)
+    if turn == 0 { phone.model = "new" }
+    if turn == 1 { phone.model = "Unlisted" }
+    both.appraise(phone, rng.below(12))
   })
+}
+
+fn guided_sample(edit rng: Rng, size: Size, policy: Policy = Policy {}) -> Sample {
+  Sample { ..Sample.random(edit rng, size, 2), policy, guide: sample.any_guide(edit rng) }
 }
 
 test "every answer is the plain version's, under any policy" (seed: u32, size: u8, policy: Policy) {
@@ -29,13 +31,11 @@ test "every answer is the plain version's, where sellers disagree about one phon
 ) {
   var rng = random.new(seed)
   given = Sample.with_factions(edit rng, size % 80)
-  (fast, slow) = (given.market(), market(given))
+  both = Comparison.new(given, market(given))
   for (model, region) in [("Base", "Salta"), ("Base", "Jujuy"), ("Unlisted", "Salta")] {
     // allow(slow-guard): a name is a few bytes.
     phone = Phone { ..sample.base_phone(), model, region }
-    for max_strongest in [0, 5, 9] {
-      expect fast.appraise(phone, max_strongest) == slow.appraise(phone, given, max_strongest)
-    }
+    for max_strongest in [0, 5, 9] { _ = both.appraise(phone, max_strongest) }
   }
 }
 
@@ -87,31 +87,16 @@ test "looking reposts up finds the same as comparing every pair" (seed: u32, siz
   expect large_market(given) == market(given)
 }
 
-// Like `compared`, for a market with a guide, and for unlisted models too.
-fn compared_with_guide(edit rng: Rng, size: Size, policy: Policy) -> List<Appraisal> {
-  given = Sample { ..Sample.random(edit rng, size, 2), policy, guide: sample.any_guide(edit rng) }
-  (fast, slow) = (given.market(), market(given))
-  List.filled_by(8, turn => {
-    var phone = sample.any_phone(edit rng, 2)
-    if turn == 0 { phone.model = "new" }
-    if turn == 1 { phone.model = "Unlisted" }
-    max_strongest = rng.below(12)
-    answer = fast.appraise(phone, max_strongest)
-    expect answer == slow.appraise(phone, given, max_strongest)
-    answer
-  })
-}
-
 test "every answer is the plain version's, under any guide" (seed: u32, size: u8, policy: Policy) {
   var rng = random.new(seed)
-  _ = compared_with_guide(edit rng, size, policy)
-  _ = compared_with_guide(edit rng, size, Policy {})
+  _ = compared(guided_sample(edit rng, size, policy), edit rng)
+  _ = compared(guided_sample(edit rng, size), edit rng)
 }
 
 test "the plain version agrees in each wider scope, whether all prices are corrected or only some" {
   var rng = random.new(1), seen = Set<(Scope, Bool)>()
   for size in 20..200 by 2 {
-    for answer in compared_with_guide(edit rng, size, Policy {}) {
+    for answer in compared(guided_sample(edit rng, size), edit rng) {
       :suggested(found) = answer else continue
       if found.strongest.any(one => one.adjusted_price != one.converted_price) {
         seen.add((found.scope, found.uncorrected == 0))
@@ -129,7 +114,7 @@ test "every answer is the plain version's, under any step, with a guide or witho
   var rng = random.new(seed)
   policy = Policy { min_sellers: 1 + rng.below(6), price_step: sample.any_step(edit rng) }
   _ = compared(Sample { ..Sample.random(edit rng, size, 2), policy }, edit rng)
-  _ = compared_with_guide(edit rng, size, policy)
+  _ = compared(guided_sample(edit rng, size, policy), edit rng)
 }
 
 // A few sellers, ids and fingerprints tie these together in every way, and their prices are at, and
