@@ -5,7 +5,6 @@ import fairprice {
 }
 import random
 import ./fixtures { appraisal, asking, counts, galaxy, offer, posted, rising, suggestion }
-import ./harms
 import ./sample { Sample }
 
 fn honest(count: Size) -> List<Listing> { asking(0, rising(count, 4600, 200)) }
@@ -59,13 +58,13 @@ test "no suggestion does harm, under any policy" (seed: u32, size: u8, policy: P
   var rng = random.new(seed)
   given = Sample { ..Sample.random(edit rng, size, 1), policy, rate_life_days: rng.below(12) }
   phones = sample.listed_and_unlisted_phones(edit rng, 4)
-  expect harms.first_harm(given, given.market(), phones) is none
+  expect first_harm(given, given.market(), phones) is none
 }
 
 test "no suggestion does harm where sellers disagree" (seed: u32, size: u8) {
   var rng = random.new(seed)
   given = Sample.with_factions(edit rng, size % 80)
-  expect harms.first_harm(given, given.market(), [sample.base_phone()]) is none
+  expect first_harm(given, given.market(), [sample.base_phone()]) is none
 }
 
 test "reposting and reordering change no answer" (seed: u32, size: u8) {
@@ -86,7 +85,7 @@ test "no suggestion does harm, under any guide" (seed: u32, size: u8) {
   var rng = random.new(seed)
   given = Sample { ..Sample.random(edit rng, size, 1), guide: sample.any_guide(edit rng) }
   phones = sample.listed_and_unlisted_phones(edit rng, 4) + [new_model()]
-  expect harms.first_harm(given, given.market(), phones) is none
+  expect first_harm(given, given.market(), phones) is none
 }
 
 fn new_model() -> Phone { Phone { ..sample.base_phone(), model: "New" } }
@@ -154,7 +153,7 @@ fn check_step(given: Sample, step: PriceStep, phones: [Phone]) {
   stepped = Sample { ..given, policy: Policy { ..given.policy, price_step: step } }
   (before, after) = (given.market(), stepped.market())
   expect after.set_aside == before.set_aside
-  expect harms.first_harm(stepped, after, phones) is none
+  expect first_harm(stepped, after, phones) is none
   for phone in phones {
     :suggested(full) = before.appraise(phone, given.listings.size) else {
       expect after.appraise(phone) == before.appraise(phone)
