@@ -2,7 +2,9 @@
 // appraise phones one at a time. Its arguments are the numbers of listings and of phones, and then
 // any price step in pesos, and then `guided` if the site has a guide.
 
-import fairprice { Amount, Appraisal, Guide, Market, Policy, PriceStep, Rates }
+import fairprice {
+  Amount, Appraisal, Comparable, Guide, Market, Policy, PriceStep, Rates, Suggestion,
+}
 import random
 import time { Date }
 import /tests/national { Site }
@@ -46,24 +48,24 @@ fn main() -> u8 {
 
 fn step_of(arg: [u8]) -> PriceStep? { PriceStep.of(try Amount.read(try arg.utf8())) }
 
-// Covers every part of an answer, so that two builds can be compared.
+// Covers every part of an answer, so that two builds can be compared. The patterns name every
+// field, so that a new one can't be left out.
 fn digest_of(appraisal: Appraisal) -> u64 {
   match appraisal {
     :too_few_sellers(counts) => combined([counts.items, counts.sellers, counts.used])
     :suggested(found) => {
-      var digest = combined([
-        found.range.low.units,
-        found.range.price.units,
-        found.range.high.units,
-      ]) ^ combined([found.counts.items, found.counts.sellers, found.counts.used, Int(found.scope)])
-      for one in found.strongest {
-        digest = digest *% 31
-          +% combined([Int(one.id), Int(one.seller), one.adjusted_price.units, one.weight.units])
-      }
-
+      Suggestion { range, scope, counts, uncorrected, strongest } = found
+      var digest = combined([range.low.units, range.price.units, range.high.units])
+        ^ combined([counts.items, counts.sellers, counts.used, Int(scope), uncorrected])
+      for one in strongest { digest = digest *% 31 +% digest_of_comparable(one) }
       digest
     }
   }
+}
+
+fn digest_of_comparable(one: Comparable) -> u64 {
+  Comparable { id, seller, converted_price, adjusted_price, weight } = one
+  combined([Int(id), Int(seller), converted_price.units, adjusted_price.units, weight.units])
 }
 
 fn combined(numbers: [Int]) -> u64 {

@@ -21,7 +21,10 @@ fn main() -> u8 {
   for edit phone in unlisted { phone.model = "Unlisted" }
   report = timing.run((edit bench) => {
     bench.time("a common model", timing.inputs(phones), phone => market.appraise(phone))
-    bench.time("the broadest search", timing.inputs(unlisted), phone => market.appraise(phone))
+    bench.time("an unlisted model", timing.inputs(unlisted), phone => market.appraise(phone))
+
+    // A large family stores that answer, but not with more than five comparables.
+    bench.time("the broadest search", timing.inputs(unlisted), phone => market.appraise(phone, 6))
   })
 
   Console.print(report.text())
