@@ -57,7 +57,7 @@ spec fn scaled(price: Amount, times: Int, over: Int) -> Amount {
   if 0 < cents <= Int.max_value() { Amount.units(cents) } else { 0 }
 }
 
-pub spec fn FamilyGuide.is_level(self) -> Bool {
+pub spec fn FamilyGuide.has_equal_values(self) -> Bool {
   are_equal(@models) and are_equal(@sizes) and are_equal(@grades)
 }
 

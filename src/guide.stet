@@ -68,8 +68,8 @@ pub spec fn Guide.has_value(self, value: Int) -> Bool {
   any _, one in @values { one == value }
 }
 
-// Whether its values are all equal, as an empty guide's are.
-pub spec fn Guide.is_level(self) -> Bool {
+// This is true of an empty guide too.
+pub spec fn Guide.has_equal_values(self) -> Bool {
   every _, a in @values {
     every _, b in @values { a == b }
   }

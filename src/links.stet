@@ -6,8 +6,8 @@ import parallel
 import ./batch { Position, batch_size }
 import ./buckets { Buckets, Entry }
 import ./cache { hash_of }
-import ./intake { Intake }
-import ./listing { Listing, ListingId }
+import ./intake { Intake, are_in_buckets }
+import ./listing { Listing }
 import ./repeats
 import ./rules
 
@@ -25,8 +25,8 @@ pub spec fn leads(links: [Link], first: Position, second: Position) -> Bool {
 
 // Links each listing to the first with its id, and to the first with its fingerprint. `batches` has
 // each batch's buckets.
-pub fn find(listings: [Listing], rows: Intake, batches: [Buckets]) -> List<List<Link>> {
-  proved require intake.are_in_buckets(listings, batches) and has_ids_of(rows, listings)
+pub fn find(listings: [Listing], intake: Intake, batches: [Buckets]) -> List<List<Link>> {
+  proved require are_in_buckets(listings, batches) and has_ids_of(intake, listings)
   claim every b in 0..listings.size {
     every a in 0..b {
       if rules.share_a_key(listings[a], listings[b]) {
@@ -36,7 +36,7 @@ pub fn find(listings: [Listing], rows: Intake, batches: [Buckets]) -> List<List<
   }
 
   count = buckets.count_for(listings.size)
-  parts = parallel.filled_by(count, bucket => find_in(bucket, listings, rows, batches))
+  parts = parallel.filled_by(count, bucket => find_in(bucket, listings, intake, batches))
   prove every b in 0..listings.size {
     every a in 0..b {
       if rules.share_a_key(listings[a], listings[b]) {
@@ -51,14 +51,14 @@ pub fn find(listings: [Listing], rows: Intake, batches: [Buckets]) -> List<List<
   parts
 }
 
-pub spec fn has_ids_of(rows: Intake, listings: [Listing]) -> Bool {
-  rows.all.size == listings.size < 1 << 32
-    and every at, listing in listings { rows.all[at].id == listing.id }
+pub spec fn has_ids_of(intake: Intake, listings: [Listing]) -> Bool {
+  intake.all.size == listings.size < 1 << 32
+    and every at, listing in listings { intake.all[at].id == listing.id }
 }
 
-fn find_in(bucket: Size, listings: [Listing], rows: Intake, batches: [Buckets]) -> List<Link> {
+fn find_in(bucket: Size, listings: [Listing], intake: Intake, batches: [Buckets]) -> List<Link> {
   spec count = buckets.count_for(listings.size)
-  proved require intake.are_in_buckets(listings, batches) and has_ids_of(rows, listings)
+  proved require are_in_buckets(listings, batches) and has_ids_of(intake, listings)
   claim every b in 0..listings.size {
     every a in 0..b {
       if rules.share_a_key(listings[a], listings[b])
@@ -94,7 +94,7 @@ fn find_in(bucket: Size, listings: [Listing], rows: Intake, batches: [Buckets]) 
 
   var links = List<Link>()
   links.reserve((by_id.size + by_fingerprint.size) / 2)
-  ids = by_id.map(at => rows.row(at).id)
+  ids = by_id.map(at => intake.row(at).id)
   link_equal(edit links, by_id, ids)
   link_equal(edit links, by_fingerprint, fingerprints)
   links

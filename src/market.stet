@@ -17,7 +17,7 @@ import ./policy { Policy }
 import ./reposts { Reposts }
 import ./rules { Used }
 import ./screening { Reason, Terms }
-import ./shelf { Offer, Shelf, Variant, prices_are_unchanged }
+import ./shelf { Offer, Shelf, Variant }
 import ./shelving { shelve }
 
 // A snapshot of the listings on one day, with their prices converted to one currency.
@@ -75,28 +75,28 @@ pub fn Market.new(
   rate = rates.on(currency, today) else fail NoRate { currency, date: today }
   var names = Names.new(listings.size)
   terms = Terms { rates, today, target_rate: rate, max_age_days: policy.max_age_days }
-  (rows, buckets) = Intake.read(listings, terms, edit names)
-  merged = Reposts.find(listings, rows, buckets)
+  (intake, buckets) = Intake.read(listings, terms, edit names)
+  merged = Reposts.find(listings, intake, buckets)
   values = NumberedGuide.new(guide, edit names)
 
   // Each family's products, in the order that its shelf has them.
   var products = Map<u32, List<Size>>()
-  for number in 0..rows.products.size {
+  for number in 0..intake.products.size {
     invariant every family, numbers in products {
-      shelving.are_one_family(numbers, rows) and every earlier in numbers {
-        earlier < number and rows.products.key_at(earlier).family == family
+      shelving.are_one_family(numbers, intake) and every earlier in numbers {
+        earlier < number and intake.products.key_at(earlier).family == family
       }
     }
 
-    products.get_or_insert(rows.products.key_at(number).family, []).push(number)
+    products.get_or_insert(intake.products.key_at(number).family, []).push(number)
   }
 
   (set_aside, made) = parallel.both_complete(
-    () => list_set_aside(rows, merged, listings.size),
+    () => list_set_aside(intake, merged, listings.size),
     () => parallel.filled_by(products.size, at => {
       own_values = values.for_family(products.key_at(at))
       Family.new(
-        shelve(rows, merged, products.value_at(at), policy, own_values),
+        shelve(intake, merged, products.value_at(at), policy, own_values),
         policy.min_sellers,
         policy.price_step,
       )
@@ -129,7 +129,7 @@ pub fn Market.appraise(self, phone: Phone, max_strongest: Size = 5) -> Appraisal
     rules.are_corrected(used, one.shelf.guide, Variant.of(@profile_of(phone)))
   }
 
-  claim if @guide.is_level() or rules.is_from_my_own_phone(result) {
+  claim if @guide.has_equal_values() or rules.is_from_my_own_phone(result) {
     rules.are_only_converted(used)
   }
 
@@ -151,7 +151,7 @@ inline fn Market.look_up(self, phone: Phone, max_strongest: Size) -> Evidence {
     rules.are_corrected(result.used, one.shelf.guide, Variant.of(@profile_of(phone)))
   }
 
-  claim if @guide.is_level() or rules.is_from_my_own_phone(result.appraisal) {
+  claim if @guide.has_equal_values() or rules.is_from_my_own_phone(result.appraisal) {
     rules.are_only_converted(result.used)
   }
 
@@ -181,14 +181,14 @@ inline fn Market.profile_of(self, phone: Phone) -> Profile {
   }
 }
 
-fn list_set_aside(rows: Intake, merged: Reposts, size: Size) -> List<SetAside> {
+fn list_set_aside(intake: Intake, merged: Reposts, size: Size) -> List<SetAside> {
   // Every listing is written, and then kept or overwritten, since a branch would often be
   // mispredicted.
   var set_aside =
     List.filled(size - merged.kept + 1, SetAside { id: ListingId(0), reason: :future_dated })
   var count = 0
   for at in u32(0)..u32(size) {
-    row = rows.row(at)
+    row = intake.row(at)
     set_aside[count] = SetAside { id: row.id, reason: row.reason() }
     count += Int((not row.is_usable()) | merged.is_replaced(at))
   }

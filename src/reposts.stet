@@ -8,9 +8,9 @@ import ./batch { Position, Row }
 import ./buckets { Buckets }
 import ./cache { hash_of }
 import ./groups { Groups }
-import ./intake { Intake, Share }
+import ./intake { Intake, Share, are_in_buckets }
 import ./links { Link }
-import ./listing { Condition, Listing, SellerId }
+import ./listing { Listing, SellerId }
 import ./money { Amount }
 import ./repeats
 import ./rules
@@ -57,16 +57,18 @@ pub inline fn Reposts.is_replaced(self, at: Position) -> Bool {
 
 pub spec fn Reposts.stands(self, at: Position) -> Bool { is_clear(@replaced, at) }
 
-pub spec fn Reposts.has_stocks_of(self, rows: Intake) -> Bool {
-  every stock in @stocks { is_stock(stock.items, rows.all) }
+pub spec fn Reposts.has_stocks_of(self, intake: Intake) -> Bool {
+  every stock in @stocks { is_stock(stock.items, intake.all) }
 }
 
-pub fn Reposts.find(listings: [Listing], rows: Intake, take batches: List<Buckets>) -> Reposts {
-  proved require intake.are_in_buckets(listings, batches) and links.has_ids_of(rows, listings)
-  claim result.has_stocks_of(rows) and rules.are_items(result.items, listings)
+pub fn Reposts.find(listings: [Listing], intake: Intake, take batches: List<Buckets>) -> Reposts {
+  proved require are_in_buckets(listings, batches) and links.has_ids_of(intake, listings)
+  claim result.has_stocks_of(intake) and rules.are_items(result.items, listings)
 
-  drafts =
-    parallel.filled_by(rows.products.size, at => one_per_seller(rows, rows.products.value_at(at)))
+  drafts = parallel.filled_by(
+    intake.products.size,
+    at => one_per_seller(intake, intake.products.value_at(at)),
+  )
 
   var items = Items.new(listings.size)
   (_, linked) = parallel.both_complete(
@@ -77,29 +79,29 @@ pub fn Reposts.find(listings: [Listing], rows: Intake, take batches: List<Bucket
         for one in draft.beaten { items.replace(one.at, one.best) }
       }
     },
-    () => links.find(listings, rows, batches),
+    () => links.find(listings, intake, batches),
   )
 
   var doubted = drafts.flat_map(draft => draft.doubted.map(one => one.at))
-  joined = items.join_all(rows, linked, edit doubted)
-  items.promote_newest(rows, doubted)
+  joined = items.join_all(intake, linked, edit doubted)
+  items.promote_newest(intake, doubted)
 
-  stocks = parallel.filled_by(drafts.size, at => drafts[at].stock(rows, items.replaced))
+  stocks = parallel.filled_by(drafts.size, at => drafts[at].stock(intake, items.replaced))
   kept = stocks.sum(stock => stock.size()) - joined
   Reposts { stocks, kept, replaced: take items.replaced, items: items.roots }
 }
 
 // An ordinary price is better than any other, and then the newer listing is. So an item's best is
 // the one that its doubtful prices are measured against.
-inline fn is_better(rows: Intake, a: Position, b: Position) -> Bool {
-  is_ordinary = rows.row(a).is_ordinary()
-  if is_ordinary == rows.row(b).is_ordinary() { is_newer(rows, a, b) } else { is_ordinary }
+inline fn is_better(intake: Intake, a: Position, b: Position) -> Bool {
+  is_ordinary = intake.row(a).is_ordinary()
+  if is_ordinary == intake.row(b).is_ordinary() { is_newer(intake, a, b) } else { is_ordinary }
 }
 
 // A usable listing counts as newer than an unusable one. On one date, so does the one with the
 // higher id, and then the later in the input.
-inline fn is_newer(rows: Intake, a: Position, b: Position) -> Bool {
-  (rows.row(b).age_days(), rows.row(a).id, a) > (rows.row(a).age_days(), rows.row(b).id, b)
+inline fn is_newer(intake: Intake, a: Position, b: Position) -> Bool {
+  (intake.row(b).age_days(), intake.row(a).id, a) > (intake.row(a).age_days(), intake.row(b).id, b)
 }
 
 // Whether neither price is over three times the other.
@@ -113,65 +115,67 @@ data Draft { entries: List<u64>, grades: List<u8>, beaten: List<Beaten>, doubted
 // A listing, its seller's best, and that one's place in the draft.
 data Beaten { at: Position, best: Position, slot: u32 }
 
-inline fn entry_for(rows: Intake, at: Position) -> u64 { (u64(rows.region(at)) << 32) | u64(at) }
+inline fn entry_for(intake: Intake, at: Position) -> u64 {
+  (u64(intake.region(at)) << 32) | u64(at)
+}
 
-fn one_per_seller(rows: Intake, shares: [Share]) -> Draft {
-  claim result.is_of(rows.all)
+fn one_per_seller(intake: Intake, shares: [Share]) -> Draft {
+  claim result.is_of(intake.all)
 
-  positions = rows.positions(shares)
+  positions = intake.positions(shares)
   var entries = List.filled(positions.size, u64(0)), grades = List.filled(positions.size, u8(0))
-  sellers = rows.map_rows(
+  sellers = intake.map_rows(
     positions.size,
     turn => positions[turn],
     (turn, row) => {
       invariant every done in 0..turn {
         position_of(entries[done]) == positions[done]
-          and positions[done] < rows.all.size
-          and (grades[done] == dropped or rows.all[positions[done]].is_usable())
+          and positions[done] < intake.all.size
+          and (grades[done] == dropped or intake.all[positions[done]].is_usable())
       }
 
-      entries[turn] = entry_for(rows, positions[turn])
+      entries[turn] = entry_for(intake, positions[turn])
       grades[turn] = if row.is_usable() { row.grade } else { dropped }
       row.seller
     },
   )
 
-  beaten = drop_all_but_best(rows, positions, sellers, edit grades)
-  doubted = beaten.filter(one => rows.row(one.at).is_doubtful())
+  beaten = drop_all_but_best(intake, positions, sellers, edit grades)
+  doubted = beaten.filter(one => intake.row(one.at).is_doubtful())
   Draft { entries, grades, beaten, doubted }
 }
 
 // A doubted listing that now stands for its item takes the place of its seller's best.
-fn Draft.stock(self, rows: Intake, replaced: [u64]) -> Stock {
-  proved require @is_of(rows.all)
-  claim is_stock(result.items, rows.all)
+fn Draft.stock(self, intake: Intake, replaced: [u64]) -> Stock {
+  proved require @is_of(intake.all)
+  claim is_stock(result.items, intake.all)
 
   var entries = copy @entries, grades = copy @grades
   for one in @doubted {
     invariant every other in @doubted {
-      has_slot(rows.all[other.at].seller, other.slot, entries, grades, rows.all)
+      has_slot(intake.all[other.at].seller, other.slot, entries, grades, intake.all)
     }
 
     if has_bit(replaced, one.at) { continue }
-    (entries[one.slot], grades[one.slot]) = (entry_for(rows, one.at), rows.row(one.at).grade)
+    (entries[one.slot], grades[one.slot]) = (entry_for(intake, one.at), intake.row(one.at).grade)
   }
 
-  stock_of(entries, grades, rows.all)
+  stock_of(entries, grades, intake.all)
 }
 
 // Drops each seller's listings but the best, and returns them.
 inline fn drop_all_but_best(
-  rows: Intake,
+  intake: Intake,
   positions: [Position],
   sellers: [SellerId],
   edit grades: [u8],
 ) -> List<Beaten> {
   proved require grades.size == sellers.size and positions.size == sellers.size
-  proved require every turn, at in positions { rows.all.get(at)?.seller == sellers[turn] }
-  claim share_slots(result, rows.all)
+  proved require every turn, at in positions { intake.all.get(at)?.seller == sellers[turn] }
+  claim share_slots(result, intake.all)
   claim every one in result {
     every turn in 0..grades.size {
-      turn == one.slot or grades[turn] == dropped or rows.all.get(one.at)?.seller != sellers[turn]
+      turn == one.slot or grades[turn] == dropped or intake.all.get(one.at)?.seller != sellers[turn]
     }
   }
 
@@ -198,7 +202,7 @@ inline fn drop_all_but_best(
     }
 
     invariant every (at, seller) in losers {
-      seller < best.size and rows.all.get(at)?.seller == best.key_at(seller)
+      seller < best.size and intake.all.get(at)?.seller == best.key_at(seller)
     }
 
     invariant every seller, held in best { sellers.get(held) == seller and suspects.has(held) }
@@ -206,7 +210,7 @@ inline fn drop_all_but_best(
     seller = best.position_or_insert(sellers[turn], turn)
     held = best.value_at(seller)
     if held == turn { continue }
-    wins = is_better(rows, positions[turn], positions[held])
+    wins = is_better(intake, positions[turn], positions[held])
     (loser, winner) = if wins { (held, turn) } else { (turn, held) }
     losers.push((positions[loser], u32(seller)))
     grades[loser] = dropped
@@ -311,7 +315,7 @@ inline fn Items.best(self, at: Position) -> Position {
 // Those that have doubtful prices are added to `doubted`.
 inline fn Items.join_all(
   edit self,
-  rows: Intake,
+  intake: Intake,
   linked: [List<Link>],
   edit doubted: List<Position>,
 ) -> Size {
@@ -332,16 +336,16 @@ inline fn Items.join_all(
 
     spec before = self
     for link in part {
-      rows.prefetch(@shorten(link.first))
-      rows.prefetch(@shorten(link.second))
+      intake.prefetch(@shorten(link.first))
+      intake.prefetch(@shorten(link.second))
     }
 
     for done, link in part {
       invariant @keeps_together(before) and every earlier in part[..done] { @has_joined(earlier) }
 
-      loser = @join(rows, link) else continue
-      count += Int(rows.row(loser).is_usable())
-      if rows.row(loser).is_doubtful() { doubted.push(loser) }
+      loser = @join(intake, link) else continue
+      count += Int(intake.row(loser).is_usable())
+      if intake.row(loser).is_doubtful() { doubted.push(loser) }
     }
   }
 
@@ -349,32 +353,32 @@ inline fn Items.join_all(
 }
 
 // Returns the listing that's newly replaced, unless the two were already one item.
-fn Items.join(edit self, rows: Intake, link: Link) -> Position? {
+fn Items.join(edit self, intake: Intake, link: Link) -> Position? {
   claim @keeps_together(old self) and @has_joined(link)
 
   (a, b) = (@shorten(link.first), @shorten(link.second))
   if a == b { return none }
-  (loser, winner) = if is_better(rows, a, b) { (b, a) } else { (a, b) }
+  (loser, winner) = if is_better(intake, a, b) { (b, a) } else { (a, b) }
   @replace(loser, winner)
   loser
 }
 
 // Has each item's newest listing stand for it, leaving out doubtful prices that aren't near its
 // best's. `doubted` has every listing with a doubtful price that isn't a best.
-fn Items.promote_newest(edit self, rows: Intake, doubted: [Position]) {
+fn Items.promote_newest(edit self, intake: Intake, doubted: [Position]) {
   claim @keeps_together(old self)
 
   // These are all found first, since a promotion would change what the rest are measured against.
   var believable = List<Position>()
   for at in doubted {
     best = @shorten(at)
-    if are_near(rows.row(at).converted_price, rows.row(best).converted_price) {
+    if are_near(intake.row(at).converted_price, intake.row(best).converted_price) {
       believable.push(at)
     }
   }
 
   for at in believable {
-    if is_newer(rows, at, @shorten(at)) { @promote(at) }
+    if is_newer(intake, at, @shorten(at)) { @promote(at) }
   }
 }
 

@@ -8,12 +8,12 @@ import ./screening { Terms }
 fn kept(listings: [Listing]) -> List<Int> {
   var numbering = Names.new()
   rates = Rates.new("MXN", [])
-  (rows, filled) =
+  (intake, filled) =
     Intake.read(listings, Terms { rates, today, target_rate: 1, max_age_days: 90 }, edit numbering)
-  merged = Reposts.find(listings, rows, filled)
+  merged = Reposts.find(listings, intake, filled)
   List
     .filled_by(listings.size, at => at)
-    .filter(at => rows.row(u32(at)).is_usable() and not merged.is_replaced(u32(at)))
+    .filter(at => intake.row(u32(at)).is_usable() and not merged.is_replaced(u32(at)))
 }
 
 fn by_first_seller(id: Int, phone: Phone) -> Listing {

@@ -11,18 +11,18 @@ import ./reposts { Reposts, grade_count, position_of, region_of }
 import ./shelf { Freshness, Item, Offer, Run, Shelf, Variant, are_by_model, are_in_order, end_at }
 
 // Whether these number some of one family's products, and none twice.
-pub spec fn are_one_family(products: [Size], rows: Intake) -> Bool {
-  (every number in products { number < rows.products.size }) and every j in 0..products.size {
+pub spec fn are_one_family(products: [Size], intake: Intake) -> Bool {
+  (every number in products { number < intake.products.size }) and every j in 0..products.size {
     every i in 0..j {
       products[i] != products[j]
-        and rows.products.key_at(products[i]).family == rows.products.key_at(products[j]).family
+        and intake.products.key_at(products[i]).family == intake.products.key_at(products[j]).family
     }
   }
 }
 
 // Whether a listing is usable, and no other stands for its item.
-pub spec fn is_kept(at: Position, rows: Intake, merged: Reposts) -> Bool {
-  at < rows.all.size and rows.all[at].is_usable() and merged.stands(at)
+pub spec fn is_kept(at: Position, intake: Intake, merged: Reposts) -> Bool {
+  at < intake.all.size and intake.all[at].is_usable() and merged.stands(at)
 }
 
 pub spec fn is_from(offer: Offer, row: Row) -> Bool {
@@ -33,30 +33,30 @@ pub spec fn is_from(offer: Offer, row: Row) -> Bool {
 const max_table_age = 4000
 
 pub fn shelve(
-  rows: Intake,
+  intake: Intake,
   merged: Reposts,
   products: [Size],
   policy: Policy,
   take guide: FamilyGuide,
 ) -> Shelf {
-  proved require are_one_family(products, rows) and merged.has_stocks_of(rows)
+  proved require are_one_family(products, intake) and merged.has_stocks_of(intake)
   claim identical(result.guide, guide)
   claim every offer in result.offers {
-    is_kept(offer.source, rows, merged) and is_from(offer, rows.all[offer.source])
+    is_kept(offer.source, intake, merged) and is_from(offer, intake.all[offer.source])
   }
 
-  by_model = products.sorted_by(number => rows.products.key_at(number).model)
-  (variants, entries) = arrange(rows, merged, by_model)
+  by_model = products.sorted_by(number => intake.products.key_at(number).model)
+  (variants, entries) = arrange(intake, merged, by_model)
 
   // With `filled_by` in place of this loop, the proof of Market.new looks inside this function, and
   // gets stuck.
   ages = min(entries.size, min(policy.max_age_days, max_table_age) + 1)
   var freshness = List.filled(ages, Freshness(1))
   for age in 0..ages { freshness[age] = policy.freshness(age) }
-  offers: ProofOnly<List<Offer>> = proof_only(entries.map(entry => offer_for(rows.all, entry)))
+  offers: ProofOnly<List<Offer>> = proof_only(entries.map(entry => offer_for(intake.all, entry)))
   Shelf.new(variants, entries.size, at => {
-    if entries.get(at + lookahead) is some(later) { rows.prefetch(position_of(later)) }
-    row = rows.row(position_of(entries[at]))
+    if entries.get(at + lookahead) is some(later) { intake.prefetch(position_of(later)) }
+    row = intake.row(position_of(entries[at]))
     age = row.age_days()
     Item {
       offer: offer_of(row, position_of(entries[at])),
@@ -78,18 +78,18 @@ inline fn offer_of(row: Row, at: Position) -> Offer {
 }
 
 // Returns the entries of some products' stocks that aren't reposts, and the run for each variant.
-fn arrange(rows: Intake, merged: Reposts, products: [Size]) -> (List<(Variant, Run)>, List<u64>) {
-  proved require are_one_family(products, rows) and merged.has_stocks_of(rows)
+fn arrange(intake: Intake, merged: Reposts, products: [Size]) -> (List<(Variant, Run)>, List<u64>) {
+  proved require are_one_family(products, intake) and merged.has_stocks_of(intake)
   proved require every j in 0..products.size {
     every i in 0..j {
-      rows.products.key_at(products[i]).model <= rows.products.key_at(products[j]).model
+      intake.products.key_at(products[i]).model <= intake.products.key_at(products[j]).model
     }
   }
 
   claim are_by_model(result.0)
   claim are_in_order(result.0, result.1.size) and end_at(result.0, result.1.size)
-  claim every entry in result.1 { is_kept(position_of(entry), rows, merged) }
-  claim shelf.has_one_offer_each(result.0, result.1.map(entry => offer_for(rows.all, entry)))
+  claim every entry in result.1 { is_kept(position_of(entry), intake, merged) }
+  claim shelf.has_one_offer_each(result.0, result.1.map(entry => offer_for(intake.all, entry)))
 
   var variants = List<(Variant, Run)>(), size = 0
   var entries = List.filled(products.sum(number => merged.stocks[number].size()), u64(0))
@@ -98,16 +98,16 @@ fn arrange(rows: Intake, merged: Reposts, products: [Size]) -> (List<(Variant, R
     invariant origins.size == size <= entries.size and are_in_order(variants, size)
     invariant end_at(variants, size) and are_by_model(variants)
     invariant every (variant, _) in variants {
-      turn > 0 and variant.model <= rows.products.key_at(products[turn - 1]).model
+      turn > 0 and variant.model <= intake.products.key_at(products[turn - 1]).model
     }
 
     invariant are_traced(entries, origins, merged, products) and are_before(origins, turn, 0)
-    invariant are_labeled(variants, origins, rows, products)
+    invariant are_labeled(variants, origins, intake, products)
 
-    Product { model, storage_gb, .. } = rows.products.key_at(number)
+    Product { model, storage_gb, .. } = intake.products.key_at(number)
     stock = merged.stocks[number]
     for grade in 0..grade_count {
-      invariant are_labeled(variants, origins, rows, products) and end_at(variants, size)
+      invariant are_labeled(variants, origins, intake, products) and end_at(variants, size)
       invariant are_by_model(variants) and every (variant, _) in variants { variant.model <= model }
 
       start = size
@@ -136,7 +136,7 @@ fn arrange(rows: Intake, merged: Reposts, products: [Size]) -> (List<(Variant, R
   }
 
   entries.truncate(size)
-  spec offers = entries.map(entry => offer_for(rows.all, entry))
+  spec offers = entries.map(entry => offer_for(intake.all, entry))
   prove every (a, a_rows) in variants {
     every (b, b_rows) in variants {
       if a.model == b.model and a.storage_gb == b.storage_gb {
@@ -149,12 +149,12 @@ fn arrange(rows: Intake, merged: Reposts, products: [Size]) -> (List<(Variant, R
         if i != j { offers[i].seller != offers[j].seller }
       }
     } by {
-      prove rows.products.key_at(products[origins[i].turn])
-        == rows.products.key_at(products[origins[j].turn])
-      map_row(rows.products, products[origins[i].turn])
+      prove intake.products.key_at(products[origins[i].turn])
+        == intake.products.key_at(products[origins[j].turn])
+      map_row(intake.products, products[origins[i].turn])
       prove origins[i].turn == origins[j].turn
       prove origins[i].slot != origins[j].slot
-      prove reposts.is_stock(merged.stocks[products[origins[i].turn]].items, rows.all)
+      prove reposts.is_stock(merged.stocks[products[origins[i].turn]].items, intake.all)
     }
   }
 

@@ -62,11 +62,11 @@ proof fn corrections_are_exact(
 
   spec used = prices_of(found.used, shelf, mine, listings)
   claim rules.are_corrected(used, shelf.guide, mine)
-  claim if given.is_level() or rules.is_from_my_own_phone(found.appraisal) {
+  claim if given.has_equal_values() or rules.is_from_my_own_phone(found.appraisal) {
     rules.are_only_converted(used)
   }
 
-  prove if given.is_level() { shelf.guide.is_level() }
+  prove if given.has_equal_values() { shelf.guide.has_equal_values() }
 }
 
 // Different sellers have different listings, and only one listing stands for an item.

@@ -10,7 +10,7 @@ pub proof fn runs_have_their_variants(shelf: Shelf) {
 
 pub proof fn prices_are_unchanged(shelf: Shelf, mine: Variant) {
   claim every row in 0..shelf.offers.size {
-    if shelf.guide.is_level() or shelf.variant_of(row) == mine {
+    if shelf.guide.has_equal_values() or shelf.variant_of(row) == mine {
       shelf.price(row, mine) == shelf.offers[row].converted_price
     }
   }

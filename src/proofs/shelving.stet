@@ -36,16 +36,16 @@ spec fn are_before(origins: [Origin], turn: Int, slot: Int) -> Bool {
 spec fn are_labeled(
   variants: [(Variant, Run)],
   origins: [Origin],
-  rows: Intake,
+  intake: Intake,
   products: [Size],
 ) -> Bool {
   every (variant, run) in variants {
     every row in run.start..run.end {
       origins.get(row) is some(origin)
         and products.get(origin.turn) is some(number)
-        and number < rows.products.size
-        and rows.products.key_at(number).model == variant.model
-        and rows.products.key_at(number).storage_gb == variant.storage_gb
+        and number < intake.products.size
+        and intake.products.key_at(number).model == variant.model
+        and intake.products.key_at(number).storage_gb == variant.storage_gb
     }
   }
 }
