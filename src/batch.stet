@@ -81,13 +81,15 @@ fn Product.unpacked(packed: u64) -> Product {
   }
 }
 
-// Names are numbered within the batch. `by_product` has the positions for each of `products`.
+// Names are numbered within the batch. `by_product` has the positions for each of `products`, and
+// `doubtful` has those of the usable listings whose prices are doubtful.
 pub data Batch {
   rows: List<Row>,
   phone_names: Names,
   regions: Names,
   products: List<Product>,
   by_product: Groups<u16>,
+  doubtful: List<u16>,
   buckets: Buckets,
 }
 
@@ -114,7 +116,7 @@ pub fn Batch.read(listings: [Listing], terms: Terms, bucket_count: Size) -> Batc
   var screener = Screener.new(terms, listings.size)
   var phone_names = Names.new(listings.size), regions = Names.new(listings.size / 32)
   var packed_products = List.filled(listings.size, u64(0))
-  var fingerprints = List<(u32, u16)>()
+  var fingerprints = List<(u32, u16)>(), doubtful = List<u16>()
   rows = List.filled_by(listings.size, at => {
     invariant every done in 0..at {
       listings[done].fingerprint.is_blank()
@@ -141,7 +143,9 @@ pub fn Batch.read(listings: [Listing], terms: Terms, bucket_count: Size) -> Batc
       storage_gb: listing.phone.storage_gb,
     }.packed()
 
-    Row.new(listing, u16(regions.number(listing.phone.region) - 1), screener.screen(listing))
+    row = Row.new(listing, u16(regions.number(listing.phone.region) - 1), screener.screen(listing))
+    if row.is_doubtful() { doubtful.push(u16(at)) }
+    row
   })
 
   phone_names.forget_recent()
@@ -164,6 +168,7 @@ pub fn Batch.read(listings: [Listing], terms: Terms, bucket_count: Size) -> Batc
     regions,
     products: products.map((packed, _) => Product.unpacked(packed)),
     by_product,
+    doubtful,
     buckets: filled,
   }
 }

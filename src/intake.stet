@@ -8,11 +8,12 @@ import ./listing { Listing }
 import ./names { Names }
 import ./screening { Terms }
 
-// `products` says which batches have each product, and by what number. `all` has every
-// part's rows, for proofs.
+// `products` says which batches have each product, and by what number. `doubtful` lists the
+// usable listings whose prices are doubtful. `all` has every part's rows, for proofs.
 pub type Intake {
   parts: List<Part>,
   pub readonly products: Map<Product, List<Share>>,
+  pub readonly doubtful: List<Position>,
   pub readonly all: ProofOnly<List<Row>>,
 }
   claim are_parts_of(@parts, @all)
@@ -53,6 +54,7 @@ pub fn Intake.read(
   )
 
   var parts = List<Part>(), filled = List<Buckets>(), products = Map<Product, List<Share>>()
+  var doubtful = List<Position>()
   spec read = batches
   spec var all: List<Row> = []
   prove every number, one in read { batch.are_for(one.rows, part_of(listings, number), terms) }
@@ -75,6 +77,7 @@ pub fn Intake.read(
         .push(Share { batch: u32(parts.size), product: u32(number) })
     }
 
+    doubtful.append(one.doubtful.map(at => u32(done * batch_size + at)))
     parts.push(Part {
       rows: take one.rows,
       regions: names.absorb(one.regions),
@@ -88,7 +91,7 @@ pub fn Intake.read(
     batch.is_in_buckets(listing, at % batch_size, read[at / batch_size].buckets, bucket_count)
   }
 
-  (Intake { parts, products, all: proof_only(all) }, filled)
+  (Intake { parts, products, doubtful, all: proof_only(all) }, filled)
 }
 
 inline fn part_of(listings: [Listing], number: Int) -> [Listing] {

@@ -112,7 +112,7 @@ pub fn Market.new(
     listings: proof_only(listings),
     terms: proof_only(terms),
     guide: proof_only(guide),
-    items: merged.items,
+    items: merged.standing.items,
   }
 }
 
@@ -190,7 +190,7 @@ fn list_set_aside(intake: Intake, merged: Reposts, size: Size) -> List<SetAside>
   for at in u32(0)..u32(size) {
     row = intake.row(at)
     set_aside[count] = SetAside { id: row.id, reason: row.reason() }
-    count += Int((not row.is_usable()) | merged.is_replaced(at))
+    count += Int((not row.is_usable()) | merged.standing.is_replaced(at))
   }
 
   set_aside.truncate(count)

@@ -1,6 +1,6 @@
 import /tests/fixtures { days_ago, galaxy, offer, today }
 import ./listing { ListingId, Phone }
-import ./money { Rates }
+import ./money { Amount, Rates }
 import ./names { Names }
 import ./screening { Terms }
 
@@ -13,7 +13,7 @@ fn kept(listings: [Listing]) -> List<Int> {
   merged = Reposts.find(listings, intake, filled)
   List
     .filled_by(listings.size, at => at)
-    .filter(at => intake.row(u32(at)).is_usable() and not merged.is_replaced(u32(at)))
+    .filter(at => intake.row(u32(at)).is_usable() and not merged.standing.is_replaced(u32(at)))
 }
 
 fn by_first_seller(id: Int, phone: Phone) -> Listing {

@@ -22,7 +22,7 @@ pub spec fn are_one_family(products: [Size], intake: Intake) -> Bool {
 
 // Whether a listing is usable, and no other stands for its item.
 pub spec fn is_kept(at: Position, intake: Intake, merged: Reposts) -> Bool {
-  at < intake.all.size and intake.all[at].is_usable() and merged.stands(at)
+  at < intake.all.size and intake.all[at].is_usable() and merged.standing.stands(at)
 }
 
 pub spec fn is_from(offer: Offer, row: Row) -> Bool {
@@ -118,7 +118,7 @@ fn arrange(intake: Intake, merged: Reposts, products: [Size]) -> (List<(Variant,
         invariant every row in start..size { origins[row].turn == turn }
 
         entries[size] = entry
-        stands = not merged.is_replaced(position_of(entry))
+        stands = not merged.standing.is_replaced(position_of(entry))
         spec origins = if stands {
           origins + [Origin { turn, slot: stock.starts[grade] + done }]
         } else {

@@ -46,18 +46,3 @@ spec fn share_slots(beaten: [Beaten], rows: [Row]) -> Bool {
     }
   }
 }
-
-// Whether any two listings that were one item still are.
-spec fn Items.keeps_together(self, before: Items) -> Bool {
-  @roots.size == before.roots.size and every a in 0..@roots.size {
-    every b in 0..@roots.size { before.roots[a] != before.roots[b] or @roots[a] == @roots[b] }
-  }
-}
-
-spec fn Items.has_joined(self, link: Link) -> Bool {
-  @roots.get(link.first) == @roots.get(link.second)
-}
-
-spec fn is_clear(bits: [u64], at: Int) -> Bool {
-  at >= 0 and bits.get(at / 64) is some(word) and ((word >> (at % 64)) & 1) == 0
-}

@@ -15,7 +15,7 @@ spec data Origin { turn: Int, slot: Int }
 spec fn are_traced(entries: [u64], origins: [Origin], merged: Reposts, products: [Size]) -> Bool {
   every row, origin in origins {
     row < entries.size
-      and merged.stands(position_of(entries[row]))
+      and merged.standing.stands(position_of(entries[row]))
       and products.get(origin.turn) is some(number)
       and merged.stocks.get(number) is some(stock)
       and stock.items.get(origin.slot) == entries[row]
