@@ -116,7 +116,8 @@ pub inline fn Intake.prefetch(self, at: Position) {
 }
 
 // Returns the positions of a product's listings, in order.
-pub fn Intake.positions(self, shares: [Share]) -> List<Position> {
+pub fn Intake.positions(self, product: Size) -> List<Position> {
+  shares = @products.value_at(product)
   var positions = List.filled(shares.sum(share => @share(share).size), Position(0)), start = 0
   for share in shares {
     (first, places) = (share.batch * batch_size, @share(share))

@@ -1,4 +1,4 @@
-// Finds the listings that share an id or a fingerprint.
+// Finds the listings that share an id, a fingerprint, or a seller and a product.
 
 part proofs/links
 
@@ -7,7 +7,7 @@ import ./batch { Position, batch_size }
 import ./buckets { Buckets, Entry }
 import ./cache { hash_of }
 import ./intake { Intake, are_in_buckets }
-import ./listing { Listing }
+import ./listing { Listing, SellerId }
 import ./repeats
 import ./rules
 
@@ -21,6 +21,41 @@ pub spec fn are_linked(links: [Link], a: Position, b: Position) -> Bool {
 
 pub spec fn leads(links: [Link], first: Position, second: Position) -> Bool {
   first == second or links.has(Link { first, second })
+}
+
+// Links each of one product's listings to its seller's best, which is a link's `first`.
+pub inline fn by_seller(
+  positions: [Position],
+  sellers: [SellerId],
+  is_better: fn(Position, Position) -> Bool,
+) -> List<Link> {
+  proved require positions.size == sellers.size
+  claim every j in 0..sellers.size {
+    every i in 0..j {
+      if sellers[i] == sellers[j] { are_linked(result, positions[i], positions[j]) }
+    }
+  }
+
+  turns = repeats.suspects(sellers.size, turn => hash_of(Int(sellers[turn])))
+  var best = Map<SellerId, Position>(), losers = List<(Position, u32)>()
+  best.reserve(turns.size)
+  for done, turn in turns {
+    invariant every earlier in turns[..done] {
+      best.position(sellers[earlier]) is some(seller)
+        and (best.value_at(seller) == positions[earlier]
+          or losers.has((positions[earlier], u32.wrap(seller))))
+    }
+
+    at = positions[turn]
+    seller = best.position_or_insert(sellers[turn], at)
+    held = best.value_at(seller)
+    if held == at { continue }
+    (loser, winner) = if is_better(at, held) { (held, at) } else { (at, held) }
+    losers.push((loser, u32(seller)))
+    best.value_at(seller) = winner
+  }
+
+  losers.map(((second, seller)) => Link { first: best.value_at(seller), second })
 }
 
 // Links each listing to the first with its id, and to the first with its fingerprint. `batches` has

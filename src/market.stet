@@ -185,7 +185,7 @@ fn list_set_aside(intake: Intake, merged: Reposts, size: Size) -> List<SetAside>
   // Every listing is written, and then kept or overwritten, since a branch would often be
   // mispredicted.
   var set_aside =
-    List.filled(size - merged.kept + 1, SetAside { id: ListingId(0), reason: :future_dated })
+    List.filled(size - merged.kept() + 1, SetAside { id: ListingId(0), reason: :future_dated })
   var count = 0
   for at in u32(0)..u32(size) {
     row = intake.row(at)

@@ -1,5 +1,5 @@
 import /tests/fixtures { days_ago, galaxy, offer, today }
-import ./listing { ListingId, Phone }
+import ./listing { ListingId, Phone, SellerId }
 import ./money { Amount, Rates }
 import ./names { Names }
 import ./screening { Terms }

@@ -7,8 +7,9 @@ import ./corrections { FamilyGuide }
 import ./intake { Intake, lookahead }
 import ./listing { ListingId, SellerId }
 import ./policy { Policy }
-import ./reposts { Reposts, grade_count, position_of, region_of }
+import ./reposts { Reposts }
 import ./shelf { Freshness, Item, Offer, Run, Shelf, Variant, are_by_model, are_in_order, end_at }
+import ./stocks { grade_count, position_of, region_of }
 
 // Whether these number some of one family's products, and none twice.
 pub spec fn are_one_family(products: [Size], intake: Intake) -> Bool {
@@ -77,7 +78,7 @@ inline fn offer_of(row: Row, at: Position) -> Offer {
   }
 }
 
-// Returns the entries of some products' stocks that aren't reposts, and the run for each variant.
+// Returns the entries of some products' stocks, and the run for each variant.
 fn arrange(intake: Intake, merged: Reposts, products: [Size]) -> (List<(Variant, Run)>, List<u64>) {
   proved require are_one_family(products, intake) and merged.has_stocks_of(intake)
   proved require every j in 0..products.size {
@@ -91,12 +92,12 @@ fn arrange(intake: Intake, merged: Reposts, products: [Size]) -> (List<(Variant,
   claim every entry in result.1 { is_kept(position_of(entry), intake, merged) }
   claim shelf.has_one_offer_each(result.0, result.1.map(entry => offer_for(intake.all, entry)))
 
-  var variants = List<(Variant, Run)>(), size = 0
-  var entries = List.filled(products.sum(number => merged.stocks[number].size()), u64(0))
+  var variants = List<(Variant, Run)>(), entries = List<u64>()
+  entries.reserve_exact(products.sum(number => merged.stocks[number].size()))
   spec var origins: List<Origin> = []
   for turn, number in products {
-    invariant origins.size == size <= entries.size and are_in_order(variants, size)
-    invariant end_at(variants, size) and are_by_model(variants)
+    invariant origins.size == entries.size and are_in_order(variants, entries.size)
+    invariant end_at(variants, entries.size) and are_by_model(variants)
     invariant every (variant, _) in variants {
       turn > 0 and variant.model <= intake.products.key_at(products[turn - 1]).model
     }
@@ -107,35 +108,19 @@ fn arrange(intake: Intake, merged: Reposts, products: [Size]) -> (List<(Variant,
     Product { model, storage_gb, .. } = intake.products.key_at(number)
     stock = merged.stocks[number]
     for grade in 0..grade_count {
-      invariant are_labeled(variants, origins, intake, products) and end_at(variants, size)
+      invariant are_labeled(variants, origins, intake, products) and end_at(variants, entries.size)
       invariant are_by_model(variants) and every (variant, _) in variants { variant.model <= model }
 
-      start = size
-      for done, entry in stock.get(grade) {
-        invariant origins.size == size and start <= size <= entries.size
-        invariant are_traced(entries, origins, merged, products)
-          and are_before(origins, turn, stock.starts[grade] + done)
-        invariant every row in start..size { origins[row].turn == turn }
-
-        entries[size] = entry
-        stands = not merged.standing.is_replaced(position_of(entry))
-        spec origins = if stands {
-          origins + [Origin { turn, slot: stock.starts[grade] + done }]
-        } else {
-          origins
-        }
-
-        size += Int(stands)
-      }
-
-      if size > start {
-        run = Run { start: u32(start), end: u32(size) }
-        variants.push((Variant { model, storage_gb, grade: u8(grade) }, run))
-      }
+      graded = stock.get(grade)
+      if graded.is_empty() { continue }
+      run = Run { start: u32(entries.size), end: u32(entries.size + graded.size) }
+      variants.push((Variant { model, storage_gb, grade: u8(grade) }, run))
+      entries.extend(graded)
+      spec origins += range_list(stock.starts[grade], stock.starts[grade + 1])
+        .map(slot => Origin { turn, slot })
     }
   }
 
-  entries.truncate(size)
   spec offers = entries.map(entry => offer_for(intake.all, entry))
   prove every (a, a_rows) in variants {
     every (b, b_rows) in variants {
@@ -154,7 +139,11 @@ fn arrange(intake: Intake, merged: Reposts, products: [Size]) -> (List<(Variant,
       map_row(intake.products, products[origins[i].turn])
       prove origins[i].turn == origins[j].turn
       prove origins[i].slot != origins[j].slot
-      prove reposts.is_stock(merged.stocks[products[origins[i].turn]].items, intake.all)
+      prove stocks.is_stock(
+        merged.stocks[products[origins[i].turn]].items,
+        intake.all,
+        merged.standing,
+      )
     }
   }
 

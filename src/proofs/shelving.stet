@@ -11,11 +11,10 @@ spec fn offer_for(rows: [Row], entry: u64) -> Offer {
 // Where an entry came from: its product's turn, and its slot in that product's stock.
 spec data Origin { turn: Int, slot: Int }
 
-// Whether each entry is the one at its origin, and stands for its item.
+// Whether each entry is the one at its origin.
 spec fn are_traced(entries: [u64], origins: [Origin], merged: Reposts, products: [Size]) -> Bool {
   every row, origin in origins {
     row < entries.size
-      and merged.standing.stands(position_of(entries[row]))
       and products.get(origin.turn) is some(number)
       and merged.stocks.get(number) is some(stock)
       and stock.items.get(origin.slot) == entries[row]
