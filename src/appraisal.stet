@@ -2,6 +2,7 @@
 
 import ./estimate { Estimate }
 import ./fence { Fence, Span, max_reach }
+import ./fencing { standing_fence }
 import ./levels
 import ./listing { ListingId, SellerId }
 import ./money { Amount }
@@ -11,7 +12,9 @@ import ./rounding
 import ./scope { Scope }
 import ./search { Neighbors, Search, live_rows_differ }
 import ./shelf { Offer, Pick, Shelf, Variant, prices_are_unchanged }
-import ./votes { Votes, Weight, each_where }
+import ./sums
+import ./vectors { each_where }
+import ./votes { Votes, Weight }
 
 // A refusal has the counts of the broadest scope.
 pub type Appraisal = suggested(Suggestion) | too_few_sellers(Counts)
@@ -210,7 +213,7 @@ pub fn broaden(
       _ = search.votes.keep_only(believed)
     }
 
-    fence = search.votes.fence(min_sellers) else continue
+    fence = standing_fence(search.votes, min_sellers) else continue
     counts.used = search.votes.keep_only(fence.inside())
     if counts.used >= min_sellers {
       return :enough(
@@ -312,7 +315,7 @@ pub simd fn range_of(
   // Levels rise with prices, so only the votes at the first and last levels need a closer look.
   extent = votes.extent()
   each_extreme(votes, extent, row => shelf.offers.prefetch(row))
-  estimate = votes.estimate(fence)
+  estimate = sums.estimate_of(votes, fence)
 
   var lowest = Amount.units(Int.max_value()), highest = Amount(0)
   each_extreme(votes, extent, row => {

@@ -7,7 +7,8 @@ import ./histogram { Histogram }
 import ./levels { Level }
 import ./money { Amount }
 import ./shelf { Shelf, Variant }
-import ./votes { Votes, each_where }
+import ./vectors { each_where }
+import ./votes { Votes }
 
 pub data Priced { row: u32, level: Level, price: Amount }
 

@@ -1,9 +1,9 @@
+import /tests/ballots { AnyWeight }
 import ./fence { Fence }
-import ./votes { lanes }
+import ./sums
+import ./vectors { lanes }
 
 const origin = 20_000
-
-type AnyWeight = i16 where 1 <= it <= 10_000
 
 test "a histogram's counts and sums are those of its votes" (
   prices: List<(i16, AnyWeight, Bool)>,
@@ -29,5 +29,5 @@ test "a histogram's counts and sums are those of its votes" (
   expect totals.count(inside) == all.keep_only(inside)
 
   level = u16((origin + Int(center) % 2000).clamp(inside.low, inside.high))
-  expect totals.pulled_in_sums(inside, level, limit) == all.pulled_in_sums(level, limit)
+  expect totals.pulled_in_sums(inside, level, limit) == sums.pulled_in(all, level, limit)
 }

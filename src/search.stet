@@ -5,11 +5,13 @@ part proofs/search
 
 import masks
 import ./fence { Span }
+import ./fencing { standing_fence }
 import ./names { Profile, unknown }
 import ./policy { Positive }
 import ./scope { Differences, Scope, bound }
 import ./shelf { Pick, Run, Shelf, Variant, runs_have_their_variants }
-import ./votes { Votes, lanes, mask_where }
+import ./vectors { lanes, mask_where }
+import ./votes { Votes }
 
 // `holders` has an entry for each of a shelf's repeat sellers. After a scope in which a seller can
 // have several items, that's one more than the position of their vote, or 0 if they have none.
@@ -75,7 +77,7 @@ pub fn Search.country_fence(edit self, shelf: Shelf, variant: Run, min_sellers: 
 
   if not can_check(variant.size(), min_sellers) { return none }
   _ = @gather_run(shelf, variant, unknown, :other_regions)
-  inside = (try @votes.fence(min_sellers)).inside()
+  inside = (try standing_fence(@votes, min_sellers)).inside()
   if can_check(@votes.count(inside), min_sellers) { inside } else { none }
 }
 

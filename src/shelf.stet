@@ -10,8 +10,9 @@ import ./listing { ListingId, SellerId }
 import ./money { Amount }
 import ./names { Profile }
 import ./repeats
-import ./scope { Differences, Scope, flag, incomparable, similarity }
-import ./votes { Votes, Weight, lanes }
+import ./scope { Differences, flag, incomparable, similarity }
+import ./vectors { lanes }
+import ./votes { Votes, Weight }
 
 // The parts of an item that are only read for the few that an answer names. `source` is its
 // listing's place in the input.

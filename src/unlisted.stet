@@ -11,6 +11,7 @@ import ./answer { Answer, kept_strongest }
 import ./appraisal { Counts, PriceRange, Support }
 import ./estimate { Estimate, Limit, Sums }
 import ./fence { Fence, Span, every_level, is_disputed, max_drift, overrules }
+import ./fencing { first_fence, second_fence, standing_fence }
 import ./fringe { Fringe }
 import ./histogram { Histogram }
 import ./levels { Level }
@@ -20,10 +21,11 @@ import ./policy { Positive, PriceStep }
 import ./rounding
 import ./scope { Differences, incomparable }
 import ./search {
-  Search, are_held, are_laid_out, are_rising, are_runs_on, contest_run, holders_leave_one_each,
-  live_rows_differ, pick, votes_before,
+  Search, are_held, are_laid_out, are_rising, contest_run, holders_leave_one_each, live_rows_differ,
+  pick, votes_before,
 }
 import ./shelf { Pick, Run, Shelf, Variant }
+import ./sums
 import ./votes { Votes, Weight, weight_limit }
 
 // The search for a region that has no listings. `shortlist` has its strongest votes, in order, and
@@ -197,11 +199,11 @@ fn Baseline.new(
   sellers = search.votes.count()
   cast_weights = search.votes.weights
   shelf.correct(edit search.votes, mine)
-  first = anchor(search.votes, try search.votes.first_fence())
+  first = anchor(search.votes, try first_fence(search.votes))
   var second: Frozen<Anchor>? = none, standing = first
   if is_disputed(first.histogram.count(first.fence.inside()), first.histogram.count(every_level)) {
-    rival = anchor(search.votes, try search.votes.second_fence())
-    if search.votes.fence(min_sellers) == rival.fence { standing = rival }
+    rival = anchor(search.votes, try second_fence(search.votes))
+    if standing_fence(search.votes, min_sellers) == rival.fence { standing = rival }
     second = rival
   }
 
@@ -398,8 +400,8 @@ inline fn Changes.pulled_in_sums(
   limit: Limit,
 ) -> Sums {
   all = baseline.standing.histogram.pulled_in_sums(inside, center, limit)
-  added = @added.pulled_in_sums(center, limit)
-  removed = @removed.pulled_in_sums(center, limit)
+  added = sums.pulled_in(@added, center, limit)
+  removed = sums.pulled_in(@removed, center, limit)
   Sums {
     weight: all.weight + added.weight - removed.weight,
     distance: all.distance + added.distance - removed.distance,

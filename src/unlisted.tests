@@ -184,7 +184,7 @@ test "a region's lowest and highest prices are exactly those that a search uses"
       0,
     )
     family.correct(edit searched.votes, baseline.mine)
-    placed = searched.votes.fence(1) else continue
+    placed = standing_fence(searched.votes, 1) else continue
 
     // A region whose median is this far from the baseline's gets a search.
     if (Int(placed.median) - baseline.standing.fence.median).abs() >= fence.max_drift { continue }

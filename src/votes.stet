@@ -1,21 +1,18 @@
-// The prices that a search has gathered, in columns, and the vector loops that sum them up.
+// The prices that a search has gathered, in columns, and the vector loops that count and
+// withdraw them.
 
 part proofs/votes
 
 import masks
-import ./estimate { Estimate, Limit, Sums }
-import ./fence { Fence, Span, every_level, is_disputed, max_deviation, overrules }
-import ./levels { Level, is_median, max_level, tally }
-import ./policy { Positive }
+import ./fence { Span, every_level }
+import ./levels { Level, max_level, tally }
+import ./vectors { lanes }
 
 // How much a price counts, in ten-thousandths. It's 0 for a vote that was withdrawn.
 pub type Weight = i16
 
 // This is a claim on Votes and not a range on Weight, which would put guards in the vector loops.
 pub const max_weight = 10_000
-
-// Each loop takes this many votes at a time.
-pub const lanes = 32
 
 // This is in no Span.
 pub const absent: Level = 65_535
@@ -136,10 +133,10 @@ pub inline fn Votes.add(
 pub inline fn Votes.add_from(edit self, other: Votes, first: Size, count: Size) {
   for start in first..first + count by lanes {
     var levels = [absent; lanes], doubts = [u16(0); lanes], weights = [Weight(0); lanes]
+    ordinary = other.ordinary[start..start + lanes]
     levels.copy_from(other.levels[start..start + lanes])
-    doubts.copy_from(other.ordinary[start..start + lanes])
     weights.copy_from(other.weights[start..start + lanes])
-    for k in 0..lanes { doubts[k] ^= levels[k] }
+    for k in 0..lanes { doubts[k] = u16(ordinary[k] == absent) }
     @add(other.rows[start], min(first + count - start, lanes), levels, doubts, weights)
   }
 }
@@ -181,118 +178,6 @@ pub inline fn Votes.count_ordinary(self, span: Span) -> Size {
   claim if span.low <= span.high < absent { result == tally(@ordinary, span.low, span.high) }
 
   count_in(@ordinary, @size, span)
-}
-
-// Returns the fence that stands, or none if there's no ordinary price.
-pub simd fn Votes.fence(self, min_sellers: Positive) -> Fence? {
-  claim (result is none) == (tally(@ordinary, 0, max_level) == 0)
-  claim if result is some(placed) {
-    is_median(@ordinary, placed.median) or is_median(@levels, placed.median)
-  }
-
-  claim if result is some(placed) { @levels.has(placed.median) and placed.median <= max_level }
-
-  // A majority that agrees is never all left out, if enough of its prices are ordinary.
-  claim every low in 0..=max_level {
-    if @has_majority_from(low, min_sellers) {
-      result is some(placed) and @has_one_from(low, placed.inside())
-    }
-  } by {
-    majority_is_believed(self, low, min_sellers)
-  }
-
-  first = try @first_fence()
-  judged = @count()
-  if not is_disputed(@count(first.inside()), judged) { return first }
-
-  second = try @second_fence()
-  inside = second.inside()
-  if overrules(@count(inside), judged, @count_ordinary(inside), min_sellers) {
-    second
-  } else {
-    first
-  }
-}
-
-// Two prices that are within a factor of 1.5 are at most this many levels apart.
-const agreement = 600
-
-// Whether most of the votes agree, from the level `low` up, and `min_sellers` of those are
-// ordinary.
-spec fn Votes.has_majority_from(self, low: Int, min_sellers: Int) -> Bool {
-  2 * tally(@levels, low, low + agreement) > tally(@levels, 0, max_level)
-    and tally(@ordinary, low, low + agreement) >= min_sellers
-}
-
-// Whether one of those votes is inside a span.
-spec fn Votes.has_one_from(self, low: Int, inside: Span) -> Bool {
-  tally(@levels, max(low, inside.low), min(low + agreement, inside.high)) > 0
-}
-
-// Only ordinary prices place the first fence, so doubtful ones can't vouch for each other.
-pub simd fn Votes.first_fence(self) -> Fence? {
-  claim (result is none) == (tally(@ordinary, 0, max_level) == 0)
-  claim if result is some(placed) { is_median(@ordinary, placed.median) }
-
-  fence_among(@ordinary, @size, span => @count_ordinary(span))
-}
-
-// All have their say in the second, so a few ordinary jokes can't outvote many honest 9,999s.
-pub simd fn Votes.second_fence(self) -> Fence? {
-  claim (result is none) == (tally(@levels, 0, max_level) == 0)
-  claim if result is some(placed) { is_median(@levels, placed.median) }
-
-  fence_among(@levels, @size, span => @count(span))
-}
-
-inline fn fence_among(column: [Level], size: Size, count: fn(Span) -> Int) -> Fence? {
-  total = count(every_level)
-  if total == 0 { return none }
-  if size <= lanes { return small_fence<lanes>(column, size, total) }
-  if size <= 2 * lanes { return small_fence<64>(column, size, total) }
-  Fence.around(proof_only(column), total, count)
-}
-
-// With this few votes, it's quickest to compare each with all of the others at once.
-inline fn small_fence<width>(column: [Level], size: Size, total: Size) -> Fence {
-  proved require size <= width and every at in size..column.size { column[at] == absent }
-  proved require 0 < total == tally(column, 0, max_level)
-  claim is_median(column, result.median)
-
-  var levels = [absent; width], distances = [absent; width]
-  levels.copy_from(column[..width])
-  median = lower_median(levels, size, total)
-  for k in 0..width {
-    distance = min(max(levels[k], median) - min(levels[k], median), max_deviation)
-    distances[k] = if levels[k] == absent { absent } else { distance }
-  }
-
-  Fence { median, deviation: lower_median(distances, size, total) }
-}
-
-// Of the first `size` values, `total` aren't absent.
-inline fn lower_median<width>(values: [u16; width], size: Size, total: Size) -> u16 {
-  claim if 0 < total == tally(values[..size], 0, max_level) { is_median(values[..size], result) }
-
-  var at_most = [u16(0); width]
-  for done, other in values[..size] {
-    invariant every k in 0..width { at_most[k] == tally(values[..done], 0, values[k]) }
-
-    for k in 0..width { at_most[k] = at_most[k] +% u16(other <= values[k]) }
-  }
-
-  half = u16(total.ceil_div(2))
-  var median = absent
-  for k in 0..width {
-    invariant median == absent or tally(values[..size], 0, median) >= half
-    invariant every j in 0..k { at_most[j] < half or median <= values[j] }
-
-    median = min(median, if at_most[k] >= half { values[k] } else { absent })
-  }
-
-  proof { tally_ends_at_a_level(values[..size], max_level) }
-
-  median
 }
 
 inline fn count_in(column: [Level], size: Size, span: Span) -> Size {
@@ -384,26 +269,6 @@ pub simd fn Votes.limit_heaviest(edit self) {
   @weights[at] = i16(weight_limit(second, others))
 }
 
-// Every vote has to be inside the fence, and there has to be one.
-pub simd fn Votes.estimate(self, fence: Fence) -> Estimate {
-  proved require @are_near(fence.median, max_gap / 2) and @surround(fence.median)
-
-  // The last step limits a suggestion to the prices that were used, which mustn't hide a bad
-  // center.
-  claim @surround(result.center)
-
-  spec bounds = plain_extent(@levels)
-  prove every center in bounds.low..=bounds.high {
-    every limit: Limit {
-      if @pulled_in_sums(center, limit) returns sums { sums.lead_within(center, bounds) }
-    }
-  } by {
-    sums_lead_within(self, @size, center, limit, bounds)
-  }
-
-  Estimate.of(fence, (center, limit) => @pulled_in_sums(center, limit), proof_only(bounds))
-}
-
 // Whether a level is between those of two votes, or is one vote's.
 pub spec fn Votes.surround(self, center: Level) -> Bool {
   (any level in @levels { level <= center }) and any level in @levels { center <= level < absent }
@@ -421,146 +286,6 @@ pub spec fn Votes.is_balanced(self) -> Bool {
     4 * @weights[at] <= whole
       or @weights[at] == whole
       or any other in 0..@size { other != at and @weights[other] >= @weights[at] }
-  }
-}
-
-spec data PlainSums { weight: Int, distance: Int, square: Int }
-
-spec fn PlainSums.are(self, sums: Sums) -> Bool {
-  @weight == sums.weight and @distance == sums.distance and @square == sums.square
-}
-
-// The sums of the votes before `end`, a vote at a time and with no limit on a number's size.
-spec fn Votes.plain_sums(self, end: Int, center: Level, limit: Limit) -> PlainSums {
-  if end <= 0 { return PlainSums { weight: 0, distance: 0, square: 0 } }
-  before = @plain_sums(end - 1, center, limit)
-  if end > @size { return before }
-  weight = Int(@weights[end - 1])
-  distance = (Int(@levels[end - 1]) - center).clamp(-limit, limit)
-  PlainSums {
-    weight: before.weight + weight,
-    distance: before.distance + weight * distance,
-    square: before.square + weight * (distance * distance),
-  }
-}
-
-// A weight has 14 bits, and a distance and each half of its square have 12. So this many votes
-// can't overflow a lane of 32 bits, which takes two of each vector.
-const block_size = 16 * lanes
-const pairs = lanes / 2
-
-// The sums are exact if no vote is farther than this from the center, as none is inside a fence.
-const max_gap = 32_767
-
-pub inline fn Votes.pulled_in_sums(self, center: Level, limit: Limit) -> Sums {
-  claim if @are_near(center, max_gap) { @plain_sums(@size, center, limit).are(result) }
-
-  var sums = Sums {}
-  for first in 0..@size by block_size {
-    // The blocks so far add up to the plain sums, and the lanes hold what this one has added.
-    invariant if @are_near(center, max_gap) { @plain_sums(first, center, limit).are(sums) }
-
-    spec before = @plain_sums(first, center, limit)
-    var weight = [i32(0); pairs], distance = [i32(0); pairs]
-    var square_low = [i32(0); pairs], square_high = [i32(0); pairs]
-    for start in first..min(first + block_size, @size) by lanes {
-      spec done = @plain_sums(start, center, limit)
-
-      invariant (start - first) % lanes == 0
-      invariant fits(weight, start - first, 1) and fits(distance, start - first, 4095)
-      invariant fits(square_low, start - first, 4095) and fits(square_high, start - first, 4095)
-      invariant if @are_near(center, max_gap) {
-        done.weight == before.weight + weight.sum()
-          and done.distance == before.distance + distance.sum()
-          and done.square == before.square + 4096 * square_high.sum() + square_low.sum()
-      }
-
-      levels = @levels[start..start + lanes]
-      var weights = [Weight(0); lanes], pulled_in = [i16(0); lanes]
-      var low = [i16(0); lanes], high = [i16(0); lanes]
-      weights.copy_from(@weights[start..start + lanes])
-      for k in 0..lanes {
-        pulled_in[k] = pull_in(levels[k], center, limit)
-        (high[k], low[k]) = halves_of_square(pulled_in[k])
-      }
-
-      proof if @are_near(center, max_gap) {
-        sums_of_a_vector(
-          self,
-          start,
-          center,
-          limit,
-          weights,
-          [1; lanes],
-          pulled_in,
-          high,
-          low,
-          lanes,
-        )
-      }
-
-      add_products(edit weight, weights, [1; lanes])
-      add_products(edit distance, weights, pulled_in)
-      add_products(edit square_low, weights, low)
-      add_products(edit square_high, weights, high)
-    }
-
-    prove every end in @size..=first + block_size {
-      @plain_sums(end, center, limit) == @plain_sums(@size, center, limit)
-    }
-
-    sums.weight += sum_of_lanes(weight)
-    sums.distance += sum_of_lanes(distance)
-    sums.square += 4096 * sum_of_lanes(square_high) + sum_of_lanes(square_low)
-  }
-
-  sums
-}
-
-inline fn sum_of_lanes(sums: [i32; pairs]) -> Int {
-  claim result == sums.sum()
-
-  var total = 0
-  for k in 0..pairs {
-    invariant total == sums[..k].sum() and total.abs() <= k << 31
-
-    total = total +% Int(sums[k])
-  }
-
-  total
-}
-
-// This only wraps for a withdrawn vote, which has no weight.
-inline fn pull_in(level: Level, center: Level, limit: Limit) -> i16 {
-  claim -limit <= result <= limit
-  claim if -32_768 <= level - center <= 32_767 {
-    result == (Int(level) - center).clamp(-limit, limit)
-  }
-
-  max(min(i16.wrap(level -% center), limit), -limit)
-}
-
-// Returns the high and the low 12 bits of a distance's square.
-inline fn halves_of_square(distance: i16) -> (i16, i16) {
-  proved require -4095 <= distance <= 4095
-  claim 4096 * result.0 + result.1 == distance * distance
-  claim 0 <= result.0 <= 4095 and 0 <= result.1 <= 4095
-
-  scaled = i32(distance *% 4)
-  (i16.wrap((scaled * scaled) >> 16), (distance *% distance) & 4095)
-}
-
-// This is one instruction to multiply, and one to add.
-inline fn add_products(edit sums: [i32; pairs], a: [i16; lanes], b: [i16; lanes]) {
-  proved require every k in 0..lanes { 0 <= a[k] <= max_weight and -4095 <= b[k] <= 4095 }
-  proved require fits(sums, block_size - lanes, 4095)
-  claim sums.sum() == (old sums).sum() + dot(a, b, lanes)
-  claim every k in 0..pairs {
-    sums[k] == (old sums)[k] + a[2 * k] * b[2 * k] + a[2 * k + 1] * b[2 * k + 1]
-  }
-
-  for k in 0..pairs {
-    sums[k] = sums[k] +% (i32(a[2 * k]) * i32(b[2 * k]) +% i32(a[2 * k + 1]) * i32(b[2 * k + 1]))
   }
 }
 
@@ -608,38 +333,4 @@ pub inline fn Votes.weight_to_rank(self, count: Size) -> Weight {
   }
 
   weight
-}
-
-// Calls `visit` with each position in `start..end` whose item passes `test`. The column has to
-// reach a vector past the end.
-pub inline fn each_where<T: Plain>(
-  column: [T],
-  start: Size,
-  end: Size,
-  test: fn(T) -> Bool,
-  visit: fn(Int),
-) {
-  for first in start..end by lanes {
-    var mask = mask_where(column, first, end, test)
-    while mask != 0 {
-      invariant every k in 0..64 {
-        if has_bit(mask, k) { k < lanes and first + k < end and test(column[first + k]) }
-      }
-
-      visit(first + masks.first_set_bit(mask))
-      mask = masks.clear_first_set_bit(mask)
-    }
-  }
-}
-
-// Returns a bit for each of a vector of items from `first`, which is set if the item is before
-// `end` and passes `test`.
-pub inline fn mask_where<T: Plain>(column: [T], first: Int, end: Int, test: fn(T) -> Bool) -> u64 {
-  claim 0 <= first and first + lanes <= column.size
-  claim every k in 0..64 {
-    has_bit(result, k) == (k < lanes and first + k < end and test(column[first + k]))
-  }
-
-  block = column[first..first + lanes]
-  u64(masks.bitmask_x32(k => test(block[k]))) & ((u64(1) << min(end - first, lanes)) - 1)
 }
