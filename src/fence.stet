@@ -97,10 +97,60 @@ pub inline fn Fence.inside(self) -> Span {
   Span.around(@median, (Int(@deviation) * 9 / 2).clamp(min_reach, max_reach))
 }
 
-// Whether the first fence believes so few of the prices that it judges that a second is placed.
-pub inline fn is_disputed(believed: Int, judged: Int) -> Bool { 2 * believed < judged }
+// Only ordinary prices place the first fence, so doubtful ones can't vouch for each other. If it's
+// disputed, all have their say in a second, so a few ordinary jokes can't outvote many honest
+// 9,999s. `F` is a Fence, or something that's kept for one.
+pub type Ruling<F> =
+  | undisputed(first: F)
+  | upheld(first: F, second: F)
+  | overruled(first: F, second: F)
 
-// Whether the second takes its place. `ordinary` is how many of those that it believes are so.
-pub inline fn overrules(believed: Int, judged: Int, ordinary: Int, min_sellers: Int) -> Bool {
-  2 * believed > judged and ordinary >= min_sellers
+// A second fence, with the number of prices that it believes, and how many of those are ordinary.
+pub data Rival { fence: Fence, believed: Int, ordinary: Int }
+
+// Decides which fence stands, given that the first believes `believed` of the `judged` prices.
+// Returns none only if a second is needed and `place_second` has none.
+pub inline fn settle(
+  first: Fence,
+  believed: Int,
+  judged: Int,
+  min_sellers: Int,
+  place_second: fn() -> Rival?,
+) -> Ruling<Fence>? {
+  if 2 * believed >= judged { return :undisputed(first) }
+
+  second = try place_second()
+  if 2 * second.believed > judged and second.ordinary >= min_sellers {
+    :overruled(first, second.fence)
+  } else {
+    :upheld(first, second.fence)
+  }
+}
+
+pub inline fn Ruling.standing(self) -> read F {
+  match self {
+    :undisputed(first) | :upheld(first, _) => first
+    :overruled(_, second) => second
+  }
+}
+
+pub inline fn Ruling.first(self) -> read F {
+  match self {
+    :undisputed(first) | :upheld(first, _) | :overruled(first, _) => first
+  }
+}
+
+pub inline fn Ruling.second(self) -> read F? {
+  match self {
+    :undisputed(_) => none
+    :upheld(_, second) | :overruled(_, second) => second
+  }
+}
+
+pub inline fn Ruling.map<F, G>(self, f: fn(F) -> G) -> Ruling<G> {
+  match self {
+    :undisputed(first) => :undisputed(f(first))
+    :upheld(first, second) => :upheld(f(first), f(second))
+    :overruled(first, second) => :overruled(f(first), f(second))
+  }
 }

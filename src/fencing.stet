@@ -2,7 +2,7 @@
 
 part proofs/fencing
 
-import ./fence { Fence, Span, every_level, is_disputed, max_deviation, overrules }
+import ./fence { Fence, Rival, Ruling, Span, every_level, max_deviation }
 import ./levels { Level, is_median, max_level, tally }
 import ./policy { Positive }
 import ./vectors { lanes }
@@ -28,17 +28,17 @@ pub simd fn standing_fence(votes: Votes, min_sellers: Positive) -> Fence? {
     majority_is_believed(votes, low, min_sellers)
   }
 
-  first = try first_fence(votes)
-  judged = votes.count()
-  if not is_disputed(votes.count(first.inside()), judged) { return first }
+  (try ruling(votes, min_sellers)).standing()
+}
 
-  second = try second_fence(votes)
-  inside = second.inside()
-  if overrules(votes.count(inside), judged, votes.count_ordinary(inside), min_sellers) {
-    second
-  } else {
-    first
-  }
+// Like `standing_fence`, but it also gives the fence that lost any dispute.
+pub inline fn ruling(votes: Votes, min_sellers: Positive) -> Ruling<Fence>? {
+  first = try first_fence(votes)
+  fence.settle(first, votes.count(first.inside()), votes.count(), min_sellers, () => {
+    second = try second_fence(votes)
+    inside = second.inside()
+    Rival { fence: second, believed: votes.count(inside), ordinary: votes.count_ordinary(inside) }
+  })
 }
 
 // Two prices that are within a factor of 1.5 are at most this many levels apart.
@@ -56,16 +56,14 @@ spec fn has_one_from(votes: Votes, low: Int, inside: Span) -> Bool {
   tally(votes.levels, max(low, inside.low), min(low + agreement, inside.high)) > 0
 }
 
-// Only ordinary prices place the first fence, so doubtful ones can't vouch for each other.
-pub simd fn first_fence(votes: Votes) -> Fence? {
+simd fn first_fence(votes: Votes) -> Fence? {
   claim (result is none) == (tally(votes.ordinary, 0, max_level) == 0)
   claim if result is some(placed) { is_median(votes.ordinary, placed.median) }
 
   fence_among(votes.ordinary, votes.size, span => votes.count_ordinary(span))
 }
 
-// All have their say in the second, so a few ordinary jokes can't outvote many honest 9,999s.
-pub simd fn second_fence(votes: Votes) -> Fence? {
+simd fn second_fence(votes: Votes) -> Fence? {
   claim (result is none) == (tally(votes.levels, 0, max_level) == 0)
   claim if result is some(placed) { is_median(votes.levels, placed.median) }
 

@@ -13,9 +13,7 @@ import ./votes { Votes }
 pub data Priced { row: u32, level: Level, price: Amount }
 
 // It has every vote that isn't strictly inside `core`, if a moved fence might believe it.
-pub type Fringe { core: Span = Span { low: 0, high: 0 }, pub readonly by_price: List<Priced> = [] }
-
-pub fn Fringe.empty() -> Fringe { Fringe {} }
+pub type Fringe { core: Span, pub readonly by_price: List<Priced> }
 
 // Whether these are votes that haven't been withdrawn, at their adjusted prices.
 pub spec fn Fringe.is_of(self, shelf: Shelf, mine: Variant, votes: Votes) -> Bool {

@@ -10,8 +10,8 @@ part proofs/unlisted
 import ./answer { Answer, kept_strongest }
 import ./appraisal { Counts, PriceRange, Support }
 import ./estimate { Estimate, Limit, Sums }
-import ./fence { Fence, Span, every_level, is_disputed, max_drift, overrules }
-import ./fencing { first_fence, second_fence, standing_fence }
+import ./fence { Fence, Rival, Ruling, Span, every_level, max_drift }
+import ./fencing
 import ./fringe { Fringe }
 import ./histogram { Histogram }
 import ./levels { Level }
@@ -30,20 +30,17 @@ import ./votes { Votes, Weight, weight_limit }
 
 // The search for a region that has no listings. `shortlist` has its strongest votes, in order, and
 // `panel` has the positions of a sample of all of them. `cast_weights` are the votes' weights from
-// before a correction withdrew any. There's a `second` fence only if the `first` is disputed, and
-// `standing` is one of the two. `fringe` is empty unless there's a price step.
+// before a correction withdrew any. `rounding` is there if the policy has a price step.
 type Baseline {
   mine: Variant,
   search: Search,
   cast_weights: List<Weight>,
   items: Size,
   sellers: Size,
-  first: Frozen<Anchor>,
-  second: Frozen<Anchor>?,
-  standing: Frozen<Anchor>,
+  fences: Ruling<Landmark>,
   shortlist: List<Pick>,
   panel: List<u32>,
-  fringe: Fringe,
+  rounding: Rounding?,
 }
   claim appraisal.are_among(@shortlist, @search.votes.live_rows(@search.votes.size))
   claim is_panel(@panel, @search.votes)
@@ -51,15 +48,14 @@ type Baseline {
 spec fn Baseline.is_of(self, shelf: Shelf) -> Bool {
   shelf.has_priced(@search.votes, @mine)
     and shelf.has_one_vote_each(@search.votes)
-    and @fringe.is_of(shelf, @mine, @search.votes)
+    and if @rounding is some(one) { one.fringe.is_of(shelf, @mine, @search.votes) }
 }
 
 // A fence, and the totals around it from which each region places its own.
-data Anchor { fence: Fence, histogram: Histogram }
+data Landmark { fence: Fence, histogram: Histogram }
 
-fn anchor(votes: Votes, fence: Fence) -> Frozen<Anchor> {
-  Frozen.of(Anchor { fence, histogram: Histogram.new(votes, fence.median) })
-}
+// A price step, and the prices that it has to stay within.
+data Rounding { step: PriceStep, fringe: Fringe }
 
 // A region may rule out some of the shortlist, by its fence or by outvoting them.
 const shortlist_size = 16
@@ -121,7 +117,7 @@ pub fn answers(
 
   for region, stretches in stretches_by_region(shelf, wanted, baseline.items / items_per_answer) {
     changes.gather(shelf, baseline, stretches, region)
-    if changes.support(shelf, baseline, region, min_sellers, price_step) is some(support) {
+    if changes.support(shelf, baseline, region, min_sellers) is some(support) {
       found.push((Profile { ..wanted, region }, Answer.new(support, shelf, baseline.mine)))
     }
   }
@@ -199,34 +195,29 @@ fn Baseline.new(
   sellers = search.votes.count()
   cast_weights = search.votes.weights
   shelf.correct(edit search.votes, mine)
-  first = anchor(search.votes, try first_fence(search.votes))
-  var second: Frozen<Anchor>? = none, standing = first
-  if is_disputed(first.histogram.count(first.fence.inside()), first.histogram.count(every_level)) {
-    rival = anchor(search.votes, try second_fence(search.votes))
-    if standing_fence(search.votes, min_sellers) == rival.fence { standing = rival }
-    second = rival
-  }
+  fences = (try fencing.ruling(search.votes, min_sellers)).map(fence => Landmark {
+    fence,
+    histogram: Histogram.new(search.votes, fence.median),
+  })
 
   var shortlist = appraisal.contenders(shelf, search.votes, shortlist_size)
   appraisal.keep_strongest(shelf, edit shortlist, shortlist_size)
   panel = panel_of(search.votes, min_sellers)
-  ends = if price_step is none {
-    Fringe.empty()
-  } else {
-    Fringe.new(shelf, mine, search.votes, standing.fence, standing.histogram)
-  }
+  Landmark { fence, histogram: totals } = fences.standing()
+  stepping = price_step.map(step => Rounding {
+    step,
+    fringe: Fringe.new(shelf, mine, search.votes, fence, totals),
+  })
 
   Baseline {
     mine,
     cast_weights,
     items,
     sellers,
-    first,
-    second,
-    standing,
+    fences,
     shortlist,
     panel,
-    fringe: ends,
+    rounding: stepping,
     search,
   }
 }
@@ -326,17 +317,18 @@ simd fn Changes.support(
   baseline: Baseline,
   region: u32,
   min_sellers: Positive,
-  price_step: PriceStep?,
 ) -> Support? {
   proved require baseline.is_of(shelf) and @are_for(shelf, baseline.mine, region)
   claim if result is some(support) { support.is_sound(shelf, baseline.mine, min_sellers) }
 
   // A region that settles a dispute the other way is beyond the histogram and the fringe.
   fence = try @fence(baseline, min_sellers)
-  if (Int(fence.median) - baseline.standing.fence.median).abs() >= max_drift { return none }
+  if (Int(fence.median) - baseline.fences.standing().fence.median).abs() >= max_drift {
+    return none
+  }
 
   inside = fence.inside()
-  used = baseline.standing.histogram.count(inside)
+  used = baseline.fences.standing().histogram.count(inside)
     + @added.keep_only(inside)
     - @removed.keep_only(inside)
   if used < max(min_sellers, kept_strongest) { return none }
@@ -352,8 +344,8 @@ simd fn Changes.support(
   // out not to need that.
   var range = appraisal.range_around(estimate, Amount.units(1), Amount.units(Int.max_value()))
   if not @is_confirmed(shelf, baseline, region, inside, range, min_sellers) { return none }
-  if price_step is some(step) {
-    (lowest, highest) = try @extremes(shelf, baseline, region, inside)
+  if baseline.rounding is some(Rounding { step, fringe }) {
+    (lowest, highest) = try @extremes(shelf, baseline, fringe, region, inside)
     range = rounding.to_step(range, step, lowest, highest)
   }
 
@@ -371,16 +363,21 @@ simd fn Changes.support(
 
 // Returns the fence that a search would, or none if the baseline has none near it.
 inline fn Changes.fence(self, baseline: Baseline, min_sellers: Positive) -> Fence? {
-  totals = baseline.first.histogram
-  first = try baseline.first.fence.moved(span => @count_ordinary(totals, span))
-  judged = @count(totals, every_level)
-  if not is_disputed(@count(totals, first.inside()), judged) { return first }
+  start = baseline.fences.first()
+  first = try start.fence.moved(span => @count_ordinary(start.histogram, span))
+  believed = @count(start.histogram, first.inside())
+  judged = @count(start.histogram, every_level)
+  ruling = try fence.settle(first, believed, judged, min_sellers, () => {
+    rival = try baseline.fences.second()
+    second = try rival.fence.moved(span => @count(rival.histogram, span))
+    Rival {
+      fence: second,
+      believed: @count(rival.histogram, second.inside()),
+      ordinary: @count_ordinary(rival.histogram, second.inside()),
+    }
+  })
 
-  rival = try baseline.second
-  second = try rival.fence.moved(span => @count(rival.histogram, span))
-  believed = @count(rival.histogram, second.inside())
-  ordinary = @count_ordinary(rival.histogram, second.inside())
-  if overrules(believed, judged, ordinary, min_sellers) { second } else { first }
+  ruling.standing()
 }
 
 inline fn Changes.count(self, totals: Histogram, span: Span) -> Int {
@@ -399,7 +396,7 @@ inline fn Changes.pulled_in_sums(
   center: Level,
   limit: Limit,
 ) -> Sums {
-  all = baseline.standing.histogram.pulled_in_sums(inside, center, limit)
+  all = baseline.fences.standing().histogram.pulled_in_sums(inside, center, limit)
   added = sums.pulled_in(@added, center, limit)
   removed = sums.pulled_in(@removed, center, limit)
   Sums {
@@ -528,21 +525,22 @@ fn Changes.extremes(
   self,
   shelf: Shelf,
   baseline: Baseline,
+  fringe: Fringe,
   region: u32,
   inside: Span,
 ) -> (Amount, Amount)? {
   spec rows = @used(shelf, baseline, region, inside)
-  proved require baseline.is_of(shelf)
+  proved require fringe.is_of(shelf, baseline.mine, baseline.search.votes)
   claim if result is some((lowest, highest)) {
     (any row in rows { shelf.price(row, baseline.mine) == lowest })
       and any row in rows { shelf.price(row, baseline.mine) == highest }
   }
 
-  believed = baseline.fringe.believed(inside)
+  believed = fringe.believed(inside)
   cheapest = try believed.first_where(one => @keeps(shelf, baseline.mine, region, inside, one.row))
   dearest = try believed.last_where(one => @keeps(shelf, baseline.mine, region, inside, one.row))
   prove rows.has(cheapest.row) and rows.has(dearest.row)
-  baseline.fringe.extremes(shelf, baseline.mine, cheapest.price, dearest.price, @added)
+  fringe.extremes(shelf, baseline.mine, cheapest.price, dearest.price, @added)
 }
 
 // Returns none if a vote that isn't on the shortlist might be among them.

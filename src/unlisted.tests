@@ -2,6 +2,7 @@ import random { Rng }
 import /tests/sample
 import /tests/shelves { shelf_of }
 import ./corrections { FamilyGuide, NumberedGuide }
+import ./fencing { standing_fence }
 import ./guide { Guide }
 import ./listing { ListingId, SellerId }
 import ./names { Names }
@@ -152,11 +153,10 @@ test "many regions get an answer from a disputed baseline, whichever fence stand
     family = any_shelf(edit same_rng, 300, FamilyGuide.empty(), true)
     wanted = Profile { model: unknown, region: unknown, storage_gb: 128, grade: 3 }
     baseline = Baseline.new(family, wanted, 5, none, 1) else continue
-    if baseline.second is none { continue }
-    if baseline.standing.fence == baseline.first.fence {
-      by_first += count
-    } else {
-      by_second += count
+    match baseline.fences {
+      :undisputed(_) => {}
+      :upheld(_, _) => by_first += count
+      :overruled(_, _) => by_second += count
     }
   }
 
@@ -170,6 +170,7 @@ test "a region's lowest and highest prices are exactly those that a search uses"
   family = any_shelf(edit rng, rng.below(700), values)
   wanted = Profile { model: unknown, region: unknown, storage_gb: 128, grade: 3 }
   baseline = Baseline.new(family, wanted, 1, 1, 1) else return
+  fringe = baseline.rounding?.fringe else panic("there's a step")
   for region, stretches in stretches_by_region(family, wanted, 9) {
     holders = List.filled(baseline.search.holders.size, u32(0))
     var changes = Changes { removed: Votes.new(), added: Votes.new(), holders, contested: [] }
@@ -187,10 +188,13 @@ test "a region's lowest and highest prices are exactly those that a search uses"
     placed = standing_fence(searched.votes, 1) else continue
 
     // A region whose median is this far from the baseline's gets a search.
-    if (Int(placed.median) - baseline.standing.fence.median).abs() >= fence.max_drift { continue }
+    if (Int(placed.median) - baseline.fences.standing().fence.median).abs() >= fence.max_drift {
+      continue
+    }
+
     inside = placed.inside()
     _ = changes.added.keep_only(inside)
-    (lowest, highest) = changes.extremes(family, baseline, region, inside) else continue
+    (lowest, highest) = changes.extremes(family, baseline, fringe, region, inside) else continue
     prices = List
       .filled_by(searched.votes.size, at => at)
       .filter(at => inside.has(searched.votes.levels[at]))
