@@ -1,10 +1,11 @@
 // A suggestion that was worked out ahead of time. It's all in one place, so that reading it waits
 // for memory only once.
 
-import ./appraisal { Counts, PriceRange, Suggestion, Support, comparable, is_backed }
+import ./appraisal { Counts, PriceRange, Suggestion }
 import ./money { Amount }
 import ./scope { Scope }
 import ./shelf { Offer, Shelf, Variant }
+import ./support { Support, are_left_alone, comparable, describes, is_backed }
 import ./votes { Weight }
 
 // This many comparables are kept, which is as many as an appraisal lists by default.
@@ -27,7 +28,7 @@ pub spec fn Answer.is_sound(self, shelf: Shelf, mine: Variant, min_sellers: Int)
   @used >= min_sellers
     and (@used == @used_rows.size or @scope is :related_models)
     and is_backed(@range, shelf, mine, @used_rows, min_sellers)
-    and appraisal.are_left_alone(@scope, shelf, mine, @used_rows)
+    and are_left_alone(@scope, shelf, mine, @used_rows)
     and every at in 0..kept_strongest {
       any row in @used_rows {
         shelf.offers[row] == @offers[at] and shelf.price(row, mine) == @adjusted_prices[at]
@@ -67,7 +68,7 @@ pub inline fn Answer.suggestion(self, max_strongest: Size) -> Suggestion {
   require max_strongest <= kept_strongest
   claim result.counts.used == @used and result.range == @range and result.scope == @scope
   claim every one in result.strongest {
-    any at in 0..kept_strongest { appraisal.describes(one, @offers[at], @adjusted_prices[at]) }
+    any at in 0..kept_strongest { describes(one, @offers[at], @adjusted_prices[at]) }
   }
 
   Suggestion {

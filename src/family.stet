@@ -3,12 +3,12 @@
 
 import parallel
 import ./answer { Answer, kept_strongest }
-import ./appraisal { Finding }
+import ./broadening { Finding }
 import ./fence { Span }
 import ./names { Profile, unknown }
 import ./policy { Positive, PriceStep }
 import ./search { Neighbors, Search }
-import ./shelf { Run, Shelf, Variant, lacking_models_share_prices, runs_have_their_variants }
+import ./shelf { Run, Shelf, Variant, lacking_models_share_prices }
 import ./unlisted
 
 pub type Family {
@@ -65,7 +65,7 @@ pub inline fn Family.appraise(self, wanted: Profile, max_strongest: Size) -> Fin
   }
 
   country_fence = @country_fences.get(Variant.of(wanted))
-  appraisal.appraise(@shelf, wanted, country_fence, @min_sellers, @price_step, max_strongest)
+  broadening.appraise(@shelf, wanted, country_fence, @min_sellers, @price_step, max_strongest)
 }
 
 inline fn Family.answer(self, wanted: Profile) -> read Answer? {
@@ -124,7 +124,7 @@ fn local_answers(
     Variant { model, storage_gb, grade } = variant
     wanted = Profile { model, storage_gb, grade, region }
     near = Neighbors { variants: [], variant: run, local }
-    outcome = appraisal.broaden(
+    outcome = broadening.broaden(
       shelf,
       edit search,
       wanted,

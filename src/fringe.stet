@@ -1,11 +1,11 @@
 // The cheapest and dearest of a search's votes, in order of price. A step has to stay within the
 // exact prices that a region uses, and this finds those without reading every vote for each region.
 
-import ./appraisal { has_price }
 import ./fence { Fence, Span, every_level, max_drift, max_reach }
 import ./histogram { Histogram }
 import ./levels { Level }
 import ./money { Amount }
+import ./ranges { has_price }
 import ./shelf { Shelf, Variant }
 import ./vectors { each_where }
 import ./votes { Votes }

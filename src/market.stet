@@ -5,7 +5,8 @@ part proofs/market
 
 import parallel
 import time { Date }
-import ./appraisal { Appraisal, Counts, Finding }
+import ./appraisal { Appraisal, Counts }
+import ./broadening { Finding }
 import ./corrections { NumberedGuide }
 import ./family { Family }
 import ./guide { Guide }

@@ -8,7 +8,7 @@
 part proofs/unlisted
 
 import ./answer { Answer, kept_strongest }
-import ./appraisal { Counts, PriceRange, Support }
+import ./appraisal { Counts, PriceRange }
 import ./estimate { Estimate, Limit, Sums }
 import ./fence { Fence, Rival, Ruling, Span, every_level, max_drift }
 import ./fencing
@@ -18,6 +18,8 @@ import ./levels { Level }
 import ./money { Amount }
 import ./names { Profile, unknown }
 import ./policy { Positive, PriceStep }
+import ./ranges
+import ./ranking { are_among, contenders, keep_strongest }
 import ./rounding
 import ./scope { Differences, incomparable }
 import ./search {
@@ -26,6 +28,7 @@ import ./search {
 }
 import ./shelf { Pick, Run, Shelf, Variant }
 import ./sums
+import ./support { Support }
 import ./votes { Votes, Weight, weight_limit }
 
 // The search for a region that has no listings. `shortlist` has its strongest votes, in order, and
@@ -42,7 +45,7 @@ type Baseline {
   panel: List<u32>,
   rounding: Rounding?,
 }
-  claim appraisal.are_among(@shortlist, @search.votes.live_rows(@search.votes.size))
+  claim are_among(@shortlist, @search.votes.live_rows(@search.votes.size))
   claim is_panel(@panel, @search.votes)
 
 spec fn Baseline.is_of(self, shelf: Shelf) -> Bool {
@@ -200,8 +203,8 @@ fn Baseline.new(
     histogram: Histogram.new(search.votes, fence.median),
   })
 
-  var shortlist = appraisal.contenders(shelf, search.votes, shortlist_size)
-  appraisal.keep_strongest(shelf, edit shortlist, shortlist_size)
+  var shortlist = contenders(shelf, search.votes, shortlist_size)
+  keep_strongest(shelf, edit shortlist, shortlist_size)
   panel = panel_of(search.votes, min_sellers)
   Landmark { fence, histogram: totals } = fences.standing()
   stepping = price_step.map(step => Rounding {
@@ -342,7 +345,7 @@ simd fn Changes.support(
 
   // A histogram doesn't have the prices to cut a range off at. So a range is only kept if it turns
   // out not to need that.
-  var range = appraisal.range_around(estimate, Amount.units(1), Amount.units(Int.max_value()))
+  var range = ranges.range_around(estimate, Amount.units(1), Amount.units(Int.max_value()))
   if not @is_confirmed(shelf, baseline, region, inside, range, min_sellers) { return none }
   if baseline.rounding is some(Rounding { step, fringe }) {
     (lowest, highest) = try @extremes(shelf, baseline, fringe, region, inside)
@@ -551,13 +554,11 @@ fn Changes.strongest(
   region: u32,
   inside: Span,
 ) -> List<Pick>? {
-  claim if result is some(picks) {
-    appraisal.are_among(picks, @used(shelf, baseline, region, inside))
-  }
+  claim if result is some(picks) { are_among(picks, @used(shelf, baseline, region, inside)) }
 
-  var picks = appraisal.contenders(shelf, @added, kept_strongest), room = kept_strongest
+  var picks = contenders(shelf, @added, kept_strongest), room = kept_strongest
   for listed in baseline.shortlist {
-    invariant appraisal.are_among(picks, @used(shelf, baseline, region, inside))
+    invariant are_among(picks, @used(shelf, baseline, region, inside))
 
     if @keeps(shelf, baseline.mine, region, inside, listed.row) {
       picks.push(listed)
@@ -566,7 +567,7 @@ fn Changes.strongest(
     }
   }
 
-  appraisal.keep_strongest(shelf, edit picks, kept_strongest)
+  keep_strongest(shelf, edit picks, kept_strongest)
   weakest = try picks.get(kept_strongest - 1)
   if shelf.is_stronger(try baseline.shortlist.last(), weakest) { none } else { picks }
 }

@@ -1,6 +1,7 @@
 import random { Rng }
 import /tests/sample
 import /tests/shelves { shelf_of }
+import ./broadening
 import ./corrections { FamilyGuide, NumberedGuide }
 import ./fencing { standing_fence }
 import ./guide { Guide }
@@ -66,7 +67,7 @@ fn checked_answers(
   family = any_shelf(edit rng, size, values, has_dispute)
   found = answers(family, 128, 3, min_sellers, price_step, 1)
   for (wanted, answer) in found {
-    expect appraisal.appraise(
+    expect broadening.appraise(
       family, wanted, none, min_sellers, price_step, kept_strongest,
     ).appraisal == :suggested(answer.suggestion(kept_strongest))
   }
