@@ -4,7 +4,7 @@ import ./appraisal { Appraisal, Counts, Suggestion }
 import ./fence { Fence, Span, max_reach }
 import ./fencing { standing_fence }
 import ./names { Profile }
-import ./policy { Positive, PriceStep }
+import ./policy { Policy }
 import ./ranges { range_of }
 import ./ranking { contenders, keep_strongest }
 import ./scope { Scope }
@@ -29,30 +29,29 @@ pub spec fn Finding.is_sound(self, shelf: Shelf, mine: Variant, min_sellers: Int
   }
 }
 
+// What's asked of a shelf. If there's a `country_fence`, a local scope believes no price outside
+// it.
+pub data Query {
+  wanted: Profile,
+  near: Neighbors,
+  country_fence: Span?,
+  max_strongest: Size,
+  broadest: Scope = :related_models,
+}
+
 pub fn appraise(
   shelf: Shelf,
   wanted: Profile,
   country_fence: Span?,
-  min_sellers: Positive,
-  price_step: PriceStep?,
+  policy: Policy,
   max_strongest: Size,
 ) -> Finding {
-  claim result.is_sound(shelf, Variant.of(wanted), min_sellers)
+  claim result.is_sound(shelf, Variant.of(wanted), policy.min_sellers)
   claim if result.appraisal is :suggested(found) { found.counts.used == result.used.size }
 
   var search = Search.new()
-  near = Neighbors.of(shelf, wanted)
-  match broaden(
-    shelf,
-    edit search,
-    wanted,
-    near,
-    country_fence,
-    :related_models,
-    min_sellers,
-    price_step,
-    max_strongest,
-  ) {
+  query = Query { wanted, near: Neighbors.of(shelf, wanted), country_fence, max_strongest }
+  match broaden(shelf, edit search, query, policy) {
     :too_few(counts) => Finding { appraisal: :too_few_sellers(counts) }
     :enough(Support { scope, counts, uncorrected, range, picks, used }) => {
       comparables = picks.map(pick => {
@@ -76,34 +75,28 @@ pub fn appraise(
 
 pub type Outcome = enough(Support) | too_few(Counts)
 
-// Tries the scopes up to `broadest`. If there's a `country_fence`, a local scope believes no price
-// outside it. `search` is only passed so that its memory can be used again.
-pub fn broaden(
-  shelf: Shelf,
-  edit search: Search,
-  wanted: Profile,
-  near: Neighbors,
-  country_fence: Span?,
-  broadest: Scope,
-  min_sellers: Positive,
-  price_step: PriceStep?,
-  max_strongest: Size,
-) -> Outcome {
-  proved require near.are_on(shelf, Variant.of(wanted))
-  claim if result is :enough(support) { support.is_sound(shelf, Variant.of(wanted), min_sellers) }
+// Tries each scope in turn. `search` is only passed so that its memory can be used again.
+pub fn broaden(shelf: Shelf, edit search: Search, query: Query, policy: Policy) -> Outcome {
+  proved require query.near.are_on(shelf, Variant.of(query.wanted))
+  claim if result is :enough(support) {
+    support.is_sound(shelf, Variant.of(query.wanted), policy.min_sellers)
+  }
+
   claim if result is :enough(support) {
     support.used == search.votes.live_rows(search.votes.size)
       and support.used.size == support.counts.used
   }
 
   claim if result is :enough(support) and support.scope is :exact | :older {
-    if country_fence is some(believed) {
+    if query.country_fence is some(believed) {
       every row in support.used { believed.has(shelf.levels[row]) }
     }
   }
 
-  claim if result is :too_few(found) { found.used < min_sellers }
+  claim if result is :too_few(found) { found.used < policy.min_sellers }
 
+  Query { wanted, near, country_fence, broadest, .. } = query
+  min_sellers = policy.min_sellers
   mine = Variant.of(wanted)
   proof prices_are_unchanged(shelf, mine)
   var counts = Counts {}
@@ -128,55 +121,53 @@ pub fn broaden(
     fence = standing_fence(search.votes, min_sellers) else continue
     counts.used = search.votes.keep_only(fence.inside())
     if counts.used >= min_sellers {
-      return :enough(
-        support_from(
-          shelf,
-          edit search.votes,
-          mine,
-          near,
-          scope,
-          counts,
-          fence,
-          price_step,
-          max_strongest,
-        )
-      )
+      reached = Reached { scope, counts, fence }
+      return :enough(support_from(shelf, edit search.votes, reached, query, policy))
     }
   }
 
   :too_few(counts)
 }
 
-// Works out a range from the votes that a scope's fence believes.
+// The first scope whose fence believes enough prices.
+data Reached { scope: Scope, counts: Counts, fence: Fence }
+
+// Works out a range from the votes that its fence believes.
 inline fn support_from(
   shelf: Shelf,
   edit votes: Votes,
-  mine: Variant,
-  near: Neighbors,
-  scope: Scope,
-  counts: Counts,
-  fence: Fence,
-  price_step: PriceStep?,
-  max_strongest: Size,
+  reached: Reached,
+  query: Query,
+  policy: Policy,
 ) -> Support {
-  proved require shelf.has_priced(votes, mine) and shelf.has_one_vote_each(votes)
-  proved require votes.are_near(fence.median, max_reach) and votes.surround(fence.median)
-  proved require counts.used == votes.live_rows(votes.size).size
-  proved require are_left_alone(scope, shelf, mine, votes.live_rows(votes.size))
-  claim result.scope == scope and result.counts == counts
-  claim result.used == votes.live_rows(votes.size) and result.used.size == counts.used
-  claim result.is_sound(shelf, mine, counts.used)
+  proved require shelf.has_priced(votes, Variant.of(query.wanted))
+    and shelf.has_one_vote_each(votes)
+  proved require votes.are_near(reached.fence.median, max_reach)
+    and votes.surround(reached.fence.median)
+  proved require reached.counts.used == votes.live_rows(votes.size).size
+  proved require are_left_alone(
+    reached.scope,
+    shelf,
+    Variant.of(query.wanted),
+    votes.live_rows(votes.size),
+  )
+  claim result.scope == reached.scope and result.counts == reached.counts
+  claim result.used == votes.live_rows(votes.size) and result.used.size == reached.counts.used
+  claim result.is_sound(shelf, Variant.of(query.wanted), reached.counts.used)
   claim votes.size == old votes.size
     and votes.rows == old votes.rows
     and votes.levels == old votes.levels
 
+  Reached { scope, counts, fence } = reached
+  mine = Variant.of(query.wanted)
+
   // In this order, the picks keep their full weights, and their offers arrive from memory while the
   // range is worked out.
-  var picks = contenders(shelf, votes, max_strongest)
+  var picks = contenders(shelf, votes, query.max_strongest)
   votes.limit_heaviest()
-  range = range_of(shelf, mine, votes, fence, price_step)
-  keep_strongest(shelf, edit picks, max_strongest)
-  uncorrected = count_uncorrected(shelf, votes, mine, near, scope)
+  range = range_of(shelf, mine, votes, fence, policy.price_step)
+  keep_strongest(shelf, edit picks, query.max_strongest)
+  uncorrected = count_uncorrected(shelf, votes, mine, query.near, scope)
   proof live_rows_differ(shelf, votes, votes.size)
   used: ProofOnly<List<u32>> = proof_only(votes.live_rows(votes.size))
   Support { scope, counts, uncorrected, range, picks, used }

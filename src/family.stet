@@ -3,41 +3,37 @@
 
 import parallel
 import ./answer { Answer, kept_strongest }
-import ./broadening { Finding }
+import ./broadening { Finding, Query }
 import ./fence { Span }
 import ./names { Profile, unknown }
-import ./policy { Positive, PriceStep }
+import ./policy { Policy, Positive }
 import ./search { Neighbors, Search }
 import ./shelf { Run, Shelf, Variant, lacking_models_share_prices }
 import ./unlisted
 
 pub type Family {
   pub readonly shelf: Shelf,
-  pub readonly min_sellers: Positive,
-  price_step: PriceStep?,
+  pub readonly policy: Policy,
   country_fences: Map<Variant, Span>,  // For the variants whose local prices are checked.
   pub readonly answers: Map<Profile, Answer>,
 }
-  claim every asked, answer in @answers { answer.is_sound(@shelf, Variant.of(asked), @min_sellers) }
+  claim every asked, answer in @answers {
+    answer.is_sound(@shelf, Variant.of(asked), @policy.min_sellers)
+  }
 
 // For a model that nobody has listed and the guide lacks, up to one answer is kept for each
 // `items_per_answer` items that its search would take in.
-pub fn Family.new(
-  take shelf: Shelf,
-  min_sellers: Positive,
-  price_step: PriceStep?,
-  items_per_answer: Positive = 128,
-) -> Family {
-  claim result.shelf == shelf and result.min_sellers == min_sellers
+pub fn Family.new(take shelf: Shelf, policy: Policy, items_per_answer: Positive = 128) -> Family {
+  claim result.shelf == shelf and result.policy == policy
 
-  country_fences = country_fences_of(shelf, min_sellers)
+  country_fences = country_fences_of(shelf, policy.min_sellers)
   kinds = common_kinds(shelf)
   found = parallel.filled_by(kinds.size + shelf.variants.size, job => {
     if kinds.get(job) is some((storage_gb, grade)) {
-      unlisted.answers(shelf, storage_gb, grade, min_sellers, price_step, items_per_answer)
+      unlisted.answers(shelf, storage_gb, grade, policy, items_per_answer)
     } else {
       (variant, run) = shelf.variants[job - kinds.size]
-      local_answers(shelf, variant, run, country_fences.get(variant), min_sellers, price_step)
+      local_answers(shelf, variant, run, country_fences.get(variant), policy)
     }
   })
 
@@ -45,17 +41,17 @@ pub fn Family.new(
   answers.reserve(found.sum(part => part.size))
   for part in found {
     invariant every asked, answer in answers {
-      answer.is_sound(shelf, Variant.of(asked), min_sellers)
+      answer.is_sound(shelf, Variant.of(asked), policy.min_sellers)
     }
 
     for (profile, answer) in part { answers[profile] = answer }
   }
 
-  Family { shelf, min_sellers, price_step, country_fences, answers }
+  Family { shelf, policy, country_fences, answers }
 }
 
 pub inline fn Family.appraise(self, wanted: Profile, max_strongest: Size) -> Finding {
-  claim result.is_sound(@shelf, Variant.of(wanted), @min_sellers)
+  claim result.is_sound(@shelf, Variant.of(wanted), @policy.min_sellers)
 
   if max_strongest <= kept_strongest and @answer(wanted) is some(answer) {
     return Finding {
@@ -65,11 +61,13 @@ pub inline fn Family.appraise(self, wanted: Profile, max_strongest: Size) -> Fin
   }
 
   country_fence = @country_fences.get(Variant.of(wanted))
-  broadening.appraise(@shelf, wanted, country_fence, @min_sellers, @price_step, max_strongest)
+  broadening.appraise(@shelf, wanted, country_fence, @policy, max_strongest)
 }
 
 inline fn Family.answer(self, wanted: Profile) -> read Answer? {
-  claim if result is some(found) { found.is_sound(@shelf, Variant.of(wanted), @min_sellers) }
+  claim if result is some(found) {
+    found.is_sound(@shelf, Variant.of(wanted), @policy.min_sellers)
+  }
 
   if @answers.get(wanted) is some(answer) { return answer }
   if not @shelf.variants_of(wanted.model).is_empty() { return none }
@@ -108,33 +106,25 @@ fn local_answers(
   variant: Variant,
   run: Run,
   country_fence: Span?,
-  min_sellers: Positive,
-  price_step: PriceStep?,
+  policy: Policy,
 ) -> List<(Profile, Answer)> {
   proved require shelf.variants.has((variant, run))
-  claim every (asked, answer) in result { answer.is_sound(shelf, Variant.of(asked), min_sellers) }
+  claim every (asked, answer) in result {
+    answer.is_sound(shelf, Variant.of(asked), policy.min_sellers)
+  }
 
   var answers = List<(Profile, Answer)>(), search = Search.new(), rest = run
   while rest.size() > 0 {
     region = shelf.regions[rest.start]
     local = shelf.leading(rest, region)
     rest.start = local.end
-    if local.size() < max(min_sellers, min_items) { continue }
+    if local.size() < max(policy.min_sellers, min_items) { continue }
 
     Variant { model, storage_gb, grade } = variant
     wanted = Profile { model, storage_gb, grade, region }
     near = Neighbors { variants: [], variant: run, local }
-    outcome = broadening.broaden(
-      shelf,
-      edit search,
-      wanted,
-      near,
-      country_fence,
-      :older,
-      min_sellers,
-      price_step,
-      kept_strongest,
-    )
+    query = Query { wanted, near, country_fence, max_strongest: kept_strongest, broadest: :older }
+    outcome = broadening.broaden(shelf, edit search, query, policy)
     if outcome is :enough(support) { answers.push((wanted, Answer.new(support, shelf, variant))) }
   }
 

@@ -39,7 +39,7 @@ pub type Market {
       is_for_a_listing(offer, @listings, @terms) and @items.get(offer.source) == offer.source
     }
   }
-  claim every _, one in @families { one.min_sellers == @policy.min_sellers }
+  claim every _, one in @families { one.policy == @policy }
   claim every _, one in @families { one.shelf.guide.is_from(@guide) }
 
 // A listing that no appraisal will use.
@@ -96,11 +96,7 @@ pub fn Market.new(
     () => list_set_aside(intake, merged, listings.size),
     () => parallel.filled_by(products.size, at => {
       own_values = values.for_family(products.key_at(at))
-      Family.new(
-        shelve(intake, merged, products.value_at(at), policy, own_values),
-        policy.min_sellers,
-        policy.price_step,
-      )
+      Family.new(shelve(intake, merged, products.value_at(at), policy, own_values), policy)
     }),
   )
   var families = Map<u32, Family>()

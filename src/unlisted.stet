@@ -17,7 +17,7 @@ import ./histogram { Histogram }
 import ./levels { Level }
 import ./money { Amount }
 import ./names { Profile, unknown }
-import ./policy { Positive, PriceStep }
+import ./policy { Policy, Positive, PriceStep }
 import ./ranges
 import ./ranking { are_among, contenders, keep_strongest }
 import ./rounding
@@ -100,16 +100,16 @@ pub fn answers(
   shelf: Shelf,
   storage_gb: u16,
   grade: u8,
-  min_sellers: Positive,
-  price_step: PriceStep?,
+  policy: Policy,
   items_per_answer: Positive,
 ) -> List<(Profile, Answer)> {
-  claim every (asked, answer) in result { answer.is_sound(shelf, Variant.of(asked), min_sellers) }
+  claim every (asked, answer) in result {
+    answer.is_sound(shelf, Variant.of(asked), policy.min_sellers)
+  }
 
   var found = List<(Profile, Answer)>()
   wanted = Profile { model: unknown, region: unknown, storage_gb, grade }
-  baseline =
-    Baseline.new(shelf, wanted, min_sellers, price_step, items_per_answer) else return found
+  baseline = Baseline.new(shelf, wanted, policy, items_per_answer) else return found
 
   var changes = Changes {
     removed: Votes.new(),
@@ -120,7 +120,7 @@ pub fn answers(
 
   for region, stretches in stretches_by_region(shelf, wanted, baseline.items / items_per_answer) {
     changes.gather(shelf, baseline, stretches, region)
-    if changes.support(shelf, baseline, region, min_sellers) is some(support) {
+    if changes.support(shelf, baseline, region, policy.min_sellers) is some(support) {
       found.push((Profile { ..wanted, region }, Answer.new(support, shelf, baseline.mine)))
     }
   }
@@ -176,8 +176,7 @@ const min_answers = 32
 fn Baseline.new(
   shelf: Shelf,
   wanted: Profile,
-  min_sellers: Positive,
-  price_step: PriceStep?,
+  policy: Policy,
   items_per_answer: Positive,
 ) -> Baseline? {
   claim if result is some(baseline) {
@@ -198,16 +197,16 @@ fn Baseline.new(
   sellers = search.votes.count()
   cast_weights = search.votes.weights
   shelf.correct(edit search.votes, mine)
-  fences = (try fencing.ruling(search.votes, min_sellers)).map(fence => Landmark {
+  fences = (try fencing.ruling(search.votes, policy.min_sellers)).map(fence => Landmark {
     fence,
     histogram: Histogram.new(search.votes, fence.median),
   })
 
   var shortlist = contenders(shelf, search.votes, shortlist_size)
   keep_strongest(shelf, edit shortlist, shortlist_size)
-  panel = panel_of(search.votes, min_sellers)
+  panel = panel_of(search.votes, policy.min_sellers)
   Landmark { fence, histogram: totals } = fences.standing()
-  stepping = price_step.map(step => Rounding {
+  stepping = policy.price_step.map(step => Rounding {
     step,
     fringe: Fringe.new(shelf, mine, search.votes, fence, totals),
   })

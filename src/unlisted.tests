@@ -65,11 +65,11 @@ fn checked_answers(
   has_dispute: Bool = false,
 ) -> Int {
   family = any_shelf(edit rng, size, values, has_dispute)
-  found = answers(family, 128, 3, min_sellers, price_step, 1)
+  policy = Policy { min_sellers, price_step }
+  found = answers(family, 128, 3, policy, 1)
   for (wanted, answer) in found {
-    expect broadening.appraise(
-      family, wanted, none, min_sellers, price_step, kept_strongest,
-    ).appraisal == :suggested(answer.suggestion(kept_strongest))
+    expect broadening.appraise(family, wanted, none, policy, kept_strongest).appraisal
+      == :suggested(answer.suggestion(kept_strongest))
   }
 
   found.size
@@ -153,7 +153,7 @@ test "many regions get an answer from a disputed baseline, whichever fence stand
     count = checked_answers(edit rng, 300, 5, has_dispute: true)
     family = any_shelf(edit same_rng, 300, FamilyGuide.empty(), true)
     wanted = Profile { model: unknown, region: unknown, storage_gb: 128, grade: 3 }
-    baseline = Baseline.new(family, wanted, 5, none, 1) else continue
+    baseline = Baseline.new(family, wanted, Policy {}, 1) else continue
     match baseline.fences {
       :undisputed(_) => {}
       :upheld(_, _) => by_first += count
@@ -170,7 +170,7 @@ test "a region's lowest and highest prices are exactly those that a search uses"
   values = if rng.chance(0.5) { any_values(edit rng) } else { FamilyGuide.empty() }
   family = any_shelf(edit rng, rng.below(700), values)
   wanted = Profile { model: unknown, region: unknown, storage_gb: 128, grade: 3 }
-  baseline = Baseline.new(family, wanted, 1, 1, 1) else return
+  baseline = Baseline.new(family, wanted, Policy { min_sellers: 1, price_step: 1 }, 1) else return
   fringe = baseline.rounding?.fringe else panic("there's a step")
   for region, stretches in stretches_by_region(family, wanted, 9) {
     holders = List.filled(baseline.search.holders.size, u32(0))
