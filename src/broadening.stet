@@ -29,8 +29,7 @@ pub spec fn Finding.is_sound(self, shelf: Shelf, mine: Variant, min_sellers: Int
   }
 }
 
-// What's asked of a shelf. If there's a `country_fence`, a local scope believes no price outside
-// it.
+// What's asked of a shelf. A local scope believes no price outside any `country_fence`.
 pub data Query {
   wanted: Profile,
   near: Neighbors,
@@ -140,20 +139,15 @@ inline fn support_from(
   query: Query,
   policy: Policy,
 ) -> Support {
-  proved require shelf.has_priced(votes, Variant.of(query.wanted))
-    and shelf.has_one_vote_each(votes)
-  proved require votes.are_near(reached.fence.median, max_reach)
-    and votes.surround(reached.fence.median)
+  spec wanted = Variant.of(query.wanted)
+  spec median = reached.fence.median
+  proved require shelf.has_priced(votes, wanted) and shelf.has_one_vote_each(votes)
+  proved require votes.are_near(median, max_reach) and votes.surround(median)
   proved require reached.counts.used == votes.live_rows(votes.size).size
-  proved require are_left_alone(
-    reached.scope,
-    shelf,
-    Variant.of(query.wanted),
-    votes.live_rows(votes.size),
-  )
+  proved require are_left_alone(reached.scope, shelf, wanted, votes.live_rows(votes.size))
   claim result.scope == reached.scope and result.counts == reached.counts
   claim result.used == votes.live_rows(votes.size) and result.used.size == reached.counts.used
-  claim result.is_sound(shelf, Variant.of(query.wanted), reached.counts.used)
+  claim result.is_sound(shelf, wanted, reached.counts.used)
   claim votes.size == old votes.size
     and votes.rows == old votes.rows
     and votes.levels == old votes.levels

@@ -28,7 +28,7 @@ The other files are helpers. A script can import only those that end in .stet.
 |-|-|
 | fixtures.tests | Listings and markets that are written by hand. Look here before you write a helper. |
 | ballots.tests | Votes made directly from levels and weights, for the tests in src/. |
-| shelves.tests | A shelf made directly from items, for the tests in src/. |
+| shelves.tests | Shelves made directly from items, by hand or at random, for the tests in src/. |
 | sample.stet | Random markets, guides and steps. |
 | national.stet | A national site's listings, which bench/daily.stet uses too. |
 | plain.stet | The plain version, which follows README.md's rules slowly and obviously. |

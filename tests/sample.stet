@@ -184,4 +184,4 @@ fn days_ago(days: Int) -> Date {
   Date { year: 2027, month: 1, day: 8 }.plus_days(-days) else panic("that's a date")
 }
 
-fn pick<T: Copy>(edit rng: Rng, choices: [T]) -> T { choices[rng.below(choices.size)] }
+pub fn pick<T: Copy>(edit rng: Rng, choices: [T]) -> T { choices[rng.below(choices.size)] }
