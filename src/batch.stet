@@ -2,7 +2,7 @@
 
 import ./buckets { Buckets }
 import ./cache { hash_of }
-import ./groups { Groups }
+import ./groups { Groups, are_different }
 import ./listing { Listing, ListingId, SellerId }
 import ./money { Amount }
 import ./names { Names }
@@ -110,7 +110,7 @@ const lookahead = 24
 
 pub fn Batch.read(listings: [Listing], terms: Terms, bucket_count: Size) -> Batch {
   require listings.size <= batch_size
-  claim are_for(result.rows, listings, terms)
+  claim are_for(result.rows, listings, terms) and are_different(result.by_product.items)
   claim every at, listing in listings { is_in_buckets(listing, at, result.buckets, bucket_count) }
 
   var screener = Screener.new(terms, listings.size)

@@ -24,15 +24,27 @@ pub simd fn standing_fence(votes: Votes, min_sellers: Positive) -> Fence? {
     if has_majority_from(votes, low, min_sellers) {
       result is some(placed) and has_one_from(votes, low, placed.inside())
     }
-  } by {
-    majority_is_believed(votes, low, min_sellers)
   }
 
-  (try ruling(votes, min_sellers)).standing()
+  ruled = try ruling(votes, min_sellers)
+  prove every low in 0..=max_level {
+    if has_majority_from(votes, low, min_sellers) {
+      has_one_from(votes, low, ruled.standing().inside())
+    }
+  } by {
+    if has_majority_from(votes, low, min_sellers) {
+      majority_is_believed(votes, ruled, low, min_sellers)
+    }
+  }
+
+  ruled.standing()
 }
 
 // Like `standing_fence`, but it also gives the fence that lost any dispute.
 pub inline fn ruling(votes: Votes, min_sellers: Positive) -> Ruling<Fence>? {
+  claim (result is none) == (tally(votes.ordinary, 0, max_level) == 0)
+  claim if result is some(ruled) { is_due(ruled, votes, min_sellers) }
+
   first = try first_fence(votes)
   fence.settle(first, votes.count(first.inside()), votes.count(), min_sellers, () => {
     second = try second_fence(votes)

@@ -13,6 +13,12 @@ pub spec fn Groups.holds(self, group: Int, item: T) -> Bool {
   }
 }
 
+pub spec fn are_different<T: Exact>(items: [T]) -> Bool {
+  every j in 0..items.size {
+    every i in 0..j { not identical(items[i], items[j]) }
+  }
+}
+
 // Puts `item_at(at)` in the group `group_of(at)`, for each `at` below `size`.
 pub inline fn Groups.new(
   size: Size,

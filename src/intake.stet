@@ -3,7 +3,7 @@
 import parallel
 import ./batch { Batch, Position, Product, Row, batch_size }
 import ./buckets { Buckets }
-import ./groups { Groups }
+import ./groups { Groups, are_different }
 import ./listing { Listing }
 import ./names { Names }
 import ./screening { Terms }
@@ -17,6 +17,8 @@ pub type Intake {
   pub readonly all: ProofOnly<List<Row>>,
 }
   claim are_parts_of(@parts, @all)
+  claim every part in @parts { are_different(part.by_product.items) }
+  claim every _, shares in @products { are_different(shares) }
 
 spec fn are_parts_of(parts: [Part], all: [Row]) -> Bool {
   every number, part in parts {
@@ -30,6 +32,15 @@ spec fn are_parts_of(parts: [Part], all: [Row]) -> Bool {
 data Part { rows: List<Row>, regions: List<u32>, by_product: Groups<u16> }
 
 pub data Share { batch: u32, product: u32 }
+
+// Whether no product has a share twice, and they all come before one of a batch's products.
+spec fn are_before(products: Map<Product, List<Share>>, batch: Int, product: Int) -> Bool {
+  every _, shares in products {
+    are_different(shares) and every share in shares {
+      share.batch < batch or (share.batch == batch and share.product < product)
+    }
+  }
+}
 
 // Whether each listing is in its batch's buckets.
 pub spec fn are_in_buckets(listings: [Listing], batches: [Buckets]) -> Bool {
@@ -63,10 +74,14 @@ pub fn Intake.read(
     invariant filled.size == done
       and every number in 0..done { filled[number] == read[number].buckets }
     invariant are_parts_of(parts, all) and batch.are_for(all, listings[..all.size], terms)
+    invariant every part in parts { are_different(part.by_product.items) }
+    invariant are_before(products, done, 0)
 
     spec all += one.rows
     numbers = names.absorb(one.phone_names)
     for number, product in one.products {
+      invariant are_before(products, done, number)
+
       shared = Product {
         ..product,
         family: numbers[product.family - 1],
@@ -117,9 +132,17 @@ pub inline fn Intake.prefetch(self, at: Position) {
 
 // Returns the positions of a product's listings, in order.
 pub fn Intake.positions(self, product: Size) -> List<Position> {
+  claim are_different(result)
+
   shares = @products.value_at(product)
   var positions = List.filled(shares.sum(share => @share(share).size), Position(0)), start = 0
-  for share in shares {
+  for done, share in shares {
+    invariant start == shares[..done].sum(earlier => @share(earlier).size)
+    invariant 0 <= start <= positions.size and are_different(positions[..start])
+    invariant every at in positions[..start] {
+      any earlier in shares[..done] { @has_in(earlier, at) }
+    }
+
     (first, places) = (share.batch * batch_size, @share(share))
     edit part = positions[start..start + places.size]
     for turn, at in places { part[turn] = first | u32(at) }
@@ -127,6 +150,12 @@ pub fn Intake.positions(self, product: Size) -> List<Position> {
   }
 
   positions
+}
+
+spec fn Intake.has_in(self, share: Share, at: Position) -> Bool {
+  at / batch_size == share.batch
+    and @parts.get(share.batch) is some(part)
+    and part.by_product.holds(share.product, u16.wrap(at))
 }
 
 inline fn Intake.share(self, share: Share) -> [u16] {

@@ -12,7 +12,7 @@ pub type Items {
   pub readonly children: BitSet,
   pub readonly roots: ProofOnly<List<Position>>,
 }
-  claim @roots.size == @parents.size
+  claim @roots.size == @parents.size < 1 << 32
   claim every at, root in @roots {
     if @children.has(at) { @roots.get(@parents[at]) == root } else { root == at }
   }

@@ -55,7 +55,12 @@ pub inline fn by_seller(
     best.value_at(seller) = winner
   }
 
-  losers.map(((second, seller)) => Link { first: best.value_at(seller), second })
+  links = losers.map(((second, seller)) => Link { first: best.value_at(seller), second })
+  prove every turn in turns {
+    best.get(sellers[turn]) is some(first) and leads(links, first, positions[turn])
+  }
+
+  links
 }
 
 // Links each listing to the first with its id, and to the first with its fingerprint. `batches` has

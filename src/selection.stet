@@ -189,6 +189,7 @@ fn Selection.is_confirmed(self, range: PriceRange, min_sellers: Positive) -> Boo
     row = @baseline.search.votes.rows[at]
     if not @keeps(row) { continue }
     price = @shelf.adjusted_price(row, @baseline.mine)
+    prove kept.has(row)
     count += 1
     has_low = has_low | (price <= range.low)
     has_high = has_high | (price >= range.high)

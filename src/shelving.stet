@@ -108,6 +108,8 @@ fn arrange(intake: Intake, merged: Reposts, products: [Size]) -> (List<(Variant,
     Product { model, storage_gb, .. } = intake.products.key_at(number)
     stock = merged.stocks[number]
     for grade in 0..grade_count {
+      invariant origins.size == entries.size and are_traced(entries, origins, merged, products)
+      invariant are_before(origins, turn, stock.starts.get(grade) else 0)
       invariant are_labeled(variants, origins, intake, products) and end_at(variants, entries.size)
       invariant are_by_model(variants) and every (variant, _) in variants { variant.model <= model }
 

@@ -32,7 +32,9 @@ inline fn are_within_a_factor_of_three(a: Amount, b: Amount) -> Bool {
 // Returns the listing that stands in place of each anchor that doesn't.
 fn successors(intake: Intake, edit anchored: Items) -> Map<Position, Position> {
   claim anchored.roots == old anchored.roots
-  claim every anchor, successor in result { anchored.roots.get(successor) == anchor }
+  claim every anchor, successor in result {
+    anchored.roots.get(successor) == anchor and anchored.roots.get(anchor) == anchor
+  }
 
   var found = Map<Position, Position>()
   for at in intake.doubtful {
@@ -50,6 +52,7 @@ fn successors(intake: Intake, edit anchored: Items) -> Map<Position, Position> {
 
 // For proofs, `items` has the listing that stands for each one's item.
 pub type Standing { replaced: BitSet, pub readonly items: ProofOnly<List<Position>> }
+  claim @items.size < 1 << 32
   claim every at, item in @items { item == at or @replaced.has(at) }
 
 // The root of each item has to be its anchor.

@@ -2,6 +2,30 @@
 
 part of fencing
 
+// Whether a ruling's fences are around the medians, and its case is the one that the counts call
+// for.
+spec fn is_due(ruled: Ruling<Fence>, votes: Votes, min_sellers: Int) -> Bool {
+  is_disputed = 2 * believed(ruled.first(), votes.levels) < tally(votes.levels, 0, max_level)
+  is_median(votes.ordinary, ruled.first().median) and match ruled {
+    :undisputed(_) => not is_disputed
+    :upheld(_, second) => is_disputed
+      and is_median(votes.levels, second.median)
+      and not is_backed(second, votes, min_sellers)
+    :overruled(_, second) => is_disputed
+      and is_median(votes.levels, second.median)
+      and is_backed(second, votes, min_sellers)
+  }
+}
+
+spec fn is_backed(second: Fence, votes: Votes, min_sellers: Int) -> Bool {
+  2 * believed(second, votes.levels) > tally(votes.levels, 0, max_level)
+    and believed(second, votes.ordinary) >= min_sellers
+}
+
+spec fn believed(placed: Fence, levels: [Level]) -> Int {
+  tally(levels, placed.inside().low, placed.inside().high)
+}
+
 // Any count is also the count up to one of the levels that it takes in.
 proof fn tally_ends_at_a_level(levels: [Level], high: Int) {
   decreases max(high + 1, 0)
@@ -20,27 +44,22 @@ proof fn tallies_overlap(levels: [Level], low: Int, high: Int, from: Int, to: In
     <= tally(levels, 0, max_level) + tally(levels, max(low, from), min(high, to))
 }
 
-// A fence that believes half of the votes meets a majority. One around the median takes in all of
-// it.
-proof fn majority_is_believed(votes: Votes, low: Int, min_sellers: Int) {
-  require 0 <= low <= max_level
+// A fence that believes half of the votes meets a majority. A second fence takes in all of it, and
+// so is never turned down.
+proof fn majority_is_believed(votes: Votes, ruled: Ruling<Fence>, low: Int, min_sellers: Int) {
+  require 0 <= low <= max_level, is_due(ruled, votes, min_sellers)
+  require has_majority_from(votes, low, min_sellers)
+  claim has_one_from(votes, low, ruled.standing().inside())
 
-  spec high = low + agreement
-  spec judged = tally(votes.levels, 0, max_level)
-  spec is_majority = 2 * tally(votes.levels, low, high) > judged
-  claim every inside: Span {
-    if is_majority
-        and inside.high < absent
-        and 2 * tally(votes.levels, inside.low, inside.high) >= judged {
-      has_one_from(votes, low, inside)
-    }
-  } by {
-    if inside.high < absent {
-      tallies_overlap(votes.levels, low, high, inside.low, inside.high)
-    }
+  high = low + agreement
+  if ruled is :upheld(_, second) {
+    if second.median < low { tallies_overlap(votes.levels, low, high, 0, second.median) }
+    prove low <= second.median <= high
+    prove believed(second, votes.levels) >= tally(votes.levels, low, high)
+    prove believed(second, votes.ordinary) >= tally(votes.ordinary, low, high)
   }
 
-  claim every median: Level {
-    if is_majority and is_median(votes.levels, median) { low <= median <= high }
-  }
+  inside = ruled.standing().inside()
+  prove 2 * tally(votes.levels, inside.low, inside.high) >= tally(votes.levels, 0, max_level)
+  tallies_overlap(votes.levels, low, high, inside.low, inside.high)
 }
