@@ -12,9 +12,9 @@ import ./search { Search }
 import ./shelf { Pick, Shelf, Variant }
 import ./votes { Votes, Weight }
 
-// `shortlist` has the strongest votes, in order, and
-// `panel` has the positions of a sample of all of them. `cast_weights` are the votes' weights from
-// before a correction withdrew any. `rounding` is there if the policy has a price step.
+// `shortlist` has the strongest votes, in order, and `panel` has the positions of a sample of all
+// of them. `cast_weights` are the votes' weights from before a correction withdrew any. `rounding`
+// is there if the policy has a price step.
 pub type Baseline {
   pub readonly mine: Variant,
   pub readonly search: Search,

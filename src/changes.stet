@@ -144,7 +144,6 @@ pub simd fn Changes.gather(
 
   // A seller's best listing here may be up against a better one from elsewhere.
   for seller in @contested {
-    invariant shelf.has_cast(@added) and are_held(shelf, @added, @holders, @added.size)
     invariant are_rising(@added) and are_from(shelf, @added, region)
 
     here = Int(@holders[seller]) - 1

@@ -46,12 +46,7 @@ inline fn join_lots(edit items: Items, lots: [Lot]) {
     every link in lot.links { items.has_joined(link) }
   }
 
-  for turn, lot in lots {
-    invariant items.roots.size == old items.roots.size
-    invariant every earlier in lots[..turn] {
-      every link in earlier.links { items.has_joined(link) }
-    }
-
+  for lot in lots {
     spec before = items.roots
     for done, link in lot.links {
       invariant keeps_together(before, items.roots)
@@ -74,7 +69,6 @@ inline fn join_all(edit items: Items, intake: Intake, linked: [List<Link>]) {
     part => part.filter(link => items.root(link.first) != items.root(link.second)),
   )
   for turn, part in news {
-    invariant keeps_together(old items.roots, items.roots)
     invariant every earlier in news[..turn] {
       every link in earlier { items.has_joined(link) }
     }

@@ -111,7 +111,6 @@ fn arrange(intake: Intake, merged: Reposts, products: [Size]) -> (List<(Variant,
       invariant origins.size == entries.size and are_traced(entries, origins, merged, products)
       invariant are_before(origins, turn, stock.starts.get(grade) else 0)
       invariant are_labeled(variants, origins, intake, products) and end_at(variants, entries.size)
-      invariant are_by_model(variants) and every (variant, _) in variants { variant.model <= model }
 
       graded = stock.get(grade)
       if graded.is_empty() { continue }
@@ -138,7 +137,6 @@ fn arrange(intake: Intake, merged: Reposts, products: [Size]) -> (List<(Variant,
     } by {
       prove intake.products.key_at(products[origins[i].turn])
         == intake.products.key_at(products[origins[j].turn])
-      map_row(intake.products, products[origins[i].turn])
       prove origins[i].turn == origins[j].turn
       prove origins[i].slot != origins[j].slot
       prove stocks.is_stock(

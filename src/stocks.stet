@@ -74,6 +74,12 @@ pub fn Lot.read(intake: Intake, product: Size) -> Lot {
   )
 
   by_seller = links.by_seller(positions, sellers, (a, b) => is_better_anchor(intake, a, b))
+
+  // A seller's listings were linked by their turns, and a lot speaks of their entries.
+  prove every turn, at in positions {
+    position_of(entries[turn]) == at and intake.all.get(at)?.seller == sellers[turn]
+  }
+
   Lot { entries, grades, links: by_seller }
 }
 
@@ -91,7 +97,6 @@ pub fn Lot.stock(self, intake: Intake, standing: Standing) -> Stock {
   spec var turns: List<Int> = []
   for turn, entry in @entries {
     invariant 0 <= kept <= turn and turns.size == kept
-    invariant entries.size == @entries.size and grades.size == @entries.size
     invariant every at in 0..kept {
       0 <= turns[at] < turn
         and entries[at] == @entries[turns[at]]

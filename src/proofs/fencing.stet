@@ -44,14 +44,15 @@ proof fn tallies_overlap(levels: [Level], low: Int, high: Int, from: Int, to: In
     <= tally(levels, 0, max_level) + tally(levels, max(low, from), min(high, to))
 }
 
-// A fence that believes half of the votes meets a majority. A second fence takes in all of it, and
-// so is never turned down.
 proof fn majority_is_believed(votes: Votes, ruled: Ruling<Fence>, low: Int, min_sellers: Int) {
   require 0 <= low <= max_level, is_due(ruled, votes, min_sellers)
   require has_majority_from(votes, low, min_sellers)
   claim has_one_from(votes, low, ruled.standing().inside())
 
   high = low + agreement
+
+  // The median of all the votes is among the majority, so a second fence takes in all of it, and is
+  // never turned down.
   if ruled is :upheld(_, second) {
     if second.median < low { tallies_overlap(votes.levels, low, high, 0, second.median) }
     prove low <= second.median <= high
@@ -59,6 +60,7 @@ proof fn majority_is_believed(votes: Votes, ruled: Ruling<Fence>, low: Int, min_
     prove believed(second, votes.ordinary) >= tally(votes.ordinary, low, high)
   }
 
+  // So the fence that stands believes half of the votes, and has to meet the majority.
   inside = ruled.standing().inside()
   prove 2 * tally(votes.levels, inside.low, inside.high) >= tally(votes.levels, 0, max_level)
   tallies_overlap(votes.levels, low, high, inside.low, inside.high)
