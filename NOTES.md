@@ -34,18 +34,16 @@ None.
 - If a seller's heaviest listing is outside the fence, or is corrected out of range, their others in that scope don't replace it.
 - With an even number of prices, a fence is centered on the lower of the middle two.
 - The country's fence is placed by the region's own prices too, and they count toward the number that it has to believe. So do doubtful prices that are inside it.
-- Only the heaviest price is limited, so two sellers of equal weight can still outweigh all the rest.
+- A price that the country's check rules out still counts in `items` and `sellers`.
+- Only the heaviest price is limited, so two sellers of equal weight can still outweigh all the rest. Its limit is rounded down to four decimals, and the comparables still show their full weights.
 - Age never takes a weight below 1% of what it was.
 
 ### Guides
 - A difference between two equal values counts as corrected, so an all-equal guide can still lower `uncorrected`.
-- A listing whose price is corrected out of range isn't set aside.
+- A corrected price is rounded once, to the cent, with a half going to the even one.
+- A price that's corrected to zero, or past the largest amount, isn't believed. It still counts in `items` and `sellers`, and isn't set aside.
+- A guide's names match as they do in listings, and the order of its entries doesn't matter.
 - A faulty guide's failure names its first entry that's out of range or contradicts an earlier one.
 
-### Others
-- Families, models and regions match whatever their case, accents and outer spaces.
-- A price's pattern is judged as it was typed, before it's converted or corrected, and without its cents.
-- If every price is doubtful, there's no range, even if many sellers ask 9,999.
-- A fence ignores weights.
-- The scopes' weights are our judgment, and weren't fitted to real listings.
-- A refusal reports the counts of the broadest scope.
+### Cores
+- No answer depends on how many cores there are.

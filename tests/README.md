@@ -17,7 +17,7 @@
 | harms.tests | What must never happen to a seller, whatever the plain version says. |
 | heaviest.tests | The limit on one seller's weight. |
 | jokes.tests | Generated joke prices. |
-| limits.tests | The cases that README.md gives as limits. |
+| limits.tests | The cases that the package's README.md gives as limits. |
 | plain.tests | That every answer is the plain version's. |
 | reposts.tests | Which listing stands when an item is reposted at a joke price. |
 | step.tests | Rounding to a price step. |
@@ -31,7 +31,7 @@ The other files are helpers. A script can import only those that end in .stet.
 | shelves.tests | Shelves made directly from items, by hand or at random, for the tests in src/. |
 | sample.stet | Random markets, guides and steps. |
 | national.stet | A national site's listings, which bench/daily.stet uses too. |
-| plain.stet | The plain version, which follows README.md's rules slowly and obviously. |
+| plain.stet | The plain version, which follows the package's rules slowly and obviously. |
 | comparison.stet | A check of the package's answers against the plain version's. |
 | harms.stet | A search for broken rules, from nothing but the listings and the answers. |
 
