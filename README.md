@@ -193,7 +193,7 @@ These hold for any listings, rates, policy, guide and phone, in calls that retur
 | A search's vector counts, medians and weighted sums are what a plain loop would give, so no lane overflows. Its center is between the lowest and highest prices that it summed. | Choosing the listings for each scope, and the fence's width. |
 | Where most of the prices that a search's or the country's fence judges are within a factor of 1.5 of one another, and `min_sellers` of those are ordinary, it believes at least one of them. | Which prices are ordinary, that each fence is given the policy's `min_sellers`, just when the second one stands, and the rule itself for an unlisted model's stored answer. |
 | A search that's given the country's fence uses no price outside it in `exact` or `older`. | Placing that fence, deciding that it applies, and giving each search the right one. |
-| Where a search uses several prices, none weighs more than the next heaviest or a quarter of the whole, whichever is more. If that's already so, no weight is changed. | That a weight is lowered no further than its limit, and the rule itself for an unlisted model's stored answer. |
+| Where a search uses several prices, none weighs more in its center and spread than the next heaviest or a quarter of the whole, whichever is more. If that's already so, no weight is changed. | That a weight is lowered no further than its limit, and the rule itself for an unlisted model's stored answer. |
 
 The last four rows are about prices on the log scale, and putting a price on that scale and back is only tested. Nothing is proved about panics, or that a call ends. Indexes and arithmetic that the compiler couldn't prove safe are checked at run time, and so is the limit of fewer than 2^32 listings.
 
